@@ -1,0 +1,77 @@
+import random
+
+fn encoded(shares: [Share]) -> List<u8> {
+  var encoder = Encoder(), out = List<u8>()
+  encoder.reserve(shares.size)
+  for share in shares { encoder.put(share) }
+  encoder.finish(edit out)
+  out
+}
+
+// Whether the bytes are a message of just these symbols.
+fn decodes_to(bytes: [u8], shares: [Share]) -> Bool {
+  var decoder = Decoder(bytes, 0)
+  for share in shares {
+    if not (share.start <= decoder.peek(share.precision) < share.start + share.size) {
+      return false
+    }
+
+    decoder.skip(bytes, share)
+  }
+
+  decoder.ends_at(bytes.size)
+}
+
+fn share_from(precision: Precision, a: u32, b: u32) -> Share {
+  whole = 1 << precision
+  start = Int(a) % whole
+  Share { start: u32(start), size: u32(1 + Int(b) % (whole - start)), precision }
+}
+
+test "a message, worked by hand" {
+  expect encoded([]) == [0, 0, 0, 0]
+
+  // The top half, and then the second quarter of that, begin at 0.101 in binary. That leaves a
+  // range of 2^29, so a second word is due.
+  shares = [Share { start: 1, size: 1, precision: 1 }, Share { start: 1, size: 1, precision: 2 }]
+  expect encoded(shares) == [0, 0, 0, 0b1010_0000, 0, 0, 0, 0]
+}
+
+test "any symbols are decoded" (choices: List<(Precision, u32, u32)>) {
+  shares = choices.map(((precision, a, b)) => share_from(precision, a, b))
+  expect decodes_to(encoded(shares), shares)
+}
+
+test "a long message is decoded" (seed: u32) {
+  var rng = random.new(seed), shares = List<Share>()
+  for _ in 0..2000 {
+    shares.push(
+      share_from(rng.between(0, max_precision), u32.wrap(rng.next()), u32.wrap(rng.next()))
+    )
+  }
+
+  expect decodes_to(encoded(shares), shares)
+}
+
+test "a carry passes through many words" {
+  // Each middle half keeps the range astride one half, so the words so far are 7fffffff, ffffffff…
+  var shares = List.filled(200, Share { start: 1, size: 2, precision: 2 })
+  expect encoded(shares)[..8] == [0xff, 0xff, 0xff, 0x7f, 0xff, 0xff, 0xff, 0xff]
+
+  shares.push(Share { start: 1, size: 1, precision: 1 })
+  expect encoded(shares)[..8] == [0, 0, 0, 0x80, 0, 0, 0, 0]
+  expect decodes_to(encoded(shares), shares)
+}
+
+test "a symbol costs what its share says" {
+  // Three quarters is 0.415 bits, so 10,000 of them are 519 bytes.
+  size = encoded(List.filled(10_000, Share { start: 1, size: 3, precision: 2 })).size
+  expect 519 <= size <= 519 + 8
+}
+
+test "a message with a word too few or too many is noticed" {
+  shares = List.filled(40, Share { start: 0, size: 1, precision: 7 })
+  bytes = encoded(shares)
+  expect not decodes_to(bytes[..bytes.size - word_bytes], shares)
+  expect not decodes_to(concat([bytes, [0, 0, 0, 0]]), shares)
+}
