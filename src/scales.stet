@@ -1,0 +1,137 @@
+// How large a residual is expected to be, and the odds of each residual that follow from that.
+//
+// A residual is a count less its forecast. It's split into a bucket, whose odds are in a table, and
+// some low bits, which are taken to be random. The split leaves a standard deviation of 3 to 5
+// buckets, so a few small tables serve every scale.
+
+// The logarithm of a standard deviation, in quarters of an octave. It runs from an eighth of a
+// count to 27,648 counts.
+pub const max_scale = 71
+pub const scale_of_one_count = 12
+pub type Scale = u8 where it <= max_scale
+
+// A residual of more than this many standard deviations is an event.
+const event_deviations = 5
+
+// 16 * 2^(quarters / 4), to the nearest whole number.
+pub inline fn quarter_octaves(quarters: i32) -> i32 {
+  require 0 <= quarters <= 4
+
+  16 + quarters * 15 / 4 + (quarters >> 2)
+}
+
+// The standard deviation, in 128ths of a count.
+pub inline fn deviation(scale: Scale) -> i32 {
+  quarter_octaves(i32(scale) & 3) << (i32(scale) >> 2)
+}
+
+// The largest residual that passes for noise.
+inline fn noise_limit(scale: Scale) -> i32 { ((event_deviations * deviation(scale)) >> 7) + 1 }
+
+pub inline fn is_event(residual: i32, scale: Scale) -> Bool {
+  limit = noise_limit(scale)
+  (residual > limit) | (residual < -limit)
+}
+
+// The first scale whose standard deviation is at least this many 128ths of a count.
+pub fn scale_for(wanted: Int) -> Scale {
+  for scale in 0..max_scale {
+    if deviation(u8(scale)) >= wanted { return u8(scale) }
+  }
+
+  max_scale
+}
+
+// Scales from here up use the last four tables, with one more low bit for each octave.
+const first_shared_table = 18
+const table_count = first_shared_table + 4
+
+pub type LowBits = i32 where 0 <= it <= 13
+pub type TableIndex = i32 where 0 <= it < table_count
+
+pub inline fn low_bits(scale: Scale) -> LowBits { max(i32(scale) - first_shared_table, 0) >> 2 }
+pub inline fn table_index(scale: Scale) -> TableIndex { i32(scale) - 4 * low_bits(scale) }
+
+// A symbol is either `event_symbol`, or a bucket's number plus `zero_symbol`.
+const symbol_count = 64
+pub const event_symbol = 0
+const zero_symbol = 32
+
+pub type Symbol = u8 where it < symbol_count
+
+pub data Split { symbol: Symbol, low: u16 }
+
+// Returns the symbol and the low bits of a residual. An event has no low bits to speak of, since
+// its whole size is written after it.
+pub inline fn split(residual: i16, scale: Scale) -> Split {
+  bits = low_bits(scale)
+  centered = i32(residual) + ((1 << bits) >> 1)
+  if is_event(residual, scale) {
+    Split { symbol: event_symbol, low: 0 }
+  } else {
+    Split { symbol: u8((centered >> bits) + zero_symbol), low: u16(centered & ((1 << bits) - 1)) }
+  }
+}
+
+// Undoes `split`, for a residual that isn't an event. Like the counts, residuals wrap at 16 bits.
+pub inline fn join(parts: Split, scale: Scale) -> i16 {
+  bits = low_bits(scale)
+  i16.wrap((i32(parts.symbol) - zero_symbol) * (1 << bits) + i32(parts.low) - ((1 << bits) >> 1))
+}
+
+// A table shares out 2^12 slots among the symbols.
+pub const slot_bits = 12
+pub const slot_count = 1 << slot_bits
+
+pub data Slots { start: u16, size: u16 }
+pub data Table { slots: [Slots; symbol_count], symbols: [Symbol; slot_count] }
+
+pub const tables: [Table; table_count] = all_tables()
+
+fn all_tables() -> [Table; table_count] {
+  var all = [table_for(0); table_count]
+  for scale in 1..table_count { all[scale] = table_for(u8(scale)) }
+  all
+}
+
+fn table_for(scale: Scale) -> Table {
+  // Rounding to a bucket can take a residual one bucket past the limit.
+  reach = Int(noise_limit(scale)) + Int(scale >= first_shared_table)
+  var total = 0.0
+  for bucket in -reach..=reach { total += weight(bucket, scale) }
+
+  var sizes = [0; symbol_count]
+  sizes[event_symbol] = 1
+  for bucket in -reach..=reach {
+    size = (weight(bucket, scale) / total * F64(slot_count)).round().to_int() else panic("finite")
+    sizes[bucket + zero_symbol] = max(size, 1)
+  }
+
+  // The likeliest symbol makes up for the rounding.
+  sizes[zero_symbol] += slot_count - sizes.sum()
+
+  var made = Table { slots: [Slots { start: 0, size: 0 }; symbol_count], symbols: [0; slot_count] }
+  var start = 0
+  for symbol, size in sizes {
+    made.slots[symbol] = Slots { start: u16(start), size: u16(size) }
+    made.symbols[start..start + size].fill(u8(symbol))
+    start += size
+  }
+
+  made
+}
+
+// How likely a bucket is, by Student's t with 31 degrees of freedom. That has slightly longer tails
+// than a normal curve, which allows for a scale that's a little off. These numbers are part of the
+// file format, so they use only arithmetic that gives the same answer on every machine.
+fn weight(bucket: Int, scale: Scale) -> F64 {
+  var total = 0.0
+  for sample in 0..8 {
+    z = (F64(bucket) + (F64(sample) - 3.5) / 8.0) * 128.0 / F64(deviation(scale))
+    var density = 1.0 / (1.0 + z * z / 31.0)
+    for _ in 0..4 { density *= density }
+    total += density
+  }
+
+  total
+}

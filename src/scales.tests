@@ -1,0 +1,49 @@
+test deviation {
+  0                      => 16
+  scale_of_one_count     => 128
+  scale_of_one_count + 1 => 152
+  scale_of_one_count + 2 => 184
+  scale_of_one_count + 3 => 216
+  scale_of_one_count + 4 => 256
+  max_scale              => 3_538_944
+}
+
+test scale_for {
+  0       => 0
+  128     => 12
+  129     => 13
+  1 << 40 => max_scale
+}
+
+test "an event is more than five standard deviations, and a count" {
+  eight_counts: Scale = scale_of_one_count + 12
+  expect not is_event(41, eight_counts) and not is_event(-41, eight_counts)
+  expect is_event(42, eight_counts) and is_event(-42, eight_counts)
+}
+
+test "each table gives every slot to exactly one symbol" {
+  for made in tables {
+    var next = 0
+    for symbol, slots in made.slots {
+      expect slots.start == next
+      next += slots.size
+      expect made.symbols[slots.start..next].all(owner => owner == symbol)
+    }
+
+    expect next == slot_count
+  }
+}
+
+test "every residual at every scale has slots, and is joined again" {
+  set_time_limit(120s)
+  for number in 0..=max_scale {
+    scale: Scale = u8(number)
+    limit = Int(noise_limit(scale))
+    for residual in max(-limit - 2, -32_768)..=min(limit + 2, 32_767) {
+      parts = split(i16(residual), scale)
+      expect tables[table_index(scale)].slots[parts.symbol].size > 0
+      expect (parts.symbol == event_symbol) == (residual.abs() > limit)
+      if parts.symbol != event_symbol { expect join(parts, scale) == residual }
+    }
+  }
+}
