@@ -1,0 +1,137 @@
+// What's known of one pixel's ramp, and how each read changes that.
+//
+// Levels and slopes are in 256ths of a count. Everything here runs in vector loops, so it's
+// inlined, works in 32 bits, and chooses between values where other code would branch.
+
+import ./gains { Age, Gains, age_with_slope, level_gain_bits, max_age, slope_gain_bits }
+import ./scales { Scale, max_scale }
+
+pub const one_count = 256
+const max_count = 65_535
+const max_level = max_count * one_count
+
+pub type Level = i32 where 0 <= it <= max_level
+pub type Slope = i32 where -(1 << 24) <= it < 1 << 24
+
+// How much noisier a pixel is than those around it, as a spread.
+pub type Noise = i32 where -128 <= it <= 127
+
+// How noisy the pixels around it are, as a spread above the smallest scale.
+pub const max_unrest = 1023
+pub type Unrest = i32 where -max_unrest <= it <= max_unrest
+
+pub data Pixel { level: Level = 0, slope: Slope = 0, noise: Noise = 0, age: Age = 0 }
+
+// A Pixel in the eight bytes that are kept between reads.
+pub type Stored { level_and_noise: u32, slope_and_age: i32 }
+
+pub inline fn Pixel.stored(self) -> Stored {
+  Stored {
+    level_and_noise: (u32(@level) << 8) | u32(@noise + 128),
+    slope_and_age: @slope * 128 + @age,
+  }
+}
+
+pub inline fn Stored.pixel(self) -> Pixel {
+  Pixel {
+    level: min(i32(@level_and_noise >> 8), max_level),
+    slope: @slope_and_age >> 7,
+    noise: i32(@level_and_noise & 255) - 128,
+    age: @slope_and_age & max_age,
+  }
+}
+
+// Until a pixel has a level and a slope of its own, it borrows its neighbor's.
+pub inline fn Pixel.seeded(self, neighbor: Pixel) -> Pixel {
+  Pixel {
+    ..self,
+    level: if @age == 0 { neighbor.level } else { @level },
+    slope: if @age == 1 { neighbor.slope } else { @slope },
+  }
+}
+
+// What a pixel is expected to gain in the next read, and how far to trust that.
+pub data Forecast { rise: Slope, gains: Gains }
+
+pub inline fn Pixel.forecast(self) -> Forecast {
+  Forecast { rise: @slope, gains: gains.for_pixel(@age, @slope) }
+}
+
+// A pixel at the top of the converter's range has no noise, and is expected to stay there.
+inline fn Pixel.is_clipped(self) -> Bool { (@level == max_level) & (@age >= age_with_slope) }
+
+pub inline fn Pixel.expected_count(self, forecast: Forecast) -> u16 {
+  count = (@level + forecast.rise + one_count / 2) >> 8
+  u16(if @is_clipped() { max_count } else { count.clamp(0, max_count) })
+}
+
+pub inline fn Pixel.scale(self, forecast: Forecast, unrest: Unrest) -> Scale {
+  quarter_octaves = (unrest + @noise + forecast.gains.spread() + 4) >> 3
+  u8(if @is_clipped() { 0 } else { quarter_octaves.clamp(0, max_scale) })
+}
+
+// The size of a miss, in 64ths of the standard deviation that was expected, up to six of those.
+const max_surprise = 6 * 64
+pub type Surprise = i32 where 0 <= it <= max_surprise
+
+// The mean, when the scale is right.
+pub const usual_surprise = 51
+
+// All that's known of a pixel's read, once its count is.
+pub data Reading { forecast: Forecast, scale: Scale, count: u16 }
+
+inline fn Pixel.miss(self, reading: Reading) -> i32 {
+  i32(reading.count) * one_count - @level - reading.forecast.rise
+}
+
+pub inline fn Pixel.surprise(self, reading: Reading) -> Surprise {
+  // To divide by some quarters of an octave, multiply by the rest of the octave.
+  scale = i32(reading.scale)
+  miss = @miss(reading)
+  in_octave = min(max(miss, -miss) >> (scale >> 2), max_surprise)
+  surprise = (in_octave * scales.quarter_octaves(4 - (scale & 3))) >> 4
+  if @is_clipped() { usual_surprise } else { min(surprise, max_surprise) }
+}
+
+pub inline fn Pixel.after(self, reading: Reading) -> Pixel {
+  step = i32(reading.count) - i32(@expected_count(reading.forecast))
+  is_lost = (@age < age_with_slope) | scales.is_event(step, reading.scale)
+  next = if is_lost { @restarted(reading) } else { @corrected(reading) }
+  Pixel {
+    ..next,
+    level: if reading.count == max_count { max_level } else { next.level },
+    noise: if @age < age_with_slope { @noise } else { @noise_after(@surprise(reading)) },
+  }
+}
+
+// Moves the level and the slope a part of the way toward the read.
+inline fn Pixel.corrected(self, reading: Reading) -> Pixel {
+  // In sixteenths of a count, and limited so that the products fit.
+  miss = ((@miss(reading) + 8) >> 4).clamp(-(1 << 17), 1 << 17)
+  trust = reading.forecast.gains
+  level = @level + reading.forecast.rise + rounded(miss * trust.level(), level_gain_bits - 4)
+  slope = @slope + rounded(miss * trust.slope(), slope_gain_bits - 4)
+  Pixel { ..self, level: to_level(level), slope: to_slope(slope), age: min(@age + 1, max_age) }
+}
+
+// Starts a new line, through this read and the one before.
+inline fn Pixel.restarted(self, reading: Reading) -> Pixel {
+  level = i32(reading.count) * one_count
+  Pixel {
+    ..self,
+    level,
+    slope: if @age == 0 { 0 } else { level - @level },
+    age: min(@age + 1, age_with_slope),
+  }
+}
+
+// Follows the last 25 or so surprises, and leans a little toward being typical.
+inline fn Pixel.noise_after(self, surprise: Surprise) -> Noise {
+  (@noise + rounded(5 * (surprise - usual_surprise) - @noise, 7)).clamp(-128, 127)
+}
+
+inline fn rounded(n: i32, bits: Int) -> i32 { (n + (i32(1) << (bits - 1))) >> bits }
+
+// An estimate is only a guess at the next count, so one that leaves its range is held at the edge.
+inline fn to_level(n: i32) -> Level { n.clamp(0, max_level) }
+inline fn to_slope(n: i32) -> Slope { n.clamp(-(1 << 24), (1 << 24) - 1) }

@@ -1,0 +1,64 @@
+import random
+
+// That of a read noise of eight counts.
+const unrest: Unrest = 6 * gains.spreads_per_octave
+
+fn Pixel.reading(self, count: Int) -> Reading {
+  forecast = @forecast()
+  Reading { forecast, scale: @scale(forecast, unrest), count: u16(count) }
+}
+
+fn Pixel.next_count(self) -> Int { @expected_count(@forecast()) }
+
+fn tracked(counts: [Int]) -> Pixel {
+  var pixel = Pixel {}
+  for count in counts { pixel = pixel.after(pixel.reading(count)) }
+  pixel
+}
+
+fn ramp(start: Int, slope: Int, reads: Size) -> List<Int> {
+  List.filled_by(reads, i => start + slope * i)
+}
+
+fn noisy_ramp(slope: Int, noise: F64) -> List<Int> {
+  var rng = random.new(7)
+  ramp(5000, slope, 100).map(count => count + (noise * rng.normal()).to_int_clamped(-999, 999))
+}
+
+test "storing a pixel loses nothing" (pixel: Pixel) { expect pixel.stored().pixel() == pixel }
+
+test "a straight ramp is forecast exactly from its third read" {
+  slope = each(-40, 0, 1, 37, 700)
+  for reads in 2..80 {
+    expect tracked(ramp(5000, slope, reads)).next_count() == 5000 + slope * reads
+  }
+}
+
+test "a slope is found through noise" {
+  expect (tracked(noisy_ramp(10, 8.0)).slope - 10 * one_count).abs() < one_count / 4
+}
+
+test "a pixel learns how noisy it is" {
+  expect tracked(noisy_ramp(0, 2.0)).noise < -32
+  expect tracked(noisy_ramp(0, 8.0)).noise.abs() < 16
+  expect tracked(noisy_ramp(0, 24.0)).noise > 32
+}
+
+test "a ramp that stops is soon expected to stay there" {
+  expect tracked(ramp(5000, 900, 20) + [22_500, 22_500]).next_count() == 22_500
+}
+
+test "a clipped pixel is expected to stay clipped, with no noise" {
+  pixel = tracked(ramp(60_000, 1000, 6) + [65_535])
+  expect pixel.next_count() == 65_535 and pixel.reading(65_535).scale == 0
+}
+
+test "a new pixel borrows its neighbor's level, and then its slope" {
+  expect Pixel {}.seeded(tracked([900])).next_count() == 900
+  expect tracked([500]).seeded(tracked([900, 930])).next_count() == 530
+  expect tracked([500, 510]).seeded(tracked([900, 930, 960])).next_count() == 520
+}
+
+test "no pixel and count can overflow" (pixel: Pixel, count: u16, scale: Scale) {
+  _ = pixel.after(Reading { forecast: pixel.forecast(), scale, count })
+}
