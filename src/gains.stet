@@ -53,7 +53,8 @@ const all_gains: [Gains; (max_age + 1) * rate_classes] = run_filters()
 // These numbers are part of the file format, so they use only arithmetic that gives the same answer
 // on every machine. Variances are in units of the read noise's.
 fn run_filters() -> [Gains; (max_age + 1) * rate_classes] {
-  var all = [gains_of(1.0, 0.0, 1.0); (max_age + 1) * rate_classes]
+  // A first level is guessed from a neighbor's, which is typically some 30 read noises away.
+  var all = [gains_of(1.0, 0.0, 900.0); (max_age + 1) * rate_classes]
   for class in 0..rate_classes {
     rise = F64(1 << (class / 2)) * (if class % 2 == 0 { 1.25 } else { 1.75 }) - 1.0
     photons = rise / balanced_rise

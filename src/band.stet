@@ -1,0 +1,184 @@
+// A band is a run of whole rows that's coded by itself, so that each can have its own core.
+//
+// Packing and unpacking take the same steps for each row: forecast it, code how it differs from the
+// forecast, and learn from it. Only the middle step has a direction.
+
+import ./detector { Detector, count_bytes }
+import ./gains { Age, age_with_slope, max_age, spreads_per_octave }
+import ./pixel { Forecast, Pixel, Reading, Stored, Unrest, max_unrest, usual_surprise }
+import ./residuals { Reader, Writer }
+import ./scales { Scale }
+
+// That of a read noise of eight counts. It's corrected within a few rows.
+const first_unrest: Unrest = 6 * spreads_per_octave
+
+pub type Band {
+  detector: Detector,
+  pixels: List<Stored>,
+  reads: Age = 0,  // stops counting at max_age
+  unrest: Unrest = first_unrest,
+}
+
+// `detector` is the shape of just this band.
+pub fn Band.new(detector: Detector) -> Band {
+  Band { detector, pixels: List.filled(detector.pixels(), Pixel {}.stored()) }
+}
+
+pub fn Band.pack(edit self, raw: [u8]) -> List<u8> {
+  require raw.size == @detector.read_bytes()
+
+  var row = Row(@detector), writer = Writer(), packed = List<u8>()
+  row_bytes = @detector.width * count_bytes
+  for y in 0..@detector.height {
+    @forecast_row(y, edit row)
+    load_counts(raw[y * row_bytes..(y + 1) * row_bytes], edit row.counts)
+    subtract(row.counts, row.expected, edit row.residuals)
+    writer.put_row(row.residuals, row.scales)
+    @learn_row(y, row)
+  }
+
+  @reads = min(@reads + 1, max_age)
+  writer.finish(edit packed)
+  packed
+}
+
+// Returns none if the bytes aren't a packed band. Then no more reads can be unpacked.
+pub fn Band.unpack(edit self, packed: [u8]) -> List<u8>? {
+  var reader = try Reader.open(packed)
+  var row = Row(@detector), raw = List.filled(@detector.read_bytes(), u8(0))
+  row_bytes = @detector.width * count_bytes
+  for y in 0..@detector.height {
+    @forecast_row(y, edit row)
+    reader.get_row(row.scales, edit row.residuals)
+    add(row.expected, row.residuals, edit row.counts)
+    store_counts(row.counts, edit raw[y * row_bytes..(y + 1) * row_bytes])
+    @learn_row(y, row)
+  }
+
+  @reads = min(@reads + 1, max_age)
+  if reader.is_finished() { raw } else { none }
+}
+
+// The work on one row, with an item for each pixel.
+type Row {
+  forecasts: List<Forecast>,
+  scales: List<Scale>,
+  expected: List<u16>,
+  residuals: List<i16>,
+  counts: List<u16>,
+}
+
+fn Row.new(detector: Detector) -> Row {
+  Row {
+    forecasts: List.filled(detector.width, Pixel {}.forecast()),
+    scales: List.filled(detector.width, Scale(0)),
+    expected: List.filled(detector.width, u16(0)),
+    residuals: List.filled(detector.width, i16(0)),
+    counts: List.filled(detector.width, u16(0)),
+  }
+}
+
+fn Band.forecast_row(edit self, y: Size, edit row: Row) {
+  start = y * @detector.width
+  end = start + @detector.width
+  if @reads < age_with_slope and y > 0 {
+    seed(@pixels[start - @detector.width..start], edit @pixels[start..end])
+  }
+
+  forecast(@pixels[start..end], edit row.forecasts)
+  predict(@pixels[start..end], row.forecasts, @unrest, edit row.expected, edit row.scales)
+}
+
+fn Band.learn_row(edit self, y: Size, row: Row) {
+  start = y * @detector.width
+  surprise =
+    learn(edit @pixels[start..start + @detector.width], row.forecasts, row.scales, row.counts)
+
+  @unrest = unrest_after(@unrest, surprise, @detector.width)
+}
+
+// Moves toward the unrest at which a row's total surprise would have been the usual one. The
+// fraction is close to half the logarithm of their ratio, but is less for a short row, which says
+// little.
+fn unrest_after(unrest: Unrest, surprise: Int, pixels: Size) -> Unrest {
+  usual = usual_surprise * pixels
+  change = 92 * (surprise - usual) / (surprise + usual + 64 * usual_surprise)
+  i32((unrest + change).clamp(-max_unrest, max_unrest))
+}
+
+simd fn seed(above: [Stored], edit pixels: [Stored]) {
+  require above.size == pixels.size
+
+  for x in 0..pixels.size {
+    pixels[x] = pixels[x].pixel().seeded(above[x].pixel()).stored()
+  }
+}
+
+simd fn forecast(pixels: [Stored], edit forecasts: [Forecast]) {
+  require forecasts.size == pixels.size
+
+  for x in 0..pixels.size { forecasts[x] = pixels[x].pixel().forecast() }
+}
+
+simd fn predict(
+  pixels: [Stored],
+  forecasts: [Forecast],
+  unrest: Unrest,
+  edit expected: [u16],
+  edit row_scales: [Scale],
+) {
+  require forecasts.size == pixels.size, expected.size == pixels.size
+  require row_scales.size == pixels.size
+
+  for x in 0..pixels.size {
+    known = pixels[x].pixel()
+    expected[x] = known.expected_count(forecasts[x])
+    row_scales[x] = known.scale(forecasts[x], unrest)
+  }
+}
+
+// Returns the row's total surprise.
+simd fn learn(
+  edit pixels: [Stored],
+  forecasts: [Forecast],
+  row_scales: [Scale],
+  counts: [u16],
+) -> Int {
+  require pixels.size <= 65_535
+  require forecasts.size == pixels.size, row_scales.size == pixels.size, counts.size == pixels.size
+
+  var surprise: i32 = 0
+  for x in 0..pixels.size {
+    known = pixels[x].pixel()
+    reading = Reading { forecast: forecasts[x], scale: row_scales[x], count: counts[x] }
+    surprise += known.surprise(reading)
+    pixels[x] = known.after(reading).stored()
+  }
+
+  surprise
+}
+
+// Residuals wrap, so any count can be reached from any forecast.
+simd fn subtract(counts: [u16], expected: [u16], edit residuals: [i16]) {
+  require expected.size == counts.size, residuals.size == counts.size
+
+  for x in 0..counts.size { residuals[x] = i16.wrap(counts[x] -% expected[x]) }
+}
+
+simd fn add(expected: [u16], residuals: [i16], edit counts: [u16]) {
+  require expected.size == counts.size, residuals.size == counts.size
+
+  for x in 0..counts.size { counts[x] = expected[x] +% u16.wrap(residuals[x]) }
+}
+
+simd fn load_counts(raw: [u8], edit counts: [u16]) {
+  require raw.size == counts.size * count_bytes
+
+  for x in 0..counts.size { counts[x] = raw.load_le16(x * count_bytes) }
+}
+
+simd fn store_counts(counts: [u16], edit raw: [u8]) {
+  require raw.size == counts.size * count_bytes
+
+  for x in 0..counts.size { raw.store_le16(x * count_bytes, counts[x]) }
+}

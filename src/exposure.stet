@@ -1,0 +1,77 @@
+// Packs or unpacks the reads of one exposure, in order. A packed read is:
+//
+//   u32       the CRC-32C of the raw read
+//   n x u32   the size of each band, from the top
+//   the rest  the bands
+
+import crc
+import parallel
+import ./band { Band }
+import ./detector { Detector, count_bytes }
+
+// A band has the fewest whole rows that make this many pixels, apart from the last.
+const usual_band_pixels = 1 << 17
+
+// One Exposure either packs or unpacks. It learns the same from a read either way.
+pub type Exposure { detector: Detector, band_rows: Size, bands: List<Band> = [] }
+  where band_rows > 0
+
+// Tests ask for smaller bands.
+pub fn Exposure.new(detector: Detector, band_pixels: Size = usual_band_pixels) -> Exposure {
+  Exposure { detector, band_rows: band_pixels.ceil_div(detector.width) }
+}
+
+pub fn Exposure.pack(edit self, raw: [u8]) -> List<u8> {
+  require raw.size == @detector.read_bytes()
+
+  @make_bands()
+  band_bytes = @band_rows * @detector.width * count_bytes
+  parts = map_bands(edit @bands, (i, edit band) => {
+    band.pack(raw[i * band_bytes..min((i + 1) * band_bytes, raw.size)])
+  })
+
+  var packed = List<u8>()
+  packed.put_le32(crc.crc32c(0, raw))
+  for part in parts { packed.put_le32(u32(part.size)) }
+  for part in parts { packed.extend(part) }
+  packed
+}
+
+// Returns none if the bytes aren't this exposure's next read. Then no more can be unpacked.
+pub fn Exposure.unpack(edit self, packed: [u8]) -> List<u8>? {
+  checksum = try packed.le32(0)
+  parts = try split_bands(packed[4..], @band_count())
+  @make_bands()
+  unpacked = map_bands(edit @bands, (i, edit band) => band.unpack(parts[i]))
+  var raw = List<u8>()
+  for rows in unpacked { raw.extend(try rows) }
+  if crc.crc32c(0, raw) == checksum { raw } else { none }
+}
+
+fn Exposure.band_count(self) -> Size { @detector.height.ceil_div(@band_rows) }
+
+// This waits for the first read, so that a file's header can't claim gigabytes by itself.
+fn Exposure.make_bands(edit self) {
+  for i in @bands.size..@band_count() {
+    @bands.push(Band(Detector {
+      ..@detector,
+      height: min(@band_rows, @detector.height - i * @band_rows),
+    }))
+  }
+}
+
+fn map_bands<T: Owned>(edit bands: [Band], f: pure fn(Int, edit Band) -> T) -> List<T> {
+  bounds = List.filled_by(bands.size + 1, i => i)
+  parallel.map_parts(edit bands, bounds, (i, edit one) => f(i, edit one[0]))
+}
+
+fn split_bands(bytes: [u8], count: Size) -> List<[u8]>? {
+  var parts = List<[u8]>(), at = 4 * count
+  for i in 0..count {
+    end = at + try bytes.le32(4 * i)
+    parts.push(try bytes.slice(at, end))
+    at = end
+  }
+
+  if at == bytes.size { parts } else { none }
+}

@@ -1,0 +1,108 @@
+import random
+import ./camera { Camera, Scene }
+
+const small = Detector { width: 64, height: 32, channels: 2 }
+
+// Tests turn on one effect at a time.
+const calm = Scene { stars: 0.0, droop: 0.0, channel_noise: 0.0, row_noise: 0.0, rays: 0.0 }
+
+fn reads_of(detector: Detector, scene: Scene, count: Size) -> List<List<u8>> {
+  var camera = Camera(detector, scene, 1), reads = List<List<u8>>()
+  for _ in 0..count { reads.push(camera.read()) }
+  reads
+}
+
+// Returns the size of each packed read, and expects each to be restored.
+fn round_trip(detector: Detector, reads: [List<u8>], band_pixels: Size = 1024) -> List<Int> {
+  var packer = Exposure(detector, band_pixels), unpacker = Exposure(detector, band_pixels)
+  var sizes = List<Int>()
+  for raw in reads {
+    packed = packer.pack(raw)
+    expect unpacker.unpack(packed) == raw
+    sizes.push(packed.size)
+  }
+
+  sizes
+}
+
+// What a count costs in the last 20 of 30 reads.
+fn bits_per_count(scene: Scene) -> F64 {
+  sizes = round_trip(small, reads_of(small, scene, 30), small.pixels())
+  F64(sizes[10..].sum() * 8) / F64(20 * small.pixels())
+}
+
+type Few = Int where 1 <= it <= 5
+
+// What a pixel does between two reads.
+type Move = stay | climb(u8) | fall(u8) | leap(u16) | empty | clip
+
+fn moved(count: u16, move: Move) -> u16 {
+  match move {
+    :stay => count
+    :climb(step) => count +% u16(step)
+    :fall(step) => count -% u16(step)
+    :leap(to) => to
+    :empty => 0
+    :clip => 65_535
+  }
+}
+
+test "any counts are restored, on an array of any shape" (
+  channels: Few,
+  channel_width: Few,
+  height: Few,
+  band_pixels: Few,
+  moves: List<Move>,
+  seed: u8,
+) {
+  detector = Detector { width: channels * channel_width, height, channels }
+  var rng = random.new(seed), counts = List.filled(detector.pixels(), u16(0))
+  var reads = List<List<u8>>()
+  for _ in 0..8 {
+    for edit count in counts { count = moved(count, rng.choice(moves) else :stay) }
+    reads.push(counts.flat_map(count => copy count.le_bytes()[..]))
+  }
+
+  _ = round_trip(detector, reads, band_pixels * 4)
+}
+
+test "a field of stars is restored, long after its pixels stop aging" {
+  detector = Detector { width: 36, height: 21, channels: 3 }
+  _ = round_trip(detector, reads_of(detector, Scene { stars: 0.02, rays: 0.01 }, 100), 300)
+}
+
+test "a dark exposure costs little more than its read noise" {
+  // Noise of 7 counts has an entropy of 4.86 bits, and a forecast from 20 reads adds 0.15.
+  expect bits_per_count(Scene { ..calm, sky: 0.0 }) < 5.25
+}
+
+test "a bright exposure costs little more than its photon noise" {
+  // With the read noise of two reads, a step varies by 24.5 counts, which is 6.66 bits.
+  expect bits_per_count(Scene { ..calm, sky: 1000.0 }) < 6.95
+}
+
+test "random bytes grow by less than a tenth" {
+  var rng = random.new(1), reads = List<List<u8>>()
+  for _ in 0..20 { reads.push(rng.bytes(small.read_bytes())) }
+  expect round_trip(small, reads).sum() < 22 * small.read_bytes()
+}
+
+test "a changed byte never gives a wrong read" (position: u16, byte: u8) {
+  detector = Detector { width: 8, height: 4, channels: 2 }
+  reads = reads_of(detector, Scene {}, 4)
+  var packer = Exposure(detector, 16), unpacker = Exposure(detector, 16)
+  for raw in reads[..3] { _ = unpacker.unpack(packer.pack(raw)) }
+  var packed = packer.pack(reads[3])
+  packed[Int(position) % packed.size] = byte
+  expect (unpacker.unpack(packed) else reads[3]) == reads[3]
+}
+
+test "a packed read of the wrong size is refused" {
+  detector = Detector { width: 4, height: 4, channels: 1 }
+  var packer = Exposure(detector, 8)
+  packed = packer.pack(reads_of(detector, Scene {}, 1)[0])
+  var unpacker = Exposure(detector, 8)
+  for size in 0..packed.size { expect unpacker.unpack(packed[..size]) is none }
+  expect unpacker.unpack(concat([packed, [0]])) is none
+  expect unpacker.bands.is_empty()
+}
