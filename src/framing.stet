@@ -1,0 +1,88 @@
+// The layout of a packed file. It's only ever added to, and nothing in it refers to what comes
+// later, so a file that's cut anywhere still has every record before the cut. Numbers are
+// little-endian.
+//
+//   header    "RAMP", then a u16 each for the version, width, height and channels, and a seal
+//   records   one for each read, and then one that ends the exposure:
+//     u32       0 for a read, or 1 for the end
+//     u64       the size of the contents
+//     u32       their CRC-32C
+//     u32       a seal
+//     contents  a packed read, or at the end, the raw bytes of an unfinished one
+//
+// A seal is the CRC-32C of the fields before it, carried on from the seal before. So a record
+// that's lost or out of place is noticed, and a damaged size isn't mistaken for a file that stops
+// early.
+
+import crc
+import ./detector { Detector }
+
+const magic = "RAMP"
+const version = 1
+pub const header_bytes = 16
+const record_head_bytes = 20
+
+pub type Seal = distinct u32
+
+pub data Header { detector: Detector, seal: Seal }
+pub type HeaderProblem = cut_short | foreign | other_version(u16) | damaged
+
+// Returns the header, and its seal.
+pub fn header(detector: Detector) -> (List<u8>, Seal) {
+  var bytes = copy magic.bytes
+  for n in [version, detector.width, detector.height, detector.channels] { bytes.put_le16(u16(n)) }
+  seal = crc.crc32c(0, bytes)
+  bytes.put_le32(seal)
+  (bytes, Seal(seal))
+}
+
+pub fn parse_header(bytes: [u8]) -> Header fails HeaderProblem {
+  if not magic.bytes.starts_with(bytes.first_items(magic.size)) { fail :foreign }
+  if bytes.size < header_bytes { fail :cut_short }
+  seal = bytes.load_le32(12)
+  if crc.crc32c(0, bytes[..12]) != seal { fail :damaged }
+  if bytes.load_le16(4) != version { fail :other_version(bytes.load_le16(4)) }
+  detector =
+    Detector.checked(bytes.load_le16(6), bytes.load_le16(8), bytes.load_le16(10)) else fail :damaged
+  Header { detector, seal: Seal(seal) }
+}
+
+pub type Kind = read | end
+
+// Returns the record that follows the one with this seal, and its own seal.
+pub fn record(kind: Kind, contents: [u8], previous: Seal) -> (List<u8>, Seal) {
+  var bytes = List<u8>()
+  bytes.put_le32(if kind is :read { 0 } else { 1 })
+  bytes.put_le64(u64(contents.size))
+  bytes.put_le32(crc.crc32c(0, contents))
+  seal = crc.crc32c(u32(previous), bytes)
+  bytes.put_le32(seal)
+  bytes.extend(contents)
+  (bytes, Seal(seal))
+}
+
+pub data Record { kind: Kind, contents: [u8], seal: Seal }
+
+pub fn Record.size(self) -> Int { record_head_bytes + @contents.size }
+
+// `needs` has the least number of bytes that could be a whole record.
+pub type Parsed = whole(Record) | needs(Int) | damaged
+
+// Parses the record that the bytes begin with.
+pub fn parse_record(bytes: [u8], previous: Seal) -> Parsed {
+  if bytes.size < record_head_bytes { return :needs(record_head_bytes) }
+  seal = bytes.load_le32(16)
+  if crc.crc32c(u32(previous), bytes[..16]) != seal { return :damaged }
+  kind: Kind = match bytes.load_le32(0) {
+    0 => :read
+    1 => :end
+    else => return :damaged
+  }
+
+  size = Size.of(bytes.load_le64(4)) else return :damaged
+  end = record_head_bytes + size
+  if bytes.size < end { return :needs(end) }
+  contents = bytes[record_head_bytes..end]
+  if crc.crc32c(0, contents) != bytes.load_le32(12) { return :damaged }
+  :whole(Record { kind, contents, seal: Seal(seal) })
+}
