@@ -1,17 +1,29 @@
-// The rampack command. This is the only module that touches files.
+// The rampack command.
 
 import cli
 import io
 import ./camera { Camera, Scene }
 import ./detector { Detector, Extent }
+import ./files { Output, Packing, Problem, Unpacking }
 
-// Packs infrared exposures that are read many times as they fill, and restores them exactly.
+// Packs infrared exposures that are read many times as they fill, and restores them exactly. A raw
+// file is one read after another, as rows of 16-bit little-endian counts. Any file can be -.
 data Options { command: Command }
 
 Options is cli.Cli { command as "COMMAND" }
 
 type Command =
-  | simulate(raw: cli.FileOrDash, Simulation)  // write the raw reads of a made-up field of stars
+  | pack(raw: cli.FileOrDash, packed: cli.FileOrDash, Shape)  // pack raw reads as they arrive
+  | unpack(packed: cli.FileOrDash, raw: cli.FileOrDash)       // restore every complete read
+  | simulate(raw: cli.FileOrDash, Simulation)                 // make up a field of stars
+
+data Shape {
+  width: Extent,         // pixels in a row
+  height: Extent,        // rows in a read
+  channels: Extent = 1,  // readout channels, as strips of columns
+} where width % channels == 0, "--width has to be a multiple of --channels"
+
+Shape is cli.Cli {}
 
 data Simulation {
   width: Extent,         // pixels in a row
@@ -24,19 +36,38 @@ data Simulation {
 
 Simulation is cli.Cli {}
 
-// Standard output, or a new file.
-type Output { file: io.File? }
+const exit_failed = 1
+const exit_stopped_early = 3
 
-fn Output.create(name: cli.FileOrDash) -> Output {
-  path = name.path() else return Output { file: none }
-  Output { file: io.create_new(path, none) }
+fn pack(raw: Path?, packed: Path?, shape: Shape) {
+  detector = Detector { width: shape.width, height: shape.height, channels: shape.channels }
+  size = detector.read_bytes()
+  var input = io.reader_or_stdin(raw)
+  var packing = Packing.create(packed, detector)
+  while input.fill(size) >= size {
+    packing.add_read(input.buffered()[..size])
+    input.skip(size)
+  }
+
+  unfinished = input.buffered()
+  packing.finish(unfinished)
+  if not unfinished.is_empty() {
+    Log.line("rampack: the last read has only {unfinished.size} of {size} bytes, which were kept")
+  }
 }
 
-fn Output.add(self, bytes: [u8]) {
-  if @file is some(file) { file.add(bytes) } else { io.write_stdout(bytes) }
+fn unpack(packed: Path?, raw: Path?) {
+  var unpacking = Unpacking.open(packed)
+  output = Output.create(raw)
+  loop {
+    match unpacking.next() {
+      :read(bytes) => output.add(bytes)
+      :end(unfinished) => return output.add(unfinished)
+    }
+  }
 }
 
-fn simulate_exposure(raw: cli.FileOrDash, options: Simulation) {
+fn simulate_exposure(raw: Path?, options: Simulation) {
   output = Output.create(raw)
   detector = Detector { width: options.width, height: options.height, channels: options.channels }
   var camera = Camera(detector, Scene { sky: F64(options.sky) }, options.seed)
@@ -45,12 +76,18 @@ fn simulate_exposure(raw: cli.FileOrDash, options: Simulation) {
 
 fn run(command: Command) {
   match command {
-    :simulate(raw, options) => simulate_exposure(raw, options)
+    :pack(raw, packed, shape) => pack(raw.path(), packed.path(), shape)
+    :unpack(packed, raw) => unpack(packed.path(), raw.path())
+    :simulate(raw, options) => simulate_exposure(raw.path(), options)
   }
 }
 
 fn main() -> u8 {
   options = cli.read<Options>("rampack") catch e { return cli.report(e) }
-  run(options.command) catch e { return io.report(1, "rampack: {e}") }
+  run(options.command) catch e {
+    exit_code: u8 = if e is Problem(:stops_early(_)) { exit_stopped_early } else { exit_failed }
+    return io.report(exit_code, "rampack: {e}")
+  }
+
   0
 }

@@ -1,31 +1,190 @@
 // These tests run the real main on a simulated machine.
-import server/scenarios { CommandResult, read_file, read_file_bytes, run_command, write_file }
+import server/scenarios {
+  CommandResult, read_file, read_file_bytes, run_command, start_command, write_file,
+}
 
-fn with_tool(scene: fn()) { scenarios.run(main, autostart: false, scene) }
+const shape = "--width 8 --height 4 --channels 2"
+const read_bytes = 8 * 4 * 2
 
 fn contents(path: Str) -> List<u8> { read_file_bytes(path) else panic("{path} is missing") }
 
-test "simulate writes the reads that it's asked for" with scenarios {
-  with_tool(() => {
-    expect run_command("simulate raw --width 8 --height 4 --reads 5") == CommandResult {}
-    expect contents("raw").size == 8 * 4 * 5 * 2
+// Starts with five reads in the file raw, and with those packed in the file packed.
+fn with_exposure(scene: fn()) {
+  scenarios.run(main, autostart: false, () => {
+    expect run_command("simulate raw {shape} --reads 5") == CommandResult {}
+    expect run_command("pack raw packed {shape}") == CommandResult {}
+    scene()
+  })
+}
+
+// Where the header and each record end, by the sizes that the file gives.
+fn boundaries(packed: [u8]) -> List<Int> {
+  var ends: List<Int> = [16], at = 16
+  while at < packed.size {
+    at += 20 + packed.load_le32(at + 4)
+    ends.push(at)
+  }
+
+  ends
+}
+
+fn reads_before(offset: Int, packed: [u8]) -> Int {
+  boundaries(packed)[1..6].count(end => end <= offset)
+}
+
+test "an exposure is restored exactly" with scenarios {
+  with_exposure(() => {
+    expect contents("raw").size == 5 * read_bytes
+    expect run_command("unpack packed restored") == CommandResult {}
+    expect contents("restored") == contents("raw")
+  })
+}
+
+test "pipes carry the same bytes as files" with scenarios {
+  with_exposure(() => {
+    (command, from, to) =
+      each(("pack - - {shape}", "raw", "packed"), ("unpack - -", "packed", "raw"))
+    process = start_command(command, piped_input: contents(from))
+    expect process.wait_for_exit(1m) == 0
+    expect process.stdout_bytes() == contents(to)
+  })
+}
+
+test "an exposure with no reads is restored" with scenarios {
+  with_exposure(() => {
+    expect run_command("pack - empty {shape}") == CommandResult {}
+    expect run_command("unpack empty -") == CommandResult {}
+  })
+}
+
+test "a camera that stops partway through a read loses nothing" with scenarios {
+  with_exposure(() => {
+    sent = contents("raw")[..3 * read_bytes + 7]
+    expect run_command("pack - short {shape}", input: sent) == CommandResult {
+      stderr: "rampack: the last read has only 7 of 64 bytes, which were kept\n",
+    }
+
+    expect run_command("unpack short restored") == CommandResult {}
+    expect contents("restored") == sent
+  })
+}
+
+test "a packer that's interrupted, killed or loses power leaves every complete read"
+    with scenarios {
+  with_exposure(() => {
+    raw = contents("raw")  // simulate doesn't sync its file, so a power cut would take it.
+    packer = start_command("pack - live {shape}")
+    packer.type_bytes(raw[..3 * read_bytes + 7])
+    scenarios.wait(1s)
+    match each(0..3) {
+      0 => packer.signal(:int)
+      1 => packer.signal(:kill)
+      else => scenarios.power_loss()
+    }
+
+    expect run_command("unpack live restored") == CommandResult {
+      exit_code: 3,
+      stderr: "rampack: the file stops early, after 3 complete reads\n",
+    }
+
+    expect contents("restored") == raw[..3 * read_bytes]
+  })
+}
+
+test "a disk that fails is reported, and leaves the reads before it" with scenarios {
+  with_exposure(() => {
+    packer = start_command("pack - live {shape}")
+    packer.type_bytes(contents("raw")[..2 * read_bytes])
+    scenarios.wait(1s)
+    scenarios.set_disk_fault(:full)
+    packer.type_bytes(contents("raw")[2 * read_bytes..])
+    expect packer.wait_for_exit(1m) == 1
+    scenarios.set_disk_fault(:ok)
+    expect run_command("unpack live restored").exit_code == 3
+    expect contents("restored") == contents("raw")[..2 * read_bytes]
+  })
+}
+
+test "a file that's cut at any byte gives the reads before the cut" with scenarios {
+  set_time_limit(120s)
+  with_exposure(() => {
+    packed = contents("packed")
+    for size in 0..packed.size {
+      process = start_command("unpack - -", piped_input: packed[..size])
+      expect process.wait_for_exit(1m) == 3
+      expect process.stdout_bytes() == contents("raw")[..reads_before(size, packed) * read_bytes]
+    }
+  })
+}
+
+test "a file that's changed at any byte is refused, after the reads before the change"
+    with scenarios {
+  set_time_limit(120s)
+  with_exposure(() => {
+    packed = contents("packed")
+    for at in 0..packed.size {
+      var changed = copy packed
+      changed[at] ^= u8(1) << (at % 8)
+      process = start_command("unpack - -", piped_input: changed)
+      expect process.wait_for_exit(1m) == 1
+      expect process.stdout_bytes() == contents("raw")[..reads_before(at, packed) * read_bytes]
+    }
+  })
+}
+
+test "a missing read, or bytes after the end, is damage" with scenarios {
+  with_exposure(() => {
+    packed = contents("packed")
+    ends = boundaries(packed)
+    expect run_command("unpack - a", input: concat([packed[..ends[4]], packed[ends[5]..]]))
+      == CommandResult {
+        exit_code: 1,
+        stderr: "rampack: the file is damaged, after 4 good reads\n",
+      }
+
+    expect run_command("unpack - b", input: concat([packed, packed])) == CommandResult {
+      exit_code: 1,
+      stderr: "rampack: the file is damaged, after 5 good reads\n",
+    }
+  })
+}
+
+test "an input that can't be used leaves no output" with scenarios {
+  with_exposure(() => {
+    expect run_command("unpack raw out")
+      == CommandResult { exit_code: 1, stderr: "rampack: this isn't a packed exposure\n" }
+    expect run_command("pack missing out {shape}")
+      == CommandResult { exit_code: 1, stderr: "rampack: \"missing\": no such file or folder\n" }
+    expect read_file("out") is none
   })
 }
 
 test "a shape that no array has is refused" with scenarios {
-  with_tool(() => {
-    shape =
+  with_exposure(() => {
+    command = each("simulate out", "pack raw out")
+    wrong =
       each("--width 0 --height 4", "--width 8 --height 65536", "--width 8 --height 4 --channels 3")
-    expect run_command("simulate raw {shape}").exit_code == 2
-    expect read_file("raw") is none
+    expect run_command("{command} {wrong}").exit_code == 2
+    expect read_file("out") is none
   })
 }
 
 test "a file that exists is left alone" with scenarios {
-  with_tool(() => {
+  with_exposure(() => {
     write_file("precious", "last night")
-    expect run_command("simulate precious --width 8 --height 4")
+    command =
+      each("simulate precious {shape}", "pack raw precious {shape}", "unpack packed precious")
+    expect run_command(command)
       == CommandResult { exit_code: 1, stderr: "rampack: \"precious\": it already exists\n" }
     expect read_file("precious") == "last night"
+  })
+}
+
+test "of two packers with the same output, one is refused and the other is unharmed"
+    with scenarios {
+  with_exposure(() => {
+    packers = [start_command("pack raw both {shape}"), start_command("pack raw both {shape}")]
+    expect packers.map(packer => packer.wait_for_exit(1m) else -1).sorted() == [0, 1]
+    expect contents("both") == contents("packed")
   })
 }
