@@ -24,7 +24,23 @@ pub fn Band.new(detector: Detector) -> Band {
   Band { detector, pixels: List.filled(detector.pixels(), Pixel {}.stored()) }
 }
 
+// A band that coding wouldn't shrink is kept raw, and is known by its size.
 pub fn Band.pack(edit self, raw: [u8]) -> List<u8> {
+  require raw.size == @detector.read_bytes()
+  claim result.size <= raw.size
+
+  packed = @encode(raw)
+  if packed.size < raw.size { packed } else { copy raw }
+}
+
+// Returns none if the bytes aren't a packed band. Then no more reads can be unpacked.
+pub fn Band.unpack(edit self, packed: [u8]) -> List<u8>? {
+  if packed.size != @detector.read_bytes() { return @decode(packed) }
+  _ = @encode(packed)  // This learns what the packer did.
+  copy packed
+}
+
+fn Band.encode(edit self, raw: [u8]) -> List<u8> {
   require raw.size == @detector.read_bytes()
 
   var row = Row(@detector), writer = Writer(), packed = List<u8>()
@@ -42,8 +58,7 @@ pub fn Band.pack(edit self, raw: [u8]) -> List<u8> {
   packed
 }
 
-// Returns none if the bytes aren't a packed band. Then no more reads can be unpacked.
-pub fn Band.unpack(edit self, packed: [u8]) -> List<u8>? {
+fn Band.decode(edit self, packed: [u8]) -> List<u8>? {
   var reader = try Reader.open(packed)
   var row = Row(@detector), raw = List.filled(@detector.read_bytes(), u8(0))
   row_bytes = @detector.width * count_bytes

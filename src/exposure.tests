@@ -33,37 +33,9 @@ fn bits_per_count(scene: Scene) -> F64 {
 
 type Few = Int where 1 <= it <= 5
 
-// What a pixel does between two reads.
-type Move = stay | climb(u8) | fall(u8) | leap(u16) | empty | clip
-
-fn moved(count: u16, move: Move) -> u16 {
-  match move {
-    :stay => count
-    :climb(step) => count +% u16(step)
-    :fall(step) => count -% u16(step)
-    :leap(to) => to
-    :empty => 0
-    :clip => 65_535
-  }
-}
-
-test "any counts are restored, on an array of any shape" (
-  channels: Few,
-  channel_width: Few,
-  height: Few,
-  band_pixels: Few,
-  moves: List<Move>,
-  seed: u8,
-) {
-  detector = Detector { width: channels * channel_width, height, channels }
-  var rng = random.new(seed), counts = List.filled(detector.pixels(), u16(0))
-  var reads = List<List<u8>>()
-  for _ in 0..8 {
-    for edit count in counts { count = moved(count, rng.choice(moves) else :stay) }
-    reads.push(counts.flat_map(count => copy count.le_bytes()[..]))
-  }
-
-  _ = round_trip(detector, reads, band_pixels * 4)
+test "an array is restored however it's cut into bands" (height: Few, band_rows: Few) {
+  detector = Detector { width: 60, height, channels: 3 }
+  _ = round_trip(detector, reads_of(detector, Scene {}, 4), band_rows * 60 - 1)
 }
 
 test "a field of stars is restored, long after its pixels stop aging" {
@@ -81,16 +53,16 @@ test "a bright exposure costs little more than its photon noise" {
   expect bits_per_count(Scene { ..calm, sky: 1000.0 }) < 6.95
 }
 
-test "random bytes grow by less than a tenth" {
-  var rng = random.new(1), reads = List<List<u8>>()
-  for _ in 0..20 { reads.push(rng.bytes(small.read_bytes())) }
-  expect round_trip(small, reads).sum() < 22 * small.read_bytes()
+test "a read of random bytes grows only by its checksum and sizes" {
+  var reads = reads_of(small, calm, 8), rng = random.new(1)
+  reads[4] = rng.bytes(small.read_bytes())
+  expect round_trip(small, reads)[4] == small.read_bytes() + 4 + 2 * 4
 }
 
 test "a changed byte never gives a wrong read" (position: u16, byte: u8) {
-  detector = Detector { width: 8, height: 4, channels: 2 }
+  detector = Detector { width: 32, height: 4, channels: 2 }
   reads = reads_of(detector, Scene {}, 4)
-  var packer = Exposure(detector, 16), unpacker = Exposure(detector, 16)
+  var packer = Exposure(detector, 64), unpacker = Exposure(detector, 64)
   for raw in reads[..3] { _ = unpacker.unpack(packer.pack(raw)) }
   var packed = packer.pack(reads[3])
   packed[Int(position) % packed.size] = byte

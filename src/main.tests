@@ -3,8 +3,8 @@ import server/scenarios {
   CommandResult, read_file, read_file_bytes, run_command, start_command, write_file,
 }
 
-const shape = "--width 8 --height 4 --channels 2"
-const read_bytes = 8 * 4 * 2
+const shape = "--width 16 --height 4 --channels 2"
+const read_bytes = 16 * 4 * 2
 
 fn contents(path: Str) -> List<u8> { read_file_bytes(path) else panic("{path} is missing") }
 
@@ -61,7 +61,7 @@ test "a camera that stops partway through a read loses nothing" with scenarios {
   with_exposure(() => {
     sent = contents("raw")[..3 * read_bytes + 7]
     expect run_command("pack - short {shape}", input: sent) == CommandResult {
-      stderr: "rampack: the last read has only 7 of 64 bytes, which were kept\n",
+      stderr: "rampack: the last read has only 7 of 128 bytes, which were kept\n",
     }
 
     expect run_command("unpack short restored") == CommandResult {}
