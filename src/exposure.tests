@@ -53,6 +53,11 @@ test "a bright exposure costs little more than its photon noise" {
   expect bits_per_count(Scene { ..calm, sky: 1000.0 }) < 6.95
 }
 
+test "a cosmic ray costs a few bytes, once" {
+  extra_bits = bits_per_count(Scene { ..calm, rays: 0.005 }) - bits_per_count(calm)
+  expect extra_bits / 0.005 < 40.0
+}
+
 test "a read of random bytes grows only by its checksum and sizes" {
   var reads = reads_of(small, calm, 8), rng = random.new(1)
   reads[4] = rng.bytes(small.read_bytes())

@@ -20,7 +20,13 @@ pub type Noise = i32 where -128 <= it <= 127
 pub const max_unrest = 1023
 pub type Unrest = i32 where -max_unrest <= it <= max_unrest
 
-pub data Pixel { level: Level = 0, slope: Slope = 0, noise: Noise = 0, age: Age = 0 }
+pub data Pixel {
+  level: Level = 0,
+  slope: Slope = 0,
+  noise: Noise = 0,
+  age: Age = 0,
+  has_jumped: Bool = false,  // in its latest read
+}
 
 // A Pixel in the eight bytes that are kept between reads.
 pub type Stored { level_and_noise: u32, slope_and_age: i32 }
@@ -28,7 +34,7 @@ pub type Stored { level_and_noise: u32, slope_and_age: i32 }
 pub inline fn Pixel.stored(self) -> Stored {
   Stored {
     level_and_noise: (u32(@level) << 8) | u32(@noise + 128),
-    slope_and_age: @slope * 128 + @age,
+    slope_and_age: @slope * 128 + (if @has_jumped { 64 } else { 0 }) + @age,
   }
 }
 
@@ -38,6 +44,7 @@ pub inline fn Stored.pixel(self) -> Pixel {
     slope: @slope_and_age >> 7,
     noise: i32(@level_and_noise & 255) - 128,
     age: @slope_and_age & max_age,
+    has_jumped: @slope_and_age & 64 != 0,
   }
 }
 
@@ -93,15 +100,51 @@ pub inline fn Pixel.surprise(self, reading: Reading) -> Surprise {
   if @is_clipped() { usual_surprise } else { min(surprise, max_surprise) }
 }
 
+// How far the count is above the one that was expected.
+pub inline fn Pixel.step(self, reading: Reading) -> i32 {
+  i32(reading.count) - i32(@expected_count(reading.forecast))
+}
+
+// Whether the count is too far from the pixel's line to be noise.
+inline fn Pixel.jumps(self, reading: Reading) -> Bool {
+  (@age >= age_with_slope) & scales.is_event(@step(reading), reading.scale)
+}
+
+// A second jump in a row means that the slope is wrong, as it is when a pixel has filled.
+inline fn Pixel.needs_new_slope(self, reading: Reading) -> Bool {
+  (@age < age_with_slope) | (@has_jumped & @jumps(reading))
+}
+
+// A ray can only add charge. A lone jump downward is treated in the same way, but isn't called one.
+pub inline fn Pixel.is_hit_by_ray(self, reading: Reading) -> Bool {
+  @jumps(reading) & (not @has_jumped) & (@step(reading) > 0)
+}
+
 pub inline fn Pixel.after(self, reading: Reading) -> Pixel {
-  step = i32(reading.count) - i32(@expected_count(reading.forecast))
-  is_lost = (@age < age_with_slope) | scales.is_event(step, reading.scale)
-  next = if is_lost { @restarted(reading) } else { @corrected(reading) }
+  claim if @is_hit_by_ray(reading) {
+    result.slope == @slope and result.level == Int(reading.count) * one_count
+  }
+
+  jumps = @jumps(reading)
+  next = if @needs_new_slope(reading) {
+    @restarted(reading)
+  } else if jumps {
+    @shifted(reading)
+  } else {
+    @corrected(reading)
+  }
+
   Pixel {
     ..next,
     level: if reading.count == max_count { max_level } else { next.level },
     noise: if @age < age_with_slope { @noise } else { @noise_after(@surprise(reading)) },
+    has_jumped: jumps,
   }
+}
+
+// Moves the whole line, so that it passes through the read.
+inline fn Pixel.shifted(self, reading: Reading) -> Pixel {
+  Pixel { ..self, level: i32(reading.count) * one_count }
 }
 
 // Moves the level and the slope a part of the way toward the read.

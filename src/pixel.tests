@@ -44,6 +44,28 @@ test "a pixel learns how noisy it is" {
   expect tracked(noisy_ramp(0, 24.0)).noise > 32
 }
 
+test "after a cosmic ray, the ramp carries on from its new level" {
+  before = tracked(ramp(5000, 30, 10))
+  expect before.is_hit_by_ray(before.reading(5300 + 800))
+  hit = before.after(before.reading(5300 + 800))
+  expect hit.slope == before.slope
+  expect hit.next_count() == 5330 + 800
+}
+
+test "noise, a fall and a first step aren't cosmic rays" {
+  settled = tracked(ramp(5000, 30, 10))
+  expect not settled.is_hit_by_ray(settled.reading(5300 + 30))
+  expect not settled.is_hit_by_ray(settled.reading(5300 - 800))
+  young = tracked([5000])
+  expect not young.is_hit_by_ray(young.reading(9000))
+}
+
+test "a pixel recovers from rays in any two reads" {
+  (first, second) = (each(1..8), each(1..8))
+  counts = List.filled_by(12, i => 5000 + 30 * i + 900 * Int(i >= first) + 2500 * Int(i >= second))
+  expect tracked(counts).next_count() == 5000 + 30 * 12 + 3400
+}
+
 test "a ramp that stops is soon expected to stay there" {
   expect tracked(ramp(5000, 900, 20) + [22_500, 22_500]).next_count() == 22_500
 }
