@@ -3,9 +3,12 @@
 // Packing and unpacking take the same steps for each row: forecast it, code how it differs from the
 // forecast, and learn from it. Only the middle step has a direction.
 
+import ./channels { Offsets }
 import ./detector { Detector, count_bytes }
-import ./gains { Age, age_with_slope, max_age, spreads_per_octave }
-import ./pixel { Forecast, Pixel, Reading, Stored, Unrest, max_unrest, usual_surprise }
+import ./gains { Age, Gains, age_with_slope, max_age, spreads_per_octave }
+import ./pixel {
+  Forecast, Pixel, Reading, Stored, Unrest, expected_count, max_unrest, usual_surprise,
+}
 import ./residuals { Reader, Writer }
 import ./scales { Scale }
 
@@ -44,11 +47,15 @@ fn Band.encode(edit self, raw: [u8]) -> List<u8> {
   require raw.size == @detector.read_bytes()
 
   var row = Row(@detector), writer = Writer(), packed = List<u8>()
+  var offsets = Offsets(@detector.channels)
   row_bytes = @detector.width * count_bytes
   for y in 0..@detector.height {
     @forecast_row(y, edit row)
     load_counts(raw[y * row_bytes..(y + 1) * row_bytes], edit row.counts)
-    subtract(row.counts, row.expected, edit row.residuals)
+    find_misses(row.counts, row.aims, edit row.misses)
+    offsets.put(row.misses, row.scales, edit writer)
+    offsets.spread(edit row.offsets)
+    subtract(row.counts, row.aims, row.offsets, edit row.residuals)
     writer.put_row(row.residuals, row.scales)
     @learn_row(y, row)
   }
@@ -61,11 +68,14 @@ fn Band.encode(edit self, raw: [u8]) -> List<u8> {
 fn Band.decode(edit self, packed: [u8]) -> List<u8>? {
   var reader = try Reader.open(packed)
   var row = Row(@detector), raw = List.filled(@detector.read_bytes(), u8(0))
+  var offsets = Offsets(@detector.channels)
   row_bytes = @detector.width * count_bytes
   for y in 0..@detector.height {
     @forecast_row(y, edit row)
+    offsets.get(edit reader)
+    offsets.spread(edit row.offsets)
     reader.get_row(row.scales, edit row.residuals)
-    add(row.expected, row.residuals, edit row.counts)
+    add(row.aims, row.offsets, row.residuals, edit row.counts)
     store_counts(row.counts, edit raw[y * row_bytes..(y + 1) * row_bytes])
     @learn_row(y, row)
   }
@@ -78,7 +88,9 @@ fn Band.decode(edit self, packed: [u8]) -> List<u8>? {
 type Row {
   forecasts: List<Forecast>,
   scales: List<Scale>,
-  expected: List<u16>,
+  aims: List<i32>,
+  misses: List<i32>,
+  offsets: List<i16>,
   residuals: List<i16>,
   counts: List<u16>,
 }
@@ -87,7 +99,9 @@ fn Row.new(detector: Detector) -> Row {
   Row {
     forecasts: List.filled(detector.width, Pixel {}.forecast()),
     scales: List.filled(detector.width, Scale(0)),
-    expected: List.filled(detector.width, u16(0)),
+    aims: List.filled(detector.width, i32(0)),
+    misses: List.filled(detector.width, i32(0)),
+    offsets: List.filled(detector.width, i16(0)),
     residuals: List.filled(detector.width, i16(0)),
     counts: List.filled(detector.width, u16(0)),
   }
@@ -101,13 +115,19 @@ fn Band.forecast_row(edit self, y: Size, edit row: Row) {
   }
 
   forecast(@pixels[start..end], edit row.forecasts)
-  predict(@pixels[start..end], row.forecasts, @unrest, edit row.expected, edit row.scales)
+  predict(@pixels[start..end], row.forecasts, @unrest, edit row.aims, edit row.scales)
 }
 
 fn Band.learn_row(edit self, y: Size, row: Row) {
   start = y * @detector.width
-  surprise =
-    learn(edit @pixels[start..start + @detector.width], row.forecasts, row.scales, row.counts)
+  surprise = learn(
+    edit @pixels[start..start + @detector.width],
+    row.forecasts,
+    row.scales,
+    row.counts,
+    row.offsets,
+    gains.for_pixel(@reads, 0),
+  )
 
   @unrest = unrest_after(@unrest, surprise, @detector.width)
 }
@@ -139,15 +159,15 @@ simd fn predict(
   pixels: [Stored],
   forecasts: [Forecast],
   unrest: Unrest,
-  edit expected: [u16],
+  edit aims: [i32],
   edit row_scales: [Scale],
 ) {
-  require forecasts.size == pixels.size, expected.size == pixels.size
+  require forecasts.size == pixels.size, aims.size == pixels.size
   require row_scales.size == pixels.size
 
   for x in 0..pixels.size {
     known = pixels[x].pixel()
-    expected[x] = known.expected_count(forecasts[x])
+    aims[x] = known.aim(forecasts[x])
     row_scales[x] = known.scale(forecasts[x], unrest)
   }
 }
@@ -158,14 +178,23 @@ simd fn learn(
   forecasts: [Forecast],
   row_scales: [Scale],
   counts: [u16],
+  offsets: [i16],
+  shared: Gains,
 ) -> Int {
-  require pixels.size <= 65_535
+  require pixels.size <= 65_535, offsets.size == pixels.size
   require forecasts.size == pixels.size, row_scales.size == pixels.size, counts.size == pixels.size
 
   var surprise: i32 = 0
   for x in 0..pixels.size {
     known = pixels[x].pixel()
-    reading = Reading { forecast: forecasts[x], scale: row_scales[x], count: counts[x] }
+    reading = Reading {
+      forecast: forecasts[x],
+      scale: row_scales[x],
+      count: counts[x],
+      offset: offsets[x],
+      shared,
+    }
+
     surprise += known.surprise(reading)
     pixels[x] = known.after(reading).stored()
   }
@@ -173,17 +202,27 @@ simd fn learn(
   surprise
 }
 
-// Residuals wrap, so any count can be reached from any forecast.
-simd fn subtract(counts: [u16], expected: [u16], edit residuals: [i16]) {
-  require expected.size == counts.size, residuals.size == counts.size
+simd fn find_misses(counts: [u16], aims: [i32], edit misses: [i32]) {
+  require aims.size == counts.size, misses.size == counts.size
 
-  for x in 0..counts.size { residuals[x] = i16.wrap(counts[x] -% expected[x]) }
+  for x in 0..counts.size { misses[x] = i32(counts[x]) - aims[x] }
 }
 
-simd fn add(expected: [u16], residuals: [i16], edit counts: [u16]) {
-  require expected.size == counts.size, residuals.size == counts.size
+// Residuals wrap, so any count can be reached from any forecast.
+simd fn subtract(counts: [u16], aims: [i32], offsets: [i16], edit residuals: [i16]) {
+  require aims.size == counts.size, offsets.size == counts.size, residuals.size == counts.size
 
-  for x in 0..counts.size { counts[x] = expected[x] +% u16.wrap(residuals[x]) }
+  for x in 0..counts.size {
+    residuals[x] = i16.wrap(counts[x] -% expected_count(aims[x], offsets[x]))
+  }
+}
+
+simd fn add(aims: [i32], offsets: [i16], residuals: [i16], edit counts: [u16]) {
+  require aims.size == counts.size, offsets.size == counts.size, residuals.size == counts.size
+
+  for x in 0..counts.size {
+    counts[x] = expected_count(aims[x], offsets[x]) +% u16.wrap(residuals[x])
+  }
 }
 
 simd fn load_counts(raw: [u8], edit counts: [u16]) {

@@ -1,6 +1,7 @@
 import random
 
 type Few = Int where 1 <= it <= 5
+type Width = Int where 1 <= it <= 20
 
 // What a pixel does between two reads.
 type Move = stay | climb(u8) | fall(u8) | leap(u16) | empty | clip
@@ -19,7 +20,7 @@ fn moved(count: u16, move: Move) -> u16 {
 // Bands this small would often be kept raw, so this codes them as well.
 test "any counts are restored, in a band of any shape" (
   channels: Few,
-  channel_width: Few,
+  channel_width: Width,
   height: Few,
   moves: List<Move>,
   seed: u8,

@@ -25,7 +25,8 @@ fn round_trip(detector: Detector, reads: [List<u8>], band_pixels: Size = 1024) -
   sizes
 }
 
-// What a count costs in the last 20 of 30 reads.
+// What a count costs in the last 20 of 30 reads. On so small an array, about 0.15 bits of that is
+// the read's checksum and sizes.
 fn bits_per_count(scene: Scene) -> F64 {
   sizes = round_trip(small, reads_of(small, scene, 30), small.pixels())
   F64(sizes[10..].sum() * 8) / F64(20 * small.pixels())
@@ -50,7 +51,12 @@ test "a dark exposure costs little more than its read noise" {
 
 test "a bright exposure costs little more than its photon noise" {
   // With the read noise of two reads, a step varies by 24.5 counts, which is 6.66 bits.
-  expect bits_per_count(Scene { ..calm, sky: 1000.0 }) < 6.95
+  expect bits_per_count(Scene { ..calm, sky: 1000.0 }) < 7.0
+}
+
+test "a channel's offset costs little, even if it's far above the noise" {
+  drifting = Scene { ..calm, channel_noise: 200.0, row_noise: 20.0 }
+  expect bits_per_count(drifting) - bits_per_count(calm) < 0.25
 }
 
 test "a cosmic ray costs a few bytes, once" {

@@ -67,9 +67,14 @@ pub inline fn Pixel.forecast(self) -> Forecast {
 // A pixel at the top of the converter's range has no noise, and is expected to stay there.
 inline fn Pixel.is_clipped(self) -> Bool { (@level == max_level) & (@age >= age_with_slope) }
 
-pub inline fn Pixel.expected_count(self, forecast: Forecast) -> u16 {
-  count = (@level + forecast.rise + one_count / 2) >> 8
-  u16(if @is_clipped() { max_count } else { count.clamp(0, max_count) })
+// The count that's expected before the channel's offset is added. It may be out of range, and for a
+// clipped pixel it's so high that no offset brings it back.
+pub inline fn Pixel.aim(self, forecast: Forecast) -> i32 {
+  if @is_clipped() { 2 * max_count } else { (@level + forecast.rise + one_count / 2) >> 8 }
+}
+
+pub inline fn expected_count(aim: i32, offset: i16) -> u16 {
+  u16((aim + i32(offset)).clamp(0, max_count))
 }
 
 pub inline fn Pixel.scale(self, forecast: Forecast, unrest: Unrest) -> Scale {
@@ -85,10 +90,23 @@ pub type Surprise = i32 where 0 <= it <= max_surprise
 pub const usual_surprise = 51
 
 // All that's known of a pixel's read, once its count is.
-pub data Reading { forecast: Forecast, scale: Scale, count: u16 }
+//
+// A channel's offset is measured against its pixels' lines, so it includes any error that those
+// share. `shared` are the gains by which the offset corrects that. Without it, the offsets of the
+// first two reads would stay in every slope for good.
+pub data Reading { forecast: Forecast, scale: Scale, count: u16, offset: i16, shared: Gains }
+
+inline fn Reading.without_offset(self) -> i32 { (i32(@count) - i32(@offset)) * one_count }
+inline fn Reading.shared_level(self) -> i32 { i32(@offset) * @shared.level() }
+inline fn Reading.shared_slope(self) -> i32 { rounded(i32(@offset) * @shared.slope(), 4) }
+
+// The level that the pixel is at, going by this read alone.
+pub inline fn Reading.level(self) -> Level {
+  if @count == max_count { max_level } else { to_level(@without_offset() + @shared_level()) }
+}
 
 inline fn Pixel.miss(self, reading: Reading) -> i32 {
-  i32(reading.count) * one_count - @level - reading.forecast.rise
+  reading.without_offset() - @level - reading.forecast.rise
 }
 
 pub inline fn Pixel.surprise(self, reading: Reading) -> Surprise {
@@ -102,7 +120,7 @@ pub inline fn Pixel.surprise(self, reading: Reading) -> Surprise {
 
 // How far the count is above the one that was expected.
 pub inline fn Pixel.step(self, reading: Reading) -> i32 {
-  i32(reading.count) - i32(@expected_count(reading.forecast))
+  i32(reading.count) - i32(expected_count(@aim(reading.forecast), reading.offset))
 }
 
 // Whether the count is too far from the pixel's line to be noise.
@@ -121,9 +139,7 @@ pub inline fn Pixel.is_hit_by_ray(self, reading: Reading) -> Bool {
 }
 
 pub inline fn Pixel.after(self, reading: Reading) -> Pixel {
-  claim if @is_hit_by_ray(reading) {
-    result.slope == @slope and result.level == Int(reading.count) * one_count
-  }
+  claim if @is_hit_by_ray(reading) { result.slope == @slope and result.level == reading.level() }
 
   jumps = @jumps(reading)
   next = if @needs_new_slope(reading) {
@@ -136,7 +152,6 @@ pub inline fn Pixel.after(self, reading: Reading) -> Pixel {
 
   Pixel {
     ..next,
-    level: if reading.count == max_count { max_level } else { next.level },
     noise: if @age < age_with_slope { @noise } else { @noise_after(@surprise(reading)) },
     has_jumped: jumps,
   }
@@ -144,7 +159,7 @@ pub inline fn Pixel.after(self, reading: Reading) -> Pixel {
 
 // Moves the whole line, so that it passes through the read.
 inline fn Pixel.shifted(self, reading: Reading) -> Pixel {
-  Pixel { ..self, level: i32(reading.count) * one_count }
+  Pixel { ..self, level: reading.level() }
 }
 
 // Moves the level and the slope a part of the way toward the read.
@@ -154,16 +169,25 @@ inline fn Pixel.corrected(self, reading: Reading) -> Pixel {
   trust = reading.forecast.gains
   level = @level + reading.forecast.rise + rounded(miss * trust.level(), level_gain_bits - 4)
   slope = @slope + rounded(miss * trust.slope(), slope_gain_bits - 4)
-  Pixel { ..self, level: to_level(level), slope: to_slope(slope), age: min(@age + 1, max_age) }
+  Pixel {
+    ..self,
+    level: if reading.count == max_count {
+      max_level
+    } else {
+      to_level(level + reading.shared_level())
+    },
+    slope: to_slope(slope + reading.shared_slope()),
+    age: min(@age + 1, max_age),
+  }
 }
 
 // Starts a new line, through this read and the one before.
 inline fn Pixel.restarted(self, reading: Reading) -> Pixel {
-  level = i32(reading.count) * one_count
+  rise = reading.without_offset() - @level + reading.shared_slope()
   Pixel {
     ..self,
-    level,
-    slope: if @age == 0 { 0 } else { level - @level },
+    level: reading.level(),
+    slope: if @age == 0 { 0 } else { to_slope(rise) },
     age: min(@age + 1, age_with_slope),
   }
 }

@@ -3,12 +3,13 @@ import random
 // That of a read noise of eight counts.
 const unrest: Unrest = 6 * gains.spreads_per_octave
 
-fn Pixel.reading(self, count: Int) -> Reading {
+fn Pixel.reading(self, count: Int, offset: i16 = 0) -> Reading {
+  shared = gains.for_pixel(@age, 0)
   forecast = @forecast()
-  Reading { forecast, scale: @scale(forecast, unrest), count: u16(count) }
+  Reading { forecast, scale: @scale(forecast, unrest), count: u16(count), offset, shared }
 }
 
-fn Pixel.next_count(self) -> Int { @expected_count(@forecast()) }
+fn Pixel.next_count(self) -> Int { expected_count(@aim(@forecast()), 0) }
 
 fn tracked(counts: [Int]) -> Pixel {
   var pixel = Pixel {}
@@ -66,6 +67,22 @@ test "a pixel recovers from rays in any two reads" {
   expect tracked(counts).next_count() == 5000 + 30 * 12 + 3400
 }
 
+test "a channel's offset isn't a cosmic ray, and doesn't hide one" {
+  settled = tracked(ramp(5000, 30, 10))
+  expect not settled.is_hit_by_ray(settled.reading(5300 + 800, offset: 800))
+  hidden = settled.reading(5300, offset: -800)
+  expect settled.is_hit_by_ray(hidden) and settled.after(hidden).slope == settled.slope
+}
+
+test "an offset in the second read doesn't stay in the slope" {
+  var pixel = tracked([5000, 5030 + 200])
+  for count in ramp(5060, 30, 30) {
+    pixel = pixel.after(pixel.reading(count, offset: i16(count - pixel.next_count())))
+  }
+
+  expect (pixel.slope - 30 * one_count).abs() < 2 * one_count
+}
+
 test "a ramp that stops is soon expected to stay there" {
   expect tracked(ramp(5000, 900, 20) + [22_500, 22_500]).next_count() == 22_500
 }
@@ -81,6 +98,6 @@ test "a new pixel borrows its neighbor's level, and then its slope" {
   expect tracked([500, 510]).seeded(tracked([900, 930, 960])).next_count() == 520
 }
 
-test "no pixel and count can overflow" (pixel: Pixel, count: u16, scale: Scale) {
-  _ = pixel.after(Reading { forecast: pixel.forecast(), scale, count })
+test "no pixel and count can overflow" (pixel: Pixel, count: u16, offset: i16, scale: Scale) {
+  _ = pixel.after(Reading { ..pixel.reading(count, offset), scale })
 }

@@ -27,6 +27,16 @@ inline fn share_of(slots: Slots, low: u32, scale: Scale) -> Share {
 
 inline fn event_share(size: u32) -> Share { Share { start: size, size: 1, precision: event_bits } }
 
+pub type Chance = u32 where 0 < it < slot_count
+
+inline fn flag_share(flag: Bool, chance: Chance) -> Share {
+  Share {
+    start: if flag { 0 } else { chance },
+    size: if flag { chance } else { slot_count - chance },
+    precision: slot_bits,
+  }
+}
+
 pub type Writer { lanes: [Encoder; lane_count] }
 
 pub fn Writer.new() -> Writer {
@@ -44,6 +54,12 @@ inline fn put(edit lane: Encoder, residual: i16, scale: Scale) {
   parts = scales.split(residual, scale)
   lane.put(share_of(tables[scales.table_index(scale)].slots[parts.symbol], parts.low, scale))
   if parts.symbol == event_symbol { lane.put(event_share(u16.wrap(residual))) }
+}
+
+// Writes a flag that's true `chance` times in 4,096.
+pub fn Writer.put_flag(edit self, flag: Bool, chance: Chance) {
+  @lanes[0].reserve(1)
+  @lanes[0].put(flag_share(flag, chance))
 }
 
 pub fn Writer.finish(self, edit out: List<u8>) {
@@ -95,6 +111,12 @@ inline fn get(edit lane: Decoder, bytes: [u8], scale: Scale) -> i16 {
   size = lane.peek(event_bits)
   lane.skip(bytes, event_share(size))
   i16.wrap(size)
+}
+
+pub fn Reader.get_flag(edit self, chance: Chance) -> Bool {
+  flag = @lanes[0].peek(slot_bits) < chance
+  @lanes[0].skip(@bytes, flag_share(flag, chance))
+  flag
 }
 
 pub fn Reader.is_finished(self) -> Bool {

@@ -1,0 +1,76 @@
+// The offset that the pixels of a readout channel share. It's new in each read, and wanders as the
+// read goes on, so there's one for each channel in each row.
+//
+// The packer measures the offsets, and writes how they differ from those of the row above. A poor
+// measure only costs bits, since the unpacker takes what it's told.
+
+import ./residuals { Reader, Writer }
+import ./scales { Scale }
+import ./series { Series }
+
+// With fewer pixels than this, an offset can't be told from one pixel's noise or a cosmic ray.
+const min_channel_width = 9
+
+// Returns the offset of one channel in one row, given how far each count is from its forecast.
+simd fn measure(misses: [i32], row_scales: [Scale], previous: i16) -> i16 {
+  require misses.size == row_scales.size, misses.size <= 65_535
+
+  if misses.size < min_channel_width { return 0 }
+
+  // The mean leaves out bright pixels, whose noise would swamp it, and any that are far from the
+  // rest.
+  center = i16.of(rough_median(misses.size, x => misses[x])) else previous
+  typical: Scale = u8(rough_median(misses.size, x => i32(row_scales[x])))
+  deviation = scales.deviation(typical)
+  reach = min(deviation / 32 + 1, 32_767)
+  var sum: i32 = 0, count: i32 = 0
+  for x in 0..misses.size {
+    distance = misses[x] - i32(center)
+    is_used = (-reach <= distance) & (distance <= reach) & (i32(row_scales[x]) <= i32(typical) + 3)
+    sum += if is_used { distance } else { 0 }
+    count += if is_used { 1 } else { 0 }
+  }
+
+  if count == 0 { return previous }
+  mean = i16.of(Int(center) + (2 * Int(sum) + count).floor_div(2 * Int(count))) else center
+
+  // A change takes about five bits to write, which it only saves beyond 2.6 standard errors.
+  change = (Int(mean) - previous) * 128
+  if change * change * count > 7 * Int(deviation) * deviation { mean } else { previous }
+}
+
+// The median of three medians, of nine items that are spread evenly.
+inline fn rough_median(size: Size, item: fn(Int) -> i32) -> i32 {
+  var medians = [i32(0); 3]
+  for i in 0..3 {
+    medians[i] = median(item(i * size / 9), item((i + 3) * size / 9), item((i + 6) * size / 9))
+  }
+
+  median(medians[0], medians[1], medians[2])
+}
+
+inline fn median(a: i32, b: i32, c: i32) -> i32 { max(min(a, b), min(max(a, b), c)) }
+
+// The latest row's offsets, in counts.
+pub type Offsets { series: Series }
+
+pub fn Offsets.new(channels: Size) -> Offsets { Offsets { series: Series(channels) } }
+
+// Measures a row's offsets, and writes them.
+pub fn Offsets.put(edit self, misses: [i32], row_scales: [Scale], edit writer: Writer) {
+  width = misses.size / @series.values.size
+  measured = List.filled_by(@series.values.size, channel => {
+    start = channel * width
+    measure(misses[start..start + width], row_scales[start..start + width], @series.values[channel])
+  })
+
+  @series.put(measured, edit writer)
+}
+
+pub fn Offsets.get(edit self, edit reader: Reader) { @series.get(edit reader) }
+
+// Gives each pixel of a row the offset of its channel.
+pub simd fn Offsets.spread(self, edit row: [i16]) {
+  width = row.size / @series.values.size
+  for channel, offset in @series.values { row[channel * width..(channel + 1) * width].fill(offset) }
+}

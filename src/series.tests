@@ -1,0 +1,21 @@
+// Returns the size of what was written, and expects it to be read back.
+fn round_trip(rows: [[i16; 3]]) -> Int {
+  var written = Series(3), writer = Writer(), bytes = List<u8>()
+  for row in rows { written.put(row, edit writer) }
+  writer.finish(edit bytes)
+
+  var series = Series(3), reader = Reader.open(bytes) else panic("the sizes add up")
+  for row in rows {
+    series.get(edit reader)
+    expect series.values == row[..]
+  }
+
+  expect reader.is_finished()
+  bytes.size
+}
+
+test "any rows are read back" (rows: List<[i16; 3]>) { _ = round_trip(rows) }
+
+test "numbers that don't change cost almost nothing" {
+  expect round_trip(List.filled(1000, [i16(5), -900, 0])) - round_trip([]) < 20
+}
