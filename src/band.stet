@@ -4,6 +4,7 @@
 // forecast, and learn from it. Only the middle step has a direction.
 
 import ./channels { Offsets }
+import ./curve { Curve, Survey, linear, min_surveyed_slope }
 import ./detector { Detector, count_bytes }
 import ./gains { Age, Gains, age_with_slope, max_age, spreads_per_octave }
 import ./pixel {
@@ -15,11 +16,15 @@ import ./scales { Scale }
 // That of a read noise of eight counts. It's corrected within a few rows.
 const first_unrest: Unrest = 6 * spreads_per_octave
 
+// One row in this many is surveyed.
+const survey_stride = 8
+
 pub type Band {
   detector: Detector,
   pixels: List<Stored>,
   reads: Age = 0,  // stops counting at max_age
   unrest: Unrest = first_unrest,
+  usual_offset: Size = 0,  // in the latest read
 }
 
 // `detector` is the shape of just this band.
@@ -27,30 +32,45 @@ pub fn Band.new(detector: Detector) -> Band {
   Band { detector, pixels: List.filled(detector.pixels(), Pixel {}.stored()) }
 }
 
+// Compares a sample of the next read with the pixels' slopes.
+pub fn Band.survey(self, raw: [u8]) -> Survey {
+  require raw.size == @detector.read_bytes()
+
+  var survey = Survey()
+  min_slope = min_surveyed_slope(@usual_offset)
+  for y in 0..@detector.height by survey_stride {
+    for at in y * @detector.width..(y + 1) * @detector.width {
+      @pixels[at].pixel().report(raw.load_le16(at * count_bytes), min_slope, edit survey)
+    }
+  }
+
+  survey
+}
+
 // A band that coding wouldn't shrink is kept raw, and is known by its size.
-pub fn Band.pack(edit self, raw: [u8]) -> List<u8> {
+pub fn Band.pack(edit self, raw: [u8], curve: Curve) -> List<u8> {
   require raw.size == @detector.read_bytes()
   claim result.size <= raw.size
 
-  packed = @encode(raw)
+  packed = @encode(raw, curve)
   if packed.size < raw.size { packed } else { copy raw }
 }
 
 // Returns none if the bytes aren't a packed band. Then no more reads can be unpacked.
-pub fn Band.unpack(edit self, packed: [u8]) -> List<u8>? {
-  if packed.size != @detector.read_bytes() { return @decode(packed) }
-  _ = @encode(packed)  // This learns what the packer did.
+pub fn Band.unpack(edit self, packed: [u8], curve: Curve) -> List<u8>? {
+  if packed.size != @detector.read_bytes() { return @decode(packed, curve) }
+  _ = @encode(packed, curve)  // This learns what the packer did.
   copy packed
 }
 
-fn Band.encode(edit self, raw: [u8]) -> List<u8> {
+fn Band.encode(edit self, raw: [u8], curve: Curve) -> List<u8> {
   require raw.size == @detector.read_bytes()
 
   var row = Row(@detector), writer = Writer(), packed = List<u8>()
   var offsets = Offsets(@detector.channels)
   row_bytes = @detector.width * count_bytes
   for y in 0..@detector.height {
-    @forecast_row(y, edit row)
+    @forecast_row(y, curve, edit row)
     load_counts(raw[y * row_bytes..(y + 1) * row_bytes], edit row.counts)
     find_misses(row.counts, row.aims, edit row.misses)
     offsets.put(row.misses, row.scales, edit writer)
@@ -60,18 +80,18 @@ fn Band.encode(edit self, raw: [u8]) -> List<u8> {
     @learn_row(y, row)
   }
 
-  @reads = min(@reads + 1, max_age)
+  @end_read(offsets)
   writer.finish(edit packed)
   packed
 }
 
-fn Band.decode(edit self, packed: [u8]) -> List<u8>? {
+fn Band.decode(edit self, packed: [u8], curve: Curve) -> List<u8>? {
   var reader = try Reader.open(packed)
   var row = Row(@detector), raw = List.filled(@detector.read_bytes(), u8(0))
   var offsets = Offsets(@detector.channels)
   row_bytes = @detector.width * count_bytes
   for y in 0..@detector.height {
-    @forecast_row(y, edit row)
+    @forecast_row(y, curve, edit row)
     offsets.get(edit reader)
     offsets.spread(edit row.offsets)
     reader.get_row(row.scales, edit row.residuals)
@@ -80,8 +100,13 @@ fn Band.decode(edit self, packed: [u8]) -> List<u8>? {
     @learn_row(y, row)
   }
 
-  @reads = min(@reads + 1, max_age)
+  @end_read(offsets)
   if reader.is_finished() { raw } else { none }
+}
+
+fn Band.end_read(edit self, offsets: Offsets) {
+  @reads = min(@reads + 1, max_age)
+  @usual_offset = offsets.usual_size()
 }
 
 // The work on one row, with an item for each pixel.
@@ -97,7 +122,10 @@ type Row {
 
 fn Row.new(detector: Detector) -> Row {
   Row {
-    forecasts: List.filled(detector.width, Pixel {}.forecast()),
+    forecasts: List.filled(detector.width, Forecast {
+      response: linear,
+      gains: gains.for_pixel(0, 0),
+    }),
     scales: List.filled(detector.width, Scale(0)),
     aims: List.filled(detector.width, i32(0)),
     misses: List.filled(detector.width, i32(0)),
@@ -107,14 +135,14 @@ fn Row.new(detector: Detector) -> Row {
   }
 }
 
-fn Band.forecast_row(edit self, y: Size, edit row: Row) {
+fn Band.forecast_row(edit self, y: Size, curve: Curve, edit row: Row) {
   start = y * @detector.width
   end = start + @detector.width
   if @reads < age_with_slope and y > 0 {
     seed(@pixels[start - @detector.width..start], edit @pixels[start..end])
   }
 
-  forecast(@pixels[start..end], edit row.forecasts)
+  forecast(@pixels[start..end], curve, edit row.forecasts)
   predict(@pixels[start..end], row.forecasts, @unrest, edit row.aims, edit row.scales)
 }
 
@@ -149,10 +177,10 @@ simd fn seed(above: [Stored], edit pixels: [Stored]) {
   }
 }
 
-simd fn forecast(pixels: [Stored], edit forecasts: [Forecast]) {
+simd fn forecast(pixels: [Stored], curve: Curve, edit forecasts: [Forecast]) {
   require forecasts.size == pixels.size
 
-  for x in 0..pixels.size { forecasts[x] = pixels[x].pixel().forecast() }
+  for x in 0..pixels.size { forecasts[x] = pixels[x].pixel().forecast(curve.responses) }
 }
 
 simd fn predict(

@@ -52,7 +52,7 @@ inline fn rough_median(size: Size, item: fn(Int) -> i32) -> i32 {
 inline fn median(a: i32, b: i32, c: i32) -> i32 { max(min(a, b), min(max(a, b), c)) }
 
 // The latest row's offsets, in counts.
-pub type Offsets { series: Series }
+pub type Offsets { series: Series, total_size: Size = 0, count: Size = 0 }
 
 pub fn Offsets.new(channels: Size) -> Offsets { Offsets { series: Series(channels) } }
 
@@ -65,9 +65,21 @@ pub fn Offsets.put(edit self, misses: [i32], row_scales: [Scale], edit writer: W
   })
 
   @series.put(measured, edit writer)
+  @tally()
 }
 
-pub fn Offsets.get(edit self, edit reader: Reader) { @series.get(edit reader) }
+pub fn Offsets.get(edit self, edit reader: Reader) {
+  @series.get(edit reader)
+  @tally()
+}
+
+fn Offsets.tally(edit self) {
+  @total_size += @series.values.sum(offset => Int(offset.abs()))
+  @count += @series.values.size
+}
+
+// The mean size of the offsets of all the rows so far.
+pub fn Offsets.usual_size(self) -> Size { @total_size / @count }
 
 // Gives each pixel of a row the offset of its channel.
 pub simd fn Offsets.spread(self, edit row: [i16]) {

@@ -1,20 +1,25 @@
 // Packs or unpacks the reads of one exposure, in order. A packed read is:
 //
 //   u32       the CRC-32C of the raw read
-//   n x u32   the size of each band, from the top
-//   the rest  the bands
+//   n x u32   the size of each part but the last
+//   the rest  the parts: the changes to the curve, and then each band from the top
 
 import crc
 import parallel
 import ./band { Band }
+import ./curve { Curve, Survey }
 import ./detector { Detector, count_bytes }
 
 // A band has the fewest whole rows that make this many pixels, apart from the last.
 const usual_band_pixels = 1 << 17
 
 // One Exposure either packs or unpacks. It learns the same from a read either way.
-pub type Exposure { detector: Detector, band_rows: Size, bands: List<Band> = [] }
-  where band_rows > 0
+pub type Exposure {
+  detector: Detector,
+  band_rows: Size,
+  bands: List<Band> = [],
+  curve: Curve = Curve(),
+} where band_rows > 0
 
 // Tests ask for smaller bands.
 pub fn Exposure.new(detector: Detector, band_pixels: Size = usual_band_pixels) -> Exposure {
@@ -26,13 +31,17 @@ pub fn Exposure.pack(edit self, raw: [u8]) -> List<u8> {
 
   @make_bands()
   band_bytes = @band_rows * @detector.width * count_bytes
-  parts = map_bands(edit @bands, (i, edit band) => {
-    band.pack(raw[i * band_bytes..min((i + 1) * band_bytes, raw.size)])
-  })
+  rows = raw.chunks(band_bytes).list()
+  var survey = Survey(), curve_changes = List<u8>()
+  for part in parallel.filled_by(rows.size, i => @bands[i].survey(rows[i])) { survey.add(part) }
+  @curve.put(survey, edit curve_changes)
+
+  var parts = map_bands(edit @bands, (i, edit band) => band.pack(rows[i], @curve))
+  parts.insert(0, curve_changes)
 
   var packed = List<u8>()
   packed.put_le32(crc.crc32c(0, raw))
-  for part in parts { packed.put_le32(u32(part.size)) }
+  for part in parts[..parts.size - 1] { packed.put_le32(u32(part.size)) }
   for part in parts { packed.extend(part) }
   packed
 }
@@ -40,9 +49,10 @@ pub fn Exposure.pack(edit self, raw: [u8]) -> List<u8> {
 // Returns none if the bytes aren't this exposure's next read. Then no more can be unpacked.
 pub fn Exposure.unpack(edit self, packed: [u8]) -> List<u8>? {
   checksum = try packed.le32(0)
-  parts = try split_bands(packed[4..], @band_count())
+  parts = try split_parts(packed[4..], 1 + @band_count())
+  if not @curve.get(parts[0]) { return none }
   @make_bands()
-  unpacked = map_bands(edit @bands, (i, edit band) => band.unpack(parts[i]))
+  unpacked = map_bands(edit @bands, (i, edit band) => band.unpack(parts[1 + i], @curve))
   var raw = List<u8>()
   for rows in unpacked { raw.extend(try rows) }
   if crc.crc32c(0, raw) == checksum { raw } else { none }
@@ -65,13 +75,14 @@ fn map_bands<T: Owned>(edit bands: [Band], f: pure fn(Int, edit Band) -> T) -> L
   parallel.map_parts(edit bands, bounds, (i, edit one) => f(i, edit one[0]))
 }
 
-fn split_bands(bytes: [u8], count: Size) -> List<[u8]>? {
-  var parts = List<[u8]>(), at = 4 * count
-  for i in 0..count {
+fn split_parts(bytes: [u8], count: Size) -> List<[u8]>? {
+  var parts = List<[u8]>(), at = 4 * (count - 1)
+  for i in 0..count - 1 {
     end = at + try bytes.le32(4 * i)
     parts.push(try bytes.slice(at, end))
     at = end
   }
 
-  if at == bytes.size { parts } else { none }
+  parts.push(try bytes.slice(at, bytes.size))
+  parts
 }

@@ -25,11 +25,11 @@ fn round_trip(detector: Detector, reads: [List<u8>], band_pixels: Size = 1024) -
   sizes
 }
 
-// What a count costs in the last 20 of 30 reads. On so small an array, about 0.15 bits of that is
+// What a count costs in the last 20 of 30 reads. On the small array, about 0.15 bits of that is
 // the read's checksum and sizes.
-fn bits_per_count(scene: Scene) -> F64 {
-  sizes = round_trip(small, reads_of(small, scene, 30), small.pixels())
-  F64(sizes[10..].sum() * 8) / F64(20 * small.pixels())
+fn bits_per_count(scene: Scene, detector: Detector = small) -> F64 {
+  sizes = round_trip(detector, reads_of(detector, scene, 30), detector.pixels())
+  F64(sizes[10..].sum() * 8) / F64(20 * detector.pixels())
 }
 
 type Few = Int where 1 <= it <= 5
@@ -59,6 +59,26 @@ test "a channel's offset costs little, even if it's far above the noise" {
   expect bits_per_count(drifting) - bits_per_count(calm) < 0.25
 }
 
+test "the way that ramps flatten is learned" {
+  var exposure = Exposure(small)
+  for raw in reads_of(small, Scene { ..calm, sky: 1200.0, droop: 0.2 }, 30) {
+    _ = exposure.pack(raw)
+  }
+
+  // A pixel that's 60% full is at 36,400 counts, and has lost 24% of its rise. Its slope was first
+  // measured when it had lost 1%.
+  kept = exposure.curve.responses[36_400 / 512].rise(1_000_000)
+  expect 740_000 < kept < 800_000
+}
+
+test "stars whose ramps flatten cost little more than straight ones" {
+  // On the small array, writing the curve would cost about as much as it saves.
+  larger = Detector { ..small, height: 192 }
+  crowded = Scene { ..calm, stars: 0.05, sky: 300.0 }
+  expect bits_per_count(Scene { ..crowded, droop: 0.3 }, larger)
+    < bits_per_count(crowded, larger) + 0.15
+}
+
 test "a cosmic ray costs a few bytes, once" {
   extra_bits = bits_per_count(Scene { ..calm, rays: 0.005 }) - bits_per_count(calm)
   expect extra_bits / 0.005 < 40.0
@@ -84,8 +104,14 @@ test "a packed read of the wrong size is refused" {
   detector = Detector { width: 4, height: 4, channels: 1 }
   var packer = Exposure(detector, 8)
   packed = packer.pack(reads_of(detector, Scene {}, 1)[0])
-  var unpacker = Exposure(detector, 8)
-  for size in 0..packed.size { expect unpacker.unpack(packed[..size]) is none }
-  expect unpacker.unpack(concat([packed, [0]])) is none
+  for size in 0..=packed.size + 1 {
+    var unpacker = Exposure(detector, 8)
+    expect (unpacker.unpack(concat([packed, [0]])[..size]) is none) == (size != packed.size)
+  }
+}
+
+test "no memory is taken for pixels until a read has a part for each band" {
+  var unpacker = Exposure(Detector { width: 65_535, height: 65_535, channels: 1 })
+  expect unpacker.unpack([0; 1000]) is none
   expect unpacker.bands.is_empty()
 }

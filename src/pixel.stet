@@ -3,6 +3,7 @@
 // Levels and slopes are in 256ths of a count. Everything here runs in vector loops, so it's
 // inlined, works in 32 bits, and chooses between values where other code would branch.
 
+import ./curve { Response, Survey, Zone, zone_bits, zone_count }
 import ./gains { Age, Gains, age_with_slope, level_gain_bits, max_age, slope_gain_bits }
 import ./scales { Scale, max_scale }
 
@@ -57,11 +58,27 @@ pub inline fn Pixel.seeded(self, neighbor: Pixel) -> Pixel {
   }
 }
 
-// What a pixel is expected to gain in the next read, and how far to trust that.
-pub data Forecast { rise: Slope, gains: Gains }
+// The part of the curve that the pixel will be in, halfway through the next read.
+pub inline fn Pixel.zone(self) -> Zone { to_level(@level + (@slope >> 1)) >> (8 + zone_bits) }
 
-pub inline fn Pixel.forecast(self) -> Forecast {
-  Forecast { rise: @slope, gains: gains.for_pixel(@age, @slope) }
+// How a pixel is expected to respond in the next read, and how far to trust that.
+pub data Forecast { response: Response, gains: Gains }
+
+pub inline fn Pixel.forecast(self, responses: [Response; zone_count]) -> Forecast {
+  response = responses[@zone()]
+  Forecast { response, gains: gains.for_pixel(@age, response.rise(@slope)) }
+}
+
+inline fn Pixel.expected_level(self, forecast: Forecast) -> i32 {
+  @level + forecast.response.rise(@slope)
+}
+
+// Tells the survey how far the pixel rose, if that says anything about the curve. A slope from just
+// two reads doesn't, as it may be a cosmic ray.
+pub inline fn Pixel.report(self, count: u16, min_slope: Int, edit survey: Survey) {
+  if @slope >= min_slope * one_count and @age > age_with_slope and not @is_clipped() {
+    survey.note(@zone(), @slope / one_count, i32(count) - @level / one_count)
+  }
 }
 
 // A pixel at the top of the converter's range has no noise, and is expected to stay there.
@@ -70,7 +87,7 @@ inline fn Pixel.is_clipped(self) -> Bool { (@level == max_level) & (@age >= age_
 // The count that's expected before the channel's offset is added. It may be out of range, and for a
 // clipped pixel it's so high that no offset brings it back.
 pub inline fn Pixel.aim(self, forecast: Forecast) -> i32 {
-  if @is_clipped() { 2 * max_count } else { (@level + forecast.rise + one_count / 2) >> 8 }
+  if @is_clipped() { 2 * max_count } else { (@expected_level(forecast) + one_count / 2) >> 8 }
 }
 
 pub inline fn expected_count(aim: i32, offset: i16) -> u16 {
@@ -106,7 +123,7 @@ pub inline fn Reading.level(self) -> Level {
 }
 
 inline fn Pixel.miss(self, reading: Reading) -> i32 {
-  reading.without_offset() - @level - reading.forecast.rise
+  reading.without_offset() - @expected_level(reading.forecast)
 }
 
 pub inline fn Pixel.surprise(self, reading: Reading) -> Surprise {
@@ -167,7 +184,7 @@ inline fn Pixel.corrected(self, reading: Reading) -> Pixel {
   // In sixteenths of a count, and limited so that the products fit.
   miss = ((@miss(reading) + 8) >> 4).clamp(-(1 << 17), 1 << 17)
   trust = reading.forecast.gains
-  level = @level + reading.forecast.rise + rounded(miss * trust.level(), level_gain_bits - 4)
+  level = @expected_level(reading.forecast) + rounded(miss * trust.level(), level_gain_bits - 4)
   slope = @slope + rounded(miss * trust.slope(), slope_gain_bits - 4)
   Pixel {
     ..self,
@@ -187,7 +204,7 @@ inline fn Pixel.restarted(self, reading: Reading) -> Pixel {
   Pixel {
     ..self,
     level: reading.level(),
-    slope: if @age == 0 { 0 } else { to_slope(rise) },
+    slope: if @age == 0 { 0 } else { to_slope(reading.forecast.response.slope(rise)) },
     age: min(@age + 1, age_with_slope),
   }
 }

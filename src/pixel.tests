@@ -1,15 +1,18 @@
 import random
+import ./curve { Curve }
 
 // That of a read noise of eight counts.
 const unrest: Unrest = 6 * gains.spreads_per_octave
 
+const straight = Curve().responses
+
 fn Pixel.reading(self, count: Int, offset: i16 = 0) -> Reading {
   shared = gains.for_pixel(@age, 0)
-  forecast = @forecast()
+  forecast = @forecast(straight)
   Reading { forecast, scale: @scale(forecast, unrest), count: u16(count), offset, shared }
 }
 
-fn Pixel.next_count(self) -> Int { expected_count(@aim(@forecast()), 0) }
+fn Pixel.next_count(self) -> Int { expected_count(@aim(@forecast(straight)), 0) }
 
 fn tracked(counts: [Int]) -> Pixel {
   var pixel = Pixel {}

@@ -1,0 +1,114 @@
+// How ramps flatten as pixels fill. A pixel's slope is the rate at which it would rise if it were
+// empty, and the curve says what share of that is lost at each level.
+//
+// Before each read is coded, the packer surveys it, corrects the curve, and writes what changed. So
+// the curve is right even when every pixel reaches a level for the first time in the same read.
+
+import ./residuals { Reader, Writer }
+import ./series { Series }
+
+// The levels are cut into zones of 512 counts.
+pub const zone_count = 128
+pub const zone_bits = 9
+pub type Zone = i32 where 0 <= it < zone_count
+
+// The share of a slope that's lost, in 1,024ths. It's negative where ramps steepen.
+const total_droop = 1024
+const min_droop = -512
+type Droop = i32 where min_droop <= it <= total_droop
+
+// A zone's droop, and above it in the same word, the boost that undoes that, in 256ths.
+pub type Response { bits: i32 }
+
+// A pixel that's nearly full says little about its slope, so a boost is at most eight times.
+fn Response.of(droop: Droop) -> Response {
+  boost = 256 * total_droop / max(total_droop - droop, total_droop / 8)
+  Response { bits: (boost << 11) | (droop - min_droop) }
+}
+
+// What a pixel with this slope gains in a read.
+pub inline fn Response.rise(self, slope: i32) -> i32 {
+  require -(1 << 24) <= slope <= 1 << 24
+
+  slope - (((slope >> 6) * ((@bits & 0x7ff) + min_droop)) >> 4)
+}
+
+// The slope of a pixel that gained this much in a read.
+pub inline fn Response.slope(self, rise: i32) -> i32 {
+  require -(1 << 26) <= rise <= 1 << 26
+
+  ((rise + 128) >> 8) * ((@bits >> 11) & 0xfff)
+}
+
+pub const linear = Response.of(0)
+
+// Sums for a least-squares fit of rises to slopes, both in counts.
+data Sums { slope_squared: Int = 0, slope_by_rise: Int = 0 }
+
+pub type Survey { zones: [Sums; zone_count] = [Sums {}; zone_count] }
+
+pub fn Survey.new() -> Survey { Survey {} }
+
+// A survey comes before the channels' offsets are known. So it only takes pixels whose slopes stand
+// well clear of the last read's offsets, and of noise.
+pub fn min_surveyed_slope(usual_offset: Size) -> Int { max(128, 8 * usual_offset) }
+
+pub inline fn Survey.note(edit self, zone: Zone, slope: Int, rise: Int) {
+  // The limits keep a cosmic ray from counting for much.
+  @zones[zone].slope_by_rise += slope * rise.clamp(-slope / 2, slope * 3 / 2)
+  @zones[zone].slope_squared += slope * slope
+}
+
+pub fn Survey.add(edit self, other: Survey) {
+  for zone, sums in other.zones {
+    @zones[zone].slope_by_rise += sums.slope_by_rise
+    @zones[zone].slope_squared += sums.slope_squared
+  }
+}
+
+// What's already known of a zone counts for as much as one pixel with a slope of 1,000.
+const prior_weight = 1000 * 1000
+
+// A change has to take this much off the sum of the squared misses, or it's likely to be noise.
+// That's three standard errors, for misses of 30 counts.
+const min_gain = 90.0 * 90.0
+
+fn refined(droop: Droop, sums: Sums) -> Droop {
+  lost = F64(sums.slope_squared - sums.slope_by_rise) * F64(total_droop)
+  mean = (lost + F64(droop) * F64(prior_weight)) / F64(sums.slope_squared + prior_weight)
+  change = (mean - F64(droop)) / F64(total_droop)
+  if change * change * F64(sums.slope_squared) < min_gain { return droop }
+  i32(mean.round().to_int_clamped(min_droop, total_droop))
+}
+
+pub type Curve { droops: Series, pub readonly responses: [Response; zone_count] }
+
+pub fn Curve.new() -> Curve {
+  Curve { droops: Series(zone_count), responses: [linear; zone_count] }
+}
+
+// Corrects the curve, and writes what changed. If nothing did, it writes nothing.
+pub fn Curve.put(edit self, survey: Survey, edit out: List<u8>) {
+  var droops = List<i16>(), writer = Writer()
+  for zone, sums in survey.zones {
+    droop = refined(@droops.values[zone], sums)
+    @responses[zone] = Response.of(droop)
+    droops.push(i16(droop))
+  }
+
+  if droops == @droops.values { return }
+  @droops.put(droops, edit writer)
+  writer.finish(edit out)
+}
+
+// Returns false if the bytes aren't changes to this curve, which then can't be used again.
+pub fn Curve.get(edit self, bytes: [u8]) -> Bool {
+  if bytes.is_empty() { return true }
+  var reader = Reader.open(bytes) else return false
+  @droops.get(edit reader)
+  for zone, value in @droops.values {
+    @responses[zone] = Response.of(Droop.of(value) else return false)
+  }
+
+  reader.is_finished()
+}
