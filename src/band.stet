@@ -6,15 +6,11 @@
 import ./channels { Offsets }
 import ./curve { Curve, Survey, linear, min_surveyed_slope }
 import ./detector { Detector, count_bytes }
-import ./gains { Age, Gains, age_with_slope, max_age, spreads_per_octave }
-import ./pixel {
-  Forecast, Pixel, Reading, Stored, Unrest, expected_count, max_unrest, usual_surprise,
-}
+import ./gains { Age, Gains, age_with_slope, max_age }
+import ./mood { Mood }
+import ./pixel { Forecast, Pixel, Reading, Stored, Unrest, expected_count }
 import ./residuals { Reader, Writer }
 import ./scales { Scale }
-
-// That of a read noise of eight counts. It's corrected within a few rows.
-const first_unrest: Unrest = 6 * spreads_per_octave
 
 // One row in this many is surveyed.
 const survey_stride = 8
@@ -23,7 +19,7 @@ pub type Band {
   detector: Detector,
   pixels: List<Stored>,
   reads: Age = 0,  // stops counting at max_age
-  unrest: Unrest = first_unrest,
+  mood: Mood = Mood(),
   usual_offset: Size = 0,  // in the latest read
 }
 
@@ -105,6 +101,7 @@ fn Band.decode(edit self, packed: [u8], curve: Curve) -> List<u8>? {
 }
 
 fn Band.end_read(edit self, offsets: Offsets) {
+  @mood.end_read(@reads)
   @reads = min(@reads + 1, max_age)
   @usual_offset = offsets.usual_size()
 }
@@ -142,8 +139,9 @@ fn Band.forecast_row(edit self, y: Size, curve: Curve, edit row: Row) {
     seed(@pixels[start - @detector.width..start], edit @pixels[start..end])
   }
 
+  if @mood.memory() < max_age { forget(edit @pixels[start..end], @mood.memory()) }
   forecast(@pixels[start..end], curve, edit row.forecasts)
-  predict(@pixels[start..end], row.forecasts, @unrest, edit row.aims, edit row.scales)
+  predict(@pixels[start..end], row.forecasts, @mood.unrest, edit row.aims, edit row.scales)
 }
 
 fn Band.learn_row(edit self, y: Size, row: Row) {
@@ -154,19 +152,10 @@ fn Band.learn_row(edit self, y: Size, row: Row) {
     row.scales,
     row.counts,
     row.offsets,
-    gains.for_pixel(@reads, 0),
+    gains.for_pixel(min(@reads, @mood.memory()), 0),
   )
 
-  @unrest = unrest_after(@unrest, surprise, @detector.width)
-}
-
-// Moves toward the unrest at which a row's total surprise would have been the usual one. The
-// fraction is close to half the logarithm of their ratio, but is less for a short row, which says
-// little.
-fn unrest_after(unrest: Unrest, surprise: Int, pixels: Size) -> Unrest {
-  usual = usual_surprise * pixels
-  change = 92 * (surprise - usual) / (surprise + usual + 64 * usual_surprise)
-  i32((unrest + change).clamp(-max_unrest, max_unrest))
+  @mood.end_row(surprise, @detector.width)
 }
 
 simd fn seed(above: [Stored], edit pixels: [Stored]) {
@@ -175,6 +164,10 @@ simd fn seed(above: [Stored], edit pixels: [Stored]) {
   for x in 0..pixels.size {
     pixels[x] = pixels[x].pixel().seeded(above[x].pixel()).stored()
   }
+}
+
+simd fn forget(edit pixels: [Stored], memory: Age) {
+  for x in 0..pixels.size { pixels[x] = pixels[x].pixel().no_older_than(memory).stored() }
 }
 
 simd fn forecast(pixels: [Stored], curve: Curve, edit forecasts: [Forecast]) {
@@ -200,6 +193,9 @@ simd fn predict(
   }
 }
 
+// A few wild pixels shouldn't make a whole row seem noisy. This is 2.5 standard deviations.
+const max_counted_surprise = 160
+
 // Returns the row's total surprise.
 simd fn learn(
   edit pixels: [Stored],
@@ -223,7 +219,7 @@ simd fn learn(
       shared,
     }
 
-    surprise += known.surprise(reading)
+    surprise += min(known.surprise(reading), max_counted_surprise)
     pixels[x] = known.after(reading).stored()
   }
 

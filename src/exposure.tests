@@ -84,6 +84,20 @@ test "a cosmic ray costs a few bytes, once" {
   expect extra_bits / 0.005 < 40.0
 }
 
+test "a garbled read is soon forgotten" {
+  var reads = reads_of(small, calm, 20), rng = random.new(1)
+  reads[6] = rng.bytes(small.read_bytes())
+  expect round_trip(small, reads, small.pixels())[12..].all(size => size * 8 < 7 * small.pixels())
+}
+
+test "a field that has filled soon costs little more than its read noise" {
+  expect bits_per_count(Scene { ..calm, sky: 12_000.0 }) < 6.0
+}
+
+test "a field that has been clipped costs almost nothing" {
+  expect bits_per_count(Scene { ..calm, sky: 12_000.0, full_well: 90_000.0 }) < 0.2
+}
+
 test "a read of random bytes grows only by its checksum and sizes" {
   var reads = reads_of(small, calm, 8), rng = random.new(1)
   reads[4] = rng.bytes(small.read_bytes())

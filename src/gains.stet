@@ -44,10 +44,6 @@ inline fn rate_class(rise: i32) -> i32 {
 // real cameras, and a pixel's own measure of its noise makes up most of the difference.
 const balanced_rise = 80.0
 
-// How much a slope may wander in one read, in read noises for each count of rise. It allows for
-// pixels that each flatten in their own way.
-const slope_wander = 0.0001
-
 const all_gains: [Gains; (max_age + 1) * rate_classes] = run_filters()
 
 // These numbers are part of the file format, so they use only arithmetic that gives the same answer
@@ -58,14 +54,14 @@ fn run_filters() -> [Gains; (max_age + 1) * rate_classes] {
   for class in 0..rate_classes {
     rise = F64(1 << (class / 2)) * (if class % 2 == 0 { 1.25 } else { 1.75 }) - 1.0
     photons = rise / balanced_rise
-    wander = (slope_wander * rise) * (slope_wander * rise)
 
     // A first slope is guessed from a neighbor's, which may well be off by half.
     all[rate_classes + class] = gains_of(1.0, 1.0, 2.0 + photons + rise * rise / 200.0)
 
+    // The variances of the level and the slope, and their covariance.
     var level = 1.0, both = 1.0, slope = 2.0 + photons
     for age in age_with_slope..=max_age {
-      (level, both, slope) = (level + 2.0 * both + slope + photons, both + slope, slope + wander)
+      (level, both) = (level + 2.0 * both + slope + photons, both + slope)
       miss = level + 1.0
       all[age * rate_classes + class] = gains_of(level / miss, both / miss, miss)
       (level, both, slope) = (level / miss, both / miss, slope - both * both / miss)

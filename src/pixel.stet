@@ -18,8 +18,9 @@ pub type Slope = i32 where -(1 << 24) <= it < 1 << 24
 pub type Noise = i32 where -128 <= it <= 127
 
 // How noisy the pixels around it are, as a spread above the smallest scale.
-pub const max_unrest = 1023
-pub type Unrest = i32 where -max_unrest <= it <= max_unrest
+pub const min_unrest = -256
+pub const max_unrest = 767
+pub type Unrest = i32 where min_unrest <= it <= max_unrest
 
 pub data Pixel {
   level: Level = 0,
@@ -58,6 +59,8 @@ pub inline fn Pixel.seeded(self, neighbor: Pixel) -> Pixel {
   }
 }
 
+pub inline fn Pixel.no_older_than(self, age: Age) -> Pixel { Pixel { ..self, age: min(@age, age) } }
+
 // The part of the curve that the pixel will be in, halfway through the next read.
 pub inline fn Pixel.zone(self) -> Zone { to_level(@level + (@slope >> 1)) >> (8 + zone_bits) }
 
@@ -82,7 +85,7 @@ pub inline fn Pixel.report(self, count: u16, min_slope: Int, edit survey: Survey
 }
 
 // A pixel at the top of the converter's range has no noise, and is expected to stay there.
-inline fn Pixel.is_clipped(self) -> Bool { (@level == max_level) & (@age >= age_with_slope) }
+inline fn Pixel.is_clipped(self) -> Bool { (@level == max_level) & (@age > 0) }
 
 // The count that's expected before the channel's offset is added. It may be out of range, and for a
 // clipped pixel it's so high that no offset brings it back.
@@ -209,9 +212,9 @@ inline fn Pixel.restarted(self, reading: Reading) -> Pixel {
   }
 }
 
-// Follows the last 25 or so surprises, and leans a little toward being typical.
+// Follows the last 35 or so surprises, and leans a little toward being typical.
 inline fn Pixel.noise_after(self, surprise: Surprise) -> Noise {
-  (@noise + rounded(5 * (surprise - usual_surprise) - @noise, 7)).clamp(-128, 127)
+  (@noise + rounded(4 * (surprise - usual_surprise) - @noise, 7)).clamp(-128, 127)
 }
 
 inline fn rounded(n: i32, bits: Int) -> i32 { (n + (i32(1) << (bits - 1))) >> bits }
