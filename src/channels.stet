@@ -5,34 +5,34 @@
 // measure only costs bits, since the unpacker takes what it's told.
 
 import ./residuals { Reader, Writer }
-import ./scales { Scale }
+import ./scales { Residual, Scale }
 import ./series { Series }
 
 // With fewer pixels than this, an offset can't be told from one pixel's noise or a cosmic ray.
 const min_channel_width = 9
 
 // Returns the offset of one channel in one row, given how far each count is from its forecast.
-simd fn measure(misses: [i32], row_scales: [Scale], previous: i16) -> i16 {
+simd fn measure(misses: [i32], row_scales: [Scale], previous: Residual) -> Residual {
   require misses.size == row_scales.size, misses.size <= 65_535
 
   if misses.size < min_channel_width { return 0 }
 
   // The mean leaves out bright pixels, whose noise would swamp it, and any that are far from the
   // rest.
-  center = i16.of(rough_median(misses.size, x => misses[x])) else previous
-  typical: Scale = u8(rough_median(misses.size, x => i32(row_scales[x])))
+  center = Residual.of(rough_median(misses.size, x => misses[x])) else previous
+  typical: Scale = rough_median(misses.size, x => row_scales[x])
   deviation = scales.deviation(typical)
   reach = min(deviation / 32 + 1, 32_767)
   var sum: i32 = 0, count: i32 = 0
   for x in 0..misses.size {
-    distance = misses[x] - i32(center)
-    is_used = (-reach <= distance) & (distance <= reach) & (i32(row_scales[x]) <= i32(typical) + 3)
+    distance = misses[x] - center
+    is_used = (-reach <= distance) & (distance <= reach) & (row_scales[x] <= typical + 3)
     sum += if is_used { distance } else { 0 }
     count += if is_used { 1 } else { 0 }
   }
 
   if count == 0 { return previous }
-  mean = i16.of(Int(center) + (2 * Int(sum) + count).floor_div(2 * Int(count))) else center
+  mean = Residual.of(Int(center) + (2 * Int(sum) + count).floor_div(2 * Int(count))) else center
 
   // A change takes about five bits to write, which it only saves beyond 2.6 standard errors.
   change = (Int(mean) - previous) * 128
@@ -82,7 +82,7 @@ fn Offsets.tally(edit self) {
 pub fn Offsets.usual_size(self) -> Size { @total_size / @count }
 
 // Gives each pixel of a row the offset of its channel.
-pub simd fn Offsets.spread(self, edit row: [i16]) {
+pub fn Offsets.spread(self, edit row: [Residual]) {
   width = row.size / @series.values.size
   for channel, offset in @series.values { row[channel * width..(channel + 1) * width].fill(offset) }
 }

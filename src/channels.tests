@@ -6,11 +6,11 @@ fn misses_around(offset: i32) -> List<i32> {
   List.filled_by(64, x => offset + noise[x % 8])
 }
 
-fn measured(misses: [i32], previous: i16) -> i16 {
+fn measured(misses: [i32], previous: Residual) -> Residual {
   measure(misses, List.filled(misses.size, eight_counts), previous)
 }
 
-test "an offset is found, however far it has moved" (offset: i16) {
+test "an offset is found, however far it has moved" (offset: Residual) {
   if offset.abs() > 2 { expect measured(misses_around(offset), 0) == offset }
 }
 
@@ -35,8 +35,8 @@ test "a change that's within the noise isn't worth writing" {
 test "a very narrow channel has no offset" { expect measured(misses_around(20)[..8], 0) == 0 }
 
 test "each pixel gets its own channel's offset" {
-  var offsets = Offsets(2), writer = Writer(), row = List.filled(128, i16(0))
+  var offsets = Offsets(2), writer = Writer(), row = List.filled(128, Residual(0))
   offsets.put(misses_around(20) + misses_around(-7), List.filled(128, eight_counts), edit writer)
   offsets.spread(edit row)
-  expect row == List.filled(64, i16(20)) + List.filled(64, i16(-7))
+  expect row == List.filled(64, Residual(20)) + List.filled(64, Residual(-7))
 }

@@ -5,6 +5,7 @@
 // the curve is right even when every pixel reaches a level for the first time in the same read.
 
 import ./residuals { Reader, Writer }
+import ./scales { Residual }
 import ./series { Series }
 
 // The levels are cut into zones of 512 counts.
@@ -18,29 +19,29 @@ const min_droop = -512
 type Droop = i32 where min_droop <= it <= total_droop
 
 // A zone's droop, and above it in the same word, the boost that undoes that, in 256ths.
-pub type Response { bits: i32 }
+pub type Response = distinct i32
 
 // A pixel that's nearly full says little about its slope, so a boost is at most eight times.
-fn Response.of(droop: Droop) -> Response {
+fn response_to(droop: Droop) -> Response {
   boost = 256 * total_droop / max(total_droop - droop, total_droop / 8)
-  Response { bits: (boost << 11) | (droop - min_droop) }
+  Response((boost << 11) | (droop - min_droop))
 }
 
 // What a pixel with this slope gains in a read.
 pub inline fn Response.rise(self, slope: i32) -> i32 {
   require -(1 << 24) <= slope <= 1 << 24
 
-  slope - (((slope >> 6) * ((@bits & 0x7ff) + min_droop)) >> 4)
+  slope - (((slope >> 6) * ((i32(self) & 0x7ff) + min_droop)) >> 4)
 }
 
 // The slope of a pixel that gained this much in a read.
 pub inline fn Response.slope(self, rise: i32) -> i32 {
   require -(1 << 26) <= rise <= 1 << 26
 
-  ((rise + 128) >> 8) * ((@bits >> 11) & 0xfff)
+  ((rise + 128) >> 8) * ((i32(self) >> 11) & 0xfff)
 }
 
-pub const linear = Response.of(0)
+pub const linear = response_to(0)
 
 // Sums for a least-squares fit of rises to slopes, both in counts.
 data Sums { slope_squared: Int = 0, slope_by_rise: Int = 0 }
@@ -89,11 +90,11 @@ pub fn Curve.new() -> Curve {
 
 // Corrects the curve, and writes what changed. If nothing did, it writes nothing.
 pub fn Curve.put(edit self, survey: Survey, edit out: List<u8>) {
-  var droops = List<i16>(), writer = Writer()
+  var droops = List<Residual>(), writer = Writer()
   for zone, sums in survey.zones {
     droop = refined(@droops.values[zone], sums)
-    @responses[zone] = Response.of(droop)
-    droops.push(i16(droop))
+    @responses[zone] = response_to(droop)
+    droops.push(droop)
   }
 
   if droops == @droops.values { return }
@@ -107,7 +108,7 @@ pub fn Curve.get(edit self, bytes: [u8]) -> Bool {
   var reader = Reader.open(bytes) else return false
   @droops.get(edit reader)
   for zone, value in @droops.values {
-    @responses[zone] = Response.of(Droop.of(value) else return false)
+    @responses[zone] = response_to(Droop.of(value) else return false)
   }
 
   reader.is_finished()

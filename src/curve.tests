@@ -12,16 +12,16 @@ fn Curve.learn(edit self, survey: Survey) -> List<u8> {
 
 test "a response scales a slope down, and a rise back up" {
   expect linear.rise(12_345) == 12_345 and linear.slope(30 * 256) == 30 * 256
-  expect Response.of(512).rise(1000 * 256) == 500 * 256
-  expect Response.of(512).slope(500 * 256) == 1000 * 256
-  expect Response.of(total_droop).rise(1000 * 256) == 0
+  expect response_to(512).rise(1000 * 256) == 500 * 256
+  expect response_to(512).slope(500 * 256) == 1000 * 256
+  expect response_to(total_droop).rise(1000 * 256) == 0
 }
 
 test "a zone's droop is learned, and kept through reads that don't reach it" {
   var curve = Curve()
   _ = curve.learn(survey_of(90, 2000, 1500, 500))
   _ = curve.learn(survey_of(20, 2000, 2000, 500))
-  expect curve.responses[90] == Response.of(256)
+  expect curve.responses[90] == response_to(256)
   expect curve.responses[20] == linear and curve.responses[89] == linear
 }
 
@@ -44,7 +44,7 @@ test "the unpacker gets the packer's curve" (reads: List<List<(Zone, u16, i32)>>
 
 test "an impossible droop is refused" {
   var droops = Series(zone_count), writer = Writer(), bytes = List<u8>(), curve = Curve()
-  droops.put(List.filled(zone_count, i16(each(min_droop - 1, total_droop + 1))), edit writer)
+  droops.put(List.filled(zone_count, Residual(each(min_droop - 1, total_droop + 1))), edit writer)
   writer.finish(edit bytes)
   expect not curve.get(bytes)
 }

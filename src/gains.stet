@@ -20,11 +20,11 @@ pub const spreads_per_octave = 32
 
 // The shares of a miss that go to the level and to the slope, and how much larger than read noise
 // that miss is expected to be.
-pub type Gains { bits: u32 }
+pub type Gains = distinct i32
 
-pub inline fn Gains.level(self) -> i32 { i32(@bits & 0x1ff) }
-pub inline fn Gains.slope(self) -> i32 { i32((@bits >> 9) & 0x1fff) }
-pub inline fn Gains.spread(self) -> i32 { i32(@bits >> 22) }
+pub inline fn Gains.level(self) -> i32 { i32(self) & 0x1ff }
+pub inline fn Gains.slope(self) -> i32 { (i32(self) >> 9) & 0x1fff }
+pub inline fn Gains.spread(self) -> i32 { (i32(self) >> 22) & 0x1ff }
 
 // `rise` is what the pixel is expected to gain in this read, in 256ths of a count.
 pub inline fn for_pixel(age: Age, rise: i32) -> Gains {
@@ -36,7 +36,7 @@ const rate_classes = 32
 
 // The top of a float is its logarithm, and vectors convert faster than they count leading zeros.
 inline fn rate_class(rise: i32) -> i32 {
-  half_octaves = i32(F32(max(rise, 0) / 256 + 1).bits() >> 22) - 2 * 127
+  half_octaves = i32(F32((max(rise, 0) >> 8) + 1).bits() >> 22) - 2 * 127
   half_octaves.clamp(0, rate_classes - 1)
 }
 
@@ -74,15 +74,15 @@ fn run_filters() -> [Gains; (max_age + 1) * rate_classes] {
 fn gains_of(level: F64, slope: F64, miss_variance: F64) -> Gains {
   level_part = nearest(level * F64(1 << level_gain_bits))
   slope_part = nearest(slope * F64(1 << slope_gain_bits))
-  Gains { bits: level_part | (slope_part << 9) | (spread_of(miss_variance) << 22) }
+  Gains(level_part | (slope_part << 9) | (spread_of(miss_variance) << 22))
 }
 
-fn nearest(x: F64) -> u32 { u32(x.round().to_int() else panic("gains are finite")) }
+fn nearest(x: F64) -> i32 { i32(x.round().to_int() else panic("gains are finite")) }
 
-fn spread_of(variance: F64) -> u32 {
+fn spread_of(variance: F64) -> i32 {
   // A spread of one multiplies a variance by the sixteenth root of two.
   step = F64(2).sqrt().sqrt().sqrt().sqrt()
-  var spread: u32 = 0, reached = step.sqrt()
+  var spread: i32 = 0, reached = step.sqrt()
   while reached < variance {
     spread += 1
     reached *= step

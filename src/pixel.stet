@@ -5,12 +5,13 @@
 
 import ./curve { Response, Survey, Zone, zone_bits, zone_count }
 import ./gains { Age, Gains, age_with_slope, level_gain_bits, max_age, slope_gain_bits }
-import ./scales { Scale, max_scale }
+import ./scales { Residual, Scale, max_scale }
 
 pub const one_count = 256
 const max_count = 65_535
 const max_level = max_count * one_count
 
+pub type Count = i32 where 0 <= it <= max_count
 pub type Level = i32 where 0 <= it <= max_level
 pub type Slope = i32 where -(1 << 24) <= it < 1 << 24
 
@@ -31,20 +32,20 @@ pub data Pixel {
 }
 
 // A Pixel in the eight bytes that are kept between reads.
-pub type Stored { level_and_noise: u32, slope_and_age: i32 }
+pub data Stored { level_and_noise: i32, slope_and_age: i32 }
 
 pub inline fn Pixel.stored(self) -> Stored {
   Stored {
-    level_and_noise: (u32(@level) << 8) | u32(@noise + 128),
+    level_and_noise: (@level - (1 << 23)) * 256 + (@noise + 128),
     slope_and_age: @slope * 128 + (if @has_jumped { 64 } else { 0 }) + @age,
   }
 }
 
 pub inline fn Stored.pixel(self) -> Pixel {
   Pixel {
-    level: min(i32(@level_and_noise >> 8), max_level),
+    level: min((@level_and_noise >> 8) + (1 << 23), max_level),
     slope: @slope_and_age >> 7,
-    noise: i32(@level_and_noise & 255) - 128,
+    noise: (@level_and_noise & 255) - 128,
     age: @slope_and_age & max_age,
     has_jumped: @slope_and_age & 64 != 0,
   }
@@ -89,17 +90,19 @@ inline fn Pixel.is_clipped(self) -> Bool { (@level == max_level) & (@age > 0) }
 
 // The count that's expected before the channel's offset is added. It may be out of range, and for a
 // clipped pixel it's so high that no offset brings it back.
-pub inline fn Pixel.aim(self, forecast: Forecast) -> i32 {
+pub type Aim = i32 where -(1 << 20) <= it <= 1 << 20
+
+pub inline fn Pixel.aim(self, forecast: Forecast) -> Aim {
   if @is_clipped() { 2 * max_count } else { (@expected_level(forecast) + one_count / 2) >> 8 }
 }
 
-pub inline fn expected_count(aim: i32, offset: i16) -> u16 {
-  u16((aim + i32(offset)).clamp(0, max_count))
+pub inline fn expected_count(aim: Aim, offset: Residual) -> Count {
+  (aim + offset).clamp(0, max_count)
 }
 
 pub inline fn Pixel.scale(self, forecast: Forecast, unrest: Unrest) -> Scale {
   quarter_octaves = (unrest + @noise + forecast.gains.spread() + 4) >> 3
-  u8(if @is_clipped() { 0 } else { quarter_octaves.clamp(0, max_scale) })
+  if @is_clipped() { 0 } else { quarter_octaves.clamp(0, max_scale) }
 }
 
 // The size of a miss, in 64ths of the standard deviation that was expected, up to six of those.
@@ -114,11 +117,11 @@ pub const usual_surprise = 51
 // A channel's offset is measured against its pixels' lines, so it includes any error that those
 // share. `shared` are the gains by which the offset corrects that. Without it, the offsets of the
 // first two reads would stay in every slope for good.
-pub data Reading { forecast: Forecast, scale: Scale, count: u16, offset: i16, shared: Gains }
+pub data Reading { forecast: Forecast, scale: Scale, count: Count, offset: Residual, shared: Gains }
 
-inline fn Reading.without_offset(self) -> i32 { (i32(@count) - i32(@offset)) * one_count }
-inline fn Reading.shared_level(self) -> i32 { i32(@offset) * @shared.level() }
-inline fn Reading.shared_slope(self) -> i32 { rounded(i32(@offset) * @shared.slope(), 4) }
+inline fn Reading.without_offset(self) -> i32 { (@count - @offset) * one_count }
+inline fn Reading.shared_level(self) -> i32 { @offset * @shared.level() }
+inline fn Reading.shared_slope(self) -> i32 { rounded(@offset * @shared.slope(), 4) }
 
 // The level that the pixel is at, going by this read alone.
 pub inline fn Reading.level(self) -> Level {
@@ -131,7 +134,7 @@ inline fn Pixel.miss(self, reading: Reading) -> i32 {
 
 pub inline fn Pixel.surprise(self, reading: Reading) -> Surprise {
   // To divide by some quarters of an octave, multiply by the rest of the octave.
-  scale = i32(reading.scale)
+  scale = reading.scale
   miss = @miss(reading)
   in_octave = min(max(miss, -miss) >> (scale >> 2), max_surprise)
   surprise = (in_octave * scales.quarter_octaves(4 - (scale & 3))) >> 4
@@ -140,7 +143,7 @@ pub inline fn Pixel.surprise(self, reading: Reading) -> Surprise {
 
 // How far the count is above the one that was expected.
 pub inline fn Pixel.step(self, reading: Reading) -> i32 {
-  i32(reading.count) - i32(expected_count(@aim(reading.forecast), reading.offset))
+  reading.count - expected_count(@aim(reading.forecast), reading.offset)
 }
 
 // Whether the count is too far from the pixel's line to be noise.

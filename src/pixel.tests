@@ -6,10 +6,10 @@ const unrest: Unrest = 6 * gains.spreads_per_octave
 
 const straight = Curve().responses
 
-fn Pixel.reading(self, count: Int, offset: i16 = 0) -> Reading {
+fn Pixel.reading(self, count: Int, offset: Residual = 0) -> Reading {
   shared = gains.for_pixel(@age, 0)
   forecast = @forecast(straight)
-  Reading { forecast, scale: @scale(forecast, unrest), count: u16(count), offset, shared }
+  Reading { forecast, scale: @scale(forecast, unrest), count: i32(count), offset, shared }
 }
 
 fn Pixel.next_count(self) -> Int { expected_count(@aim(@forecast(straight)), 0) }
@@ -80,7 +80,7 @@ test "a channel's offset isn't a cosmic ray, and doesn't hide one" {
 test "an offset in the second read doesn't stay in the slope" {
   var pixel = tracked([5000, 5030 + 200])
   for count in ramp(5060, 30, 30) {
-    pixel = pixel.after(pixel.reading(count, offset: i16(count - pixel.next_count())))
+    pixel = pixel.after(pixel.reading(count, offset: i32(count - pixel.next_count())))
   }
 
   expect (pixel.slope - 30 * one_count).abs() < 2 * one_count
@@ -101,6 +101,11 @@ test "a new pixel borrows its neighbor's level, and then its slope" {
   expect tracked([500, 510]).seeded(tracked([900, 930, 960])).next_count() == 520
 }
 
-test "no pixel and count can overflow" (pixel: Pixel, count: u16, offset: i16, scale: Scale) {
+test "no pixel and count can overflow" (
+  pixel: Pixel,
+  count: Count,
+  offset: Residual,
+  scale: Scale,
+) {
   _ = pixel.after(Reading { ..pixel.reading(count, offset), scale })
 }

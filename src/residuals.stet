@@ -7,7 +7,7 @@
 //   the rest  those messages
 
 import ./range_coder { Decoder, Encoder, Share, word_bytes }
-import ./scales { Scale, Slots, Split, event_symbol, slot_bits, slot_count, tables }
+import ./scales { Residual, Scale, Slots, Split, event_symbol, slot_bits, slot_count, tables }
 
 const lane_count = 4
 const sizes_bytes = 4 * lane_count
@@ -43,16 +43,16 @@ pub fn Writer.new() -> Writer {
   Writer { lanes: [Encoder(), Encoder(), Encoder(), Encoder()] }
 }
 
-pub fn Writer.put_row(edit self, residuals: [i16], row_scales: [Scale]) {
+pub fn Writer.put_row(edit self, residuals: [Residual], row_scales: [Scale]) {
   require residuals.size == row_scales.size
 
   for edit lane in @lanes { lane.reserve(2 * residuals.size.ceil_div(lane_count)) }
   for x, residual in residuals { put(edit @lanes[x % lane_count], residual, row_scales[x]) }
 }
 
-inline fn put(edit lane: Encoder, residual: i16, scale: Scale) {
+inline fn put(edit lane: Encoder, residual: Residual, scale: Scale) {
   parts = scales.split(residual, scale)
-  lane.put(share_of(tables[scales.table_index(scale)].slots[parts.symbol], parts.low, scale))
+  lane.put(share_of(tables[scales.table_index(scale)].slots[parts.symbol], u32(parts.low), scale))
   if parts.symbol == event_symbol { lane.put(event_share(u16.wrap(residual))) }
 }
 
@@ -90,7 +90,7 @@ pub fn Reader.open(bytes: [u8]) -> Reader? {
   if at == bytes.size { Reader { bytes, lanes, ends } } else { none }
 }
 
-pub fn Reader.get_row(edit self, row_scales: [Scale], edit residuals: [i16]) {
+pub fn Reader.get_row(edit self, row_scales: [Scale], edit residuals: [Residual]) {
   require residuals.size == row_scales.size
 
   for x, scale in row_scales {
@@ -98,7 +98,7 @@ pub fn Reader.get_row(edit self, row_scales: [Scale], edit residuals: [i16]) {
   }
 }
 
-inline fn get(edit lane: Decoder, bytes: [u8], scale: Scale) -> i16 {
+inline fn get(edit lane: Decoder, bytes: [u8], scale: Scale) -> Residual {
   require bytes.size >= word_bytes
 
   odds = tables[scales.table_index(scale)]
@@ -106,11 +106,11 @@ inline fn get(edit lane: Decoder, bytes: [u8], scale: Scale) -> i16 {
   symbol = odds.symbols[point % slot_count]
   low = point >> slot_bits
   lane.skip(bytes, share_of(odds.slots[symbol], low, scale))
-  if symbol != event_symbol { return scales.join(Split { symbol, low: u16(low) }, scale) }
+  if symbol != event_symbol { return scales.join(Split { symbol, low: i32(low) }, scale) }
 
   size = lane.peek(event_bits)
   lane.skip(bytes, event_share(size))
-  i16.wrap(size)
+  scales.wrapped(i32(size))
 }
 
 pub fn Reader.get_flag(edit self, chance: Chance) -> Bool {

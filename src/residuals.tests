@@ -1,6 +1,6 @@
 import random
 
-fn written(rows: [List<(i16, Scale)>]) -> List<u8> {
+fn written(rows: [List<(Residual, Scale)>]) -> List<u8> {
   var writer = Writer(), out = List<u8>()
   for row in rows {
     writer.put_row(row.map(item => item.0), row.map(item => item.1))
@@ -10,11 +10,11 @@ fn written(rows: [List<(i16, Scale)>]) -> List<u8> {
   out
 }
 
-fn reads_back(rows: [List<(i16, Scale)>]) -> Bool {
+fn reads_back(rows: [List<(Residual, Scale)>]) -> Bool {
   bytes = written(rows)
   var reader = Reader.open(bytes) else return false
   for row in rows {
-    var residuals = List.filled(row.size, i16(0))
+    var residuals = List.filled(row.size, Residual(0))
     reader.get_row(row.map(item => item.1), edit residuals)
     if residuals != row.map(item => item.0) { return false }
   }
@@ -22,22 +22,22 @@ fn reads_back(rows: [List<(i16, Scale)>]) -> Bool {
   reader.is_finished()
 }
 
-test "any residuals at any scales are read back" (rows: List<List<(i16, Scale)>>) {
+test "any residuals at any scales are read back" (rows: List<List<(Residual, Scale)>>) {
   expect reads_back(rows)
 }
 
 test "a row of nothing but events is read back" {
-  extremes: List<i16> = [-32_768, 32_767, -2, 2]
+  extremes: List<Residual> = [-32_768, 32_767, -2, 2]
   expect reads_back([List.filled_by(101, x => (extremes[x % 4], Scale(0)))])
 }
 
 test "noise costs within a twentieth of a bit of its entropy" {
-  scale: Scale = u8(each(16, 19, 25, 30, 50))
+  scale: Scale = i32(each(16, 19, 25, 30, 50))
   deviation = F64(scales.deviation(scale)) / 128.0
-  var rng = random.new(1), row = List<(i16, Scale)>()
+  var rng = random.new(1), row = List<(Residual, Scale)>()
   for _ in 0..20_000 {
     residual = (rng.normal() * deviation).round().to_int() else panic("finite")
-    row.push((i16(residual), scale))
+    row.push((Residual(residual), scale))
   }
 
   // The entropy of a normal curve is log2(deviation * sqrt(2 pi e)).
@@ -57,6 +57,6 @@ test "any bytes can be read without a panic" (seed: u32, row_scales: List<Scale>
   for _ in 0..lane_count { bytes.put_le32(8) }
   bytes.extend(if fill is some(byte) { List.filled(32, byte) } else { rng.bytes(32) })
   var reader = Reader.open(bytes) else panic("the sizes add up")
-  var residuals = List.filled(row_scales.size, i16(0))
+  var residuals = List.filled(row_scales.size, Residual(0))
   for _ in 0..20 { reader.get_row(row_scales, edit residuals) }
 }

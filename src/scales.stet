@@ -8,7 +8,12 @@
 // count to 27,648 counts.
 pub const max_scale = 71
 pub const scale_of_one_count = 12
-pub type Scale = u8 where it <= max_scale
+pub type Scale = i32 where 0 <= it <= max_scale
+
+// Residuals wrap at 16 bits, so any count can be reached from any forecast.
+pub type Residual = i32 where -32_768 <= it <= 32_767
+
+pub inline fn wrapped(n: i32) -> Residual { (n <<% 16) >> 16 }
 
 // A residual of more than this many standard deviations is an event.
 const event_deviations = 5
@@ -17,13 +22,11 @@ const event_deviations = 5
 pub inline fn quarter_octaves(quarters: i32) -> i32 {
   require 0 <= quarters <= 4
 
-  16 + quarters * 15 / 4 + (quarters >> 2)
+  16 + ((quarters * 15) >> 2) + (quarters >> 2)
 }
 
 // The standard deviation, in 128ths of a count.
-pub inline fn deviation(scale: Scale) -> i32 {
-  quarter_octaves(i32(scale) & 3) << (i32(scale) >> 2)
-}
+pub inline fn deviation(scale: Scale) -> i32 { quarter_octaves(scale & 3) << (scale >> 2) }
 
 // The largest residual that passes for noise.
 inline fn noise_limit(scale: Scale) -> i32 { ((event_deviations * deviation(scale)) >> 7) + 1 }
@@ -36,7 +39,7 @@ pub inline fn is_event(residual: i32, scale: Scale) -> Bool {
 // The first scale whose standard deviation is at least this many 128ths of a count.
 pub fn scale_for(wanted: Int) -> Scale {
   for scale in 0..max_scale {
-    if deviation(u8(scale)) >= wanted { return u8(scale) }
+    if deviation(i32(scale)) >= wanted { return i32(scale) }
   }
 
   max_scale
@@ -49,34 +52,34 @@ const table_count = first_shared_table + 4
 pub type LowBits = i32 where 0 <= it <= 13
 pub type TableIndex = i32 where 0 <= it < table_count
 
-pub inline fn low_bits(scale: Scale) -> LowBits { max(i32(scale) - first_shared_table, 0) >> 2 }
-pub inline fn table_index(scale: Scale) -> TableIndex { i32(scale) - 4 * low_bits(scale) }
+pub inline fn low_bits(scale: Scale) -> LowBits { max(scale - first_shared_table, 0) >> 2 }
+pub inline fn table_index(scale: Scale) -> TableIndex { scale - 4 * low_bits(scale) }
 
 // A symbol is either `event_symbol`, or a bucket's number plus `zero_symbol`.
 const symbol_count = 64
 pub const event_symbol = 0
 const zero_symbol = 32
 
-pub type Symbol = u8 where it < symbol_count
+pub type Symbol = i32 where 0 <= it < symbol_count
 
-pub data Split { symbol: Symbol, low: u16 }
+pub data Split { symbol: Symbol, low: i32 }
 
 // Returns the symbol and the low bits of a residual. An event has no low bits to speak of, since
 // its whole size is written after it.
-pub inline fn split(residual: i16, scale: Scale) -> Split {
+pub inline fn split(residual: Residual, scale: Scale) -> Split {
   bits = low_bits(scale)
-  centered = i32(residual) + ((1 << bits) >> 1)
+  centered = residual + ((i32(1) << bits) >> 1)
   if is_event(residual, scale) {
     Split { symbol: event_symbol, low: 0 }
   } else {
-    Split { symbol: u8((centered >> bits) + zero_symbol), low: u16(centered & ((1 << bits) - 1)) }
+    Split { symbol: (centered >> bits) + zero_symbol, low: centered & ((i32(1) << bits) - 1) }
   }
 }
 
-// Undoes `split`, for a residual that isn't an event. Like the counts, residuals wrap at 16 bits.
-pub inline fn join(parts: Split, scale: Scale) -> i16 {
+// Undoes `split`, for a residual that isn't an event.
+pub inline fn join(parts: Split, scale: Scale) -> Residual {
   bits = low_bits(scale)
-  i16.wrap((i32(parts.symbol) - zero_symbol) * (1 << bits) + i32(parts.low) - ((1 << bits) >> 1))
+  wrapped(((parts.symbol - zero_symbol) <<% bits) +% parts.low -% ((i32(1) << bits) >> 1))
 }
 
 // A table shares out 2^12 slots among the symbols.
@@ -90,7 +93,7 @@ pub const tables: [Table; table_count] = all_tables()
 
 fn all_tables() -> [Table; table_count] {
   var all = [table_for(0); table_count]
-  for scale in 1..table_count { all[scale] = table_for(u8(scale)) }
+  for scale in 1..table_count { all[scale] = table_for(i32(scale)) }
   all
 }
 
@@ -114,7 +117,7 @@ fn table_for(scale: Scale) -> Table {
   var start = 0
   for symbol, size in sizes {
     made.slots[symbol] = Slots { start: u16(start), size: u16(size) }
-    made.symbols[start..start + size].fill(u8(symbol))
+    made.symbols[start..start + size].fill(i32(symbol))
     start += size
   }
 

@@ -37,10 +37,10 @@ test "each table gives every slot to exactly one symbol" {
 test "every residual at every scale has slots, and is joined again" {
   set_time_limit(120s)
   for number in 0..=max_scale {
-    scale: Scale = u8(number)
+    scale: Scale = i32(number)
     limit = Int(noise_limit(scale))
     for residual in max(-limit - 2, -32_768)..=min(limit + 2, 32_767) {
-      parts = split(i16(residual), scale)
+      parts = split(Residual(residual), scale)
       expect tables[table_index(scale)].slots[parts.symbol].size > 0
       expect (parts.symbol == event_symbol) == (residual.abs() > limit)
       if parts.symbol != event_symbol { expect join(parts, scale) == residual }

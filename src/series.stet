@@ -2,18 +2,18 @@
 // says whether it has changed, and then the changes.
 
 import ./residuals { Chance, Reader, Writer }
-import ./scales { Scale, slot_count }
+import ./scales { Residual, Scale, slot_count }
 
 pub type Series {
-  pub readonly values: List<i16>,
+  pub readonly values: List<Residual>,
   chance_of_change: Chance = slot_count / 2,
   usual_change: Size = 4 * 128,  // the mean size of the recent ones, in 128ths
 }
 
 // The numbers start at 0.
-pub fn Series.new(size: Size) -> Series { Series { values: List.filled(size, i16(0)) } }
+pub fn Series.new(size: Size) -> Series { Series { values: List.filled(size, Residual(0)) } }
 
-pub fn Series.put(edit self, values: [i16], edit writer: Writer) {
+pub fn Series.put(edit self, values: [Residual], edit writer: Writer) {
   require values.size == @values.size
 
   var changed = List<Int>()
@@ -23,7 +23,7 @@ pub fn Series.put(edit self, values: [i16], edit writer: Writer) {
     if value != @values[i] { changed.push(i) }
   }
 
-  changes = changed.map(i => values[i] -% @values[i])
+  changes = changed.map(i => scales.wrapped(values[i] - @values[i]))
   writer.put_row(changes, @change_scales(changed.size))
   @apply(changed, changes)
 }
@@ -36,7 +36,7 @@ pub fn Series.get(edit self, edit reader: Reader) {
     if has_changed { changed.push(i) }
   }
 
-  var changes = List.filled(changed.size, i16(0))
+  var changes = List.filled(changed.size, Residual(0))
   reader.get_row(@change_scales(changed.size), edit changes)
   @apply(changed, changes)
 }
@@ -54,9 +54,9 @@ fn Series.change_scales(self, count: Size) -> List<Scale> {
   List.filled(count, scales.scale_for(@usual_change * 5 / 4))
 }
 
-fn Series.apply(edit self, changed: [Int], changes: [i16]) {
+fn Series.apply(edit self, changed: [Int], changes: [Residual]) {
   for n, change in changes {
-    @values[changed[n]] +%= change
+    @values[changed[n]] = scales.wrapped(@values[changed[n]] + change)
 
     // One large change, as at the top of a band, says little about the next.
     size = min(Int(change.abs()) * 128, 4 * @usual_change + 128)

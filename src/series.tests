@@ -1,5 +1,5 @@
 // Returns the size of what was written, and expects it to be read back.
-fn round_trip(rows: [[i16; 3]]) -> Int {
+fn round_trip(rows: [[Residual; 3]]) -> Int {
   var written = Series(3), writer = Writer(), bytes = List<u8>()
   for row in rows { written.put(row, edit writer) }
   writer.finish(edit bytes)
@@ -14,8 +14,8 @@ fn round_trip(rows: [[i16; 3]]) -> Int {
   bytes.size
 }
 
-test "any rows are read back" (rows: List<[i16; 3]>) { _ = round_trip(rows) }
+test "any rows are read back" (rows: List<[Residual; 3]>) { _ = round_trip(rows) }
 
 test "numbers that don't change cost almost nothing" {
-  expect round_trip(List.filled(1000, [i16(5), -900, 0])) - round_trip([]) < 20
+  expect round_trip(List.filled(1000, [Residual(5), -900, 0])) - round_trip([]) < 20
 }

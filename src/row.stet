@@ -1,0 +1,163 @@
+// The work on one row of pixels, as vector loops. Each list has an item for each pixel, and all the
+// items are 32 bits wide, since a loop that mixes widths spends most of its time converting them.
+
+import cpu/simd
+import cpu/simd512
+import ./curve { Curve, Response, linear }
+import ./detector { Extent, count_bytes }
+import ./gains { Age, Gains }
+import ./pixel { Aim, Count, Forecast, Pixel, Reading, Stored, Unrest, expected_count }
+import ./scales { Residual, Scale }
+
+// What's kept of a row between reads. The two words of each pixel are in separate lists.
+pub type Pixels { level_words: List<i32>, slope_words: List<i32> }
+  where level_words.size == slope_words.size
+
+pub fn Pixels.new(width: Extent) -> Pixels {
+  blank = Pixel {}.stored()
+  Pixels {
+    level_words: List.filled(width, blank.level_and_noise),
+    slope_words: List.filled(width, blank.slope_and_age),
+  }
+}
+
+inline fn Pixels.size(self) -> Size { @level_words.size }
+
+pub inline fn Pixels.at(self, x: Size) -> Pixel {
+  require x < @size()
+
+  Stored { level_and_noise: @level_words[x], slope_and_age: @slope_words[x] }.pixel()
+}
+
+inline fn Pixels.set(edit self, x: Size, known: Pixel) {
+  require x < @size()
+
+  stored = known.stored()
+  (@level_words[x], @slope_words[x]) = (stored.level_and_noise, stored.slope_and_age)
+}
+
+pub simd fn Pixels.seed(edit self, above: Pixels) {
+  require above.size() == @size()
+
+  for x in 0..@size() { @set(x, @at(x).seeded(above.at(x))) }
+}
+
+pub simd fn Pixels.forget(edit self, memory: Age) {
+  for x in 0..@size() { @set(x, @at(x).no_older_than(memory)) }
+}
+
+pub type Row {
+  responses: List<Response>,
+  trusts: List<Gains>,
+  aims: List<Aim>,
+  counts: List<Count>,
+  pub readonly scales: List<Scale>,
+  pub readonly misses: List<i32>,
+  pub offsets: List<Residual>,
+  pub residuals: List<Residual>,
+}
+
+pub fn Row.new(width: Extent) -> Row {
+  Row {
+    responses: List.filled(width, linear),
+    trusts: List.filled(width, gains.for_pixel(0, 0)),
+    aims: List.filled(width, Aim(0)),
+    counts: List.filled(width, Count(0)),
+    scales: List.filled(width, Scale(0)),
+    misses: List.filled(width, i32(0)),
+    offsets: List.filled(width, Residual(0)),
+    residuals: List.filled(width, Residual(0)),
+  }
+}
+
+// Works out each pixel's aim and scale.
+pub simd fn Row.forecast(edit self, pixels: Pixels, curve: Curve, unrest: Unrest) {
+  require @responses.size == pixels.size(), @trusts.size == pixels.size()
+  require @aims.size == pixels.size(), @scales.size == pixels.size()
+
+  simd512.enable()
+  simd.enable_gathers()
+
+  // Tables are only read by gather instructions in a loop of a fixed length.
+  var x: Size = 0
+  while x + 16 <= pixels.size() {
+    for k in 0..16 { @forecast_one(x + k, pixels.at(x + k), curve, unrest) }
+    x += 16
+  }
+
+  for last in x..pixels.size() { @forecast_one(last, pixels.at(last), curve, unrest) }
+}
+
+inline fn Row.forecast_one(edit self, x: Size, known: Pixel, curve: Curve, unrest: Unrest) {
+  require x < @responses.size, x < @trusts.size, x < @aims.size, x < @scales.size
+
+  forecast = known.forecast(curve.responses)
+  @responses[x] = forecast.response
+  @trusts[x] = forecast.gains
+  @aims[x] = known.aim(forecast)
+  @scales[x] = known.scale(forecast, unrest)
+}
+
+// Takes the counts from a raw row, and works out how far each is from its aim.
+pub simd fn Row.load(edit self, raw: [u8]) {
+  require raw.size == @counts.size * count_bytes
+  require @aims.size == @counts.size, @misses.size == @counts.size
+
+  simd512.enable()
+  for x in 0..@counts.size {
+    @counts[x] = i32(raw.load_le16(x * count_bytes))
+    @misses[x] = @counts[x] - @aims[x]
+  }
+}
+
+// Works out the residuals, from the counts and the offsets.
+pub simd fn Row.subtract(edit self) {
+  require @aims.size == @counts.size, @offsets.size == @counts.size, @residuals.size == @counts.size
+
+  simd512.enable()
+  for x in 0..@counts.size {
+    @residuals[x] = scales.wrapped(@counts[x] - expected_count(@aims[x], @offsets[x]))
+  }
+}
+
+// Works out the counts, from the residuals and the offsets, and writes them as a raw row.
+pub simd fn Row.restore(edit self, edit raw: [u8]) {
+  require raw.size == @counts.size * count_bytes
+  require @aims.size == @counts.size, @offsets.size == @counts.size, @residuals.size == @counts.size
+
+  simd512.enable()
+  for x in 0..@counts.size {
+    @counts[x] = (expected_count(@aims[x], @offsets[x]) + @residuals[x]) & 0xffff
+    raw.store_le16(x * count_bytes, u16(@counts[x]))
+  }
+}
+
+// A few wild pixels shouldn't make a whole row seem noisy. This is 2.5 standard deviations.
+const max_counted_surprise = 160
+
+// Brings the pixels up to date with the counts, and returns their total surprise.
+pub simd fn Row.teach(self, edit pixels: Pixels, shared: Gains) -> Size {
+  require pixels.size() <= 65_535, @responses.size == pixels.size(), @trusts.size == pixels.size()
+  require @scales.size == pixels.size(),
+    @counts.size == pixels.size(),
+    @offsets.size == pixels.size()
+
+  simd512.enable()
+  var surprise: i32 = 0
+  for x in 0..pixels.size() {
+    known = pixels.at(x)
+    forecast = Forecast { response: @responses[x], gains: @trusts[x] }
+    reading = Reading {
+      forecast,
+      scale: @scales[x],
+      count: @counts[x],
+      offset: @offsets[x],
+      shared,
+    }
+
+    surprise += min(known.surprise(reading), max_counted_surprise)
+    pixels.set(x, known.after(reading))
+  }
+
+  surprise
+}
