@@ -63,7 +63,7 @@ pub fn Band.unpack(edit self, packed: [u8], curve: Curve) -> List<u8>? {
 fn Band.encode(edit self, raw: [u8], curve: Curve) -> List<u8> {
   require raw.size == @detector.read_bytes()
 
-  var row = Row(@detector.width), writer = Writer(), packed = List<u8>()
+  var row = Row(@detector.width), writer = Writer(@detector.width), packed = List<u8>()
   var offsets = Offsets(@detector.channels)
   row_bytes = @detector.width * count_bytes
   for y in 0..@detector.height {
@@ -82,7 +82,7 @@ fn Band.encode(edit self, raw: [u8], curve: Curve) -> List<u8> {
 }
 
 fn Band.decode(edit self, packed: [u8], curve: Curve) -> List<u8>? {
-  var reader = try Reader.open(packed)
+  var reader = try Reader.open(packed, @detector.width)
   var row = Row(@detector.width), raw = List.filled(@detector.read_bytes(), u8(0))
   var offsets = Offsets(@detector.channels)
   row_bytes = @detector.width * count_bytes

@@ -1,7 +1,7 @@
 import random
 
 type Few = Int where 1 <= it <= 5
-type Width = Int where 1 <= it <= 20
+type Width = Int where 1 <= it <= 45
 
 // What a pixel does between two reads.
 type Move = stay | climb(u8) | fall(u8) | leap(u16) | empty | clip

@@ -35,7 +35,7 @@ test "a change that's within the noise isn't worth writing" {
 test "a very narrow channel has no offset" { expect measured(misses_around(20)[..8], 0) == 0 }
 
 test "each pixel gets its own channel's offset" {
-  var offsets = Offsets(2), writer = Writer(), row = List.filled(128, Residual(0))
+  var offsets = Offsets(2), writer = Writer(128), row = List.filled(128, Residual(0))
   offsets.put(misses_around(20) + misses_around(-7), List.filled(128, eight_counts), edit writer)
   offsets.spread(edit row)
   expect row == List.filled(64, Residual(20)) + List.filled(64, Residual(-7))

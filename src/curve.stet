@@ -82,6 +82,9 @@ fn refined(droop: Droop, sums: Sums) -> Droop {
   i32(mean.round().to_int_clamped(min_droop, total_droop))
 }
 
+// Only a few zones change in a read.
+const row_width = 8
+
 pub type Curve { droops: Series, pub readonly responses: [Response; zone_count] }
 
 pub fn Curve.new() -> Curve {
@@ -90,7 +93,7 @@ pub fn Curve.new() -> Curve {
 
 // Corrects the curve, and writes what changed. If nothing did, it writes nothing.
 pub fn Curve.put(edit self, survey: Survey, edit out: List<u8>) {
-  var droops = List<Residual>(), writer = Writer()
+  var droops = List<Residual>(), writer = Writer(row_width)
   for zone, sums in survey.zones {
     droop = refined(@droops.values[zone], sums)
     @responses[zone] = response_to(droop)
@@ -105,7 +108,7 @@ pub fn Curve.put(edit self, survey: Survey, edit out: List<u8>) {
 // Returns false if the bytes aren't changes to this curve, which then can't be used again.
 pub fn Curve.get(edit self, bytes: [u8]) -> Bool {
   if bytes.is_empty() { return true }
-  var reader = Reader.open(bytes) else return false
+  var reader = Reader.open(bytes, row_width) else return false
   @droops.get(edit reader)
   for zone, value in @droops.values {
     @responses[zone] = response_to(Droop.of(value) else return false)

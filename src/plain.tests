@@ -11,12 +11,13 @@ import ./scales
 
 type Lane { words: List<Int>, next: Int, code: Int, range: Int }
 
-fn lanes_of(bytes: [u8]) -> List<Lane> {
-  var lanes = List<Lane>(), at = 16
-  for i in 0..4 {
-    end = at + bytes.load_le32(4 * i)
-    words = bytes[at..end].load_le32s(word => Int(word))
-    lanes.push(Lane { words, next: 1, code: words[0], range: 1 << 32 })
+fn lanes_of(bytes: [u8], count: Size) -> List<Lane> {
+  var lanes = List<Lane>(), at = 4 * (count - 1)
+  for i in 0..count {
+    end = if i < count - 1 { at + 3 * bytes.load_le32(4 * i) } else { bytes.size }
+    words =
+      bytes[at..end].chunks(3).map(word => Int(word[0]) * 65_536 + Int(word[1]) * 256 + word[2])
+    lanes.push(Lane { words, next: 2, code: words[0] * (1 << 24) + words[1], range: 1 << 48 })
     at = end
   }
 
@@ -28,28 +29,43 @@ fn Lane.peek(self, whole: Int) -> Int { @code / (@range / whole) }
 fn Lane.skip(edit self, start: Int, size: Int, whole: Int) {
   @code -= @range / whole * start
   @range = @range / whole * size
-  if @range < 1 << 30 {
-    @code = @code * (1 << 32) + @words[@next]
-    @range *= 1 << 32
+  if @range < 1 << 28 {
+    @code = @code * (1 << 24) + @words[@next]
+    @range *= 1 << 24
     @next += 1
   }
 }
 
-fn Lane.residual(edit self, scale: Int) -> Int {
+// Returns none for an event.
+fn Lane.residual(edit self, scale: Int) -> Int? {
   var shape = scale, bucket_size = 1
   while shape >= 22 { (shape, bucket_size) = (shape - 4, bucket_size * 2) }
   point = @peek(4096 * bucket_size)
-  all = scales.tables[shape].slots
-  symbol =
-    all.find_where(slots => point % 4096 < slots.start + slots.size) else panic("a full table")
-  @skip(point / 4096 * 4096 + all[symbol].start, all[symbol].size, 4096 * bucket_size)
-  if symbol > 0 {
-    return (symbol - 32) * bucket_size + point / 4096 - bucket_size / 2
+  var symbol = 0, start = 0
+  loop {
+    size = scales.slots_of(i32(symbol), i32(shape)).size()
+    if point % 4096 < start + size {
+      @skip(point / 4096 * 4096 + start, size, 4096 * bucket_size)
+      break
+    }
+
+    (symbol, start) = (symbol + 1, start + size)
   }
 
-  event = @peek(65_536)
-  @skip(event, 1, 65_536)
-  signed(event)
+  if symbol == 0 { none } else { (symbol - 32) * bucket_size + point / 4096 - bucket_size / 2 }
+}
+
+fn Lane.event(edit self) -> Int {
+  size = @peek(65_536)
+  @skip(size, 1, 65_536)
+  size
+}
+
+fn residuals(edit lanes: [Lane], row_scales: [Int]) -> List<Int> {
+  var first_pass = List<Int?>(), all = List<Int>()
+  for x, scale in row_scales { first_pass.push(lanes[x % lanes.size].residual(scale)) }
+  for residual in first_pass { all.push(signed(residual else lanes[0].event())) }
+  all
 }
 
 fn signed(n: Int) -> Int { (n + 32_768).floor_mod(65_536) - 32_768 }
@@ -73,11 +89,10 @@ fn Series.update(edit self, edit lanes: [Lane]) {
     }
   }
 
-  while scale < 71 and deviation(scale) < @usual * 5 / 4 { scale += 1 }
-  for n, i in changed {
-    change = lanes[n % 4].residual(scale)
-    @values[i] = signed(@values[i] + change)
-    @usual = (15 * @usual + min(signed(change).abs() * 128, 4 * @usual + 128)) / 16
+  while scale < 69 and deviation(scale) < @usual * 5 / 4 { scale += 1 }
+  for n, change in residuals(edit lanes, List.filled(changed.size, scale)) {
+    @values[changed[n]] = signed(@values[changed[n]] + change)
+    @usual = (15 * @usual + min(change.abs() * 128, 4 * @usual + 128)) / 16
   }
 }
 
@@ -88,17 +103,32 @@ type Ramp { level: Int = 0, slope: Int = 0, noise: Int = 0, age: Int = 0, jumped
 // What's the same for each pixel of a row.
 type Setting { droops: [Int], unrest: Int, shared: gains.Gains }
 
-// Returns the pixel's count and its surprise.
-fn Ramp.next(edit self, edit lane: Lane, offset: Int, setting: Setting) -> (Int, Int) {
+data Guess { droop: Int, rise: Int, trust: gains.Gains, is_clipped: Bool, scale: Int }
+
+fn Ramp.guess(self, setting: Setting) -> Guess {
   droop = setting.droops[(@level + @slope.floor_div(2)).clamp(0, top) / (512 * 256)]
   rise = @slope - (@slope.floor_div(64) * droop).floor_div(16)
   trust = gains.for_pixel(i32(@age), i32(rise))
-  var expected = (nearest(@level + rise, 256) + offset).clamp(0, 65_535)
-  var scale = nearest(setting.unrest + @noise + trust.spread(), 8).clamp(0, 71)
   is_clipped = @level == top and @age > 0
-  if is_clipped { (expected, scale) = (65_535, 0) }
+  scale = if is_clipped {
+    0
+  } else {
+    nearest(setting.unrest + @noise + trust.spread(), 8).clamp(0, 69)
+  }
 
-  count = (expected + lane.residual(scale)).floor_mod(65_536)
+  Guess { droop, rise, trust, is_clipped, scale }
+}
+
+// Returns the pixel's count and its surprise.
+fn Ramp.next(edit self, residual: Int, offset: Int, setting: Setting) -> (Int, Int) {
+  Guess { droop, rise, trust, is_clipped, scale } = @guess(setting)
+  expected = if is_clipped {
+    65_535
+  } else {
+    (nearest(@level + rise, 256) + offset).clamp(0, 65_535)
+  }
+
+  count = (expected + residual).floor_mod(65_536)
   seen = (count - offset) * 256
   miss = seen - @level - rise
   var surprise = min(miss.abs() / (1 << (scale / 4)) * quarters[4 - scale % 4] / 16, 384)
@@ -147,26 +177,29 @@ type Unpacker {
 fn Unpacker.unpack(edit self, packed: [u8]) -> List<u8> {
   curve_end = 8 + packed.load_le32(4)
   if curve_end > 8 {
-    var curve_lanes = lanes_of(packed[8..curve_end])
+    var curve_lanes = lanes_of(packed[8..curve_end], 1)
     @droops.update(edit curve_lanes)
   }
 
   width = @detector.width
-  var lanes = lanes_of(packed[curve_end..]), raw = List<u8>()
+  var lanes = lanes_of(packed[curve_end..], if width < 128 { 1 } else { 16 }), raw = List<u8>()
   var offsets = Series { values: List.filled(@detector.channels, 0) }
   for y in 0..@detector.height {
     offsets.update(edit lanes)
     memory = [63, 6, 3, 2, 1][[16, 28, 44, 128].count(edge => @unrest - @calm >= edge)]
     shared = gains.for_pixel(i32(min(@reads, memory)), 0)
     setting = Setting { droops: @droops.values, unrest: @unrest, shared }
-    var surprises = 0
-    for x in 0..width {
-      at = y * width + x
+    for at in y * width..(y + 1) * width {
       if y > 0 and @reads == 0 { @ramps[at].level = @ramps[at - width].level }
       if y > 0 and @reads == 1 { @ramps[at].slope = @ramps[at - width].slope }
       @ramps[at].age = min(@ramps[at].age, memory)
+    }
+
+    row_scales = @ramps[y * width..(y + 1) * width].map(ramp => ramp.guess(setting).scale)
+    var surprises = 0
+    for x, residual in residuals(edit lanes, row_scales) {
       offset = offsets.values[x * @detector.channels / width]
-      (count, surprise) = @ramps[at].next(edit lanes[x % 4], offset, setting)
+      (count, surprise) = @ramps[y * width + x].next(residual, offset, setting)
       raw.put_le16(u16(count))
       surprises += min(surprise, 160)
     }
@@ -194,16 +227,17 @@ table Sky | rate: F64 | full_well: F64 {
   clipped | 4000.0    | 90_000.0
 }
 
-test "a plain unpacker restores what the real packer writes" (sky: Sky, seed: u8) {
+test "a plain unpacker restores what the real packer writes" (sky: Sky, is_wide: Bool, seed: u8) {
   set_time_limit(120s)
 
-  // A width that's no multiple of a vector's, or of the number of lanes.
-  detector = Detector { width: 39, height: 12, channels: 3 }
+  // These have one lane and 16, and neither width is a multiple of a vector's.
+  (width, height) = if is_wide { (135, 6) } else { (39, 12) }
+  detector = Detector { width, height, channels: 3 }
   scene = Scene { sky: sky.rate, full_well: sky.full_well, stars: 0.005, rays: 0.005 }
   var camera = Camera(detector, scene, seed), rng = random.new(seed), reads = List<List<u8>>()
   for _ in 0..70 { reads.push(camera.read()) }
 
   // Garble the end of one read.
-  reads[rng.between(3, 69)][850..].copy_from(rng.bytes(86))
+  reads[rng.between(3, 69)][detector.read_bytes() - 86..].copy_from(rng.bytes(86))
   expect_restored(detector, reads)
 }

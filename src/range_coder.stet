@@ -1,26 +1,29 @@
-// A range coder that writes 32 bits at a time.
+// A range coder whose decoder fits in a lane of a vector.
 //
 // A message is one long number, which is narrowed down by each symbol in turn. A symbol is a Share
-// of the range that's left, so a likely one, with a large share, costs few bits.
+// of the range that's left, so a likely one, with a large share, costs few bits. The number is
+// written in 24-bit words, with the most significant byte first.
 //
-// Neither direction branches on the data, since a word is due at times that a processor can't
-// predict.
+// The range stays between 2^28 and 2^52. So the decoder can work in floats, which vectors can
+// divide, and still have every sum, product and whole quotient come out exactly. Neither direction
+// branches on the data, since a word is due at times that a processor can't predict.
 
-pub const word_bytes = 4
+pub const word_bytes = 3
+const word_bits = 24
+const word_range = 1 << word_bits
+const min_range = 1 << 28
+const first_range = word_range * word_range
 
-// A whole is cut into at most 2^30 parts, and the range never gets smaller, so no part is empty.
-pub const max_precision = 30
-const min_range: u64 = 1 << max_precision
-const first_range: u64 = 1 << 32
-
-pub type Precision = Int where 0 <= it <= max_precision
+// No symbol narrows the range by more than one word can make up.
+pub const max_precision = word_bits
+pub type Precision = i32 where 0 <= it <= max_precision
 
 // The parts from `start` up to `start + size`, of a whole that has 2^precision of them.
-pub data Share { start: u32, size: u32, precision: Precision }
+pub data Share { start: i32, size: i32, precision: Precision }
 
-// `digits` are the message in base 2^32, with the most significant first. A digit may be too large
-// for that base, as the carries are put off until the end.
-pub type Encoder { digits: List<u64> = [0], last: Size = 0, range: u64 = first_range }
+// `digits` are the message's words. A digit may be too large for a word, as the carries are put off
+// until the end.
+pub type Encoder { digits: List<Int> = [0, 0], last: Int = 1, range: Int = first_range }
 
 pub fn Encoder.new() -> Encoder { Encoder {} }
 
@@ -32,60 +35,72 @@ pub inline fn Encoder.put(edit self, share: Share) {
   unit = @range >> share.precision
   @digits[@last] += unit * share.start
   narrowed = unit * share.size
-  is_due = Int(narrowed < min_range)
-  @last += is_due
-  @range = narrowed << (32 * is_due)
+  @last += Int(narrowed < min_range)
+  @range = if narrowed < min_range { narrowed <<% word_bits } else { narrowed }
 }
 
-// Adds the message to `out`, as little-endian words.
+// Adds the message to `out`.
 pub fn Encoder.finish(self, edit out: List<u8>) {
   start = out.size
   out.grow_by((@last + 1) * word_bytes, 0)
-  var carry: u64 = 0
+  var carry = 0
   for i in reverse 0..@last + 1 {
     sum = @digits[i] + carry
-    out.store_le32(start + i * word_bytes, u32.wrap(sum))
-    carry = sum >> 32
+    edit word = out[start + i * word_bytes..][..word_bytes]
+    word.store_be16(0, u16.wrap(sum >> 8))
+    word[2] = u8.wrap(sum)
+    carry = sum >> word_bits
   }
 }
 
-// Decodes a message that's somewhere in a slice of bytes. Each call is given that same slice, so
-// that several decoders can share it. Any bytes decode to something, and only `ends_at` tells
-// whether they were a message.
-//
-// `code` is how far the message is from the bottom of the range.
-pub type Decoder { code: u64, range: u64, at: Size }
+// One or more messages, with each word in an item of its own.
+pub type Words = List<i32> where 0 < it.size <= 1 << 29
 
-pub fn Decoder.new(bytes: [u8], start: Size) -> Decoder {
-  require bytes.size >= word_bytes
-
-  Decoder { code: word_at(bytes, start), range: first_range, at: start + word_bytes }
+// Returns none unless the bytes are a whole number of words.
+pub fn words_of(bytes: [u8]) -> Words? {
+  if bytes.size % word_bytes != 0 { return none }
+  Words.of(List.filled_by(bytes.size / word_bytes, i => {
+    (i32(bytes.load_be16(i * word_bytes)) << 8) | i32(bytes[i * word_bytes + 2])
+  }))
 }
 
-// Returns the part that the message is in. It's in the next symbol's share.
-pub inline fn Decoder.peek(self, precision: Precision) -> u32 { u32(@code / (@range >> precision)) }
+// Decodes one message. Each call is given the same Words, so that several decoders can share them.
+// Any words decode to something, and only `ends_at` tells whether they were a message.
+//
+// `code` is how far the message is from the bottom of the range, and `at` is its next word.
+pub data Decoder { code: F64, range: F64, at: i32 }
+
+pub fn Decoder.new(words: Words, start: i32) -> Decoder {
+  code = word_at(words, start) * F64(word_range) + word_at(words, start + 1)
+  Decoder { code, range: F64(first_range), at: start + 2 }
+}
+
+// The size of one part. The float that it multiplies by is 2^-precision.
+inline fn Decoder.unit(self, precision: Precision) -> F64 {
+  (@range * F64(F32.from_bits(u32(127 - precision) << 23))).floor()
+}
+
+// Returns the part that the message is in. It's in the next symbol's share. If the words aren't a
+// message, it can be a little beyond the whole, but it never reaches this clamp.
+pub inline fn Decoder.peek(self, precision: Precision) -> i32 {
+  i32((@code / @unit(precision)).to_int_clamped(0, 2 << max_precision))
+}
 
 // Moves past the symbol whose share has the part that `peek` returned.
-pub inline fn Decoder.skip(edit self, bytes: [u8], share: Share) {
-  require bytes.size >= word_bytes
-
-  unit = @range >> share.precision
-  rest = @code - unit * share.start
-  narrowed = unit * share.size
-  is_due = Int(narrowed < min_range)
-  shift = 32 * is_due
-  @code = (rest << shift) | (word_at(bytes, @at) >> (32 - shift))
-  @range = narrowed << shift
-  @at += word_bytes * is_due
+pub inline fn Decoder.skip(edit self, words: Words, share: Share) {
+  unit = @unit(share.precision)
+  rest = @code - unit * F64(share.start)
+  narrowed = unit * F64(share.size)
+  refilled = rest * F64(word_range) + word_at(words, @at)
+  is_due = narrowed < F64(min_range)
+  @code = if is_due { refilled } else { rest }
+  @range = if is_due { narrowed * F64(word_range) } else { narrowed }
+  @at +%= if is_due { 1 } else { 0 }
 }
 
-// Whether the symbols so far are the whole of a message that ends at this offset.
-pub fn Decoder.ends_at(self, end: Int) -> Bool { @at == end and @code == 0 }
+// Whether the symbols so far are the whole of a message that ends before this word.
+pub fn Decoder.ends_at(self, end: Int) -> Bool { @at == end and @code == 0.0 }
 
-// A word is loaded before it's known to be due, so this has to allow an offset past the end. If
-// such a word is ever used, `ends_at` is false.
-inline fn word_at(bytes: [u8], at: Size) -> u64 {
-  require bytes.size >= word_bytes
-
-  bytes.load_le32(min(at, bytes.size - word_bytes))
-}
+// A word is loaded before it's known to be due, so this has to allow one past the end. If such a
+// word is ever used, `ends_at` is false.
+inline fn word_at(words: Words, at: i32) -> F64 { F64(words[at.clamp(0, i32(words.size - 1))]) }

@@ -10,31 +10,47 @@ fn encoded(shares: [Share]) -> List<u8> {
 
 // Whether the bytes are a message of just these symbols.
 fn decodes_to(bytes: [u8], shares: [Share]) -> Bool {
-  var decoder = Decoder(bytes, 0)
+  words = words_of(bytes) else return false
+  var decoder = Decoder(words, 0)
   for share in shares {
     if not (share.start <= decoder.peek(share.precision) < share.start + share.size) {
       return false
     }
 
-    decoder.skip(bytes, share)
+    decoder.skip(words, share)
   }
 
-  decoder.ends_at(bytes.size)
+  decoder.ends_at(words.size)
 }
 
 fn share_from(precision: Precision, a: u32, b: u32) -> Share {
-  whole = 1 << precision
+  whole = Int(1) << precision
   start = Int(a) % whole
-  Share { start: u32(start), size: u32(1 + Int(b) % (whole - start)), precision }
+  Share { start: i32(start), size: i32(1 + Int(b) % (whole - start)), precision }
 }
 
 test "a message, worked by hand" {
-  expect encoded([]) == [0, 0, 0, 0]
+  expect encoded([]) == [0, 0, 0, 0, 0, 0]
 
-  // The top half, and then the second quarter of that, begin at 0.101 in binary. That leaves a
-  // range of 2^29, so a second word is due.
+  // The top half, and then the second quarter of that, begin at 0.101 in binary.
   shares = [Share { start: 1, size: 1, precision: 1 }, Share { start: 1, size: 1, precision: 2 }]
-  expect encoded(shares) == [0, 0, 0, 0b1010_0000, 0, 0, 0, 0]
+  expect encoded(shares) == [0b1010_0000, 0, 0, 0, 0, 0]
+
+  // This leaves a range of 2^24, so a third word is due.
+  expect encoded([Share { start: 0x123456, size: 1, precision: 24 }])
+    == [0x12, 0x34, 0x56, 0, 0, 0, 0, 0, 0]
+}
+
+test "a float's quotient is right at the very edge of a part" (
+  size: u32,
+  part: u32,
+  precision: Precision,
+) {
+  unit = (Int(1) << (52 - precision)) - 1 - Int(size) % (1 << 27)
+  point = Int(part) % (Int(1) << precision)
+  range = F64(unit << precision)
+  expect Decoder { code: F64(unit * point), range, at: 0 }.peek(precision) == point
+  expect Decoder { code: F64(unit * (point + 1) - 1), range, at: 0 }.peek(precision) == point
 }
 
 test "any symbols are decoded" (choices: List<(Precision, u32, u32)>) {
@@ -46,7 +62,7 @@ test "a long message is decoded" (seed: u32) {
   var rng = random.new(seed), shares = List<Share>()
   for _ in 0..2000 {
     shares.push(
-      share_from(rng.between(0, max_precision), u32.wrap(rng.next()), u32.wrap(rng.next()))
+      share_from(i32(rng.between(0, max_precision)), u32.wrap(rng.next()), u32.wrap(rng.next()))
     )
   }
 
@@ -54,12 +70,12 @@ test "a long message is decoded" (seed: u32) {
 }
 
 test "a carry passes through many words" {
-  // Each middle half keeps the range astride one half, so the words so far are 7fffffff, ffffffff…
+  // Each middle half keeps the range astride one half, so the words so far are 7fffff, ffffff…
   var shares = List.filled(200, Share { start: 1, size: 2, precision: 2 })
-  expect encoded(shares)[..8] == [0xff, 0xff, 0xff, 0x7f, 0xff, 0xff, 0xff, 0xff]
+  expect encoded(shares)[..8] == [0x7f, 0xff, 0xff, 0xff, 0xff, 0xff, 0xff, 0xff]
 
   shares.push(Share { start: 1, size: 1, precision: 1 })
-  expect encoded(shares)[..8] == [0, 0, 0, 0x80, 0, 0, 0, 0]
+  expect encoded(shares)[..8] == [0x80, 0, 0, 0, 0, 0, 0, 0]
   expect decodes_to(encoded(shares), shares)
 }
 
@@ -73,5 +89,5 @@ test "a message with a word too few or too many is noticed" {
   shares = List.filled(40, Share { start: 0, size: 1, precision: 7 })
   bytes = encoded(shares)
   expect not decodes_to(bytes[..bytes.size - word_bytes], shares)
-  expect not decodes_to(concat([bytes, [0, 0, 0, 0]]), shares)
+  expect not decodes_to(concat([bytes, [0, 0, 0]]), shares)
 }

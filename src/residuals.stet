@@ -1,33 +1,41 @@
 // Range-codes rows of residuals, each by the odds of its own scale.
 //
-// A symbol can't be decoded until the one before it has been, which would leave most of a processor
-// idle. So a row's residuals are dealt in turn to four range coders, the lanes. What's written is:
+// A symbol can't be decoded until the one before it has been. So a wide row's residuals are dealt
+// in turn to 16 range coders, the lanes, which a vector decodes at once. Flags go in the first
+// lane, and so do the sizes of a row's events, after that row. What's written is:
 //
-//   4 x u32   the size of each lane's message, in bytes
-//   the rest  those messages
+//   n x u32   the number of words in each lane's message but the last
+//   the rest  the messages
 
-import ./range_coder { Decoder, Encoder, Share, word_bytes }
-import ./scales { Residual, Scale, Slots, Split, event_symbol, slot_bits, slot_count, tables }
+import cpu/simd
+import cpu/simd512
+import ./range_coder { Decoder, Encoder, Precision, Share, Words, word_bytes }
+import ./scales { Residual, Scale, Slots, Split, event_symbol, slot_bits, slot_count }
 
-const lane_count = 4
-const sizes_bytes = 4 * lane_count
+const vector_lanes = 16
 
-// An event's symbol is followed by its size, in this many bits.
-const event_bits = 16
+// A lane costs about eight bytes, which a narrow row wouldn't repay.
+fn lanes_for(width: Size) -> Size {
+  if width >= 128 { vector_lanes } else { 1 }
+}
+
+inline fn precision_of(scale: Scale) -> Precision { slot_bits + scales.low_bits(scale) }
 
 // The low bits choose one of several copies of the table, side by side. That way one division
 // decodes both them and the symbol.
-inline fn share_of(slots: Slots, low: u32, scale: Scale) -> Share {
+inline fn share_of(slots: Slots, low: i32, scale: Scale) -> Share {
   Share {
-    start: (low << slot_bits) + slots.start,
-    size: slots.size,
-    precision: slot_bits + scales.low_bits(scale),
+    start: (low <<% slot_bits) | slots.start(),
+    size: slots.size(),
+    precision: precision_of(scale),
   }
 }
 
-inline fn event_share(size: u32) -> Share { Share { start: size, size: 1, precision: event_bits } }
+const event_bits = 16
 
-pub type Chance = u32 where 0 < it < slot_count
+fn event_share(size: i32) -> Share { Share { start: size, size: 1, precision: event_bits } }
+
+pub type Chance = i32 where 0 < it < slot_count
 
 inline fn flag_share(flag: Bool, chance: Chance) -> Share {
   Share {
@@ -37,23 +45,61 @@ inline fn flag_share(flag: Bool, chance: Chance) -> Share {
   }
 }
 
-pub type Writer { lanes: [Encoder; lane_count] }
+// `splits` is scratch space for a row.
+pub type Writer { lanes: List<Encoder>, splits: List<Split> = [] }
 
-pub fn Writer.new() -> Writer {
-  Writer { lanes: [Encoder(), Encoder(), Encoder(), Encoder()] }
+// `width` is that of the usual row.
+pub fn Writer.new(width: Size) -> Writer {
+  Writer { lanes: List.filled(lanes_for(width), Encoder()) }
 }
 
 pub fn Writer.put_row(edit self, residuals: [Residual], row_scales: [Scale]) {
   require residuals.size == row_scales.size
 
-  for edit lane in @lanes { lane.reserve(2 * residuals.size.ceil_div(lane_count)) }
-  for x, residual in residuals { put(edit @lanes[x % lane_count], residual, row_scales[x]) }
+  @splits.grow_to(residuals.size, Split { symbol: 0, low: 0 })
+  edit splits = @splits[..residuals.size]
+  events = split_row(residuals, row_scales, edit splits)
+  lane_count = @lanes.size
+  for first, edit lane in @lanes { put_lane(edit lane, splits, row_scales, first, lane_count) }
+  if events == 0 { return }
+
+  @lanes[0].reserve(events)
+  for x, split in splits {
+    if split.symbol == event_symbol { @lanes[0].put(event_share(residuals[x] & 0xffff)) }
+  }
 }
 
-inline fn put(edit lane: Encoder, residual: Residual, scale: Scale) {
-  parts = scales.split(residual, scale)
-  lane.put(share_of(tables[scales.table_index(scale)].slots[parts.symbol], u32(parts.low), scale))
-  if parts.symbol == event_symbol { lane.put(event_share(u16.wrap(residual))) }
+// Returns the number of events.
+simd fn split_row(residuals: [Residual], row_scales: [Scale], edit splits: [Split]) -> Size {
+  require residuals.size == row_scales.size, splits.size == row_scales.size, splits.size < 1 << 30
+
+  simd512.enable()
+  var events: i32 = 0
+  for x, scale in row_scales {
+    split = scales.split(residuals[x], scale)
+    splits[x] = split
+    events += if split.symbol == event_symbol { 1 } else { 0 }
+  }
+
+  events
+}
+
+simd fn put_lane(
+  edit lane: Encoder,
+  splits: [Split],
+  row_scales: [Scale],
+  first: Size,
+  stride: Size,
+) {
+  require splits.size == row_scales.size, stride > 0
+
+  lane.reserve(splits.size.ceil_div(stride))
+  var x = first
+  while x < splits.size {
+    scale = row_scales[x]
+    lane.put(share_of(scales.slots_of(splits[x].symbol, scale), splits[x].low, scale))
+    x += stride
+  }
 }
 
 // Writes a flag that's true `chance` times in 4,096.
@@ -64,58 +110,119 @@ pub fn Writer.put_flag(edit self, flag: Bool, chance: Chance) {
 
 pub fn Writer.finish(self, edit out: List<u8>) {
   sizes_at = out.size
-  out.grow_by(sizes_bytes, 0)
+  out.grow_by(4 * (@lanes.size - 1), 0)
   for i, lane in @lanes {
     start = out.size
     lane.finish(edit out)
-    out.store_le32(sizes_at + 4 * i, u32(out.size - start))
+    if i < @lanes.size - 1 {
+      out.store_le32(sizes_at + 4 * i, u32((out.size - start) / word_bytes))
+    }
   }
 }
 
 // Any bytes decode to some residuals, and only `is_finished` tells whether a Writer wrote them.
-pub type Reader { bytes: [u8], lanes: [Decoder; lane_count], ends: [Size; lane_count] }
-  where bytes.size >= word_bytes
+//
+// `symbols` is scratch space for a row.
+pub type Reader { words: Words, lanes: List<Decoder>, ends: List<Int>, symbols: List<i32> = [] }
 
-// Returns none unless the lanes' sizes add up to that of the bytes.
-pub fn Reader.open(bytes: [u8]) -> Reader? {
-  if bytes.size < sizes_bytes { return none }
-  var lanes = [Decoder(bytes, 0); lane_count], ends: [Size; lane_count] = [0; lane_count]
-  var at: Size = sizes_bytes
+// Returns none if the lanes don't fit the bytes.
+pub fn Reader.open(bytes: [u8], width: Size) -> Reader? {
+  lane_count = lanes_for(width)
+  words = try range_coder.words_of(try bytes.slice(4 * (lane_count - 1), bytes.size))
+  var lanes = List<Decoder>(), ends = List<Int>(), at = 0
   for i in 0..lane_count {
-    lanes[i] = Decoder(bytes, at)
-    at += bytes.load_le32(4 * i)
-    ends[i] = at
+    if at >= words.size { return none }
+    lanes.push(Decoder(words, i32(at)))
+    at = if i < lane_count - 1 { at + bytes.load_le32(4 * i) } else { words.size }
+    ends.push(at)
   }
 
-  if at == bytes.size { Reader { bytes, lanes, ends } } else { none }
+  Reader { words, lanes, ends }
 }
 
 pub fn Reader.get_row(edit self, row_scales: [Scale], edit residuals: [Residual]) {
   require residuals.size == row_scales.size
 
-  for x, scale in row_scales {
-    residuals[x] = get(edit @lanes[x % lane_count], @bytes, scale)
+  @symbols.grow_to(residuals.size, 0)
+  edit symbols = @symbols[..residuals.size]
+  done = if @lanes.size == vector_lanes {
+    get_vectors(edit @lanes, @words, row_scales, edit symbols, edit residuals)
+  } else {
+    0
+  }
+
+  for x in done..residuals.size {
+    split = get(edit @lanes[x % @lanes.size], @words, row_scales[x])
+    (symbols[x], residuals[x]) = (split.symbol, scales.join(split, row_scales[x]))
+  }
+
+  var from: Size = 0
+  while find_event(symbols[from..]) is some(distance) {
+    size = @lanes[0].peek(event_bits)
+    @lanes[0].skip(@words, event_share(size))
+    residuals[from + distance] = scales.wrapped(size)
+    from += distance + 1
   }
 }
 
-inline fn get(edit lane: Decoder, bytes: [u8], scale: Scale) -> Residual {
-  require bytes.size >= word_bytes
+simd fn find_event(symbols: [i32]) -> Int? {
+  for x, symbol in symbols {
+    if symbol == event_symbol { return x }
+  }
 
-  odds = tables[scales.table_index(scale)]
-  point = lane.peek(slot_bits + scales.low_bits(scale))
-  symbol = odds.symbols[point % slot_count]
+  none
+}
+
+// Decodes as much of a row as fills whole vectors, and returns how much that was.
+simd fn get_vectors(
+  edit lanes: [Decoder],
+  words: Words,
+  row_scales: [Scale],
+  edit symbols: [i32],
+  edit residuals: [Residual],
+) -> Size {
+  require lanes.size == vector_lanes,
+    symbols.size == row_scales.size,
+    residuals.size == row_scales.size
+
+  simd512.enable()
+  simd.enable_gathers()
+  var codes = [0.0; vector_lanes], ranges = [0.0; vector_lanes], ats = [i32(0); vector_lanes]
+  for k, lane in lanes {
+    (codes[k], ranges[k], ats[k]) = (lane.code, lane.range, lane.at)
+  }
+
+  var x: Size = 0
+  while x + vector_lanes <= row_scales.size {
+    for k in 0..vector_lanes {
+      var lane = Decoder { code: codes[k], range: ranges[k], at: ats[k] }
+      split = get(edit lane, words, row_scales[x + k])
+      (codes[k], ranges[k], ats[k]) = (lane.code, lane.range, lane.at)
+      (symbols[x + k], residuals[x + k]) = (split.symbol, scales.join(split, row_scales[x + k]))
+    }
+
+    x += vector_lanes
+  }
+
+  for k, edit lane in lanes {
+    lane = Decoder { code: codes[k], range: ranges[k], at: ats[k] }
+  }
+
+  x
+}
+
+inline fn get(edit lane: Decoder, words: Words, scale: Scale) -> Split {
+  point = lane.peek(precision_of(scale))
+  slots = scales.slots_around(point & (slot_count - 1), scale)
   low = point >> slot_bits
-  lane.skip(bytes, share_of(odds.slots[symbol], low, scale))
-  if symbol != event_symbol { return scales.join(Split { symbol, low: i32(low) }, scale) }
-
-  size = lane.peek(event_bits)
-  lane.skip(bytes, event_share(size))
-  scales.wrapped(i32(size))
+  lane.skip(words, share_of(slots, low, scale))
+  Split { symbol: slots.symbol(), low }
 }
 
 pub fn Reader.get_flag(edit self, chance: Chance) -> Bool {
-  flag = @lanes[0].peek(slot_bits) < chance
-  @lanes[0].skip(@bytes, flag_share(flag, chance))
+  point = @lanes[0].peek(slot_bits)
+  flag = point < chance
+  @lanes[0].skip(@words, flag_share(flag, chance))
   flag
 }
 

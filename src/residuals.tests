@@ -1,7 +1,7 @@
 import random
 
-fn written(rows: [List<(Residual, Scale)>]) -> List<u8> {
-  var writer = Writer(), out = List<u8>()
+fn written(rows: [List<(Residual, Scale)>], width: Size) -> List<u8> {
+  var writer = Writer(width), out = List<u8>()
   for row in rows {
     writer.put_row(row.map(item => item.0), row.map(item => item.1))
   }
@@ -10,9 +10,14 @@ fn written(rows: [List<(Residual, Scale)>]) -> List<u8> {
   out
 }
 
+// With one lane, and with a vector of them.
 fn reads_back(rows: [List<(Residual, Scale)>]) -> Bool {
-  bytes = written(rows)
-  var reader = Reader.open(bytes) else return false
+  reads_back_at(rows, 1) and reads_back_at(rows, 2048)
+}
+
+fn reads_back_at(rows: [List<(Residual, Scale)>], width: Size) -> Bool {
+  bytes = written(rows, width)
+  var reader = Reader.open(bytes, width) else return false
   for row in rows {
     var residuals = List.filled(row.size, Residual(0))
     reader.get_row(row.map(item => item.1), edit residuals)
@@ -42,21 +47,25 @@ test "noise costs within a twentieth of a bit of its entropy" {
 
   // The entropy of a normal curve is log2(deviation * sqrt(2 pi e)).
   entropy = (deviation * 4.1327).ln() / F64(2).ln()
-  expect F64(written([row]).size * 8) / 20_000.0 < entropy + 0.05
+  expect F64(written([row], 1).size * 8) / 20_000.0 < entropy + 0.05
   expect reads_back([row])
 }
 
-test "bytes whose sizes don't add up are refused" {
-  bytes = written([[(5, 20)]])
-  for size in 0..bytes.size { expect Reader.open(bytes[..size]) is none }
-  expect Reader.open(concat([bytes, [0]])) is none
+test "lanes that don't fit the bytes are refused" {
+  bytes = written([[(5, 20)]], 2048)
+  for size in 0..=bytes.size - 2 * word_bytes { expect Reader.open(bytes[..size], 2048) is none }
+  expect Reader.open(concat([bytes, [0]]), 2048) is none
+  expect Reader.open(concat([[255; 4], bytes[4..]]), 2048) is none
 }
 
 test "any bytes can be read without a panic" (seed: u32, row_scales: List<Scale>, fill: u8?) {
   var rng = random.new(seed), bytes = List<u8>()
-  for _ in 0..lane_count { bytes.put_le32(8) }
-  bytes.extend(if fill is some(byte) { List.filled(32, byte) } else { rng.bytes(32) })
-  var reader = Reader.open(bytes) else panic("the sizes add up")
+  for _ in 1..vector_lanes { bytes.put_le32(4) }
+  bytes.extend(if fill is some(byte) { List.filled(192, byte) } else { rng.bytes(192) })
+  var reader = Reader.open(bytes, 2048) else panic("the lanes fit")
   var residuals = List.filled(row_scales.size, Residual(0))
-  for _ in 0..20 { reader.get_row(row_scales, edit residuals) }
+  for _ in 0..20 {
+    reader.get_row(row_scales, edit residuals)
+    _ = reader.get_flag(100)
+  }
 }

@@ -5,8 +5,8 @@
 // buckets, so a few small tables serve every scale.
 
 // The logarithm of a standard deviation, in quarters of an octave. It runs from an eighth of a
-// count to 27,648 counts.
-pub const max_scale = 71
+// count to 19,456 counts.
+pub const max_scale = 69
 pub const scale_of_one_count = 12
 pub type Scale = i32 where 0 <= it <= max_scale
 
@@ -49,11 +49,11 @@ pub fn scale_for(wanted: Int) -> Scale {
 const first_shared_table = 18
 const table_count = first_shared_table + 4
 
-pub type LowBits = i32 where 0 <= it <= 13
-pub type TableIndex = i32 where 0 <= it < table_count
+pub type LowBits = i32 where 0 <= it <= 12
+type TableIndex = i32 where 0 <= it < table_count
 
 pub inline fn low_bits(scale: Scale) -> LowBits { max(scale - first_shared_table, 0) >> 2 }
-pub inline fn table_index(scale: Scale) -> TableIndex { scale - 4 * low_bits(scale) }
+inline fn table_index(scale: Scale) -> TableIndex { scale - 4 * low_bits(scale) }
 
 // A symbol is either `event_symbol`, or a bucket's number plus `zero_symbol`.
 const symbol_count = 64
@@ -65,7 +65,7 @@ pub type Symbol = i32 where 0 <= it < symbol_count
 pub data Split { symbol: Symbol, low: i32 }
 
 // Returns the symbol and the low bits of a residual. An event has no low bits to speak of, since
-// its whole size is written after it.
+// its whole size is written later.
 pub inline fn split(residual: Residual, scale: Scale) -> Split {
   bits = low_bits(scale)
   centered = residual + ((i32(1) << bits) >> 1)
@@ -86,18 +86,57 @@ pub inline fn join(parts: Split, scale: Scale) -> Residual {
 pub const slot_bits = 12
 pub const slot_count = 1 << slot_bits
 
-pub data Slots { start: u16, size: u16 }
-pub data Table { slots: [Slots; symbol_count], symbols: [Symbol; slot_count] }
+// A symbol and the run of slots that it has, in one word.
+pub type Slots = distinct i32
 
-pub const tables: [Table; table_count] = all_tables()
+fn slots_from(symbol: Int, start: Int, size: Int) -> Slots {
+  Slots(i32((size << 18) | (start << 6) | symbol))
+}
 
-fn all_tables() -> [Table; table_count] {
-  var all = [table_for(0); table_count]
-  for scale in 1..table_count { all[scale] = table_for(i32(scale)) }
+pub inline fn Slots.symbol(self) -> Symbol { i32(self) & 63 }
+pub inline fn Slots.start(self) -> i32 { (i32(self) >> 6) & 0xfff }
+pub inline fn Slots.size(self) -> i32 { i32(self) >> 18 }
+
+pub inline fn slots_of(symbol: Symbol, scale: Scale) -> Slots {
+  by_symbol[table_index(scale) * symbol_count + symbol]
+}
+
+// Returns the run that has this slot in it.
+pub inline fn slots_around(slot: i32, scale: Scale) -> Slots {
+  require 0 <= slot < slot_count
+
+  by_slot[table_index(scale) * slot_count + slot]
+}
+
+const by_symbol: [Slots; table_count * symbol_count] = list_by_symbol()
+const by_slot: [Slots; table_count * slot_count] = list_by_slot()
+
+fn list_by_symbol() -> [Slots; table_count * symbol_count] {
+  var all = [Slots(0); table_count * symbol_count]
+  for index in 0..table_count {
+    var start = 0
+    for symbol, size in sizes_for(i32(index)) {
+      all[index * symbol_count + symbol] =
+        slots_from(symbol, if size > 0 { start } else { 0 }, size)
+      start += size
+    }
+  }
+
   all
 }
 
-fn table_for(scale: Scale) -> Table {
+fn list_by_slot() -> [Slots; table_count * slot_count] {
+  var all = [Slots(0); table_count * slot_count]
+  for i, slots in by_symbol {
+    start = i / symbol_count * slot_count + slots.start()
+    all[start..start + slots.size()].fill(slots)
+  }
+
+  all
+}
+
+// How many slots each symbol gets.
+fn sizes_for(scale: Scale) -> [Int; symbol_count] {
   // Rounding to a bucket can take a residual one bucket past the limit.
   reach = Int(noise_limit(scale)) + Int(scale >= first_shared_table)
   var total = 0.0
@@ -112,16 +151,7 @@ fn table_for(scale: Scale) -> Table {
 
   // The likeliest symbol makes up for the rounding.
   sizes[zero_symbol] += slot_count - sizes.sum()
-
-  var made = Table { slots: [Slots { start: 0, size: 0 }; symbol_count], symbols: [0; slot_count] }
-  var start = 0
-  for symbol, size in sizes {
-    made.slots[symbol] = Slots { start: u16(start), size: u16(size) }
-    made.symbols[start..start + size].fill(i32(symbol))
-    start += size
-  }
-
-  made
+  sizes
 }
 
 // How likely a bucket is, by Student's t with 31 degrees of freedom. That has slightly longer tails

@@ -5,7 +5,7 @@ test deviation {
   scale_of_one_count + 2 => 184
   scale_of_one_count + 3 => 216
   scale_of_one_count + 4 => 256
-  max_scale              => 3_538_944
+  max_scale              => 2_490_368
 }
 
 test scale_for {
@@ -22,16 +22,16 @@ test "an event is more than five standard deviations, and a count" {
 }
 
 test "each table gives every slot to exactly one symbol" {
-  for made in tables {
-    var next = 0
-    for symbol, slots in made.slots {
-      expect slots.start == next
-      next += slots.size
-      expect made.symbols[slots.start..next].all(owner => owner == symbol)
-    }
-
-    expect next == slot_count
+  scale: Scale = i32(each(0..table_count))
+  var next = 0
+  for symbol in 0..symbol_count {
+    slots = slots_of(i32(symbol), scale)
+    expect slots.symbol() == symbol and (slots.size() == 0 or slots.start() == next)
+    for slot in next..next + slots.size() { expect slots_around(i32(slot), scale) == slots }
+    next += slots.size()
   }
+
+  expect next == slot_count
 }
 
 test "every residual at every scale has slots, and is joined again" {
@@ -41,7 +41,7 @@ test "every residual at every scale has slots, and is joined again" {
     limit = Int(noise_limit(scale))
     for residual in max(-limit - 2, -32_768)..=min(limit + 2, 32_767) {
       parts = split(Residual(residual), scale)
-      expect tables[table_index(scale)].slots[parts.symbol].size > 0
+      expect slots_of(parts.symbol, scale).size() > 0
       expect (parts.symbol == event_symbol) == (residual.abs() > limit)
       if parts.symbol != event_symbol { expect join(parts, scale) == residual }
     }

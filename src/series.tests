@@ -1,10 +1,10 @@
 // Returns the size of what was written, and expects it to be read back.
 fn round_trip(rows: [[Residual; 3]]) -> Int {
-  var written = Series(3), writer = Writer(), bytes = List<u8>()
+  var written = Series(3), writer = Writer(3), bytes = List<u8>()
   for row in rows { written.put(row, edit writer) }
   writer.finish(edit bytes)
 
-  var series = Series(3), reader = Reader.open(bytes) else panic("the sizes add up")
+  var series = Series(3), reader = Reader.open(bytes, 3) else panic("it's whole words")
   for row in rows {
     series.get(edit reader)
     expect series.values == row[..]
