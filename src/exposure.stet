@@ -54,6 +54,7 @@ pub fn Exposure.unpack(edit self, packed: [u8]) -> List<u8>? {
   @make_bands()
   unpacked = map_bands(edit @bands, (i, edit band) => band.unpack(parts[1 + i], @curve))
   var raw = List<u8>()
+  raw.reserve(@detector.read_bytes())
   for rows in unpacked { raw.extend(try rows) }
   if crc.crc32c(0, raw) == checksum { raw } else { none }
 }

@@ -1,10 +1,10 @@
-// A range coder whose decoder fits in a lane of a vector.
+// A range coder that fits in a lane of a vector.
 //
 // A message is one long number, which is narrowed down by each symbol in turn. A symbol is a Share
 // of the range that's left, so a likely one, with a large share, costs few bits. The number is
 // written in 24-bit words, with the most significant byte first.
 //
-// The range stays between 2^28 and 2^52. So the decoder can work in floats, which vectors can
+// The range stays between 2^28 and 2^52. So both directions can work in floats, which vectors can
 // divide, and still have every sum, product and whole quotient come out exactly. Neither direction
 // branches on the data, since a word is due at times that a processor can't predict.
 
@@ -21,31 +21,57 @@ pub type Precision = i32 where 0 <= it <= max_precision
 // The parts from `start` up to `start + size`, of a whole that has 2^precision of them.
 pub data Share { start: i32, size: i32, precision: Precision }
 
-// `digits` are the message's words. A digit may be too large for a word, as the carries are put off
-// until the end.
-pub type Encoder { digits: List<Int> = [0, 0], last: Int = 1, range: Int = first_range }
-
-pub fn Encoder.new() -> Encoder { Encoder {} }
-
-// Makes room for this many more symbols.
-pub fn Encoder.reserve(edit self, symbols: Size) { @digits.grow_to(@last + symbols + 1, 0) }
-
-// There has to be room for the symbol.
-pub inline fn Encoder.put(edit self, share: Share) {
-  unit = @range >> share.precision
-  @digits[@last] += unit * share.start
-  narrowed = unit * share.size
-  @last += Int(narrowed < min_range)
-  @range = if narrowed < min_range { narrowed <<% word_bits } else { narrowed }
+// The size of one part of a range. The float that it multiplies by is 2^-precision.
+inline fn unit_of(range: F64, precision: Precision) -> F64 {
+  (range * F64(F32.from_bits(u32(127 - precision) << 23))).floor()
 }
 
-// Adds the message to `out`.
-pub fn Encoder.finish(self, edit out: List<u8>) {
+// `low` is how far the bottom of the range has moved since the last digit.
+pub data Encoder { low: F64 = 0.0, range: F64 = F64(first_range) }
+
+pub const no_digit = -1.0
+
+// Returns the message's next digit if one is due, and otherwise `no_digit`.
+pub inline fn Encoder.put(edit self, share: Share) -> F64 {
+  unit = unit_of(@range, share.precision)
+  low = @low + unit * F64(share.start)
+  narrowed = unit * F64(share.size)
+  is_due = narrowed < F64(min_range)
+  @low = if is_due { 0.0 } else { low }
+  @range = if is_due { narrowed * F64(word_range) } else { narrowed }
+  if is_due { low } else { no_digit }
+}
+
+// The first `size` digits are the message's words so far. A digit may be too large for a word, as
+// the carries are put off until the end.
+pub type Message { pub encoder: Encoder = Encoder {}, digits: List<F64> = [0.0], size: Size = 1 }
+
+pub fn Message.new() -> Message { Message {} }
+
+pub fn Message.put(edit self, share: Share) { @keep([@encoder.put(share)], 1) }
+
+// Keeps the digits that the encoder returned, which are every `stride`th of these items.
+pub inline fn Message.keep(edit self, returned: [F64], stride: Size) {
+  require stride > 0
+
+  @digits.grow_to(@size + returned.size.ceil_div(stride), 0.0)
+  var size: Int = @size
+  for i in 0..returned.size by stride {
+    @digits[size] = returned[i]
+    size += Int(returned[i] >= 0.0)
+  }
+
+  @size = size
+}
+
+// Adds the whole message to `out`.
+pub fn Message.finish(self, edit out: List<u8>) {
   start = out.size
-  out.grow_by((@last + 1) * word_bytes, 0)
+  out.grow_by((@size + 1) * word_bytes, 0)
   var carry = 0
-  for i in reverse 0..@last + 1 {
-    sum = @digits[i] + carry
+  for i in reverse 0..@size + 1 {
+    digit = if i < @size { @digits[i] } else { @encoder.low }
+    sum = carry + (digit.to_int() else panic("a digit is less than 2^52"))
     edit word = out[start + i * word_bytes..][..word_bytes]
     word.store_be16(0, u16.wrap(sum >> 8))
     word[2] = u8.wrap(sum)
@@ -71,27 +97,27 @@ pub fn words_of(bytes: [u8]) -> Words? {
 pub data Decoder { code: F64, range: F64, at: i32 }
 
 pub fn Decoder.new(words: Words, start: i32) -> Decoder {
-  code = word_at(words, start) * F64(word_range) + word_at(words, start + 1)
+  code = F64(word_at(words, start)) * F64(word_range) + F64(word_at(words, start + 1))
   Decoder { code, range: F64(first_range), at: start + 2 }
-}
-
-// The size of one part. The float that it multiplies by is 2^-precision.
-inline fn Decoder.unit(self, precision: Precision) -> F64 {
-  (@range * F64(F32.from_bits(u32(127 - precision) << 23))).floor()
 }
 
 // Returns the part that the message is in. It's in the next symbol's share. If the words aren't a
 // message, it can be a little beyond the whole, but it never reaches this clamp.
 pub inline fn Decoder.peek(self, precision: Precision) -> i32 {
-  i32((@code / @unit(precision)).to_int_clamped(0, 2 << max_precision))
+  i32((@code / unit_of(@range, precision)).to_int_clamped(0, 2 << max_precision))
 }
 
 // Moves past the symbol whose share has the part that `peek` returned.
 pub inline fn Decoder.skip(edit self, words: Words, share: Share) {
-  unit = @unit(share.precision)
+  @skip_with(word_at(words, @at), share)
+}
+
+// The same, for a caller that has already loaded the word at `at`.
+pub inline fn Decoder.skip_with(edit self, next_word: i32, share: Share) {
+  unit = unit_of(@range, share.precision)
   rest = @code - unit * F64(share.start)
   narrowed = unit * F64(share.size)
-  refilled = rest * F64(word_range) + word_at(words, @at)
+  refilled = rest * F64(word_range) + F64(next_word)
   is_due = narrowed < F64(min_range)
   @code = if is_due { refilled } else { rest }
   @range = if is_due { narrowed * F64(word_range) } else { narrowed }
@@ -103,4 +129,4 @@ pub fn Decoder.ends_at(self, end: Int) -> Bool { @at == end and @code == 0.0 }
 
 // A word is loaded before it's known to be due, so this has to allow one past the end. If such a
 // word is ever used, `ends_at` is false.
-inline fn word_at(words: Words, at: i32) -> F64 { F64(words[at.clamp(0, i32(words.size - 1))]) }
+pub inline fn word_at(words: Words, at: i32) -> i32 { words[at.clamp(0, i32(words.size - 1))] }

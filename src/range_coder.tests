@@ -1,10 +1,9 @@
 import random
 
 fn encoded(shares: [Share]) -> List<u8> {
-  var encoder = Encoder(), out = List<u8>()
-  encoder.reserve(shares.size)
-  for share in shares { encoder.put(share) }
-  encoder.finish(edit out)
+  var message = Message(), out = List<u8>()
+  for share in shares { message.put(share) }
+  message.finish(edit out)
   out
 }
 

@@ -1,7 +1,7 @@
 // Range-codes rows of residuals, each by the odds of its own scale.
 //
 // A symbol can't be decoded until the one before it has been. So a wide row's residuals are dealt
-// in turn to 16 range coders, the lanes, which a vector decodes at once. Flags go in the first
+// in turn to 16 range coders, the lanes, which a vector works on at once. Flags go in the first
 // lane, and so do the sizes of a row's events, after that row. What's written is:
 //
 //   n x u32   the number of words in each lane's message but the last
@@ -9,7 +9,9 @@
 
 import cpu/simd
 import cpu/simd512
-import ./range_coder { Decoder, Encoder, Precision, Share, Words, word_bytes }
+import ./range_coder {
+  Decoder, Encoder, Message, Precision, Share, Words, no_digit, word_at, word_bytes,
+}
 import ./scales { Residual, Scale, Slots, Split, event_symbol, slot_bits, slot_count }
 
 const vector_lanes = 16
@@ -35,6 +37,22 @@ const event_bits = 16
 
 fn event_share(size: i32) -> Share { Share { start: size, size: 1, precision: event_bits } }
 
+fn each_event(symbols: [i32], visit: fn(Int)) {
+  var from: Size = 0
+  while find_event(symbols[from..]) is some(distance) {
+    visit(from + distance)
+    from += distance + 1
+  }
+}
+
+simd fn find_event(symbols: [i32]) -> Size? {
+  for x, symbol in symbols {
+    if symbol == event_symbol { return x }
+  }
+
+  none
+}
+
 pub type Chance = i32 where 0 < it < slot_count
 
 inline fn flag_share(flag: Bool, chance: Chance) -> Share {
@@ -45,66 +63,87 @@ inline fn flag_share(flag: Bool, chance: Chance) -> Share {
   }
 }
 
-// `splits` is scratch space for a row.
-pub type Writer { lanes: List<Encoder>, splits: List<Split> = [] }
+// `symbols` and `digits` are scratch space for a row.
+pub type Writer { lanes: List<Message>, symbols: List<i32> = [], digits: List<F64> = [] }
 
 // `width` is that of the usual row.
 pub fn Writer.new(width: Size) -> Writer {
-  Writer { lanes: List.filled(lanes_for(width), Encoder()) }
+  Writer { lanes: List.filled(lanes_for(width), Message()) }
 }
 
 pub fn Writer.put_row(edit self, residuals: [Residual], row_scales: [Scale]) {
   require residuals.size == row_scales.size
 
-  @splits.grow_to(residuals.size, Split { symbol: 0, low: 0 })
-  edit splits = @splits[..residuals.size]
-  events = split_row(residuals, row_scales, edit splits)
-  lane_count = @lanes.size
-  for first, edit lane in @lanes { put_lane(edit lane, splits, row_scales, first, lane_count) }
-  if events == 0 { return }
-
-  @lanes[0].reserve(events)
-  for x, split in splits {
-    if split.symbol == event_symbol { @lanes[0].put(event_share(residuals[x] & 0xffff)) }
+  @symbols.grow_to(residuals.size, 0)
+  @digits.grow_to(residuals.size, no_digit)
+  edit symbols = @symbols[..residuals.size]
+  done = if @lanes.size == vector_lanes {
+    put_vectors(edit @lanes, residuals, row_scales, edit symbols, edit @digits[..residuals.size])
+  } else {
+    0
   }
+
+  for x in done..residuals.size {
+    split = scales.split(residuals[x], row_scales[x])
+    symbols[x] = split.symbol
+    @lanes[x % @lanes.size].put(share_for(split, row_scales[x]))
+  }
+
+  each_event(symbols, x => @lanes[0].put(event_share(residuals[x] & 0xffff)))
 }
 
-// Returns the number of events.
-simd fn split_row(residuals: [Residual], row_scales: [Scale], edit splits: [Split]) -> Size {
-  require residuals.size == row_scales.size, splits.size == row_scales.size, splits.size < 1 << 30
+inline fn share_for(split: Split, scale: Scale) -> Share {
+  share_of(scales.slots_of(split.symbol, scale), split.low, scale)
+}
+
+// Encodes as much of a row as fills whole vectors, and returns how much that was. Here and in
+// `get_vectors`, AVX2 only gets vector code if the work on floats has loops of its own.
+simd fn put_vectors(
+  edit lanes: [Message],
+  residuals: [Residual],
+  row_scales: [Scale],
+  edit symbols: [i32],
+  edit digits: [F64],
+) -> Size {
+  require lanes.size == vector_lanes, residuals.size == digits.size, row_scales.size == digits.size
+  require symbols.size == digits.size
 
   simd512.enable()
-  var events: i32 = 0
-  for x, scale in row_scales {
-    split = scales.split(residuals[x], scale)
-    splits[x] = split
-    events += if split.symbol == event_symbol { 1 } else { 0 }
+  simd.enable_gathers()
+  var lows = [0.0; vector_lanes], ranges = [0.0; vector_lanes]
+  for k, lane in lanes {
+    (lows[k], ranges[k]) = (lane.encoder.low, lane.encoder.range)
   }
 
-  events
-}
+  var x: Size = 0
+  while x + vector_lanes <= digits.size {
+    var starts = [i32(0); vector_lanes], sizes = [i32(0); vector_lanes]
+    for k in 0..vector_lanes {
+      split = scales.split(residuals[x + k], row_scales[x + k])
+      share = share_for(split, row_scales[x + k])
+      (symbols[x + k], starts[k], sizes[k]) = (split.symbol, share.start, share.size)
+    }
 
-simd fn put_lane(
-  edit lane: Encoder,
-  splits: [Split],
-  row_scales: [Scale],
-  first: Size,
-  stride: Size,
-) {
-  require splits.size == row_scales.size, stride > 0
+    for k in 0..vector_lanes {
+      var encoder = Encoder { low: lows[k], range: ranges[k] }
+      precision = precision_of(row_scales[x + k])
+      digits[x + k] = encoder.put(Share { start: starts[k], size: sizes[k], precision })
+      (lows[k], ranges[k]) = (encoder.low, encoder.range)
+    }
 
-  lane.reserve(splits.size.ceil_div(stride))
-  var x = first
-  while x < splits.size {
-    scale = row_scales[x]
-    lane.put(share_of(scales.slots_of(splits[x].symbol, scale), splits[x].low, scale))
-    x += stride
+    x += vector_lanes
   }
+
+  for k, edit lane in lanes {
+    lane.encoder = Encoder { low: lows[k], range: ranges[k] }
+    if x > 0 { lane.keep(digits[k..x], vector_lanes) }
+  }
+
+  x
 }
 
 // Writes a flag that's true `chance` times in 4,096.
 pub fn Writer.put_flag(edit self, flag: Bool, chance: Chance) {
-  @lanes[0].reserve(1)
   @lanes[0].put(flag_share(flag, chance))
 }
 
@@ -152,25 +191,18 @@ pub fn Reader.get_row(edit self, row_scales: [Scale], edit residuals: [Residual]
   }
 
   for x in done..residuals.size {
-    split = get(edit @lanes[x % @lanes.size], @words, row_scales[x])
+    edit lane = @lanes[x % @lanes.size]
+    point = lane.peek(precision_of(row_scales[x]))
+    lane.skip(@words, share_at(point, row_scales[x]))
+    split = split_at(point, row_scales[x])
     (symbols[x], residuals[x]) = (split.symbol, scales.join(split, row_scales[x]))
   }
 
-  var from: Size = 0
-  while find_event(symbols[from..]) is some(distance) {
+  each_event(symbols, x => {
     size = @lanes[0].peek(event_bits)
     @lanes[0].skip(@words, event_share(size))
-    residuals[from + distance] = scales.wrapped(size)
-    from += distance + 1
-  }
-}
-
-simd fn find_event(symbols: [i32]) -> Int? {
-  for x, symbol in symbols {
-    if symbol == event_symbol { return x }
-  }
-
-  none
+    residuals[x] = scales.wrapped(size)
+  })
 }
 
 // Decodes as much of a row as fills whole vectors, and returns how much that was.
@@ -194,11 +226,25 @@ simd fn get_vectors(
 
   var x: Size = 0
   while x + vector_lanes <= row_scales.size {
+    var points = [i32(0); vector_lanes], next_words = [i32(0); vector_lanes]
+    var starts = [i32(0); vector_lanes], sizes = [i32(0); vector_lanes]
+    for k in 0..vector_lanes {
+      lane = Decoder { code: codes[k], range: ranges[k], at: ats[k] }
+      points[k] = lane.peek(precision_of(row_scales[x + k]))
+    }
+
+    for k in 0..vector_lanes {
+      split = split_at(points[k], row_scales[x + k])
+      share = share_at(points[k], row_scales[x + k])
+      (symbols[x + k], residuals[x + k]) = (split.symbol, scales.join(split, row_scales[x + k]))
+      (starts[k], sizes[k], next_words[k]) = (share.start, share.size, word_at(words, ats[k]))
+    }
+
     for k in 0..vector_lanes {
       var lane = Decoder { code: codes[k], range: ranges[k], at: ats[k] }
-      split = get(edit lane, words, row_scales[x + k])
+      precision = precision_of(row_scales[x + k])
+      lane.skip_with(next_words[k], Share { start: starts[k], size: sizes[k], precision })
       (codes[k], ranges[k], ats[k]) = (lane.code, lane.range, lane.at)
-      (symbols[x + k], residuals[x + k]) = (split.symbol, scales.join(split, row_scales[x + k]))
     }
 
     x += vector_lanes
@@ -211,12 +257,15 @@ simd fn get_vectors(
   x
 }
 
-inline fn get(edit lane: Decoder, words: Words, scale: Scale) -> Split {
-  point = lane.peek(precision_of(scale))
-  slots = scales.slots_around(point & (slot_count - 1), scale)
-  low = point >> slot_bits
-  lane.skip(words, share_of(slots, low, scale))
-  Split { symbol: slots.symbol(), low }
+inline fn split_at(point: i32, scale: Scale) -> Split {
+  Split {
+    symbol: scales.slots_around(point & (slot_count - 1), scale).symbol(),
+    low: point >> slot_bits,
+  }
+}
+
+inline fn share_at(point: i32, scale: Scale) -> Share {
+  share_of(scales.slots_around(point & (slot_count - 1), scale), point >> slot_bits, scale)
 }
 
 pub fn Reader.get_flag(edit self, chance: Chance) -> Bool {
