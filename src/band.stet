@@ -14,17 +14,25 @@ import ./row { Pixels, Row }
 // One row in this many is surveyed.
 const survey_stride = 8
 
+// A cosmic ray that raised the pixel in column x of row y by this many counts.
+pub data Ray { x: Int, y: Int, step: Int }
+
 pub type Band {
   detector: Detector,
   rows: List<Pixels>,
   reads: Age = 0,  // stops counting at max_age
   mood: Mood = Mood(),
-  usual_offset: Size = 0,  // in the latest read
+  usual_offset: Size = 0,         // in the latest read
+  pub readonly rays: List<Ray>?,  // in the latest read, or none if they aren't wanted
 }
 
 // `detector` is the shape of just this band.
-pub fn Band.new(detector: Detector) -> Band {
-  Band { detector, rows: List.filled(detector.height, Pixels(detector.width)) }
+pub fn Band.new(detector: Detector, lists_rays: Bool = false) -> Band {
+  Band {
+    detector,
+    rows: List.filled(detector.height, Pixels(detector.width)),
+    rays: if lists_rays { List<Ray>() } else { none },
+  }
 }
 
 // Compares a sample of the next read with the pixels' slopes.
@@ -113,5 +121,10 @@ fn Band.forecast_row(edit self, y: Size, curve: Curve, edit row: Row) {
 
 fn Band.learn_row(edit self, y: Size, row: Row) {
   shared = gains.for_pixel(min(@reads, @mood.memory()), 0)
+  if edit @rays is some(rays) {
+    if y == 0 { rays.clear() }
+    row.each_ray(@rows[y], shared, (x, step) => rays.push(Ray { x, y, step }))
+  }
+
   @mood.end_row(row.teach(edit @rows[y], shared), @detector.width)
 }

@@ -6,7 +6,7 @@
 
 import crc
 import parallel
-import ./band { Band }
+import ./band { Band, Ray }
 import ./curve { Curve, Survey }
 import ./detector { Detector, count_bytes }
 
@@ -17,13 +17,18 @@ const usual_band_pixels = 1 << 17
 pub type Exposure {
   detector: Detector,
   band_rows: Size,
+  lists_rays: Bool,
   bands: List<Band> = [],
   curve: Curve = Curve(),
 } where band_rows > 0
 
-// Tests ask for smaller bands.
-pub fn Exposure.new(detector: Detector, band_pixels: Size = usual_band_pixels) -> Exposure {
-  Exposure { detector, band_rows: band_pixels.ceil_div(detector.width) }
+// Tests ask for smaller bands. Listing rays takes longer than all the rest.
+pub fn Exposure.new(
+  detector: Detector,
+  band_pixels: Size = usual_band_pixels,
+  lists_rays: Bool = false,
+) -> Exposure {
+  Exposure { detector, band_rows: band_pixels.ceil_div(detector.width), lists_rays }
 }
 
 pub fn Exposure.pack(edit self, raw: [u8]) -> List<u8> {
@@ -59,15 +64,26 @@ pub fn Exposure.unpack(edit self, packed: [u8]) -> List<u8>? {
   if crc.crc32c(0, raw) == checksum { raw } else { none }
 }
 
+// The cosmic rays in the latest read, from the top left.
+pub fn Exposure.rays(self) -> List<Ray> {
+  require @lists_rays
+
+  var all = List<Ray>()
+  for i, band in @bands {
+    rays = band.rays else panic("the bands list rays if the exposure does")
+    for ray in rays { all.push(Ray { ..ray, y: i * @band_rows + ray.y }) }
+  }
+
+  all
+}
+
 fn Exposure.band_count(self) -> Size { @detector.height.ceil_div(@band_rows) }
 
 // This waits for the first read, so that a file's header can't claim gigabytes by itself.
 fn Exposure.make_bands(edit self) {
   for i in @bands.size..@band_count() {
-    @bands.push(Band(Detector {
-      ..@detector,
-      height: min(@band_rows, @detector.height - i * @band_rows),
-    }))
+    height = min(@band_rows, @detector.height - i * @band_rows)
+    @bands.push(Band(Detector { ..@detector, height }, @lists_rays))
   }
 }
 

@@ -84,6 +84,28 @@ test "a cosmic ray costs a few bytes, once" {
   expect extra_bits / 0.005 < 40.0
 }
 
+test "the rays that are listed are those that hit" {
+  detector = Detector { width: 128, height: 48, channels: 2 }
+  var camera = Camera(detector, Scene { stars: 0.0, rays: 0.001 }, 1)
+  var exposure = Exposure(detector, 2048, lists_rays: true), hits = 0, found = 0, imagined = 0
+  for read in 0..40 {
+    _ = exposure.pack(camera.read())
+    if read < 3 { continue }
+    hits += camera.hits.size
+    for ray in exposure.rays() {
+      if camera.hits.first_where(hit => hit.pixel == ray.y * 128 + ray.x) is some(hit) {
+        expect (F64(ray.step) - hit.charge).abs() < 80.0
+        found += 1
+      } else {
+        imagined += 1
+      }
+    }
+  }
+
+  expect hits > 200 and found * 100 >= hits * 99
+  expect imagined * 20 < hits
+}
+
 test "a garbled read is soon forgotten" {
   var reads = reads_of(small, calm, 20), rng = random.new(1)
   reads[6] = rng.bytes(small.read_bytes())

@@ -62,9 +62,14 @@ fn noun(reads: Size) -> Literal {
   if reads == 1 { "read" } else { "reads" }
 }
 
-pub type Unpacking { input: io.Reader, exposure: Exposure, seal: Seal, reads: Size = 0 }
+pub type Unpacking {
+  input: io.Reader,
+  pub readonly exposure: Exposure,
+  seal: Seal,
+  pub readonly reads: Size = 0,
+}
 
-pub fn Unpacking.open(path: Path?) -> Unpacking {
+pub fn Unpacking.open(path: Path?, lists_rays: Bool = false) -> Unpacking {
   var input = io.reader_or_stdin(path)
   _ = input.fill(framing.header_bytes)
   header = framing.parse_header(input.buffered()) catch problem {
@@ -77,7 +82,11 @@ pub fn Unpacking.open(path: Path?) -> Unpacking {
   }
 
   input.skip(framing.header_bytes)
-  Unpacking { input, exposure: Exposure(header.detector), seal: header.seal }
+  Unpacking {
+    input,
+    exposure: Exposure(header.detector, lists_rays: lists_rays),
+    seal: header.seal,
+  }
 }
 
 // `end` has the raw bytes of an unfinished read, and is usually empty.

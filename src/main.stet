@@ -15,6 +15,7 @@ Options is cli.Cli { command as "COMMAND" }
 type Command =
   | pack(raw: cli.FileOrDash, packed: cli.FileOrDash, Shape)  // pack raw reads as they arrive
   | unpack(packed: cli.FileOrDash, raw: cli.FileOrDash)       // restore every complete read
+  | rays(packed: cli.FileOrDash)                              // list the cosmic rays, as CSV
   | simulate(raw: cli.FileOrDash, Simulation)                 // make up a field of stars
 
 data Shape {
@@ -67,6 +68,19 @@ fn unpack(packed: Path?, raw: Path?) {
   }
 }
 
+fn list_rays(packed: Path?) {
+  var unpacking = Unpacking.open(packed, lists_rays: true)
+  io.write_stdout("read,x,y,step\n")
+  while unpacking.next() is :read(_) {
+    var lines = ""
+    for ray in unpacking.exposure.rays() {
+      lines.add("{unpacking.reads - 1},{ray.x},{ray.y},{ray.step}\n")
+    }
+
+    io.write_stdout(lines)
+  }
+}
+
 fn simulate_exposure(raw: Path?, options: Simulation) {
   output = Output.create(raw)
   detector = Detector { width: options.width, height: options.height, channels: options.channels }
@@ -78,6 +92,7 @@ fn run(command: Command) {
   match command {
     :pack(raw, packed, shape) => pack(raw.path(), packed.path(), shape)
     :unpack(packed, raw) => unpack(packed.path(), raw.path())
+    :rays(packed) => list_rays(packed.path())
     :simulate(raw, options) => simulate_exposure(raw.path(), options)
   }
 }

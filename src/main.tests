@@ -50,6 +50,21 @@ test "pipes carry the same bytes as files" with scenarios {
   })
 }
 
+test "rays lists a step that was planted, and nothing else" with scenarios {
+  with_exposure(() => {
+    var raw = contents("raw")
+    for read in 3..5 {
+      at = read * read_bytes + 2 * (2 * 16 + 9)
+      raw.store_le16(at, raw.load_le16(at) + 5000)
+    }
+
+    expect run_command("pack - hit {shape}", input: raw) == CommandResult {}
+    [title, ray] = run_command("rays hit").stdout.lines() else panic("expected one ray")
+    expect title == "read,x,y,step"
+    expect ray.strip_prefix("3,9,2,")?.to_int() is some(step) and (step - 5000).abs() < 100
+  })
+}
+
 test "an exposure with no reads is restored" with scenarios {
   with_exposure(() => {
     expect run_command("pack - empty {shape}") == CommandResult {}

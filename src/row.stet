@@ -132,6 +132,25 @@ pub simd fn Row.restore(edit self, edit raw: [u8]) {
   }
 }
 
+inline fn Row.reading(self, x: Size, shared: Gains) -> Reading {
+  require x < @responses.size,
+    x < @trusts.size,
+    x < @scales.size,
+    x < @counts.size,
+    x < @offsets.size
+
+  forecast = Forecast { response: @responses[x], gains: @trusts[x] }
+  Reading { forecast, scale: @scales[x], count: @counts[x], offset: @offsets[x], shared }
+}
+
+// Passes on the column and the step of each cosmic ray. This has to come before `teach`.
+pub fn Row.each_ray(self, pixels: Pixels, shared: Gains, visit: fn(Int, Int)) {
+  for x in 0..pixels.size() {
+    reading = @reading(x, shared)
+    if pixels.at(x).is_hit_by_ray(reading) { visit(x, pixels.at(x).step(reading)) }
+  }
+}
+
 // A few wild pixels shouldn't make a whole row seem noisy. This is 2.5 standard deviations.
 const max_counted_surprise = 160
 
@@ -146,15 +165,7 @@ pub simd fn Row.teach(self, edit pixels: Pixels, shared: Gains) -> Size {
   var surprise: i32 = 0
   for x in 0..pixels.size() {
     known = pixels.at(x)
-    forecast = Forecast { response: @responses[x], gains: @trusts[x] }
-    reading = Reading {
-      forecast,
-      scale: @scales[x],
-      count: @counts[x],
-      offset: @offsets[x],
-      shared,
-    }
-
+    reading = @reading(x, shared)
     surprise += min(known.surprise(reading), max_counted_surprise)
     pixels.set(x, known.after(reading))
   }
