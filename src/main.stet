@@ -98,6 +98,15 @@ fn run(command: Command) {
 }
 
 fn main() -> u8 {
+  // It only writes to files that it has just created.
+  claim never uses files except [
+    files.read,
+    io.create_new,
+    io.sync_parent,
+    io.File.add,
+    io.File.sync,
+  ]
+
   options = cli.read<Options>("rampack") catch e { return cli.report(e) }
   run(options.command) catch e {
     exit_code: u8 = if e is Problem(:stops_early(_)) { exit_stopped_early } else { exit_failed }

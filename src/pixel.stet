@@ -35,6 +35,8 @@ pub data Pixel {
 pub data Stored { level_and_noise: i32, slope_and_age: i32 }
 
 pub inline fn Pixel.stored(self) -> Stored {
+  claim result.pixel() == self
+
   Stored {
     level_and_noise: (@level - (1 << 23)) * 256 + (@noise + 128),
     slope_and_age: @slope * 128 + (if @has_jumped { 64 } else { 0 }) + @age,
@@ -100,6 +102,16 @@ pub inline fn expected_count(aim: Aim, offset: Residual) -> Count {
   (aim + offset).clamp(0, max_count)
 }
 
+pub inline fn residual_of(count: Count, expected: Count) -> Residual {
+  claim count_of(result, expected) == count
+
+  scales.wrapped(count - expected)
+}
+
+pub inline fn count_of(residual: Residual, expected: Count) -> Count {
+  (expected + residual) & 0xffff
+}
+
 pub inline fn Pixel.scale(self, forecast: Forecast, unrest: Unrest) -> Scale {
   quarter_octaves = (unrest + @noise + forecast.gains.spread() + 4) >> 3
   if @is_clipped() { 0 } else { quarter_octaves.clamp(0, max_scale) }
@@ -158,11 +170,24 @@ inline fn Pixel.needs_new_slope(self, reading: Reading) -> Bool {
 
 // A ray can only add charge. A lone jump downward is treated in the same way, but isn't called one.
 pub inline fn Pixel.is_hit_by_ray(self, reading: Reading) -> Bool {
+  // Every lone rise of more than five standard deviations and a count is one, and nothing else is.
+  claim result
+    == (@age >= 2
+      and not @has_jumped
+      and (@step(reading) - 1) * 128 > 5 * scales.deviation(reading.scale))
+
   @jumps(reading) & (not @has_jumped) & (@step(reading) > 0)
 }
 
 pub inline fn Pixel.after(self, reading: Reading) -> Pixel {
-  claim if @is_hit_by_ray(reading) { result.slope == @slope and result.level == reading.level() }
+  // A cosmic ray leaves the slope alone, and how sure that is.
+  claim if @is_hit_by_ray(reading) { result.slope == @slope and result.age == @age }
+
+  // It moves the level to the count that was read, less the channel's passing offset.
+  claim if @is_hit_by_ray(reading) and reading.count < 65_535 {
+    passing = reading.offset * (256 - reading.shared.level())
+    result.level == (reading.count * 256 - passing).clamp(0, 65_535 * 256)
+  }
 
   jumps = @jumps(reading)
   next = if @needs_new_slope(reading) {

@@ -116,7 +116,7 @@ pub simd fn Row.subtract(edit self) {
 
   simd512.enable()
   for x in 0..@counts.size {
-    @residuals[x] = scales.wrapped(@counts[x] - expected_count(@aims[x], @offsets[x]))
+    @residuals[x] = pixel.residual_of(@counts[x], expected_count(@aims[x], @offsets[x]))
   }
 }
 
@@ -127,7 +127,7 @@ pub simd fn Row.restore(edit self, edit raw: [u8]) {
 
   simd512.enable()
   for x in 0..@counts.size {
-    @counts[x] = (expected_count(@aims[x], @offsets[x]) + @residuals[x]) & 0xffff
+    @counts[x] = pixel.count_of(@residuals[x], expected_count(@aims[x], @offsets[x]))
     raw.store_le16(x * count_bytes, u16(@counts[x]))
   }
 }

@@ -67,6 +67,9 @@ pub data Split { symbol: Symbol, low: i32 }
 // Returns the symbol and the low bits of a residual. An event has no low bits to speak of, since
 // its whole size is written later.
 pub inline fn split(residual: Residual, scale: Scale) -> Split {
+  claim (result.symbol == event_symbol) == is_event(residual, scale)
+  claim if result.symbol != event_symbol { join(result, scale) == residual }
+
   bits = low_bits(scale)
   centered = residual + ((i32(1) << bits) >> 1)
   if is_event(residual, scale) {
