@@ -2,6 +2,8 @@
 
 import cli
 import io
+import sockets
+import tasks
 import ./camera { Camera, Scene }
 import ./detector { Detector, Extent }
 import ./files { Output, Packing, Problem, Unpacking }
@@ -40,14 +42,29 @@ Simulation is cli.Cli {}
 const exit_failed = 1
 const exit_stopped_early = 3
 
+// How long a request to stop may be put off, in case the output is stuck.
+const stop_grace = 60s
+
+// Ctrl-C mustn't lose a read that has already arrived, so it takes effect at the next wait for
+// input. The file then has no end record, since the input may have had more.
+fn pack_until_stopped(raw: Path?, packed: Path?, shape: Shape) {
+  (_, received) =
+    sockets.until_signal([:int, :term, :hup], stop_grace, () => pack(raw, packed, shape))
+
+  if received is some(signal) { Signals.exit_with_signal(signal) }
+}
+
 fn pack(raw: Path?, packed: Path?, shape: Shape) {
   detector = Detector { width: shape.width, height: shape.height, channels: shape.channels }
   size = detector.read_bytes()
   var input = io.reader_or_stdin(raw)
   var packing = Packing.create(packed, detector)
   while input.fill(size) >= size {
-    packing.add_read(input.buffered()[..size])
+    tasks.uncanceled(forever, () => packing.add_read(input.buffered()[..size]))
     input.skip(size)
+
+    // Reading a file never waits, so a signal would go unnoticed. The next `fill` acts on it.
+    _ = tasks.yield_now()
   }
 
   unfinished = input.buffered()
@@ -90,7 +107,7 @@ fn simulate_exposure(raw: Path?, options: Simulation) {
 
 fn run(command: Command) {
   match command {
-    :pack(raw, packed, shape) => pack(raw.path(), packed.path(), shape)
+    :pack(raw, packed, shape) => pack_until_stopped(raw.path(), packed.path(), shape)
     :unpack(packed, raw) => unpack(packed.path(), raw.path())
     :rays(packed) => list_rays(packed.path())
     :simulate(raw, options) => simulate_exposure(raw.path(), options)

@@ -106,6 +106,23 @@ test "a packer that's interrupted, killed or loses power leaves every complete r
   })
 }
 
+test "a request to stop waits for the read that's being saved" with scenarios {
+  with_exposure(() => {
+    raw = contents("raw")
+    packer = start_command("pack - live {shape}")
+    scenarios.wait(1s)
+    scenarios.set_disk_fault(:slow(2s))
+    packer.type_bytes(raw[..read_bytes])
+    scenarios.wait(1s)
+    packer.signal(each(:int, :term, :hup))
+    expect packer.wait_for_exit(1m) is some(code) and code > 128
+    scenarios.power_loss()
+    scenarios.set_disk_fault(:ok)
+    expect run_command("unpack live restored").exit_code == 3
+    expect contents("restored") == raw[..read_bytes]
+  })
+}
+
 test "a disk that fails is reported, and leaves the reads before it" with scenarios {
   with_exposure(() => {
     packer = start_command("pack - live {shape}")
