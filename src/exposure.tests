@@ -126,14 +126,16 @@ test "a read of random bytes grows only by its checksum and sizes" {
   expect round_trip(small, reads)[4] == small.read_bytes() + 4 + 2 * 4
 }
 
-test "a changed byte never gives a wrong read" (position: u16, byte: u8) {
-  detector = Detector { width: 32, height: 4, channels: 2 }
-  reads = reads_of(detector, Scene {}, 4)
-  var packer = Exposure(detector, 64), unpacker = Exposure(detector, 64)
-  for raw in reads[..3] { _ = unpacker.unpack(packer.pack(raw)) }
-  var packed = packer.pack(reads[3])
+// A file's own checksums catch accidents before they get this far, but not forgeries.
+test "a changed byte never gives a wrong read" (position: u16, byte: u8, is_wide: Bool) {
+  detector = Detector { width: if is_wide { 136 } else { 32 }, height: 4, channels: 2 }
+  reads = reads_of(detector, Scene { sky: 3000.0, droop: 0.3 }, 5)
+  var packer = Exposure(detector, 2 * detector.width)
+  var unpacker = Exposure(detector, 2 * detector.width)
+  for raw in reads[..4] { expect unpacker.unpack(packer.pack(raw)) == raw }
+  var packed = packer.pack(reads[4])
   packed[Int(position) % packed.size] = byte
-  expect (unpacker.unpack(packed) else reads[3]) == reads[3]
+  expect (unpacker.unpack(packed) else reads[4]) == reads[4]
 }
 
 test "a packed read of the wrong size is refused" {

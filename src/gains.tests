@@ -1,3 +1,5 @@
+import crc
+
 test rate_class {
   -5000      => 0
   0          => 0
@@ -26,4 +28,9 @@ test "a forecast gets surer with age, and less sure with brightness" (age: Age, 
   spread = for_pixel(age, i32(rise) * 256).spread()
   expect for_pixel(max_age, i32(rise) * 256).spread() <= spread
   expect for_pixel(age, 0).spread() <= spread
+}
+
+test "the gains are those of version 1 of the format" {
+  expect crc.crc32(0, all_gains.flat_map(entry => copy u32(i32(entry)).le_bytes()[..]))
+    == 3_314_741_787
 }

@@ -1,7 +1,10 @@
 // These tests run the real main on a simulated machine.
+import crc
 import server/scenarios {
   CommandResult, read_file, read_file_bytes, run_command, start_command, write_file,
 }
+
+const version1: [u8] = embed "samples/version1.ramp"
 
 const shape = "--width 16 --height 4 --channels 2"
 const read_bytes = 16 * 4 * 2
@@ -218,5 +221,13 @@ test "of two packers with the same output, one is refused and the other is unhar
     packers = [start_command("pack raw both {shape}"), start_command("pack raw both {shape}")]
     expect packers.map(packer => packer.wait_for_exit(1m) else -1).sorted() == [0, 1]
     expect contents("both") == contents("packed")
+  })
+}
+
+// If this fails, files that were packed earlier can't be read, and the format needs a new version.
+test "a file in version 1 of the format is restored" with scenarios {
+  with_exposure(() => {
+    expect run_command("unpack - restored", input: version1) == CommandResult {}
+    expect contents("restored").size == 15120 and crc.crc32(0, contents("restored")) == 0x4af665d5
   })
 }

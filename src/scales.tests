@@ -1,3 +1,5 @@
+import crc
+
 test deviation {
   0                      => 16
   scale_of_one_count     => 128
@@ -46,4 +48,9 @@ test "every residual at every scale has slots, and is joined again" {
       if parts.symbol != event_symbol { expect join(parts, scale) == residual }
     }
   }
+}
+
+test "the odds are those of version 1 of the format" {
+  expect crc.crc32(0, by_symbol.flat_map(entry => copy u32(i32(entry)).le_bytes()[..]))
+    == 3_771_107_352
 }
