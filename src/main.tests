@@ -3,6 +3,7 @@ import crc
 import server/scenarios {
   CommandResult, read_file, read_file_bytes, run_command, start_command, write_file,
 }
+import ./framing
 
 const version1: [u8] = embed "samples/version1.ramp"
 
@@ -180,6 +181,32 @@ test "a missing read, or bytes after the end, is damage" with scenarios {
     expect run_command("unpack - b", input: concat([packed, packed])) == CommandResult {
       exit_code: 1,
       stderr: "rampack: the file is damaged, after 5 good reads\n",
+    }
+  })
+}
+
+test "a well-sealed record that isn't a packed read is damage" with scenarios {
+  with_exposure(() => {
+    (header, seal) = framing.header(Detector { width: 16, height: 4, channels: 2 })
+    expect run_command("unpack - -", input: concat([
+      header,
+      framing.record(:read, [7; 60], seal).0,
+    ]))
+      == CommandResult {
+        exit_code: 1,
+        stderr: "rampack: the file is damaged, after 0 good reads\n",
+      }
+  })
+}
+
+test "a later version of the format is named" with scenarios {
+  with_exposure(() => {
+    var packed = contents("packed")
+    packed[4] = 2
+    packed.store_le32(12, crc.crc32c(0, packed[..12]))
+    expect run_command("unpack - -", input: packed) == CommandResult {
+      exit_code: 1,
+      stderr: "rampack: the file is in version 2 of the format, which is unknown\n",
     }
   })
 }
