@@ -22,7 +22,7 @@ pub type Exposure {
   curve: Curve = Curve(),
 } where band_rows > 0
 
-// Tests ask for smaller bands. Listing rays takes longer than all the rest.
+// Tests ask for smaller bands. Listing rays doubles the work.
 pub fn Exposure.new(
   detector: Detector,
   band_pixels: Size = usual_band_pixels,
