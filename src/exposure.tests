@@ -106,6 +106,65 @@ test "the rays that are listed are those that hit" {
   expect imagined * 20 < hits
 }
 
+// Returns each ray that's listed and its read, given each pixel's counts.
+fn rays_in(detector: Detector, ramps: [List<Int>]) -> List<(Int, Ray)> {
+  var exposure = Exposure(detector, 2 * detector.width, lists_rays: true), all = List<(Int, Ray)>()
+  for read in 0..ramps[0].size {
+    _ = exposure.pack(ramps.flat_map(ramp => copy u16(ramp[read]).le_bytes()[..]))
+    for ray in exposure.rays() { all.push((read, ray)) }
+  }
+
+  all
+}
+
+// From nine columns up, pixels that fill also pass for an offset of their channel.
+type ChannelWidth = Int where 1 <= it <= 20
+
+// The rate needn't be whole, so rounding can make one gain a count larger than the last.
+fn flattening_ramp(usual_rate: F64, edit rng: random.Rng) -> List<Int> {
+  var level = F64(rng.below(20_000)), rate = usual_rate * (0.8 + 0.4 * rng.float())
+  var counts = List<Int>()
+  ceiling = rng.choice([65_535, 30_000, rng.between(20_000, 65_535)]) else panic("there are three")
+  for _ in 0..40 {
+    counts.push(level.round().to_int_clamped(0, ceiling))
+    level += rate
+    if rng.below(10) == 0 { rate *= rng.float() }
+  }
+
+  counts
+}
+
+test "no ramp that climbs steadily, flattens or stops is listed, whatever the others do" (
+  channels: Few,
+  channel_width: ChannelWidth,
+  height: Few,
+  rate: u16,
+  seed: u8,
+) {
+  detector = Detector { width: channels * channel_width, height, channels }
+  var rng = random.new(seed), ramps = List<List<Int>>()
+  for _ in 0..detector.pixels() { ramps.push(flattening_ramp(F64(rate), edit rng)) }
+  expect rays_in(detector, ramps) == []
+}
+
+type Rate = Int where 0 <= it <= 3000
+type Step = Int where 400 <= it <= 10_000
+
+test "a ray in a steady ramp is listed, however bright the pixel" (
+  width: ChannelWidth,
+  height: Few,
+  rate: Rate,
+  step: Step,
+  seed: u8,
+) {
+  detector = Detector { width, height, channels: 1 }
+  var rng = random.new(seed)
+  var ramps = List.filled(detector.pixels(), List.filled_by(16, read => 5000 + rate * read))
+  (read, x, y) = (rng.between(2, 15), rng.below(width), rng.below(height))
+  for edit count in ramps[y * width + x][read..] { count += step }
+  expect rays_in(detector, ramps) == [(read, Ray { x, y, step })]
+}
+
 test "a garbled read is soon forgotten" {
   var reads = reads_of(small, calm, 20), rng = random.new(1)
   reads[6] = rng.bytes(small.read_bytes())
