@@ -7,6 +7,7 @@ import ./channels { Offsets }
 import ./curve { Curve, Survey, min_surveyed_slope }
 import ./detector { Detector, count_bytes }
 import ./gains { Age, age_with_slope, max_age }
+import ./history { History }
 import ./mood { Mood }
 import ./residuals { Reader, Writer }
 import ./row { Pixels, Row }
@@ -22,8 +23,9 @@ pub type Band {
   rows: List<Pixels>,
   reads: Age = 0,  // stops counting at max_age
   mood: Mood = Mood(),
-  usual_offset: Size = 0,         // in the latest read
-  pub readonly rays: List<Ray>?,  // in the latest read, or none if they aren't wanted
+  usual_offset: Size = 0,          // in the latest read
+  pub readonly rays: List<Ray>?,   // in the latest read, or none if they aren't wanted
+  histories: List<List<History>>,  // by row, and empty unless rays are wanted
 }
 
 // `detector` is the shape of just this band.
@@ -32,6 +34,11 @@ pub fn Band.new(detector: Detector, lists_rays: Bool = false) -> Band {
     detector,
     rows: List.filled(detector.height, Pixels(detector.width)),
     rays: if lists_rays { List<Ray>() } else { none },
+    histories: if lists_rays {
+      List.filled(detector.height, List.filled(detector.width, History {}))
+    } else {
+      []
+    },
   }
 }
 
@@ -123,7 +130,7 @@ fn Band.learn_row(edit self, y: Size, row: Row) {
   shared = gains.for_pixel(min(@reads, @mood.memory()), 0)
   if edit @rays is some(rays) {
     if y == 0 { rays.clear() }
-    row.each_ray(@rows[y], shared, (x, step) => rays.push(Ray { x, y, step }))
+    row.each_ray(@rows[y], edit @histories[y], shared, (x, step) => rays.push(Ray { x, y, step }))
   }
 
   @mood.end_row(row.teach(edit @rows[y], shared), @detector.width)

@@ -106,6 +106,24 @@ test "the rays that are listed are those that hit" {
   expect imagined * 20 < hits
 }
 
+// README.md gives these numbers.
+test "a flat field that fills has few false rays" {
+  set_time_limit(120s)
+  detector = Detector { width: 512, height: 512, channels: 8 }
+  var camera = Camera(detector, Scene { sky: 1200.0 }, 1)
+  var exposure = Exposure(detector, lists_rays: true), hits = 0, found = 0, imagined = 0
+  for _ in 0..60 {
+    _ = exposure.pack(camera.read())
+    rays = exposure.rays()
+    real = rays.count(ray => camera.hits.any(hit => hit.pixel == ray.y * 512 + ray.x))
+    hits += camera.hits.size
+    found += real
+    imagined += rays.size - real
+  }
+
+  expect (hits, found, imagined) == (1573, 984, 118)
+}
+
 // Returns each ray that's listed and its read, given each pixel's counts.
 fn rays_in(detector: Detector, ramps: [List<Int>]) -> List<(Int, Ray)> {
   var exposure = Exposure(detector, 2 * detector.width, lists_rays: true), all = List<(Int, Ray)>()
@@ -148,9 +166,10 @@ test "no ramp that climbs steadily, flattens or stops is listed, whatever the ot
 }
 
 type Rate = Int where 0 <= it <= 3000
-type Step = Int where 400 <= it <= 10_000
+const least_step = 400
+type Step = Int where least_step <= it <= 10_000
 
-test "a ray in a steady ramp is listed, however bright the pixel" (
+test "a ray in a steady ramp is listed, in faint and in bright pixels" (
   width: ChannelWidth,
   height: Few,
   rate: Rate,
@@ -162,7 +181,16 @@ test "a ray in a steady ramp is listed, however bright the pixel" (
   var ramps = List.filled(detector.pixels(), List.filled_by(16, read => 5000 + rate * read))
   (read, x, y) = (rng.between(2, 15), rng.below(width), rng.below(height))
   for edit count in ramps[y * width + x][read..] { count += step }
-  expect rays_in(detector, ramps) == [(read, Ray { x, y, step })]
+
+  // The curve is fitted to a band's top row, so it can take up part of a ray in a bright pixel
+  // there.
+  most_lost = if y % 2 == 0 and rate >= 128 { rate / 2 } else { 0 }
+  listed = rays_in(detector, ramps)
+  if listed.first() is some((_, ray)) {
+    expect listed == [(read, Ray { x, y, step: ray.step })] and step - most_lost <= ray.step <= step
+  } else {
+    expect step - most_lost < least_step
+  }
 }
 
 test "a garbled read is soon forgotten" {

@@ -5,6 +5,7 @@
 
 import ./curve { Response, Survey, Zone, zone_bits, zone_count }
 import ./gains { Age, Gains, age_with_slope, level_gain_bits, max_age, slope_gain_bits }
+import ./history { History }
 import ./scales { Residual, Scale, max_scale }
 
 pub const one_count = 256
@@ -168,8 +169,8 @@ inline fn Pixel.needs_new_slope(self, reading: Reading) -> Bool {
   (@age < age_with_slope) | (@has_jumped & @jumps(reading))
 }
 
-// A ray can only add charge. A lone jump downward is treated in the same way, but isn't called one.
-pub inline fn Pixel.is_hit_by_ray(self, reading: Reading) -> Bool {
+// A ray can only add charge, so only a lone jump upward can be one.
+inline fn Pixel.jumps_up(self, reading: Reading) -> Bool {
   // Every lone rise of more than five standard deviations and a count is one, and nothing else is.
   claim result
     == (@age >= 2
@@ -179,12 +180,31 @@ pub inline fn Pixel.is_hit_by_ray(self, reading: Reading) -> Bool {
   @jumps(reading) & (not @has_jumped) & (@step(reading) > 0)
 }
 
+// Every lone jump is coded and followed in the same way, and files that are already packed rely on
+// that. But it's only called a ray if the pixel's own counts bear it out.
+pub fn Pixel.is_hit_by_ray(self, reading: Reading, past: History) -> Bool {
+  // Its gain beats the last one, and zero, by more than three times the root of that and a count.
+  claim {
+    last_gain = max(past.last - past.before_last, 0)
+    excess = reading.count - past.last - last_gain - 1
+    result == (@jumps_up(reading) and excess > 0 and excess * excess > 9 * last_gain)
+  }
+
+  @jumps_up(reading) and past.speeds_up(u16(reading.count))
+}
+
+// A pixel that goes on at its old rate, slows down or stops hasn't been hit, whatever was forecast.
+pub proof fn filling_is_no_ray(pixel: Pixel, reading: Reading, past: History, a: u16, b: u16) {
+  require reading.count - b <= b - a + 1 or reading.count <= b
+  claim not pixel.is_hit_by_ray(reading, past.after(a).after(b))
+}
+
 pub inline fn Pixel.after(self, reading: Reading) -> Pixel {
-  // A cosmic ray leaves the slope alone, and how sure that is.
-  claim if @is_hit_by_ray(reading) { result.slope == @slope and result.age == @age }
+  // A jump upward, as every cosmic ray is, leaves the slope alone, and how sure that is.
+  claim if @jumps_up(reading) { result.slope == @slope and result.age == @age }
 
   // It moves the level to the count that was read, less the channel's passing offset.
-  claim if @is_hit_by_ray(reading) and reading.count < 65_535 {
+  claim if @jumps_up(reading) and reading.count < 65_535 {
     passing = reading.offset * (256 - reading.shared.level())
     result.level == (reading.count * 256 - passing).clamp(0, 65_535 * 256)
   }

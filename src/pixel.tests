@@ -20,6 +20,14 @@ fn tracked(counts: [Int]) -> Pixel {
   pixel
 }
 
+// Whether the read that follows these counts is a cosmic ray.
+fn is_ray(counts: [Int], count: Int, offset: Residual = 0) -> Bool {
+  var past = History {}
+  for earlier in counts { past = past.after(u16(earlier)) }
+  pixel = tracked(counts)
+  pixel.is_hit_by_ray(pixel.reading(count, offset), past)
+}
+
 fn ramp(start: Int, slope: Int, reads: Size) -> List<Int> {
   List.filled_by(reads, i => start + slope * i)
 }
@@ -50,18 +58,21 @@ test "a pixel learns how noisy it is" {
 
 test "after a cosmic ray, the ramp carries on from its new level" {
   before = tracked(ramp(5000, 30, 10))
-  expect before.is_hit_by_ray(before.reading(5300 + 800))
+  expect is_ray(ramp(5000, 30, 10), 5300 + 800)
   hit = before.after(before.reading(5300 + 800))
   expect hit.slope == before.slope
   expect hit.next_count() == 5330 + 800
 }
 
 test "noise, a fall and a first step aren't cosmic rays" {
-  settled = tracked(ramp(5000, 30, 10))
-  expect not settled.is_hit_by_ray(settled.reading(5300 + 30))
-  expect not settled.is_hit_by_ray(settled.reading(5300 - 800))
-  young = tracked([5000])
-  expect not young.is_hit_by_ray(young.reading(9000))
+  expect not is_ray(ramp(5000, 30, 10), 5300 + 30)
+  expect not is_ray(ramp(5000, 30, 10), 5300 - 800)
+  expect not is_ray([5000], 9000)
+}
+
+test "a pixel that stops falling hasn't been hit" {
+  falling = ramp(9000, -300, 10)
+  expect not is_ray(falling, 6300) and is_ray(falling, 6300 + 800)
 }
 
 test "a pixel recovers from rays in any two reads" {
@@ -70,11 +81,17 @@ test "a pixel recovers from rays in any two reads" {
   expect tracked(counts).next_count() == 5000 + 30 * 12 + 3400
 }
 
-test "a channel's offset isn't a cosmic ray, and doesn't hide one" {
+test "a channel's offset isn't a cosmic ray, and doesn't hide a larger one" {
+  expect not is_ray(ramp(5000, 30, 10), 5300 + 800, offset: 800)
+  expect is_ray(ramp(5000, 30, 10), 5300 + 800 - 600, offset: -600)
+}
+
+// The rest of the channel may have filled, or an offset may have canceled a ray.
+test "a pixel that climbs on as its channel drops isn't listed, and keeps its slope" {
+  expect not is_ray(ramp(5000, 30, 10), 5300, offset: -800)
   settled = tracked(ramp(5000, 30, 10))
-  expect not settled.is_hit_by_ray(settled.reading(5300 + 800, offset: 800))
   hidden = settled.reading(5300, offset: -800)
-  expect settled.is_hit_by_ray(hidden) and settled.after(hidden).slope == settled.slope
+  expect settled.jumps_up(hidden) and settled.after(hidden).slope == settled.slope
 }
 
 test "an offset in the second read doesn't stay in the slope" {

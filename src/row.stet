@@ -6,6 +6,7 @@ import cpu/simd512
 import ./curve { Curve, Response, linear }
 import ./detector { Extent, count_bytes }
 import ./gains { Age, Gains }
+import ./history { History }
 import ./pixel { Aim, Count, Forecast, Pixel, Reading, Stored, Unrest, expected_count }
 import ./scales { Residual, Scale }
 
@@ -143,11 +144,19 @@ inline fn Row.reading(self, x: Size, shared: Gains) -> Reading {
   Reading { forecast, scale: @scales[x], count: @counts[x], offset: @offsets[x], shared }
 }
 
-// Passes on the column and the step of each cosmic ray. This has to come before `teach`.
-pub fn Row.each_ray(self, pixels: Pixels, shared: Gains, visit: fn(Int, Int)) {
+// Passes on the column and the step of each cosmic ray, and adds the counts to the pixels'
+// histories. This has to come before `teach`.
+pub fn Row.each_ray(
+  self,
+  pixels: Pixels,
+  edit histories: [History],
+  shared: Gains,
+  visit: fn(Int, Int),
+) {
   for x in 0..pixels.size() {
     reading = @reading(x, shared)
-    if pixels.at(x).is_hit_by_ray(reading) { visit(x, pixels.at(x).step(reading)) }
+    if pixels.at(x).is_hit_by_ray(reading, histories[x]) { visit(x, pixels.at(x).step(reading)) }
+    histories[x] = histories[x].after(u16(reading.count))
   }
 }
 

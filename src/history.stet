@@ -1,0 +1,20 @@
+// A pixel's last two counts, as the camera sent them.
+//
+// A forecast rests on the curve and the channel's offset, which are measured from other pixels.
+// When those fill, it's too low for a pixel that hasn't, and that pixel seems to jump. Nothing here
+// comes from other pixels, so it can tell such a jump from a cosmic ray.
+
+pub data History { before_last: u16 = 0, last: u16 = 0 }
+
+pub fn History.after(self, count: u16) -> History { History { before_last: @last, last: count } }
+
+// Photon noise makes a gain differ from the last by about its square root.
+const min_roots = 3
+
+// Whether the pixel gained clearly more than in the read before. A fall counts as no gain, so that
+// a pixel that stops falling hasn't sped up. Rounding alone can add one count to a steady gain.
+pub fn History.speeds_up(self, count: u16) -> Bool {
+  last_gain = max(Int(@last) - @before_last, 0)
+  excess = Int(count) - @last - last_gain - 1
+  excess > 0 and excess * excess > min_roots * min_roots * last_gain
+}
