@@ -22,7 +22,7 @@ None.
 - An output that already exists is refused, even a named pipe or a device. For those, use `-` and redirect.
 - Each read is forecast from those before it, so none after a damaged one can be restored.
 - Bytes after the end of a packed exposure are damage.
-- Every lone jump moves the level and keeps the slope, even one that isn't listed as a ray. A jump right after another is taken for a new slope, as when a pixel fills.
+- Every lone jump, up or down, moves the level and keeps the slope, even one that isn't listed as a ray. A jump right after another is taken for a new slope, as when a pixel fills.
 - `rays` counts reads, columns and rows from 0.
 - A channel of fewer than nine columns has no offset removed.
 - A band of rows that coding wouldn't shrink is kept raw.
