@@ -1,7 +1,7 @@
 # Notes
 
 ## Open questions
-None.
+Should `unpack` and `rays` have a limit on memory? A real exposure that's all zeros packs so well that a file of 1.5 MB can need a gigabyte, and anyone can make one. For now it's restored, since rule 1 comes first.
 
 ## Rules that must always hold
 1. Every read of every pixel comes back exactly as it went in, whatever the counts were.
@@ -11,6 +11,7 @@ None.
 5. Only a few bytes are kept for each pixel, however many reads there are.
 6. No file that already exists is overwritten.
 7. A ramp that only climbs steadily, flattens or stops is never listed as a cosmic ray, noise aside, whatever other pixels do.
+8. A packed file only gets memory for the pixels that it really holds, and for 16 bands more, whatever its header claims.
 
 ## Other rules
 - A raw file has no header, and FITS isn't read.

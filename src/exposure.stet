@@ -13,6 +13,9 @@ import ./detector { Detector, count_bytes }
 // A band has the fewest whole rows that make this many pixels, apart from the last.
 const usual_band_pixels = 1 << 17
 
+// The most bands that a forged read can get memory for, beyond those that it really holds.
+const max_spare_bands = 16
+
 // One Exposure either packs or unpacks. It learns the same from a read either way.
 pub type Exposure {
   detector: Detector,
@@ -34,7 +37,7 @@ pub fn Exposure.new(
 pub fn Exposure.pack(edit self, raw: [u8]) -> List<u8> {
   require raw.size == @detector.read_bytes()
 
-  @make_bands()
+  @make_bands(@band_count())
   band_bytes = @band_rows * @detector.width * count_bytes
   rows = raw.chunks(band_bytes).list()
   var survey = Survey(), curve_changes = List<u8>()
@@ -56,12 +59,25 @@ pub fn Exposure.unpack(edit self, packed: [u8]) -> List<u8>? {
   checksum = try packed.le32(0)
   parts = try split_parts(packed[4..], 1 + @band_count())
   if not @curve.get(parts[0]) { return none }
-  @make_bands()
-  unpacked = map_bands(edit @bands, (i, edit band) => band.unpack(parts[1 + i], @curve))
+  unpacked = try @unpack_bands(parts[1..])
   var raw = List<u8>()
   raw.reserve(@detector.read_bytes())
-  for rows in unpacked { raw.extend(try rows) }
+  for rows in unpacked { raw.extend(rows) }
   if crc.crc32c(0, raw) == checksum { raw } else { none }
+}
+
+// A header can claim an array of gigabytes. So in the first read, the bands are made a few at a
+// time, and only while those before them have unpacked. Later reads take just one pass.
+fn Exposure.unpack_bands(edit self, parts: [[u8]]) -> List<List<u8>>? {
+  var unpacked = List<List<u8>>()
+  while unpacked.size < @band_count() {
+    done = unpacked.size
+    @make_bands(min(done + max_spare_bands, @band_count()))
+    batch = map_bands(edit @bands[done..], (i, edit band) => band.unpack(parts[done + i], @curve))
+    for rows in take batch { unpacked.push(try rows) }
+  }
+
+  unpacked
 }
 
 // The cosmic rays in the latest read, from the top left.
@@ -79,9 +95,9 @@ pub fn Exposure.rays(self) -> List<Ray> {
 
 fn Exposure.band_count(self) -> Size { @detector.height.ceil_div(@band_rows) }
 
-// This waits for the first read, so that a file's header can't claim gigabytes by itself.
-fn Exposure.make_bands(edit self) {
-  for i in @bands.size..@band_count() {
+// Makes any of the first `count` bands that don't exist yet.
+fn Exposure.make_bands(edit self, count: Size) {
+  for i in @bands.size..count {
     height = min(@band_rows, @detector.height - i * @band_rows)
     @bands.push(Band(Detector { ..@detector, height }, @lists_rays))
   }

@@ -240,3 +240,29 @@ test "no memory is taken for pixels until a read has a part for each band" {
   expect unpacker.unpack([0; 1000]) is none
   expect unpacker.bands.is_empty()
 }
+
+// The first read of a dark array with a row in each band, as its parts.
+fn dark_parts(detector: Detector) -> List<List<u8>> {
+  var packer = Exposure(detector, detector.width)
+  packed = packer.pack(List.filled(detector.read_bytes(), u8(0)))
+  parts = split_parts(packed[4..], 1 + detector.height) else panic("it was just packed")
+  parts.map(part => copy part)
+}
+
+test "memory is taken for only a few bands after the first that's forged" {
+  detector = Detector { width: 40, height: 100, channels: 1 }
+  good = each(0, 1, 15, 16, 17, 70)
+  var parts = dark_parts(detector), packed: List<u8> = [0, 0, 0, 0]
+  parts[1 + good] = each([], [0, 0, 0, 0, 0, 0])
+  for part in parts[..parts.size - 1] { packed.put_le32(u32(part.size)) }
+  for part in parts { packed.extend(part) }
+
+  var unpacker = Exposure(detector, detector.width)
+  expect unpacker.unpack(packed) is none
+  expect good < unpacker.bands.size <= good + 16
+}
+
+test "an array with many bands is restored" {
+  detector = Detector { width: 40, height: each(15, 16, 17, 32, 50), channels: 1 }
+  _ = round_trip(detector, reads_of(detector, Scene {}, 3), detector.width)
+}

@@ -1,0 +1,52 @@
+#!/usr/bin/env python3
+# Small files that claim the largest array are refused, or seen to be cut, in little memory.
+import os, resource, struct, subprocess, sys
+
+
+def crc_of_byte(crc):
+    for _ in range(8):
+        crc = (crc >> 1) ^ (0x82F63B78 if crc & 1 else 0)
+    return crc
+
+
+crc_table = [crc_of_byte(byte) for byte in range(256)]
+
+
+def crc32c(crc, data):
+    crc ^= 0xFFFFFFFF
+    for byte in data:
+        crc = (crc >> 8) ^ crc_table[(crc ^ byte) & 255]
+    return crc ^ 0xFFFFFFFF
+
+
+def sealed_file(contents, claimed_size):
+    header = b"RAMP" + struct.pack("<4H", 1, 65535, 65535, 1)
+    seal = crc32c(0, header)
+    head = struct.pack("<IQI", 0, claimed_size, crc32c(0, contents))
+    return header + struct.pack("<I", seal) + head + struct.pack("<I", crc32c(seal, head)) + contents
+
+
+# A read with the same bytes for each of its bands, which have three rows.
+def forged_read(part):
+    bands = 65535 // 3
+    contents = bytes(8) + struct.pack("<I", len(part)) * (bands - 1) + part * bands
+    return sealed_file(contents, len(contents))
+
+
+sixteen_empty_lanes = struct.pack("<I", 2) * 15 + bytes(6 * 16)
+damaged = (1, b"rampack: the file is damaged, after 0 good reads\n")
+cut = (3, b"rampack: the file stops early, after 0 complete reads\n")
+
+for name, contents, expected in [
+    ("empty-bands", forged_read(b""), damaged),
+    ("empty-lanes", forged_read(sixteen_empty_lanes), damaged),
+    ("huge-record", sealed_file(bytes(100_000), 1 << 33), cut),
+]:
+    with open(name, "wb") as file:
+        file.write(contents)
+    for args in [["unpack", name, "-"], ["unpack", "-", "-"], ["rays", name]]:
+        run = subprocess.run([os.environ["PROGRAM"], *args], input=contents, capture_output=True)
+        assert (run.returncode, run.stderr) == expected, (name, args, run.returncode, run.stderr)
+        peak = resource.getrusage(resource.RUSAGE_CHILDREN).ru_maxrss
+        memory = peak >> (20 if sys.platform == "darwin" else 10)
+        assert memory < 128, f"{args} used {memory} MiB for {name}"
