@@ -47,9 +47,13 @@ test "a float's quotient is right at the very edge of a part" (
 ) {
   unit = (Int(1) << (52 - precision)) - 1 - Int(size) % (1 << 27)
   point = Int(part) % (Int(1) << precision)
-  range = F64(unit << precision)
-  expect Decoder { code: F64(unit * point), range, at: 0 }.peek(precision) == point
-  expect Decoder { code: F64(unit * (point + 1) - 1), range, at: 0 }.peek(precision) == point
+  for code in [unit * point, unit * (point + 1) - 1] {
+    decoder = Decoder { code: u64(code), range: u64(unit << precision), at: 0 }
+    expect decoder.peek(precision) == point and decoder.guess(precision) == point
+    expect decoder.is_in_part(i32(point), precision)
+    expect not decoder.is_in_part(i32(point + 1), precision)
+    expect point == 0 or not decoder.is_in_part(i32(point - 1), precision)
+  }
 }
 
 test "any symbols are decoded" (choices: List<(Precision, u32, u32)>) {

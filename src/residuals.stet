@@ -64,7 +64,7 @@ inline fn flag_share(flag: Bool, chance: Chance) -> Share {
 }
 
 // `symbols` and `digits` are scratch space for a row.
-pub type Writer { lanes: List<Message>, symbols: List<i32> = [], digits: List<F64> = [] }
+pub type Writer { lanes: List<Message>, symbols: List<i32> = [], digits: List<Int> = [] }
 
 // `width` is that of the usual row.
 pub fn Writer.new(width: Size) -> Writer {
@@ -97,20 +97,20 @@ inline fn share_for(split: Split, scale: Scale) -> Share {
 }
 
 // Encodes as much of a row as fills whole vectors, and returns how much that was. Here and in
-// `get_vectors`, AVX2 only gets vector code if the work on floats has loops of its own.
+// `get_vectors`, AVX2 only gets vector code if the work in 64 bits has loops of its own.
 simd fn put_vectors(
   edit lanes: [Message],
   residuals: [Residual],
   row_scales: [Scale],
   edit symbols: [i32],
-  edit digits: [F64],
+  edit digits: [Int],
 ) -> Size {
   require lanes.size == vector_lanes, residuals.size == digits.size, row_scales.size == digits.size
   require symbols.size == digits.size
 
   simd512.enable()
   simd.enable_gathers()
-  var lows = [0.0; vector_lanes], ranges = [0.0; vector_lanes]
+  var lows = [u64(0); vector_lanes], ranges = [u64(0); vector_lanes]
   for k, lane in lanes {
     (lows[k], ranges[k]) = (lane.encoder.low, lane.encoder.range)
   }
@@ -205,7 +205,8 @@ pub fn Reader.get_row(edit self, row_scales: [Scale], edit residuals: [Residual]
   })
 }
 
-// Decodes as much of a row as fills whole vectors, and returns how much that was.
+// Decodes as much of a row as fills whole vectors, and returns how much that was. It stops sooner
+// if a guess is wrong, as it can be in words that aren't a message.
 simd fn get_vectors(
   edit lanes: [Decoder],
   words: Words,
@@ -219,7 +220,7 @@ simd fn get_vectors(
 
   simd512.enable()
   simd.enable_gathers()
-  var codes = [0.0; vector_lanes], ranges = [0.0; vector_lanes], ats = [i32(0); vector_lanes]
+  var codes = [u64(0); vector_lanes], ranges = [u64(0); vector_lanes], ats = [i32(0); vector_lanes]
   for k, lane in lanes {
     (codes[k], ranges[k], ats[k]) = (lane.code, lane.range, lane.at)
   }
@@ -228,10 +229,15 @@ simd fn get_vectors(
   while x + vector_lanes <= row_scales.size {
     var points = [i32(0); vector_lanes], next_words = [i32(0); vector_lanes]
     var starts = [i32(0); vector_lanes], sizes = [i32(0); vector_lanes]
+    var any_wrong: u64 = 0
     for k in 0..vector_lanes {
       lane = Decoder { code: codes[k], range: ranges[k], at: ats[k] }
-      points[k] = lane.peek(precision_of(row_scales[x + k]))
+      precision = precision_of(row_scales[x + k])
+      points[k] = lane.guess(precision)
+      any_wrong |= if lane.is_in_part(points[k], precision) { 0 } else { 1 }
     }
+
+    if any_wrong != 0 { break }
 
     for k in 0..vector_lanes {
       split = split_at(points[k], row_scales[x + k])

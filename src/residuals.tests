@@ -69,3 +69,17 @@ test "any bytes can be read without a panic" (seed: u32, row_scales: List<Scale>
     _ = reader.get_flag(100)
   }
 }
+
+// The slow loop would give the same residuals, so no other test would notice if it took over.
+test "the vector loop decodes a real row by itself" (seed: u32) {
+  var rng = random.new(seed), row = List<(Residual, Scale)>()
+  for _ in 0..320 {
+    row.push((Residual(rng.between(-50, 50)), Scale(rng.between(0, 69))))
+  }
+
+  var reader = Reader.open(written([row], 2048), 2048) else panic("it was just written")
+  var symbols = List.filled(320, i32(0)), residuals = List.filled(320, Residual(0))
+  row_scales = row.map(item => item.1)
+  expect get_vectors(edit reader.lanes, reader.words, row_scales, edit symbols, edit residuals)
+    == 320
+}
