@@ -136,7 +136,7 @@ simd fn put_vectors(
 
   for k, edit lane in lanes {
     lane.encoder = Encoder { low: lows[k], range: ranges[k] }
-    if x > 0 { lane.keep(digits[k..x], vector_lanes) }
+    lane.keep(digits[..x], k, vector_lanes)
   }
 
   x
