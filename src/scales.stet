@@ -69,6 +69,7 @@ pub data Split { symbol: Symbol, low: i32 }
 pub inline fn split(residual: Residual, scale: Scale) -> Split {
   claim (result.symbol == event_symbol) == is_event(residual, scale)
   claim if result.symbol != event_symbol { join(result, scale) == residual }
+  claim 0 <= result.low < 1 << low_bits(scale)
 
   bits = low_bits(scale)
   centered = residual + ((i32(1) << bits) >> 1)
@@ -114,6 +115,56 @@ pub inline fn slots_around(slot: i32, scale: Scale) -> Slots {
 const by_symbol: [Slots; table_count * symbol_count] = list_by_symbol()
 const by_slot: [Slots; table_count * slot_count] = list_by_slot()
 
+// The symbol that a residual is written as has slots, and each of those leads back to it.
+pub proof fn symbol_has_slots(residual: Residual, scale: Scale) {
+  spec parts = split(residual, scale)
+  spec slots = slots_of(parts.symbol, scale)
+  claim slots.symbol() == parts.symbol, slots.size() > 0, slots.start() + slots.size() <= slot_count
+  claim every slot in slots.start()..slots.start() + slots.size() {
+    slots_around(i32(slot), scale) == slots
+  }
+
+  symbol_is_in_reach(residual, scale)
+  table_is_sound(table_index(scale), parts.symbol)
+}
+
+proof fn symbol_is_in_reach(residual: Residual, scale: Scale) {
+  claim is_in_reach(split(residual, scale).symbol, table_index(scale)) by bits
+}
+
+proof fn table_is_sound(index: TableIndex, symbol: Symbol) {
+  claim if is_in_reach(symbol, index) { owns_its_slots(symbol, index) }
+
+  prove are_tables_sound
+  prove check_tables()
+}
+
+// The tables come from floats, so the build checks them for the proof above.
+const are_tables_sound: Bool = check_tables()
+
+fn check_tables() -> Bool {
+  every index in 0..table_count {
+    every symbol in 0..symbol_count {
+      not is_in_reach(i32(symbol), i32(index)) or owns_its_slots(i32(symbol), i32(index))
+    }
+  }
+}
+
+fn is_in_reach(symbol: Symbol, index: TableIndex) -> Bool {
+  symbol == event_symbol or (symbol - zero_symbol).abs() <= reach_of(index)
+}
+
+fn owns_its_slots(symbol: Symbol, index: TableIndex) -> Bool {
+  slots = slots_of(symbol, index)
+  (start, end) = (Int(slots.start()), Int(slots.start()) + slots.size())
+  slots.symbol() == symbol
+    and start < end <= slot_count
+    and every slot in start..end { slots_around(i32(slot), index) == slots }
+}
+
+// The furthest bucket from zero. Rounding to a bucket can take a residual one past the limit.
+fn reach_of(scale: Scale) -> Int { Int(noise_limit(scale)) + Int(scale >= first_shared_table) }
+
 fn list_by_symbol() -> [Slots; table_count * symbol_count] {
   var all = [Slots(0); table_count * symbol_count]
   for index in 0..table_count {
@@ -140,8 +191,7 @@ fn list_by_slot() -> [Slots; table_count * slot_count] {
 
 // How many slots each symbol gets.
 fn sizes_for(scale: Scale) -> [Int; symbol_count] {
-  // Rounding to a bucket can take a residual one bucket past the limit.
-  reach = Int(noise_limit(scale)) + Int(scale >= first_shared_table)
+  reach = reach_of(scale)
   var total = 0.0
   for bucket in -reach..=reach { total += weight(bucket, scale) }
 
