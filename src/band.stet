@@ -78,7 +78,7 @@ pub fn Band.unpack(edit self, packed: [u8], curve: Curve) -> List<u8>? {
 fn Band.encode(edit self, raw: [u8], curve: Curve) -> List<u8> {
   require raw.size == @detector.read_bytes()
 
-  var row = Row(@detector.width), writer = Writer(@detector.width), packed = List<u8>()
+  var row = Row(@detector.width), writer = Writer(@detector.width)
   var offsets = Offsets(@detector.channels)
   row_bytes = @detector.width * count_bytes
   for y in 0..@detector.height {
@@ -92,8 +92,7 @@ fn Band.encode(edit self, raw: [u8], curve: Curve) -> List<u8> {
   }
 
   @end_read(offsets)
-  writer.finish(edit packed)
-  packed
+  writer.finish()
 }
 
 fn Band.decode(edit self, packed: [u8], curve: Curve) -> List<u8>? {

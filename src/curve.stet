@@ -102,7 +102,7 @@ pub fn Curve.put(edit self, survey: Survey, edit out: List<u8>) {
 
   if droops == @droops.values { return }
   @droops.put(droops, edit writer)
-  writer.finish(edit out)
+  out.append(writer.finish())
 }
 
 // Returns false if the bytes aren't changes to this curve, which then can't be used again.

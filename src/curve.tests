@@ -43,8 +43,7 @@ test "the unpacker gets the packer's curve" (reads: List<List<(Zone, u16, i32)>>
 }
 
 test "an impossible droop is refused" {
-  var droops = Series(zone_count), writer = Writer(row_width), bytes = List<u8>(), curve = Curve()
+  var droops = Series(zone_count), writer = Writer(row_width), curve = Curve()
   droops.put(List.filled(zone_count, Residual(each(min_droop - 1, total_droop + 1))), edit writer)
-  writer.finish(edit bytes)
-  expect not curve.get(bytes)
+  expect not curve.get(writer.finish())
 }

@@ -61,14 +61,19 @@ pub spec fn Encoder.interval(self, digits: Digits) -> Interval {
 
 pub spec fn Encoder.has_room(self) -> Bool { @low + @range <= 1 << 52 }
 
-// Returns the message's next digit if one is due, and otherwise `no_digit`.
-pub inline fn Encoder.put(edit self, share: Share) -> Int {
-  claim every digits: Digits {
-    before = (old self).interval(digits)
-    if (old self).has_room() and before.narrowed(share).is_valid() {
-      @has_room() and @interval(digits.with_digit(result)) == before.narrowed(share)
+// Whether an encoder's step narrows its interval by the share, whatever digits came before.
+pub spec fn encodes(before: Encoder, share: Share, after: Encoder, digit: Int) -> Bool {
+  every digits: Digits {
+    narrowed = before.interval(digits).narrowed(share)
+    if before.has_room() and narrowed.is_valid() {
+      after.has_room() and after.interval(digits.with_digit(digit)) == narrowed
     }
   }
+}
+
+// Returns the message's next digit if one is due, and otherwise `no_digit`.
+pub inline fn Encoder.put(edit self, share: Share) -> Int {
+  claim encodes(old self, share, self, result)
 
   proof if @range >= min_range and is_valid_share(share) { interval.share_fits(@range, share) }
   low = @low +% span_of(@range, share.precision, share.start)
@@ -142,6 +147,12 @@ pub inline fn Message.keep(edit self, returned: [Int], lane: Size, lanes: Size) 
   }
 
   @size = size
+}
+
+pub fn Message.word_count(self) -> Int {
+  claim result == @interval().words
+
+  @size + 1
 }
 
 // Adds the whole message to `out`.

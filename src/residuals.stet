@@ -7,12 +7,16 @@
 //   n x u32   the number of words in each lane's message but the last
 //   the rest  the messages
 
+part tape, proofs/writing
+
 import cpu/simd
 import cpu/simd512
+import ./interval { Interval, is_valid_share, whole_interval }
 import ./range_coder {
-  Decoder, Encoder, Message, Precision, Share, Words, no_digit, word_at, word_bytes,
+  Decoder, Digits, Encoder, Message, Precision, Share, Word, Words, encodes, no_digit, word_at,
+  word_bytes,
 }
-import ./scales { Residual, Scale, Slots, Split, event_symbol, slot_bits, slot_count }
+import ./scales { Residual, Scale, Slots, Split, Symbol, event_symbol, slot_bits, slot_count }
 
 const vector_lanes = 16
 
@@ -37,17 +41,14 @@ const event_bits = 16
 
 fn event_share(size: i32) -> Share { Share { start: size, size: 1, precision: event_bits } }
 
-fn each_event(symbols: [i32], visit: fn(Int)) {
-  var from: Size = 0
-  while find_event(symbols[from..]) is some(distance) {
-    visit(from + distance)
-    from += distance + 1
-  }
-}
+// Returns the first event from this position on.
+simd fn next_event(symbols: [i32], from: Size) -> Size? {
+  require from <= symbols.size
+  claim every x in from..(result else symbols.size) { symbols.get(x) != event_symbol }
+  claim if result is some(x) { from <= x < symbols.size and symbols[x] == event_symbol }
 
-simd fn find_event(symbols: [i32]) -> Size? {
-  for x, symbol in symbols {
-    if symbol == event_symbol { return x }
+  for x in from..symbols.size {
+    if symbols[x] == event_symbol { return x }
   }
 
   none
@@ -65,39 +66,115 @@ inline fn flag_share(flag: Bool, chance: Chance) -> Share {
 
 // `symbols` and `digits` are scratch space for a row.
 pub type Writer { lanes: List<Message>, symbols: List<i32> = [], digits: List<Int> = [] }
+  claim @lanes.size > 0 and are_valid(@lanes)
+
+pub spec fn Writer.tape(self) -> Tape {
+  claim result.is_valid()
+
+  tape_of(@lanes)
+}
 
 // `width` is that of the usual row.
 pub fn Writer.new(width: Size) -> Writer {
+  claim result.tape() == blank_tape(width)
+
   Writer { lanes: List.filled(lanes_for(width), Message()) }
 }
 
 pub fn Writer.put_row(edit self, residuals: [Residual], row_scales: [Scale]) {
   require residuals.size == row_scales.size
+  claim @tape() == (old self).tape().with_row(residuals, row_scales)
 
   @symbols.grow_to(residuals.size, 0)
   @digits.grow_to(residuals.size, no_digit)
   edit symbols = @symbols[..residuals.size]
-  done = if @lanes.size == vector_lanes {
-    put_vectors(edit @lanes, residuals, row_scales, edit symbols, edit @digits[..residuals.size])
+  put_symbols(edit @lanes, residuals, row_scales, edit symbols, edit @digits[..residuals.size])
+  put_events(edit @lanes, residuals, row_scales, symbols)
+}
+
+fn put_symbols(
+  edit lanes: [Message],
+  residuals: [Residual],
+  row_scales: [Scale],
+  edit symbols: [i32],
+  edit digits: [Int],
+) {
+  require residuals.size == symbols.size,
+    row_scales.size == symbols.size,
+    digits.size == symbols.size
+  proved require lanes.size > 0, are_valid(lanes)
+  spec start = tape_of(old lanes)
+  claim are_valid(lanes)
+    and tape_of(lanes) == start.with_symbols(residuals, row_scales, symbols.size)
+  claim marks_events(symbols, residuals, row_scales, symbols.size)
+
+  done = if lanes.size == vector_lanes {
+    put_vectors(edit lanes, residuals, row_scales, edit symbols, edit digits)
   } else {
     0
   }
 
   for x in done..residuals.size {
-    split = scales.split(residuals[x], row_scales[x])
-    symbols[x] = split.symbol
-    @lanes[x % @lanes.size].put(share_for(split, row_scales[x]))
+    invariant are_valid(lanes) and tape_of(lanes) == start.with_symbols(residuals, row_scales, x)
+    invariant marks_events(symbols, residuals, row_scales, x)
+
+    (symbol, share) = symbol_for(residuals[x], row_scales[x])
+    symbols[x] = symbol
+    put_share(edit lanes, x % lanes.size, share)
+  }
+}
+
+fn put_events(edit lanes: [Message], residuals: [Residual], _row_scales: [Scale], symbols: [i32]) {
+  proved require lanes.size > 0, are_valid(lanes), residuals.size == symbols.size
+  proved require marks_events(symbols, residuals, _row_scales, symbols.size)
+  spec start = tape_of(old lanes)
+  claim are_valid(lanes)
+    and tape_of(lanes) == start.with_events(residuals, _row_scales, symbols.size)
+
+  var from: Size = 0
+  while next_event(symbols, from) is some(x) {
+    invariant from <= symbols.size and are_valid(lanes)
+    invariant tape_of(lanes) == start.with_events(residuals, _row_scales, from)
+
+    proof only_events_are_written(start, residuals, _row_scales, from, x)
+    put_share(edit lanes, 0, event_share(residuals[x] & 0xffff))
+    from = x + 1
   }
 
-  each_event(symbols, x => @lanes[0].put(event_share(residuals[x] & 0xffff)))
+  proof only_events_are_written(start, residuals, _row_scales, from, symbols.size)
+}
+
+inline fn put_share(edit lanes: [Message], lane: Int, share: Share) {
+  require 0 <= lane < lanes.size
+  proved require are_valid(lanes), is_valid_share(share)
+  claim are_valid(lanes) and tape_of(lanes) == tape_of(old lanes).with_share(lane, share)
+
+  lanes[lane].put(share)
+}
+
+inline fn symbol_for(residual: Residual, scale: Scale) -> (Symbol, Share) {
+  spec item = Item { residual, scale }
+  claim (result.0 == event_symbol) == item.is_event() and result.1 == item.share()
+  claim result.1.precision == precision_of(scale)
+
+  split = scales.split(residual, scale)
+  (split.symbol, share_for(split, scale))
 }
 
 inline fn share_for(split: Split, scale: Scale) -> Share {
   share_of(scales.slots_of(split.symbol, scale), split.low, scale)
 }
 
-// Encodes as much of a row as fills whole vectors, and returns how much that was. Here and in
-// `get_vectors`, AVX2 only gets vector code if the work in 64 bits has loops of its own.
+// An Encoder for each lane, with each field in a vector.
+type Encoders { lows: [u64; vector_lanes], ranges: [u64; vector_lanes] }
+
+inline fn Encoders.at(self, k: Int) -> Encoder {
+  require 0 <= k < vector_lanes
+
+  Encoder { low: @lows[k], range: @ranges[k] }
+}
+
+// Encodes as much of a row as fills whole vectors, and returns how much that was.
 simd fn put_vectors(
   edit lanes: [Message],
   residuals: [Residual],
@@ -107,56 +184,136 @@ simd fn put_vectors(
 ) -> Size {
   require lanes.size == vector_lanes, residuals.size == digits.size, row_scales.size == digits.size
   require symbols.size == digits.size
+  proved require are_valid(lanes)
+  spec start = tape_of(old lanes)
+  claim are_valid(lanes) and tape_of(lanes) == start.with_symbols(residuals, row_scales, result)
+  claim result <= symbols.size and marks_events(symbols, residuals, row_scales, result)
 
   simd512.enable()
   simd.enable_gathers()
-  var lows = [u64(0); vector_lanes], ranges = [u64(0); vector_lanes]
+  var encoders = Encoders { lows: [0; vector_lanes], ranges: [0; vector_lanes] }
   for k, lane in lanes {
-    (lows[k], ranges[k]) = (lane.encoder.low, lane.encoder.range)
+    invariant every j in 0..k { encoders.at(j) == lanes[j].encoder }
+
+    (encoders.lows[k], encoders.ranges[k]) = (lane.encoder.low, lane.encoder.range)
   }
 
   var x: Size = 0
   while x + vector_lanes <= digits.size {
-    var starts = [i32(0); vector_lanes], sizes = [i32(0); vector_lanes]
-    for k in 0..vector_lanes {
-      split = scales.split(residuals[x + k], row_scales[x + k])
-      share = share_for(split, row_scales[x + k])
-      (symbols[x + k], starts[k], sizes[k]) = (split.symbol, share.start, share.size)
-    }
+    invariant x % 16 == 0 and x <= digits.size and marks_events(symbols, residuals, row_scales, x)
+    invariant are_at(start.with_symbols(residuals, row_scales, x), lanes, encoders, digits, x / 16)
 
-    for k in 0..vector_lanes {
-      var encoder = Encoder { low: lows[k], range: ranges[k] }
-      precision = precision_of(row_scales[x + k])
-      digits[x + k] = encoder.put(Share { start: starts[k], size: sizes[k], precision })
-      (lows[k], ranges[k]) = (encoder.low, encoder.range)
-    }
-
+    spec before = (encoders, digits)
+    encoders.put(x, residuals, row_scales, edit symbols, edit digits)
+    proof vector_is_written(
+      start, lanes, residuals, row_scales, x, before.0, before.1, encoders, digits,
+    )
     x += vector_lanes
   }
 
-  for k, edit lane in lanes {
-    lane.encoder = Encoder { low: lows[k], range: ranges[k] }
-    lane.keep(digits[..x], k, vector_lanes)
+  spec end = start.with_symbols(residuals, row_scales, x)
+  for k in 0..vector_lanes {
+    invariant every j in 0..k { lanes[j].is_valid() and lanes[j].interval() == end.lanes[j] }
+    invariant every j in k..16 { lanes[j] == (old lanes)[j] }
+
+    proof later_turns_are_ignored(lanes[k].kept(), digits[..x], digits, k, x / 16)
+    lanes[k].encoder = encoders.at(k)
+    lanes[k].keep(digits[..x], k, vector_lanes)
   }
 
   x
 }
 
-// Writes a flag that's true `chance` times in 4,096.
-pub fn Writer.put_flag(edit self, flag: Bool, chance: Chance) {
-  @lanes[0].put(flag_share(flag, chance))
+// Encodes the vector of residuals at x. Here and in `Decoders.get`, AVX2 only gets vector code if
+// the work in 64 bits has loops of its own.
+inline fn Encoders.put(
+  edit self,
+  x: Size,
+  residuals: [Residual],
+  row_scales: [Scale],
+  edit symbols: [i32],
+  edit digits: [Int],
+) {
+  require x + vector_lanes <= digits.size, residuals.size == digits.size
+  require row_scales.size == digits.size, symbols.size == digits.size
+  claim every i in 0..x {
+    symbols[i] == (old symbols)[i] and digits[i] == (old digits)[i]
+  }
+
+  claim every i in x..x + 16 {
+    (symbols[i] == event_symbol) == item_at(residuals, row_scales, i).is_event()
+  }
+
+  claim every k in 0..16 {
+    encodes((old self).at(k), item_at(residuals, row_scales, x + k).share(), @at(k), digits[x + k])
+  }
+
+  var starts = [i32(0); vector_lanes], sizes = [i32(0); vector_lanes]
+  for k in 0..vector_lanes {
+    invariant every i in 0..x { symbols[i] == (old symbols)[i] }
+    invariant every i in x..x + k {
+      (symbols[i] == event_symbol) == item_at(residuals, row_scales, i).is_event()
+    }
+
+    invariant every j in 0..k {
+      item_at(residuals, row_scales, x + j).share()
+        == Share { start: starts[j], size: sizes[j], precision: precision_of(row_scales[x + j]) }
+    }
+
+    (symbol, share) = symbol_for(residuals[x + k], row_scales[x + k])
+    (symbols[x + k], starts[k], sizes[k]) = (symbol, share.start, share.size)
+  }
+
+  for k in 0..vector_lanes {
+    invariant every i in 0..x { digits[i] == (old digits)[i] }
+    invariant every j in k..16 { @at(j) == (old self).at(j) }
+    invariant every j in 0..k {
+      encodes(
+        (old self).at(j),
+        item_at(residuals, row_scales, x + j).share(),
+        @at(j),
+        digits[x + j],
+      )
+    }
+
+    var encoder = @at(k)
+    share = Share { start: starts[k], size: sizes[k], precision: precision_of(row_scales[x + k]) }
+    digits[x + k] = encoder.put(share)
+    (@lows[k], @ranges[k]) = (encoder.low, encoder.range)
+  }
 }
 
-pub fn Writer.finish(self, edit out: List<u8>) {
-  sizes_at = out.size
-  out.grow_by(4 * (@lanes.size - 1), 0)
-  for i, lane in @lanes {
-    start = out.size
-    lane.finish(edit out)
-    if i < @lanes.size - 1 {
-      out.store_le32(sizes_at + 4 * i, u32((out.size - start) / word_bytes))
-    }
+// Writes a flag that's true `chance` times in 4,096.
+pub fn Writer.put_flag(edit self, flag: Bool, chance: Chance) {
+  claim @tape() == (old self).tape().with_flag(flag, chance)
+
+  put_share(edit @lanes, 0, flag_share(flag, chance))
+}
+
+pub fn Writer.finish(self) -> List<u8> {
+  claim @tape().is_written_as(result)
+
+  var out = List<u8>()
+  spec tape = @tape()
+  for k in 0..@lanes.size - 1 {
+    invariant out.size == 4 * k and every j in 0..k { tape.has_size_in(out, j) }
+
+    spec before = out
+    out.put_le32(u32(@lanes[k].word_count()))
+    proof earlier_bytes_are_kept(tape, before, out)
+    proof loads_32(out, 4 * k)
   }
+
+  for k, lane in @lanes {
+    invariant out.size == tape.byte_at(k) and every j in 0..k { tape.has_message_in(out, j) }
+    invariant every j in 0..@lanes.size - 1 { tape.has_size_in(out, j) }
+
+    spec before = out
+    lane.finish(edit out)
+    proof earlier_bytes_are_kept(tape, before, out)
+  }
+
+  out
 }
 
 // Any bytes decode to some residuals, and only `is_finished` tells whether a Writer wrote them.
@@ -198,11 +355,13 @@ pub fn Reader.get_row(edit self, row_scales: [Scale], edit residuals: [Residual]
     (symbols[x], residuals[x]) = (split.symbol, scales.join(split, row_scales[x]))
   }
 
-  each_event(symbols, x => {
+  var from: Size = 0
+  while next_event(symbols, from) is some(x) {
     size = @lanes[0].peek(event_bits)
     @lanes[0].skip(@words, event_share(size))
     residuals[x] = scales.wrapped(size)
-  })
+    from = x + 1
+  }
 }
 
 // Decodes as much of a row as fills whole vectors, and returns how much that was. It stops sooner

@@ -1,13 +1,12 @@
 import random
 
 fn written(rows: [List<(Residual, Scale)>], width: Size) -> List<u8> {
-  var writer = Writer(width), out = List<u8>()
+  var writer = Writer(width)
   for row in rows {
     writer.put_row(row.map(item => item.0), row.map(item => item.1))
   }
 
-  writer.finish(edit out)
-  out
+  writer.finish()
 }
 
 // With one lane, and with a vector of them.

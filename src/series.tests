@@ -1,8 +1,8 @@
 // Returns the size of what was written, and expects it to be read back.
 fn round_trip(rows: [[Residual; 3]]) -> Int {
-  var written = Series(3), writer = Writer(3), bytes = List<u8>()
+  var written = Series(3), writer = Writer(3)
   for row in rows { written.put(row, edit writer) }
-  writer.finish(edit bytes)
+  bytes = writer.finish()
 
   var series = Series(3), reader = Reader.open(bytes, 3) else panic("it's whole words")
   for row in rows {
