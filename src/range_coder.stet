@@ -306,17 +306,26 @@ pub inline fn Decoder.is_in_part(self, part: i32, precision: Precision) -> Bool 
   @code -% span_of(@range, precision, part) < @range >> precision
 }
 
+// Whether a decoder's step narrows its interval by the share, if that's one that can be next.
+pub spec fn skips(words: [Word], before: Decoder, share: Share, after: Decoder) -> Bool {
+  every start: Int {
+    if before.has_next(words, start, share) {
+      after.interval(words, start) == before.interval(words, start).narrowed(share)
+    }
+  }
+}
+
 // Moves past the symbol whose share has the part that `peek` returned.
 pub inline fn Decoder.skip(edit self, words: Words, share: Share) {
+  claim skips(words, old self, share, self)
+
   @skip_with(word_at(words, @at), share)
 }
 
 // The same, for a caller that has already loaded the word at `at`.
 pub inline fn Decoder.skip_with(edit self, next_word: Word, share: Share) {
-  claim every words: Words, start: Int {
-    if (old self).has_next(words, start, share) and next_word == word_at(words, old @at) {
-      @interval(words, start) == (old self).interval(words, start).narrowed(share)
-    }
+  claim every words: Words {
+    if next_word == word_at(words, old @at) { skips(words, old self, share, self) }
   }
 
   rest = @code -% span_of(@range, share.precision, share.start)

@@ -7,14 +7,14 @@
 //   n x u32   the number of words in each lane's message but the last
 //   the rest  the messages
 
-part tape, proofs/writing
+part tape, proofs/writing, proofs/reading
 
 import cpu/simd
 import cpu/simd512
-import ./interval { Interval, is_valid_share, whole_interval }
+import ./interval { Interval, is_valid_share, number_in, whole_interval }
 import ./range_coder {
-  Decoder, Digits, Encoder, Message, Precision, Share, Word, Words, encodes, no_digit, word_at,
-  word_bytes,
+  Decoder, Digits, Encoder, Message, Precision, Share, Word, Words, encodes, skips, no_digit,
+  word_at, word_bytes,
 }
 import ./scales { Residual, Scale, Slots, Split, Symbol, event_symbol, slot_bits, slot_count }
 
@@ -320,17 +320,61 @@ pub fn Writer.finish(self) -> List<u8> {
 //
 // `symbols` is scratch space for a row.
 pub type Reader { words: Words, lanes: List<Decoder>, ends: List<Int>, symbols: List<i32> = [] }
+  claim @lanes.size > 0 and @ends.size == @lanes.size
+
+pub spec fn Reader.source(self) -> Source { Source { words: @words, ends: @ends } }
+pub spec fn Reader.tape(self) -> Tape { tape_in(@source(), @lanes) }
+
+// A Reader takes up to this many bytes, which is far more than a band has.
+pub const max_bytes = 1 << 30
 
 // Returns none if the lanes don't fit the bytes.
 pub fn Reader.open(bytes: [u8], width: Size) -> Reader? {
+  claim if result is some(reader) {
+    every tape: Tape {
+      if is_readable(tape, bytes, width) {
+        reader.tape() == blank_tape(width) and tape.is_all_of(reader.source())
+      }
+    }
+  }
+
+  claim every tape: Tape {
+    if is_readable(tape, bytes, width) { result is not none }
+  }
+
   lane_count = lanes_for(width)
+  prove every tape: Tape {
+    if is_readable(tape, bytes, width) { has_sizes(tape, bytes) }
+  } by {
+    sizes_are_read(tape, bytes)
+  }
+
   words = try range_coder.words_of(try bytes.slice(4 * (lane_count - 1), bytes.size))
   var lanes = List<Decoder>(), ends = List<Int>(), at = 0
   for i in 0..lane_count {
+    invariant lanes.size == i and ends.size == i and at >= 0
+    invariant every tape: Tape {
+      if is_readable(tape, bytes, width) {
+        at == tape.words_before(i) and every k in 0..i {
+          ends[k] == tape.words_before(k + 1)
+            and lanes[k].interval(words, tape.words_before(k)) == whole_interval()
+        }
+      }
+    }
+
     if at >= words.size { return none }
     lanes.push(Decoder(words, i32(at)))
     at = if i < lane_count - 1 { at + bytes.load_le32(4 * i) } else { words.size }
     ends.push(at)
+  }
+
+  spec source = Source { words, ends }
+  prove every tape: Tape {
+    if is_readable(tape, bytes, width) {
+      tape_in(source, lanes) == blank_tape(width) and tape.is_all_of(source)
+    }
+  } by {
+    messages_are_read(tape, bytes, source)
   }
 
   Reader { words, lanes, ends }
@@ -338,30 +382,109 @@ pub fn Reader.open(bytes: [u8], width: Size) -> Reader? {
 
 pub fn Reader.get_row(edit self, row_scales: [Scale], edit residuals: [Residual]) {
   require residuals.size == row_scales.size
+  claim @source() == (old self).source()
+  claim every written: List<Residual> {
+    next = (old self).tape().with_row(written, row_scales)
+    if written.size == row_scales.size and next.holds(@source()) {
+      residuals == written and @tape() == next
+    }
+  }
 
   @symbols.grow_to(residuals.size, 0)
   edit symbols = @symbols[..residuals.size]
-  done = if @lanes.size == vector_lanes {
-    get_vectors(edit @lanes, @words, row_scales, edit symbols, edit residuals)
+  get_symbols(edit @lanes, @words, proof_only(@ends), row_scales, edit symbols, edit residuals)
+  get_events(edit @lanes, @words, proof_only(@ends), row_scales, symbols, edit residuals)
+}
+
+fn get_symbols(
+  edit lanes: [Decoder],
+  words: Words,
+  ends: ProofOnly<List<Int>>,
+  row_scales: [Scale],
+  edit symbols: [i32],
+  edit residuals: [Residual],
+) {
+  require symbols.size == row_scales.size, residuals.size == row_scales.size, lanes.size > 0
+  spec source = Source { words, ends }
+  claim has_symbols(source, old lanes, lanes, row_scales, symbols, residuals, row_scales.size)
+
+  done = if lanes.size == vector_lanes {
+    get_vectors(edit lanes, words, ends, row_scales, edit symbols, edit residuals)
   } else {
     0
   }
 
   for x in done..residuals.size {
-    edit lane = @lanes[x % @lanes.size]
-    point = lane.peek(precision_of(row_scales[x]))
-    lane.skip(@words, share_at(point, row_scales[x]))
-    split = split_at(point, row_scales[x])
-    (symbols[x], residuals[x]) = (split.symbol, scales.join(split, row_scales[x]))
+    invariant has_symbols(source, old lanes, lanes, row_scales, symbols, residuals, x)
+
+    spec before = Progress { lanes, symbols, residuals }
+    (symbols[x], residuals[x]) = get_symbol(edit lanes[x % lanes.size], words, row_scales[x])
+    proof symbol_is_read(source, old lanes, row_scales, x, before, Progress {
+      lanes,
+      symbols,
+      residuals,
+    })
   }
+}
+
+inline fn get_symbol(edit lane: Decoder, words: Words, scale: Scale) -> (i32, Residual) {
+  claim decodes(words, old lane, scale, lane, result.0, result.1)
+
+  point = lane.peek(precision_of(scale))
+  lane.skip(words, share_at(point, scale))
+  proof point_decodes(words, old lane, scale, point, lane)
+  split = split_at(point, scale)
+  (split.symbol, scales.join(split, scale))
+}
+
+fn get_events(
+  edit lanes: [Decoder],
+  words: Words,
+  ends: ProofOnly<List<Int>>,
+  row_scales: [Scale],
+  symbols: [i32],
+  edit residuals: [Residual],
+) {
+  require symbols.size == row_scales.size, residuals.size == row_scales.size, lanes.size > 0
+  spec source = Source { words, ends }
+  spec start = Progress { lanes: old lanes, symbols, residuals: old residuals }
+  claim has_events(source, start, row_scales, lanes, residuals, symbols.size)
 
   var from: Size = 0
   while next_event(symbols, from) is some(x) {
-    size = @lanes[0].peek(event_bits)
-    @lanes[0].skip(@words, event_share(size))
-    residuals[x] = scales.wrapped(size)
+    invariant from <= symbols.size and has_events(source, start, row_scales, lanes, residuals, from)
+
+    proof no_events_are_skipped(source, start, row_scales, lanes, residuals, from, x)
+    spec before = Progress { lanes, symbols, residuals }
+    residuals[x] = get_event(edit lanes[0], words)
+    proof event_is_read(source, start, row_scales, x, before, lanes, residuals)
     from = x + 1
   }
+
+  proof no_events_are_skipped(source, start, row_scales, lanes, residuals, from, symbols.size)
+}
+
+inline fn get_event(edit lane: Decoder, words: Words) -> Residual {
+  claim decodes_event(words, old lane, lane, result)
+
+  size = lane.peek(event_bits)
+  lane.skip(words, event_share(size))
+  scales.wrapped(size)
+}
+
+// A Decoder for each lane, with each field in a vector.
+type Decoders { codes: [u64; vector_lanes], ranges: [u64; vector_lanes], ats: [i32; vector_lanes] }
+
+inline fn Decoders.at(self, k: Int) -> Decoder {
+  require 0 <= k < vector_lanes
+
+  Decoder { code: @codes[k], range: @ranges[k], at: @ats[k] }
+}
+
+inline fn Decoders.set(edit self, k: Int, lane: Decoder) {
+  require 0 <= k < vector_lanes
+
+  (@codes[k], @ranges[k], @ats[k]) = (lane.code, lane.range, lane.at)
 }
 
 // Decodes as much of a row as fills whole vectors, and returns how much that was. It stops sooner
@@ -369,6 +492,7 @@ pub fn Reader.get_row(edit self, row_scales: [Scale], edit residuals: [Residual]
 simd fn get_vectors(
   edit lanes: [Decoder],
   words: Words,
+  ends: ProofOnly<List<Int>>,
   row_scales: [Scale],
   edit symbols: [i32],
   edit residuals: [Residual],
@@ -376,50 +500,128 @@ simd fn get_vectors(
   require lanes.size == vector_lanes,
     symbols.size == row_scales.size,
     residuals.size == row_scales.size
+  spec source = Source { words, ends }
+  claim result <= row_scales.size
+  claim has_symbols(source, old lanes, lanes, row_scales, symbols, residuals, result)
 
   simd512.enable()
   simd.enable_gathers()
-  var codes = [u64(0); vector_lanes], ranges = [u64(0); vector_lanes], ats = [i32(0); vector_lanes]
-  for k, lane in lanes {
-    (codes[k], ranges[k], ats[k]) = (lane.code, lane.range, lane.at)
+  var decoders = Decoders {
+    codes: [0; vector_lanes],
+    ranges: [0; vector_lanes],
+    ats: [0; vector_lanes],
   }
 
+  for k, lane in lanes {
+    invariant every j in 0..k { decoders.at(j) == lanes[j] }
+
+    decoders.set(k, lane)
+  }
+
+  prove decoders.list() == lanes
   var x: Size = 0
   while x + vector_lanes <= row_scales.size {
-    var points = [i32(0); vector_lanes], next_words = [i32(0); vector_lanes]
-    var starts = [i32(0); vector_lanes], sizes = [i32(0); vector_lanes]
-    var any_wrong: u64 = 0
-    for k in 0..vector_lanes {
-      lane = Decoder { code: codes[k], range: ranges[k], at: ats[k] }
-      precision = precision_of(row_scales[x + k])
-      points[k] = lane.guess(precision)
-      any_wrong |= if lane.is_in_part(points[k], precision) { 0 } else { 1 }
-    }
+    invariant x % 16 == 0 and x <= row_scales.size
+    invariant has_symbols(source, lanes, decoders.list(), row_scales, symbols, residuals, x)
 
-    if any_wrong != 0 { break }
-
-    for k in 0..vector_lanes {
-      split = split_at(points[k], row_scales[x + k])
-      share = share_at(points[k], row_scales[x + k])
-      (symbols[x + k], residuals[x + k]) = (split.symbol, scales.join(split, row_scales[x + k]))
-      (starts[k], sizes[k], next_words[k]) = (share.start, share.size, word_at(words, ats[k]))
-    }
-
-    for k in 0..vector_lanes {
-      var lane = Decoder { code: codes[k], range: ranges[k], at: ats[k] }
-      precision = precision_of(row_scales[x + k])
-      lane.skip_with(next_words[k], Share { start: starts[k], size: sizes[k], precision })
-      (codes[k], ranges[k], ats[k]) = (lane.code, lane.range, lane.at)
-    }
-
+    var points = [i32(0); vector_lanes]
+    if not decoders.guess(x, row_scales, edit points) { break }
+    spec before = Progress { lanes: decoders.list(), symbols, residuals }
+    decoders.get(x, points, words, row_scales, edit symbols, edit residuals)
+    spec after = Progress { lanes: decoders.list(), symbols, residuals }
+    proof vector_is_read(source, lanes, row_scales, x, before, after)
     x += vector_lanes
   }
 
-  for k, edit lane in lanes {
-    lane = Decoder { code: codes[k], range: ranges[k], at: ats[k] }
+  for k in 0..vector_lanes {
+    invariant every j in 0..k { lanes[j] == decoders.at(j) }
+
+    lanes[k] = decoders.at(k)
   }
 
+  prove decoders.list() == lanes
   x
+}
+
+// Finds each lane's point for the vector at x, and returns whether they're all right.
+inline fn Decoders.guess(
+  self,
+  x: Size,
+  row_scales: [Scale],
+  edit points: [i32; vector_lanes],
+) -> Bool {
+  require x + vector_lanes <= row_scales.size
+  claim if result {
+    every k in 0..16 { is_point(@at(k), row_scales[x + k], points[k]) }
+  }
+
+  var any_wrong: u64 = 0
+  for k in 0..vector_lanes {
+    invariant if any_wrong == 0 {
+      every j in 0..k { is_point(@at(j), row_scales[x + j], points[j]) }
+    }
+
+    precision = precision_of(row_scales[x + k])
+    points[k] = @at(k).guess(precision)
+    any_wrong |= if @at(k).is_in_part(points[k], precision) { 0 } else { 1 }
+  }
+
+  any_wrong == 0
+}
+
+// Decodes the vector of residuals at x.
+inline fn Decoders.get(
+  edit self,
+  x: Size,
+  points: [i32; vector_lanes],
+  words: Words,
+  row_scales: [Scale],
+  edit symbols: [i32],
+  edit residuals: [Residual],
+) {
+  require x + vector_lanes <= row_scales.size
+  require symbols.size == row_scales.size, residuals.size == row_scales.size
+  proved require every k in 0..16 { is_point(@at(k), row_scales[x + k], points[k]) }
+  claim every i in 0..x {
+    symbols[i] == (old symbols)[i] and residuals[i] == (old residuals)[i]
+  }
+
+  claim every k in 0..16 {
+    decodes(words, (old self).at(k), row_scales[x + k], @at(k), symbols[x + k], residuals[x + k])
+  }
+
+  var starts = [i32(0); vector_lanes], sizes = [i32(0); vector_lanes]
+  var next_words = [Word(0); vector_lanes]
+  for k in 0..vector_lanes {
+    invariant every i in 0..x {
+      symbols[i] == (old symbols)[i] and residuals[i] == (old residuals)[i]
+    }
+
+    invariant every j in 0..k {
+      scale = row_scales[x + j]
+      share = Share { start: starts[j], size: sizes[j], precision: precision_of(scale) }
+      is_looked_up(points[j], scale, share, symbols[x + j], residuals[x + j])
+        and next_words[j] == word_at(words, @ats[j])
+    }
+
+    split = split_at(points[k], row_scales[x + k])
+    share = share_at(points[k], row_scales[x + k])
+    (symbols[x + k], residuals[x + k]) = (split.symbol, scales.join(split, row_scales[x + k]))
+    (starts[k], sizes[k], next_words[k]) = (share.start, share.size, word_at(words, @ats[k]))
+  }
+
+  for k in 0..vector_lanes {
+    invariant every j in k..16 { @at(j) == (old self).at(j) }
+    invariant every j in 0..k {
+      decodes(words, (old self).at(j), row_scales[x + j], @at(j), symbols[x + j], residuals[x + j])
+    }
+
+    var lane = @at(k)
+    share = Share { start: starts[k], size: sizes[k], precision: precision_of(row_scales[x + k]) }
+    lane.skip_with(next_words[k], share)
+    proof point_decodes(words, @at(k), row_scales[x + k], points[k], lane)
+    @set(k, lane)
+  }
 }
 
 inline fn split_at(point: i32, scale: Scale) -> Split {
@@ -434,14 +636,25 @@ inline fn share_at(point: i32, scale: Scale) -> Share {
 }
 
 pub fn Reader.get_flag(edit self, chance: Chance) -> Bool {
+  claim @source() == (old self).source()
+  claim every written: Bool {
+    next = (old self).tape().with_flag(written, chance)
+    if next.holds(@source()) { result == written and @tape() == next }
+  }
+
   point = @lanes[0].peek(slot_bits)
   flag = point < chance
   @lanes[0].skip(@words, flag_share(flag, chance))
+  proof flag_is_read(@source(), old @lanes, chance, true, @lanes)
+  proof flag_is_read(@source(), old @lanes, chance, false, @lanes)
   flag
 }
 
 pub fn Reader.is_finished(self) -> Bool {
+  claim if @tape().is_all_of(@source()) { result }
+
   for i, lane in @lanes {
+    prove @tape().lanes[i] == lane.interval(@words, @source().start(i))
     if not lane.ends_at(@ends[i]) { return false }
   }
 

@@ -79,6 +79,12 @@ test "the vector loop decodes a real row by itself" (seed: u32) {
   var reader = Reader.open(written([row], 2048), 2048) else panic("it was just written")
   var symbols = List.filled(320, i32(0)), residuals = List.filled(320, Residual(0))
   row_scales = row.map(item => item.1)
-  expect get_vectors(edit reader.lanes, reader.words, row_scales, edit symbols, edit residuals)
-    == 320
+  expect get_vectors(
+    edit reader.lanes,
+    reader.words,
+    proof_only([]),
+    row_scales,
+    edit symbols,
+    edit residuals,
+  ) == 320
 }

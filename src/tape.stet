@@ -68,7 +68,7 @@ spec fn Item.is_event(self) -> Bool {
 spec fn Item.share(self) -> Share {
   opaque
 
-  claim is_valid_share(result)
+  claim is_valid_share(result) and result.precision == precision_of(@scale)
 
   proof scales.symbol_has_slots(@residual, @scale)
 
@@ -175,4 +175,20 @@ pub spec fn Tape.is_written_as(self, bytes: [u8]) -> Bool {
     and bytes.size == @byte_at(@lanes.size)
     and (every k in 0..@lanes.size - 1 { @has_size_in(bytes, k) })
     and every k in 0..@lanes.size { @has_message_in(bytes, k) }
+}
+
+pub spec fn is_readable(tape: Tape, bytes: [u8], width: Size) -> Bool {
+  tape.is_written_as(bytes) and tape.lanes.size == lanes_for(width) and bytes.size <= max_bytes
+}
+
+// Whether the words are what's on the tape, and no more.
+pub spec fn Tape.is_all_of(self, source: Source) -> Bool {
+  opaque
+
+  claim if result { @holds(source) }
+
+  @holds(source) and every k, lane in @lanes {
+    source.ends.get(k) == source.start(k) + lane.words
+      and number_in(source.words, source.start(k), lane.words) == lane.bottom
+  }
 }
