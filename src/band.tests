@@ -29,11 +29,11 @@ test "any counts are restored, in a band of any shape" (
   var rng = random.new(seed), counts = List.filled(detector.pixels(), u16(0))
   var encoder = Band(detector), decoder = Band(detector)
   var packer = Band(detector), unpacker = Band(detector)
-  var curve = Curve(), curve_changes = List<u8>()
+  var curve = Curve()
   for _ in 0..8 {
     for edit count in counts { count = moved(count, rng.choice(moves) else :stay) }
     raw = counts.flat_map(count => copy count.le_bytes()[..])
-    curve.put(packer.survey(raw), edit curve_changes)
+    _ = curve.put(packer.survey(raw))
     expect decoder.decode(encoder.encode(raw, curve), curve) == raw
     expect unpacker.unpack(packer.pack(raw, curve), curve) == raw
     expect decoder == encoder and unpacker == packer

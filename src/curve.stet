@@ -4,7 +4,7 @@
 // Before each read is coded, the packer surveys it, corrects the curve, and writes what changed. So
 // the curve is right even when every pixel reaches a level for the first time in the same read.
 
-import ./residuals { Reader, Writer }
+import ./residuals { Reader, Tape, Writer, blank_tape, is_readable }
 import ./scales { Residual }
 import ./series { Series }
 
@@ -86,31 +86,72 @@ fn refined(droop: Droop, sums: Sums) -> Droop {
 const row_width = 8
 
 pub type Curve { droops: Series, pub readonly responses: [Response; zone_count] }
+  claim @droops.values.size == zone_count
 
 pub fn Curve.new() -> Curve {
   Curve { droops: Series(zone_count), responses: [linear; zone_count] }
 }
 
-// Corrects the curve, and writes what changed. If nothing did, it writes nothing.
-pub fn Curve.put(edit self, survey: Survey, edit out: List<u8>) {
-  var droops = List<Residual>(), writer = Writer(row_width)
+// Whether the bytes are the changes that turn this curve into `after`.
+pub spec fn Curve.is_written(self, bytes: [u8], after: Curve) -> Bool {
+  opaque
+
+  if bytes.is_empty() { return after == self }
+  after.is_consistent() and any tape: Tape {
+    @droops.is_written(blank_tape(row_width), after.droops, tape)
+      and is_readable(tape, bytes, row_width)
+  }
+}
+
+spec fn Curve.is_consistent(self) -> Bool {
+  every zone in 0..zone_count { responds_to(@responses[zone], @droops.values[zone]) }
+}
+
+spec fn responds_to(response: Response, value: Residual) -> Bool {
+  min_droop <= value <= total_droop and response == response_to(value)
+}
+
+// Corrects the curve, and returns what changed. If nothing did, that's no bytes at all.
+pub fn Curve.put(edit self, survey: Survey) -> List<u8> {
+  claim (old self).is_written(result, self)
+
+  var droops = List<Residual>(), responses = @responses
   for zone, sums in survey.zones {
+    invariant droops.size == zone and every i in 0..zone { responds_to(responses[i], droops[i]) }
+
     droop = refined(@droops.values[zone], sums)
-    @responses[zone] = response_to(droop)
+    responses[zone] = response_to(droop)
     droops.push(droop)
   }
 
-  if droops == @droops.values { return }
+  if droops == @droops.values { return [] }
+  var writer = Writer(row_width)
   @droops.put(droops, edit writer)
-  out.append(writer.finish())
+  @responses = responses
+  bytes = writer.finish()
+  proof residuals.one_lane_size(writer.tape(), bytes)
+  prove is_readable(writer.tape(), bytes, row_width)
+  bytes
 }
 
 // Returns false if the bytes aren't changes to this curve, which then can't be used again.
 pub fn Curve.get(edit self, bytes: [u8]) -> Bool {
+  claim every after: Curve {
+    if (old self).is_written(bytes, after) { result and self == after }
+  }
+
   if bytes.is_empty() { return true }
   var reader = Reader.open(bytes, row_width) else return false
   @droops.get(edit reader)
+  prove every after: Curve {
+    if (old self).is_written(bytes, after) {
+      @droops == after.droops and after.is_consistent() and reader.tape().is_all_of(reader.source())
+    }
+  }
+
   for zone, value in @droops.values {
+    invariant every i in 0..zone { responds_to(@responses[i], @droops.values[i]) }
+
     @responses[zone] = response_to(Droop.of(value) else return false)
   }
 

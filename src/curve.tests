@@ -4,12 +4,6 @@ fn survey_of(zone: Zone, slope: Int, rise: Int, pixels: Size) -> Survey {
   survey
 }
 
-fn Curve.learn(edit self, survey: Survey) -> List<u8> {
-  var bytes = List<u8>()
-  @put(survey, edit bytes)
-  bytes
-}
-
 test "a response scales a slope down, and a rise back up" {
   expect linear.rise(12_345) == 12_345 and linear.slope(30 * 256) == 30 * 256
   expect response_to(512).rise(1000 * 256) == 500 * 256
@@ -19,8 +13,8 @@ test "a response scales a slope down, and a rise back up" {
 
 test "a zone's droop is learned, and kept through reads that don't reach it" {
   var curve = Curve()
-  _ = curve.learn(survey_of(90, 2000, 1500, 500))
-  _ = curve.learn(survey_of(20, 2000, 2000, 500))
+  _ = curve.put(survey_of(90, 2000, 1500, 500))
+  _ = curve.put(survey_of(20, 2000, 2000, 500))
   expect curve.responses[90] == response_to(256)
   expect curve.responses[20] == linear and curve.responses[89] == linear
 }
@@ -28,7 +22,7 @@ test "a zone's droop is learned, and kept through reads that don't reach it" {
 test "a cosmic ray doesn't bend the curve" {
   var curve = Curve(), survey = survey_of(20, 500, 500, 500)
   survey.add(survey_of(20, 500, 30_000, 1))
-  _ = curve.learn(survey)
+  _ = curve.put(survey)
   expect curve.droops.values[20] == 0
 }
 
@@ -37,7 +31,7 @@ test "the unpacker gets the packer's curve" (reads: List<List<(Zone, u16, i32)>>
   for pixels in reads {
     var survey = Survey()
     for (zone, slope, rise) in pixels { survey.note(zone, slope, rise) }
-    expect unpacker.get(packer.learn(survey))
+    expect unpacker.get(packer.put(survey))
     expect unpacker == packer
   }
 }

@@ -40,9 +40,9 @@ pub fn Exposure.pack(edit self, raw: [u8]) -> List<u8> {
   @make_bands(@band_count())
   band_bytes = @band_rows * @detector.width * count_bytes
   rows = raw.chunks(band_bytes).list()
-  var survey = Survey(), curve_changes = List<u8>()
+  var survey = Survey()
   for part in parallel.filled_by(rows.size, i => @bands[i].survey(rows[i])) { survey.add(part) }
-  @curve.put(survey, edit curve_changes)
+  curve_changes = @curve.put(survey)
 
   var parts = map_bands(edit @bands, (i, edit band) => band.pack(rows[i], @curve))
   parts.insert(0, curve_changes)
