@@ -33,7 +33,7 @@ test "any counts are restored, in a band of any shape" (
   for _ in 0..8 {
     for edit count in counts { count = moved(count, rng.choice(moves) else :stay) }
     raw = counts.flat_map(count => copy count.le_bytes()[..])
-    _ = curve.put(packer.survey(raw))
+    _ = curve.put(packer.ramps.survey(raw))
     expect decoder.decode(encoder.encode(raw, curve), curve) == raw
     expect unpacker.unpack(packer.pack(raw, curve), curve) == raw
     expect decoder == encoder and unpacker == packer

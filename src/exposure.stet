@@ -6,9 +6,10 @@
 
 import crc
 import parallel
-import ./band { Band, Ray }
+import ./band { Band }
 import ./curve { Curve, Survey }
 import ./detector { Detector, count_bytes }
+import ./finder { Ray }
 
 // A band has the fewest whole rows that make this many pixels, apart from the last.
 const usual_band_pixels = 1 << 17
@@ -41,7 +42,10 @@ pub fn Exposure.pack(edit self, raw: [u8]) -> List<u8> {
   band_bytes = @band_rows * @detector.width * count_bytes
   rows = raw.chunks(band_bytes).list()
   var survey = Survey()
-  for part in parallel.filled_by(rows.size, i => @bands[i].survey(rows[i])) { survey.add(part) }
+  for part in parallel.filled_by(rows.size, i => @bands[i].ramps.survey(rows[i])) {
+    survey.add(part)
+  }
+
   curve_changes = @curve.put(survey)
 
   var parts = map_bands(edit @bands, (i, edit band) => band.pack(rows[i], @curve))
@@ -86,8 +90,8 @@ pub fn Exposure.rays(self) -> List<Ray> {
 
   var all = List<Ray>()
   for i, band in @bands {
-    rays = band.rays else panic("the bands list rays if the exposure does")
-    for ray in rays { all.push(Ray { ..ray, y: i * @band_rows + ray.y }) }
+    finder = band.finder else panic("the bands list rays if the exposure does")
+    for ray in finder.rays { all.push(Ray { ..ray, y: i * @band_rows + ray.y }) }
   }
 
   all

@@ -6,7 +6,6 @@ import cpu/simd512
 import ./curve { Curve, Response, linear }
 import ./detector { Extent, count_bytes }
 import ./gains { Age, Gains }
-import ./history { History }
 import ./pixel { Aim, Count, Forecast, Pixel, Reading, Stored, Unrest, expected_count }
 import ./scales { Residual, Scale }
 
@@ -22,7 +21,7 @@ pub fn Pixels.new(width: Extent) -> Pixels {
   }
 }
 
-inline fn Pixels.size(self) -> Size { @level_words.size }
+pub inline fn Pixels.size(self) -> Size { @level_words.size }
 
 pub inline fn Pixels.at(self, x: Size) -> Pixel {
   require x < @size()
@@ -53,7 +52,6 @@ pub type Row {
   aims: List<Aim>,
   counts: List<Count>,
   pub readonly scales: List<Scale>,
-  pub readonly misses: List<i32>,
   pub offsets: List<Residual>,
   pub residuals: List<Residual>,
 }
@@ -65,7 +63,6 @@ pub fn Row.new(width: Extent) -> Row {
     aims: List.filled(width, Aim(0)),
     counts: List.filled(width, Count(0)),
     scales: List.filled(width, Scale(0)),
-    misses: List.filled(width, i32(0)),
     offsets: List.filled(width, Residual(0)),
     residuals: List.filled(width, Residual(0)),
   }
@@ -100,14 +97,14 @@ inline fn Row.forecast_one(edit self, x: Size, known: Pixel, curve: Curve, unres
 }
 
 // Takes the counts from a raw row, and works out how far each is from its aim.
-pub simd fn Row.load(edit self, raw: [u8]) {
+pub simd fn Row.load(edit self, raw: [u8], edit misses: [i32]) {
   require raw.size == @counts.size * count_bytes
-  require @aims.size == @counts.size, @misses.size == @counts.size
+  require @aims.size == @counts.size, misses.size == @counts.size
 
   simd512.enable()
   for x in 0..@counts.size {
     @counts[x] = i32(raw.load_le16(x * count_bytes))
-    @misses[x] = @counts[x] - @aims[x]
+    misses[x] = @counts[x] - @aims[x]
   }
 }
 
@@ -133,7 +130,7 @@ pub simd fn Row.restore(edit self, edit raw: [u8]) {
   }
 }
 
-inline fn Row.reading(self, x: Size, shared: Gains) -> Reading {
+pub inline fn Row.reading(self, x: Size, shared: Gains) -> Reading {
   require x < @responses.size,
     x < @trusts.size,
     x < @scales.size,
@@ -142,22 +139,6 @@ inline fn Row.reading(self, x: Size, shared: Gains) -> Reading {
 
   forecast = Forecast { response: @responses[x], gains: @trusts[x] }
   Reading { forecast, scale: @scales[x], count: @counts[x], offset: @offsets[x], shared }
-}
-
-// Passes on the column and the step of each cosmic ray, and adds the counts to the pixels'
-// histories. This has to come before `teach`.
-pub fn Row.each_ray(
-  self,
-  pixels: Pixels,
-  edit histories: [History],
-  shared: Gains,
-  visit: fn(Int, Int),
-) {
-  for x in 0..pixels.size() {
-    reading = @reading(x, shared)
-    if pixels.at(x).is_hit_by_ray(reading, histories[x]) { visit(x, pixels.at(x).step(reading)) }
-    histories[x] = histories[x].after(u16(reading.count))
-  }
 }
 
 // A few wild pixels shouldn't make a whole row seem noisy. This is 2.5 standard deviations.

@@ -1,0 +1,61 @@
+// All that's known of a band's pixels. The packer and the unpacker each have this, and forecast
+// from it, so the two have to stay the same.
+
+import ./channels { Offsets }
+import ./curve { Curve, Survey, min_surveyed_slope }
+import ./detector { Detector, count_bytes }
+import ./gains { Age, Gains, age_with_slope, max_age }
+import ./mood { Mood }
+import ./row { Pixels, Row }
+
+// One row in this many is surveyed.
+const survey_stride = 8
+
+pub type Ramps {
+  pub readonly detector: Detector,
+  pub readonly rows: List<Pixels>,
+  reads: Age = 0,  // stops counting at max_age
+  mood: Mood = Mood(),
+  usual_offset: Size = 0,  // in the latest read
+}
+
+pub fn Ramps.new(detector: Detector) -> Ramps {
+  Ramps { detector, rows: List.filled(detector.height, Pixels(detector.width)) }
+}
+
+// Compares a sample of the next read with the pixels' slopes.
+pub fn Ramps.survey(self, raw: [u8]) -> Survey {
+  require raw.size == @detector.read_bytes()
+
+  var survey = Survey()
+  min_slope = min_surveyed_slope(@usual_offset)
+  for y in 0..@detector.height by survey_stride {
+    pixels = @rows[y]
+    counts = raw[@detector.row_start(y)..]
+    for x in 0..@detector.width {
+      pixels.at(x).report(counts.load_le16(x * count_bytes), min_slope, edit survey)
+    }
+  }
+
+  survey
+}
+
+pub fn Ramps.forecast_row(edit self, y: Size, curve: Curve, edit row: Row) {
+  if @reads < age_with_slope and y > 0 { @rows[y].seed(@rows[y - 1]) }
+  if @mood.memory() < max_age { @rows[y].forget(@mood.memory()) }
+  row.forecast(@rows[y], curve, @mood.unrest)
+}
+
+// The gains by which a channel's offset corrects its pixels, in the next row.
+pub fn Ramps.shared_gains(self) -> Gains { gains.for_pixel(min(@reads, @mood.memory()), 0) }
+
+pub fn Ramps.learn_row(edit self, y: Size, row: Row) {
+  shared = @shared_gains()
+  @mood.end_row(row.teach(edit @rows[y], shared), @detector.width)
+}
+
+pub fn Ramps.end_read(edit self, offsets: Offsets) {
+  @mood.end_read(@reads)
+  @reads = min(@reads + 1, max_age)
+  @usual_offset = offsets.usual_size()
+}
