@@ -4,7 +4,7 @@
 // The packer measures the offsets, and writes how they differ from those of the row above. A poor
 // measure only costs bits, since the unpacker takes what it's told.
 
-import ./residuals { Reader, Writer }
+import ./residuals { Reader, Tape, Writer }
 import ./scales { Residual, Scale }
 import ./series { Series }
 
@@ -56,8 +56,20 @@ pub type Offsets { series: Series, total_size: Size = 0, count: Size = 0 }
 
 pub fn Offsets.new(channels: Size) -> Offsets { Offsets { series: Series(channels) } }
 
+// Whether writing a row's offsets turns these into `after`, and the tape into `end`.
+pub spec fn Offsets.is_written(self, start: Tape, after: Offsets, end: Tape) -> Bool {
+  @series.is_written(start, after.series, end) and after.is_tallied_from(self)
+}
+
+spec fn Offsets.is_tallied_from(self, before: Offsets) -> Bool {
+  @total_size == before.total_size + @series.values.sum(offset => Int(offset.abs()))
+    and @count == before.count + @series.values.size
+}
+
 // Measures a row's offsets, and writes them.
 pub fn Offsets.put(edit self, misses: [i32], row_scales: [Scale], edit writer: Writer) {
+  claim (old self).is_written((old writer).tape(), self, writer.tape())
+
   width = misses.size / @series.values.size
   measured = List.filled_by(@series.values.size, channel => {
     start = channel * width
@@ -69,11 +81,20 @@ pub fn Offsets.put(edit self, misses: [i32], row_scales: [Scale], edit writer: W
 }
 
 pub fn Offsets.get(edit self, edit reader: Reader) {
+  claim reader.source() == (old reader).source()
+  claim every after: Offsets, end: Tape {
+    if (old self).is_written((old reader).tape(), after, end) and end.holds(reader.source()) {
+      self == after and reader.tape() == end
+    }
+  }
+
   @series.get(edit reader)
   @tally()
 }
 
 fn Offsets.tally(edit self) {
+  claim @is_tallied_from(old self) and @series == old @series
+
   @total_size += @series.values.sum(offset => Int(offset.abs()))
   @count += @series.values.size
 }

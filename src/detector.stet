@@ -20,7 +20,13 @@ pub fn Detector.checked(width: Int, height: Int, channels: Int) -> Detector? {
 pub fn Detector.channel_width(self) -> Size { @width / @channels }
 pub fn Detector.pixels(self) -> Size { @width * @height }
 pub fn Detector.read_bytes(self) -> Size { @pixels() * count_bytes }
-pub fn Detector.row_start(self, y: Size) -> Size { y * @width * count_bytes }
+
+// Where row y begins in a raw read.
+pub fn Detector.row_start(self, y: Size) -> Size {
+  require y <= @height
+
+  y * @width * count_bytes
+}
 
 expect Detector.checked(2048, 1024, 32) is some(array) and array.channel_width() == 64
 expect Detector.checked(10, 10, 4) is none

@@ -18,6 +18,9 @@ pub type Ramps {
   mood: Mood = Mood(),
   usual_offset: Size = 0,  // in the latest read
 }
+  claim @rows.size == @detector.height
+    and every y in 0..@rows.size { @rows[y].size() == @detector.width }
+  claim every method { @detector == old @detector }
 
 pub fn Ramps.new(detector: Detector) -> Ramps {
   Ramps { detector, rows: List.filled(detector.height, Pixels(detector.width)) }

@@ -96,10 +96,34 @@ inline fn Row.forecast_one(edit self, x: Size, known: Pixel, curve: Curve, unres
   @scales[x] = known.scale(forecast, unrest)
 }
 
+pub spec fn Row.has_forecast_of(self, other: Row) -> Bool {
+  @responses == other.responses
+    and @trusts == other.trusts
+    and @aims == other.aims
+    and @scales == other.scales
+    and @counts.size == other.counts.size
+    and @residuals.size == other.residuals.size
+}
+
+pub spec fn Row.has_counts(self, raw: [u8]) -> Bool {
+  raw.size == 2 * @counts.size and every x in 0..@counts.size { @counts[x] == raw.load_le16(2 * x) }
+}
+
+// Whether each count is the one that its residual stands for.
+pub spec fn Row.adds_up(self) -> Bool {
+  @aims.size == @counts.size
+    and @offsets.size == @counts.size
+    and @residuals.size == @counts.size
+    and every x in 0..@counts.size {
+      @counts[x] == pixel.count_of(@residuals[x], expected_count(@aims[x], @offsets[x]))
+    }
+}
+
 // Takes the counts from a raw row, and works out how far each is from its aim.
 pub simd fn Row.load(edit self, raw: [u8], edit misses: [i32]) {
   require raw.size == @counts.size * count_bytes
   require @aims.size == @counts.size, misses.size == @counts.size
+  claim @has_counts(raw) and self == Row { ..old self, counts: @counts }
 
   simd512.enable()
   for x in 0..@counts.size {
@@ -111,6 +135,7 @@ pub simd fn Row.load(edit self, raw: [u8], edit misses: [i32]) {
 // Works out the residuals, from the counts and the offsets.
 pub simd fn Row.subtract(edit self) {
   require @aims.size == @counts.size, @offsets.size == @counts.size, @residuals.size == @counts.size
+  claim @adds_up() and self == Row { ..old self, residuals: @residuals }
 
   simd512.enable()
   for x in 0..@counts.size {
@@ -122,11 +147,25 @@ pub simd fn Row.subtract(edit self) {
 pub simd fn Row.restore(edit self, edit raw: [u8]) {
   require raw.size == @counts.size * count_bytes
   require @aims.size == @counts.size, @offsets.size == @counts.size, @residuals.size == @counts.size
+  claim @adds_up() and @has_counts(raw) and self == Row { ..old self, counts: @counts }
 
   simd512.enable()
   for x in 0..@counts.size {
     @counts[x] = pixel.count_of(@residuals[x], expected_count(@aims[x], @offsets[x]))
     raw.store_le16(x * count_bytes, u16(@counts[x]))
+  }
+}
+
+// A forecast, the offsets and the residuals settle the rest of a row, and its raw bytes.
+pub proof fn residuals_settle_row(a: Row, a_raw: [u8], b: Row, b_raw: [u8]) {
+  require a.adds_up(), b.adds_up(), a.has_counts(a_raw), b.has_counts(b_raw)
+  require a.has_forecast_of(b), a.offsets == b.offsets, a.residuals == b.residuals
+  claim a == b and a_raw == b_raw
+
+  prove a.counts == b.counts
+  prove every i in 0..a_raw.size { a_raw[i] == b_raw[i] } by {
+    prove a_raw.load_le16(2 * (i / 2)) == a.counts[i / 2]
+      and b_raw.load_le16(2 * (i / 2)) == b.counts[i / 2]
   }
 }
 
