@@ -45,12 +45,24 @@ pub fn Band.pack(edit self, raw: [u8], curve: Curve) -> List<u8> {
   if packed.size < raw.size { packed } else { copy raw }
 }
 
+// Whether whatever was packed is restored, and the unpacker then knows what the packer did.
+pub spec fn restores(
+  before: Ramps,
+  packed: [u8],
+  curve: Curve,
+  restored: List<u8>?,
+  now: Ramps,
+) -> Bool {
+  opaque
+
+  every raw: List<u8>, after: Ramps {
+    if is_packed(before, raw, curve, packed, after) { restored == raw and now == after }
+  }
+}
+
 // Returns none if the bytes aren't a packed band. Then no more reads can be unpacked.
 pub fn Band.unpack(edit self, packed: [u8], curve: Curve) -> List<u8>? {
-  // What was packed is restored, and the unpacker then knows what the packer did.
-  claim every raw: List<u8>, after: Ramps {
-    if is_packed(old @ramps, raw, curve, packed, after) { result == raw and @ramps == after }
-  }
+  claim restores(old @ramps, packed, curve, result, @ramps)
 
   if packed.size != @ramps.detector.read_bytes() { return @decode(packed, curve) }
   _ = @encode(packed, curve)  // This learns what the packer did.

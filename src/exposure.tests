@@ -245,7 +245,7 @@ test "no memory is taken for pixels until a read has a part for each band" {
 fn dark_parts(detector: Detector) -> List<List<u8>> {
   var packer = Exposure(detector, detector.width)
   packed = packer.pack(List.filled(detector.read_bytes(), u8(0)))
-  parts = split_parts(packed[4..], 1 + detector.height) else panic("it was just packed")
+  parts = split_parts(packed, 1 + detector.height) else panic("it was just packed")
   parts.map(part => copy part)
 }
 
@@ -265,4 +265,12 @@ test "memory is taken for only a few bands after the first that's forged" {
 test "an array with many bands is restored" {
   detector = Detector { width: 40, height: each(15, 16, 17, 32, 50), channels: 1 }
   _ = round_trip(detector, reads_of(detector, Scene {}, 3), detector.width)
+}
+
+test "a read is restored whether or not either side lists rays" {
+  var packer = Exposure(small, 300, each(false, true))
+  var unpacker = Exposure(small, 300, each(false, true))
+  var reads = reads_of(small, Scene { rays: 0.01 }, 6), rng = random.new(1)
+  reads[3] = rng.bytes(small.read_bytes())  // This one is kept raw.
+  for raw in reads { expect is_restored(edit packer, edit unpacker, raw) }
 }
