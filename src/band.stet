@@ -3,12 +3,13 @@
 // Packing and unpacking take the same steps for each row: forecast it, code how it differs from the
 // forecast, and learn from it. Only the middle step has a direction.
 
-part proofs/band
+part proofs/band, proofs/band_rays
 
 import ./channels { Offsets }
 import ./curve { Curve }
 import ./detector { Detector }
-import ./finder { Finder }
+import ./finder { Finder, Ray }
+import ./history { History }
 import ./ramps { Ramps }
 import ./residuals { Reader, Source, Tape, Writer, blank_tape, is_readable }
 import ./row { Row }
@@ -16,6 +17,7 @@ import ./scales { Residual }
 
 // There's only a finder if rays are wanted.
 pub type Band { pub readonly ramps: Ramps, pub readonly finder: Finder? }
+  claim if @finder is some(finder) { finder.fits(@ramps.detector) }
   claim every method { @ramps.detector == old @ramps.detector }
 
 // `detector` is the shape of just this band.
@@ -63,6 +65,7 @@ pub spec fn restores(
 // Returns none if the bytes aren't a packed band. Then no more reads can be unpacked.
 pub fn Band.unpack(edit self, packed: [u8], curve: Curve) -> List<u8>? {
   claim restores(old @ramps, packed, curve, result, @ramps)
+  claim if result is some(raw) { (old self).has_watched(raw, self) }
 
   if packed.size != @ramps.detector.read_bytes() { return @decode(packed, curve) }
   _ = @encode(packed, curve)  // This learns what the packer did.
@@ -85,15 +88,20 @@ fn Band.encode(edit self, raw: [u8], curve: Curve) -> List<u8> {
   require raw.size == @ramps.detector.read_bytes()
   spec read = Read { ramps: old @ramps, raw, curve }
   claim read.leaves(@ramps) and if result.size <= residuals.max_bytes { read.is_coded_as(result) }
+  claim (old self).has_watched(raw, self)
 
   detector = @ramps.detector
   var encoding = Encoding(detector)
   for y in 0..detector.height {
     invariant read.stage(y) == Stage { ramps: @ramps, encoding }
+    invariant (old self).has_watched_rows(raw, y, self)
 
+    spec before = self
     @ramps.forecast_row(y, curve, edit encoding.row)
+    spec forecast = self
     encoding.put_row(raw[detector.row_start(y)..detector.row_start(y + 1)])
     @learn_row(y, encoding.row)
+    proof row_is_watched(old self, y, before, forecast, encoding.row, self, raw, raw)
   }
 
   @ramps.end_read(encoding.offsets)
@@ -103,6 +111,7 @@ fn Band.encode(edit self, raw: [u8], curve: Curve) -> List<u8> {
 // Writes how a raw row differs from the forecast that's in `row`.
 fn Encoding.put_row(edit self, raw: [u8]) {
   claim (old self).is_row_written(raw, self)
+  claim @row.has_counts(raw)
 
   @row.load(raw, edit @misses)
   @offsets.put(@misses, @row.scales, edit @writer)
@@ -121,6 +130,8 @@ fn Band.decode(edit self, packed: [u8], curve: Curve) -> List<u8>? {
     if read.is_coded_as(packed) { result == raw and read.leaves(@ramps) }
   }
 
+  claim if result is some(raw) { (old self).has_watched(raw, self) }
+
   detector = @ramps.detector
   reader = try Reader.open(packed, detector.width)
   var decoding = Decoding { row: Row(detector.width), offsets: Offsets(detector.channels), reader }
@@ -135,6 +146,7 @@ fn Band.decode(edit self, packed: [u8], curve: Curve) -> List<u8>? {
 
   for y in 0..detector.height {
     invariant decoding.reader.source() == source and restored.size == detector.read_bytes()
+    invariant (old self).has_watched_rows(restored, y, self)
     invariant every raw: List<u8> {
       read = Read { ramps: old @ramps, raw, curve }
       if read.is_coded_as(packed) {
@@ -143,10 +155,22 @@ fn Band.decode(edit self, packed: [u8], curve: Curve) -> List<u8>? {
     }
 
     spec before = Progress { ramps: @ramps, decoding, restored }
+    spec band_before = self
     @ramps.forecast_row(y, curve, edit decoding.row)
+    spec band_forecast = self
     spec forecast = Progress { ramps: @ramps, decoding, restored }
     decoding.get_row(edit restored[detector.row_start(y)..detector.row_start(y + 1)])
     @learn_row(y, decoding.row)
+    proof row_is_watched(
+      old self,
+      y,
+      band_before,
+      band_forecast,
+      decoding.row,
+      self,
+      before.restored,
+      restored,
+    )
     spec after = Progress { ramps: @ramps, decoding, restored }
     prove is_decoding_step(detector, y, curve, before, forecast, after)
     prove every raw: List<u8> {
@@ -165,6 +189,7 @@ fn Band.decode(edit self, packed: [u8], curve: Curve) -> List<u8>? {
 fn Decoding.get_row(edit self, edit raw: [u8]) {
   claim @reader.source() == (old @reader).source()
   claim (old self).reads_row(raw, self)
+  claim @row.has_counts(raw)
 
   @offsets.get(edit @reader)
   @offsets.spread(edit @row.offsets)
@@ -185,6 +210,7 @@ fn Decoding.get_row(edit self, edit raw: [u8]) {
 
 fn Band.learn_row(edit self, y: Size, row: Row) {
   claim learned(old @ramps, y, row) == @ramps
+  claim (old self).learns_row(y, row, self)
 
   if edit @finder is some(finder) {
     finder.scan_row(y, @ramps.rows[y], row, @ramps.shared_gains())

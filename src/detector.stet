@@ -28,6 +28,12 @@ pub fn Detector.row_start(self, y: Size) -> Size {
   y * @width * count_bytes
 }
 
+// The count in column x of row y of a raw read.
+pub spec fn Detector.count_at(self, raw: [u8], x: Int, y: Int) -> Int {
+  at = 2 * (y * @width + x)
+  Int(raw.get(at) else 0) + 256 * Int(raw.get(at + 1) else 0)
+}
+
 expect Detector.checked(2048, 1024, 32) is some(array) and array.channel_width() == 64
 expect Detector.checked(10, 10, 4) is none
 expect Detector.checked(10, 10, 0) is none and Detector.checked(10, 65_536, 1) is none

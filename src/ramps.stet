@@ -43,7 +43,20 @@ pub fn Ramps.survey(self, raw: [u8]) -> Survey {
   survey
 }
 
+pub spec fn Ramps.differs_only_in_row(self, other: Ramps, y: Int) -> Bool {
+  @detector == other.detector
+    and 0 <= y < @rows.size
+    and every i in 0..@rows.size { i == y or @rows[i] == other.rows[i] }
+}
+
 pub fn Ramps.forecast_row(edit self, y: Size, curve: Curve, edit row: Row) {
+  claim @differs_only_in_row(old self, y)
+
+  // A pixel that has a slope of its own keeps it.
+  claim every x in 0..@detector.width {
+    if @rows[y].at(x).age >= 2 { @rows[y].at(x).slope == (old @rows)[y].at(x).slope }
+  }
+
   if @reads < age_with_slope and y > 0 { @rows[y].seed(@rows[y - 1]) }
   if @mood.memory() < max_age { @rows[y].forget(@mood.memory()) }
   row.forecast(@rows[y], curve, @mood.unrest)
@@ -53,11 +66,16 @@ pub fn Ramps.forecast_row(edit self, y: Size, curve: Curve, edit row: Row) {
 pub fn Ramps.shared_gains(self) -> Gains { gains.for_pixel(min(@reads, @mood.memory()), 0) }
 
 pub fn Ramps.learn_row(edit self, y: Size, row: Row) {
+  claim @differs_only_in_row(old self, y)
+  claim row.has_taught((old @rows)[y], (old self).shared_gains(), @rows[y])
+
   shared = @shared_gains()
   @mood.end_row(row.teach(edit @rows[y], shared), @detector.width)
 }
 
 pub fn Ramps.end_read(edit self, offsets: Offsets) {
+  claim @rows == old @rows
+
   @mood.end_read(@reads)
   @reads = min(@reads + 1, max_age)
   @usual_offset = offsets.usual_size()

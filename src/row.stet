@@ -38,11 +38,14 @@ inline fn Pixels.set(edit self, x: Size, known: Pixel) {
 
 pub simd fn Pixels.seed(edit self, above: Pixels) {
   require above.size() == @size()
+  claim every x in 0..@size() { @at(x) == (old self).at(x).seeded(above.at(x)) }
 
   for x in 0..@size() { @set(x, @at(x).seeded(above.at(x))) }
 }
 
 pub simd fn Pixels.forget(edit self, memory: Age) {
+  claim every x in 0..@size() { @at(x) == (old self).at(x).no_older_than(memory) }
+
   for x in 0..@size() { @set(x, @at(x).no_older_than(memory)) }
 }
 
@@ -50,7 +53,7 @@ pub type Row {
   responses: List<Response>,
   trusts: List<Gains>,
   aims: List<Aim>,
-  counts: List<Count>,
+  pub readonly counts: List<Count>,
   pub readonly scales: List<Scale>,
   pub offsets: List<Residual>,
   pub residuals: List<Residual>,
@@ -180,6 +183,21 @@ pub inline fn Row.reading(self, x: Size, shared: Gains) -> Reading {
   Reading { forecast, scale: @scales[x], count: @counts[x], offset: @offsets[x], shared }
 }
 
+pub fn Row.has_width(self, width: Int) -> Bool {
+  @responses.size == width
+    and @trusts.size == width
+    and @scales.size == width
+    and @counts.size == width
+    and @offsets.size == width
+}
+
+// Whether each pixel has learned from its own reading.
+pub spec fn Row.has_taught(self, before: Pixels, shared: Gains, after: Pixels) -> Bool {
+  @has_width(before.size())
+    and after.size() == before.size()
+    and every x in 0..before.size() { after.at(x) == before.at(x).after(@reading(x, shared)) }
+}
+
 // A few wild pixels shouldn't make a whole row seem noisy. This is 2.5 standard deviations.
 const max_counted_surprise = 160
 
@@ -189,10 +207,18 @@ pub simd fn Row.teach(self, edit pixels: Pixels, shared: Gains) -> Size {
   require @scales.size == pixels.size(),
     @counts.size == pixels.size(),
     @offsets.size == pixels.size()
+  claim @has_taught(old pixels, shared, pixels)
 
   simd512.enable()
   var surprise: i32 = 0
   for x in 0..pixels.size() {
+    invariant pixels.size() == (old pixels).size()
+    invariant every i in 0..x {
+      pixels.at(i) == (old pixels).at(i).after(@reading(i, shared))
+    }
+
+    invariant every i in x..pixels.size() { pixels.at(i) == (old pixels).at(i) }
+
     known = pixels.at(x)
     reading = @reading(x, shared)
     surprise += min(known.surprise(reading), max_counted_surprise)
