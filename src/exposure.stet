@@ -4,7 +4,7 @@
 //   n x u32   the size of each part but the last
 //   the rest  the parts: the changes to the curve, and then each band from the top
 
-part proofs/exposure
+part proofs/exposure, proofs/exposure_rays
 
 import crc
 import parallel
@@ -137,6 +137,8 @@ pub fn Exposure.unpack(edit self, packed: [u8]) -> List<u8>? {
     }
   }
 
+  claim if result is some(raw) { (old self).has_watched(raw, self) }
+
   checksum = try packed.le32(0)
   parts = try split_parts(packed, 1 + @layout.band_count())
   if not @curve.get(parts[0]) { return none }
@@ -156,6 +158,10 @@ pub fn Exposure.unpack(edit self, packed: [u8]) -> List<u8>? {
 fn Exposure.unpack_bands(edit self, parts: [[u8]]) -> List<List<u8>>? {
   require parts.size == @layout.band_count()
   claim @layout == old @layout and @curve == old @curve
+  claim if result is some(bands) {
+    bands.size == parts.size and (old self).has_watched_bands(bands, self)
+  }
+
   claim every written: List<u8>, after: Exposure {
     if (old self).packs_bands(written, parts, after) and after.curve == @curve {
       result is some(bands) and bands.size == parts.size and @has_unpacked(bands, written, after)
@@ -165,7 +171,8 @@ fn Exposure.unpack_bands(edit self, parts: [[u8]]) -> List<List<u8>>? {
   var unpacked = List<List<u8>>()
   while unpacked.size < parts.size {
     invariant @layout == old @layout and @curve == old @curve and unpacked.size <= @bands.size
-    invariant every i in unpacked.size..parts.size { @ramps_of(i) == (old self).ramps_of(i) }
+    invariant every i in unpacked.size..parts.size { @band_at(i) == (old self).band_at(i) }
+    invariant (old self).has_watched_bands(unpacked, self)
     invariant every written: List<u8>, after: Exposure {
       if (old self).packs_bands(written, parts, after) and after.curve == @curve {
         @has_unpacked(unpacked, written, after)
@@ -178,6 +185,7 @@ fn Exposure.unpack_bands(edit self, parts: [[u8]]) -> List<List<u8>>? {
     batch = unpack_batch(edit @bands[done..], parts[done..], @curve)
     prove every i in done..@bands.size {
       restores(before[i].ramps, parts[i], @curve, batch[i - done], @bands[i].ramps)
+        and if batch[i - done] is some(raw) { before[i].has_watched(raw, @bands[i]) }
     }
 
     unpacked.append(try all_of(batch))
@@ -192,6 +200,7 @@ fn unpack_batch(edit bands: [Band], parts: [[u8]], curve: Curve) -> List<List<u8
   claim every i in 0..bands.size {
     bands[i].ramps.detector == (old bands)[i].ramps.detector
       and restores((old bands)[i].ramps, parts[i], curve, result[i], bands[i].ramps)
+      and if result[i] is some(raw) { (old bands)[i].has_watched(raw, bands[i]) }
   }
 
   map_bands(edit bands, (i, edit band) => band.unpack(parts[i], curve))
@@ -214,6 +223,8 @@ fn joined(bands: [List<u8>], layout: Layout) -> List<u8> {
     if bands.size == layout.band_count() and layout.begins_with(raw, bands) { result == raw }
   }
 
+  claim if layout.has_sizes_of(bands) { layout.begins_with(result, bands) }
+
   var all = List<u8>()
   all.reserve(layout.detector.read_bytes())
   for i, band in bands {
@@ -221,6 +232,11 @@ fn joined(bands: [List<u8>], layout: Layout) -> List<u8> {
       if bands.size == layout.band_count() and layout.begins_with(raw, bands) {
         all == raw[..layout.detector.row_start(layout.top(i))]
       }
+    }
+
+    invariant if layout.has_sizes_of(bands) {
+      all.size == layout.detector.row_start(layout.top(i))
+        and every j in 0..i { layout.has_band(all, j, bands[j]) }
     }
 
     all.extend(band)
@@ -232,23 +248,70 @@ fn joined(bands: [List<u8>], layout: Layout) -> List<u8> {
 // The cosmic rays in the latest read, from the top left.
 pub fn Exposure.rays(self) -> List<Ray> {
   require @lists_rays
+  claim result == @rays_of_bands(@bands.size)
 
   var all = List<Ray>()
   for i, band in @bands {
+    invariant all == @rays_of_bands(i)
+
     finder = band.finder else panic("the bands list rays if the exposure does")
-    for ray in finder.rays { all.push(Ray { ..ray, y: @layout.top(i) + ray.y }) }
+    all.append(finder.rays.map(ray => moved_down(ray, @layout.top(i))))
   }
 
   all
 }
 
+fn moved_down(ray: Ray, rows: Size) -> Ray { Ray { ..ray, y: ray.y + rows } }
+
+// Whatever bytes three reads in a row were unpacked from, each ray in the third is at a pixel whose
+// own three counts sped up, and that read left its slope as it was.
+pub fn rays_are_borne_out(edit exposure: Exposure, packed: [[u8]; 3]) -> ProofOnly<Bool> {
+  claim result
+
+  detector = exposure.layout.detector
+  spec start = exposure
+  first = exposure.unpack(packed[0]) else return proof_only(true)
+  spec middle = exposure
+  second = exposure.unpack(packed[1]) else return proof_only(true)
+  spec before = exposure
+  third = exposure.unpack(packed[2]) else return proof_only(true)
+  rays = exposure.rays()
+  prove every ray in rays {
+    sped_up(detector, first, second, third, ray) and before.slope_at(ray) == exposure.slope_at(ray)
+  } by {
+    ray_is_borne_out(
+      start, middle, before, exposure, first, second, third, ray, exposure.bands.size,
+    )
+  }
+
+  proof_only(
+    every ray in rays {
+      sped_up(detector, first, second, third, ray)
+        and before.slope_at(ray) == exposure.slope_at(ray)
+    }
+  )
+}
+
+// The rule in README.md.
+spec fn sped_up(detector: Detector, first: [u8], second: [u8], third: [u8], ray: Ray) -> Bool {
+  a = detector.count_at(first, ray.x, ray.y)
+  b = detector.count_at(second, ray.x, ray.y)
+  c = detector.count_at(third, ray.x, ray.y)
+  last_gain = max(b - a, 0)
+  excess = c - b - last_gain - 1
+  0 <= ray.x < detector.width
+    and 0 <= ray.y < detector.height
+    and excess > 0
+    and excess * excess > 9 * last_gain
+}
+
 // Makes any of the first `count` bands that don't exist yet.
 fn Exposure.make_bands(edit self, count: Size) {
   require count <= @layout.band_count()
-  claim @bands.size == max(old @bands.size, count) and @is_in_step_with(old self)
+  claim @bands.size == max(old @bands.size, count) and @has_bands_of(old self)
 
   for i in @bands.size..count {
-    invariant @bands.size == i and @layout.has_bands(@bands) and @is_in_step_with(old self)
+    invariant @bands.size == i and @layout.has_bands(@bands) and @has_bands_of(old self)
 
     @bands.push(Band(@layout.band_shape(i), @lists_rays))
   }

@@ -274,3 +274,16 @@ test "a read is restored whether or not either side lists rays" {
   reads[3] = rng.bytes(small.read_bytes())  // This one is kept raw.
   for raw in reads { expect is_restored(edit packer, edit unpacker, raw) }
 }
+
+test "an unpacker lists the packer's rays, in every band" {
+  var packer = Exposure(small, 300, lists_rays: true)
+  var unpacker = Exposure(small, 300, lists_rays: true)
+  var rows = Set<Int>()
+  for raw in reads_of(small, Scene { rays: 0.02 }, 20) {
+    expect is_restored(edit packer, edit unpacker, raw)
+    expect unpacker.rays() == packer.rays()
+    for ray in unpacker.rays() { rows.add(ray.y) }
+  }
+
+  expect rows.size == small.height
+}

@@ -17,6 +17,8 @@ pub spec fn Band.listed(self) -> [Ray] {
 pub spec fn Band.has_watched(self, raw: [u8], after: Band) -> Bool {
   opaque
 
+  claim if result { raw.size == @ramps.detector.read_bytes() }
+
   raw.size == @ramps.detector.read_bytes() and @has_watched_rows(raw, @ramps.detector.height, after)
 }
 

@@ -15,11 +15,13 @@ spec fn Layout.begins_with(self, raw: [u8], bands: [List<u8>]) -> Bool {
     and every i in 0..bands.size { bands[i] == @band_of(raw, i) }
 }
 
-// What's known of band i, even if it hasn't been made yet.
-spec fn Exposure.ramps_of(self, i: Int) -> Ramps? {
+// Band i, even if it hasn't been made yet.
+spec fn Exposure.band_at(self, i: Int) -> Band? {
   if not (0 <= i < @layout.band_count()) { return none }
-  if i < @bands.size { @bands[i].ramps } else { Ramps(@layout.band_shape(i)) }
+  if i < @bands.size { @bands[i] } else { Band(@layout.band_shape(i), @lists_rays) }
 }
+
+spec fn Exposure.ramps_of(self, i: Int) -> Ramps? { @band_at(i)?.ramps }
 
 // Whether packing the read gives these bytes, and leaves `after`.
 spec fn Exposure.packs(self, raw: [u8], packed: [u8], after: Exposure) -> Bool {
