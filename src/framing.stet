@@ -29,8 +29,22 @@ pub type Seal = distinct u32
 pub data Header { detector: Detector, seal: Seal }
 pub type HeaderProblem = cut_short | foreign | other_version(u16) | damaged
 
+// Whether the bytes are this header, as the top of this file lays it out.
+pub spec fn Header.is_written_as(self, bytes: [u8]) -> Bool {
+  bytes.size == 16
+    and bytes[..4] == "RAMP"
+    and bytes.load_le16(4) == 1
+    and bytes.load_le16(6) == @detector.width
+    and bytes.load_le16(8) == @detector.height
+    and bytes.load_le16(10) == @detector.channels
+    and bytes.load_le32(12) == u32(@seal)
+    and u32(@seal) == crc.crc32c(0, bytes[..12])
+}
+
 // Returns the header, and its seal.
 pub fn header(detector: Detector) -> (List<u8>, Seal) {
+  claim Header { detector, seal: result.1 }.is_written_as(result.0)
+
   var bytes = copy magic.bytes
   for n in [version, detector.width, detector.height, detector.channels] { bytes.put_le16(u16(n)) }
   seal = crc.crc32c(0, bytes)
@@ -39,6 +53,20 @@ pub fn header(detector: Detector) -> (List<u8>, Seal) {
 }
 
 pub fn parse_header(bytes: [u8]) -> Header fails HeaderProblem {
+  // A header is read back, whatever follows it, and nothing else is taken for one.
+  claim every written: Header {
+    if bytes.size >= 16 and written.is_written_as(bytes[..16]) { succeeds and result == written }
+  }
+
+  claim if succeeds { bytes.size >= 16 and result.is_written_as(bytes[..16]) }
+
+  // One that's cut is seen to be cut.
+  claim every written: Header, whole: List<u8> {
+    if written.is_written_as(whole) and bytes.size < 16 and bytes.is_prefix_of(whole) {
+      fails :cut_short
+    }
+  }
+
   if not magic.bytes.starts_with(bytes.first_items(magic.size)) { fail :foreign }
   if bytes.size < header_bytes { fail :cut_short }
   seal = bytes.load_le32(12)
@@ -51,8 +79,29 @@ pub fn parse_header(bytes: [u8]) -> Header fails HeaderProblem {
 
 pub type Kind = read | end
 
+// A record as it was written.
+pub spec data Written { kind: Kind, contents: List<u8>, seal: Seal, bytes: List<u8> }
+
+// Whether it's laid out as the top of this file says, and comes after the record with this seal.
+pub spec fn Written.follows(self, previous: Seal) -> Bool {
+  opaque
+
+  claim if result { @bytes.size == 20 + @contents.size }
+
+  @bytes.size == 20 + @contents.size
+    and @bytes.size <= 1 << 48
+    and @bytes.load_le32(0) == (if @kind is :read { 0 } else { 1 })
+    and @bytes.load_le64(4) == @contents.size
+    and @bytes.load_le32(12) == crc.crc32c(0, @contents)
+    and @bytes.load_le32(16) == u32(@seal)
+    and u32(@seal) == crc.crc32c(u32(previous), @bytes[..16])
+    and @bytes[20..] == @contents
+}
+
 // Returns the record that follows the one with this seal, and its own seal.
 pub fn record(kind: Kind, contents: [u8], previous: Seal) -> (List<u8>, Seal) {
+  claim Written { kind, contents, seal: result.1, bytes: result.0 }.follows(previous)
+
   var bytes = List<u8>()
   bytes.put_le32(if kind is :read { 0 } else { 1 })
   bytes.put_le64(u64(contents.size))
@@ -72,6 +121,23 @@ pub type Parsed = whole(Record) | needs(Int) | damaged
 
 // Parses the record that the bytes begin with.
 pub fn parse_record(bytes: [u8], previous: Seal) -> Parsed {
+  claim every written: Written {
+    if written.follows(previous) and written.bytes.is_prefix_of(bytes) {
+      result is :whole(parsed)
+        and parsed.kind == written.kind
+        and parsed.contents == written.contents
+        and parsed.seal == written.seal
+    }
+  }
+
+  claim every written: Written {
+    if written.follows(previous)
+        and bytes.size < written.bytes.size
+        and bytes.is_prefix_of(written.bytes) {
+      result is :needs(size) and bytes.size < size <= written.bytes.size
+    }
+  }
+
   if bytes.size < record_head_bytes { return :needs(record_head_bytes) }
   seal = bytes.load_le32(16)
   if crc.crc32c(u32(previous), bytes[..16]) != seal { return :damaged }
