@@ -1,9 +1,11 @@
 // Streams an exposure to and from files and pipes, a read at a time.
 
 import io
+import system
 import ./detector { Detector }
 import ./exposure { Exposure }
-import ./framing { HeaderProblem, Kind, Seal }
+import ./framing { Header, HeaderProblem, Kind, Seal, Written }
+import ./saved { Packer, Saved, SavedRead }
 
 // Standard output, or a new file.
 pub type Output { file: io.File? }
@@ -24,7 +26,16 @@ fn Output.sync(self) {
 // crash or a power cut.
 pub type Packing { output: Output, exposure: Exposure, seal: Seal }
 
+spec fn Packing.packer(self) -> Packer { Packer { exposure: @exposure, seal: @seal } }
+
 pub fn Packing.create(path: Path?, detector: Detector) -> Packing {
+  claim Output.add.calls.size <= 1
+  claim if succeeds {
+    saved = Saved { header: Header { detector, seal: result.seal }, reads: [] }
+    result.packer() == saved.packer_after(0)
+      and any Output.add(_, bytes) returned _ { saved.header.is_written_as(bytes) }
+  }
+
   output = Output.create(path)
   if path is some(named) { io.sync_parent(named) }
   (header, seal) = framing.header(detector)
@@ -32,12 +43,43 @@ pub fn Packing.create(path: Path?, detector: Detector) -> Packing {
   Packing { output, exposure: Exposure(detector), seal }
 }
 
-pub fn Packing.add_read(edit self, raw: [u8]) { @add_record(:read, @exposure.pack(raw)) }
+pub fn Packing.add_read(edit self, raw: [u8]) {
+  // It adds the read's record and nothing else, and a file is then synced.
+  claim Output.add.calls.size <= 1
+  claim if succeeds {
+    any Output.add(_, bytes) returned _ {
+      any read: SavedRead {
+        read.raw == raw
+          and read.record.bytes == bytes
+          and read.follows((old self).packer())
+          and read.packer() == @packer()
+      }
+    }
+  }
+
+  claim if succeeds and @output.file is not none {
+    after io.File.add returned _ { io.File.sync returned _ }
+  }
+
+  packed = @exposure.pack(raw)
+  @add_record(:read, packed)
+  prove every Output.add(_, bytes) returned _ {
+    record = Written { kind: :read, contents: packed, seal: @seal, bytes }
+    SavedRead { raw, record, exposure: @exposure }.follows((old self).packer())
+  }
+}
 
 // `unfinished` is as much as arrived of a read that was interrupted.
 pub fn Packing.finish(edit self, unfinished: [u8]) { @add_record(:end, unfinished) }
 
 fn Packing.add_record(edit self, kind: Kind, contents: [u8]) {
+  claim if succeeds { Output.add returned _ }
+  claim if succeeds {
+    every Output.add(_, bytes) returned _ {
+      Written { kind, contents, seal: @seal, bytes }.follows(old @seal)
+    }
+  }
+
   (record, seal) = framing.record(kind, contents, @seal)
   @output.add(record)
   @output.sync()
@@ -69,8 +111,34 @@ pub type Unpacking {
   pub readonly reads: Size = 0,
 }
 
+// Whether it has unpacked as many of the saved reads as it has counted.
+spec fn Unpacking.is_within(self, saved: Saved) -> Bool {
+  packer = saved.packer_after(@reads)
+  @reads <= saved.reads.size
+    and @input.end == system.no_limit
+    and @input.position() == saved.size_after(@reads)
+    and @seal == packer.seal
+    and packer.exposure.is_in_step_with(@exposure)
+}
+
 pub fn Unpacking.open(path: Path?, lists_rays: Bool = false) -> Unpacking {
-  var input = io.reader_or_stdin(path)
+  Unpacking.start(io.reader_or_stdin(path), lists_rays)
+}
+
+fn Unpacking.start(take reader: io.Reader, lists_rays: Bool) -> Unpacking {
+  proved require reader.position() == 0 and reader.end == system.no_limit
+  claim never uses files except [files.read]
+  claim every file: List<u8>, saved: Saved {
+    if io.holds(reader.name, file) and saved.begins(file) {
+      fails io.Error
+        or (succeeds
+          and result.input.name == reader.name
+          and result.reads == 0
+          and result.is_within(saved))
+    }
+  }
+
+  var input = reader
   _ = input.fill(framing.header_bytes)
   header = framing.parse_header(input.buffered()) catch problem {
     fail match problem {
@@ -89,13 +157,60 @@ pub fn Unpacking.open(path: Path?, lists_rays: Bool = false) -> Unpacking {
   }
 }
 
+// Whether this record is the next thing in the file.
+spec fn Unpacking.has_next(self, file: [u8], written: Written) -> Bool {
+  @input.end == system.no_limit
+    and @input.position() <= file.size
+    and written.follows(@seal)
+    and written.bytes.is_prefix_of(file[@input.position()..])
+}
+
 // `end` has the raw bytes of an unfinished read, and is usually empty.
 pub type Unpacked = read(List<u8>) | end(List<u8>)
 
 pub fn Unpacking.next(edit self) -> Unpacked {
+  claim never uses files except [files.read]
+  claim @input.name == old @input.name
+  claim every file: List<u8>, saved: Saved {
+    if io.holds(@input.name, file) and saved.begins(file) and (old self).is_within(saved) {
+      fails io.Error
+        or if saved.reads.get(old @reads) is some(read) {
+          succeeds
+            and result is :read(raw)
+            and raw == read.raw
+            and @reads == old @reads + 1
+            and @is_within(saved)
+        } else {
+          (not saved.is_cut(file) or (fails Problem(:stops_early(reads)) and reads == old @reads))
+            and every unfinished: List<u8> {
+              if saved.is_ended(file, unfinished) {
+                succeeds and result is :end(bytes) and bytes == unfinished
+              }
+            }
+        }
+    }
+  }
+
+  prove every file: List<u8>, saved: Saved {
+    if saved.begins(file) and @is_within(saved) and saved.reads.get(@reads) is some(read) {
+      @has_next(file, read.record)
+    }
+  }
+
+  var wanted = 1
   loop {
+    invariant @input.name == old @input.name and @input.end == old @input.end
+    invariant @input.position() == (old @input).position()
+    invariant @seal == old @seal and @reads == old @reads and @exposure == old @exposure
+    invariant every file: List<u8>, written: Written {
+      if io.holds(@input.name, file) and (old self).has_next(file, written) {
+        wanted <= written.bytes.size
+      }
+    }
+
+    if @input.fill(wanted) < wanted { fail Problem.stops_early(@reads) }
     match framing.parse_record(@input.buffered(), @seal) {
-      :needs(size) => if @input.fill(size) < size { fail Problem.stops_early(@reads) }
+      :needs(size) => wanted = size
       :damaged => fail Problem.damaged(@reads)
       :whole(record) => {
         @seal = record.seal
@@ -113,4 +228,59 @@ pub fn Unpacking.next(edit self) -> Unpacked {
       }
     }
   }
+}
+
+// Writes every read to the output, and then any unfinished one.
+pub fn Unpacking.restore(edit self, output: Output) {
+  // Whatever comes after a file's complete reads, those are written first, in order and exactly.
+  claim before Output.add(_, bytes) {
+    every file: List<u8>, saved: Saved {
+      if (old self).is_at_start_of(file, saved)
+          and saved.reads.get(Output.add.calls.size) is some(read) {
+        bytes == read.raw
+      }
+    }
+  }
+
+  // None is left out, unless reading or writing fails. A file that's cut gives nothing more, and is
+  // reported. One that's whole gives its unfinished read, and succeeds.
+  claim every file: List<u8>, saved: Saved {
+    count = saved.reads.size
+    if (old self).is_at_start_of(file, saved) and not fails io.Error {
+      Output.add.calls.size >= count
+        and (not saved.is_cut(file)
+          or (Output.add.calls.size == count
+            and fails Problem(:stops_early(reads))
+            and reads == count))
+        and every unfinished: List<u8> {
+          if saved.is_ended(file, unfinished) {
+            succeeds
+              and Output.add.calls.size == count + 1
+              and last Output.add(_, bytes) returned _
+              and bytes == unfinished
+          }
+        }
+    }
+  }
+
+  loop {
+    invariant @input.name == old @input.name
+    invariant every file: List<u8>, saved: Saved {
+      if (old self).is_at_start_of(file, saved) {
+        (@is_within(saved) and Output.add.calls.size == @reads)
+          or (Output.add.calls.size > saved.reads.size
+            and not saved.is_cut(file)
+            and every unfinished: List<u8> { not saved.is_ended(file, unfinished) })
+      }
+    }
+
+    match @next() {
+      :read(bytes) => output.add(bytes)
+      :end(unfinished) => return output.add(unfinished)
+    }
+  }
+}
+
+spec fn Unpacking.is_at_start_of(self, file: [u8], saved: Saved) -> Bool {
+  io.holds(@input.name, file) and saved.begins(file) and @reads == 0 and @is_within(saved)
 }

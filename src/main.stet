@@ -76,13 +76,7 @@ fn pack(raw: Path?, packed: Path?, shape: Shape) {
 
 fn unpack(packed: Path?, raw: Path?) {
   var unpacking = Unpacking.open(packed)
-  output = Output.create(raw)
-  loop {
-    match unpacking.next() {
-      :read(bytes) => output.add(bytes)
-      :end(unfinished) => return output.add(unfinished)
-    }
-  }
+  unpacking.restore(Output.create(raw))
 }
 
 fn list_rays(packed: Path?) {

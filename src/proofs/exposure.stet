@@ -24,7 +24,9 @@ spec fn Exposure.band_at(self, i: Int) -> Band? {
 spec fn Exposure.ramps_of(self, i: Int) -> Ramps? { @band_at(i)?.ramps }
 
 // Whether packing the read gives these bytes, and leaves `after`.
-spec fn Exposure.packs(self, raw: [u8], packed: [u8], after: Exposure) -> Bool {
+pub spec fn Exposure.packs(self, raw: [u8], packed: [u8], after: Exposure) -> Bool {
+  opaque
+
   any parts: List<List<u8>> { @packs_as(raw, packed, parts, after) }
 }
 
@@ -59,14 +61,17 @@ spec fn Exposure.has_unpacked(self, bands: [List<u8>], raw: [u8], packer: Exposu
     and every i in 0..bands.size { @ramps_of(i) == packer.ramps_of(i) }
 }
 
-proof fn packing_needs_only_what_was_learned(
+pub proof fn packing_needs_only_what_was_learned(
   packer: Exposure,
   other: Exposure,
   raw: [u8],
   packed: [u8],
   after: Exposure,
 ) {
+  about packer.is_in_step_with(other), packer.packs(raw, packed, after)
+
   require packer.is_in_step_with(other), packer.packs(raw, packed, after)
+
   claim other.packs(raw, packed, after)
 
   prove every parts: List<List<u8>> {
