@@ -136,6 +136,7 @@ pub fn Curve.put(edit self, survey: Survey) -> List<u8> {
 
 // Returns false if the bytes aren't changes to this curve, which then can't be used again.
 pub fn Curve.get(edit self, bytes: [u8]) -> Bool {
+  claim never panics
   claim every after: Curve {
     if (old self).is_written(bytes, after) { result and self == after }
   }

@@ -245,6 +245,9 @@ pub proof fn words_spell_their_bytes(words: [Word], bytes: [u8], start: Int, cou
 // `code` is how far the message is from the bottom of the range, and `at` is its next word.
 pub data Decoder { code: u64, range: u64, at: i32 }
 
+// This holds whatever the words are, so `peek` never divides by zero.
+pub spec fn Decoder.has_range(self) -> Bool { min_range <= @range < 1 << 52 }
+
 // The interval that the symbols so far have left, of the message that begins at `start`.
 pub spec fn Decoder.interval(self, words: [Word], start: Int) -> Interval {
   count = @at - start
@@ -324,8 +327,13 @@ pub inline fn Decoder.skip(edit self, words: Words, share: Share) {
 
 // The same, for a caller that has already loaded the word at `at`.
 pub inline fn Decoder.skip_with(edit self, next_word: Word, share: Share) {
+  claim if (old self).has_range() and 0 < share.size <= 1 << share.precision { @has_range() }
   claim every words: Words {
     if next_word == word_at(words, old @at) { skips(words, old self, share, self) }
+  }
+
+  proof if @has_range() and 0 < share.size <= 1 << share.precision {
+    interval.share_fits(@range, Share { ..share, start: 0 })
   }
 
   rest = @code -% span_of(@range, share.precision, share.start)

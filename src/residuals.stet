@@ -320,7 +320,7 @@ pub fn Writer.finish(self) -> List<u8> {
 //
 // `symbols` is scratch space for a row.
 pub type Reader { words: Words, lanes: List<Decoder>, ends: List<Int>, symbols: List<i32> = [] }
-  claim @lanes.size > 0 and @ends.size == @lanes.size
+  claim @lanes.size > 0 and @ends.size == @lanes.size and have_ranges(@lanes)
 
 pub spec fn Reader.source(self) -> Source { Source { words: @words, ends: @ends } }
 pub spec fn Reader.tape(self) -> Tape { tape_in(@source(), @lanes) }
@@ -330,6 +330,7 @@ pub const max_bytes = 1 << 30
 
 // Returns none if the lanes don't fit the bytes.
 pub fn Reader.open(bytes: [u8], width: Size) -> Reader? {
+  claim never panics
   claim if result is some(reader) {
     every tape: Tape {
       if is_readable(tape, bytes, width) {
@@ -352,7 +353,7 @@ pub fn Reader.open(bytes: [u8], width: Size) -> Reader? {
   words = try range_coder.words_of(try bytes.slice(4 * (lane_count - 1), bytes.size))
   var lanes = List<Decoder>(), ends = List<Int>(), at = 0
   for i in 0..lane_count {
-    invariant lanes.size == i and ends.size == i and at >= 0
+    invariant lanes.size == i and ends.size == i and at >= 0 and have_ranges(lanes)
     invariant every tape: Tape {
       if is_readable(tape, bytes, width) {
         at == tape.words_before(i) and every k in 0..i {
@@ -382,6 +383,7 @@ pub fn Reader.open(bytes: [u8], width: Size) -> Reader? {
 
 pub fn Reader.get_row(edit self, row_scales: [Scale], edit residuals: [Residual]) {
   require residuals.size == row_scales.size
+  claim never panics
   claim @source() == (old self).source()
   claim every written: List<Residual> {
     next = (old self).tape().with_row(written, row_scales)
@@ -405,7 +407,9 @@ fn get_symbols(
   edit residuals: [Residual],
 ) {
   require symbols.size == row_scales.size, residuals.size == row_scales.size, lanes.size > 0
+  proved require have_ranges(lanes)
   spec source = Source { words, ends }
+  claim have_ranges(lanes)
   claim has_symbols(source, old lanes, lanes, row_scales, symbols, residuals, row_scales.size)
 
   done = if lanes.size == vector_lanes {
@@ -415,6 +419,7 @@ fn get_symbols(
   }
 
   for x in done..residuals.size {
+    invariant have_ranges(lanes)
     invariant has_symbols(source, old lanes, lanes, row_scales, symbols, residuals, x)
 
     spec before = Progress { lanes, symbols, residuals }
@@ -428,7 +433,8 @@ fn get_symbols(
 }
 
 inline fn get_symbol(edit lane: Decoder, words: Words, scale: Scale) -> (i32, Residual) {
-  claim decodes(words, old lane, scale, lane, result.0, result.1)
+  proved require lane.has_range()
+  claim lane.has_range() and decodes(words, old lane, scale, lane, result.0, result.1)
 
   point = lane.peek(precision_of(scale))
   lane.skip(words, share_at(point, scale))
@@ -446,12 +452,15 @@ fn get_events(
   edit residuals: [Residual],
 ) {
   require symbols.size == row_scales.size, residuals.size == row_scales.size, lanes.size > 0
+  proved require have_ranges(lanes)
   spec source = Source { words, ends }
   spec start = Progress { lanes: old lanes, symbols, residuals: old residuals }
+  claim have_ranges(lanes)
   claim has_events(source, start, row_scales, lanes, residuals, symbols.size)
 
   var from: Size = 0
   while next_event(symbols, from) is some(x) {
+    invariant have_ranges(lanes)
     invariant from <= symbols.size and has_events(source, start, row_scales, lanes, residuals, from)
 
     proof no_events_are_skipped(source, start, row_scales, lanes, residuals, from, x)
@@ -465,7 +474,8 @@ fn get_events(
 }
 
 inline fn get_event(edit lane: Decoder, words: Words) -> Residual {
-  claim decodes_event(words, old lane, lane, result)
+  proved require lane.has_range()
+  claim lane.has_range() and decodes_event(words, old lane, lane, result)
 
   size = lane.peek(event_bits)
   lane.skip(words, event_share(size))
@@ -500,8 +510,9 @@ simd fn get_vectors(
   require lanes.size == vector_lanes,
     symbols.size == row_scales.size,
     residuals.size == row_scales.size
+  proved require have_ranges(lanes)
   spec source = Source { words, ends }
-  claim result <= row_scales.size
+  claim result <= row_scales.size and have_ranges(lanes)
   claim has_symbols(source, old lanes, lanes, row_scales, symbols, residuals, result)
 
   simd512.enable()
@@ -521,7 +532,7 @@ simd fn get_vectors(
   prove decoders.list() == lanes
   var x: Size = 0
   while x + vector_lanes <= row_scales.size {
-    invariant x % 16 == 0 and x <= row_scales.size
+    invariant x % 16 == 0 and x <= row_scales.size and have_ranges(decoders.list())
     invariant has_symbols(source, lanes, decoders.list(), row_scales, symbols, residuals, x)
 
     var points = [i32(0); vector_lanes]
@@ -582,6 +593,10 @@ inline fn Decoders.get(
   require x + vector_lanes <= row_scales.size
   require symbols.size == row_scales.size, residuals.size == row_scales.size
   proved require every k in 0..16 { is_point(@at(k), row_scales[x + k], points[k]) }
+  claim every k in 0..16 {
+    if (old self).at(k).has_range() { @at(k).has_range() }
+  }
+
   claim every i in 0..x {
     symbols[i] == (old symbols)[i] and residuals[i] == (old residuals)[i]
   }
@@ -613,6 +628,10 @@ inline fn Decoders.get(
   for k in 0..vector_lanes {
     invariant every j in k..16 { @at(j) == (old self).at(j) }
     invariant every j in 0..k {
+      if (old self).at(j).has_range() { @at(j).has_range() }
+    }
+
+    invariant every j in 0..k {
       decodes(words, (old self).at(j), row_scales[x + j], @at(j), symbols[x + j], residuals[x + j])
     }
 
@@ -632,10 +651,14 @@ inline fn split_at(point: i32, scale: Scale) -> Split {
 }
 
 inline fn share_at(point: i32, scale: Scale) -> Share {
+  claim 0 < result.size <= slot_count and result.precision == precision_of(scale)
+
+  proof scales.slot_has_symbol(point & (slot_count - 1), scale)
   share_of(scales.slots_around(point & (slot_count - 1), scale), point >> slot_bits, scale)
 }
 
 pub fn Reader.get_flag(edit self, chance: Chance) -> Bool {
+  claim never panics
   claim @source() == (old self).source()
   claim every written: Bool {
     next = (old self).tape().with_flag(written, chance)
@@ -651,6 +674,7 @@ pub fn Reader.get_flag(edit self, chance: Chance) -> Bool {
 }
 
 pub fn Reader.is_finished(self) -> Bool {
+  claim never panics
   claim if @tape().is_all_of(@source()) { result }
 
   for i, lane in @lanes {

@@ -128,6 +128,16 @@ pub proof fn symbol_has_slots(residual: Residual, scale: Scale) {
   table_is_sound(table_index(scale), parts.symbol)
 }
 
+// Any slot at all is in some symbol's run, so any bytes can be decoded.
+pub proof fn slot_has_symbol(slot: i32, scale: Scale) {
+  require 0 <= slot < slot_count
+  claim 0 < slots_around(slot, scale).size() <= slot_count
+
+  prove are_slots_taken
+  prove check_slots()
+  prove is_run(by_slot[table_index(scale) * slot_count + slot])
+}
+
 proof fn symbol_is_in_reach(residual: Residual, scale: Scale) {
   claim is_in_reach(split(residual, scale).symbol, table_index(scale)) by bits
 }
@@ -141,6 +151,13 @@ proof fn table_is_sound(index: TableIndex, symbol: Symbol) {
 
 // The tables come from floats, so the build checks them for the proof above.
 const are_tables_sound: Bool = check_tables()
+const are_slots_taken: Bool = check_slots()
+
+fn check_slots() -> Bool {
+  every i in 0..by_slot.size { is_run(by_slot[i]) }
+}
+
+fn is_run(slots: Slots) -> Bool { 0 < slots.size() <= slot_count }
 
 fn check_tables() -> Bool {
   every index in 0..table_count {

@@ -56,6 +56,7 @@ pub fn Series.get(edit self, edit reader: Reader) {
   spec start = (old reader).tape()
   spec source = (old reader).source()
   claim reader.source() == source and @values.size == old @values.size
+  claim never panics
   claim every after: Series, end: Tape {
     if (old self).is_written(start, after, end) and end.holds(source) {
       self == after and reader.tape() == end
@@ -65,6 +66,7 @@ pub fn Series.get(edit self, edit reader: Reader) {
   var changed = List<Int>()
   for i in 0..@values.size {
     invariant reader.source() == source and @values == old @values
+    invariant every n in 0..changed.size { 0 <= changed[n] < i }
     invariant every values: List<Residual> {
       tape = (old self).flags_on(start, values, i)
       if tape.holds(source) {

@@ -19,6 +19,10 @@ spec fn Decoders.list(self) -> [Decoder] {
   range_list(0, 16).map(k => @at(k))
 }
 
+spec fn have_ranges(lanes: [Decoder]) -> Bool {
+  every k in 0..lanes.size { lanes[k].has_range() }
+}
+
 // Opening
 
 spec fn has_sizes(tape: Tape, bytes: [u8]) -> Bool {
