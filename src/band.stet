@@ -10,18 +10,25 @@ import ./curve { Curve }
 import ./detector { Detector }
 import ./finder { Finder, Ray }
 import ./history { History }
+import ./pixel { Miss }
 import ./ramps { Ramps }
 import ./residuals { Reader, Source, Tape, Writer, blank_tape, is_readable }
 import ./row { Row }
 import ./scales { Residual }
 
+// This keeps every size in a packed band well within 32 bits.
+pub const max_pixels = 1 << 18
+
 // There's only a finder if rays are wanted.
 pub type Band { pub readonly ramps: Ramps, pub readonly finder: Finder? }
+  claim @ramps.detector.pixels() <= max_pixels
   claim if @finder is some(finder) { finder.fits(@ramps.detector) }
   claim every method { @ramps.detector == old @ramps.detector }
 
 // `detector` is the shape of just this band.
 pub fn Band.new(detector: Detector, lists_rays: Bool = false) -> Band {
+  require detector.pixels() <= max_pixels
+
   Band { ramps: Ramps(detector), finder: if lists_rays { Finder(detector) } else { none } }
 }
 
@@ -41,7 +48,7 @@ pub spec fn is_packed(before: Ramps, raw: [u8], curve: Curve, packed: [u8], afte
 pub fn Band.pack(edit self, raw: [u8], curve: Curve) -> List<u8> {
   require raw.size == @ramps.detector.read_bytes()
   claim result.size <= raw.size
-  claim if raw.size <= residuals.max_bytes { is_packed(old @ramps, raw, curve, result, @ramps) }
+  claim is_packed(old @ramps, raw, curve, result, @ramps)
 
   packed = @encode(raw, curve)
   if packed.size < raw.size { packed } else { copy raw }
@@ -73,12 +80,12 @@ pub fn Band.unpack(edit self, packed: [u8], curve: Curve) -> List<u8>? {
 }
 
 // What encoding carries from one row to the next. `row` and `misses` are scratch space.
-type Encoding { row: Row, misses: List<i32>, offsets: Offsets, writer: Writer }
+type Encoding { row: Row, misses: List<Miss>, offsets: Offsets, writer: Writer }
 
 fn Encoding.new(detector: Detector) -> Encoding {
   Encoding {
     row: Row(detector.width),
-    misses: List.filled(detector.width, i32(0)),
+    misses: List.filled(detector.width, Miss(0)),
     offsets: Offsets(detector.channels),
     writer: Writer(detector.width),
   }
@@ -89,12 +96,16 @@ fn Band.encode(edit self, raw: [u8], curve: Curve) -> List<u8> {
   spec read = Read { ramps: old @ramps, raw, curve }
   claim read.leaves(@ramps) and if result.size <= residuals.max_bytes { read.is_coded_as(result) }
   claim (old self).has_watched(raw, self)
+  claim never panics
 
   detector = @ramps.detector
   var encoding = Encoding(detector)
   for y in 0..detector.height {
     invariant read.stage(y) == Stage { ramps: @ramps, encoding }
     invariant (old self).has_watched_rows(raw, y, self)
+    invariant is_ready_for(y, detector, encoding.row, encoding.offsets)
+    invariant encoding.misses.size == detector.width
+    invariant encoding.writer.tape().follows(blank_tape(detector.width), y * 5 * detector.width)
 
     spec before = self
     @ramps.forecast_row(y, curve, edit encoding.row)
@@ -111,7 +122,7 @@ fn Band.encode(edit self, raw: [u8], curve: Curve) -> List<u8> {
 // Writes how a raw row differs from the forecast that's in `row`.
 fn Encoding.put_row(edit self, raw: [u8]) {
   claim (old self).is_row_written(raw, self)
-  claim @row.has_counts(raw)
+  claim @row.has_counts(raw) and @offsets.has_one_more_row(old @offsets)
 
   @row.load(raw, edit @misses)
   @offsets.put(@misses, @row.scales, edit @writer)
@@ -125,6 +136,7 @@ fn Encoding.put_row(edit self, raw: [u8]) {
 type Decoding { row: Row, offsets: Offsets, reader: Reader }
 
 fn Band.decode(edit self, packed: [u8], curve: Curve) -> List<u8>? {
+  claim never panics
   claim every raw: List<u8> {
     read = Read { ramps: old @ramps, raw, curve }
     if read.is_coded_as(packed) { result == raw and read.leaves(@ramps) }
@@ -147,6 +159,7 @@ fn Band.decode(edit self, packed: [u8], curve: Curve) -> List<u8>? {
   for y in 0..detector.height {
     invariant decoding.reader.source() == source and restored.size == detector.read_bytes()
     invariant (old self).has_watched_rows(restored, y, self)
+    invariant is_ready_for(y, detector, decoding.row, decoding.offsets)
     invariant every raw: List<u8> {
       read = Read { ramps: old @ramps, raw, curve }
       if read.is_coded_as(packed) {
@@ -189,7 +202,7 @@ fn Band.decode(edit self, packed: [u8], curve: Curve) -> List<u8>? {
 fn Decoding.get_row(edit self, edit raw: [u8]) {
   claim @reader.source() == (old @reader).source()
   claim (old self).reads_row(raw, self)
-  claim @row.has_counts(raw)
+  claim @row.has_counts(raw) and @offsets.has_one_more_row(old @offsets)
 
   @offsets.get(edit @reader)
   @offsets.spread(edit @row.offsets)

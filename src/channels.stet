@@ -4,6 +4,8 @@
 // The packer measures the offsets, and writes how they differ from those of the row above. A poor
 // measure only costs bits, since the unpacker takes what it's told.
 
+import ./detector { Extent }
+import ./pixel { Miss }
 import ./residuals { Reader, Tape, Writer }
 import ./scales { Residual, Scale }
 import ./series { Series }
@@ -12,7 +14,7 @@ import ./series { Series }
 const min_channel_width = 9
 
 // Returns the offset of one channel in one row, given how far each count is from its forecast.
-simd fn measure(misses: [i32], row_scales: [Scale], previous: Residual) -> Residual {
+simd fn measure(misses: [Miss], row_scales: [Scale], previous: Residual) -> Residual {
   require misses.size == row_scales.size, misses.size <= 65_535
 
   if misses.size < min_channel_width { return 0 }
@@ -53,8 +55,14 @@ inline fn median(a: i32, b: i32, c: i32) -> i32 { max(min(a, b), min(max(a, b), 
 
 // The latest row's offsets, in counts.
 pub type Offsets { series: Series, total_size: Size = 0, count: Size = 0 }
+  claim 0 < @series.values.size <= 65_535 and @total_size <= 32_768 * @count
 
-pub fn Offsets.new(channels: Size) -> Offsets { Offsets { series: Series(channels) } }
+pub spec fn Offsets.channels(self) -> Int { @series.values.size }
+
+// How many offsets have been tallied.
+pub spec fn Offsets.tallied(self) -> Int { @count }
+
+pub fn Offsets.new(channels: Extent) -> Offsets { Offsets { series: Series(channels) } }
 
 // Whether writing a row's offsets turns these into `after`, and the tape into `end`.
 pub spec fn Offsets.is_written(self, start: Tape, after: Offsets, end: Tape) -> Bool {
@@ -66,13 +74,21 @@ spec fn Offsets.is_tallied_from(self, before: Offsets) -> Bool {
     and @count == before.count + @series.values.size
 }
 
+pub spec fn Offsets.has_one_more_row(self, before: Offsets) -> Bool {
+  @channels() == before.channels() and @tallied() == before.tallied() + @channels()
+}
+
 // Measures a row's offsets, and writes them.
-pub fn Offsets.put(edit self, misses: [i32], row_scales: [Scale], edit writer: Writer) {
+pub fn Offsets.put(edit self, misses: [Miss], row_scales: [Scale], edit writer: Writer) {
+  require misses.size == row_scales.size, misses.size <= 65_535, @count < 1 << 32
+  claim never panics
+  claim @has_one_more_row(old self)
   claim (old self).is_written((old writer).tape(), self, writer.tape())
 
   width = misses.size / @series.values.size
   measured = List.filled_by(@series.values.size, channel => {
     start = channel * width
+    prove (channel + 1) * width <= @series.values.size * width
     measure(misses[start..start + width], row_scales[start..start + width], @series.values[channel])
   })
 
@@ -81,6 +97,7 @@ pub fn Offsets.put(edit self, misses: [i32], row_scales: [Scale], edit writer: W
 }
 
 pub fn Offsets.get(edit self, edit reader: Reader) {
+  claim @has_one_more_row(old self)
   claim reader.source() == (old reader).source()
   claim every after: Offsets, end: Tape {
     if (old self).is_written((old reader).tape(), after, end) and end.holds(reader.source()) {
@@ -93,6 +110,8 @@ pub fn Offsets.get(edit self, edit reader: Reader) {
 }
 
 fn Offsets.tally(edit self) {
+  require @count < 1 << 32
+  claim never panics
   claim @is_tallied_from(old self) and @series == old @series
 
   @total_size += @series.values.sum(offset => Int(offset.abs()))

@@ -1,12 +1,12 @@
 const eight_counts: Scale = scales.scale_of_one_count + 12
 
 // Noise that adds up to nothing, around an offset.
-fn misses_around(offset: i32) -> List<i32> {
+fn misses_around(offset: i32) -> List<Miss> {
   noise: List<i32> = [-9, 4, 0, 9, -4, 2, -2, 0]
-  List.filled_by(64, x => offset + noise[x % 8])
+  List.filled_by(64, x => Miss(offset + noise[x % 8]))
 }
 
-fn measured(misses: [i32], previous: Residual) -> Residual {
+fn measured(misses: [Miss], previous: Residual) -> Residual {
   measure(misses, List.filled(misses.size, eight_counts), previous)
 }
 

@@ -87,6 +87,7 @@ const row_width = 8
 
 pub type Curve { droops: Series, pub readonly responses: [Response; zone_count] }
   claim @droops.values.size == zone_count
+  claim every zone in 0..zone_count { responds_to(@responses[zone], @droops.values[zone]) }
 
 pub fn Curve.new() -> Curve {
   Curve { droops: Series(zone_count), responses: [linear; zone_count] }
@@ -97,14 +98,10 @@ pub spec fn Curve.is_written(self, bytes: [u8], after: Curve) -> Bool {
   opaque
 
   if bytes.is_empty() { return after == self }
-  after.is_consistent() and any tape: Tape {
+  any tape: Tape {
     @droops.is_written(blank_tape(row_width), after.droops, tape)
       and is_readable(tape, bytes, row_width)
   }
-}
-
-spec fn Curve.is_consistent(self) -> Bool {
-  every zone in 0..zone_count { responds_to(@responses[zone], @droops.values[zone]) }
 }
 
 spec fn responds_to(response: Response, value: Residual) -> Bool {
@@ -143,18 +140,20 @@ pub fn Curve.get(edit self, bytes: [u8]) -> Bool {
 
   if bytes.is_empty() { return true }
   var reader = Reader.open(bytes, row_width) else return false
-  @droops.get(edit reader)
+  var droops = @droops, responses = @responses
+  droops.get(edit reader)
   prove every after: Curve {
-    if (old self).is_written(bytes, after) {
-      @droops == after.droops and after.is_consistent() and reader.tape().is_all_of(reader.source())
+    if @is_written(bytes, after) {
+      droops == after.droops and reader.tape().is_all_of(reader.source())
     }
   }
 
-  for zone, value in @droops.values {
-    invariant every i in 0..zone { responds_to(@responses[i], @droops.values[i]) }
+  for zone, value in droops.values {
+    invariant every i in 0..zone { responds_to(responses[i], droops.values[i]) }
 
-    @responses[zone] = response_to(Droop.of(value) else return false)
+    responses[zone] = response_to(Droop.of(value) else return false)
   }
 
+  self = Curve { droops, responses }
   reader.is_finished()
 }

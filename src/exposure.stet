@@ -25,7 +25,7 @@ pub type BandPixels = Int where 1 <= it <= usual_band_pixels
 
 // How an array is cut into bands.
 type Layout { detector: Detector, band_rows: Size } where band_rows > 0
-  claim @band_rows * @detector.width <= 1 << 18
+  claim @band_rows * @detector.width <= band.max_pixels
 
 fn Layout.band_count(self) -> Size { @detector.height.ceil_div(@band_rows) }
 
@@ -39,7 +39,7 @@ fn Layout.top(self, i: Size) -> Size {
 fn Layout.band_shape(self, i: Size) -> Detector {
   require i < @band_count()
   claim result.read_bytes() == @detector.row_start(@top(i + 1)) - @detector.row_start(@top(i))
-  claim result.read_bytes() <= 1 << 19
+  claim result.pixels() <= band.max_pixels
 
   Detector { ..@detector, height: @top(i + 1) - @top(i) }
 }
@@ -121,6 +121,7 @@ pub fn Exposure.pack(edit self, raw: [u8]) -> List<u8> {
 fn pack_bands(edit bands: [Band], layout: Layout, raw: [u8], curve: Curve) -> List<List<u8>> {
   require raw.size == layout.detector.read_bytes()
   proved require layout.has_bands(bands)
+  claim never panics
   claim layout.has_bands(bands) and result.size == bands.size
   claim every i in 0..bands.size {
     is_packed((old bands)[i].ramps, layout.band_of(raw, i), curve, result[i], bands[i].ramps)
@@ -131,6 +132,7 @@ fn pack_bands(edit bands: [Band], layout: Layout, raw: [u8], curve: Curve) -> Li
 
 // Returns none if the bytes aren't this exposure's next read. Then no more can be unpacked.
 pub fn Exposure.unpack(edit self, packed: [u8]) -> List<u8>? {
+  claim never panics
   claim every written: List<u8>, after: Exposure {
     if (old self).packs(written, packed, after) {
       result == written and after.is_in_step_with(self)

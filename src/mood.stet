@@ -24,6 +24,8 @@ pub fn Mood.new() -> Mood { Mood {} }
 // fraction is close to half the logarithm of their ratio, but is less for a short row, which says
 // little.
 pub fn Mood.end_row(edit self, surprise: Size, pixels: Size) {
+  require pixels <= 65_535, surprise < 1 << 31
+
   usual = usual_surprise * pixels
   change = 92 * (surprise - usual) / (surprise + usual + 64 * usual_surprise)
   @unrest = i32((@unrest + change).clamp(min_unrest, max_unrest))

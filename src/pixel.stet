@@ -95,6 +95,9 @@ inline fn Pixel.is_clipped(self) -> Bool { (@level == max_level) & (@age > 0) }
 // clipped pixel it's so high that no offset brings it back.
 pub type Aim = i32 where -(1 << 20) <= it <= 1 << 20
 
+// A count less its aim.
+pub type Miss = i32 where -(1 << 21) <= it <= 1 << 21
+
 pub inline fn Pixel.aim(self, forecast: Forecast) -> Aim {
   if @is_clipped() { 2 * max_count } else { (@expected_level(forecast) + one_count / 2) >> 8 }
 }

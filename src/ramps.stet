@@ -66,6 +66,8 @@ pub fn Ramps.forecast_row(edit self, y: Size, curve: Curve, edit row: Row) {
 pub fn Ramps.shared_gains(self) -> Gains { gains.for_pixel(min(@reads, @mood.memory()), 0) }
 
 pub fn Ramps.learn_row(edit self, y: Size, row: Row) {
+  require y < @rows.size, row.has_width(@detector.width)
+  claim never panics
   claim @differs_only_in_row(old self, y)
   claim row.has_taught((old @rows)[y], (old self).shared_gains(), @rows[y])
 

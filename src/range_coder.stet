@@ -163,16 +163,18 @@ pub fn Message.finish(self, edit out: List<u8>) {
 
   start = out.size
   out.grow_by((@size + 1) * word_bytes, 0)
-  var carry = 0
+  var carry: i128 = 0
   for i in reverse 0..@size + 1 {
     invariant out.size == start + (@size + 1) * word_bytes and out[..start] == old out
+    invariant -(1 << 64) <= carry <= 1 << 64
     invariant {
       written = out[start + i * word_bytes..]
       above = if i <= @size { number_of(@digits, i) } else { @interval().bottom }
       (above + carry) * pow256(written.size) + big_endian(written) == @interval().bottom
     }
 
-    sum = carry + if i < @size { @digits[i] } else { Int(@encoder.low) }
+    digit: i128 = if i < @size { @digits[i] } else { @encoder.low }
+    sum = carry + digit
     at = start + i * word_bytes
     spec written = out[at + word_bytes..]
     out[at] = u8.wrap(sum >> 16)

@@ -291,6 +291,8 @@ pub fn Writer.put_flag(edit self, flag: Bool, chance: Chance) {
 }
 
 pub fn Writer.finish(self) -> List<u8> {
+  proved require every lane in @tape().lanes { lane.words < 1 << 32 }
+  claim never panics
   claim @tape().is_written_as(result)
 
   var out = List<u8>()
@@ -298,6 +300,7 @@ pub fn Writer.finish(self) -> List<u8> {
   for k in 0..@lanes.size - 1 {
     invariant out.size == 4 * k and every j in 0..k { tape.has_size_in(out, j) }
 
+    prove tape.lanes[k].words == @lanes[k].interval().words
     spec before = out
     out.put_le32(u32(@lanes[k].word_count()))
     proof earlier_bytes_are_kept(tape, before, out)

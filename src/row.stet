@@ -6,7 +6,7 @@ import cpu/simd512
 import ./curve { Curve, Response, linear }
 import ./detector { Extent, count_bytes }
 import ./gains { Age, Gains }
-import ./pixel { Aim, Count, Forecast, Pixel, Reading, Stored, Unrest, expected_count }
+import ./pixel { Aim, Count, Forecast, Miss, Pixel, Reading, Stored, Unrest, expected_count }
 import ./scales { Residual, Scale }
 
 // What's kept of a row between reads. The two words of each pixel are in separate lists.
@@ -57,6 +57,16 @@ pub type Row {
   pub readonly scales: List<Scale>,
   pub offsets: List<Residual>,
   pub residuals: List<Residual>,
+}
+
+pub fn Row.has_width(self, width: Int) -> Bool {
+  @responses.size == width
+    and @trusts.size == width
+    and @aims.size == width
+    and @counts.size == width
+    and @scales.size == width
+    and @offsets.size == width
+    and @residuals.size == width
 }
 
 pub fn Row.new(width: Extent) -> Row {
@@ -123,7 +133,7 @@ pub spec fn Row.adds_up(self) -> Bool {
 }
 
 // Takes the counts from a raw row, and works out how far each is from its aim.
-pub simd fn Row.load(edit self, raw: [u8], edit misses: [i32]) {
+pub simd fn Row.load(edit self, raw: [u8], edit misses: [Miss]) {
   require raw.size == @counts.size * count_bytes
   require @aims.size == @counts.size, misses.size == @counts.size
   claim @has_counts(raw) and self == Row { ..old self, counts: @counts }
@@ -183,14 +193,6 @@ pub inline fn Row.reading(self, x: Size, shared: Gains) -> Reading {
   Reading { forecast, scale: @scales[x], count: @counts[x], offset: @offsets[x], shared }
 }
 
-pub fn Row.has_width(self, width: Int) -> Bool {
-  @responses.size == width
-    and @trusts.size == width
-    and @scales.size == width
-    and @counts.size == width
-    and @offsets.size == width
-}
-
 // Whether each pixel has learned from its own reading.
 pub spec fn Row.has_taught(self, before: Pixels, shared: Gains, after: Pixels) -> Bool {
   @has_width(before.size())
@@ -203,10 +205,8 @@ const max_counted_surprise = 160
 
 // Brings the pixels up to date with the counts, and returns their total surprise.
 pub simd fn Row.teach(self, edit pixels: Pixels, shared: Gains) -> Size {
-  require pixels.size() <= 65_535, @responses.size == pixels.size(), @trusts.size == pixels.size()
-  require @scales.size == pixels.size(),
-    @counts.size == pixels.size(),
-    @offsets.size == pixels.size()
+  require pixels.size() <= 65_535, @has_width(pixels.size())
+  claim result < 1 << 31
   claim @has_taught(old pixels, shared, pixels)
 
   simd512.enable()

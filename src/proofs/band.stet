@@ -2,6 +2,13 @@
 
 part of band
 
+// Whether the scratch space fits, and the offsets of y rows have been tallied.
+spec fn is_ready_for(y: Int, detector: Detector, row: Row, offsets: Offsets) -> Bool {
+  row.has_width(detector.width)
+    and offsets.channels() == detector.channels
+    and offsets.tallied() == y * detector.channels
+}
+
 // What the packer has at the top of a row.
 data Stage { ramps: Ramps, encoding: Encoding }
 
