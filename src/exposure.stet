@@ -140,6 +140,7 @@ pub fn Exposure.unpack(edit self, packed: [u8]) -> List<u8>? {
   }
 
   claim if result is some(raw) { (old self).has_watched(raw, self) }
+  claim if result is some(raw) { packed.le32(0) == crc.crc32c(0, raw) }
 
   checksum = try packed.le32(0)
   parts = try split_parts(packed, 1 + @layout.band_count())

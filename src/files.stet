@@ -171,6 +171,23 @@ pub type Unpacked = read(List<u8>) | end(List<u8>)
 pub fn Unpacking.next(edit self) -> Unpacked {
   claim never uses files except [files.read]
   claim @input.name == old @input.name
+
+  // A file only passes for whole if all that's left of it is a well-sealed end record.
+  claim every file: List<u8> {
+    if succeeds
+        and result is :end(_)
+        and io.holds(@input.name, file)
+        and old @input.end == system.no_limit {
+      any last: Written {
+        last.kind is :end
+          and (old self).has_next(file, last)
+          and (old @input).position() + last.bytes.size == file.size
+      }
+    }
+  }
+
+  // The next saved read is restored. After the last of them, a cut or the end is seen for what it
+  // is.
   claim every file: List<u8>, saved: Saved {
     if io.holds(@input.name, file) and saved.begins(file) and (old self).is_within(saved) {
       fails io.Error
@@ -217,7 +234,14 @@ pub fn Unpacking.next(edit self) -> Unpacked {
         size = record.size()
         if record.kind is :end {
           unfinished = copy record.contents
+          spec last = record.written(@input.buffered())
           if @input.fill(size + 1) > size { fail Problem.damaged(@reads) }
+          prove every file: List<u8> {
+            if io.holds(@input.name, file) and @input.end == system.no_limit {
+              (old self).has_next(file, last) and @input.position() + last.bytes.size == file.size
+            }
+          }
+
           return :end(unfinished)
         }
 

@@ -116,11 +116,21 @@ pub data Record { kind: Kind, contents: [u8], seal: Seal }
 
 pub fn Record.size(self) -> Int { record_head_bytes + @contents.size }
 
+// The record as it must have been written, given the bytes that it was parsed from.
+pub spec fn Record.written(self, bytes: [u8]) -> Written {
+  Written { kind: @kind, contents: @contents, seal: @seal, bytes: bytes.first_items(@size()) }
+}
+
 // `needs` has the least number of bytes that could be a whole record.
 pub type Parsed = whole(Record) | needs(Int) | damaged
 
 // Parses the record that the bytes begin with.
 pub fn parse_record(bytes: [u8], previous: Seal) -> Parsed {
+  // Nothing is taken for a record unless both of its checksums are right.
+  claim if result is :whole(parsed) {
+    parsed.size() <= bytes.size and parsed.written(bytes).follows(previous)
+  }
+
   claim every written: Written {
     if written.follows(previous) and written.bytes.is_prefix_of(bytes) {
       result is :whole(parsed)
