@@ -9,7 +9,7 @@ shape='--width 2048 --height 2048 --channels 32'
 peak_memory() {
   python3 -c '
 import resource, subprocess, sys
-subprocess.run(sys.argv[1:], check=True)
+subprocess.run(sys.argv[1:], check=True, stdout=subprocess.DEVNULL)
 peak = resource.getrusage(resource.RUSAGE_CHILDREN).ru_maxrss
 print(peak >> (20 if sys.platform == "darwin" else 10))' "$@"
 }
@@ -20,6 +20,8 @@ memory=$(peak_memory "$PROGRAM" pack raw packed $shape)
 memory=$(peak_memory "$PROGRAM" unpack packed restored)
 [ "$memory" -lt 128 ] || { echo "unpack used $memory MiB"; exit 1; }
 cmp raw restored
+memory=$(peak_memory "$PROGRAM" rays packed)
+[ "$memory" -lt 128 ] || { echo "rays used $memory MiB"; exit 1; }
 
 hundredths=$(($(wc -c < packed) * 1600 / $(wc -c < raw)))
 [ "$hundredths" -lt 545 ] || { echo "a count took $hundredths hundredths of a bit"; exit 1; }
