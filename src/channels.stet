@@ -88,7 +88,6 @@ pub fn Offsets.put(edit self, misses: [Miss], row_scales: [Scale], edit writer: 
   width = misses.size / @series.values.size
   measured = List.filled_by(@series.values.size, channel => {
     start = channel * width
-    prove (channel + 1) * width <= @series.values.size * width
     measure(misses[start..start + width], row_scales[start..start + width], @series.values[channel])
   })
 

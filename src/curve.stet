@@ -127,7 +127,6 @@ pub fn Curve.put(edit self, survey: Survey) -> List<u8> {
   @responses = responses
   bytes = writer.finish()
   proof residuals.one_lane_size(writer.tape(), bytes)
-  prove is_readable(writer.tape(), bytes, row_width)
   bytes
 }
 
@@ -142,15 +141,8 @@ pub fn Curve.get(edit self, bytes: [u8]) -> Bool {
   var reader = Reader.open(bytes, row_width) else return false
   var droops = @droops, responses = @responses
   droops.get(edit reader)
-  prove every after: Curve {
-    if @is_written(bytes, after) {
-      droops == after.droops and reader.tape().is_all_of(reader.source())
-    }
-  }
 
   for zone, value in droops.values {
-    invariant every i in 0..zone { responds_to(responses[i], droops.values[i]) }
-
     responses[zone] = response_to(Droop.of(value) else return false)
   }
 

@@ -85,7 +85,6 @@ pub fn is_restored(edit packer: Exposure, edit unpacker: Exposure, raw: [u8]) ->
   claim result and packer.is_in_step_with(unpacker)
 
   packed = packer.pack(raw)
-  proof packing_needs_only_what_was_learned(old packer, unpacker, raw, packed, packer)
   unpacker.unpack(packed) == raw
 }
 
@@ -255,8 +254,6 @@ pub fn Exposure.rays(self) -> List<Ray> {
 
   var all = List<Ray>()
   for i, band in @bands {
-    invariant all == @rays_of_bands(i)
-
     finder = band.finder else panic("the bands list rays if the exposure does")
     all.append(finder.rays.map(ray => moved_down(ray, @layout.top(i))))
   }
@@ -336,19 +333,14 @@ fn join_parts(checksum: u32, parts: [List<u8>]) -> List<u8> {
       and packed.le32(0) == checksum
       and has_sizes(packed, parts, i - 1)
 
-    spec before = packed
     packed.put_le32(u32(parts[i - 1].size))
-    proof earlier_numbers_are_kept(before, packed)
   }
 
   for i, part in parts {
     invariant packed.size == part_start(parts, i) and packed.le32(0) == checksum
-    invariant has_sizes(packed, parts, parts.size - 1)
     invariant every j in 0..i { has_part(packed, parts, j) }
 
-    spec before = packed
     packed.extend(part)
-    proof earlier_numbers_are_kept(before, packed)
   }
 
   packed

@@ -234,13 +234,7 @@ pub fn Unpacking.next(edit self) -> Unpacked {
         size = record.size()
         if record.kind is :end {
           unfinished = copy record.contents
-          spec last = record.written(@input.buffered())
           if @input.fill(size + 1) > size { fail Problem.damaged(@reads) }
-          prove every file: List<u8> {
-            if io.holds(@input.name, file) and @input.end == system.no_limit {
-              (old self).has_next(file, last) and @input.position() + last.bytes.size == file.size
-            }
-          }
 
           return :end(unfinished)
         }

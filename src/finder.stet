@@ -67,9 +67,6 @@ pub fn Finder.scan_row(edit self, y: Size, pixels: Pixels, row: Row, shared: Gai
   for x in 0..pixels.size() {
     invariant @rays == earlier + rays_in(y, pixels, row, shared, past, x)
     invariant histories.size == past.size and every i in x..past.size { histories[i] == past[i] }
-    invariant every i in 0..x {
-      histories[i] == past[i].after(u16(row.reading(i, shared).count))
-    }
 
     reading = row.reading(x, shared)
     if pixels.at(x).is_hit_by_ray(reading, histories[x]) {

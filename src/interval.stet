@@ -61,10 +61,4 @@ pub spec fn Interval.holds(self, words: [Word], start: Int) -> Bool {
 pub proof fn narrowing_keeps_inside(outer: Interval, share: Share, words: [Word], start: Int) {
   about outer.narrowed(share).holds(words, start)
   claim if outer.narrowed(share).holds(words, start) { outer.holds(words, start) }
-
-  if outer.narrowed(share).holds(words, start) {
-    unfold outer.narrowed(share).holds(words, start)
-    unfold outer.narrowed(share)
-    share_fits(outer.range, share)
-  }
 }

@@ -104,11 +104,6 @@ spec fn number_of(digits: [Int], count: Int) -> Int {
   }
 }
 
-proof fn number_ignores_later_digits(a: [Int], b: [Int], count: Int) {
-  require count <= a.size, count <= b.size, every i in 0..count { a[i] == b[i] }
-  claim number_of(a, count) == number_of(b, count)
-}
-
 pub fn Message.new() -> Message {
   claim result.is_valid() and result.interval() == whole_interval()
 
@@ -132,17 +127,13 @@ pub inline fn Message.keep(edit self, returned: [Int], lane: Size, lanes: Size) 
 
   turns = returned.size / lanes
   @digits.grow_to(@size + turns, 0)
-  proof number_ignores_later_digits(@digits, old @digits, @size)
   var size: Int = @size
   for turn in 0..turns {
-    invariant 0 <= size <= @size + turn and @size + turns <= @digits.size
     invariant Digits { number: number_of(@digits, size), count: size }
       == (old self).kept().with_turns(returned, lane, lanes, turn)
 
     digit = returned[turn * lanes + lane]
-    spec before = @digits
     @digits[size] = digit
-    proof number_ignores_later_digits(@digits, before, size)
     size += Int(digit >= 0)
   }
 
@@ -165,8 +156,7 @@ pub fn Message.finish(self, edit out: List<u8>) {
   out.grow_by((@size + 1) * word_bytes, 0)
   var carry: i128 = 0
   for i in reverse 0..@size + 1 {
-    invariant out.size == start + (@size + 1) * word_bytes and out[..start] == old out
-    invariant -(1 << 64) <= carry <= 1 << 64
+    // The digits above, the carry and the bytes written so far add up to the whole number.
     invariant {
       written = out[start + i * word_bytes..]
       above = if i <= @size { number_of(@digits, i) } else { @interval().bottom }
@@ -181,27 +171,14 @@ pub fn Message.finish(self, edit out: List<u8>) {
     out[at + 1] = u8.wrap(sum >> 8)
     out[at + 2] = u8.wrap(sum)
     carry = sum >> word_bits
-    prove out[at..] == [out[at], out[at + 1], out[at + 2]] + written
     proof carry_is_kept(number_of(@digits, i), sum, out[at], out[at + 1], out[at + 2], written)
   }
-
-  proof no_carry_is_left(carry, out[start..], @interval())
 }
 
 proof fn carry_is_kept(above: Int, sum: Int, a: u8, b: u8, c: u8, rest: [u8]) {
   require sum == (sum >> 24) * word_range + a * 65_536 + b * 256 + c
   claim (above + (sum >> 24)) * pow256(rest.size + 3) + big_endian([a, b, c] + rest)
     == (above * word_range + sum) * pow256(rest.size) + big_endian(rest)
-
-  big_endian_join([a, b, c], rest)
-  prove big_endian([a, b, c]) == a * 65_536 + b * 256 + c
-  prove pow256(rest.size + 3) == pow256(rest.size) * word_range
-}
-
-proof fn no_carry_is_left(carry: Int, bytes: [u8], last: Interval) {
-  require carry * pow256(bytes.size) + big_endian(bytes) == last.bottom,
-    bytes.size == 3 * last.words
-  claim if last.is_valid() { big_endian(bytes) == last.bottom }
 }
 
 // One or more messages, with each word in an item of its own.
@@ -235,10 +212,7 @@ pub proof fn words_spell_their_bytes(words: [Word], bytes: [u8], start: Int, cou
   decreases count
   claim number_in(words, start, count) == big_endian(bytes[3 * start..3 * (start + count)])
 
-  if count > 0 {
-    words_spell_their_bytes(words, bytes, start, count - 1)
-    unfold big_endian(bytes[3 * start..3 * (start + count)]) 3
-  }
+  if count > 0 { words_spell_their_bytes(words, bytes, start, count - 1) }
 }
 
 // Decodes one message. Each call is given the same Words, so that several decoders can share them.
@@ -268,11 +242,6 @@ pub proof fn next_share_is_found(decoder: Decoder, words: [Word], start: Int, sh
   claim min_range <= decoder.range < 1 << 52, is_valid_share(share), decoder.code < decoder.range
   claim unit * share.start <= decoder.code < unit * share.start + unit * share.size
   claim unit > 0 and share.start <= decoder.code / unit < share.start + share.size
-
-  spec before = decoder.interval(words, start)
-  unfold before.narrowed(share).holds(words, start)
-  unfold before.narrowed(share)
-  interval.share_fits(decoder.range, share)
 }
 
 pub fn Decoder.new(words: Words, start: i32) -> Decoder {

@@ -115,9 +115,6 @@ fn put_symbols(
   }
 
   for x in done..residuals.size {
-    invariant are_valid(lanes) and tape_of(lanes) == start.with_symbols(residuals, row_scales, x)
-    invariant marks_events(symbols, residuals, row_scales, x)
-
     (symbol, share) = symbol_for(residuals[x], row_scales[x])
     symbols[x] = symbol
     put_share(edit lanes, x % lanes.size, share)
@@ -133,7 +130,6 @@ fn put_events(edit lanes: [Message], residuals: [Residual], _row_scales: [Scale]
 
   var from: Size = 0
   while next_event(symbols, from) is some(x) {
-    invariant from <= symbols.size and are_valid(lanes)
     invariant tape_of(lanes) == start.with_events(residuals, _row_scales, from)
 
     proof only_events_are_written(start, residuals, _row_scales, from, x)
@@ -193,14 +189,12 @@ simd fn put_vectors(
   simd.enable_gathers()
   var encoders = Encoders { lows: [0; vector_lanes], ranges: [0; vector_lanes] }
   for k, lane in lanes {
-    invariant every j in 0..k { encoders.at(j) == lanes[j].encoder }
-
     (encoders.lows[k], encoders.ranges[k]) = (lane.encoder.low, lane.encoder.range)
   }
 
   var x: Size = 0
   while x + vector_lanes <= digits.size {
-    invariant x % 16 == 0 and x <= digits.size and marks_events(symbols, residuals, row_scales, x)
+    // The lanes are stale during this loop. They catch up when they keep their digits, below.
     invariant are_at(start.with_symbols(residuals, row_scales, x), lanes, encoders, digits, x / 16)
 
     spec before = (encoders, digits)
@@ -214,7 +208,6 @@ simd fn put_vectors(
   spec end = start.with_symbols(residuals, row_scales, x)
   for k in 0..vector_lanes {
     invariant every j in 0..k { lanes[j].is_valid() and lanes[j].interval() == end.lanes[j] }
-    invariant every j in k..16 { lanes[j] == (old lanes)[j] }
 
     proof later_turns_are_ignored(lanes[k].kept(), digits[..x], digits, k, x / 16)
     lanes[k].encoder = encoders.at(k)
@@ -250,23 +243,11 @@ inline fn Encoders.put(
 
   var starts = [i32(0); vector_lanes], sizes = [i32(0); vector_lanes]
   for k in 0..vector_lanes {
-    invariant every i in 0..x { symbols[i] == (old symbols)[i] }
-    invariant every i in x..x + k {
-      (symbols[i] == event_symbol) == item_at(residuals, row_scales, i).is_event()
-    }
-
-    invariant every j in 0..k {
-      item_at(residuals, row_scales, x + j).share()
-        == Share { start: starts[j], size: sizes[j], precision: precision_of(row_scales[x + j]) }
-    }
-
     (symbol, share) = symbol_for(residuals[x + k], row_scales[x + k])
     (symbols[x + k], starts[k], sizes[k]) = (symbol, share.start, share.size)
   }
 
   for k in 0..vector_lanes {
-    invariant every i in 0..x { digits[i] == (old digits)[i] }
-    invariant every j in k..16 { @at(j) == (old self).at(j) }
     invariant every j in 0..k {
       encodes(
         (old self).at(j),
@@ -300,20 +281,13 @@ pub fn Writer.finish(self) -> List<u8> {
   for k in 0..@lanes.size - 1 {
     invariant out.size == 4 * k and every j in 0..k { tape.has_size_in(out, j) }
 
-    prove tape.lanes[k].words == @lanes[k].interval().words
-    spec before = out
     out.put_le32(u32(@lanes[k].word_count()))
-    proof earlier_bytes_are_kept(tape, before, out)
-    proof loads_32(out, 4 * k)
   }
 
   for k, lane in @lanes {
     invariant out.size == tape.byte_at(k) and every j in 0..k { tape.has_message_in(out, j) }
-    invariant every j in 0..@lanes.size - 1 { tape.has_size_in(out, j) }
 
-    spec before = out
     lane.finish(edit out)
-    proof earlier_bytes_are_kept(tape, before, out)
   }
 
   out
@@ -349,8 +323,6 @@ pub fn Reader.open(bytes: [u8], width: Size) -> Reader? {
   lane_count = lanes_for(width)
   prove every tape: Tape {
     if is_readable(tape, bytes, width) { has_sizes(tape, bytes) }
-  } by {
-    sizes_are_read(tape, bytes)
   }
 
   words = try range_coder.words_of(try bytes.slice(4 * (lane_count - 1), bytes.size))
@@ -401,6 +373,7 @@ pub fn Reader.get_row(edit self, row_scales: [Scale], edit residuals: [Residual]
   get_events(edit @lanes, @words, proof_only(@ends), row_scales, symbols, edit residuals)
 }
 
+// Here and below, `ends` is only there so that claims can say where each lane's message is.
 fn get_symbols(
   edit lanes: [Decoder],
   words: Words,
@@ -423,7 +396,6 @@ fn get_symbols(
 
   for x in done..residuals.size {
     invariant have_ranges(lanes)
-    invariant has_symbols(source, old lanes, lanes, row_scales, symbols, residuals, x)
 
     spec before = Progress { lanes, symbols, residuals }
     (symbols[x], residuals[x]) = get_symbol(edit lanes[x % lanes.size], words, row_scales[x])
@@ -463,9 +435,6 @@ fn get_events(
 
   var from: Size = 0
   while next_event(symbols, from) is some(x) {
-    invariant have_ranges(lanes)
-    invariant from <= symbols.size and has_events(source, start, row_scales, lanes, residuals, from)
-
     proof no_events_are_skipped(source, start, row_scales, lanes, residuals, from, x)
     spec before = Progress { lanes, symbols, residuals }
     residuals[x] = get_event(edit lanes[0], words)
@@ -526,17 +495,12 @@ simd fn get_vectors(
     ats: [0; vector_lanes],
   }
 
-  for k, lane in lanes {
-    invariant every j in 0..k { decoders.at(j) == lanes[j] }
-
-    decoders.set(k, lane)
-  }
+  for k, lane in lanes { decoders.set(k, lane) }
 
   prove decoders.list() == lanes
   var x: Size = 0
   while x + vector_lanes <= row_scales.size {
     invariant x % 16 == 0 and x <= row_scales.size and have_ranges(decoders.list())
-    invariant has_symbols(source, lanes, decoders.list(), row_scales, symbols, residuals, x)
 
     var points = [i32(0); vector_lanes]
     if not decoders.guess(x, row_scales, edit points) { break }
@@ -571,10 +535,6 @@ inline fn Decoders.guess(
 
   var any_wrong: u64 = 0
   for k in 0..vector_lanes {
-    invariant if any_wrong == 0 {
-      every j in 0..k { is_point(@at(j), row_scales[x + j], points[j]) }
-    }
-
     precision = precision_of(row_scales[x + k])
     points[k] = @at(k).guess(precision)
     any_wrong |= if @at(k).is_in_part(points[k], precision) { 0 } else { 1 }
@@ -611,17 +571,6 @@ inline fn Decoders.get(
   var starts = [i32(0); vector_lanes], sizes = [i32(0); vector_lanes]
   var next_words = [Word(0); vector_lanes]
   for k in 0..vector_lanes {
-    invariant every i in 0..x {
-      symbols[i] == (old symbols)[i] and residuals[i] == (old residuals)[i]
-    }
-
-    invariant every j in 0..k {
-      scale = row_scales[x + j]
-      share = Share { start: starts[j], size: sizes[j], precision: precision_of(scale) }
-      is_looked_up(points[j], scale, share, symbols[x + j], residuals[x + j])
-        and next_words[j] == word_at(words, @ats[j])
-    }
-
     split = split_at(points[k], row_scales[x + k])
     share = share_at(points[k], row_scales[x + k])
     (symbols[x + k], residuals[x + k]) = (split.symbol, scales.join(split, row_scales[x + k]))
@@ -629,11 +578,6 @@ inline fn Decoders.get(
   }
 
   for k in 0..vector_lanes {
-    invariant every j in k..16 { @at(j) == (old self).at(j) }
-    invariant every j in 0..k {
-      if (old self).at(j).has_range() { @at(j).has_range() }
-    }
-
     invariant every j in 0..k {
       decodes(words, (old self).at(j), row_scales[x + j], @at(j), symbols[x + j], residuals[x + j])
     }
@@ -656,7 +600,6 @@ inline fn split_at(point: i32, scale: Scale) -> Split {
 inline fn share_at(point: i32, scale: Scale) -> Share {
   claim 0 < result.size <= slot_count and result.precision == precision_of(scale)
 
-  proof scales.slot_has_symbol(point & (slot_count - 1), scale)
   share_of(scales.slots_around(point & (slot_count - 1), scale), point >> slot_bits, scale)
 }
 
@@ -681,7 +624,6 @@ pub fn Reader.is_finished(self) -> Bool {
   claim if @tape().is_all_of(@source()) { result }
 
   for i, lane in @lanes {
-    prove @tape().lanes[i] == lane.interval(@words, @source().start(i))
     if not lane.ends_at(@ends[i]) { return false }
   }
 

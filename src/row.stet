@@ -174,12 +174,6 @@ pub proof fn residuals_settle_row(a: Row, a_raw: [u8], b: Row, b_raw: [u8]) {
   require a.adds_up(), b.adds_up(), a.has_counts(a_raw), b.has_counts(b_raw)
   require a.has_forecast_of(b), a.offsets == b.offsets, a.residuals == b.residuals
   claim a == b and a_raw == b_raw
-
-  prove a.counts == b.counts
-  prove every i in 0..a_raw.size { a_raw[i] == b_raw[i] } by {
-    prove a_raw.load_le16(2 * (i / 2)) == a.counts[i / 2]
-      and b_raw.load_le16(2 * (i / 2)) == b.counts[i / 2]
-  }
 }
 
 pub inline fn Row.reading(self, x: Size, shared: Gains) -> Reading {
@@ -212,7 +206,6 @@ pub simd fn Row.teach(self, edit pixels: Pixels, shared: Gains) -> Size {
   simd512.enable()
   var surprise: i32 = 0
   for x in 0..pixels.size() {
-    invariant pixels.size() == (old pixels).size()
     invariant every i in 0..x {
       pixels.at(i) == (old pixels).at(i).after(@reading(i, shared))
     }

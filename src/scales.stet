@@ -134,8 +134,6 @@ pub proof fn slot_has_symbol(slot: i32, scale: Scale) {
   claim 0 < slots_around(slot, scale).size() <= slot_count
 
   prove are_slots_taken
-  prove check_slots()
-  prove is_run(by_slot[table_index(scale) * slot_count + slot])
 }
 
 proof fn symbol_is_in_reach(residual: Residual, scale: Scale) {

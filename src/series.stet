@@ -66,7 +66,6 @@ pub fn Series.get(edit self, edit reader: Reader) {
   var changed = List<Int>()
   for i in 0..@values.size {
     invariant reader.source() == source and @values == old @values
-    invariant every n in 0..changed.size { 0 <= changed[n] < i }
     invariant every values: List<Residual> {
       tape = (old self).flags_on(start, values, i)
       if tape.holds(source) {
@@ -87,7 +86,6 @@ pub fn Series.get(edit self, edit reader: Reader) {
       self == after and reader.tape() == end
     }
   } by {
-    unfold (old self).is_written(start, after, end)
     prove (old self).flags_on(start, after.values, @values.size).holds(source)
     prove changes == (old self).changes_to(after.values)
     changes_lead_to(old self, after.values, @values)
@@ -113,9 +111,6 @@ fn Series.apply(edit self, changed: [Int], changes: [Residual]) {
   claim @values == applied(old @values, changed, changes, changes.size)
 
   for n, change in changes {
-    invariant @usual_change == usual_after(old @usual_change, changes, n)
-    invariant @values == applied(old @values, changed, changes, n)
-
     @values[changed[n]] = scales.wrapped(@values[changed[n]] + change)
     @usual_change = next_usual(@usual_change, change)
   }

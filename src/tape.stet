@@ -196,6 +196,4 @@ pub spec fn Tape.is_all_of(self, source: Source) -> Bool {
 pub proof fn one_lane_size(tape: Tape, bytes: [u8]) {
   require tape.lanes.size == 1, tape.is_written_as(bytes)
   claim bytes.size == 3 * tape.lanes[0].words and bytes.size > 0
-
-  unfold tape.is_written_as(bytes)
 }

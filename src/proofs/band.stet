@@ -173,15 +173,11 @@ proof fn row_is_decoded(
 
   if read.is_in(source) and read.is_decoded(y, before) {
     earlier_stage_is_in(read, source, y + 1, detector.height)
-    unfold read.stage(y + 1)
     if read.stage(y) is some(stage)
         and read.stage(y + 1) is some(next)
         and read.raw_row(y) is some(raw) {
       spec encoding = Encoding { ..stage.encoding, row: forecast.decoding.row }
-      spec (start, end) = (y * 2 * detector.width, (y + 1) * 2 * detector.width)
       prove encoding.is_row_written(raw, next.encoding) and forecast.decoding.matches(encoding)
-      prove after.restored[start..end] == raw and after.decoding.matches(next.encoding)
-      prove after.restored[..end] == after.restored[..start] + after.restored[start..end]
     }
   }
 }

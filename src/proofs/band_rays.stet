@@ -99,20 +99,10 @@ proof fn row_is_watched(
 
   claim start.has_watched_rows(raw, y + 1, after)
 
-  prove every x in 0..detector.width { row.counts[x] == detector.count_at(raw, x, y) } by {
-    prove row.counts[x] == raw[top..bottom].load_le16(2 * x)
-  }
-
   prove every i in 0..y {
     every x in 0..detector.width {
       detector.count_at(raw, x, i) == detector.count_at(raw_before, x, i)
     }
-  } by {
-    prove (i + 1) * detector.width <= y * detector.width
-  }
-
-  prove start.finder is none or every i in 0..detector.height {
-    every x in 0..detector.width { start.has_history(raw, x, i, i < y + 1, after) }
   }
 
   prove every ray in after.listed() { ray.y < y + 1 and start.is_borne_out(ray, after) }

@@ -104,8 +104,3 @@ spec fn has_part(packed: [u8], parts: [List<u8>], i: Int) -> Bool {
     and start + parts[i].size <= packed.size
     and packed[start..start + parts[i].size] == parts[i]
 }
-
-proof fn earlier_numbers_are_kept(before: [u8], after: [u8]) {
-  require before.is_prefix_of(after)
-  claim every at in 0..before.size - 3 { after.le32(at) == before.le32(at) }
-}

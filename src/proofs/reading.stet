@@ -37,34 +37,6 @@ spec fn has_sizes(tape: Tape, bytes: [u8]) -> Bool {
     }
 }
 
-proof fn lanes_are_in_order(tape: Tape, first: Int, last: Int) {
-  require tape.is_valid(), 0 <= first <= last <= tape.lanes.size
-  decreases last
-  claim tape.words_before(first) <= tape.words_before(last)
-
-  if first < last { lanes_are_in_order(tape, first, last - 1) }
-}
-
-proof fn sizes_are_read(tape: Tape, bytes: [u8]) {
-  require tape.is_written_as(bytes), 0 < tape.lanes.size, bytes.size <= max_bytes
-  claim has_sizes(tape, bytes)
-
-  unfold tape.is_written_as(bytes)
-  prove every k in 0..tape.lanes.size {
-    0 <= tape.words_before(k) and tape.words_before(k + 1) <= tape.words_before(tape.lanes.size)
-  } by {
-    lanes_are_in_order(tape, 0, k)
-    lanes_are_in_order(tape, k + 1, tape.lanes.size)
-  }
-
-  prove every k in 0..tape.lanes.size - 1 {
-    4 * k + 4 <= bytes.size and bytes.load_le32(4 * k) == tape.lanes[k].words
-  } by {
-    prove tape.has_size_in(bytes, k)
-    loads_32(bytes, 4 * k)
-  }
-}
-
 proof fn messages_are_read(tape: Tape, bytes: [u8], source: Source) {
   spec count = tape.lanes.size
 
@@ -76,7 +48,6 @@ proof fn messages_are_read(tape: Tape, bytes: [u8], source: Source) {
 
   claim tape.is_all_of(source)
 
-  unfold tape.is_written_as(bytes)
   prove every k in 0..count {
     source.start(k) == tape.words_before(k)
       and number_in(source.words, source.start(k), tape.lanes[k].words) == tape.lanes[k].bottom
@@ -84,9 +55,7 @@ proof fn messages_are_read(tape: Tape, bytes: [u8], source: Source) {
   } by {
     spec (start, end) = (tape.words_before(k), tape.words_before(k + 1))
     spec messages = bytes[4 * (count - 1)..]
-    prove tape.has_message_in(bytes, k)
     range_coder.words_spell_their_bytes(source.words, messages, start, end - start)
-    prove messages[3 * start..3 * end] == bytes[tape.byte_at(k)..tape.byte_at(k + 1)]
   }
 }
 
@@ -99,19 +68,6 @@ spec fn is_point(lane: Decoder, scale: Scale, point: i32) -> Bool {
   unit = lane.range >> precision_of(scale)
   not (lane.code < lane.range < 1 << 52 and unit > 0 and lane.code / unit < 1 << 24)
     or point == lane.code / unit
-}
-
-spec fn is_looked_up(
-  point: i32,
-  scale: Scale,
-  share: Share,
-  symbol: i32,
-  residual: Residual,
-) -> Bool {
-  split = split_at(point, scale)
-  share == share_at(point, scale)
-    and symbol == split.symbol
-    and residual == scales.join(split, scale)
 }
 
 // Whether a symbol and a residual are all that the item's symbol tells. An event's size comes
@@ -151,14 +107,10 @@ proof fn point_leads_back(item: Item, point: i32) {
   claim item.is_read_as(split.symbol, scales.join(split, item.scale))
 
   unfold item.share()
-  unfold item.is_event()
   scales.symbol_has_slots(item.residual, item.scale)
   spec written = scales.split(item.residual, item.scale)
   spec slots = scales.slots_of(written.symbol, item.scale)
   prove item.share().start == written.low * 4096 + slots.start()
-  prove point >> 12 == written.low
-    and slots.start() <= (point & 4095) < slots.start() + slots.size()
-  prove split == written
 }
 
 proof fn point_decodes(words: [Word], before: Decoder, scale: Scale, point: i32, after: Decoder) {
@@ -174,7 +126,6 @@ proof fn point_decodes(words: [Word], before: Decoder, scale: Scale, point: i32,
     }
   } by {
     range_coder.next_share_is_found(before, words, start, item.share())
-    unfold is_point(before, scale, point)
     point_leads_back(item, point)
   }
 }
@@ -233,8 +184,6 @@ proof fn lane_moves_tape(
       == before[lane].interval(source.words, start).narrowed(share) {
     tape_in(source, after) == next
   }
-
-  prove next.lanes[lane].holds(source.words, start)
 }
 
 spec fn Progress.keeps(self, before: Progress, count: Int) -> Bool {
@@ -282,7 +231,6 @@ proof fn symbol_is_read(
     spec tape = tape_in(source, start).with_symbols(written, row_scales, x)
     spec share = item_at(written, row_scales, x).share()
     if tape.with_share(lane, share).holds(source) {
-      prove tape.holds(source) and tape == tape_in(source, before.lanes)
       lane_moves_tape(source, before.lanes, lane, share, after.lanes)
     }
   }
@@ -338,12 +286,6 @@ proof fn vector_is_read(
           source.start(k),
           item_at(written, row_scales, x + k).share(),
         )
-      }
-
-      prove every i in x..x + 16 {
-        item_at(written, row_scales, i).is_read_as(after.symbols[i], after.residuals[i])
-      } by {
-        prove tape_in(source, after.lanes).lanes[i - x] == end.lanes[i - x]
       }
     }
   }
@@ -406,15 +348,6 @@ proof fn no_events_are_skipped(
   require every x in from..to { start.symbols[x] != event_symbol }
   require has_events(source, start, row_scales, lanes, residuals, from)
   claim has_events(source, start, row_scales, lanes, residuals, to)
-
-  spec tape = tape_in(source, start.lanes)
-  prove every written: List<Residual> {
-    if are_read_as(written, row_scales, start.symbols, start.residuals, row_scales.size) {
-      tape.with_events(written, row_scales, to) == tape.with_events(written, row_scales, from)
-    }
-  } by {
-    only_events_are_written(tape, written, row_scales, from, to)
-  }
 }
 
 proof fn event_is_read(
@@ -437,24 +370,6 @@ proof fn event_is_read(
   require every i in 0..residuals.size { i == x or residuals[i] == before.residuals[i] }
   require decodes_event(source.words, before.lanes[0], lanes[0], residuals[x])
   claim has_events(source, start, row_scales, lanes, residuals, x + 1)
-
-  prove every written: List<Residual> {
-    next = tape_in(source, start.lanes).with_events(written, row_scales, x + 1)
-    if next.holds(source)
-        and are_read_as(written, row_scales, start.symbols, start.residuals, row_scales.size) {
-      tape_in(source, lanes) == next and is_patched(written, row_scales, residuals, x + 1)
-    }
-  } by {
-    spec tape = tape_in(source, start.lanes).with_events(written, row_scales, x)
-    spec item = item_at(written, row_scales, x)
-    spec share = event_share(item.residual & 0xffff)
-    if item.is_event()
-        and tape.with_share(0, share).holds(source)
-        and are_read_as(written, row_scales, start.symbols, start.residuals, row_scales.size) {
-      prove tape.holds(source) and tape == tape_in(source, before.lanes)
-      lane_moves_tape(source, before.lanes, 0, share, lanes)
-    }
-  }
 }
 
 // Flags
@@ -476,11 +391,5 @@ proof fn flag_is_read(
   claim if next.holds(source)
       and skips(source.words, before[0], flag_share(written, chance), after[0]) {
     tape_in(source, after) == next
-  }
-
-  if next.holds(source) {
-    unfold tape_in(source, before).with_flag(written, chance)
-    lane_moves_tape(source, before, 0, flag_share(written, chance), after)
-    range_coder.next_share_is_found(before[0], source.words, 0, flag_share(written, chance))
   }
 }

@@ -73,14 +73,3 @@ proof fn vector_is_written(
     later_turns_are_ignored(lanes[k].kept(), digits, digits_before, k, x / 16)
   }
 }
-
-proof fn earlier_bytes_are_kept(tape: Tape, before: [u8], after: [u8]) {
-  require before.is_prefix_of(after)
-  claim every k in 0..tape.lanes.size {
-    if tape.has_size_in(before, k) { tape.has_size_in(after, k) }
-  }
-
-  claim every k in 0..tape.lanes.size {
-    if tape.has_message_in(before, k) { tape.has_message_in(after, k) }
-  }
-}
