@@ -163,6 +163,27 @@ test "a request to stop waits for the read that's being saved" with scenarios {
   })
 }
 
+test "a request to stop doesn't lose the reads that are waiting in the pipe" with scenarios {
+  with_exposure(() => {
+    raw = contents("raw")
+    packer = start_command("pack - live {shape}")
+    scenarios.wait(1s)
+    scenarios.set_disk_fault(:slow(2s))
+    packer.type_bytes(raw[..read_bytes])
+    scenarios.wait(1s)
+    packer.type_bytes(raw[read_bytes..])
+    packer.signal(:int)
+    expect packer.wait_for_exit(1m) == 130
+    scenarios.set_disk_fault(:ok)
+    expect run_command("unpack live restored") == CommandResult {
+      exit_code: 3,
+      stderr: "rampack: the file stops early, after 5 complete reads\n",
+    }
+
+    expect contents("restored") == raw
+  })
+}
+
 test "a disk that fails is reported, and leaves the reads before it" with scenarios {
   with_exposure(() => {
     packer = start_command("pack - live {shape}")
