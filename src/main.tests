@@ -3,6 +3,7 @@ import crc
 import server/scenarios {
   CommandResult, read_file, read_file_bytes, run_command, start_command, write_file,
 }
+import unix
 import ./framing
 
 const version1: [u8] = embed "samples/version1.ramp"
@@ -181,6 +182,39 @@ test "a request to stop doesn't lose the reads that are waiting in the pipe" wit
     }
 
     expect contents("restored") == raw
+  })
+}
+
+// A piece of the exposure, and how long the camera then pauses.
+data Burst { bytes: u8, pause_ms: u8 }
+
+// The disk is slow, so the packer may be saving its header, or any read, or waiting for more.
+test "whenever it's asked to stop, the packer keeps every read that was sent whole" (
+  bursts: [Burst; 4],
+  is_camera_stopped: Bool,
+) with scenarios {
+  signal: unix.SignalKind = each(:int, :term, :hup)
+  with_exposure(() => {
+    raw = contents("raw")
+    scenarios.set_disk_fault(:slow(100ms))
+    packer = start_command("pack - live {shape}")
+    scenarios.wait(20ms)
+    var sent = 0
+    for burst in bursts {
+      piece = raw[sent..].first_items(burst.bytes)
+      packer.type_bytes(piece)
+      sent += piece.size
+      if burst.pause_ms > 0 { scenarios.wait(Duration.from_ms(burst.pause_ms)) }
+    }
+
+    packer.signal(signal)
+    if is_camera_stopped { packer.close_input() }
+    expect packer.wait_for_exit(5s) == Int(signal.exit_code())
+    scenarios.power_loss()
+    scenarios.set_disk_fault(:ok)
+    unpacker = start_command("unpack live -")
+    expect unpacker.wait_for_exit(1m) == 3
+    expect unpacker.stdout_bytes() == raw[..sent / read_bytes * read_bytes]
   })
 }
 

@@ -1,0 +1,50 @@
+#!/usr/bin/env python3
+# A packer that's asked to stop keeps every read that's in a real pipe, and then does stop.
+import os, signal, subprocess, time
+
+program = os.environ["PROGRAM"]
+
+
+def shape(side):
+    return ["--width", str(side), "--height", str(side)]
+
+
+# Returns once the packer has created its output, by when it's catching signals.
+def start_packer(source, packed, side, stdin):
+    packer = subprocess.Popen([program, "pack", source, packed, *shape(side)], stdin=stdin)
+    while not os.path.exists(packed):
+        assert packer.poll() is None
+        time.sleep(0.01)
+    return packer
+
+
+def rescued(packed):
+    run = subprocess.run([program, "unpack", packed, "-"], capture_output=True)
+    assert run.returncode == 3, (packed, run.returncode, run.stderr)
+    return run.stdout
+
+
+os.mkfifo("camera")
+for source in ["-", "camera"]:
+    for side, reads in [(16, 100), (128, 60), (2048, 2)]:
+        simulate = [program, "simulate", "-", *shape(side), "--reads", str(reads)]
+        raw = subprocess.run(simulate, capture_output=True, check=True).stdout
+        packed = f"{side}{source}"
+        packer = start_packer(source, packed, side, subprocess.PIPE)
+        with packer.stdin if source == "-" else open(source, "wb") as camera:
+            camera.write(raw + b"half a read")
+            camera.flush()
+            packer.terminate()
+            assert packer.wait() == -signal.SIGTERM
+        restored = rescued(packed)
+        assert restored == raw, f"{packed} has {len(restored) // (2 * side * side)} of {reads} reads"
+
+# A camera that never stops can't keep the packer going.
+with open("/dev/zero", "rb") as endless:
+    packer = start_packer("-", "endless", 1024, endless)
+    try:
+        packer.terminate()
+        assert packer.wait(timeout=30) == -signal.SIGTERM
+    finally:
+        packer.kill()
+assert not any(rescued("endless"))
