@@ -18,7 +18,7 @@ Should `unpack` and `rays` have a limit on memory? A real exposure that's all ze
 - The channels are all of one width. An array with another layout is still restored exactly, but packs less well.
 - A last read that was only partly sent is kept as it is. `pack` warns and exits with 0, and `unpack` writes it after the complete reads. A wrong `--width` or `--height` usually shows up as this warning.
 - The width, the height and the number of channels are each from 1 to 65,535, and the width is a multiple of the channels.
-- Ctrl-C, SIGTERM and SIGHUP wait up to a minute for `pack` to save the read in hand. The file then counts as one that stops early.
+- After Ctrl-C, SIGTERM or SIGHUP, `pack` reads on from a pipe for up to half a second or 16 MiB, and saves every whole read that it has. The file then counts as one that stops early. A second Ctrl-C, or a minute's wait, kills it outright.
 - `pack` reads a file only as far as its size at the start. An exposure that's still being taken has to come through a pipe.
 - An output that already exists is refused, even a named pipe or a device. For those, use `-` and redirect.
 - Each read is forecast from those before it, so none after a damaged one can be restored.

@@ -45,6 +45,11 @@ const exit_stopped_early = 3
 // How long a request to stop may be put off, in case the output is stuck.
 const stop_grace = 60s
 
+// After that request, a pipe is read for this long, or this far. That's more than a pipe holds, and
+// yet a camera that carries on can't keep the packer going.
+const backlog_wait = 500ms
+const max_backlog_bytes = 16 << 20
+
 // Ctrl-C mustn't lose a read that has already arrived, so it takes effect at the next wait for
 // input. The file then has no end record, since the input may have had more.
 fn pack_until_stopped(raw: Path?, packed: Path?, shape: Shape) {
@@ -58,10 +63,19 @@ fn pack(raw: Path?, packed: Path?, shape: Shape) {
   detector = Detector { width: shape.width, height: shape.height, channels: shape.channels }
   size = detector.read_bytes()
   var input = io.reader_or_stdin(raw)
-  var packing = Packing.create(packed, detector)
-  while input.fill(size) >= size {
-    tasks.uncanceled(forever, () => packing.add_read(input.buffered()[..size]))
-    input.skip(size)
+  var packing = tasks.uncanceled(forever, () => Packing.create(packed, detector))
+  loop {
+    buffered = input.fill(size) catch e {
+      if e.reason is :canceled {
+        buffer_backlog(edit input)
+        save_buffered_reads(edit input, edit packing, size)
+      }
+
+      fail e
+    }
+
+    if buffered < size { break }
+    save_buffered_reads(edit input, edit packing, size)
 
     // Reading a file never waits, so a signal would go unnoticed. The next `fill` acts on it.
     _ = tasks.yield_now()
@@ -72,6 +86,22 @@ fn pack(raw: Path?, packed: Path?, shape: Shape) {
   if not unfinished.is_empty() {
     Log.line("rampack: the last read has only {unfinished.size} of {size} bytes, which were kept")
   }
+}
+
+fn save_buffered_reads(edit input: io.Reader, edit packing: Packing, read_bytes: Size) {
+  while input.buffered().size >= read_bytes {
+    tasks.uncanceled(forever, () => packing.add_read(input.buffered()[..read_bytes]))
+    input.skip(read_bytes)
+  }
+}
+
+// What's waiting in a pipe would be lost when the packer stops. The rest of a file wouldn't.
+fn buffer_backlog(edit input: io.Reader) {
+  if input.size() is not none { return }
+  wanted = input.buffered().size + max_backlog_bytes
+
+  // This usually runs out of time. However it ends, what it got is worth saving.
+  _ = tasks.uncanceled(backlog_wait, () => input.fill(wanted)) catch io.Error { .. } {}
 }
 
 fn unpack(packed: Path?, raw: Path?) {
