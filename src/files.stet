@@ -15,6 +15,16 @@ pub fn Output.create(path: Path?) -> Output {
 }
 
 pub fn Output.add(self, bytes: [u8]) {
+  // It makes one write, of just these bytes, and fails if that does.
+  claim io.File.add.calls.size + io.write_stdout.calls.size <= 1
+  claim if succeeds {
+    if @file is none {
+      any io.write_stdout(written) returned _ { written == bytes }
+    } else {
+      any io.File.add(_, written) returned _ { written == bytes }
+    }
+  }
+
   if @file is some(file) { file.add(bytes) } else { io.write_stdout(bytes) }
 }
 
@@ -168,9 +178,20 @@ spec fn Unpacking.has_next(self, file: [u8], written: Written) -> Bool {
 // `end` has the raw bytes of an unfinished read, and is usually empty.
 pub type Unpacked = read(List<u8>) | end(List<u8>)
 
+spec fn Unpacked.bytes(self) -> [u8] {
+  match self {
+    :read(bytes) | :end(bytes) => bytes
+  }
+}
+
 pub fn Unpacking.next(edit self) -> Unpacked {
   claim never uses files except [files.read]
   claim @input.name == old @input.name
+
+  // Whatever the input is, a read is only given if the exposure accepted it.
+  claim if succeeds and result is :read(raw) {
+    any Exposure.unpack(_, _) returned accepted { accepted == raw }
+  }
 
   // A file only passes for whole if all that's left of it is a well-sealed end record.
   claim every file: List<u8> {
@@ -250,6 +271,13 @@ pub fn Unpacking.next(edit self) -> Unpacked {
 
 // Writes every read to the output, and then any unfinished one.
 pub fn Unpacking.restore(edit self, output: Output) {
+  // Even from a damaged file, it only writes what `next` just gave, and only succeeds at the end.
+  claim before Output.add(_, bytes) {
+    last Unpacking.next returned unpacked and unpacked.bytes() == bytes
+  }
+
+  claim if succeeds { last Unpacking.next returned :end(_) }
+
   // Whatever comes after a file's complete reads, those are written first, in order and exactly.
   claim before Output.add(_, bytes) {
     every file: List<u8>, saved: Saved {
