@@ -1,7 +1,9 @@
 # Notes
 
 ## Open questions
-Should `unpack` and `rays` have a limit on memory? A real exposure that's all zeros packs so well that a file of 1.5 MB can need a gigabyte, and anyone can make one. For now it's restored, since rule 1 comes first.
+- Should `unpack` and `rays` have a limit on memory? A real exposure that's all zeros packs so well that a file of 1.5 MB can need a gigabyte, and anyone can make one. For now it's restored, since rule 1 comes first.
+- Should `pack` fail if its input file grows while it's being packed? For now it packs what was there at the start, and exits with 0, with no warning if that ended between two reads. Someone who then deletes the raw file loses the later reads.
+- Does `rays` have to be fit for science? For now it lists what the packer's forecasts make of a jump, so it misses very wide rays, and some in bright pixels, as README.md says. Finding those would take a search of its own, on the restored reads.
 
 ## Rules that must always hold
 1. Every read of every pixel comes back exactly as it went in, whatever the counts were.
@@ -28,3 +30,4 @@ Should `unpack` and `rays` have a limit on memory? A real exposure that's all ze
 - A channel of fewer than nine columns has no offset removed.
 - A band of rows that coding wouldn't shrink is kept raw.
 - `unpack` and `simulate` don't sync what they write.
+- If `pack` fails after creating its output, even on its first read of the input, that file stays.
