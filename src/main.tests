@@ -1,7 +1,7 @@
 // These tests run the real main on a simulated machine.
 import crc
 import server/scenarios {
-  CommandResult, read_file, read_file_bytes, run_command, start_command, write_file,
+  CommandResult, HostProcess, read_file, read_file_bytes, run_command, start_command, write_file,
 }
 import unix
 import ./framing
@@ -229,6 +229,31 @@ test "a disk that fails is reported, and leaves the reads before it" with scenar
     scenarios.set_disk_fault(:ok)
     expect run_command("unpack live restored").exit_code == 3
     expect contents("restored") == contents("raw")[..2 * read_bytes]
+  })
+}
+
+// Starts packing raw on a slow disk, and returns while that many reads have just been written.
+fn pack_slowly(reads: Size) -> HostProcess {
+  scenarios.set_disk_fault(:slow(100ms))
+  packer = start_command("pack raw live {shape}")
+  while read_file_bytes("live") is not some(live) or boundaries(live).size <= reads {
+    scenarios.wait(20ms)
+  }
+
+  packer
+}
+
+test "a raw file that grows while it's packed doesn't pass for the whole exposure" with scenarios {
+  with_exposure(() => {
+    raw = contents("raw")
+    packer = pack_slowly(2)
+    write_file("raw", concat([raw, raw]))
+    expect packer.wait_for_exit(1m) == 1
+    expect packer.stderr()
+      == "rampack: the raw file changed while it was being packed, and 5 reads were saved\n"
+
+    expect run_command("unpack live restored").exit_code == 3
+    expect contents("restored") == raw
   })
 }
 
