@@ -1,5 +1,6 @@
 // These tests run the real main on a simulated machine.
 import crc
+import io
 import server/scenarios {
   CommandResult, HostProcess, read_file, read_file_bytes, run_command, start_command, write_file,
 }
@@ -254,6 +255,66 @@ test "a raw file that grows while it's packed doesn't pass for the whole exposur
 
     expect run_command("unpack live restored").exit_code == 3
     expect contents("restored") == raw
+  })
+}
+
+// What another program does to the raw file. Offsets wrap around at its size.
+type Meddling = append(u16) | cut(u16) | overwrite(u16) | rename | delete | replace
+
+// Returns whether that changed the file's size or its time.
+fn Meddling.apply(self) -> Bool {
+  scenarios.main_host().run_function(() => {
+    file = io.open_to_write("raw", durable: false)
+    match self {
+      :append(count) => file.add(List.filled(Int(count) + 1, u8(7)))
+      :cut(at) => file.resize(Int(at) % file.size())
+      :overwrite(at) => file.write_at(Int(at) % file.size(), "x")
+      :rename => io.rename("raw", "renamed", durable: false)
+      :delete => io.remove("raw", durable: false)
+      :replace => io.save("raw", "another exposure", durable: false)
+    }
+  })
+
+  self is :append(_) | :cut(_) | :overwrite(_)
+}
+
+// The file takes several chunks to read, so a change can be ahead of the packer or behind it.
+const long_reads = 40
+type ReadsSaved = Int where 0 <= it <= long_reads
+
+test "pack succeeds just if its raw file stayed as it was, and says what it saved if not" (
+  meddling: Meddling,
+  moment: ReadsSaved,
+  ends_partway: Bool,
+) with scenarios {
+  scenarios.run(main, autostart: false, () => {
+    raw = List.filled_by(
+      long_reads * read_bytes + (if ends_partway { 7 } else { 0 }),
+      i => u8(i % 251),
+    )
+    write_file("raw", raw)
+    packer = pack_slowly(moment)
+    is_changed = meddling.apply()
+    exit_code = packer.wait_for_exit(1m)
+    unpacker = start_command("unpack live -")
+    if not is_changed {
+      expect exit_code == 0 and unpacker.wait_for_exit(1m) == 0
+      expect unpacker.stdout_bytes() == raw
+      return
+    }
+
+    expect exit_code == 1 and unpacker.wait_for_exit(1m) == 3
+    restored = unpacker.stdout_bytes()
+    saved = restored.size / read_bytes
+    count = if saved == 1 { "1 read was" } else { "{saved} reads were" }
+    expect packer.stderr()
+      == "rampack: the raw file changed while it was being packed, and {count} saved\n"
+
+    // No whole read that's still there is lost, and nothing past the first size is taken.
+    now = contents("raw")
+    expect restored.size % read_bytes == 0
+    expect max(moment, min(now.size / read_bytes, long_reads)) <= saved <= long_reads
+    expect restored == raw[..restored.size] or restored == now.first_items(restored.size)
   })
 }
 
