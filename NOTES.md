@@ -2,7 +2,6 @@
 
 ## Open questions
 - Should `unpack` and `rays` have a limit on memory? A real exposure that's all zeros packs so well that a file of 1.5 MB can need a gigabyte, and anyone can make one. For now it's restored, since rule 1 comes first.
-- Should `pack` fail if its input file grows while it's being packed? For now it packs what was there at the start, and exits with 0, with no warning if that ended between two reads. Someone who then deletes the raw file loses the later reads.
 - Does `rays` have to be fit for science? For now it lists what the packer's forecasts make of a jump, so it misses very wide rays, and some in bright pixels, as README.md says. Finding those would take a search of its own, on the restored reads.
 
 ## Rules that must always hold
@@ -14,14 +13,16 @@
 6. No file that already exists is overwritten.
 7. A ramp that only climbs steadily, flattens or stops is never listed as a cosmic ray, noise aside, whatever other pixels do.
 8. A packed file only gets memory for the pixels that it really holds, and for 16 bands more, whatever its header claims.
+9. If a raw file's size or modification time changes while it's being read, `pack` doesn't succeed, and its output never passes for a whole exposure.
+10. Every complete read that was saved before such a failure can be unpacked.
 
 ## Other rules
 - A raw file has no header, and FITS isn't read.
 - The channels are all of one width. An array with another layout is still restored exactly, but packs less well.
-- A last read that was only partly sent is kept as it is. `pack` warns and exits with 0, and `unpack` writes it after the complete reads. A wrong `--width` or `--height` usually shows up as this warning.
+- A last read that was only partly sent is kept as it is, unless the raw file changed. `pack` warns and exits with 0, and `unpack` writes it after the complete reads. A wrong `--width` or `--height` usually shows up as this warning.
 - The width, the height and the number of channels are each from 1 to 65,535, and the width is a multiple of the channels.
 - After Ctrl-C, SIGTERM or SIGHUP, `pack` reads on from a pipe for up to half a second or 16 MiB, and saves every whole read that it has. The file then counts as one that stops early. A second Ctrl-C, or a minute's wait, kills it outright.
-- `pack` reads a file only as far as its size at the start. An exposure that's still being taken has to come through a pipe.
+- `pack` looks for a change once it has read the raw file, so it still saves every whole read up to the size at the start. But if the file is on standard input, and is partly read or open for writing too, it stops as soon as it sees one.
 - An output that already exists is refused, even a named pipe or a device. For those, use `-` and redirect.
 - Each read is forecast from those before it, so none after a damaged one can be restored.
 - Bytes after the end of a packed exposure are damage.

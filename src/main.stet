@@ -7,6 +7,7 @@ import tasks
 import ./camera { Camera, Scene }
 import ./detector { Detector, Extent }
 import ./files { Output, Packing, Problem, Unpacking }
+import ./raw_input { RawInput }
 
 // Packs infrared exposures that are read many times as they fill, and restores them exactly. A raw
 // file is one read after another, as rows of 16-bit little-endian counts. Any file can be -.
@@ -62,26 +63,26 @@ fn pack_until_stopped(raw: Path?, packed: Path?, shape: Shape) {
 fn pack(raw: Path?, packed: Path?, shape: Shape) {
   detector = Detector { width: shape.width, height: shape.height, channels: shape.channels }
   size = detector.read_bytes()
-  var input = io.reader_or_stdin(raw)
+  var input = RawInput.open(raw)
   var packing = tasks.uncanceled(forever, () => Packing.create(packed, detector))
   loop {
-    buffered = input.fill(size) catch e {
+    buffered = input.fill(size) catch io.Error(e) {
       if e.reason is :canceled {
         buffer_backlog(edit input)
-        save_buffered_reads(edit input, edit packing, size)
+        save_buffered_reads(edit input.reader, edit packing, size)
       }
 
       fail e
     }
 
     if buffered < size { break }
-    save_buffered_reads(edit input, edit packing, size)
+    save_buffered_reads(edit input.reader, edit packing, size)
 
     // Reading a file never waits, so a signal would go unnoticed. The next `fill` acts on it.
     _ = tasks.yield_now()
   }
 
-  unfinished = input.buffered()
+  unfinished = input.reader.buffered()
   packing.finish(unfinished)
   if not unfinished.is_empty() {
     Log.line("rampack: the last read has only {unfinished.size} of {size} bytes, which were kept")
@@ -96,12 +97,12 @@ fn save_buffered_reads(edit input: io.Reader, edit packing: Packing, read_bytes:
 }
 
 // What's waiting in a pipe would be lost when the packer stops. The rest of a file wouldn't.
-fn buffer_backlog(edit input: io.Reader) {
-  if input.size() is not none { return }
-  wanted = input.buffered().size + max_backlog_bytes
+fn buffer_backlog(edit input: RawInput) {
+  if input.is_regular_file() { return }
+  wanted = input.reader.buffered().size + max_backlog_bytes
 
   // This usually runs out of time. However it ends, what it got is worth saving.
-  _ = tasks.uncanceled(backlog_wait, () => input.fill(wanted)) catch io.Error { .. } {}
+  _ = tasks.uncanceled(backlog_wait, () => input.reader.fill(wanted)) catch io.Error { .. } {}
 }
 
 fn unpack(packed: Path?, raw: Path?) {
