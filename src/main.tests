@@ -398,6 +398,27 @@ test "an input that can't be used leaves no output" with scenarios {
   })
 }
 
+test "a folder that's given as the raw file doesn't block the retry" with scenarios {
+  scenarios.run(main, autostart: false, () => {
+    pair = "--width 2 --height 1"
+    is_folder = CommandResult { exit_code: 1, stderr: "rampack: \"night\": it's a folder\n" }
+    write_file("night/first.raw", "@ A @$A$@(A(")
+    write_file("night/second.raw", "B0C0B4C4B8C")
+    expect run_command("pack night night.ramp {pair}") == is_folder
+    expect run_command("pack night/first.raw night.ramp {pair}") == CommandResult {}
+    expect run_command("pack night/second.raw night.ramp {pair}")
+      == CommandResult { exit_code: 1, stderr: "rampack: \"night.ramp\": it already exists\n" }
+
+    expect run_command("pack night night.ramp {pair}") == is_folder
+    expect run_command("unpack night.ramp -") == CommandResult { stdout: "@ A @$A$@(A(" }
+    expect run_command("pack night - {pair}") == is_folder
+    expect run_command("pack night/second.raw second.ramp {pair}")
+      == CommandResult { stderr: "rampack: the last read has only 3 of 4 bytes, which were kept\n" }
+
+    expect run_command("unpack second.ramp -") == CommandResult { stdout: "B0C0B4C4B8C" }
+  })
+}
+
 test "a shape that no array has is refused" with scenarios {
   with_exposure(() => {
     command = each("simulate out", "pack raw out")
