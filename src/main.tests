@@ -419,6 +419,26 @@ test "a folder that's given as the raw file doesn't block the retry" with scenar
   })
 }
 
+test "no command creates or prints anything for a name that isn't a file's" with scenarios {
+  with_exposure(() => {
+    write_file("night/raw", contents("raw"))
+    input = each("night", "night/", ".", "missing", "night/missing", "raw/below")
+    output = each("out", "-")
+    outcome =
+      run_command(each("pack {input} {output} {shape}", "unpack {input} {output}", "rays {input}"))
+    expect outcome.exit_code == 1 and outcome.stdout == ""
+    expect read_file_bytes("out") is none
+  })
+}
+
+test "an output that exists is refused without waiting for the camera" with scenarios {
+  with_exposure(() => {
+    packer = start_command("pack - packed {shape}")
+    expect packer.wait_for_exit(100ms) == 1
+    expect packer.stderr() == "rampack: \"packed\": it already exists\n"
+  })
+}
+
 test "a shape that no array has is refused" with scenarios {
   with_exposure(() => {
     command = each("simulate out", "pack raw out")

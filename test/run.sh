@@ -41,5 +41,20 @@ expect_exit 3 "$PROGRAM" unpack live rescued
 expect_text err 'after 4 complete reads'
 head -c $((read_bytes * 4)) raw | cmp - rescued
 
+# However a folder is given, it's refused before there's any output.
+mkdir night
+ln -s night link
+for input in - /dev/stdin night link; do
+  for output in night.ramp -; do
+    expect_exit 1 "$PROGRAM" pack $input $output $shape < night
+    expect_text err "it's a folder"
+    if [ -e night.ramp ] || [ -s out ]; then echo "pack $input $output left an output"; exit 1; fi
+  done
+done
+
+# Nobody is writing to this pipe, and an output that exists is still refused.
+expect_exit 1 "$PROGRAM" pack camera live $shape
+expect_text err 'already exists'
+
 expect_exit 0 "$PROGRAM" --help
 expect_text out usage
