@@ -21,6 +21,9 @@ pub fn RawInput.open(path: Path?) -> RawInput {
 
   stat = stat_input(file)
   reader = if file is some(open) { open.reader() } else { io.stdin() }
+
+  // A folder opens, and would only fail at its first read, after the output has been created.
+  if stat?.kind == :folder { fail io.Error { path: reader.name, reason: :is_folder } }
   RawInput { reader, file, opened: if stat?.kind == :file { stat } else { none } }
 }
 
