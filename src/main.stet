@@ -61,6 +61,13 @@ fn pack_until_stopped(raw: Path?, packed: Path?, shape: Shape) {
 }
 
 fn pack(raw: Path?, packed: Path?, shape: Shape) {
+  // It only writes the end, or succeeds, once the input has ended, which a changed file never does.
+  claim before Packing.finish(_, _) {
+    last RawInput.fill(_, wanted) returned buffered and buffered < wanted
+  }
+
+  claim if succeeds { Packing.finish returned _ }
+
   detector = Detector { width: shape.width, height: shape.height, channels: shape.channels }
   size = detector.read_bytes()
   var input = RawInput.open(raw)

@@ -39,6 +39,12 @@ pub fn RawInput.is_regular_file(self) -> Bool { @opened is not none }
 pub fn RawInput.fill(edit self, read_bytes: Size) -> Int {
   require read_bytes > 0
 
+  // A regular file only ends if, after its last bytes were read, it was seen to be as it was.
+  claim @opened == old @opened
+  claim if succeeds and result < read_bytes and @opened is some(opened) {
+    after io.Reader.fill returned _ { was_seen_as(opened) }
+  }
+
   saved = @reader.position() / read_bytes
   buffered = @reader.fill(read_bytes) catch e {
     @fail_if_changed(saved)
@@ -49,6 +55,13 @@ pub fn RawInput.fill(edit self, read_bytes: Size) -> Int {
   // past its size at the start. So that's looked at each time.
   if buffered < read_bytes or @reader.size() is none { @fail_if_changed(saved) }
   buffered
+}
+
+spec fn was_seen_as(opened: io.Stat) -> Bool {
+  (any io.File.stat(_) returned now { now.size == opened.size and now.modified == opened.modified })
+    or any io.stat(_) returned some(now) {
+      now.size == opened.size and now.modified == opened.modified
+    }
 }
 
 fn RawInput.fail_if_changed(self, saved: Int) {
