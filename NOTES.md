@@ -1,8 +1,7 @@
 # Notes
 
 ## Open questions
-- Should `unpack` and `rays` have a limit on memory? A real exposure that's all zeros packs so well that a file of 1.5 MB can need a gigabyte, and anyone can make one. For now it's restored, since rule 1 comes first.
-- Does `rays` have to be fit for science? For now it lists what the packer's forecasts make of a jump, so it misses very wide rays, and some in bright pixels, as README.md says. Finding those would take a search of its own, on the restored reads.
+None.
 
 ## Rules that must always hold
 1. Every read of every pixel comes back exactly as it went in, whatever the counts were.
@@ -27,6 +26,7 @@
 - Each read is forecast from those before it, so none after a damaged one can be restored.
 - Bytes after the end of a packed exposure are damage.
 - Every lone jump, up or down, moves the level and keeps the slope, even one that isn't listed as a ray. A jump right after another is taken for a new slope, as when a pixel fills.
+- `unpack` and `rays` have no limit on memory, so a valid file is always restored.
 - `rays` counts reads, columns and rows from 0.
 - A channel of fewer than nine columns has no offset removed.
 - A band of rows that coding wouldn't shrink is kept raw.
