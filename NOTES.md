@@ -22,6 +22,7 @@ None.
 - The width, the height and the number of channels are each from 1 to 65,535, and the width is a multiple of the channels.
 - After Ctrl-C, SIGTERM or SIGHUP, `pack` reads on from a pipe for up to half a second or 16 MiB, and saves every whole read that it has. The file then counts as one that stops early. A second Ctrl-C, or a minute's wait, kills it outright.
 - `pack` looks for a change once it has read the raw file, so it still saves every whole read up to the size at the start. But if the file is on standard input, and is partly read or open for writing too, it stops as soon as it sees one.
+- On a system with no /dev/stdin, such a file is taken for a pipe, and a folder on standard input is only refused at its first read.
 - An output that already exists is refused, even a named pipe or a device, without waiting for the camera's first read. For those, use `-` and redirect.
 - Each read is forecast from those before it, so none after a damaged one can be restored.
 - Bytes after the end of a packed exposure are damage.
