@@ -1,7 +1,7 @@
 # Notes
 
 ## Open questions
-None.
+1. If a FITS file is written over while it's being packed, what `unpack` writes may mix old bytes with new, so it needn't be the beginning of either file. That's how a raw file acts, as the ticket asks, and both commands fail. Is that an acceptable exception to rule 11?
 
 ## Rules that must always hold
 1. Every read of every pixel comes back exactly as it went in, whatever the counts were.
@@ -12,18 +12,21 @@ None.
 6. No file that already exists is overwritten, and no file is deleted.
 7. A ramp that only climbs steadily, flattens or stops is never listed as a cosmic ray, noise aside, whatever other pixels do.
 8. A packed file only gets memory for the pixels that it really holds, and for 16 bands more, whatever its header claims.
-9. If a raw file's size or modification time changes while it's being read, `pack` doesn't succeed, and its output never passes for a whole exposure.
+9. If an input file's size or modification time changes while it's being read, `pack` doesn't succeed, and its output never passes for a whole exposure.
 10. Every complete read that was saved before such a failure can be unpacked.
+11. What `unpack` writes of a FITS file is always the beginning of the original, and when it exits with 0, all of it.
+12. Each ramp of a cube lists exactly the rays that it would as a raw file of its own.
+13. However a FITS exposure is stopped, every completed read can be unpacked, behind its headers.
 
 ## Other rules
-- A raw file has no header, and FITS isn't read.
+- Without `--fits`, the input is a raw file and has no header, even if it looks like FITS.
 - The channels are all of one width. An array with another layout is still restored exactly, but packs less well.
 - A last read that was only partly sent is kept as it is, unless the raw file changed. `pack` warns and exits with 0, and `unpack` writes it after the complete reads. A wrong `--width` or `--height` usually shows up as this warning.
 - The width, the height and the number of channels are each from 1 to 65,535, and the width is a multiple of the channels.
 - After Ctrl-C, SIGTERM or SIGHUP, `pack` reads on from a pipe for up to half a second or 16 MiB, and saves every whole read that it has. The file then counts as one that stops early. A second Ctrl-C, or a minute's wait, kills it outright.
 - `pack` looks for a change once it has read the raw file, so it still saves every whole read up to the size at the start. But if the file is on standard input, and is partly read or open for writing too, it stops as soon as it sees one.
 - On a system with no /dev/stdin, such a file is taken for a pipe, and a folder on standard input is only refused at its first read.
-- An output that already exists is refused, even a named pipe or a device, without waiting for the camera's first read. For those, use `-` and redirect.
+- An output that already exists is refused, even a named pipe or a device, without waiting for the camera's header or first read. For those, use `-` and redirect.
 - Each read is forecast from those before it, so none after a damaged one can be restored.
 - Bytes after the end of a packed exposure are damage.
 - Every lone jump, up or down, moves the level and keeps the slope, even one that isn't listed as a ray. A jump right after another is taken for a new slope, as when a pixel fills.
@@ -33,3 +36,11 @@ None.
 - A band of rows that coding wouldn't shrink is kept raw.
 - `unpack` and `simulate` don't sync what they write.
 - A folder as the raw input, named or on standard input, is refused before any output is created or written. If `pack` fails after creating its output, that file stays.
+- A FITS file begins with `SIMPLE = T`. A header ends with the last byte of the block that holds its END card, and that's what has to be within 16 MiB.
+- A size keyword may be anywhere in its header, in fixed or free format, and its first card counts. An extension with no PCOUNT or GCOUNT has 0 and 1. A unit with NAXIS = 0 has no data.
+- A size is unusable if it's missing, negative, not an integer or 2^63 or more, if BITPIX isn't one of the standard's six, or if NAXIS is over 999.
+- The search for the cube ends at the first block after a unit that doesn't begin an extension. A first cube that's too wide or too high is refused, even if a later one would do.
+- With `--fits`, the output is only created once the cube's header has arrived. So a signal or a changed file before then leaves none, and an output that can't be created is only found out then.
+- The headers up to the cube's are unpacked whole or not at all.
+- What follows the cube is saved a MiB at a time. A signal also saves as much of it as has arrived.
+- A packed FITS file is in version 2 of the format, which older builds refuse by that name. A packed raw file is in version 1.
