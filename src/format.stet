@@ -1,0 +1,68 @@
+// The kinds of file that can be packed, and how each stores its counts.
+
+must not panic
+
+// The version is that of the packed file's layout. Raw files keep the one that they've always had.
+pub table Format | version: u16 {
+  raw            | 1
+  fits           | 2
+}
+
+// Whether a file in this format stores the raw read as these bytes.
+pub spec fn Format.stores(self, raw: [u8], stored: [u8]) -> Bool {
+  opaque
+
+  claim if self is :raw { result == (stored == raw) }
+
+  if self is :raw { return stored == raw }
+  stored.size == raw.size
+    and raw.size % 2 == 0
+    and every i in 0..raw.size / 2 { is_fits_count(raw, stored, 2 * i) }
+}
+
+// In FITS, a count is the big-endian signed value plus 32,768.
+spec fn is_fits_count(raw: [u8], stored: [u8], at: Int) -> Bool {
+  if not (0 <= at and at + 2 <= min(raw.size, stored.size)) { return false }
+  high = if stored[at] < 128 { Int(stored[at]) } else { stored[at] - 256 }
+  raw[at] + 256 * raw[at + 1] == 256 * high + stored[at + 1] + 32_768
+}
+
+pub simd fn raw_from_fits(stored: [u8]) -> List<u8> {
+  claim result.size == stored.size
+  claim if stored.size % 2 == 0 { Format.fits.stores(result, stored) }
+
+  var raw = copy stored
+  for i in 0..raw.size / 2 {
+    (raw[2 * i], raw[2 * i + 1]) = (raw[2 * i + 1], raw[2 * i] +% 128)
+  }
+
+  raw
+}
+
+// Gives a raw read back as the original file had it.
+pub fn Format.store(self, take raw: List<u8>) -> List<u8> {
+  claim every stored: List<u8> {
+    if @stores(old raw, stored) { result == stored }
+  }
+
+  if self is :raw { return raw }
+  var bytes = raw
+  make_fits(edit bytes)
+  prove every stored: List<u8> {
+    if @stores(old raw, stored) {
+      every at in 0..stored.size {
+        is_fits_count(old raw, stored, at / 2 * 2) and bytes[at] == stored[at]
+      }
+    }
+  }
+
+  bytes
+}
+
+simd fn make_fits(edit bytes: [u8]) {
+  claim every i in 0..bytes.size / 2 { is_fits_count(old bytes, bytes, 2 * i) }
+
+  for i in 0..bytes.size / 2 {
+    (bytes[2 * i], bytes[2 * i + 1]) = (bytes[2 * i + 1] -% 128, bytes[2 * i])
+  }
+}
