@@ -4,8 +4,9 @@ import io
 import system
 import ./detector { Detector }
 import ./exposure { Exposure }
+import ./format { Format, raw_from_fits }
 import ./framing { Header, HeaderProblem, Kind, Seal, Written }
-import ./saved { Packer, Saved, SavedRead }
+import ./saved { Packer, Saved, SavedPiece }
 
 // Standard output, or a new file.
 pub type Output { file: io.File? }
@@ -32,37 +33,51 @@ fn Output.sync(self) {
   if @file is some(file) { file.sync() }
 }
 
-// Each read is on the disk by the time that `add_read` returns, since the exposure may end in a
-// crash or a power cut.
-pub type Packing { output: Output, exposure: Exposure, seal: Seal }
+// Each piece is on the disk by the time that `add` returns, since the exposure may end in a crash
+// or a power cut.
+pub type Packing {
+  output: Output,
+  format: Format,
+  detector: Detector,
+  exposure: Exposure,
+  seal: Seal,
+}
 
-spec fn Packing.packer(self) -> Packer { Packer { exposure: @exposure, seal: @seal } }
+spec fn Packing.packer(self) -> Packer {
+  Packer { format: @format, detector: @detector, exposure: @exposure, seal: @seal }
+}
 
-pub fn Packing.create(path: Path?, detector: Detector) -> Packing {
+pub fn Packing.create(path: Path?, format: Format, detector: Detector) -> Packing {
   claim Output.add.calls.size <= 1
   claim if succeeds {
-    saved = Saved { header: Header { detector, seal: result.seal }, reads: [] }
+    saved = Saved { header: Header { format, detector, seal: result.seal }, pieces: [] }
     result.packer() == saved.packer_after(0)
       and any Output.add(_, bytes) returned _ { saved.header.is_written_as(bytes) }
   }
 
   output = Output.create(path)
   if path is some(named) { io.sync_parent(named) }
-  (header, seal) = framing.header(detector)
+  (header, seal) = framing.header(format, detector)
   output.add(header)
-  Packing { output, exposure: Exposure(detector), seal }
+  Packing { output, format, detector, exposure: Exposure(detector), seal }
 }
 
-pub fn Packing.add_read(edit self, raw: [u8]) {
-  // It adds the read's record and nothing else, and a file is then synced.
+// Saves the next piece of the original file.
+pub fn Packing.add(edit self, kind: Kind, original: [u8]) {
+  require kind is not :end, kind.is_used_by(@format)
+
+  // It adds the piece's record and nothing else, and a file is then synced.
   claim Output.add.calls.size <= 1
+  claim @format == old @format and @detector == old @detector
   claim if succeeds {
     any Output.add(_, bytes) returned _ {
-      any read: SavedRead {
-        read.raw == raw
-          and read.record.bytes == bytes
-          and read.follows((old self).packer())
-          and read.packer() == @packer()
+      any piece: SavedPiece {
+        piece.original == original
+          and piece.record.kind == kind
+          and piece.record.bytes == bytes
+          and piece.follows((old self).packer())
+          and piece.exposure == @exposure
+          and piece.record.seal == @seal
       }
     }
   }
@@ -71,15 +86,17 @@ pub fn Packing.add_read(edit self, raw: [u8]) {
     after io.File.add returned _ { io.File.sync returned _ }
   }
 
-  packed = @exposure.pack(raw)
-  @add_record(:read, packed)
-  prove every Output.add(_, bytes) returned _ {
-    record = Written { kind: :read, contents: packed, seal: @seal, bytes }
-    SavedRead { raw, record, exposure: @exposure }.follows((old self).packer())
+  if kind is :first_read { @exposure = Exposure(@detector) }
+  if kind is :verbatim { return @add_record(kind, original) }
+  packed = match @format {
+    :raw => @exposure.pack(original)
+    :fits => @exposure.pack(raw_from_fits(original))
   }
+
+  @add_record(kind, packed)
 }
 
-// `unfinished` is as much as arrived of a read that was interrupted.
+// `unfinished` is as much as arrived of the last piece.
 pub fn Packing.finish(edit self, unfinished: [u8]) { @add_record(:end, unfinished) }
 
 fn Packing.add_record(edit self, kind: Kind, contents: [u8]) {
@@ -116,17 +133,24 @@ fn noun(reads: Size) -> Literal {
 
 pub type Unpacking {
   input: io.Reader,
+  format: Format,
+  detector: Detector,
+  lists_rays: Bool,
   pub readonly exposure: Exposure,
   seal: Seal,
+  pieces: Size = 0,
   pub readonly reads: Size = 0,
 }
 
-// Whether it has unpacked as many of the saved reads as it has counted.
+// Whether it has unpacked as many of the saved pieces as it has counted.
 spec fn Unpacking.is_within(self, saved: Saved) -> Bool {
-  packer = saved.packer_after(@reads)
-  @reads <= saved.reads.size
+  packer = saved.packer_after(@pieces)
+  @pieces <= saved.pieces.size
+    and @reads == saved.reads_among(@pieces)
+    and @format == packer.format
+    and @detector == packer.detector
     and @input.end == system.no_limit
-    and @input.position() == saved.size_after(@reads)
+    and @input.position() == saved.size_after(@pieces)
     and @seal == packer.seal
     and packer.exposure.is_in_step_with(@exposure)
 }
@@ -143,7 +167,7 @@ fn Unpacking.start(take reader: io.Reader, lists_rays: Bool) -> Unpacking {
       fails io.Error
         or (succeeds
           and result.input.name == reader.name
-          and result.reads == 0
+          and result.pieces == 0
           and result.is_within(saved))
     }
   }
@@ -162,6 +186,9 @@ fn Unpacking.start(take reader: io.Reader, lists_rays: Bool) -> Unpacking {
   input.skip(framing.header_bytes)
   Unpacking {
     input,
+    format: header.format,
+    detector: header.detector,
+    lists_rays,
     exposure: Exposure(header.detector, lists_rays: lists_rays),
     seal: header.seal,
   }
@@ -175,12 +202,12 @@ spec fn Unpacking.has_next(self, file: [u8], written: Written) -> Bool {
     and written.bytes.is_prefix_of(file[@input.position()..])
 }
 
-// `end` has the raw bytes of an unfinished read, and is usually empty.
-pub type Unpacked = read(List<u8>) | end(List<u8>)
+// A piece of the original file. `end` has as much as there was of the last one, and may be empty.
+pub type Unpacked = read(List<u8>) | verbatim(List<u8>) | end(List<u8>)
 
 spec fn Unpacked.bytes(self) -> [u8] {
   match self {
-    :read(bytes) | :end(bytes) => bytes
+    :read(bytes) | :verbatim(bytes) | :end(bytes) => bytes
   }
 }
 
@@ -189,8 +216,8 @@ pub fn Unpacking.next(edit self) -> Unpacked {
   claim @input.name == old @input.name
 
   // Whatever the input is, a read is only given if the exposure accepted it.
-  claim if succeeds and result is :read(raw) {
-    any Exposure.unpack(_, _) returned accepted { accepted == raw }
+  claim if succeeds and result is :read(bytes) {
+    any Exposure.unpack(_, _) returned some(accepted) { bytes == @format.store(accepted) }
   }
 
   // A file only passes for whole if all that's left of it is a well-sealed end record.
@@ -207,16 +234,16 @@ pub fn Unpacking.next(edit self) -> Unpacked {
     }
   }
 
-  // The next saved read is restored. After the last of them, a cut or the end is seen for what it
+  // The next saved piece is restored. After the last of them, a cut or the end is seen for what it
   // is.
   claim every file: List<u8>, saved: Saved {
     if io.holds(@input.name, file) and saved.begins(file) and (old self).is_within(saved) {
       fails io.Error
-        or if saved.reads.get(old @reads) is some(read) {
+        or if saved.pieces.get(old @pieces) is some(piece) {
           succeeds
-            and result is :read(raw)
-            and raw == read.raw
-            and @reads == old @reads + 1
+            and result is not :end(_)
+            and result.bytes() == piece.original
+            and @pieces == old @pieces + 1
             and @is_within(saved)
         } else {
           (not saved.is_cut(file) or (fails Problem(:stops_early(reads)) and reads == old @reads))
@@ -230,8 +257,8 @@ pub fn Unpacking.next(edit self) -> Unpacked {
   }
 
   prove every file: List<u8>, saved: Saved {
-    if saved.begins(file) and @is_within(saved) and saved.reads.get(@reads) is some(read) {
-      @has_next(file, read.record)
+    if saved.begins(file) and @is_within(saved) and saved.pieces.get(@pieces) is some(piece) {
+      @has_next(file, piece.record)
     }
   }
 
@@ -251,6 +278,7 @@ pub fn Unpacking.next(edit self) -> Unpacked {
       :needs(size) => wanted = size
       :damaged => fail Problem.damaged(@reads)
       :whole(record) => {
+        if not record.kind.is_used_by(@format) { fail Problem.damaged(@reads) }
         @seal = record.seal
         size = record.size()
         if record.kind is :end {
@@ -260,16 +288,24 @@ pub fn Unpacking.next(edit self) -> Unpacked {
           return :end(unfinished)
         }
 
-        raw = @exposure.unpack(record.contents) else fail Problem.damaged(@reads)
+        if record.kind is :first_read { @exposure = Exposure(@detector, lists_rays: @lists_rays) }
+        unpacked: Unpacked = if record.kind is :verbatim {
+          :verbatim(copy record.contents)
+        } else {
+          raw = @exposure.unpack(record.contents) else fail Problem.damaged(@reads)
+          @reads += 1
+          :read(@format.store(raw))
+        }
+
         @input.skip(size)
-        @reads += 1
-        return :read(raw)
+        @pieces += 1
+        return unpacked
       }
     }
   }
 }
 
-// Writes every read to the output, and then any unfinished one.
+// Writes every piece to the output, and then any unfinished one.
 pub fn Unpacking.restore(edit self, output: Output) {
   // Even from a damaged file, it only writes what `next` just gave, and only succeeds at the end.
   claim before Output.add(_, bytes) {
@@ -278,26 +314,26 @@ pub fn Unpacking.restore(edit self, output: Output) {
 
   claim if succeeds { last Unpacking.next returned :end(_) }
 
-  // Whatever comes after a file's complete reads, those are written first, in order and exactly.
+  // Whatever comes after a file's complete pieces, those are written first, in order and exactly.
   claim before Output.add(_, bytes) {
     every file: List<u8>, saved: Saved {
       if (old self).is_at_start_of(file, saved)
-          and saved.reads.get(Output.add.calls.size) is some(read) {
-        bytes == read.raw
+          and saved.pieces.get(Output.add.calls.size) is some(piece) {
+        bytes == piece.original
       }
     }
   }
 
   // None is left out, unless reading or writing fails. A file that's cut gives nothing more, and is
-  // reported. One that's whole gives its unfinished read, and succeeds.
+  // reported. One that's whole gives its unfinished piece, and succeeds.
   claim every file: List<u8>, saved: Saved {
-    count = saved.reads.size
+    count = saved.pieces.size
     if (old self).is_at_start_of(file, saved) and not fails io.Error {
       Output.add.calls.size >= count
         and (not saved.is_cut(file)
           or (Output.add.calls.size == count
             and fails Problem(:stops_early(reads))
-            and reads == count))
+            and reads == saved.reads_among(count)))
         and every unfinished: List<u8> {
           if saved.is_ended(file, unfinished) {
             succeeds
@@ -313,20 +349,20 @@ pub fn Unpacking.restore(edit self, output: Output) {
     invariant @input.name == old @input.name
     invariant every file: List<u8>, saved: Saved {
       if (old self).is_at_start_of(file, saved) {
-        (@is_within(saved) and Output.add.calls.size == @reads)
-          or (Output.add.calls.size > saved.reads.size
+        (@is_within(saved) and Output.add.calls.size == @pieces)
+          or (Output.add.calls.size > saved.pieces.size
             and not saved.is_cut(file)
             and every unfinished: List<u8> { not saved.is_ended(file, unfinished) })
       }
     }
 
     match @next() {
-      :read(bytes) => output.add(bytes)
+      :read(bytes) | :verbatim(bytes) => output.add(bytes)
       :end(unfinished) => return output.add(unfinished)
     }
   }
 }
 
 spec fn Unpacking.is_at_start_of(self, file: [u8], saved: Saved) -> Bool {
-  io.holds(@input.name, file) and saved.begins(file) and @reads == 0 and @is_within(saved)
+  io.holds(@input.name, file) and saved.begins(file) and @pieces == 0 and @is_within(saved)
 }

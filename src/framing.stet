@@ -3,12 +3,15 @@
 // little-endian.
 //
 //   header    "RAMP", then a u16 each for the version, width, height and channels, and a seal
-//   records   one for each read, and then one that ends the exposure:
-//     u32       0 for a read, or 1 for the end
+//   records   one for each piece of the original, in order, and then one that ends it:
+//     u32       0 for a read, 1 for the end, 2 for the first read of a ramp, or 3 for other bytes
 //     u64       the size of the contents
 //     u32       their CRC-32C
 //     u32       a seal
-//     contents  a packed read, or at the end, the raw bytes of an unfinished one
+//     contents  a packed read, or bytes as they were. The end has those of an unfinished piece
+//
+// Version 1 holds a raw file, and only has the first two kinds of record. Version 2 holds a FITS
+// file.
 //
 // A seal is the CRC-32C of the fields before it, carried on from the seal before. So a record
 // that's lost or out of place is noticed, and a damaged size isn't mistaken for a file that stops
@@ -18,22 +21,22 @@ must not panic
 
 import crc
 import ./detector { Detector }
+import ./format { Format }
 
 const magic = "RAMP"
-const version = 1
 pub const header_bytes = 16
 const record_head_bytes = 20
 
 pub type Seal = distinct u32
 
-pub data Header { detector: Detector, seal: Seal }
+pub data Header { format: Format, detector: Detector, seal: Seal }
 pub type HeaderProblem = cut_short | foreign | other_version(u16) | damaged
 
 // Whether the bytes are this header, as the top of this file lays it out.
 pub spec fn Header.is_written_as(self, bytes: [u8]) -> Bool {
   bytes.size == 16
     and bytes[..4] == "RAMP"
-    and bytes.load_le16(4) == 1
+    and bytes.load_le16(4) == (if @format is :raw { 1 } else { 2 })
     and bytes.load_le16(6) == @detector.width
     and bytes.load_le16(8) == @detector.height
     and bytes.load_le16(10) == @detector.channels
@@ -42,11 +45,12 @@ pub spec fn Header.is_written_as(self, bytes: [u8]) -> Bool {
 }
 
 // Returns the header, and its seal.
-pub fn header(detector: Detector) -> (List<u8>, Seal) {
-  claim Header { detector, seal: result.1 }.is_written_as(result.0)
+pub fn header(format: Format, detector: Detector) -> (List<u8>, Seal) {
+  claim Header { format, detector, seal: result.1 }.is_written_as(result.0)
 
   var bytes = copy magic.bytes
-  for n in [version, detector.width, detector.height, detector.channels] { bytes.put_le16(u16(n)) }
+  bytes.put_le16(format.version)
+  for n in [detector.width, detector.height, detector.channels] { bytes.put_le16(u16(n)) }
   seal = crc.crc32c(0, bytes)
   bytes.put_le32(seal)
   (bytes, Seal(seal))
@@ -71,13 +75,23 @@ pub fn parse_header(bytes: [u8]) -> Header fails HeaderProblem {
   if bytes.size < header_bytes { fail :cut_short }
   seal = bytes.load_le32(12)
   if crc.crc32c(0, bytes[..12]) != seal { fail :damaged }
-  if bytes.load_le16(4) != version { fail :other_version(bytes.load_le16(4)) }
+  version = bytes.load_le16(4)
+  format =
+    Format.all.first_where(known => known.version == version) else fail :other_version(version)
   detector =
     Detector.checked(bytes.load_le16(6), bytes.load_le16(8), bytes.load_le16(10)) else fail :damaged
-  Header { detector, seal: Seal(seal) }
+  Header { format, detector, seal: Seal(seal) }
 }
 
-pub type Kind = read | end
+// A `first_read` is forecast from nothing, as the first one in a file is.
+pub table Kind | code: u32 {
+  read         | 0
+  end          | 1
+  first_read   | 2
+  verbatim     | 3
+}
+
+pub fn Kind.is_used_by(self, format: Format) -> Bool { format is :fits or self is :read | :end }
 
 // A record as it was written.
 pub spec data Written { kind: Kind, contents: List<u8>, seal: Seal, bytes: List<u8> }
@@ -90,7 +104,7 @@ pub spec fn Written.follows(self, previous: Seal) -> Bool {
 
   @bytes.size == 20 + @contents.size
     and @bytes.size <= 1 << 48
-    and @bytes.load_le32(0) == (if @kind is :read { 0 } else { 1 })
+    and @bytes.load_le32(0) == @kind.code
     and @bytes.load_le64(4) == @contents.size
     and @bytes.load_le32(12) == crc.crc32c(0, @contents)
     and @bytes.load_le32(16) == u32(@seal)
@@ -103,7 +117,7 @@ pub fn record(kind: Kind, contents: [u8], previous: Seal) -> (List<u8>, Seal) {
   claim Written { kind, contents, seal: result.1, bytes: result.0 }.follows(previous)
 
   var bytes = List<u8>()
-  bytes.put_le32(if kind is :read { 0 } else { 1 })
+  bytes.put_le32(kind.code)
   bytes.put_le64(u64(contents.size))
   bytes.put_le32(crc.crc32c(0, contents))
   seal = crc.crc32c(u32(previous), bytes)
@@ -154,6 +168,8 @@ pub fn parse_record(bytes: [u8], previous: Seal) -> Parsed {
   kind: Kind = match bytes.load_le32(0) {
     0 => :read
     1 => :end
+    2 => :first_read
+    3 => :verbatim
     else => return :damaged
   }
 

@@ -5,17 +5,18 @@ fn resealed(fields: [u8], previous: u32) -> List<u8> {
 }
 
 test "a header, worked by hand" {
-  (bytes, seal) = header(array)
-  expect bytes == resealed(concat(["RAMP", [1, 0, 0, 8, 0, 2, 32, 0]]), 0)
-  expect parse_header(bytes) == Header { detector: array, seal }
+  (format, version) = each((Format.raw, u8(1)), (Format.fits, u8(2)))
+  (bytes, seal) = header(format, array)
+  expect bytes == resealed(concat(["RAMP", [version, 0, 0, 8, 0, 2, 32, 0]]), 0)
+  expect parse_header(bytes) == Header { format, detector: array, seal }
 }
 
 test "a header that can't be used says why" {
-  bytes = header(array).0
+  bytes = header(each(Format.all), array).0
   for size in 0..header_bytes { expect parse_header(bytes[..size]) fails :cut_short }
   expect parse_header("SIMPLE  =") fails :foreign
-  expect parse_header(resealed(concat(["RAMP", [2, 0, 1, 0, 1, 0, 1, 0]]), 0)) fails :other_version(
-    2
+  expect parse_header(resealed(concat(["RAMP", [3, 0, 1, 0, 1, 0, 1, 0]]), 0)) fails :other_version(
+    3
   )
   expect parse_header(resealed(concat(["RAMP", [1, 0, 4, 0, 1, 0, 3, 0]]), 0)) fails :damaged
   expect parse_header(resealed(concat(["RAMP", [1, 0, 4, 0, 1, 0, 0, 0]]), 0)) fails :damaged
@@ -59,6 +60,6 @@ test "a record is damaged anywhere but in its place" {
 }
 
 test "a well-sealed record of an impossible kind or size is damaged" {
-  expect parse_record(resealed(concat([[2], [0; 15]]), 5), Seal(5)) is :damaged
+  expect parse_record(resealed(concat([[4], [0; 15]]), 5), Seal(5)) is :damaged
   expect parse_record(resealed(concat([[0; 4], [255; 12]]), 5), Seal(5)) is :damaged
 }

@@ -71,7 +71,7 @@ fn pack(raw: Path?, packed: Path?, shape: Shape) {
   detector = Detector { width: shape.width, height: shape.height, channels: shape.channels }
   size = detector.read_bytes()
   var input = RawInput.open(raw)
-  var packing = tasks.uncanceled(forever, () => Packing.create(packed, detector))
+  var packing = tasks.uncanceled(forever, () => Packing.create(packed, :raw, detector))
   loop {
     buffered = input.fill(size) catch io.Error(e) {
       if e.reason is :canceled {
@@ -98,7 +98,7 @@ fn pack(raw: Path?, packed: Path?, shape: Shape) {
 
 fn save_buffered_reads(edit input: io.Reader, edit packing: Packing, read_bytes: Size) {
   while input.buffered().size >= read_bytes {
-    tasks.uncanceled(forever, () => packing.add_read(input.buffered()[..read_bytes]))
+    tasks.uncanceled(forever, () => packing.add(:read, input.buffered()[..read_bytes]))
     input.skip(read_bytes)
   }
 }
@@ -120,7 +120,13 @@ fn unpack(packed: Path?, raw: Path?) {
 fn list_rays(packed: Path?) {
   var unpacking = Unpacking.open(packed, lists_rays: true)
   io.write_stdout("read,x,y,step\n")
-  while unpacking.next() is :read(_) {
+  loop {
+    match unpacking.next() {
+      :read(_) => {}
+      :verbatim(_) => continue
+      :end(_) => return
+    }
+
     var lines = ""
     for ray in unpacking.exposure.rays() {
       lines.add("{unpacking.reads - 1},{ray.x},{ray.y},{ray.step}\n")

@@ -364,7 +364,7 @@ test "a missing read, or bytes after the end, is damage" with scenarios {
 
 test "a well-sealed record that isn't a packed read is damage" with scenarios {
   with_exposure(() => {
-    (header, seal) = framing.header(Detector { width: 16, height: 4, channels: 2 })
+    (header, seal) = framing.header(:raw, Detector { width: 16, height: 4, channels: 2 })
     expect run_command("unpack - -", input: concat([
       header,
       framing.record(:read, [7; 60], seal).0,
@@ -376,14 +376,27 @@ test "a well-sealed record that isn't a packed read is damage" with scenarios {
   })
 }
 
+test "a record that only FITS files have is damage in a raw file's" with scenarios {
+  with_exposure(() => {
+    packed = contents("packed")
+    (header, seal) = framing.header(:raw, Detector { width: 16, height: 4, channels: 2 })
+    first_read = packed[36..boundaries(packed)[1]]
+    record = framing.record(each(:first_read, :verbatim), first_read, seal).0
+    expect run_command("unpack - -", input: header + record) == CommandResult {
+      exit_code: 1,
+      stderr: "rampack: the file is damaged, after 0 good reads\n",
+    }
+  })
+}
+
 test "a later version of the format is named" with scenarios {
   with_exposure(() => {
     var packed = contents("packed")
-    packed[4] = 2
+    packed[4] = 3
     packed.store_le32(12, crc.crc32c(0, packed[..12]))
     expect run_command("unpack - -", input: packed) == CommandResult {
       exit_code: 1,
-      stderr: "rampack: the file is in version 2 of the format, which is unknown\n",
+      stderr: "rampack: the file is in version 3 of the format, which is unknown\n",
     }
   })
 }
