@@ -46,11 +46,6 @@ const exit_stopped_early = 3
 // How long a request to stop may be put off, in case the output is stuck.
 const stop_grace = 60s
 
-// After that request, a pipe is read for this long, or this far. That's more than a pipe holds, and
-// yet a camera that carries on can't keep the packer going.
-const backlog_wait = 500ms
-const max_backlog_bytes = 16 << 20
-
 // Ctrl-C mustn't lose a read that has already arrived, so it takes effect at the next wait for
 // input. The file then has no end record, since the input may have had more.
 fn pack_until_stopped(raw: Path?, packed: Path?, shape: Shape) {
@@ -63,7 +58,7 @@ fn pack_until_stopped(raw: Path?, packed: Path?, shape: Shape) {
 fn pack(raw: Path?, packed: Path?, shape: Shape) {
   // It only writes the end, or succeeds, once the input has ended, which a changed file never does.
   claim before Packing.finish(_, _) {
-    last RawInput.fill(_, wanted) returned buffered and buffered < wanted
+    last RawInput.fill(_, wanted, _) returned buffered and buffered < wanted
   }
 
   claim if succeeds { Packing.finish returned _ }
@@ -73,16 +68,7 @@ fn pack(raw: Path?, packed: Path?, shape: Shape) {
   var input = RawInput.open(raw)
   var packing = tasks.uncanceled(forever, () => Packing.create(packed, :raw, detector))
   loop {
-    buffered = input.fill(size) catch io.Error(e) {
-      if e.reason is :canceled {
-        buffer_backlog(edit input)
-        save_buffered_reads(edit input.reader, edit packing, size)
-      }
-
-      fail e
-    }
-
-    if buffered < size { break }
+    if input.fill(size, saved: input.reader.position() / size) < size { break }
     save_buffered_reads(edit input.reader, edit packing, size)
 
     // Reading a file never waits, so a signal would go unnoticed. The next `fill` acts on it.
@@ -101,15 +87,6 @@ fn save_buffered_reads(edit input: io.Reader, edit packing: Packing, read_bytes:
     tasks.uncanceled(forever, () => packing.add(:read, input.buffered()[..read_bytes]))
     input.skip(read_bytes)
   }
-}
-
-// What's waiting in a pipe would be lost when the packer stops. The rest of a file wouldn't.
-fn buffer_backlog(edit input: RawInput) {
-  if input.is_regular_file() { return }
-  wanted = input.reader.buffered().size + max_backlog_bytes
-
-  // This usually runs out of time. However it ends, what it got is worth saving.
-  _ = tasks.uncanceled(backlog_wait, () => input.reader.fill(wanted)) catch io.Error { .. } {}
 }
 
 fn unpack(packed: Path?, raw: Path?) {

@@ -1,9 +1,20 @@
-// The input of `pack`, and whether another program has changed it meanwhile.
+// The input of `pack`, and whether it has been changed or told to stop meanwhile.
 
 import io
+import tasks
+
+// After a request to stop, a pipe is read for this long, or this far. That's more than a pipe
+// holds, and yet a camera that carries on can't keep the packer going.
+const backlog_wait = 500ms
+const max_backlog_bytes = 16 << 20
 
 // `opened` is how a regular file was at the start, and is none for a pipe or a device.
-pub type RawInput { pub reader: io.Reader, file: io.File?, opened: io.Stat? }
+pub type RawInput {
+  pub reader: io.Reader,
+  file: io.File?,
+  opened: io.Stat?,
+  is_stopped: Bool = false,
+}
 
 // This leads to the very file that standard input reads, even once it's renamed or deleted.
 const stdin_path: Path = "/dev/stdin"
@@ -31,29 +42,45 @@ fn stat_input(file: io.File?) -> io.Stat? {
   if file is some(open) { open.stat() } else { io.stat(stdin_path) }
 }
 
-pub fn RawInput.is_regular_file(self) -> Bool { @opened is not none }
-
-// Buffers a read, and returns how many bytes are buffered. Less than a read is the end of the
-// input, and a file that has changed fails in place of ending. The reads that the reader has
-// skipped count as saved.
-pub fn RawInput.fill(edit self, read_bytes: Size) -> Int {
-  require read_bytes > 0
-
+// Buffers the bytes that are wanted, and returns how many are buffered. Fewer is the end of the
+// input. A file that has changed fails in place of ending, and its message counts the `saved`
+// reads. Once the task is canceled, this gives what had already arrived, and then fails with
+// `canceled`.
+pub fn RawInput.fill(edit self, wanted: Size, saved: Int) -> Int {
   // A regular file only ends if, after its last bytes were read, it was seen to be as it was.
   claim @opened == old @opened
-  claim if succeeds and result < read_bytes and @opened is some(opened) {
+  claim if succeeds and result < wanted and @opened is some(opened) {
     after io.Reader.fill returned _ { was_seen_as(opened) }
   }
 
-  saved = @reader.position() / read_bytes
-  buffered = @reader.fill(read_bytes) catch e {
+  if @is_stopped { return @fill_from_backlog(wanted) }
+  buffered = @reader.fill(wanted) catch e {
     @fail_if_changed(saved)
-    fail e
+    if e.reason is not :canceled { fail e }
+    @stop()
+    return @fill_from_backlog(wanted)
   }
 
   // The reader takes a partly read or writable standard input for a stream, and would follow it
   // past its size at the start. So that's looked at each time.
-  if buffered < read_bytes or @reader.size() is none { @fail_if_changed(saved) }
+  if buffered < wanted or @reader.size() is none { @fail_if_changed(saved) }
+  buffered
+}
+
+// What's waiting in a pipe would be lost when the packer stops. The rest of a file wouldn't.
+fn RawInput.stop(edit self) {
+  @is_stopped = true
+  if @opened is not none { return }
+  wanted = @reader.buffered().size + max_backlog_bytes
+
+  // This usually runs out of time. However it ends, what it got is worth saving.
+  _ = tasks.uncanceled(backlog_wait, () => @reader.fill(wanted)) catch io.Error { .. } {}
+}
+
+// Running out isn't the end of the input, since the camera may have had more.
+fn RawInput.fill_from_backlog(self, wanted: Size) -> Int {
+  buffered = @reader.buffered().size
+  if buffered < wanted { fail io.Error { path: @reader.name, reason: :canceled } }
   buffered
 }
 
