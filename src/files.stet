@@ -15,6 +15,11 @@ pub fn Output.create(path: Path?) -> Output {
   Output { file: if path is some(named) { io.create_new(named, none) } else { none } }
 }
 
+// For a caller that can't create its output yet. `create` still refuses one that appears meanwhile.
+pub fn Output.refuse_if_taken(path: Path?) {
+  if path is some(named) and io.exists(named) { fail io.error(named, :exists) }
+}
+
 pub fn Output.add(self, bytes: [u8]) {
   // It makes one write, of just these bytes, and fails if that does.
   claim io.File.add.calls.size + io.write_stdout.calls.size <= 1

@@ -7,6 +7,8 @@ import tasks
 import ./camera { Camera, Scene }
 import ./detector { Detector, Extent }
 import ./files { Output, Packing, Problem, Unpacking }
+import ./fits { Cube }
+import ./plan { Plan }
 import ./raw_input { RawInput }
 
 // Packs infrared exposures that are read many times as they fill, and restores them exactly. A raw
@@ -16,18 +18,30 @@ data Options { command: Command }
 Options is cli.Cli { command as "COMMAND" }
 
 type Command =
-  | pack(raw: cli.FileOrDash, packed: cli.FileOrDash, Shape)  // pack raw reads as they arrive
+  | pack(raw: cli.FileOrDash, packed: cli.FileOrDash, Shape)  // pack raw or FITS reads as they come
   | unpack(packed: cli.FileOrDash, raw: cli.FileOrDash)       // restore every complete read
   | rays(packed: cli.FileOrDash)                              // list the cosmic rays, as CSV
   | simulate(raw: cli.FileOrDash, Simulation)                 // make up a field of stars
 
 data Shape {
-  width: Extent,         // pixels in a row
-  height: Extent,        // rows in a read
+  width: Extent?,        // pixels in a row, which a raw file needs
+  height: Extent?,       // rows in a read, which a raw file needs
   channels: Extent = 1,  // readout channels, as strips of columns
-} where width % channels == 0, "--width has to be a multiple of --channels"
+  fits: Bool,            // pack a FITS file, whose cube's header gives the width and the height
+}
+  where fits or width is not none, "--width is needed",
+    fits or height is not none, "--height is needed",
+    not fits or width is none, "--width can't be given with --fits",
+    not fits or height is none, "--height can't be given with --fits",
+    width is not some(columns) or columns % channels == 0,
+    "--width has to be a multiple of --channels"
 
 Shape is cli.Cli {}
+
+// Returns none for a FITS file.
+fn Shape.detector(self) -> Detector? {
+  Detector { width: try @width, height: try @height, channels: @channels }
+}
 
 data Simulation {
   width: Extent,         // pixels in a row
@@ -63,29 +77,65 @@ fn pack(raw: Path?, packed: Path?, shape: Shape) {
 
   claim if succeeds { Packing.finish returned _ }
 
-  detector = Detector { width: shape.width, height: shape.height, channels: shape.channels }
-  size = detector.read_bytes()
   var input = RawInput.open(raw)
-  var packing = tasks.uncanceled(forever, () => Packing.create(packed, :raw, detector))
+  plan: Plan = if shape.detector() is some(detector) {
+    :raw(detector)
+  } else {
+    Output.refuse_if_taken(packed)
+    :fits(find_cube(edit input, shape.channels))
+  }
+
+  var packing =
+    tasks.uncanceled(forever, () => Packing.create(packed, plan.format(), plan.detector()))
   loop {
-    if input.fill(size, saved: input.reader.position() / size) < size { break }
-    save_buffered_reads(edit input.reader, edit packing, size)
+    at = input.reader.position()
+    size = plan.piece_at(at).size
+    if input.fill(size, saved: plan.reads_before(at)) < size { break }
+    save_buffered_pieces(edit input.reader, edit packing, plan)
 
     // Reading a file never waits, so a signal would go unnoticed. The next `fill` acts on it.
     _ = tasks.yield_now()
   }
 
-  unfinished = input.reader.buffered()
-  packing.finish(unfinished)
-  if not unfinished.is_empty() {
-    Log.line("rampack: the last read has only {unfinished.size} of {size} bytes, which were kept")
+  packing.finish(input.reader.buffered())
+  warn_if_short(plan, input.reader)
+}
+
+// Leaves all that it has looked at in the input's buffer.
+fn find_cube(edit input: RawInput, channels: Extent) -> Cube {
+  var search = fits.Search(channels)
+  loop {
+    _ = input.fill(search.wanted(), saved: 0)
+    if search.advance(input.reader.buffered()) is some(cube) { return cube }
   }
 }
 
-fn save_buffered_reads(edit input: io.Reader, edit packing: Packing, read_bytes: Size) {
-  while input.buffered().size >= read_bytes {
-    tasks.uncanceled(forever, () => packing.add(:read, input.buffered()[..read_bytes]))
-    input.skip(read_bytes)
+fn save_buffered_pieces(edit input: io.Reader, edit packing: Packing, plan: Plan) {
+  loop {
+    piece = plan.piece_at(input.position())
+    if input.buffered().size < piece.size { return }
+    tasks.uncanceled(forever, () => packing.add(piece.kind, input.buffered()[..piece.size]))
+    input.skip(piece.size)
+  }
+}
+
+// The input has ended, and what's in its buffer is less than a piece.
+fn warn_if_short(plan: Plan, input: io.Reader) {
+  match plan {
+    :raw(detector) => {
+      (unfinished, size) = (input.buffered().size, detector.read_bytes())
+      if unfinished > 0 {
+        Log.line("rampack: the last read has only {unfinished} of {size} bytes, which were kept")
+      }
+    }
+    :fits(cube) => {
+      reads = plan.reads_before(input.position())
+      if reads < cube.reads() {
+        Log.line(
+          "rampack: the cube ends early, with {reads} of {cube.reads()} reads complete, and every byte was kept"
+        )
+      }
+    }
   }
 }
 

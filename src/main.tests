@@ -5,6 +5,7 @@ import server/scenarios {
   CommandResult, HostProcess, read_file, read_file_bytes, run_command, start_command, write_file,
 }
 import unix
+import ./fits_files { card, extension, filler, header_of, padded, primary, size_cards }
 import ./framing
 
 const version1: [u8] = embed "samples/version1.ramp"
@@ -437,8 +438,14 @@ test "no command creates or prints anything for a name that isn't a file's" with
     write_file("night/raw", contents("raw"))
     input = each("night", "night/", ".", "missing", "night/missing", "raw/below")
     output = each("out", "-")
-    outcome =
-      run_command(each("pack {input} {output} {shape}", "unpack {input} {output}", "rays {input}"))
+    outcome = run_command(
+      each(
+        "pack {input} {output} {shape}",
+        "pack {input} {output} --fits",
+        "unpack {input} {output}",
+        "rays {input}",
+      )
+    )
     expect outcome.exit_code == 1 and outcome.stdout == ""
     expect read_file_bytes("out") is none
   })
@@ -446,7 +453,7 @@ test "no command creates or prints anything for a name that isn't a file's" with
 
 test "an output that exists is refused without waiting for the camera" with scenarios {
   with_exposure(() => {
-    packer = start_command("pack - packed {shape}")
+    packer = start_command("pack - packed {each(shape, "--fits")}")
     expect packer.wait_for_exit(100ms) == 1
     expect packer.stderr() == "rampack: \"packed\": it already exists\n"
   })
@@ -487,5 +494,113 @@ test "a file in version 1 of the format is restored" with scenarios {
   with_exposure(() => {
     expect run_command("unpack - restored", input: version1) == CommandResult {}
     expect contents("restored").size == 15120 and crc.crc32(0, contents("restored")) == 0x4af665d5
+  })
+}
+
+fn unsigned_cards() -> List<Text> { [card("BZERO", "32768"), card("BSCALE", "1")] }
+
+// The counts of 3 x 1 pixels in 12 reads. The last pixel is hit in read 10.
+const hit_ramp = " @ @ @$@$@ B(@(@ D,@,@ F0@0@ H4@4@ J8@8@ L8@<@ N8@@@ P8@D@ R8@H@$T8@L@$V"
+
+test "a primary cube comes back with its header, padding and stray bytes, and lists its ray"
+    with scenarios {
+  scenarios.run(main, autostart: false, () => {
+    others: List<Text> = [
+      "OBJECT  = 'M 42    '           / Orion",
+      card("ENDTIME", "120"),
+      "COMMENT NAXIS3  = 99",
+    ]
+    file = concat([
+      primary(16, [3, 1, 12], unsigned_cards() + others),
+      padded(hit_ramp, ' '),
+      "stray bytes\n",
+    ])
+    write_file("one.fits", file)
+    expect run_command("pack one.fits one.ramp --fits") == CommandResult {}
+    expect unpacked("one.ramp") == (0, file)
+    expect run_command("rays one.ramp") == CommandResult { stdout: "read,x,y,step\n10,2,0,1024\n" }
+  })
+}
+
+// The exit code of `unpack`, and what it wrote.
+fn unpacked(path: Str) -> (Int?, List<u8>) {
+  unpacker = start_command("unpack {path} -")
+  (unpacker.wait_for_exit(1m), unpacker.stdout_bytes())
+}
+
+test "a piped cube behind a table has its reads numbered on through its ramps" with scenarios {
+  scenarios.run(main, autostart: false, () => {
+    columns: List<Text> = [
+      card("PCOUNT", "0"),
+      card("GCOUNT", "1"),
+      card("TFIELDS", "1"),
+      "TFORM1  = '8A     '",
+    ]
+    ramps = concat([
+      " @ @ @0@$@$@ B0@(@(@ D0@,@,@ F0@0@0@ H0@4@4@ J0@",
+      "8@8@ L0@8@<@ N0@8@@@ P0@8@D@ R0@8@H@$T0@8@L@$V0@",
+      " @ @ @4@$@$@ B4@(@(@ D4@,@,@ F4@0@0@ H4@4@4@ J4@",
+      "8@8@ L4@8@<@ N4@8@@@ P4@8@D@$R4@8@H@$T4@8@L@$V4@",
+    ])
+    file = concat([
+      primary(8, [], [card("EXTEND", "T")]),
+      header_of(["XTENSION= 'BINTABLE'"] + size_cards(8, [8, 1]) + columns),
+      padded("dither 1", ' '),
+      extension("IMAGE", 16, [4, 1, 12, 2]),
+      padded(ramps, ' '),
+    ])
+    expect run_command("pack - two.ramp --fits --channels 2", input: file) == CommandResult {}
+    expect unpacked("two.ramp") == (0, file)
+    expect run_command("rays two.ramp")
+      == CommandResult { stdout: "read,x,y,step\n10,2,0,1024\n21,2,0,1024\n" }
+  })
+}
+
+test "a file with no cube doesn't block the retry, and a short one is kept whole" with scenarios {
+  scenarios.run(main, autostart: false, () => {
+    short = concat([primary(16, [3, 1, 12], unsigned_cards()), hit_ramp[..33]])
+    write_file("flat.fits", primary(16, [3, 1], unsigned_cards()) + padded(hit_ramp[..6], ' '))
+    write_file("short.fits", short)
+    expect run_command("pack flat.fits out.ramp --fits") == CommandResult {
+      exit_code: 1,
+      stderr: "rampack: there's no 16-bit cube whose header ends within the first 16 MiB\n",
+    }
+
+    expect run_command("pack short.fits out.ramp --fits") == CommandResult {
+      stderr: "rampack: the cube ends early, with 5 of 12 reads complete, and every byte was kept\n",
+    }
+
+    expect unpacked("out.ramp") == (0, short)
+  })
+}
+
+test "a FITS file that's refused says why, and leaves no output" with scenarios {
+  (file, reason) = each(
+    (filler(100), "this isn't a FITS file"),
+    (copy primary(16, [6, 1, 2])[..2879], "a FITS header is cut short, before any cube's counts"),
+    (primary(16, [6, -1, 2]), "a FITS header has no usable NAXIS2, so the cube can't be found"),
+    (primary(8, [1 << 40]), "there's no 16-bit cube whose header ends within the first 16 MiB"),
+    (primary(16, [6, 65_536, 2]), "the cube is 6 by 65536, and neither may be over 65535"),
+    (primary(16, [7, 1, 2]), "the cube's width, 7, isn't a multiple of --channels"),
+  )
+  scenarios.run(main, autostart: false, () => {
+    expect run_command("pack - {each("out", "-")} --fits --channels 2", input: file)
+      == CommandResult { exit_code: 1, stderr: "rampack: {reason}\n" }
+    expect read_file_bytes("out") is none
+  })
+}
+
+test "the width and the height are needed for a raw file, and refused for FITS" with scenarios {
+  (options, reason) = each(
+    ("", "--width is needed"),
+    ("--width 4", "--height is needed"),
+    ("--width 4 --height 1 --channels 3", "--width has to be a multiple of --channels"),
+    ("--fits --width 4", "--width can't be given with --fits"),
+    ("--fits --height 1", "--height can't be given with --fits"),
+  )
+  scenarios.run(main, autostart: false, () => {
+    expect run_command("pack - out {options}", input: primary(16, [4, 1, 2]))
+      == CommandResult { exit_code: 2, stderr: "rampack: {reason} (see --help)\n" }
+    expect read_file_bytes("out") is none
   })
 }
