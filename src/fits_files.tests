@@ -38,3 +38,10 @@ pub fn extension(
 
 // A unit's data, with its padding.
 pub fn filler(size: Size) -> List<u8> { padded(List.filled(size, u8('x'))) }
+
+// Raw counts as FITS stores them.
+pub fn stored(raw: [u8]) -> List<u8> {
+  var bytes = List<u8>()
+  for at in 0..raw.size by 2 { bytes.put_be16(u16.wrap(Int(raw.load_le16(at)) - 32_768)) }
+  bytes
+}

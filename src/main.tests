@@ -5,7 +5,7 @@ import server/scenarios {
   CommandResult, HostProcess, read_file, read_file_bytes, run_command, start_command, write_file,
 }
 import unix
-import ./fits_files { card, extension, filler, header_of, padded, primary, size_cards }
+import ./fits_files { card, extension, filler, header_of, padded, primary, size_cards, stored }
 import ./framing
 
 const version1: [u8] = embed "samples/version1.ramp"
@@ -602,5 +602,119 @@ test "the width and the height are needed for a raw file, and refused for FITS" 
     expect run_command("pack - out {options}", input: primary(16, [4, 1, 2]))
       == CommandResult { exit_code: 2, stderr: "rampack: {reason} (see --help)\n" }
     expect read_file_bytes("out") is none
+  })
+}
+
+type RampReads = Int where 1 <= it <= 8
+
+// Bright ramps cross 32,768 and fill, and a dark one may start above where another ended.
+data Ramp { sky: u8, bias: u8, seed: u8 }
+
+fn Ramp.raw(self, reads: RampReads) -> List<u8> {
+  detector = Detector { width: 16, height: 4, channels: 2 }
+  var camera = Camera(detector, Scene { sky: 40.0 * F64(@sky), rays: 0.03 }, @seed)
+  var raw = List<u8>()
+  for _ in 0..reads { raw.extend(camera.read()) }
+  for at in 0..raw.size by 2 {
+    raw.store_le16(at, raw.load_le16(at).saturating_add(u16(@bias) * 100))
+  }
+
+  raw
+}
+
+test "each ramp lists the rays, and takes the room, that it would as a raw file" (
+  ramps: [Ramp; 3],
+  reads: RampReads,
+) with scenarios {
+  scenarios.run(main, autostart: false, () => {
+    var file = primary(16, [16, 4, reads, ramps.size]), rays = "read,x,y,step\n", room = file.size
+    for i, ramp in ramps {
+      file.extend(stored(ramp.raw(reads)))
+      expect run_command("pack - ramp{i} {shape}", input: ramp.raw(reads)) == CommandResult {}
+      room += contents("ramp{i}").size
+      for line in run_command("rays ramp{i}").stdout.lines()[1..] {
+        (read, some(rest)) = line.cut(',') else panic("a ray has four columns")
+        rays.add("{i * reads + (read.to_int() else panic("a read is a number"))},{rest}\n")
+      }
+    }
+
+    expect run_command("pack - cube --fits --channels 2", input: file) == CommandResult {}
+    expect run_command("rays cube") == CommandResult { stdout: rays }
+    expect contents("cube").size <= room
+    expect unpacked("cube") == (0, file)
+  })
+}
+
+// The file from `cube_file` has this much before its counts, and then two ramps of three reads.
+const front_bytes = 2 * 2880
+const cube_reads = 6
+const cube_end = front_bytes + cube_reads * read_bytes
+const as_fits = "--fits --channels 2"
+
+fn cube_file(trailer_bytes: Size = 50) -> List<u8> {
+  concat([
+    primary(8, []),
+    extension("IMAGE", 16, [16, 4, 3, 2]),
+    stored(Ramp { sky: 1, bias: 0, seed: 1 }.raw(3)),
+    stored(Ramp { sky: 9, bias: 200, seed: 2 }.raw(3)),
+    List.filled_by(trailer_bytes, i => u8(i % 251)),
+  ])
+}
+
+test "a FITS file that ends anywhere after the cube's header is kept whole" with scenarios {
+  set_time_limit(120s)
+  scenarios.run(main, autostart: false, () => {
+    file = cube_file(3)
+    for size in front_bytes..=file.size {
+      reads = (size - front_bytes) / read_bytes
+      warning = "the cube ends early, with {reads} of 6 reads complete, and every byte was kept"
+      expect run_command("pack - {size} {as_fits}", input: file[..size])
+        == CommandResult { stderr: if size < cube_end { "rampack: {warning}\n" } else { "" } }
+      expect unpacked("{size}") == (0, copy file[..size])
+    }
+  })
+}
+
+test "what follows the cube comes back, however it falls into pieces" with scenarios {
+  file = cube_file(each((1 << 20) - 1, 1 << 20, (2 << 20) + 1))
+  scenarios.run(main, autostart: false, () => {
+    expect run_command("pack - cube {as_fits}", input: file) == CommandResult {}
+    expect unpacked("cube") == (0, file)
+    expect run_command("rays cube").exit_code == 0
+  })
+}
+
+test "a packed cube that's cut or changed gives the original through its last good read"
+    with scenarios {
+  set_time_limit(120s)
+  is_cut = each(true, false)
+  file = each(cube_file(), copy cube_file()[..cube_end - 7])
+  scenarios.run(main, autostart: false, () => {
+    expect run_command("pack - cube {as_fits}", input: file).exit_code == 0
+    packed = contents("cube")
+    ends = boundaries(packed)
+
+    // One byte inside the headers is much like another, so those are only sampled.
+    for at in 0..packed.size {
+      if 100 < at < front_bytes and at % 97 != 0 { continue }
+      var spoiled = copy packed
+      if is_cut { spoiled.truncate(at) } else { spoiled[at] ^= u8(1) << (at % 8) }
+      unpacker = start_command("unpack - -", piped_input: spoiled)
+      expect unpacker.wait_for_exit(1m) == if is_cut { 3 } else { 1 }
+      reads = ends[2..].count(end => end <= at)
+      good = if at < ends[1] { 0 } else { front_bytes + reads * read_bytes }
+      expect unpacker.stdout_bytes() == file[..good]
+      expect at < 4 or unpacker.stderr().contains("after {reads} ")
+    }
+  })
+}
+
+test "without --fits, a FITS file is packed as a raw one" with scenarios {
+  scenarios.run(main, autostart: false, () => {
+    file = cube_file(0)
+    expect run_command("pack - packed {shape}", input: file) == CommandResult {}
+    expect contents("packed")[4] == 1
+      and boundaries(contents("packed")).size == file.size / read_bytes + 2
+    expect unpacked("packed") == (0, file)
   })
 }
