@@ -89,8 +89,17 @@ fn pack(raw: Path?, packed: Path?, shape: Shape) {
     tasks.uncanceled(forever, () => Packing.create(packed, plan.format(), plan.detector()))
   loop {
     at = input.reader.position()
-    size = plan.piece_at(at).size
-    if input.fill(size, saved: plan.reads_before(at)) < size { break }
+    piece = plan.piece_at(at)
+    buffered = input.fill(piece.size, saved: plan.reads_before(at)) catch io.Error(e) {
+      // Unlike part of a read, part of what follows the cube can be restored.
+      if e.reason is :canceled and piece.kind is :verbatim {
+        tasks.uncanceled(forever, () => packing.add(:verbatim, input.reader.buffered()))
+      }
+
+      fail e
+    }
+
+    if buffered < piece.size { break }
     save_buffered_pieces(edit input.reader, edit packing, plan)
 
     // Reading a file never waits, so a signal would go unnoticed. The next `fill` acts on it.

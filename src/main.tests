@@ -234,11 +234,11 @@ test "a disk that fails is reported, and leaves the reads before it" with scenar
   })
 }
 
-// Starts packing raw on a slow disk, and returns while that many reads have just been written.
-fn pack_slowly(reads: Size) -> HostProcess {
+// Starts packing raw on a slow disk, and returns while that many pieces have just been written.
+fn pack_slowly(pieces: Size, options: Str = shape) -> HostProcess {
   scenarios.set_disk_fault(:slow(100ms))
-  packer = start_command("pack raw live {shape}")
-  while read_file_bytes("live") is not some(live) or boundaries(live).size <= reads {
+  packer = start_command("pack raw live {options}")
+  while read_file_bytes("live") is not some(live) or boundaries(live).size <= pieces {
     scenarios.wait(20ms)
   }
 
@@ -716,5 +716,127 @@ test "without --fits, a FITS file is packed as a raw one" with scenarios {
     expect contents("packed")[4] == 1
       and boundaries(contents("packed")).size == file.size / read_bytes + 2
     expect unpacked("packed") == (0, file)
+  })
+}
+
+type CubeBytes = Int where 0 <= it <= cube_reads * read_bytes + 50
+
+// Of the bytes that a camera has sent, these are the headers and the complete reads.
+fn through_last_read(sent: Size) -> Size {
+  if sent < front_bytes { 0 } else { min(sent - (sent - front_bytes) % read_bytes, cube_end) }
+}
+
+test "each read of a cube is on the disk as soon as it has arrived" (counts: CubeBytes)
+    with scenarios {
+  scenarios.run(main, autostart: false, () => {
+    file = cube_file()
+    packer = start_command("pack - live {as_fits}")
+    for piece in file[..front_bytes + counts].chunks(1000) {
+      packer.type_bytes(piece)
+      scenarios.wait(1s)
+    }
+
+    if each(true, false) { packer.signal(:kill) } else { scenarios.power_loss() }
+    expect unpacked("live") == (3, copy file[..through_last_read(front_bytes + counts)])
+  })
+}
+
+// With no pause, the signal comes while the header is still in the pipe.
+test "whenever it's asked to stop, the packer keeps a cube's headers and every whole read" (
+  counts: CubeBytes,
+  early_bytes: u16,
+  pause_ms: u8,
+  is_camera_stopped: Bool,
+) with scenarios {
+  signal: unix.SignalKind = each(:int, :term, :hup)
+  scenarios.run(main, autostart: false, () => {
+    sent = cube_file()[..front_bytes + counts]
+    early = Int(early_bytes) % sent.size
+    scenarios.set_disk_fault(:slow(100ms))
+    packer = start_command("pack - live {as_fits}")
+    scenarios.wait(20ms)
+    packer.type_bytes(sent[..early])
+    if pause_ms > 0 { scenarios.wait(Duration.from_ms(8 * Int(pause_ms))) }
+    if each(true, false) {
+      packer.type_bytes(sent[early..])
+      packer.signal(signal)
+    } else {
+      packer.signal(signal)
+      packer.type_bytes(sent[early..])
+    }
+
+    if is_camera_stopped { packer.close_input() }
+    expect packer.wait_for_exit(5s) == Int(signal.exit_code())
+    scenarios.power_loss()
+    scenarios.set_disk_fault(:ok)
+    kept = if sent.size >= cube_end { sent.size } else { through_last_read(sent.size) }
+    expect unpacked("live") == (3, copy sent[..kept])
+  })
+}
+
+test "a request to stop before the cube's header is whole leaves no output" with scenarios {
+  scenarios.run(main, autostart: false, () => {
+    packer = start_command("pack - live {as_fits}")
+    packer.type_bytes(cube_file()[..each(0, 2880, front_bytes - 1)])
+    scenarios.wait(1s)
+    packer.signal(:int)
+    expect packer.wait_for_exit(5s) == 130
+    expect read_file_bytes("live") is none
+  })
+}
+
+test "a request to stop is noticed in what follows a named file's cube" with scenarios {
+  scenarios.run(main, autostart: false, () => {
+    file = cube_file(each(50, 3 << 20))
+    write_file("raw", file)
+    packer = pack_slowly(1 + cube_reads, as_fits)
+    packer.signal(:term)
+    expect packer.wait_for_exit(1m) == 143
+    (exit_code, restored) = unpacked("live")
+    expect exit_code == 3 and restored.size >= cube_end and file.starts_with(restored)
+  })
+}
+
+test "of two packers that wait for a header with the same output, the later is refused"
+    with scenarios {
+  scenarios.run(main, autostart: false, () => {
+    later = start_command("pack - both {as_fits}")
+    scenarios.wait(1s)
+    expect run_command("pack - both {as_fits}", input: cube_file()) == CommandResult {}
+    later.type_bytes(cube_file(0))
+    expect later.wait_for_exit(1m) == 1
+    expect later.stderr() == "rampack: \"both\": it already exists\n"
+    expect unpacked("both") == (0, cube_file())
+  })
+}
+
+type PiecesSaved = Int where 1 <= it <= 1 + cube_reads
+
+test "pack succeeds just if its FITS file stayed as it was, even after the last read" (
+  meddling: Meddling,
+  moment: PiecesSaved,
+) with scenarios {
+  scenarios.run(main, autostart: false, () => {
+    file = cube_file(5000)
+    write_file("raw", file)
+    packer = pack_slowly(moment, as_fits)
+    is_changed = meddling.apply()
+    exit_code = packer.wait_for_exit(1m)
+    (unpack_code, restored) = unpacked("live")
+    if not is_changed {
+      expect exit_code == 0 and unpack_code == 0 and restored == file
+      return
+    }
+
+    expect exit_code == 1 and unpack_code == 3
+    saved = (restored.size - front_bytes) / read_bytes
+    count = if saved == 1 { "1 read was" } else { "{saved} reads were" }
+    expect packer.stderr()
+      == "rampack: the raw file changed while it was being packed, and {count} saved\n"
+
+    now = contents("raw")
+    expect restored.size == through_last_read(restored.size)
+    expect saved >= moment - 1 and restored.size >= through_last_read(now.size)
+    expect restored == file[..restored.size] or restored == now.first_items(restored.size)
   })
 }
