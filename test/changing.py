@@ -53,7 +53,7 @@ def unpack(packed):
 
 
 # The packer is held up by its output, which isn't read any further until the action is done.
-def pack_during(action, source, unfinished):
+def pack_during(action, source, unfinished, options=shape):
     operand, mode, header = source
     contents = header + exposure + unfinished
     with open("raw", "wb") as file:
@@ -62,7 +62,7 @@ def pack_during(action, source, unfinished):
     with open("raw", mode, buffering=0) as stdin:
         stdin.read(len(header))
         packer = subprocess.Popen(
-            [program, "pack", operand, "-", *shape],
+            [program, "pack", operand, "-", *options],
             stdin=stdin if operand == "-" else subprocess.DEVNULL,
             stdout=subprocess.PIPE,
             stderr=subprocess.PIPE,
@@ -89,6 +89,21 @@ for source, unfinished in itertools.product(sources, [b"", b"half a read"]):
         case = (name, source, unfinished, exit_code, message, restored.returncode)
         assert (exit_code, restored.returncode) == (0, 0), case
         assert restored.stdout == exposure + unfinished, case
+
+# As a FITS file, the exposure has just one small read, so the packer is past its cube.
+cards = ["SIMPLE  = T", "BITPIX  = 16", "NAXIS   = 3", "NAXIS1  = 8", "NAXIS2  = 8", "NAXIS3  = 1", "END"]
+exposure = "".join(card.ljust(80) for card in cards).ljust(2880).encode() + exposure * 3
+for source in sources:
+    for name, action in changes.items():
+        exit_code, message, restored = pack_during(action, source, b"", ["--fits"])
+        case = (name, source, exit_code, message, restored.returncode)
+        assert (exit_code, restored.returncode) == (1, 3), case
+        assert message.endswith("changed while it was being packed, and 1 read was saved\n"), case
+        assert len(restored.stdout) > 2880 + 128 and exposure.startswith(restored.stdout), case
+
+    for name, action in harmless.items():
+        exit_code, message, restored = pack_during(action, source, b"", ["--fits"])
+        assert (exit_code, restored.returncode, restored.stdout) == (0, 0, exposure), (name, source)
 
 # A packer that's refused leaves standard input for the next try.
 with open("raw", "w+b") as file:
