@@ -2,9 +2,9 @@
 
 import io
 import system
+import ./coder { Coder }
 import ./detector { Detector }
-import ./exposure { Exposure }
-import ./format { Format, raw_from_fits }
+import ./format { Format }
 import ./framing { Header, HeaderProblem, Kind, Seal, Written }
 import ./saved { Packer, Saved, SavedPiece }
 
@@ -40,17 +40,9 @@ fn Output.sync(self) {
 
 // Each piece is on the disk by the time that `add` returns, since the exposure may end in a crash
 // or a power cut.
-pub type Packing {
-  output: Output,
-  format: Format,
-  detector: Detector,
-  exposure: Exposure,
-  seal: Seal,
-}
+pub type Packing { output: Output, coder: Coder, seal: Seal }
 
-spec fn Packing.packer(self) -> Packer {
-  Packer { format: @format, detector: @detector, exposure: @exposure, seal: @seal }
-}
+spec fn Packing.packer(self) -> Packer { Packer { coder: @coder, seal: @seal } }
 
 pub fn Packing.create(path: Path?, format: Format, detector: Detector) -> Packing {
   claim Output.add.calls.size <= 1
@@ -64,16 +56,15 @@ pub fn Packing.create(path: Path?, format: Format, detector: Detector) -> Packin
   if path is some(named) { io.sync_parent(named) }
   (header, seal) = framing.header(format, detector)
   output.add(header)
-  Packing { output, format, detector, exposure: Exposure(detector), seal }
+  Packing { output, coder: Coder(format, detector), seal }
 }
 
 // Saves the next piece of the original file.
 pub fn Packing.add(edit self, kind: Kind, original: [u8]) {
-  require kind is not :end, kind.is_used_by(@format)
+  require kind is not :end
 
   // It adds the piece's record and nothing else, and a file is then synced.
   claim Output.add.calls.size <= 1
-  claim @format == old @format and @detector == old @detector
   claim if succeeds {
     any Output.add(_, bytes) returned _ {
       any piece: SavedPiece {
@@ -81,8 +72,7 @@ pub fn Packing.add(edit self, kind: Kind, original: [u8]) {
           and piece.record.kind == kind
           and piece.record.bytes == bytes
           and piece.follows((old self).packer())
-          and piece.exposure == @exposure
-          and piece.record.seal == @seal
+          and piece.packer() == @packer()
       }
     }
   }
@@ -91,14 +81,12 @@ pub fn Packing.add(edit self, kind: Kind, original: [u8]) {
     after io.File.add returned _ { io.File.sync returned _ }
   }
 
-  if kind is :first_read { @exposure = Exposure(@detector) }
-  if kind is :verbatim { return @add_record(kind, original) }
-  packed = match @format {
-    :raw => @exposure.pack(original)
-    :fits => @exposure.pack(raw_from_fits(original))
+  contents = @coder.pack(kind, original)
+  @add_record(kind, contents)
+  prove every Output.add(_, bytes) returned _ {
+    record = Written { kind, contents, seal: @seal, bytes }
+    SavedPiece { original, record, coder: @coder }.follows((old self).packer())
   }
-
-  @add_record(kind, packed)
 }
 
 // `unfinished` is as much as arrived of the last piece.
@@ -138,10 +126,7 @@ fn noun(reads: Size) -> Literal {
 
 pub type Unpacking {
   input: io.Reader,
-  format: Format,
-  detector: Detector,
-  lists_rays: Bool,
-  pub readonly exposure: Exposure,
+  pub readonly coder: Coder,
   seal: Seal,
   pieces: Size = 0,
   pub readonly reads: Size = 0,
@@ -152,12 +137,10 @@ spec fn Unpacking.is_within(self, saved: Saved) -> Bool {
   packer = saved.packer_after(@pieces)
   @pieces <= saved.pieces.size
     and @reads == saved.reads_among(@pieces)
-    and @format == packer.format
-    and @detector == packer.detector
     and @input.end == system.no_limit
     and @input.position() == saved.size_after(@pieces)
     and @seal == packer.seal
-    and packer.exposure.is_in_step_with(@exposure)
+    and packer.coder.is_in_step_with(@coder)
 }
 
 pub fn Unpacking.open(path: Path?, lists_rays: Bool = false) -> Unpacking {
@@ -189,14 +172,8 @@ fn Unpacking.start(take reader: io.Reader, lists_rays: Bool) -> Unpacking {
   }
 
   input.skip(framing.header_bytes)
-  Unpacking {
-    input,
-    format: header.format,
-    detector: header.detector,
-    lists_rays,
-    exposure: Exposure(header.detector, lists_rays: lists_rays),
-    seal: header.seal,
-  }
+  proof coder.coders_start_in_step(header.format, header.detector, lists_rays)
+  Unpacking { input, coder: Coder(header.format, header.detector, lists_rays), seal: header.seal }
 }
 
 // Whether this record is the next thing in the file.
@@ -220,9 +197,9 @@ pub fn Unpacking.next(edit self) -> Unpacked {
   claim never uses files except [files.read]
   claim @input.name == old @input.name
 
-  // Whatever the input is, a read is only given if the exposure accepted it.
+  // Whatever the input is, a read is only given if the coder accepted it as one.
   claim if succeeds and result is :read(bytes) {
-    any Exposure.unpack(_, _) returned some(accepted) { bytes == @format.store(accepted) }
+    any Coder.unpack(_, kind, _) returned accepted { kind is not :verbatim and accepted == bytes }
   }
 
   // A file only passes for whole if all that's left of it is a well-sealed end record.
@@ -271,7 +248,7 @@ pub fn Unpacking.next(edit self) -> Unpacked {
   loop {
     invariant @input.name == old @input.name and @input.end == old @input.end
     invariant @input.position() == (old @input).position()
-    invariant @seal == old @seal and @reads == old @reads and @exposure == old @exposure
+    invariant @seal == old @seal and @reads == old @reads and @coder == old @coder
     invariant every file: List<u8>, written: Written {
       if io.holds(@input.name, file) and (old self).has_next(file, written) {
         wanted <= written.bytes.size
@@ -283,7 +260,6 @@ pub fn Unpacking.next(edit self) -> Unpacked {
       :needs(size) => wanted = size
       :damaged => fail Problem.damaged(@reads)
       :whole(record) => {
-        if not record.kind.is_used_by(@format) { fail Problem.damaged(@reads) }
         @seal = record.seal
         size = record.size()
         if record.kind is :end {
@@ -293,18 +269,41 @@ pub fn Unpacking.next(edit self) -> Unpacked {
           return :end(unfinished)
         }
 
-        if record.kind is :first_read { @exposure = Exposure(@detector, lists_rays: @lists_rays) }
-        unpacked: Unpacked = if record.kind is :verbatim {
-          :verbatim(copy record.contents)
-        } else {
-          raw = @exposure.unpack(record.contents) else fail Problem.damaged(@reads)
-          @reads += 1
-          :read(@format.store(raw))
+        kind = record.kind
+        spec before = @coder
+        unpacked = @coder.unpack(kind, record.contents)
+        prove every file: List<u8>, saved: Saved {
+          if io.holds(@input.name, file)
+              and saved.begins(file)
+              and (old self).is_within(saved)
+              and saved.pieces.get(@pieces) is some(piece) {
+            kind == piece.record.kind
+              and unpacked == piece.original
+              and piece.coder.is_in_step_with(@coder)
+          }
+        } by {
+          if saved.pieces.get(@pieces) is some(piece) {
+            prove piece.follows(saved.packer_after(@pieces))
+            prove kind == piece.record.kind and record.contents == piece.record.contents
+            coder.piece_is_restored(
+              saved.packer_after(@pieces).coder,
+              piece.original,
+              piece.coder,
+              before,
+              kind,
+              record.contents,
+              unpacked,
+              @coder,
+            )
+          }
         }
 
+        original = unpacked else fail Problem.damaged(@reads)
         @input.skip(size)
         @pieces += 1
-        return unpacked
+        if kind is :verbatim { return :verbatim(original) }
+        @reads += 1
+        return :read(original)
       }
     }
   }

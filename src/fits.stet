@@ -1,7 +1,7 @@
 // Finds the cube in a FITS file. The file is a series of units, and each is a header of 80-byte
 // cards and then its data. Both are padded to whole blocks.
 
-must only panic explicitly
+must not panic
 
 import ./detector { Detector, Extent }
 

@@ -164,7 +164,7 @@ fn list_rays(packed: Path?) {
     }
 
     var lines = ""
-    for ray in unpacking.exposure.rays() {
+    for ray in unpacking.coder.exposure.rays() {
       lines.add("{unpacking.reads - 1},{ray.x},{ray.y},{ray.step}\n")
     }
 

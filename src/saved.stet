@@ -1,40 +1,28 @@
 // What it means for a file to hold complete pieces of the original. Only proofs use this.
 
-import ./detector { Detector }
-import ./exposure { Exposure }
-import ./format { Format }
+import ./coder { Coder }
 import ./framing { Header, Seal, Written }
 
 // What the packer has between two pieces.
-pub spec data Packer { format: Format, detector: Detector, exposure: Exposure, seal: Seal }
+pub spec data Packer { coder: Coder, seal: Seal }
 
 // A piece of the original file, the record that it was saved as, and what the packer had afterward.
-// If it's a read, `raw` has its counts.
-pub spec data SavedPiece { original: List<u8>, raw: List<u8>, record: Written, exposure: Exposure }
+pub spec data SavedPiece { original: List<u8>, record: Written, coder: Coder }
+
+pub spec fn SavedPiece.packer(self) -> Packer { Packer { coder: @coder, seal: @record.seal } }
 
 pub spec fn SavedPiece.follows(self, before: Packer) -> Bool {
-  @record.follows(before.seal) and @record.kind.is_used_by(before.format) and match @record.kind {
-    :read => @is_packed_by(before.exposure, before.format)
-    :first_read => @is_packed_by(Exposure(before.detector), before.format)
-    :verbatim => @record.contents == @original and @exposure == before.exposure
-    :end => false
-  }
-}
-
-pub spec fn SavedPiece.is_packed_by(self, exposure: Exposure, format: Format) -> Bool {
-  format.stores(@raw, @original) and exposure.packs(@raw, @record.contents, @exposure)
+  @record.kind is not :end
+    and @record.follows(before.seal)
+    and before.coder.packs(@record.kind, @original, @record.contents, @coder)
 }
 
 // A header, and the pieces that were saved after it.
 pub spec data Saved { header: Header, pieces: List<SavedPiece> }
 
 pub spec fn Saved.packer_after(self, count: Int) -> Packer {
-  (format, detector) = (@header.format, @header.detector)
-  if @pieces.get(count - 1) is some(piece) {
-    Packer { format, detector, exposure: piece.exposure, seal: piece.record.seal }
-  } else {
-    Packer { format, detector, exposure: Exposure(detector), seal: @header.seal }
-  }
+  if @pieces.get(count - 1) is some(piece) { return piece.packer() }
+  Packer { coder: Coder(@header.format, @header.detector), seal: @header.seal }
 }
 
 // How many of the first pieces are reads.
