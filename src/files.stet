@@ -40,7 +40,12 @@ fn Output.sync(self) {
 
 // Each piece is on the disk by the time that `add` returns, since the exposure may end in a crash
 // or a power cut.
-pub type Packing { output: Output, coder: Coder, seal: Seal }
+pub type Packing {
+  output: Output,
+  coder: Coder,
+  seal: Seal,
+  pub readonly taken: Size = 0,  // how many of the original's bytes have been saved
+}
 
 spec fn Packing.packer(self) -> Packer { Packer { coder: @coder, seal: @seal } }
 
@@ -77,12 +82,14 @@ pub fn Packing.add(edit self, kind: Kind, original: [u8]) {
     }
   }
 
+  claim if succeeds { @taken == old @taken + original.size }
   claim if succeeds and @output.file is not none {
     after io.File.add returned _ { io.File.sync returned _ }
   }
 
   contents = @coder.pack(kind, original)
   @add_record(kind, contents)
+  @taken += original.size
   prove every Output.add(_, bytes) returned _ {
     record = Written { kind, contents, seal: @seal, bytes }
     SavedPiece { original, record, coder: @coder }.follows((old self).packer())

@@ -77,6 +77,16 @@ fn pack(raw: Path?, packed: Path?, shape: Shape) {
 
   claim if succeeds { Packing.finish returned _ }
 
+  // The end has all the bytes that the pieces left, up to the end of the input.
+  claim before Packing.finish(so_far, rest) {
+    last io.Reader.fill(reader, _) returned _
+      and reader.position() == so_far.taken
+      and reader.buffered() == rest
+  }
+
+  // A FITS file that's refused leaves no output.
+  claim before Packing.create(_, _, _) { not shape.fits or find_cube returned _ }
+
   var input = RawInput.open(raw)
   plan: Plan = if shape.detector() is some(detector) {
     :raw(detector)
@@ -88,6 +98,8 @@ fn pack(raw: Path?, packed: Path?, shape: Shape) {
   var packing =
     tasks.uncanceled(forever, () => Packing.create(packed, plan.format(), plan.detector()))
   loop {
+    invariant packing.taken == input.reader.position()
+
     at = input.reader.position()
     piece = plan.piece_at(at)
     buffered = input.fill(piece.size, saved: plan.reads_before(at)) catch io.Error(e) {
@@ -120,7 +132,25 @@ fn find_cube(edit input: RawInput, channels: Extent) -> Cube {
 }
 
 fn save_buffered_pieces(edit input: io.Reader, edit packing: Packing, plan: Plan) {
+  proved require packing.taken == input.position()
+
+  // The pieces are the input's bytes in order, cut as the plan says, and none is skipped unsaved.
+  claim before Packing.add(so_far, kind, bytes) {
+    start = so_far.taken - (old input).position()
+    piece = plan.piece_at(so_far.taken)
+    kind == piece.kind
+      and bytes.size == piece.size
+      and (old input).buffered().slice(start, start + bytes.size) == bytes
+  }
+
+  claim if succeeds { packing.taken == input.position() }
+
   loop {
+    invariant packing.taken == input.position()
+    invariant (old input).buffered()
+        .slice(input.position() - (old input).position(), (old input).buffered().size)
+      == input.buffered()
+
     piece = plan.piece_at(input.position())
     if input.buffered().size < piece.size { return }
     tasks.uncanceled(forever, () => packing.add(piece.kind, input.buffered()[..piece.size]))

@@ -25,6 +25,30 @@ pub fn Plan.detector(self) -> Detector {
 
 // The piece that begins at this offset in the input.
 pub fn Plan.piece_at(self, at: Size) -> Piece {
+  claim if self is :raw(detector) {
+    result.kind is :read and result.size == detector.read_bytes()
+  }
+
+  // Each read of a cube is a piece, and it starts afresh just if it's the first of its ramp.
+  claim every ramp: Size, read: Size {
+    if self is :fits(cube)
+        and ramp < cube.ramps
+        and read < cube.ramp_reads
+        and at == cube.start + (ramp * cube.ramp_reads + read) * cube.detector.read_bytes() {
+      result.size == cube.detector.read_bytes()
+        and if read == 0 { result.kind is :first_read } else { result.kind is :read }
+    }
+  }
+
+  // Nothing else is taken for counts, and the headers end where the first read begins.
+  claim if self is :fits(cube) {
+    (result.kind is :verbatim)
+        == not (cube.start
+          <= at
+          < cube.start + cube.ramps * cube.ramp_reads * cube.detector.read_bytes())
+      and if at < cube.start { at + result.size == cube.start }
+  }
+
   size = @detector().read_bytes()
   :fits(cube) = self else return Piece { kind: :read, size }
   if at < cube.start { return Piece { kind: :verbatim, size: cube.start - at } }
