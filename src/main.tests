@@ -9,6 +9,7 @@ import ./fits_files { card, extension, filler, header_of, padded, primary, size_
 import ./framing
 
 const version1: [u8] = embed "samples/version1.ramp"
+const version2: [u8] = embed "samples/version2.ramp"
 
 const shape = "--width 16 --height 4 --channels 2"
 const read_bytes = 16 * 4 * 2
@@ -494,6 +495,14 @@ test "a file in version 1 of the format is restored" with scenarios {
   with_exposure(() => {
     expect run_command("unpack - restored", input: version1) == CommandResult {}
     expect contents("restored").size == 15120 and crc.crc32(0, contents("restored")) == 0x4af665d5
+  })
+}
+
+// This has two ramps, and some bytes after them.
+test "a file in version 2 of the format is restored" with scenarios {
+  scenarios.run(main, autostart: false, () => {
+    expect run_command("unpack - restored", input: version2) == CommandResult {}
+    expect contents("restored").size == 4423 and crc.crc32(0, contents("restored")) == 0x1f077204
   })
 }
 
