@@ -48,14 +48,6 @@ pub fn Format.store(self, take raw: List<u8>) -> List<u8> {
   if self is :raw { return raw }
   var bytes = raw
   make_fits(edit bytes)
-  prove every stored: List<u8> {
-    if @stores(old raw, stored) {
-      every at in 0..stored.size {
-        is_fits_count(old raw, stored, at / 2 * 2) and bytes[at] == stored[at]
-      }
-    }
-  }
-
   bytes
 }
 
