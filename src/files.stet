@@ -231,6 +231,7 @@ pub fn Unpacking.next(edit self) -> Unpacked {
         or if saved.pieces.get(old @pieces) is some(piece) {
           succeeds
             and result is not :end(_)
+            and (result is :read(_)) == (piece.record.kind is not :verbatim)
             and result.bytes() == piece.original
             and @pieces == old @pieces + 1
             and @is_within(saved)
