@@ -1,7 +1,7 @@
 # Notes
 
 ## Open questions
-1. If a FITS file is written over while it's being packed, what `unpack` writes may mix old bytes with new, so it needn't be the beginning of either file. That's how a raw file acts, as the ticket asks, and both commands fail. Is that an acceptable exception to rule 11?
+1. With `--reads N`, should a regular file that only grows past its first N reads be accepted, as when a controller appends idle reads to it? The ticket has `pack` succeed once read N is saved, but rule 9 outranks it, so `pack` fails. Growth can't be told from growth with an overwrite.
 
 ## Rules that must always hold
 1. Every read of every pixel comes back exactly as it went in, whatever the counts were.
@@ -14,17 +14,21 @@
 8. A packed file only gets memory for the pixels that it really holds, and for 16 bands more, whatever its header claims.
 9. If an input file's size or modification time changes while it's being read, `pack` doesn't succeed, and its output never passes for a whole exposure.
 10. Every complete read that was saved before such a failure can be unpacked.
-11. What `unpack` writes of a FITS file is always the beginning of the original, and when it exits with 0, all of it.
+11. What `unpack` writes of a FITS file is always the beginning of the original, and when it exits with 0, all of it. The exception is a file that was written over while it was being packed. Then it may mix old bytes with new, as for a raw file, and both commands fail.
 12. Each ramp of a cube lists exactly the rays that it would as a raw file of its own.
 13. However a FITS exposure is stopped, every completed read can be unpacked, behind its headers.
+14. When `pack --reads N` succeeds, the packed file is byte for byte the one that the input's first N reads, or all of a shorter input, would give without the option.
+15. Once N reads have arrived, `pack --reads N` never waits for more input.
 
 ## Other rules
 - Without `--fits`, the input is a raw file and has no header, even if it looks like FITS.
 - The channels are all of one width. An array with another layout is still restored exactly, but packs less well.
 - A last read that was only partly sent is kept as it is, unless the raw file changed. `pack` warns and exits with 0, and `unpack` writes it after the complete reads. A wrong `--width` or `--height` usually shows up as this warning.
 - The width, the height and the number of channels are each from 1 to 65,535, and the width is a multiple of the channels.
-- After Ctrl-C, SIGTERM or SIGHUP, `pack` reads on from a pipe for up to half a second or 16 MiB, and saves every whole read that it has. The file then counts as one that stops early. A second Ctrl-C, or a minute's wait, kills it outright.
-- `pack` looks for a change once it has read the raw file, so it still saves every whole read up to the size at the start. But if the file is on standard input, and is partly read or open for writing too, it stops as soon as it sees one.
+- After Ctrl-C, SIGTERM or SIGHUP, `pack` reads on from a pipe for up to half a second or 16 MiB, and saves every whole read that it has. The file then counts as one that stops early, unless it has all that `--reads` asked for. Then it's whole, and `pack` exits with 0. A second Ctrl-C, or a minute's wait, kills it outright.
+- `--reads` takes any number up to 2^63 - 1. If the input ends sooner and partway through a read, `pack` gives both warnings.
+- Only a named regular file gets the warning that the rest was left out. A file on standard input doesn't.
+- `pack` looks for a change once it has read the raw file, or as much as `--reads` asks for, so it still saves every whole read of that, up to the size at the start. But if the file is on standard input, and is partly read or open for writing too, it stops as soon as it sees one.
 - On a system with no /dev/stdin, such a file is taken for a pipe, and a folder on standard input is only refused at its first read.
 - An output that already exists is refused, even a named pipe or a device, without waiting for the camera's header or first read. For those, use `-` and redirect.
 - Each read is forecast from those before it, so none after a damaged one can be restored.
