@@ -23,16 +23,20 @@ type Command =
   | rays(packed: cli.FileOrDash)                              // list the cosmic rays, as CSV
   | simulate(raw: cli.FileOrDash, Simulation)                 // make up a field of stars
 
+type ReadCount = Int where it >= 1
+
 data Shape {
   width: Extent?,        // pixels in a row, which a raw file needs
   height: Extent?,       // rows in a read, which a raw file needs
   channels: Extent = 1,  // readout channels, as strips of columns
+  reads: ReadCount?,     // finish after this many reads of a raw file, and leave out the rest
   fits: Bool,            // pack a FITS file, whose cube's header gives the width and the height
 }
   where fits or width is not none, "--width is needed",
     fits or height is not none, "--height is needed",
     not fits or width is none, "--width can't be given with --fits",
     not fits or height is none, "--height can't be given with --fits",
+    not fits or reads is none, "--reads can't be given with --fits",
     width is not some(columns) or columns % channels == 0,
     "--width has to be a multiple of --channels"
 
@@ -42,6 +46,9 @@ Shape is cli.Cli {}
 fn Shape.detector(self) -> Detector? {
   Detector { width: try @width, height: try @height, channels: @channels }
 }
+
+// How many bytes the reads that `--reads` asks for take. That can be more than an Int holds.
+fn Shape.limit(self) -> i128? { i128(try @reads) * (try @detector()).read_bytes() }
 
 data Simulation {
   width: Extent,         // pixels in a row
@@ -87,7 +94,7 @@ fn pack(raw: Path?, packed: Path?, shape: Shape) {
   // A FITS file that's refused leaves no output.
   claim before Packing.create(_, _, _) { not shape.fits or find_cube returned _ }
 
-  var input = RawInput.open(raw)
+  var input = RawInput.open(raw, shape.limit())
   plan: Plan = if shape.detector() is some(detector) {
     :raw(detector)
   } else {
@@ -105,21 +112,25 @@ fn pack(raw: Path?, packed: Path?, shape: Shape) {
     buffered = input.fill(piece.size, saved: plan.reads_before(at)) catch io.Error(e) {
       // Unlike part of a read, part of what follows the cube can be restored.
       if e.reason is :canceled and piece.kind is :verbatim {
-        tasks.uncanceled(forever, () => packing.add(:verbatim, input.reader.buffered()))
+        tasks.uncanceled(forever, () => packing.add(:verbatim, input.buffered()))
       }
 
       fail e
     }
 
     if buffered < piece.size { break }
-    save_buffered_pieces(edit input.reader, edit packing, plan)
+    save_buffered_pieces(edit input, edit packing, plan)
 
     // Reading a file never waits, so a signal would go unnoticed. The next `fill` acts on it.
     _ = tasks.yield_now()
   }
 
-  packing.finish(input.reader.buffered())
-  warn_if_short(plan, input.reader)
+  packing.finish(input.buffered())
+  if input.is_at_limit() {
+    if raw is not none { warn_if_left_out(input) }
+  } else {
+    warn_if_short(plan, input.reader, shape.reads)
+  }
 }
 
 // Leaves all that it has looked at in the input's buffer.
@@ -131,44 +142,60 @@ fn find_cube(edit input: RawInput, channels: Extent) -> Cube {
   }
 }
 
-fn save_buffered_pieces(edit input: io.Reader, edit packing: Packing, plan: Plan) {
-  proved require packing.taken == input.position()
+fn save_buffered_pieces(edit input: RawInput, edit packing: Packing, plan: Plan) {
+  proved require packing.taken == input.reader.position()
 
   // The pieces are the input's bytes in order, cut as the plan says, and none is skipped unsaved.
   claim before Packing.add(so_far, kind, bytes) {
-    start = so_far.taken - (old input).position()
+    start = so_far.taken - (old input).reader.position()
     piece = plan.piece_at(so_far.taken)
     kind == piece.kind
       and bytes.size == piece.size
       and (old input).buffered().slice(start, start + bytes.size) == bytes
   }
 
-  claim if succeeds { packing.taken == input.position() }
+  claim if succeeds { packing.taken == input.reader.position() }
 
   loop {
-    invariant packing.taken == input.position()
+    invariant packing.taken == input.reader.position()
     invariant (old input).buffered()
-        .slice(input.position() - (old input).position(), (old input).buffered().size)
+        .slice(input.reader.position() - (old input).reader.position(), (old input).buffered().size)
       == input.buffered()
 
-    piece = plan.piece_at(input.position())
+    piece = plan.piece_at(input.reader.position())
     if input.buffered().size < piece.size { return }
     tasks.uncanceled(forever, () => packing.add(piece.kind, input.buffered()[..piece.size]))
-    input.skip(piece.size)
+    input.reader.skip(piece.size)
+  }
+}
+
+fn warn_if_left_out(input: RawInput) {
+  opened = input.opened else return
+  taken = input.reader.position()
+  if opened.size > taken {
+    Log.line(
+      "rampack: the reads take {taken} of the file's {opened.size} bytes, and the rest was left out"
+    )
   }
 }
 
 // The input has ended, and what's in its buffer is less than a piece.
-fn warn_if_short(plan: Plan, input: io.Reader) {
+fn warn_if_short(plan: Plan, input: io.Reader, wanted_reads: ReadCount?) {
+  reads = plan.reads_before(input.position())
   match plan {
     :raw(detector) => {
       (unfinished, size) = (input.buffered().size, detector.read_bytes())
       if unfinished > 0 {
         Log.line("rampack: the last read has only {unfinished} of {size} bytes, which were kept")
       }
+
+      if wanted_reads is some(wanted) {
+        Log.line(
+          "rampack: the input ends early, with {reads} of {wanted} reads complete, and every byte was kept"
+        )
+      }
     }
     :fits(cube) => {
-      reads = plan.reads_before(input.position())
       if reads < cube.reads() {
         Log.line(
           "rampack: the cube ends early, with {reads} of {cube.reads()} reads complete, and every byte was kept"

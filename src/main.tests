@@ -320,6 +320,125 @@ test "pack succeeds just if its raw file stayed as it was, and says what it save
   })
 }
 
+const pair = "--width 2 --height 1"
+
+test "idle reads that follow the exposure in a pipe aren't packed" with scenarios {
+  scenarios.run(main, autostart: false, () => {
+    expect run_command("pack - idle.ramp {pair} --reads 2", input: "aAbAcAdAeAfAgAhAi")
+      == CommandResult {}
+    expect run_command("unpack idle.ramp -") == CommandResult { stdout: "aAbAcAdA" }
+  })
+}
+
+test "the rest of a named file is left out with a warning, and so are its rays" with scenarios {
+  scenarios.run(main, autostart: false, () => {
+    write_file("hits.raw", `@ @ B B D D F F H H J J L L N N P P R R T$T V$V X$X Z$Z$\$\$^$^$`)
+    expect run_command("pack hits.raw hits.ramp {pair} --reads 13") == CommandResult {
+      stderr: "rampack: the reads take 52 of the file's 64 bytes, and the rest was left out\n",
+    }
+
+    expect run_command("rays hits.ramp") == CommandResult { stdout: "read,x,y,step\n10,0,0,1024\n" }
+  })
+}
+
+// 2^62 reads of 4 bytes would wrap around to none at all.
+test "an input with fewer reads than were asked for is kept, with a warning" with scenarios {
+  reads = each(4, 1 << 62, Int.max_value())
+  scenarios.run(main, autostart: false, () => {
+    write_file("short.raw", "aAbAcAdAeAfA")
+    expect run_command("pack short.raw short.ramp {pair} --reads {reads}") == CommandResult {
+      stderr: "rampack: the input ends early, with 3 of {reads} reads complete, and every byte was kept\n",
+    }
+
+    expect run_command("unpack short.ramp -") == CommandResult { stdout: "aAbAcAdAeAfA" }
+  })
+}
+
+test "--reads needs a whole number from 1 up, and a raw file" with scenarios {
+  wrong = each("0", "-1", "1.5", "1e3", "two", "")
+  scenarios.run(main, autostart: false, () => {
+    refused = run_command("pack - out {pair} --reads {wrong}", input: "aAbA")
+    expect refused.exit_code == 2 and refused.stdout == "" and refused.stderr.contains("--reads")
+    expect run_command("pack - out --fits --reads 2") == CommandResult {
+      exit_code: 2,
+      stderr: "rampack: --reads can't be given with --fits (see --help)\n",
+    }
+
+    expect read_file_bytes("out") is none
+  })
+}
+
+test "--reads gives the file that the first reads would alone, however long the input is"
+    with scenarios {
+  (reads, size, is_named) = (each(1..=3), each(0..=14), each(true, false))
+  scenarios.run(main, autostart: false, () => {
+    raw = "aAbAcAdAeAfAgA".bytes[..size]
+    write_file("raw", raw)
+    alone = run_command("pack - alone {pair}", input: raw.first_items(4 * reads))
+    var warnings = copy alone.stderr
+    if size < 4 * reads {
+      warnings.add("rampack: the input ends early, with {size / 4} of {reads} reads complete, ")
+      warnings.add("and every byte was kept\n")
+    } else if size > 4 * reads and is_named {
+      warnings.add("rampack: the reads take {4 * reads} of the file's {size} bytes, ")
+      warnings.add("and the rest was left out\n")
+    }
+
+    source = if is_named { "raw" } else { "-" }
+    expect run_command("pack {source} first {pair} --reads {reads}", input: raw)
+      == CommandResult { stderr: warnings }
+    expect contents("first") == contents("alone")
+  })
+}
+
+test "the packer finishes with the last read's last byte, though the pipe stays open"
+    with scenarios {
+  idle_bytes = each(0, 1, read_bytes, 3 * read_bytes + 7)
+  with_exposure(() => {
+    (raw, packed) = (contents("raw"), contents("packed"))
+    packer = start_command("pack - live {shape} --reads 5")
+    packer.type_bytes(raw[..raw.size - 1])
+    expect packer.wait_for_exit(1m) is none
+    packer.type_bytes(concat([raw.last_items(1), raw[..idle_bytes]]))
+    expect packer.wait_for_exit(100ms) == 0 and packer.stderr() == ""
+    scenarios.power_loss()
+    expect contents("live") == packed
+  })
+}
+
+type ReadsWanted = Int where 1 <= it <= long_reads
+
+// The change may come after the last read has been saved, and may only touch what follows it.
+test "with --reads too, pack succeeds just if its raw file stayed as it was" (
+  meddling: Meddling,
+  reads: ReadsWanted,
+  moment: ReadsSaved,
+) with scenarios {
+  scenarios.run(main, autostart: false, () => {
+    raw = List.filled_by(long_reads * read_bytes, i => u8(i % 251))
+    write_file("raw", raw)
+    packer = pack_slowly(min(moment, reads), "{shape} --reads {reads}")
+    is_changed = meddling.apply()
+    exit_code = packer.wait_for_exit(1m)
+    (unpack_code, restored) = unpacked("live")
+    if not is_changed {
+      expect exit_code == 0 and unpack_code == 0 and restored == raw[..reads * read_bytes]
+      return
+    }
+
+    expect exit_code == 1 and unpack_code == 3
+    saved = restored.size / read_bytes
+    count = if saved == 1 { "1 read was" } else { "{saved} reads were" }
+    expect packer.stderr()
+      == "rampack: the raw file changed while it was being packed, and {count} saved\n"
+
+    now = contents("raw")
+    expect restored.size % read_bytes == 0
+    expect min(max(moment, now.size / read_bytes), reads) <= saved <= reads
+    expect restored == raw[..restored.size] or restored == now.first_items(restored.size)
+  })
+}
+
 test "a file that's cut at any byte gives the reads before the cut" with scenarios {
   set_time_limit(120s)
   with_exposure(() => {
@@ -415,7 +534,6 @@ test "an input that can't be used leaves no output" with scenarios {
 
 test "a folder that's given as the raw file doesn't block the retry" with scenarios {
   scenarios.run(main, autostart: false, () => {
-    pair = "--width 2 --height 1"
     is_folder = CommandResult { exit_code: 1, stderr: "rampack: \"night\": it's a folder\n" }
     write_file("night/first.raw", "@ A @$A$@(A(")
     write_file("night/second.raw", "B0C0B4C4B8C")

@@ -8,18 +8,20 @@ import tasks
 const backlog_wait = 500ms
 const max_backlog_bytes = 16 << 20
 
-// `opened` is how a regular file was at the start, and is none for a pipe or a device.
+// `opened` is how a regular file was at the start, and is none for a pipe or a device. The
+// input ends after `limit` bytes, whatever follows them.
 pub type RawInput {
   pub reader: io.Reader,
   file: io.File?,
-  opened: io.Stat?,
+  pub readonly opened: io.Stat?,
+  pub readonly limit: i128?,
   is_stopped: Bool = false,
 }
 
 // This leads to the very file that standard input reads, even once it's renamed or deleted.
 const stdin_path: Path = "/dev/stdin"
 
-pub fn RawInput.open(path: Path?) -> RawInput {
+pub fn RawInput.open(path: Path?, limit: i128? = none) -> RawInput {
   // `open_stdin` is the last resort. It misses a file that's partly read or writable, and it uses
   // up the input, which would leave nothing for the next try if the output is refused.
   file: io.File? = if path is some(named) {
@@ -35,11 +37,24 @@ pub fn RawInput.open(path: Path?) -> RawInput {
 
   // A folder opens, and would only fail at its first read, after the output has been created.
   if stat?.kind == :folder { fail io.Error { path: reader.name, reason: :is_folder } }
-  RawInput { reader, file, opened: if stat?.kind == :file { stat } else { none } }
+  RawInput { reader, file, opened: if stat?.kind == :file { stat } else { none }, limit }
 }
 
 fn stat_input(file: io.File?) -> io.Stat? {
   if file is some(open) { open.stat() } else { io.stat(stdin_path) }
+}
+
+pub fn RawInput.is_at_limit(self) -> Bool { @limit is some(limit) and @reader.position() == limit }
+
+// How many of the next `count` bytes come before the limit.
+fn RawInput.within_limit(self, count: Size) -> Size {
+  limit = @limit else return count
+  Int(min(i128(count), limit - @reader.position()))
+}
+
+// The reader may have read past the limit, and this leaves that out.
+pub fn RawInput.buffered(self) -> [u8] {
+  @reader.buffered()[..@within_limit(@reader.buffered().size)]
 }
 
 // Buffers the bytes that are wanted, and returns how many are buffered. Fewer is the end of the
@@ -54,12 +69,14 @@ pub fn RawInput.fill(edit self, wanted: Size, saved: Int) -> Int {
   }
 
   if @is_stopped { return @fill_from_backlog(wanted) }
-  buffered = @reader.fill(wanted) catch e {
+  _ = @reader.fill(@within_limit(wanted)) catch e {
     @fail_if_changed(saved)
     if e.reason is not :canceled { fail e }
     @stop()
     return @fill_from_backlog(wanted)
   }
+
+  buffered = @buffered().size
 
   // The reader takes a partly read or writable standard input for a stream, and would follow it
   // past its size at the start. So that's looked at each time.
@@ -79,7 +96,7 @@ fn RawInput.stop(edit self) {
 
 // Running out isn't the end of the input, since the camera may have had more.
 fn RawInput.fill_from_backlog(self, wanted: Size) -> Int {
-  buffered = @reader.buffered().size
+  buffered = @buffered().size
   if buffered < wanted { fail io.Error { path: @reader.name, reason: :canceled } }
   buffered
 }
