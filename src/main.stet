@@ -68,15 +68,17 @@ const exit_stopped_early = 3
 const stop_grace = 60s
 
 // Ctrl-C mustn't lose a read that has already arrived, so it takes effect at the next wait for
-// input. The file then has no end record, since the input may have had more.
+// input. The file then has no end record, since the input may have had more. But once it has
+// all that `--reads` asked for, there's nothing left to stop.
 fn pack_until_stopped(raw: Path?, packed: Path?, shape: Shape) {
-  (_, received) =
+  (has_reached_limit, received) =
     sockets.until_signal([:int, :term, :hup], stop_grace, () => pack(raw, packed, shape))
 
-  if received is some(signal) { Signals.exit_with_signal(signal) }
+  if received is some(signal) and not has_reached_limit { Signals.exit_with_signal(signal) }
 }
 
-fn pack(raw: Path?, packed: Path?, shape: Shape) {
+// Returns whether it saved as many reads as `--reads` asked for.
+fn pack(raw: Path?, packed: Path?, shape: Shape) -> Bool {
   // It only writes the end, or succeeds, once the input has ended, which a changed file never does.
   claim before Packing.finish(_, _) {
     last RawInput.fill(_, wanted, _) returned buffered and buffered < wanted
@@ -125,12 +127,15 @@ fn pack(raw: Path?, packed: Path?, shape: Shape) {
     _ = tasks.yield_now()
   }
 
-  packing.finish(input.buffered())
   if input.is_at_limit() {
+    tasks.uncanceled(forever, () => packing.finish([]))
     if raw is not none { warn_if_left_out(input) }
-  } else {
-    warn_if_short(plan, input.reader, shape.reads)
+    return true
   }
+
+  packing.finish(input.buffered())
+  warn_if_short(plan, input.reader, shape.reads)
+  false
 }
 
 // Leaves all that it has looked at in the input's buffer.

@@ -406,6 +406,77 @@ test "the packer finishes with the last read's last byte, though the pipe stays 
   })
 }
 
+// The packer may be saving its header, a read or the end, and the reads may still be in the pipe.
+test "a request to stop doesn't spoil an exposure whose reads have all been sent" (pause_ms: u8)
+    with scenarios {
+  signal: unix.SignalKind = each(:int, :term, :hup)
+  with_exposure(() => {
+    (raw, packed) = (contents("raw"), contents("packed"))
+    scenarios.set_disk_fault(:slow(100ms))
+    packer = start_command("pack - live {shape} --reads 5")
+    scenarios.wait(20ms)
+    packer.type_bytes(raw + raw)
+    scenarios.wait(Duration.from_ms(6 * Int(pause_ms)))
+    packer.signal(signal)
+    expect packer.wait_for_exit(5s) == 0
+    scenarios.power_loss()
+    scenarios.set_disk_fault(:ok)
+    expect contents("live") == packed
+  })
+}
+
+test "after a request to stop, the packer waits for the last read and no longer" with scenarios {
+  with_exposure(() => {
+    raw = contents("raw")
+    packer = start_command("pack - live {shape} --reads 5")
+    early = each(0, raw.size - 1)
+    packer.type_bytes(raw[..early])
+    scenarios.wait(1s)
+    packer.signal(:int)
+    scenarios.wait(100ms)
+    packer.type_bytes(raw[early..])
+    expect packer.wait_for_exit(100ms) == 0
+    expect contents("live") == contents("packed")
+  })
+}
+
+test "a request to stop before the last read is whole acts as it does without --reads"
+    with scenarios {
+  camera_stops_after: Duration = each(0s, 20ms, 2s)
+  with_exposure(() => {
+    raw = contents("raw")
+    for output in ["plain", "live --reads 5"] {
+      packer = start_command("pack - {output} {shape}")
+      packer.type_bytes(raw[..raw.size - 1])
+      scenarios.wait(1s)
+      packer.signal(:int)
+      if camera_stops_after > 0s { scenarios.wait(camera_stops_after) }
+      packer.close_input()
+      expect packer.wait_for_exit(5s) == 130
+    }
+
+    expect contents("live") == contents("plain")
+
+    // In a tie, the end of the input is seen first, and every byte is kept.
+    kept = if camera_stops_after > 0s { (3, 4 * read_bytes) } else { (0, raw.size - 1) }
+    expect unpacked("live") == (kept.0, copy raw[..kept.1])
+  })
+}
+
+test "after a request to stop, a named file's last read ends it, unless the file has changed"
+    with scenarios {
+  is_changed = each(true, false)
+  with_exposure(() => {
+    raw = contents("raw")
+    packer = pack_slowly(each(2, 3), "{shape} --reads 3")
+    if is_changed { write_file("raw", raw + raw) }
+    packer.signal(:term)
+    expect packer.wait_for_exit(1m) == if is_changed { 143 } else { 0 }
+    expect packer.stderr().contains(if is_changed { "changed" } else { "left out" })
+    expect unpacked("live") == (if is_changed { 3 } else { 0 }, copy raw[..3 * read_bytes])
+  })
+}
+
 type ReadsWanted = Int where 1 <= it <= long_reads
 
 // The change may come after the last read has been saved, and may only touch what follows it.

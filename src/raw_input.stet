@@ -60,12 +60,18 @@ pub fn RawInput.buffered(self) -> [u8] {
 // Buffers the bytes that are wanted, and returns how many are buffered. Fewer is the end of the
 // input. A file that has changed fails in place of ending, and its message counts the `saved`
 // reads. Once the task is canceled, this gives what had already arrived, and then fails with
-// `canceled`.
+// `canceled`, unless it has reached the limit.
 pub fn RawInput.fill(edit self, wanted: Size, saved: Int) -> Int {
   // A regular file only ends if, after its last bytes were read, it was seen to be as it was.
   claim @opened == old @opened
   claim if succeeds and result < wanted and @opened is some(opened) {
     after io.Reader.fill returned _ { was_seen_as(opened) }
+  }
+
+  // With nothing left to read, a request to stop has nothing to cut short.
+  if @is_at_limit() {
+    tasks.uncanceled(forever, () => @fail_if_changed(saved))
+    return 0
   }
 
   if @is_stopped { return @fill_from_backlog(wanted) }
@@ -88,7 +94,7 @@ pub fn RawInput.fill(edit self, wanted: Size, saved: Int) -> Int {
 fn RawInput.stop(edit self) {
   @is_stopped = true
   if @opened is not none { return }
-  wanted = @reader.buffered().size + max_backlog_bytes
+  wanted = @within_limit(@reader.buffered().size + max_backlog_bytes)
 
   // This usually runs out of time. However it ends, what it got is worth saving.
   _ = tasks.uncanceled(backlog_wait, () => @reader.fill(wanted)) catch io.Error { .. } {}
