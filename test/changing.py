@@ -90,6 +90,25 @@ for source, unfinished in itertools.product(sources, [b"", b"half a read"]):
         assert (exit_code, restored.returncode) == (0, 0), case
         assert restored.stdout == exposure + unfinished, case
 
+# With --reads, the packer doesn't reach the file's end, and still has to see a change.
+wanted = 30
+for source in sources:
+    options = [*shape, "--reads", str(wanted)]
+    for name, action in changes.items():
+        exit_code, message, restored = pack_during(action, source, b"", options)
+        saved = len(restored.stdout) // read_bytes
+        case = (name, source, exit_code, message, restored.returncode, saved)
+        assert (exit_code, restored.returncode) == (1, 3) and saved <= wanted, case
+        assert message.endswith(f"being packed, and {saved} reads were saved\n"), case
+        assert restored.stdout == exposure[: saved * read_bytes], case
+
+    for name, action in harmless.items():
+        exit_code, message, restored = pack_during(action, source, b"", options)
+        case = (name, source, exit_code, message, restored.returncode)
+        assert (exit_code, restored.returncode) == (0, 0), case
+        assert ("left out" in message) == (source[0] == "raw"), case
+        assert restored.stdout == exposure[: wanted * read_bytes], case
+
 # As a FITS file, the exposure has just one small read, so the packer is past its cube.
 cards = ["SIMPLE  = T", "BITPIX  = 16", "NAXIS   = 3", "NAXIS1  = 8", "NAXIS2  = 8", "NAXIS3  = 1", "END"]
 exposure = "".join(card.ljust(80) for card in cards).ljust(2880).encode() + exposure * 3

@@ -25,7 +25,13 @@ memory=$(peak_memory "$PROGRAM" rays packed)
 
 hundredths=$(($(wc -c < packed) * 1600 / $(wc -c < raw)))
 [ "$hundredths" -lt 545 ] || { echo "a count took $hundredths hundredths of a bit"; exit 1; }
-rm raw packed restored
+
+# Another 4 GiB follows the exposure.
+python3 -c 'import os; os.truncate("raw", os.path.getsize("raw") + (4 << 30))'
+memory=$(peak_memory "$PROGRAM" pack raw first $shape --reads 60)
+[ "$memory" -lt 128 ] || { echo "pack --reads used $memory MiB"; exit 1; }
+cmp packed first
+rm raw packed restored first
 
 for shape in \
   '--width 1 --height 1' \
