@@ -50,6 +50,8 @@ fn Shape.detector(self) -> Detector? {
 // How many bytes the reads that `--reads` asks for take. That can be more than an Int holds.
 fn Shape.limit(self) -> i128? { i128(try @reads) * (try @detector()).read_bytes() }
 
+spec fn Shape.asked_bytes(self) -> Int? { (try @reads) * (try @width) * (try @height) * 2 }
+
 data Simulation {
   width: Extent,         // pixels in a row
   height: Extent,        // rows in a read
@@ -86,11 +88,21 @@ fn pack(raw: Path?, packed: Path?, shape: Shape) -> Bool {
 
   claim if succeeds { Packing.finish returned _ }
 
-  // The end has all the bytes that the pieces left, up to the end of the input.
+  // The end has all the bytes that the pieces left, up to the end of the input. After the last read
+  // that was asked for, it has none.
   claim before Packing.finish(so_far, rest) {
-    last io.Reader.fill(reader, _) returned _
-      and reader.position() == so_far.taken
-      and reader.buffered() == rest
+    if shape.asked_bytes() is some(asked) and so_far.taken + rest.size >= asked {
+      so_far.taken == asked and rest.is_empty()
+    } else {
+      last io.Reader.fill(reader, _) returned _
+        and reader.position() == so_far.taken
+        and reader.buffered() == rest
+    }
+  }
+
+  // It never waits for a byte that comes after the last read that was asked for.
+  claim before io.Reader.fill(reader, wanted) {
+    if shape.asked_bytes() is some(asked) { reader.position() + wanted <= asked }
   }
 
   // A FITS file that's refused leaves no output.
@@ -108,6 +120,8 @@ fn pack(raw: Path?, packed: Path?, shape: Shape) -> Bool {
     tasks.uncanceled(forever, () => Packing.create(packed, plan.format(), plan.detector()))
   loop {
     invariant packing.taken == input.reader.position()
+    invariant input.limit == shape.limit()
+    invariant is_between_reads(plan, packing.taken)
 
     at = input.reader.position()
     piece = plan.piece_at(at)
@@ -133,6 +147,18 @@ fn pack(raw: Path?, packed: Path?, shape: Shape) -> Bool {
     return true
   }
 
+  prove if shape.asked_bytes() is some(asked) { packing.taken + input.buffered().size < asked } by {
+    if shape.reads is some(reads) and shape.asked_bytes() is some(asked) {
+      size = plan.detector().read_bytes()
+      prove asked == reads * size
+      prove input.buffered().size < size
+      prove packing.taken < asked
+      prove packing.taken == packing.taken / size * size
+      prove packing.taken / size < reads
+      prove packing.taken + size <= asked
+    }
+  }
+
   packing.finish(input.buffered())
   warn_if_short(plan, input.reader, shape.reads)
   false
@@ -147,8 +173,13 @@ fn find_cube(edit input: RawInput, channels: Extent) -> Cube {
   }
 }
 
+// So a raw file's limit never falls inside a piece.
+spec fn is_between_reads(plan: Plan, at: Int) -> Bool {
+  plan is not :raw(detector) or at % detector.read_bytes() == 0
+}
+
 fn save_buffered_pieces(edit input: RawInput, edit packing: Packing, plan: Plan) {
-  proved require packing.taken == input.reader.position()
+  proved require packing.taken == input.reader.position() and is_between_reads(plan, packing.taken)
 
   // The pieces are the input's bytes in order, cut as the plan says, and none is skipped unsaved.
   claim before Packing.add(so_far, kind, bytes) {
@@ -156,16 +187,19 @@ fn save_buffered_pieces(edit input: RawInput, edit packing: Packing, plan: Plan)
     piece = plan.piece_at(so_far.taken)
     kind == piece.kind
       and bytes.size == piece.size
-      and (old input).buffered().slice(start, start + bytes.size) == bytes
+      and (old input).reader.buffered().slice(start, start + bytes.size) == bytes
   }
 
-  claim if succeeds { packing.taken == input.reader.position() }
+  claim if succeeds {
+    packing.taken == input.reader.position() and is_between_reads(plan, packing.taken)
+  }
 
   loop {
-    invariant packing.taken == input.reader.position()
-    invariant (old input).buffered()
-        .slice(input.reader.position() - (old input).reader.position(), (old input).buffered().size)
-      == input.buffered()
+    invariant packing.taken == input.reader.position() and is_between_reads(plan, packing.taken)
+    invariant (old input).reader.buffered().slice(
+      input.reader.position() - (old input).reader.position(),
+      (old input).reader.buffered().size,
+    ) == input.reader.buffered()
 
     piece = plan.piece_at(input.reader.position())
     if input.buffered().size < piece.size { return }

@@ -63,9 +63,9 @@ pub fn RawInput.buffered(self) -> [u8] {
 // `canceled`, unless it has reached the limit.
 pub fn RawInput.fill(edit self, wanted: Size, saved: Int) -> Int {
   // A regular file only ends if, after its last bytes were read, it was seen to be as it was.
-  claim @opened == old @opened
+  claim @opened == old @opened and @limit == old @limit
   claim if succeeds and result < wanted and @opened is some(opened) {
-    after io.Reader.fill returned _ { was_seen_as(opened) }
+    was_seen_as(opened) and after io.Reader.fill returned _ { was_seen_as(opened) }
   }
 
   // With nothing left to read, a request to stop has nothing to cut short.
