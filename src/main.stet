@@ -47,9 +47,10 @@ fn Shape.detector(self) -> Detector? {
   Detector { width: try @width, height: try @height, channels: @channels }
 }
 
-// How many bytes the reads that `--reads` asks for take. That can be more than an Int holds.
+// The size in bytes of the reads that `--reads` asks for, which can be more than an Int holds.
 fn Shape.limit(self) -> i128? { i128(try @reads) * (try @detector()).read_bytes() }
 
+// The same, worked out apart from the code, for claims.
 spec fn Shape.asked_bytes(self) -> Int? { (try @reads) * (try @width) * (try @height) * 2 }
 
 data Simulation {
@@ -147,18 +148,7 @@ fn pack(raw: Path?, packed: Path?, shape: Shape) -> Bool {
     return true
   }
 
-  prove if shape.asked_bytes() is some(asked) { packing.taken + input.buffered().size < asked } by {
-    if shape.reads is some(reads) and shape.asked_bytes() is some(asked) {
-      size = plan.detector().read_bytes()
-      prove asked == reads * size
-      prove input.buffered().size < size
-      prove packing.taken < asked
-      prove packing.taken == packing.taken / size * size
-      prove packing.taken / size < reads
-      prove packing.taken + size <= asked
-    }
-  }
-
+  proof a_whole_read_is_left(packing.taken, shape.reads else 0, plan.detector().read_bytes())
   packing.finish(input.buffered())
   warn_if_short(plan, input.reader, shape.reads)
   false
@@ -173,9 +163,14 @@ fn find_cube(edit input: RawInput, channels: Extent) -> Cube {
   }
 }
 
-// So a raw file's limit never falls inside a piece.
 spec fn is_between_reads(plan: Plan, at: Int) -> Bool {
   plan is not :raw(detector) or at % detector.read_bytes() == 0
+}
+
+// The limit never falls inside a read.
+proof fn a_whole_read_is_left(at: Int, reads: Int, size: Int) {
+  require size > 0
+  claim if at % size == 0 and at < reads * size { at + size <= reads * size }
 }
 
 fn save_buffered_pieces(edit input: RawInput, edit packing: Packing, plan: Plan) {

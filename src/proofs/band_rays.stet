@@ -105,5 +105,6 @@ proof fn row_is_watched(
     }
   }
 
+  // The earlier rows' rays still hold, and so do this row's.
   prove every ray in after.listed() { ray.y < y + 1 and start.is_borne_out(ray, after) }
 }
