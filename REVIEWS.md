@@ -72,4 +72,4 @@ Each of these slips, planted in a scratch copy, still passed `stet prove`. The p
 - `pack --reads` drains the pipe before it exits.
 - `Output.create` ignores the name, so nothing is synced.
 - `Pixel.step` is halved.
-- Every pixel's slope is forgotten in every read, so no ray is ever listed.
+- Slopes are forgotten even while the forecasts are good, and a pixel with no slope lists no ray.
