@@ -73,3 +73,86 @@ Each of these slips, planted in a scratch copy, still passed `stet prove`. The p
 - `Output.create` ignores the name, so nothing is synced.
 - `Pixel.step` is halved.
 - Slopes are forgotten even while the forecasts are good, and a pixel with no slope lists no ray.
+
+## 2027-01-09, second review, of 787cc45
+
+Three more bugs were found, again in what `rays` lists. None affects restoring, and none needs a dead row. The code hasn't changed, so bugs 1 and 2 are still open.
+
+This script, sky.py, makes the input for bugs 3 and 5. It writes 60 reads of a 128 × 128 field that gains 100 counts in each. It takes a defect, the read noise, and the size of 896 rays that it plants from read 30 on.
+
+```python
+import random, struct, sys
+defect, noise, step = sys.argv[1], int(sys.argv[2]), int(sys.argv[3])
+rng = random.Random(1)
+bias = [rng.gauss(10000, 300) for _ in range(128 * 128)]
+for read in range(60):
+    for y in range(128):
+        for x in range(128):
+            ray = step if y >= 16 and x % 16 == y % 16 and read >= 30 + (x + 7 * y) % 29 else 0
+            count = bias[128 * y + x] + 100 * read + ray + rng.gauss(0, noise)
+            if defect == "pixel" and (x, y) == (5, 8): count = 10000 + min(1000 * read, 4000)
+            if defect == "quarter" and x < 32 or defect == "half" and x < 64: count = 0
+            sys.stdout.buffer.write(struct.pack("<H", round(count)))
+```
+
+    list() { python3 sky.py "$@" | tmp/main pack - - --width 128 --height 128 --channels 4 | tmp/main rays -; }
+
+### Bug 3: one hot pixel that fills early hides real rays, and makes false ones, all over the array
+
+    list pixel 0 5000
+    list pixel 10 0
+
+The pixel at (5, 8) gains 1,000 counts in a read, and is full at 14,000 from read 4 on. All the others are healthy.
+
+**Right answer:** what the same field gives without that pixel. With no noise (`none 0 5000`), that's all 896 rays, each with a step of exactly 5,000. With noise and no rays (`none 10 0`), it's 13 lines. Rule 7 says "whatever other pixels do", and the noise is the same in both runs.
+
+**What it did:** with no noise, it **missed 86 of the 896 rays**, gave no warning and exited with 0. One is at (26, 122), whose counts in reads 37 to 42 are 14336, 14436, 14536, 19636, 19736 and 19836. The steps that it did list ran from 4,925 to 5,090. With noise and no rays, it listed **374**, in 116 rows, nearly all in reads 38 to 41.
+
+- README.md's reasons for a miss don't fit. A bend in the curve can cost "about half a read's gain", and these rays are 50 times the gain. The missed pixels' own counts have no other jump.
+- With the hot pixel at (5, 9), the answers are 896 and 13 again.
+- With both noise and rays (`pixel 10 5000`), it missed 6 and listed 386 false ones.
+- It grows with the array. In a like field of 2048 × 1024, one such pixel took the false rays from 1,705 to 29,351, and the missed ones from 0 to 85.
+- The packed file grows too, by 9% with noise, and ninefold without.
+
+### Bug 4: a healthy field under a bright sky lists thousands of false rays in its third read
+
+    shape='--width 2048 --height 2048 --channels 32'
+    tmp/main simulate - $shape --reads 4 --sky 200 | tmp/main pack - - $shape | tmp/main rays -
+
+**Right answer:** about 450 rays in read 2, as in read 3, which has 445. `simulate` plants about 420 in each read, at random places, and each is 200 counts or more.
+
+**What it did:** it listed **4,838 in read 2**, of which 4,385 have a step under 100. Of the 4,838, 4,142 are in rows 0, 64, 128 and so on, with 81 to 172 in each of those rows and a median step of 37. They aren't rare tails of the noise, since the other rows have the same noise and few of them.
+
+- Read 2 has 2,317 with `--sky 100`, 5,711 with 400, and 2,842 with 1200. The default of 12 gives 536.
+
+### Bug 5: a dead readout channel makes false rays in the healthy ones, in every read
+
+    list quarter 10 0
+    list half 10 0
+
+**Right answer:** about 13 or fewer, as with no dead channel, for the reasons given under bug 2. That bug is about rows, so a cure for it may leave this one.
+
+**What it did:** it listed **218** with one of the four channels at 0, and **7,345** with two. With rays planted (`half 10 5000`), it also missed 30 of the 448 in the healthy channels.
+
+- In a like field of 256 × 256, with three of four channels dead, it found 3 of 46 rays and listed 16,987 false ones.
+- The columns needn't be dead. With the left half stopped at a 14-bit converter's 16,383, it listed 20,899 false ones, against 6 when that half stopped at 65,535.
+
+### More known gaps that could hurt, for the owner to decide
+
+README.md or NOTES.md allows each of these.
+
+1. **Damage in one ramp loses all the later ramps too,** though each starts afresh. One flipped bit in the first read of a cube of ten ramps left only the header. `unpack` exits with 1.
+2. **Some FITS files list no rays, with no warning.** That's so for rays in a second cube, as from a second detector, for reads that run along the fourth axis with NAXIS3 = 1, and for reads past a stale NAXIS3. Each file was restored exactly.
+3. **With `--fits`, a mistyped output folder is only reported once the camera has sent its header.** `pack` waits as if all were well, and then exits with 1 as the exposure begins.
+4. **The noise that `rays` expects is slow to fit a noisy pixel or a small window.** With one channel of four five times as noisy as the rest, it listed 5,991 false rays in 40 reads of 256 × 256. In a 16 × 16 window with a noise of 7, it missed half of the rays of 1,000 counts that came in read 2.
+5. **A reset inside a raw file is followed by false rays.** Two bright exposures of ten reads, one after the other, listed 586 in read 11, against about 7 in most others.
+
+### Tried, with no fault found in restoring
+
+- About 130 made-up scenes, each restored exactly. They had reference pixels, spectra, gradients, hot and noisy pixels, interleaved channels, coarse converters, falling ramps, clouds, a repeated read, and noise from 0 to 1,000 counts.
+- 1,500 drawn exposures whose curve changes wildly in each read, each packed, packed again, restored and listed.
+- A read of over 2 GiB, by file and by pipe, and a FITS stream of 5 GB with 3,000 ramps, in 18 MiB of memory.
+- The same packed bytes on one core. Under Valgrind, which has no AVX-512, the same packed bytes, reads and rays.
+- `nohup`, stopping and resuming, non-blocking pipes, a live `pack | unpack`, a pipe whose writer has already gone, a partly read standard input, files in /proc, closed standard streams, limits on file size and open files, and appending to the input.
+- FITS headers with signs and leading zeros, Latin-1 text, cards that look like END, END at either edge of a block, a cube inside another extension's data, and axes of 2^63 - 1.
+- README.md's figures for the field of stars (size, time and memory), and its count of the flat field's rays.
