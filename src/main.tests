@@ -221,6 +221,22 @@ test "whenever it's asked to stop, the packer keeps every read that was sent who
   })
 }
 
+test "a request to stop doesn't lose a long backlog of small reads" with scenarios {
+  scenarios.run(main, autostart: false, () => {
+    raw = List.filled_by(1000 * 8, i => u8(i % 251))
+    scenarios.set_disk_fault(:slow(100ms))
+    packer = start_command("pack - live --width 2 --height 2")
+    packer.type_bytes(raw)
+    scenarios.wait(1s)
+    packer.signal(:term)
+    expect packer.wait_for_exit(1h) == 143
+    scenarios.set_disk_fault(:ok)
+    expect run_command("unpack live restored").stderr
+      == "rampack: the file stops early, after 1000 complete reads\n"
+    expect contents("restored") == raw
+  })
+}
+
 test "a disk that fails is reported, and leaves the reads before it" with scenarios {
   with_exposure(() => {
     packer = start_command("pack - live {shape}")
