@@ -237,6 +237,54 @@ test "a request to stop doesn't lose a long backlog of small reads" with scenari
   })
 }
 
+type Side = Int where 1 <= it <= 6
+type Backlog = Int where 1 <= it <= 200
+
+// However long the disk takes, the reads are all on it at the exit, for the price of a few syncs.
+test "after one request to stop, every whole read that was taken is kept, on any disk" (
+  side: Side,
+  reads: Backlog,
+  sync_ms: u16,
+  pause_ms: u16,
+  is_fits: Bool,
+) with scenarios {
+  signal: unix.SignalKind = each(:int, :term, :hup)
+  scenarios.run(main, autostart: false, () => {
+    var sent = if is_fits { primary(16, [side, side, reads + 1]) } else { [] }
+    sent.extend(List.filled_by(reads * side * side * 2, i => u8(i % 251)))
+    options = if is_fits { "--fits" } else { "--width {side} --height {side}" }
+    sync = Duration.from_ms(1 + 2 * Int(sync_ms))
+    scenarios.set_disk_fault(:slow(sync))
+    packer = start_command("pack - live {options}")
+    packer.type_bytes(sent + [7])
+    scenarios.wait(Duration.from_ms(20 + Int(pause_ms)))
+    packer.signal(signal)
+    expect packer.wait_for_exit(sync * 5 + 2s) == Int(signal.exit_code())
+    scenarios.power_loss()
+    scenarios.set_disk_fault(:ok)
+    expect unpacked("live") == (3, sent)
+  })
+}
+
+test "after a request to stop, a stalled output is waited for until a second Ctrl-C"
+    with scenarios {
+  is_killed = each(true, false)
+  with_exposure(() => {
+    raw = contents("raw")
+    packer = start_command("pack - live {shape}")
+    scenarios.wait(1s)
+    scenarios.set_disk_fault(:slow(1h))
+    packer.type_bytes(raw)
+    scenarios.wait(1s)
+    packer.signal(:int)
+    expect packer.wait_for_exit(30m) is none
+    if is_killed { packer.signal(:int) }
+    expect packer.wait_for_exit(if is_killed { 1s } else { 2h }) == 130
+    scenarios.set_disk_fault(:ok)
+    expect unpacked("live") == (3, copy raw[..if is_killed { read_bytes } else { raw.size }])
+  })
+}
+
 test "a disk that fails is reported, and leaves the reads before it" with scenarios {
   with_exposure(() => {
     packer = start_command("pack - live {shape}")
