@@ -1,7 +1,7 @@
 # Notes
 
 ## Open questions
-1. With `--reads N`, should a regular file that only grows past its first N reads be accepted, as when a controller appends idle reads to it? The ticket has `pack` succeed once read N is saved, but rule 9 outranks it, so `pack` fails. Growth can't be told from growth with an overwrite.
+1. Should `pack` ever give up by itself on an output that's stuck, once it has been asked to stop? A stuck output can't be told from a slow one, so by rule 16 it waits without limit, until a second Ctrl-C or a SIGKILL.
 
 ## Rules that must always hold
 1. Every read of every pixel comes back exactly as it went in, whatever the counts were.
@@ -19,14 +19,16 @@
 13. However a FITS exposure is stopped, every completed read can be unpacked, behind its headers.
 14. When `pack --reads N` succeeds, the packed file is byte for byte the one that the input's first N reads, or all of a shorter input, would give without the option.
 15. Once N reads have arrived, `pack --reads N` never waits for more input.
+16. After one request to stop, every whole read that `pack` has taken can be unpacked, provided that the output can be written.
 
 ## Other rules
 - Without `--fits`, the input is a raw file and has no header, even if it looks like FITS.
 - The channels are all of one width. An array with another layout is still restored exactly, but packs less well.
 - A last read that was only partly sent is kept as it is, unless the raw file changed. `pack` warns and exits with 0, and `unpack` writes it after the complete reads. A wrong `--width` or `--height` usually shows up as this warning.
 - The width, the height and the number of channels are each from 1 to 65,535, and the width is a multiple of the channels.
-- After Ctrl-C, SIGTERM or SIGHUP, `pack` reads on from a pipe for up to half a second or 16 MiB, and saves every whole read that it has. The file then counts as one that stops early, unless it has all that `--reads` asked for. Then it's whole, and `pack` exits with 0. A second Ctrl-C, or a minute's wait, kills it outright.
+- After Ctrl-C, SIGTERM or SIGHUP, `pack` reads on from a pipe for up to half a second or 16 MiB, and saves every whole read that it has. The file then counts as one that stops early, unless it has all that `--reads` asked for. Then it's whole, and `pack` exits with 0. It takes as long as the output needs, and a second Ctrl-C kills it outright.
 - `--reads` takes any number up to 2^63 - 1. If the input ends sooner and partway through a read, `pack` gives both warnings.
+- A file that only grows past its first N reads still counts as changed. A controller that appends idle reads belongs in a pipe.
 - Only a named regular file gets the warning that the rest was left out. A file on standard input doesn't.
 - `pack` looks for a change once it has read the raw file, or as much as `--reads` asks for, so it still saves every whole read of that, up to the size at the start. But if the file is on standard input, and is partly read or open for writing too, it stops as soon as it sees one.
 - On a system with no /dev/stdin, such a file is taken for a pipe, and a folder on standard input is only refused at its first read.

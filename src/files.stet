@@ -38,8 +38,7 @@ fn Output.sync(self) {
   if @file is some(file) { file.sync() }
 }
 
-// Each piece is on the disk by the time that `add` returns, since the exposure may end in a crash
-// or a power cut.
+// A packed file that's being written.
 pub type Packing {
   output: Output,
   coder: Coder,
@@ -64,8 +63,9 @@ pub fn Packing.create(path: Path?, format: Format, detector: Detector) -> Packin
   Packing { output, coder: Coder(format, detector), seal }
 }
 
-// Saves the next piece of the original file.
-pub fn Packing.add(edit self, kind: Kind, original: [u8]) {
+// Saves the next piece of the original file. The exposure may end in a crash or a power cut, so
+// it's on the disk when this returns, with all before it, unless `syncs` is false.
+pub fn Packing.add(edit self, kind: Kind, original: [u8], syncs: Bool = true) {
   require kind is not :end
 
   // It adds the piece's record and nothing else, and a file is then synced.
@@ -83,12 +83,13 @@ pub fn Packing.add(edit self, kind: Kind, original: [u8]) {
   }
 
   claim if succeeds { @taken == old @taken + original.size }
-  claim if succeeds and @output.file is not none {
+  claim if succeeds and syncs and @output.file is not none {
     after io.File.add returned _ { io.File.sync returned _ }
   }
 
   contents = @coder.pack(kind, original)
   @add_record(kind, contents)
+  if syncs { @output.sync() }
   @taken += original.size
   prove every Output.add(_, bytes) returned _ {
     record = Written { kind, contents, seal: @seal, bytes }
@@ -97,7 +98,10 @@ pub fn Packing.add(edit self, kind: Kind, original: [u8]) {
 }
 
 // `unfinished` is as much as arrived of the last piece.
-pub fn Packing.finish(edit self, unfinished: [u8]) { @add_record(:end, unfinished) }
+pub fn Packing.finish(edit self, unfinished: [u8]) {
+  @add_record(:end, unfinished)
+  @output.sync()
+}
 
 fn Packing.add_record(edit self, kind: Kind, contents: [u8]) {
   claim if succeeds { Output.add returned _ }
@@ -109,7 +113,6 @@ fn Packing.add_record(edit self, kind: Kind, contents: [u8]) {
 
   (record, seal) = framing.record(kind, contents, @seal)
   @output.add(record)
-  @output.sync()
   @seal = seal
 }
 

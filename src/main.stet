@@ -67,15 +67,14 @@ Simulation is cli.Cli {}
 const exit_failed = 1
 const exit_stopped_early = 3
 
-// How long a request to stop may be put off, in case the output is stuck.
-const stop_grace = 60s
-
 // Ctrl-C mustn't lose a read that has already arrived, so it takes effect at the next wait for
 // input. The file then has no end record, since the input may have had more. But once it has
 // all that `--reads` asked for, there's nothing left to stop.
+//
+// There's no time limit, since any would lose reads to an output that's slow enough.
 fn pack_until_stopped(raw: Path?, packed: Path?, shape: Shape) {
   (has_reached_limit, received) =
-    sockets.until_signal([:int, :term, :hup], stop_grace, () => pack(raw, packed, shape))
+    sockets.until_signal([:int, :term, :hup], forever, () => pack(raw, packed, shape))
 
   if received is some(signal) and not has_reached_limit { Signals.exit_with_signal(signal) }
 }
@@ -177,12 +176,18 @@ fn save_buffered_pieces(edit input: RawInput, edit packing: Packing, plan: Plan)
   proved require packing.taken == input.reader.position() and is_between_reads(plan, packing.taken)
 
   // The pieces are the input's bytes in order, cut as the plan says, and none is skipped unsaved.
-  claim before Packing.add(so_far, kind, bytes) {
+  claim before Packing.add(so_far, kind, bytes, _) {
     start = so_far.taken - (old input).reader.position()
     piece = plan.piece_at(so_far.taken)
     kind == piece.kind
       and bytes.size == piece.size
       and (old input).reader.buffered().slice(start, start + bytes.size) == bytes
+  }
+
+  // A sync is only put off after a request to stop, and never past the last piece.
+  claim before Packing.add(_, _, _, syncs) { syncs or last is_asked_to_stop returned true }
+  claim if succeeds {
+    Packing.add never called or last Packing.add(syncs: true) returned _
   }
 
   claim if succeeds {
@@ -196,12 +201,22 @@ fn save_buffered_pieces(edit input: RawInput, edit packing: Packing, plan: Plan)
       (old input).reader.buffered().size,
     ) == input.reader.buffered()
 
+    invariant Packing.add never called
+      or last Packing.add(syncs: true) returned _
+      or input.buffered().size >= plan.piece_at(input.reader.position()).size
+
     piece = plan.piece_at(input.reader.position())
     if input.buffered().size < piece.size { return }
-    tasks.uncanceled(forever, () => packing.add(piece.kind, input.buffered()[..piece.size]))
+
+    // Whoever asked to stop is waiting, and a backlog can be millions of reads.
+    next = plan.piece_at(input.reader.position() + piece.size)
+    syncs = input.buffered().size < piece.size + next.size or not is_asked_to_stop()
+    tasks.uncanceled(forever, () => packing.add(piece.kind, input.buffered()[..piece.size], syncs))
     input.reader.skip(piece.size)
   }
 }
+
+fn is_asked_to_stop() -> Bool { tasks.is_canceled() }
 
 fn warn_if_left_out(input: RawInput) {
   opened = input.opened else return

@@ -1,6 +1,6 @@
 #!/usr/bin/env python3
 # A packer that's asked to stop keeps every read that's in a real pipe, and then does stop.
-import os, signal, subprocess, time
+import fcntl, os, signal, subprocess, threading, time
 
 program = os.environ["PROGRAM"]
 
@@ -38,6 +38,20 @@ for source in ["-", "camera"]:
             assert packer.wait() == -signal.SIGTERM
         restored = rescued(packed)
         assert restored == raw, f"{packed} has {len(restored) // (2 * side * side)} of {reads} reads"
+
+# A backlog of millions of tiny reads would take minutes if each were synced.
+raw = os.urandom(1_500_032 * 8)
+packer = start_packer("-", "tiny", 2, subprocess.PIPE)
+try:
+    if hasattr(fcntl, "F_SETPIPE_SZ"):  # So that even a busy machine sends it all in half a second.
+        fcntl.fcntl(packer.stdin, fcntl.F_SETPIPE_SZ, 1 << 20)
+    threading.Timer(1, packer.terminate).start()
+    packer.stdin.write(raw)
+    packer.stdin.flush()
+    assert packer.wait(timeout=50) == -signal.SIGTERM
+finally:
+    packer.kill()
+assert rescued("tiny") == raw
 
 # A camera that never stops can't keep the packer going.
 with open("/dev/zero", "rb") as endless:
