@@ -1,0 +1,104 @@
+// Dead, saturated and hot pixels mustn't spoil the list of rays in the healthy ones.
+
+import random
+import ./detector { Detector }
+import ./exposure { Exposure }
+
+// Healthy pixels climb steadily. Amounts are in counts.
+data Field {
+  detector: Detector,
+  reads: Size,
+  noise: F64,
+  sky: F64,
+  bias_spread: F64 = 0.0,
+  channel_noise: F64 = 0.0,
+  seed: Int = 1,
+}
+
+const bias = 10_000.0
+const ray_size = 5000
+
+// A pixel that's `clipped` stops dead at its ceiling.
+type Health = healthy | dead(count: Int) | clipped(rate: F64, ceiling: Int)
+
+// Of the rays in healthy pixels. `worst_error` is in the step.
+data Score { found: Size = 0, missed: Size = 0, imagined: Size = 0, worst_error: Size = 0 }
+
+// `hit` gives the read in which a ray hits a pixel. The noise doesn't depend on the defects.
+fn Field.score(self, health: fn(Int, Int) -> Health, hit: fn(Int, Int) -> Int?) -> Score {
+  var rng = random.new(@seed), biases = List<F64>(), score = Score {}
+  for _ in 0..@detector.pixels() { biases.push(bias + @bias_spread * rng.normal()) }
+  var packer = Exposure(@detector), unpacker = Exposure(@detector, lists_rays: true)
+  for read in 0..@reads {
+    var raw = List<u8>(), offsets = List<F64>()
+    for _ in 0..@detector.channels { offsets.push(@channel_noise * rng.normal()) }
+    for i, start in biases {
+      (x, y) = (i % @detector.width, i / @detector.width)
+      empty = start + offsets[x / @detector.channel_width()] + @noise * rng.normal()
+      count = match health(x, y) {
+        :healthy => {
+          if hit(x, y) == read { score.missed += 1 }
+          step = if hit(x, y) is some(first) and first <= read { ray_size } else { 0 }
+          empty + @sky * F64(read) + F64(step)
+        }
+        :dead(stuck) => F64(stuck)
+        :clipped(rate, ceiling) => (empty + rate * F64(read)).clamp(0.0, F64(ceiling))
+      }
+
+      raw.put_le16(u16(count.round().to_int_clamped(0, 65_535)))
+    }
+
+    expect unpacker.unpack(packer.pack(raw)) == raw
+    for ray in unpacker.rays() {
+      if health(ray.x, ray.y) is not :healthy { continue }
+      if hit(ray.x, ray.y) == read {
+        (score.found, score.missed) = (score.found + 1, score.missed - 1)
+        score.worst_error = max(score.worst_error, (ray.step - ray_size).abs())
+      } else {
+        score.imagined += 1
+      }
+    }
+  }
+
+  score
+}
+
+// The healthy pixels list all of their rays, and hardly more false ones than with no defect.
+fn Field.expect_unspoiled(self, health: fn(Int, Int) -> Health, hit: fn(Int, Int) -> Int?) {
+  score = @score(health, hit)
+  expect score.missed == 0
+  expect score.imagined <= 2 * @score((_, _) => :healthy, hit).imagined + 20
+}
+
+const faint = Field {
+  detector: Detector { width: 128, height: 128, channels: 1 },
+  reads: 30,
+  noise: 30.0,
+  sky: 10.0,
+}
+
+fn on_the_diagonal(x: Int, y: Int) -> Int? {
+  if x == y and 20 <= y < 120 { 10 + y % 15 } else { none }
+}
+
+test "four dead rows hide no ray, and bring no false ones" {
+  score = faint.score((_, y) => if y >= 124 { :dead(0) } else { :healthy }, on_the_diagonal)
+  expect score.found == 100 and score.imagined == 0
+}
+
+test "rows that stop at a ceiling hide no ray, and bring no false ones" {
+  stopped: Health = each(Health.clipped(1000.0, 16_383), Health.clipped(5000.0, 65_535))
+  Field { ..faint, noise: each(7.0, 30.0) }.expect_unspoiled(
+    (_, y) => if y >= 120 { stopped } else { :healthy },
+    on_the_diagonal,
+  )
+}
+
+test "a ray is listed above dead rows, where the channels are too narrow for offsets" {
+  detector = Detector { width: 64, height: 16, channels: 64 }
+  score = Field { detector, reads: 12, noise: 25.0, sky: 1.0 }.score(
+    (_, y) => if y >= 12 { :dead(8224) } else { :healthy },
+    (x, y) => if (x, y) == (20, 7) { 10 } else { none },
+  )
+  expect score.found == 1 and score.imagined == 0
+}
