@@ -102,3 +102,42 @@ test "a ray is listed above dead rows, where the channels are too narrow for off
   )
   expect score.found == 1 and score.imagined == 0
 }
+
+fn pick<T: Copy>(edit rng: random.Rng, choices: [T]) -> T {
+  rng.choice(choices) else panic("there are some")
+}
+
+fn drawn_field(edit rng: random.Rng) -> Field {
+  Field {
+    detector: Detector { width: 128, height: 32, channels: pick(edit rng, [1, 2, 4, 8]) },
+    reads: 20,
+    noise: pick(edit rng, [0.0, 2.0, 7.0, 15.0, 30.0]),
+    sky: pick(edit rng, [0.0, 10.0, 100.0, 250.0]),
+    bias_spread: pick(edit rng, [0.0, 300.0]),
+    channel_noise: pick(edit rng, [0.0, 15.0]),
+    seed: rng.below(1000),
+  }
+}
+
+fn drawn_defect(edit rng: random.Rng) -> Health {
+  count = pick(edit rng, [16_383, 65_535, rng.between(11_000, 15_000)])
+  match rng.below(4) {
+    0 => :dead(0)
+    1 => :dead(count)
+    else => :clipped(F64(count - 10_000) / (0.5 + 15.0 * rng.float()), count)
+  }
+}
+
+// One pixel in nine is hit, in any read from the fourth on.
+fn scattered(x: Int, y: Int) -> Int? {
+  if (x + 4 * y) % 9 == 0 { 3 + (7 * x + 3 * y) % 17 } else { none }
+}
+
+test "no run of dead or saturated rows spoils the list" (seed: u16) {
+  set_time_limit(120s)
+  var rng = random.new(seed)
+  (field, defect) = (drawn_field(edit rng), drawn_defect(edit rng))
+  rows = rng.between(1, 24)
+  top = pick(edit rng, [0, 32 - rows, rng.below(32 - rows)])
+  field.expect_unspoiled((_, y) => if top <= y < top + rows { defect } else { :healthy }, scattered)
+}
