@@ -103,6 +103,33 @@ test "a ray is listed above dead rows, where the channels are too narrow for off
   expect score.found == 1 and score.imagined == 0
 }
 
+const bright = Field {
+  detector: Detector { width: 128, height: 128, channels: 4 },
+  reads: 60,
+  noise: 10.0,
+  sky: 100.0,
+  bias_spread: 300.0,
+}
+
+// There are 896 of these.
+fn late(x: Int, y: Int) -> Int? {
+  if y >= 16 and x % 16 == y % 16 { 30 + (x + 7 * y) % 29 } else { none }
+}
+
+fn no_rays(_x: Int, _y: Int) -> Int? { none }
+
+test "dead channels hide no ray in the others, and bring no false ones" {
+  set_time_limit(120s)
+  columns = each(32, 64)
+  bright.expect_unspoiled((x, _) => if x < columns { :dead(0) } else { :healthy }, late)
+}
+
+test "nothing is listed in a narrow channel beside two dead ones" {
+  detector = Detector { width: 64, height: 16, channels: 4 }
+  field = Field { detector, reads: 12, noise: 10.0, sky: 1.0 }
+  expect field.score((x, _) => if x < 32 { :dead(8224) } else { :healthy }, no_rays) == Score {}
+}
+
 fn pick<T: Copy>(edit rng: random.Rng, choices: [T]) -> T {
   rng.choice(choices) else panic("there are some")
 }
