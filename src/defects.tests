@@ -168,3 +168,16 @@ test "no run of dead or saturated rows spoils the list" (seed: u16) {
   top = pick(edit rng, [0, 32 - rows, rng.below(32 - rows)])
   field.expect_unspoiled((_, y) => if top <= y < top + rows { defect } else { :healthy }, scattered)
 }
+
+// They needn't line up with the channels.
+test "no run of dead or saturated columns spoils the list" (seed: u16) {
+  set_time_limit(120s)
+  var rng = random.new(seed)
+  (field, defect) = (drawn_field(edit rng), drawn_defect(edit rng))
+  columns = pick(edit rng, [32, 64, 96, rng.between(1, 96)])
+  left = pick(edit rng, [0, 128 - columns])
+  field.expect_unspoiled(
+    (x, _) => if left <= x < left + columns { defect } else { :healthy },
+    scattered,
+  )
+}
