@@ -130,6 +130,36 @@ test "nothing is listed in a narrow channel beside two dead ones" {
   expect field.score((x, _) => if x < 32 { :dead(8224) } else { :healthy }, no_rays) == Score {}
 }
 
+fn one_hot_pixel(x: Int, y: Int) -> Health {
+  if (x, y) == (5, 8) { :clipped(1000.0, 14_000) } else { :healthy }
+}
+
+test "a hot pixel that fills early hides no ray, and leaves every step exact" {
+  set_time_limit(120s)
+  expect Field { ..bright, noise: 0.0 }.score(one_hot_pixel, late) == Score { found: 896 }
+}
+
+test "a hot pixel that fills early brings no false rays" {
+  set_time_limit(120s)
+  bright.expect_unspoiled(one_hot_pixel, no_rays)
+}
+
+test "a ray has its exact step as it passes the level where a hot pixel filled" {
+  read = each(15..22)
+  field = Field {
+    detector: Detector { width: 4, height: 2, channels: 1 },
+    reads: 22,
+    noise: 0.0,
+    sky: 256.0,
+  }
+
+  score = field.score(
+    (x, y) => if (x, y) == (0, 0) { :clipped(1024.0, 14_096) } else { :healthy },
+    (x, y) => if (x, y) == (2, 1) { read } else { none },
+  )
+  expect score == Score { found: 1 }
+}
+
 fn pick<T: Copy>(edit rng: random.Rng, choices: [T]) -> T {
   rng.choice(choices) else panic("there are some")
 }
