@@ -18,8 +18,12 @@ data Field {
 const bias = 10_000.0
 const ray_size = 5000
 
-// A pixel that's `clipped` stops dead at its ceiling.
-type Health = healthy | dead(count: Int) | clipped(rate: F64, ceiling: Int)
+// A pixel that's `clipped` stops dead at its ceiling, and one that's `full` keeps its noise there.
+type Health =
+  | healthy
+  | dead(count: Int)
+  | clipped(rate: F64, ceiling: Int)
+  | full(rate: F64, charge: F64)
 
 // Of the rays in healthy pixels. `worst_error` is in the step.
 data Score { found: Size = 0, missed: Size = 0, imagined: Size = 0, worst_error: Size = 0 }
@@ -43,6 +47,7 @@ fn Field.score(self, health: fn(Int, Int) -> Health, hit: fn(Int, Int) -> Int?) 
         }
         :dead(stuck) => F64(stuck)
         :clipped(rate, ceiling) => (empty + rate * F64(read)).clamp(0.0, F64(ceiling))
+        :full(rate, charge) => empty + (rate * F64(read)).clamp(0.0, charge)
       }
 
       raw.put_le16(u16(count.round().to_int_clamped(0, 65_535)))
@@ -210,4 +215,21 @@ test "no run of dead or saturated columns spoils the list" (seed: u16) {
     (x, _) => if left <= x < left + columns { defect } else { :healthy },
     scattered,
   )
+}
+
+test "no lone pixels spoil the list, whether they're dead or hot" (seed: u16) {
+  set_time_limit(120s)
+  var rng = random.new(seed), defects = Map<(Int, Int), Health>()
+  field = drawn_field(edit rng)
+  for _ in 0..pick(edit rng, [1, 10, 200]) {
+    // The healthy pixels pass most of these levels later.
+    (rate, charge) = (2.5 * field.sky + F64(rng.between(200, 3000)), rng.between(500, 7000))
+    defects[(2 * rng.below(64), rng.below(32))] = pick(edit rng, [
+      Health.dead(rng.below(65_536)),
+      Health.clipped(rate, 10_000 + charge),
+      Health.full(rate, F64(charge)),
+    ])
+  }
+
+  field.expect_unspoiled((x, y) => defects.get((x, y)) else :healthy, scattered)
 }
