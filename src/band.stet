@@ -22,14 +22,13 @@ pub const max_pixels = 1 << 18
 // There's only a finder if rays are wanted.
 pub type Band { pub readonly ramps: Ramps, pub readonly finder: Finder? }
   claim @ramps.detector.pixels() <= max_pixels
-  claim if @finder is some(finder) { finder.fits(@ramps.detector) }
   claim every method { @ramps.detector == old @ramps.detector }
 
 // `detector` is the shape of just this band.
 pub fn Band.new(detector: Detector, lists_rays: Bool = false) -> Band {
   require detector.pixels() <= max_pixels
 
-  Band { ramps: Ramps(detector), finder: if lists_rays { Finder(detector) } else { none } }
+  Band { ramps: Ramps(detector), finder: if lists_rays { Finder() } else { none } }
 }
 
 // Whether `packed` is what `pack` makes of a read, and `after` is what it then knows.

@@ -6,7 +6,20 @@
 
 pub data History { before_last: u16 = 0, last: u16 = 0 }
 
-pub fn History.after(self, count: u16) -> History { History { before_last: @last, last: count } }
+pub inline fn History.after(self, count: u16) -> History {
+  History { before_last: @last, last: count }
+}
+
+// A History in the four bytes that are kept between reads.
+pub inline fn History.word(self) -> i32 {
+  claim History.from_word(result) == self
+
+  (i32(@before_last) - 32_768) * 65_536 + i32(@last)
+}
+
+pub inline fn History.from_word(word: i32) -> History {
+  History { before_last: u16((word >> 16) + 32_768), last: u16(word & 0xffff) }
+}
 
 // Photon noise makes a gain differ from the last by about its square root.
 const min_roots = 3

@@ -50,7 +50,7 @@ pub spec fn Ramps.differs_only_in_row(self, other: Ramps, y: Int) -> Bool {
 }
 
 pub fn Ramps.forecast_row(edit self, y: Size, curve: Curve, edit row: Row) {
-  claim @differs_only_in_row(old self, y)
+  claim @differs_only_in_row(old self, y) and @rows[y].has_histories_of((old @rows)[y])
 
   // A pixel that has a slope of its own keeps it.
   claim every x in 0..@detector.width {

@@ -6,18 +6,20 @@ import cpu/simd512
 import ./curve { Curve, Response, linear }
 import ./detector { Extent, count_bytes }
 import ./gains { Age, Gains }
+import ./history { History }
 import ./pixel { Aim, Count, Forecast, Miss, Pixel, Reading, Stored, Unrest, expected_count }
 import ./scales { Residual, Scale }
 
-// What's kept of a row between reads. The two words of each pixel are in separate lists.
-pub type Pixels { level_words: List<i32>, slope_words: List<i32> }
-  where level_words.size == slope_words.size
+// What's kept of a row between reads. The three words of each pixel are in separate lists.
+pub type Pixels { level_words: List<i32>, slope_words: List<i32>, history_words: List<i32> }
+  where level_words.size == slope_words.size and level_words.size == history_words.size
 
 pub fn Pixels.new(width: Extent) -> Pixels {
   blank = Pixel {}.stored()
   Pixels {
     level_words: List.filled(width, blank.level_and_noise),
     slope_words: List.filled(width, blank.slope_and_age),
+    history_words: List.filled(width, History {}.word()),
   }
 }
 
@@ -27,6 +29,16 @@ pub inline fn Pixels.at(self, x: Size) -> Pixel {
   require x < @size()
 
   Stored { level_and_noise: @level_words[x], slope_and_age: @slope_words[x] }.pixel()
+}
+
+pub inline fn Pixels.history(self, x: Size) -> History {
+  require x < @size()
+
+  History.from_word(@history_words[x])
+}
+
+pub spec fn Pixels.has_histories_of(self, other: Pixels) -> Bool {
+  @history_words == other.history_words
 }
 
 inline fn Pixels.set(edit self, x: Size, known: Pixel) {
@@ -39,12 +51,14 @@ inline fn Pixels.set(edit self, x: Size, known: Pixel) {
 pub simd fn Pixels.seed(edit self, above: Pixels) {
   require above.size() == @size()
   claim every x in 0..@size() { @at(x) == (old self).at(x).seeded(above.at(x)) }
+  claim @has_histories_of(old self)
 
   for x in 0..@size() { @set(x, @at(x).seeded(above.at(x))) }
 }
 
 pub simd fn Pixels.forget(edit self, memory: Age) {
   claim every x in 0..@size() { @at(x) == (old self).at(x).no_older_than(memory) }
+  claim @has_histories_of(old self)
 
   for x in 0..@size() { @set(x, @at(x).no_older_than(memory)) }
 }
@@ -192,6 +206,7 @@ pub spec fn Row.has_taught(self, before: Pixels, shared: Gains, after: Pixels) -
   @has_width(before.size())
     and after.size() == before.size()
     and every x in 0..before.size() { after.at(x) == before.at(x).after(@reading(x, shared)) }
+    and every x in 0..before.size() { after.history(x) == before.history(x).after(u16(@counts[x])) }
 }
 
 // A few wild pixels shouldn't make a whole row seem noisy. This is 2.5 standard deviations.
@@ -211,11 +226,16 @@ pub simd fn Row.teach(self, edit pixels: Pixels, shared: Gains) -> Size {
     }
 
     invariant every i in x..pixels.size() { pixels.at(i) == (old pixels).at(i) }
+    invariant every i in 0..pixels.size() {
+      past = (old pixels).history(i)
+      pixels.history(i) == if i < x { past.after(u16(@counts[i])) } else { past }
+    }
 
     known = pixels.at(x)
     reading = @reading(x, shared)
     surprise += min(known.surprise(reading), max_counted_surprise)
     pixels.set(x, known.after(reading))
+    pixels.history_words[x] = pixels.history(x).after(u16(reading.count)).word()
   }
 
   surprise

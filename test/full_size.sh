@@ -14,7 +14,7 @@ peak = resource.getrusage(resource.RUSAGE_CHILDREN).ru_maxrss
 print(peak >> (20 if sys.platform == "darwin" else 10))' "$@"
 }
 
-# The exposure is 480 MiB. Its pixels need 32 MiB, and the rest is for copies of one read.
+# The exposure is 480 MiB. Its pixels need 48 MiB, and the rest is for copies of one read.
 memory=$(peak_memory "$PROGRAM" pack raw packed $shape)
 [ "$memory" -lt 128 ] || { echo "pack used $memory MiB"; exit 1; }
 memory=$(peak_memory "$PROGRAM" unpack packed restored)

@@ -2,7 +2,10 @@
 
 part of band
 
-pub spec fn Band.history_at(self, x: Int, y: Int) -> History? { @finder?.histories.get(y)?.get(x) }
+pub spec fn Band.history_at(self, x: Int, y: Int) -> History? {
+  pixels = try @ramps.rows.get(y)
+  if 0 <= x < pixels.size() { pixels.history(x) } else { none }
+}
 
 pub spec fn Band.slope_at(self, x: Int, y: Int) -> Int? {
   pixels = try @ramps.rows.get(y)
@@ -28,7 +31,7 @@ pub spec fn Band.has_watched_rows(self, raw: [u8], rows: Int, after: Band) -> Bo
   after.ramps.detector == detector
     and (after.finder is none) == (@finder is none)
     and (every y in max(rows, 0)..detector.height { after.ramps.rows[y] == @ramps.rows[y] })
-    and (@finder is none or every y in 0..detector.height {
+    and (every y in 0..detector.height {
       every x in 0..detector.width { @has_history(raw, x, y, y < rows, after) }
     })
     and (rows == 0 or every ray in after.listed() { ray.y < rows and @is_borne_out(ray, after) })
@@ -61,7 +64,7 @@ spec fn Band.learns_row(self, y: Size, row: Row, after: Band) -> Bool {
   after.ramps.differs_only_in_row(@ramps, y)
     and (after.finder is none) == (@finder is none)
     and row.counts.size == detector.width
-    and (@finder is none or every i in 0..detector.height {
+    and (every i in 0..detector.height {
       every x in 0..detector.width {
         @history_at(x, i) is some(past)
           and after.history_at(x, i) == if i == y { past.after(u16(row.counts[x])) } else { past }
@@ -89,6 +92,7 @@ proof fn row_is_watched(
 
   require y < detector.height, start.has_watched_rows(raw_before, y, before)
   require forecast.finder == before.finder, forecast.ramps.differs_only_in_row(before.ramps, y)
+  require forecast.ramps.rows[y].has_histories_of(before.ramps.rows[y])
   require every x in 0..detector.width {
     if forecast.ramps.rows[y].at(x).age >= 2 { forecast.slope_at(x, y) == before.slope_at(x, y) }
   }
