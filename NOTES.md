@@ -49,4 +49,4 @@
 - With `--fits`, the output is only created once the cube's header has arrived. So a signal or a changed file before then leaves none, and an output that can't be created is only found out then.
 - The headers up to the cube's are unpacked whole or not at all.
 - What follows the cube is saved a MiB at a time. A signal also saves as much of it as has arrived.
-- A packed FITS file is in version 2 of the format, which older builds refuse by that name. A packed raw file is in version 1.
+- A raw file is packed in version 3 of the format, and a FITS file in version 4, which older builds refuse by those names. Versions 1 and 2 are still unpacked.

@@ -8,6 +8,7 @@ part proofs/band, proofs/band_rays
 import ./channels { Offsets }
 import ./curve { Curve }
 import ./detector { Detector }
+import ./edition { Edition }
 import ./finder { Finder, Ray }
 import ./history { History }
 import ./pixel { Miss }
@@ -25,10 +26,10 @@ pub type Band { pub readonly ramps: Ramps, pub readonly finder: Finder? }
   claim every method { @ramps.detector == old @ramps.detector }
 
 // `detector` is the shape of just this band.
-pub fn Band.new(detector: Detector, lists_rays: Bool = false) -> Band {
+pub fn Band.new(detector: Detector, lists_rays: Bool = false, edition: Edition = :second) -> Band {
   require detector.pixels() <= max_pixels
 
-  Band { ramps: Ramps(detector), finder: if lists_rays { Finder() } else { none } }
+  Band { ramps: Ramps(detector, edition), finder: if lists_rays { Finder() } else { none } }
 }
 
 // Whether `packed` is what `pack` makes of a read, and `after` is what it then knows.

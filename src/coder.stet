@@ -14,7 +14,8 @@ pub type Coder {
 }
 
 pub fn Coder.new(format: Format, detector: Detector, lists_rays: Bool = false) -> Coder {
-  Coder { format, detector, lists_rays, exposure: Exposure(detector, lists_rays: lists_rays) }
+  exposure = Exposure(detector, lists_rays: lists_rays, edition: format.edition)
+  Coder { format, detector, lists_rays, exposure }
 }
 
 pub spec fn Coder.is_in_step_with(self, other: Coder) -> Bool {
@@ -31,7 +32,11 @@ pub proof fn coders_start_in_step(format: Format, detector: Detector, lists_rays
 
 // What a read of this kind is forecast from. A ramp starts just as a raw file does.
 spec fn Coder.exposure_for(self, kind: Kind) -> Exposure {
-  if kind is :first_read { Coder(:raw, @detector, @lists_rays).exposure } else { @exposure }
+  if kind is :first_read {
+    Coder(if @format.edition is :first { :old_raw } else { :raw }, @detector, @lists_rays).exposure
+  } else {
+    @exposure
+  }
 }
 
 // Whether packing the piece gives these contents, and leaves `after`.
@@ -56,10 +61,7 @@ pub fn Coder.pack(edit self, kind: Kind, original: [u8]) -> List<u8> {
 
   if kind is :verbatim { return copy original }
   if kind is :first_read { @reset() }
-  match @format {
-    :raw => @exposure.pack(original)
-    :fits => @exposure.pack(raw_from_fits(original))
-  }
+  if @format.is_fits { @exposure.pack(raw_from_fits(original)) } else { @exposure.pack(original) }
 }
 
 // Whether whatever was packed is restored, and the unpacker then knows what the packer did.

@@ -11,6 +11,7 @@ import parallel
 import ./band { Band, is_packed, restores }
 import ./curve { Curve, Survey }
 import ./detector { Detector }
+import ./edition { Edition }
 import ./finder { Ray }
 import ./ramps { Ramps }
 
@@ -23,8 +24,8 @@ const max_spare_bands = 16
 // Tests ask for smaller bands.
 pub type BandPixels = Int where 1 <= it <= usual_band_pixels
 
-// How an array is cut into bands.
-type Layout { detector: Detector, band_rows: Size } where band_rows > 0
+// How an array is cut into bands, and the rules that they follow.
+type Layout { detector: Detector, band_rows: Size, edition: Edition } where band_rows > 0
   claim @band_rows * @detector.width <= band.max_pixels
 
 fn Layout.band_count(self) -> Size { @detector.height.ceil_div(@band_rows) }
@@ -64,9 +65,10 @@ pub fn Exposure.new(
   detector: Detector,
   band_pixels: BandPixels = usual_band_pixels,
   lists_rays: Bool = false,
+  edition: Edition = :second,
 ) -> Exposure {
   Exposure {
-    layout: Layout { detector, band_rows: band_pixels.ceil_div(detector.width) },
+    layout: Layout { detector, band_rows: band_pixels.ceil_div(detector.width), edition },
     lists_rays,
   }
 }
@@ -92,8 +94,10 @@ pub proof fn exposures_start_in_step(
   detector: Detector,
   band_pixels: BandPixels,
   lists_rays: Bool,
+  edition: Edition,
 ) {
-  claim Exposure(detector, band_pixels).is_in_step_with(Exposure(detector, band_pixels, lists_rays))
+  claim Exposure(detector, band_pixels, false, edition)
+    .is_in_step_with(Exposure(detector, band_pixels, lists_rays, edition))
 }
 
 pub fn Exposure.pack(edit self, raw: [u8]) -> List<u8> {
@@ -313,7 +317,7 @@ fn Exposure.make_bands(edit self, count: Size) {
   for i in @bands.size..count {
     invariant @bands.size == i and @layout.has_bands(@bands) and @has_bands_of(old self)
 
-    @bands.push(Band(@layout.band_shape(i), @lists_rays))
+    @bands.push(Band(@layout.band_shape(i), @lists_rays, @layout.edition))
   }
 }
 

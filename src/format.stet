@@ -2,19 +2,23 @@
 
 must not panic
 
-// The version is that of the packed file's layout. Raw files keep the one that they've always had.
-pub table Format | version: u16 {
-  raw            | 1
-  fits           | 2
+import ./edition { Edition }
+
+// The old formats are unpacked, but no longer written.
+pub table Format | version: u16 | is_fits: Bool | edition: Edition {
+  old_raw        | 1            | false         | :first
+  old_fits       | 2            | true          | :first
+  raw            | 3            | false         | :second
+  fits           | 4            | true          | :second
 }
 
 // Whether a file in this format stores the raw read as these bytes.
 pub spec fn Format.stores(self, raw: [u8], stored: [u8]) -> Bool {
   opaque
 
-  claim if self is :raw { result == (stored == raw) }
+  claim if not @is_fits { result == (stored == raw) }
 
-  if self is :raw { return stored == raw }
+  if not @is_fits { return stored == raw }
   stored.size == raw.size
     and raw.size % 2 == 0
     and every i in 0..raw.size / 2 { is_fits_count(raw, stored, 2 * i) }
@@ -29,7 +33,11 @@ spec fn is_fits_count(raw: [u8], stored: [u8], at: Int) -> Bool {
 
 pub simd fn raw_from_fits(stored: [u8]) -> List<u8> {
   claim result.size == stored.size
-  claim if stored.size % 2 == 0 { Format.fits.stores(result, stored) }
+  claim if stored.size % 2 == 0 {
+    every format: Format {
+      if format.is_fits { format.stores(result, stored) }
+    }
+  }
 
   var raw = copy stored
   for i in 0..raw.size / 2 {
@@ -45,7 +53,7 @@ pub fn Format.store(self, take raw: List<u8>) -> List<u8> {
     if @stores(old raw, stored) { result == stored }
   }
 
-  if self is :raw { return raw }
+  if not @is_fits { return raw }
   var bytes = raw
   make_fits(edit bytes)
   bytes

@@ -10,8 +10,8 @@
 //     u32       a seal
 //     contents  a packed read, or bytes as they were. The end has those of an unfinished piece
 //
-// Version 1 holds a raw file, and only has the first two kinds of record. Version 2 holds a FITS
-// file.
+// Versions 1 and 3 hold a raw file, and only have the first two kinds of record. Versions 2 and 4
+// hold a FITS file. The later two only differ in how reads are forecast.
 //
 // A seal is the CRC-32C of the fields before it, carried on from the seal before. So a record
 // that's lost or out of place is noticed, and a damaged size isn't mistaken for a file that stops
@@ -36,7 +36,8 @@ pub type HeaderProblem = cut_short | foreign | other_version(u16) | damaged
 pub spec fn Header.is_written_as(self, bytes: [u8]) -> Bool {
   bytes.size == 16
     and bytes[..4] == "RAMP"
-    and bytes.load_le16(4) == (if @format is :raw { 1 } else { 2 })
+    and bytes.load_le16(4)
+      == (if @format.is_fits { 2 } else { 1 }) + (if @format.edition is :first { 0 } else { 2 })
     and bytes.load_le16(6) == @detector.width
     and bytes.load_le16(8) == @detector.height
     and bytes.load_le16(10) == @detector.channels
@@ -91,7 +92,7 @@ pub table Kind | code: u32 {
   verbatim     | 3
 }
 
-pub fn Kind.is_used_by(self, format: Format) -> Bool { format is :fits or self is :read | :end }
+pub fn Kind.is_used_by(self, format: Format) -> Bool { format.is_fits or self is :read | :end }
 
 // A record as it was written.
 pub spec data Written { kind: Kind, contents: List<u8>, seal: Seal, bytes: List<u8> }

@@ -5,7 +5,12 @@ fn resealed(fields: [u8], previous: u32) -> List<u8> {
 }
 
 test "a header, worked by hand" {
-  (format, version) = each((Format.raw, u8(1)), (Format.fits, u8(2)))
+  (format, version) = each(
+    (Format.old_raw, u8(1)),
+    (Format.old_fits, u8(2)),
+    (Format.raw, u8(3)),
+    (Format.fits, u8(4)),
+  )
   (bytes, seal) = header(format, array)
   expect bytes == resealed(concat(["RAMP", [version, 0, 0, 8, 0, 2, 32, 0]]), 0)
   expect parse_header(bytes) == Header { format, detector: array, seal }
@@ -15,8 +20,8 @@ test "a header that can't be used says why" {
   bytes = header(each(Format.all), array).0
   for size in 0..header_bytes { expect parse_header(bytes[..size]) fails :cut_short }
   expect parse_header("SIMPLE  =") fails :foreign
-  expect parse_header(resealed(concat(["RAMP", [3, 0, 1, 0, 1, 0, 1, 0]]), 0)) fails :other_version(
-    3
+  expect parse_header(resealed(concat(["RAMP", [5, 0, 1, 0, 1, 0, 1, 0]]), 0)) fails :other_version(
+    5
   )
   expect parse_header(resealed(concat(["RAMP", [1, 0, 4, 0, 1, 0, 3, 0]]), 0)) fails :damaged
   expect parse_header(resealed(concat(["RAMP", [1, 0, 4, 0, 1, 0, 0, 0]]), 0)) fails :damaged

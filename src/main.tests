@@ -9,6 +9,7 @@ import ./fits_files { card, extension, filler, header_of, padded, primary, size_
 import ./framing
 
 const version1: [u8] = embed "samples/version1.ramp"
+const version1_defects: [u8] = embed "samples/version1_defects.ramp"
 const version2: [u8] = embed "samples/version2.ramp"
 
 const shape = "--width 16 --height 4 --channels 2"
@@ -648,11 +649,11 @@ test "a record that only FITS files have is damage in a raw file's" with scenari
 test "a later version of the format is named" with scenarios {
   with_exposure(() => {
     var packed = contents("packed")
-    packed[4] = 3
+    packed[4] = 5
     packed.store_le32(12, crc.crc32c(0, packed[..12]))
     expect run_command("unpack - -", input: packed) == CommandResult {
       exit_code: 1,
-      stderr: "rampack: the file is in version 3 of the format, which is unknown\n",
+      stderr: "rampack: the file is in version 5 of the format, which is unknown\n",
     }
   })
 }
@@ -748,6 +749,14 @@ test "a file in version 1 of the format is restored" with scenarios {
   with_exposure(() => {
     expect run_command("unpack - restored", input: version1) == CommandResult {}
     expect contents("restored").size == 15120 and crc.crc32(0, contents("restored")) == 0x4af665d5
+  })
+}
+
+// This has dead, saturated and hot pixels, and a garbled read that's kept raw.
+test "a file with defects in version 1 of the format is restored" with scenarios {
+  scenarios.run(main, autostart: false, () => {
+    expect run_command("unpack - restored", input: version1_defects) == CommandResult {}
+    expect contents("restored").size == 18432 and crc.crc32(0, contents("restored")) == 0x79538361
   })
 }
 
@@ -975,7 +984,7 @@ test "without --fits, a FITS file is packed as a raw one" with scenarios {
   scenarios.run(main, autostart: false, () => {
     file = cube_file(0)
     expect run_command("pack - packed {shape}", input: file) == CommandResult {}
-    expect contents("packed")[4] == 1
+    expect contents("packed")[4] == 3
       and boundaries(contents("packed")).size == file.size / read_bytes + 2
     expect unpacked("packed") == (0, file)
   })

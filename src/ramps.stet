@@ -4,6 +4,7 @@
 import ./channels { Offsets }
 import ./curve { Curve, Survey, min_surveyed_slope }
 import ./detector { Detector, count_bytes }
+import ./edition { Edition }
 import ./gains { Age, Gains, age_with_slope, max_age }
 import ./mood { Mood }
 import ./row { Pixels, Row }
@@ -13,6 +14,7 @@ const survey_stride = 8
 
 pub type Ramps {
   pub readonly detector: Detector,
+  pub readonly edition: Edition,
   pub readonly rows: List<Pixels>,
   reads: Age = 0,  // stops counting at max_age
   mood: Mood = Mood(),
@@ -22,8 +24,8 @@ pub type Ramps {
     and every y in 0..@rows.size { @rows[y].size() == @detector.width }
   claim every method { @detector == old @detector }
 
-pub fn Ramps.new(detector: Detector) -> Ramps {
-  Ramps { detector, rows: List.filled(detector.height, Pixels(detector.width)) }
+pub fn Ramps.new(detector: Detector, edition: Edition) -> Ramps {
+  Ramps { detector, edition, rows: List.filled(detector.height, Pixels(detector.width)) }
 }
 
 // Compares a sample of the next read with the pixels' slopes.

@@ -18,7 +18,11 @@ spec fn Layout.begins_with(self, raw: [u8], bands: [List<u8>]) -> Bool {
 // Band i, even if it hasn't been made yet.
 spec fn Exposure.band_at(self, i: Int) -> Band? {
   if not (0 <= i < @layout.band_count()) { return none }
-  if i < @bands.size { @bands[i] } else { Band(@layout.band_shape(i), @lists_rays) }
+  if i < @bands.size {
+    @bands[i]
+  } else {
+    Band(@layout.band_shape(i), @lists_rays, @layout.edition)
+  }
 }
 
 spec fn Exposure.ramps_of(self, i: Int) -> Ramps? { @band_at(i)?.ramps }
