@@ -41,6 +41,27 @@ simd fn measure(misses: [Miss], row_scales: [Scale], previous: Residual) -> Resi
   if change * change * count > 7 * Int(deviation) * deviation { mean } else { previous }
 }
 
+// A pinned pixel has no offset, so if there are many, this measures the others by themselves.
+fn measure_unpinned(misses: [Miss], row_scales: [Scale], previous: Residual) -> Residual {
+  require misses.size == row_scales.size, misses.size <= 65_535
+
+  pinned = count_pinned(misses)
+  if 8 * pinned < misses.size or misses.size - pinned < min_channel_width {
+    return measure(misses, row_scales, previous)
+  }
+
+  var other_misses = List<Miss>(), other_scales = List<Scale>()
+  for x, miss in misses {
+    if pixel.was_pinned(miss) { continue }
+    other_misses.push(miss)
+    other_scales.push(row_scales[x])
+  }
+
+  measure(other_misses, other_scales, previous)
+}
+
+simd fn count_pinned(misses: [Miss]) -> Int { misses.count(miss => pixel.was_pinned(miss)) }
+
 // The median of three medians, of nine items that are spread evenly.
 inline fn rough_median(size: Size, item: fn(Int) -> i32) -> i32 {
   var medians = [i32(0); 3]
@@ -88,7 +109,8 @@ pub fn Offsets.put(edit self, misses: [Miss], row_scales: [Scale], edit writer: 
   width = misses.size / @series.values.size
   measured = List.filled_by(@series.values.size, channel => {
     start = channel * width
-    measure(misses[start..start + width], row_scales[start..start + width], @series.values[channel])
+    end = start + width
+    measure_unpinned(misses[start..end], row_scales[start..end], @series.values[channel])
   })
 
   @series.put(measured, edit writer)

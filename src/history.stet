@@ -10,6 +10,9 @@ pub inline fn History.after(self, count: u16) -> History {
   History { before_last: @last, last: count }
 }
 
+// A dead or clipped pixel is always still, and a healthy one is by chance.
+pub inline fn History.is_still(self) -> Bool { @last == @before_last }
+
 // A History in the four bytes that are kept between reads.
 pub inline fn History.word(self) -> i32 {
   claim History.from_word(result) == self

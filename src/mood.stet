@@ -15,20 +15,56 @@ const first_unrest = 6 * spreads_per_octave
 // How fast the calm may rise in a read, if the camera really has become noisier.
 const calm_creep = 2
 
+// Pinning a still pixel saves a few bits if it stays, and costs this many times more if it stirs.
+const stir_cost = 7
+
+// How much pinning would lately have saved, in pixels that stayed.
+const max_faith = 32
+type Faith = Int where -max_faith <= it <= max_faith
+
 // `calm` is the lowest unrest that a recent read ended with.
-pub type Mood { pub readonly unrest: Unrest = first_unrest, calm: Unrest = max_unrest }
+pub type Mood {
+  pub readonly unrest: Unrest = first_unrest,
+  calm: Unrest = max_unrest,
+  faith: Faith = 0,
+}
+
+// The total surprise of some pixels.
+pub data Surprises { total: Int = 0, pixels: Int = 0 }
+
+fn Surprises.plus(self, other: Surprises) -> Surprises {
+  Surprises { total: @total + other.total, pixels: @pixels + other.pixels }
+}
+
+// How the forecasts did in a row. `stirred` counts the still pixels whose counts then changed.
+pub data Tally { moving: Surprises, still: Surprises, stirred: Int }
+
+pub fn Tally.all(self) -> Surprises { @moving.plus(@still) }
 
 pub fn Mood.new() -> Mood { Mood {} }
 
-// Moves toward the unrest at which a row's total surprise would have been the usual one. The
-// fraction is close to half the logarithm of their ratio, but is less for a short row, which says
-// little.
-pub fn Mood.end_row(edit self, surprise: Size, pixels: Size) {
-  require pixels <= 65_535, surprise < 1 << 31
+// What the next row is forecast from. With `pins`, a still pixel is coded as if it will stay.
+pub data Outlook { unrest: Unrest, pins: Bool }
 
-  usual = usual_surprise * pixels
-  change = 92 * (surprise - usual) / (surprise + usual + 64 * usual_surprise)
-  @unrest = i32((@unrest + change).clamp(min_unrest, max_unrest))
+pub fn Mood.outlook(self) -> Outlook { Outlook { unrest: @unrest, pins: @faith > 0 } }
+
+// The change of unrest that would have made the total the usual one. The fraction is close to half
+// the logarithm of their ratio, but is less for a few pixels, which say little.
+fn Surprises.correction(self) -> Int {
+  usual = usual_surprise * @pixels
+  92 * (@total - usual) / (@total + usual + 64 * usual_surprise)
+}
+
+// Learns from all of a row's pixels alike.
+pub fn Mood.follow(edit self, row: Surprises) {
+  @unrest = i32((@unrest + row.correction()).clamp(min_unrest, max_unrest))
+}
+
+// Learns from those of a row's pixels that can speak for the healthy ones.
+pub fn Mood.weigh(edit self, row: Tally) {
+  // Still pixels that mostly stay so are dead or clipped, and have no noise to tell of.
+  @follow(if 2 * row.stirred > row.still.pixels { row.all() } else { row.moving })
+  @faith = (@faith + row.still.pixels - (1 + stir_cost) * row.stirred).clamp(-max_faith, max_faith)
 }
 
 // `age` is how many reads came before this one. Until there are slopes, unrest isn't about noise.

@@ -2,7 +2,8 @@
 fn Mood.meet(edit self, actual: Int) {
   for _ in 0..20 {
     ratio = F64(2).pow(F64(actual - @unrest) / F64(spreads_per_octave))
-    @end_row((F64(2048 * usual_surprise) * min(ratio, 3.0)).to_int_clamped(0, 1 << 30), 2048)
+    total = (F64(2048 * usual_surprise) * min(ratio, 3.0)).to_int_clamped(0, 1 << 30)
+    @follow(Surprises { total, pixels: 2048 })
   }
 }
 

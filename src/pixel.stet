@@ -102,8 +102,14 @@ pub inline fn Pixel.aim(self, forecast: Forecast) -> Aim {
   if @is_clipped() { 2 * max_count } else { (@expected_level(forecast) + one_count / 2) >> 8 }
 }
 
+// An aim from here up is pinned to one count, whatever the offset is.
+const first_pin = 1 << 19
+
+pub inline fn pinned_to(count: u16) -> Aim { first_pin + i32(count) }
+pub inline fn was_pinned(miss: Miss) -> Bool { miss < -first_pin / 2 }
+
 pub inline fn expected_count(aim: Aim, offset: Residual) -> Count {
-  (aim + offset).clamp(0, max_count)
+  (if aim >= first_pin { aim - first_pin } else { aim + offset }).clamp(0, max_count)
 }
 
 pub inline fn residual_of(count: Count, expected: Count) -> Residual {

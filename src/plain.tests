@@ -5,6 +5,7 @@
 import random
 import ./camera { Camera, Scene }
 import ./detector { Detector }
+import ./edition { Edition }
 import ./exposure { Exposure }
 import ./gains
 import ./scales
@@ -98,10 +99,18 @@ fn Series.update(edit self, edit lanes: [Lane]) {
 
 const top = 65_535 * 256
 
-type Ramp { level: Int = 0, slope: Int = 0, noise: Int = 0, age: Int = 0, jumped: Bool = false }
+type Ramp {
+  level: Int = 0,
+  slope: Int = 0,
+  noise: Int = 0,
+  age: Int = 0,
+  jumped: Bool = false,
+  last: Int = 0,
+  before_last: Int = 0,
+}
 
 // What's the same for each pixel of a row.
-type Setting { droops: [Int], unrest: Int, shared: gains.Gains }
+type Setting { droops: [Int], unrest: Int, shared: gains.Gains, pins: Bool }
 
 data Guess { droop: Int, rise: Int, trust: gains.Gains, is_clipped: Bool, scale: Int }
 
@@ -119,8 +128,16 @@ fn Ramp.guess(self, setting: Setting) -> Guess {
   Guess { droop, rise, trust, is_clipped, scale }
 }
 
-// Returns the pixel's count and its surprise.
-fn Ramp.next(edit self, residual: Int, offset: Int, setting: Setting) -> (Int, Int) {
+fn Ramp.is_pinned(self, setting: Setting) -> Bool { setting.pins and @last == @before_last }
+
+fn Ramp.coding_scale(self, setting: Setting) -> Int {
+  if @is_pinned(setting) { 0 } else { @guess(setting).scale }
+}
+
+// What a pixel's read tells its band.
+data Report { surprise: Int, was_still: Bool, repeats: Bool }
+
+fn Ramp.next(edit self, residual: Int, offset: Int, setting: Setting) -> Report {
   Guess { droop, rise, trust, is_clipped, scale } = @guess(setting)
   expected = if is_clipped {
     65_535
@@ -128,7 +145,7 @@ fn Ramp.next(edit self, residual: Int, offset: Int, setting: Setting) -> (Int, I
     (nearest(@level + rise, 256) + offset).clamp(0, 65_535)
   }
 
-  count = (expected + residual).floor_mod(65_536)
+  count = ((if @is_pinned(setting) { @last } else { expected }) + residual).floor_mod(65_536)
   seen = (count - offset) * 256
   miss = seen - @level - rise
   var surprise = min(miss.abs() / (1 << (scale / 4)) * quarters[4 - scale % 4] / 16, 384)
@@ -161,17 +178,44 @@ fn Ramp.next(edit self, residual: Int, offset: Int, setting: Setting) -> (Int, I
 
   @slope = @slope.clamp(-(1 << 24), (1 << 24) - 1)
   @jumped = jumps
-  (count, surprise)
+  report = Report {
+    surprise: min(surprise, 160),
+    was_still: @last == @before_last,
+    repeats: count == @last,
+  }
+
+  (@before_last, @last) = (@last, count)
+  report
+}
+
+fn correction(reports: [Report]) -> Int {
+  total = reports.sum(report => report.surprise)
+  92 * (total - 51 * reports.size) / (total + 51 * (reports.size + 64))
 }
 
 // An exposure with one band.
 type Unpacker {
   detector: Detector,
+  edition: Edition,
   ramps: List<Ramp>,
   droops: Series = Series { values: List.filled(128, 0) },
   reads: Int = 0,
   unrest: Int = 192,
   calm: Int = 767,
+  faith: Int = 0,
+}
+
+fn Unpacker.end_row(edit self, reports: [Report]) {
+  if @edition is :first or @reads < 2 {
+    @unrest = (@unrest + correction(reports)).clamp(-256, 767)
+    return
+  }
+
+  stayed = reports.count(report => report.was_still and report.repeats)
+  stirred = reports.count(report => report.was_still and not report.repeats)
+  heard = reports.filter(report => not report.was_still or stirred > stayed)
+  @unrest = (@unrest + correction(heard)).clamp(-256, 767)
+  @faith = (@faith + stayed - 7 * stirred).clamp(-32, 32)
 }
 
 fn Unpacker.unpack(edit self, packed: [u8]) -> List<u8> {
@@ -188,24 +232,22 @@ fn Unpacker.unpack(edit self, packed: [u8]) -> List<u8> {
     offsets.update(edit lanes)
     memory = [63, 6, 3, 2, 1][[16, 28, 44, 128].count(edge => @unrest - @calm >= edge)]
     shared = gains.for_pixel(i32(min(@reads, memory)), 0)
-    setting = Setting { droops: @droops.values, unrest: @unrest, shared }
+    setting = Setting { droops: @droops.values, unrest: @unrest, shared, pins: @faith > 0 }
     for at in y * width..(y + 1) * width {
       if y > 0 and @reads == 0 { @ramps[at].level = @ramps[at - width].level }
       if y > 0 and @reads == 1 { @ramps[at].slope = @ramps[at - width].slope }
       @ramps[at].age = min(@ramps[at].age, memory)
     }
 
-    row_scales = @ramps[y * width..(y + 1) * width].map(ramp => ramp.guess(setting).scale)
-    var surprises = 0
+    row_scales = @ramps[y * width..(y + 1) * width].map(ramp => ramp.coding_scale(setting))
+    var reports = List<Report>()
     for x, residual in residuals(edit lanes, row_scales) {
       offset = offsets.values[x * @detector.channels / width]
-      (count, surprise) = @ramps[y * width + x].next(residual, offset, setting)
-      raw.put_le16(u16(count))
-      surprises += min(surprise, 160)
+      reports.push(@ramps[y * width + x].next(residual, offset, setting))
+      raw.put_le16(u16(@ramps[y * width + x].last))
     }
 
-    change = 92 * (surprises - 51 * width) / (surprises + 51 * (width + 64))
-    @unrest = (@unrest + change).clamp(-256, 767)
+    @end_row(reports)
   }
 
   if @reads >= 2 { @calm = max(min(@calm + 2, @unrest), 96) }
@@ -214,9 +256,9 @@ fn Unpacker.unpack(edit self, packed: [u8]) -> List<u8> {
 }
 
 // The plain unpacker can't learn from a band that was kept raw, so these all have to shrink.
-fn expect_restored(detector: Detector, reads: [List<u8>]) {
-  var packer = Exposure(detector)
-  var plain = Unpacker { detector, ramps: List.filled(detector.pixels(), Ramp {}) }
+fn expect_restored(detector: Detector, edition: Edition, reads: [List<u8>]) {
+  var packer = Exposure(detector, edition: edition)
+  var plain = Unpacker { detector, edition, ramps: List.filled(detector.pixels(), Ramp {}) }
   for raw in reads { expect plain.unpack(packer.pack(raw)) == raw }
 }
 
@@ -227,7 +269,15 @@ table Sky | rate: F64 | full_well: F64 {
   clipped | 4000.0    | 90_000.0
 }
 
-test "a plain unpacker restores what the real packer writes" (sky: Sky, is_wide: Bool, seed: u8) {
+type DeadColumns = Int where 0 <= it <= 30
+
+test "a plain unpacker restores what the real packer writes" (
+  sky: Sky,
+  is_wide: Bool,
+  edition: Edition,
+  dead_columns: DeadColumns,
+  seed: u8,
+) {
   set_time_limit(120s)
 
   // These have one lane and 16, and neither width is a multiple of a vector's.
@@ -237,7 +287,11 @@ test "a plain unpacker restores what the real packer writes" (sky: Sky, is_wide:
   var camera = Camera(detector, scene, seed), rng = random.new(seed), reads = List<List<u8>>()
   for _ in 0..70 { reads.push(camera.read()) }
 
+  for edit raw in reads {
+    for y in 0..height { raw[detector.row_start(y)..][..2 * dead_columns].fill(32) }
+  }
+
   // Garble the end of one read.
   reads[rng.between(3, 69)][detector.read_bytes() - 86..].copy_from(rng.bytes(86))
-  expect_restored(detector, reads)
+  expect_restored(detector, edition, reads)
 }

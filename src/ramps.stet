@@ -61,7 +61,7 @@ pub fn Ramps.forecast_row(edit self, y: Size, curve: Curve, edit row: Row) {
 
   if @reads < age_with_slope and y > 0 { @rows[y].seed(@rows[y - 1]) }
   if @mood.memory() < max_age { @rows[y].forget(@mood.memory()) }
-  row.forecast(@rows[y], curve, @mood.unrest)
+  row.forecast(@rows[y], curve, @mood.outlook())
 }
 
 // The gains by which a channel's offset corrects its pixels, in the next row.
@@ -74,7 +74,12 @@ pub fn Ramps.learn_row(edit self, y: Size, row: Row) {
   claim row.has_taught((old @rows)[y], (old self).shared_gains(), @rows[y])
 
   shared = @shared_gains()
-  @mood.end_row(row.teach(edit @rows[y], shared), @detector.width)
+  tally = row.teach(edit @rows[y], shared)
+  if @edition is :first or @reads < age_with_slope {
+    @mood.follow(tally.all())
+  } else {
+    @mood.weigh(tally)
+  }
 }
 
 pub fn Ramps.end_read(edit self, offsets: Offsets) {

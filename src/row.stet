@@ -7,6 +7,7 @@ import ./curve { Curve, Response, linear }
 import ./detector { Extent, count_bytes }
 import ./gains { Age, Gains }
 import ./history { History }
+import ./mood { Outlook, Surprises, Tally }
 import ./pixel { Aim, Count, Forecast, Miss, Pixel, Reading, Stored, Unrest, expected_count }
 import ./scales { Residual, Scale }
 
@@ -63,10 +64,13 @@ pub simd fn Pixels.forget(edit self, memory: Age) {
   for x in 0..@size() { @set(x, @at(x).no_older_than(memory)) }
 }
 
+// A count is coded by `scales`, and judged by `noise_scales`. A wrong guess that a pixel will stay
+// still then only costs bits, and doesn't make it seem to jump.
 pub type Row {
   responses: List<Response>,
   trusts: List<Gains>,
   aims: List<Aim>,
+  noise_scales: List<Scale>,
   pub readonly counts: List<Count>,
   pub readonly scales: List<Scale>,
   pub offsets: List<Residual>,
@@ -77,6 +81,7 @@ pub fn Row.has_width(self, width: Int) -> Bool {
   @responses.size == width
     and @trusts.size == width
     and @aims.size == width
+    and @noise_scales.size == width
     and @counts.size == width
     and @scales.size == width
     and @offsets.size == width
@@ -88,6 +93,7 @@ pub fn Row.new(width: Extent) -> Row {
     responses: List.filled(width, linear),
     trusts: List.filled(width, gains.for_pixel(0, 0)),
     aims: List.filled(width, Aim(0)),
+    noise_scales: List.filled(width, Scale(0)),
     counts: List.filled(width, Count(0)),
     scales: List.filled(width, Scale(0)),
     offsets: List.filled(width, Residual(0)),
@@ -95,10 +101,11 @@ pub fn Row.new(width: Extent) -> Row {
   }
 }
 
-// Works out each pixel's aim and scale.
-pub simd fn Row.forecast(edit self, pixels: Pixels, curve: Curve, unrest: Unrest) {
+// Works out each pixel's aim and scales.
+pub simd fn Row.forecast(edit self, pixels: Pixels, curve: Curve, outlook: Outlook) {
   require @responses.size == pixels.size(), @trusts.size == pixels.size()
   require @aims.size == pixels.size(), @scales.size == pixels.size()
+  require @noise_scales.size == pixels.size()
 
   simd512.enable()
   simd.enable_gathers()
@@ -106,21 +113,39 @@ pub simd fn Row.forecast(edit self, pixels: Pixels, curve: Curve, unrest: Unrest
   // Tables are only read by gather instructions in a loop of a fixed length.
   var x: Size = 0
   while x + 16 <= pixels.size() {
-    for k in 0..16 { @forecast_one(x + k, pixels.at(x + k), curve, unrest) }
+    for k in 0..16 {
+      @forecast_one(x + k, pixels.at(x + k), curve, outlook.unrest)
+    }
+
     x += 16
   }
 
-  for last in x..pixels.size() { @forecast_one(last, pixels.at(last), curve, unrest) }
+  for last in x..pixels.size() { @forecast_one(last, pixels.at(last), curve, outlook.unrest) }
+  if outlook.pins { @pin(pixels) }
 }
 
 inline fn Row.forecast_one(edit self, x: Size, known: Pixel, curve: Curve, unrest: Unrest) {
   require x < @responses.size, x < @trusts.size, x < @aims.size, x < @scales.size
+  require x < @noise_scales.size
 
   forecast = known.forecast(curve.responses)
+  scale = known.scale(forecast, unrest)
   @responses[x] = forecast.response
   @trusts[x] = forecast.gains
   @aims[x] = known.aim(forecast)
-  @scales[x] = known.scale(forecast, unrest)
+  @scales[x] = scale
+  @noise_scales[x] = scale
+}
+
+simd fn Row.pin(edit self, pixels: Pixels) {
+  require @aims.size == pixels.size(), @scales.size == pixels.size()
+
+  simd512.enable()
+  for x in 0..pixels.size() {
+    past = pixels.history(x)
+    @aims[x] = if past.is_still() { pixel.pinned_to(past.last) } else { @aims[x] }
+    @scales[x] = if past.is_still() { 0 } else { @scales[x] }
+  }
 }
 
 pub spec fn Row.has_forecast_of(self, other: Row) -> Bool {
@@ -128,6 +153,7 @@ pub spec fn Row.has_forecast_of(self, other: Row) -> Bool {
     and @trusts == other.trusts
     and @aims == other.aims
     and @scales == other.scales
+    and @noise_scales == other.noise_scales
     and @counts.size == other.counts.size
     and @residuals.size == other.residuals.size
 }
@@ -193,12 +219,12 @@ pub proof fn residuals_settle_row(a: Row, a_raw: [u8], b: Row, b_raw: [u8]) {
 pub inline fn Row.reading(self, x: Size, shared: Gains) -> Reading {
   require x < @responses.size,
     x < @trusts.size,
-    x < @scales.size,
+    x < @noise_scales.size,
     x < @counts.size,
     x < @offsets.size
 
   forecast = Forecast { response: @responses[x], gains: @trusts[x] }
-  Reading { forecast, scale: @scales[x], count: @counts[x], offset: @offsets[x], shared }
+  Reading { forecast, scale: @noise_scales[x], count: @counts[x], offset: @offsets[x], shared }
 }
 
 // Whether each pixel has learned from its own reading.
@@ -212,14 +238,13 @@ pub spec fn Row.has_taught(self, before: Pixels, shared: Gains, after: Pixels) -
 // A few wild pixels shouldn't make a whole row seem noisy. This is 2.5 standard deviations.
 const max_counted_surprise = 160
 
-// Brings the pixels up to date with the counts, and returns their total surprise.
-pub simd fn Row.teach(self, edit pixels: Pixels, shared: Gains) -> Size {
+// Brings the pixels up to date with the counts, and returns how well they were forecast.
+pub simd fn Row.teach(self, edit pixels: Pixels, shared: Gains) -> Tally {
   require pixels.size() <= 65_535, @has_width(pixels.size())
-  claim result < 1 << 31
   claim @has_taught(old pixels, shared, pixels)
 
   simd512.enable()
-  var surprise: i32 = 0
+  var moving_total: i32 = 0, still_total: i32 = 0, still: i32 = 0, stirred: i32 = 0
   for x in 0..pixels.size() {
     invariant every i in 0..x {
       pixels.at(i) == (old pixels).at(i).after(@reading(i, shared))
@@ -231,12 +256,19 @@ pub simd fn Row.teach(self, edit pixels: Pixels, shared: Gains) -> Size {
       pixels.history(i) == if i < x { past.after(u16(@counts[i])) } else { past }
     }
 
-    known = pixels.at(x)
-    reading = @reading(x, shared)
-    surprise += min(known.surprise(reading), max_counted_surprise)
+    (known, past, reading) = (pixels.at(x), pixels.history(x), @reading(x, shared))
+    surprise = min(known.surprise(reading), max_counted_surprise)
+    moving_total += if past.is_still() { 0 } else { surprise }
+    still_total += if past.is_still() { surprise } else { 0 }
+    still += i32(past.is_still())
+    stirred += i32(past.is_still() & (reading.count != i32(past.last)))
     pixels.set(x, known.after(reading))
-    pixels.history_words[x] = pixels.history(x).after(u16(reading.count)).word()
+    pixels.history_words[x] = past.after(u16(reading.count)).word()
   }
 
-  surprise
+  Tally {
+    moving: Surprises { total: moving_total, pixels: pixels.size() - still },
+    still: Surprises { total: still_total, pixels: still },
+    stirred,
+  }
 }
