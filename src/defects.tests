@@ -1,4 +1,5 @@
-// Dead, saturated and hot pixels mustn't spoil the list of rays in the healthy ones.
+// Dead, saturated and hot pixels mustn't spoil the list of rays in the healthy ones, and nor must
+// a bright sky.
 
 import random
 import ./detector { Detector }
@@ -163,6 +164,12 @@ test "a ray has its exact step as it passes the level where a hot pixel filled" 
     (x, y) => if (x, y) == (2, 1) { read } else { none },
   )
   expect score == Score { found: 1 }
+}
+
+test "a bright sky brings no false rays in read 2" {
+  detector = Detector { width: 64, height: 12, channels: 1 }
+  field = Field { detector, reads: 4, noise: 20.0, sky: 512.0 }
+  expect field.score((_, _) => :healthy, no_rays) == Score {}
 }
 
 fn pick<T: Copy>(edit rng: random.Rng, choices: [T]) -> T {
