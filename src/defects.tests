@@ -240,3 +240,16 @@ test "no lone pixels spoil the list, whether they're dead or hot" (seed: u16) {
 
   field.expect_unspoiled((x, y) => defects.get((x, y)) else :healthy, scattered)
 }
+
+test "under any sky, read 2 lists its large rays, and hardly any false ones" (seed: u16) {
+  var rng = random.new(seed)
+  field = Field {
+    ..drawn_field(edit rng),
+    detector: Detector { width: 512, height: pick(edit rng, [2, 16]), channels: 8 },
+    reads: 3,
+    sky: F64(rng.below(pick(edit rng, [300, 3000, 15_000]))),
+  }
+
+  score = field.score((_, _) => :healthy, (x, y) => if (x + y) % 100 == 0 { 2 } else { none })
+  expect score.missed == 0 and score.imagined <= 2
+}
