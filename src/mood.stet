@@ -67,6 +67,8 @@ pub fn Mood.weigh(edit self, row: Tally) {
   @faith = (@faith + row.still.pixels - (1 + stir_cost) * row.stirred).clamp(-max_faith, max_faith)
 }
 
+pub fn Mood.start(edit self, unrest: Unrest) { @unrest = unrest }
+
 // `age` is how many reads came before this one. Until there are slopes, unrest isn't about noise.
 pub fn Mood.end_read(edit self, age: Age) {
   if age >= age_with_slope { @calm = max(min(@calm + calm_creep, @unrest), least_calm) }

@@ -218,6 +218,24 @@ fn Unpacker.end_row(edit self, reports: [Report]) {
   @faith = (@faith + stayed - 7 * stirred).clamp(-32, 32)
 }
 
+fn Unpacker.look_at_sky(edit self) {
+  var sampled = List<Int>()
+  for i in 0..min(@ramps.size / 4, 2048) {
+    at = i * 40_503 % 65_536 * @ramps.size / 65_536
+    if (at + 1) % @detector.width == 0 or sampled.size == 128 { continue }
+    if @ramps[at..at + 2].all(ramp => ramp.last != ramp.before_last) { sampled.push(at) }
+  }
+
+  if sampled.size < 32 { return }
+  sky = max(sampled.map(at => @ramps[at].slope).sorted()[sampled.size / 8], 0)
+  bright = 2 * sky + 80 * 256
+  faint = sampled.filter(at => @ramps[at].slope <= bright)
+  differences = faint.map(at => (@ramps[at].slope - @ramps[at + 1].slope).abs()).sorted()
+  var scale = 0
+  while scale < 69 and deviation(scale) < differences[faint.size / 2] + 128 { scale += 1 }
+  @unrest = (8 * scale - gains.for_pixel(2, i32(sky)).spread()).clamp(-256, 767)
+}
+
 fn Unpacker.unpack(edit self, packed: [u8]) -> List<u8> {
   curve_end = 8 + packed.load_le32(4)
   if curve_end > 8 {
@@ -251,6 +269,7 @@ fn Unpacker.unpack(edit self, packed: [u8]) -> List<u8> {
   }
 
   if @reads >= 2 { @calm = max(min(@calm + 2, @unrest), 96) }
+  if @edition is :second and @reads == 1 { @look_at_sky() }
   @reads += 1
   raw
 }

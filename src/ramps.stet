@@ -8,6 +8,7 @@ import ./edition { Edition }
 import ./gains { Age, Gains, age_with_slope, max_age }
 import ./mood { Mood }
 import ./row { Pixels, Row }
+import ./sky { Sky }
 
 // One row in this many is surveyed.
 const survey_stride = 8
@@ -87,5 +88,11 @@ pub fn Ramps.end_read(edit self, offsets: Offsets) {
 
   @mood.end_read(@reads)
   @reads = min(@reads + 1, max_age)
+  if @edition is :second
+      and @reads == age_with_slope
+      and Sky.sample(@detector, @rows) is some(sky) {
+    @mood.start(sky.first_unrest())
+  }
+
   @usual_offset = offsets.usual_size()
 }
