@@ -17,6 +17,7 @@ pub const slope_gain_bits = 12
 
 // Spreads are logarithms, with this many to an octave.
 pub const spreads_per_octave = 32
+pub const spreads_per_scale = spreads_per_octave / 4
 
 // The shares of a miss that go to the level and to the slope, and how much larger than read noise
 // that miss is expected to be.

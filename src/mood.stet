@@ -5,8 +5,9 @@
 // after a garbled read or when a whole field fills at once, and the pixels should forget their
 // early reads.
 
-import ./gains { Age, age_with_slope, max_age, spreads_per_octave }
+import ./gains { Age, age_with_slope, max_age, spreads_per_octave, spreads_per_scale }
 import ./pixel { Unrest, max_unrest, min_unrest, usual_surprise }
+import ./scales { Scale, max_scale }
 
 // Those of a read noise of one count, and of eight.
 const least_calm = 3 * spreads_per_octave
@@ -27,6 +28,7 @@ pub type Mood {
   pub readonly unrest: Unrest = first_unrest,
   calm: Unrest = max_unrest,
   faith: Faith = 0,
+  relief: Scale = 0,
 }
 
 // The total surprise of some pixels.
@@ -37,16 +39,31 @@ fn Surprises.plus(self, other: Surprises) -> Surprises {
 }
 
 // How the forecasts did in a row. `stirred` counts the still pixels whose counts then changed.
-pub data Tally { moving: Surprises, still: Surprises, stirred: Int }
+pub data Tally { ordinary: Surprises, bright: Surprises, still: Surprises, stirred: Int }
 
-pub fn Tally.all(self) -> Surprises { @moving.plus(@still) }
+pub fn Tally.all(self) -> Surprises { @ordinary.plus(@bright).plus(@still) }
+
+// The pixels that can speak for the healthy ones.
+fn Tally.heard(self) -> Surprises {
+  var heard = @ordinary
+
+  // Still pixels that mostly stay so are dead or clipped, and have no noise to tell of.
+  if 2 * @stirred > @still.pixels { heard = heard.plus(@still) }
+
+  // Bright pixels may just have less photon noise than was allowed, so they can only raise unrest.
+  if @bright.correction() > 0 { heard = heard.plus(@bright) }
+  heard
+}
 
 pub fn Mood.new() -> Mood { Mood {} }
 
-// What the next row is forecast from. With `pins`, a still pixel is coded as if it will stay.
-pub data Outlook { unrest: Unrest, pins: Bool }
+// What the next row is forecast from. With `pins`, a still pixel is coded as if it will stay. A
+// bright one is coded at a scale that's lower by `relief`.
+pub data Outlook { unrest: Unrest, pins: Bool, relief: Scale }
 
-pub fn Mood.outlook(self) -> Outlook { Outlook { unrest: @unrest, pins: @faith > 0 } }
+pub fn Mood.outlook(self) -> Outlook {
+  Outlook { unrest: @unrest, pins: @faith > 0, relief: @relief }
+}
 
 // The change of unrest that would have made the total the usual one. The fraction is close to half
 // the logarithm of their ratio, but is less for a few pixels, which say little.
@@ -60,10 +77,10 @@ pub fn Mood.follow(edit self, row: Surprises) {
   @unrest = i32((@unrest + row.correction()).clamp(min_unrest, max_unrest))
 }
 
-// Learns from those of a row's pixels that can speak for the healthy ones.
+// Learns from a row without letting its defects sway what's expected of healthy pixels.
 pub fn Mood.weigh(edit self, row: Tally) {
-  // Still pixels that mostly stay so are dead or clipped, and have no noise to tell of.
-  @follow(if 2 * row.stirred > row.still.pixels { row.all() } else { row.moving })
+  @follow(row.heard())
+  @relief = i32((-row.bright.correction() / spreads_per_scale).clamp(0, max_scale))
   @faith = (@faith + row.still.pixels - (1 + stir_cost) * row.stirred).clamp(-max_faith, max_faith)
 }
 

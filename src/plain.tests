@@ -110,7 +110,14 @@ type Ramp {
 }
 
 // What's the same for each pixel of a row.
-type Setting { droops: [Int], unrest: Int, shared: gains.Gains, pins: Bool }
+type Setting {
+  droops: [Int],
+  unrest: Int,
+  shared: gains.Gains,
+  pins: Bool,
+  bright: Int,
+  relief: Int,
+}
 
 data Guess { droop: Int, rise: Int, trust: gains.Gains, is_clipped: Bool, scale: Int }
 
@@ -131,11 +138,12 @@ fn Ramp.guess(self, setting: Setting) -> Guess {
 fn Ramp.is_pinned(self, setting: Setting) -> Bool { setting.pins and @last == @before_last }
 
 fn Ramp.coding_scale(self, setting: Setting) -> Int {
-  if @is_pinned(setting) { 0 } else { @guess(setting).scale }
+  if @is_pinned(setting) { return 0 }
+  max(@guess(setting).scale - (if @slope > setting.bright { setting.relief } else { 0 }), 0)
 }
 
 // What a pixel's read tells its band.
-data Report { surprise: Int, was_still: Bool, repeats: Bool }
+data Report { surprise: Int, was_still: Bool, was_bright: Bool, repeats: Bool }
 
 fn Ramp.next(edit self, residual: Int, offset: Int, setting: Setting) -> Report {
   Guess { droop, rise, trust, is_clipped, scale } = @guess(setting)
@@ -146,6 +154,7 @@ fn Ramp.next(edit self, residual: Int, offset: Int, setting: Setting) -> Report 
   }
 
   count = ((if @is_pinned(setting) { @last } else { expected }) + residual).floor_mod(65_536)
+  was_bright = @slope > setting.bright and @last != @before_last
   seen = (count - offset) * 256
   miss = seen - @level - rise
   var surprise = min(miss.abs() / (1 << (scale / 4)) * quarters[4 - scale % 4] / 16, 384)
@@ -180,6 +189,7 @@ fn Ramp.next(edit self, residual: Int, offset: Int, setting: Setting) -> Report 
   @jumped = jumps
   report = Report {
     surprise: min(surprise, 160),
+    was_bright,
     was_still: @last == @before_last,
     repeats: count == @last,
   }
@@ -203,6 +213,8 @@ type Unpacker {
   unrest: Int = 192,
   calm: Int = 767,
   faith: Int = 0,
+  bright: Int = 1 << 24,
+  relief: Int = 0,
 }
 
 fn Unpacker.end_row(edit self, reports: [Report]) {
@@ -213,7 +225,11 @@ fn Unpacker.end_row(edit self, reports: [Report]) {
 
   stayed = reports.count(report => report.was_still and report.repeats)
   stirred = reports.count(report => report.was_still and not report.repeats)
-  heard = reports.filter(report => not report.was_still or stirred > stayed)
+  glare = correction(reports.filter(report => report.was_bright))
+  heard = reports.filter(
+    report => (not report.was_still or stirred > stayed) and (not report.was_bright or glare > 0)
+  )
+  @relief = max(-glare / 8, 0)
   @unrest = (@unrest + correction(heard)).clamp(-256, 767)
   @faith = (@faith + stayed - 7 * stirred).clamp(-32, 32)
 }
@@ -226,10 +242,12 @@ fn Unpacker.look_at_sky(edit self) {
     if @ramps[at..at + 2].all(ramp => ramp.last != ramp.before_last) { sampled.push(at) }
   }
 
+  @bright = 1 << 24
   if sampled.size < 32 { return }
   sky = max(sampled.map(at => @ramps[at].slope).sorted()[sampled.size / 8], 0)
-  bright = 2 * sky + 80 * 256
-  faint = sampled.filter(at => @ramps[at].slope <= bright)
+  @bright = 2 * sky + 80 * 256
+  if @reads > 1 { return }
+  faint = sampled.filter(at => @ramps[at].slope <= @bright)
   differences = faint.map(at => (@ramps[at].slope - @ramps[at + 1].slope).abs()).sorted()
   var scale = 0
   while scale < 69 and deviation(scale) < differences[faint.size / 2] + 128 { scale += 1 }
@@ -250,7 +268,15 @@ fn Unpacker.unpack(edit self, packed: [u8]) -> List<u8> {
     offsets.update(edit lanes)
     memory = [63, 6, 3, 2, 1][[16, 28, 44, 128].count(edge => @unrest - @calm >= edge)]
     shared = gains.for_pixel(i32(min(@reads, memory)), 0)
-    setting = Setting { droops: @droops.values, unrest: @unrest, shared, pins: @faith > 0 }
+    setting = Setting {
+      droops: @droops.values,
+      unrest: @unrest,
+      shared,
+      pins: @faith > 0,
+      bright: @bright,
+      relief: @relief,
+    }
+
     for at in y * width..(y + 1) * width {
       if y > 0 and @reads == 0 { @ramps[at].level = @ramps[at - width].level }
       if y > 0 and @reads == 1 { @ramps[at].slope = @ramps[at - width].slope }
@@ -269,7 +295,7 @@ fn Unpacker.unpack(edit self, packed: [u8]) -> List<u8> {
   }
 
   if @reads >= 2 { @calm = max(min(@calm + 2, @unrest), 96) }
-  if @edition is :second and @reads == 1 { @look_at_sky() }
+  if @edition is :second and @reads >= 1 { @look_at_sky() }
   @reads += 1
   raw
 }

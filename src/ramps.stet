@@ -13,12 +13,16 @@ import ./sky { Sky }
 // One row in this many is surveyed.
 const survey_stride = 8
 
+// No slope is above this.
+const none_is_bright: i32 = 1 << 24
+
 pub type Ramps {
   pub readonly detector: Detector,
   pub readonly edition: Edition,
   pub readonly rows: List<Pixels>,
   reads: Age = 0,  // stops counting at max_age
   mood: Mood = Mood(),
+  bright_slope: i32 = none_is_bright,
   usual_offset: Size = 0,  // in the latest read
 }
   claim @rows.size == @detector.height
@@ -62,7 +66,7 @@ pub fn Ramps.forecast_row(edit self, y: Size, curve: Curve, edit row: Row) {
 
   if @reads < age_with_slope and y > 0 { @rows[y].seed(@rows[y - 1]) }
   if @mood.memory() < max_age { @rows[y].forget(@mood.memory()) }
-  row.forecast(@rows[y], curve, @mood.outlook())
+  row.forecast(@rows[y], curve, @mood.outlook(), @bright_slope)
 }
 
 // The gains by which a channel's offset corrects its pixels, in the next row.
@@ -75,7 +79,7 @@ pub fn Ramps.learn_row(edit self, y: Size, row: Row) {
   claim row.has_taught((old @rows)[y], (old self).shared_gains(), @rows[y])
 
   shared = @shared_gains()
-  tally = row.teach(edit @rows[y], shared)
+  tally = row.teach(edit @rows[y], shared, @bright_slope)
   if @edition is :first or @reads < age_with_slope {
     @mood.follow(tally.all())
   } else {
@@ -88,11 +92,9 @@ pub fn Ramps.end_read(edit self, offsets: Offsets) {
 
   @mood.end_read(@reads)
   @reads = min(@reads + 1, max_age)
-  if @edition is :second
-      and @reads == age_with_slope
-      and Sky.sample(@detector, @rows) is some(sky) {
-    @mood.start(sky.first_unrest())
-  }
-
   @usual_offset = offsets.usual_size()
+  if @edition is :first or @reads < age_with_slope { return }
+  sky = Sky.sample(@detector, @rows)
+  @bright_slope = sky?.bright_slope() else none_is_bright
+  if @reads == age_with_slope and sky is some(first) { @mood.start(first.first_unrest()) }
 }

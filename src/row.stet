@@ -64,8 +64,8 @@ pub simd fn Pixels.forget(edit self, memory: Age) {
   for x in 0..@size() { @set(x, @at(x).no_older_than(memory)) }
 }
 
-// A count is coded by `scales`, and judged by `noise_scales`. A wrong guess that a pixel will stay
-// still then only costs bits, and doesn't make it seem to jump.
+// A count is coded by `scales`, and judged by `noise_scales`. A wrong guess that a pixel will be
+// quiet then only costs bits, and doesn't make it seem to jump.
 pub type Row {
   responses: List<Response>,
   trusts: List<Gains>,
@@ -102,7 +102,13 @@ pub fn Row.new(width: Extent) -> Row {
 }
 
 // Works out each pixel's aim and scales.
-pub simd fn Row.forecast(edit self, pixels: Pixels, curve: Curve, outlook: Outlook) {
+pub simd fn Row.forecast(
+  edit self,
+  pixels: Pixels,
+  curve: Curve,
+  outlook: Outlook,
+  bright_slope: i32,
+) {
   require @responses.size == pixels.size(), @trusts.size == pixels.size()
   require @aims.size == pixels.size(), @scales.size == pixels.size()
   require @noise_scales.size == pixels.size()
@@ -121,6 +127,7 @@ pub simd fn Row.forecast(edit self, pixels: Pixels, curve: Curve, outlook: Outlo
   }
 
   for last in x..pixels.size() { @forecast_one(last, pixels.at(last), curve, outlook.unrest) }
+  if outlook.relief > 0 { @relieve(pixels, bright_slope, outlook.relief) }
   if outlook.pins { @pin(pixels) }
 }
 
@@ -135,6 +142,15 @@ inline fn Row.forecast_one(edit self, x: Size, known: Pixel, curve: Curve, unres
   @aims[x] = known.aim(forecast)
   @scales[x] = scale
   @noise_scales[x] = scale
+}
+
+simd fn Row.relieve(edit self, pixels: Pixels, bright_slope: i32, relief: Scale) {
+  require @scales.size == pixels.size()
+
+  simd512.enable()
+  for x in 0..pixels.size() {
+    @scales[x] = max(@scales[x] - (if pixels.at(x).slope > bright_slope { relief } else { 0 }), 0)
+  }
 }
 
 simd fn Row.pin(edit self, pixels: Pixels) {
@@ -239,12 +255,13 @@ pub spec fn Row.has_taught(self, before: Pixels, shared: Gains, after: Pixels) -
 const max_counted_surprise = 160
 
 // Brings the pixels up to date with the counts, and returns how well they were forecast.
-pub simd fn Row.teach(self, edit pixels: Pixels, shared: Gains) -> Tally {
+pub simd fn Row.teach(self, edit pixels: Pixels, shared: Gains, bright_slope: i32) -> Tally {
   require pixels.size() <= 65_535, @has_width(pixels.size())
   claim @has_taught(old pixels, shared, pixels)
 
   simd512.enable()
-  var moving_total: i32 = 0, still_total: i32 = 0, still: i32 = 0, stirred: i32 = 0
+  var total: i32 = 0, bright_total: i32 = 0, still_total: i32 = 0
+  var bright: i32 = 0, still: i32 = 0, stirred: i32 = 0
   for x in 0..pixels.size() {
     invariant every i in 0..x {
       pixels.at(i) == (old pixels).at(i).after(@reading(i, shared))
@@ -258,8 +275,11 @@ pub simd fn Row.teach(self, edit pixels: Pixels, shared: Gains) -> Tally {
 
     (known, past, reading) = (pixels.at(x), pixels.history(x), @reading(x, shared))
     surprise = min(known.surprise(reading), max_counted_surprise)
-    moving_total += if past.is_still() { 0 } else { surprise }
+    is_bright = (known.slope > bright_slope) & (not past.is_still())
+    total += surprise
+    bright_total += if is_bright { surprise } else { 0 }
     still_total += if past.is_still() { surprise } else { 0 }
+    bright += i32(is_bright)
     still += i32(past.is_still())
     stirred += i32(past.is_still() & (reading.count != i32(past.last)))
     pixels.set(x, known.after(reading))
@@ -267,7 +287,11 @@ pub simd fn Row.teach(self, edit pixels: Pixels, shared: Gains) -> Tally {
   }
 
   Tally {
-    moving: Surprises { total: moving_total, pixels: pixels.size() - still },
+    ordinary: Surprises {
+      total: total - bright_total - still_total,
+      pixels: pixels.size() - bright - still,
+    },
+    bright: Surprises { total: bright_total, pixels: bright },
     still: Surprises { total: still_total, pixels: still },
     stirred,
   }

@@ -1,7 +1,7 @@
 // A sample of a band's live pixels, which tells how bright the sky is, and at first how noisy.
 
 import ./detector { Detector }
-import ./gains { age_with_slope }
+import ./gains { age_with_slope, spreads_per_scale }
 import ./pixel { Slope, Unrest, max_unrest, min_unrest, one_count }
 import ./row { Pixels }
 import ./scales
@@ -54,6 +54,6 @@ pub fn Sky.first_unrest(self) -> Unrest {
   median = faint.map(pair => (Int(pair.left) - pair.right).abs()).sorted()[faint.size / 2]
 
   // In 128ths of a count, that's twice the median and a count.
-  scale = scales.scale_for(median + 128)
-  (8 * scale - gains.for_pixel(age_with_slope, @slope()).spread()).clamp(min_unrest, max_unrest)
+  spread = spreads_per_scale * scales.scale_for(median + 128)
+  (spread - gains.for_pixel(age_with_slope, @slope()).spread()).clamp(min_unrest, max_unrest)
 }
