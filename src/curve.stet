@@ -50,9 +50,12 @@ pub type Survey { zones: [Sums; zone_count] = [Sums {}; zone_count] }
 
 pub fn Survey.new() -> Survey { Survey {} }
 
+// Slower pixels are never surveyed, so they couldn't correct a curve that's wrong for them.
+pub const least_surveyed_slope = 128
+
 // A survey comes before the channels' offsets are known. So it only takes pixels whose slopes stand
 // well clear of the last read's offsets, and of noise.
-pub fn min_surveyed_slope(usual_offset: Size) -> Int { max(128, 8 * usual_offset) }
+pub fn min_surveyed_slope(usual_offset: Size) -> Int { max(least_surveyed_slope, 8 * usual_offset) }
 
 pub inline fn Survey.note(edit self, zone: Zone, slope: Int, rise: Int) {
   // The limits keep a cosmic ray from counting for much.

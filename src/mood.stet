@@ -23,12 +23,13 @@ const stir_cost = 7
 const max_faith = 32
 type Faith = Int where -max_faith <= it <= max_faith
 
-// `calm` is the lowest unrest that a recent read ended with.
+// `calm` is the lowest unrest that a recent read ended with. `relief` is how much quieter the
+// bright pixels have been than was expected.
 pub type Mood {
   pub readonly unrest: Unrest = first_unrest,
   calm: Unrest = max_unrest,
   faith: Faith = 0,
-  relief: Scale = 0,
+  pub readonly relief: Scale = 0,
 }
 
 // The total surprise of some pixels.
@@ -57,13 +58,8 @@ fn Tally.heard(self) -> Surprises {
 
 pub fn Mood.new() -> Mood { Mood {} }
 
-// What the next row is forecast from. With `pins`, a still pixel is coded as if it will stay. A
-// bright one is coded at a scale that's lower by `relief`.
-pub data Outlook { unrest: Unrest, pins: Bool, relief: Scale }
-
-pub fn Mood.outlook(self) -> Outlook {
-  Outlook { unrest: @unrest, pins: @faith > 0, relief: @relief }
-}
+// Whether still pixels should be coded as if they'll stay so.
+pub fn Mood.pins(self) -> Bool { @faith > 0 }
 
 // The change of unrest that would have made the total the usual one. The fraction is close to half
 // the logarithm of their ratio, but is less for a few pixels, which say little.

@@ -71,8 +71,13 @@ pub inline fn Pixel.zone(self) -> Zone { to_level(@level + (@slope >> 1)) >> (8 
 // How a pixel is expected to respond in the next read, and how far to trust that.
 pub data Forecast { response: Response, gains: Gains }
 
-pub inline fn Pixel.forecast(self, responses: [Response; zone_count]) -> Forecast {
-  response = responses[@zone()]
+pub inline fn Pixel.forecast(
+  self,
+  responses: [Response; zone_count],
+  min_bent_slope: i32,
+) -> Forecast {
+  bent = responses[@zone()]
+  response = if @slope < min_bent_slope { curve.linear } else { bent }
   Forecast { response, gains: gains.for_pixel(@age, response.rise(@slope)) }
 }
 
@@ -80,12 +85,17 @@ inline fn Pixel.expected_level(self, forecast: Forecast) -> i32 {
   @level + forecast.response.rise(@slope)
 }
 
-// Tells the survey how far the pixel rose, if that says anything about the curve. A slope from just
-// two reads doesn't, as it may be a cosmic ray.
-pub inline fn Pixel.report(self, count: u16, min_slope: Int, edit survey: Survey) {
-  if @slope >= min_slope * one_count and @age > age_with_slope and not @is_clipped() {
-    survey.note(@zone(), @slope / one_count, i32(count) - @level / one_count)
-  }
+// Whether the pixel's next rise can say anything about the curve. A slope from just two reads
+// can't, as it may be a cosmic ray, and nor can one that has just been missed.
+pub inline fn Pixel.can_report(self, min_slope: Int) -> Bool {
+  @slope >= min_slope * one_count
+    and @age > age_with_slope
+    and not @has_jumped
+    and not @is_clipped()
+}
+
+pub inline fn Pixel.report(self, count: u16, edit survey: Survey) {
+  survey.note(@zone(), @slope / one_count, i32(count) - @level / one_count)
 }
 
 // A pixel at the top of the converter's range has no noise, and is expected to stay there.

@@ -111,6 +111,7 @@ type Ramp {
 
 // What's the same for each pixel of a row.
 type Setting {
+  edition: Edition,
   droops: [Int],
   unrest: Int,
   shared: gains.Gains,
@@ -122,7 +123,8 @@ type Setting {
 data Guess { droop: Int, rise: Int, trust: gains.Gains, is_clipped: Bool, scale: Int }
 
 fn Ramp.guess(self, setting: Setting) -> Guess {
-  droop = setting.droops[(@level + @slope.floor_div(2)).clamp(0, top) / (512 * 256)]
+  zone = (@level + @slope.floor_div(2)).clamp(0, top) / (512 * 256)
+  droop = if setting.edition is :second and @slope < 128 * 256 { 0 } else { setting.droops[zone] }
   rise = @slope - (@slope.floor_div(64) * droop).floor_div(16)
   trust = gains.for_pixel(i32(@age), i32(rise))
   is_clipped = @level == top and @age > 0
@@ -269,6 +271,7 @@ fn Unpacker.unpack(edit self, packed: [u8]) -> List<u8> {
     memory = [63, 6, 3, 2, 1][[16, 28, 44, 128].count(edge => @unrest - @calm >= edge)]
     shared = gains.for_pixel(i32(min(@reads, memory)), 0)
     setting = Setting {
+      edition: @edition,
       droops: @droops.values,
       unrest: @unrest,
       shared,

@@ -2,19 +2,21 @@
 // from it, so the two have to stay the same.
 
 import ./channels { Offsets }
-import ./curve { Curve, Survey, min_surveyed_slope }
+import ./curve { Curve, Survey, least_surveyed_slope, min_surveyed_slope }
 import ./detector { Detector, count_bytes }
 import ./edition { Edition }
 import ./gains { Age, Gains, age_with_slope, max_age }
+import ./history { History }
 import ./mood { Mood }
-import ./row { Pixels, Row }
+import ./pixel { one_count }
+import ./row { Outlook, Pixels, Row }
 import ./sky { Sky }
 
 // One row in this many is surveyed.
 const survey_stride = 8
 
-// No slope is above this.
-const none_is_bright: i32 = 1 << 24
+// No slope is beyond this, either way.
+const max_slope: i32 = 1 << 24
 
 pub type Ramps {
   pub readonly detector: Detector,
@@ -22,7 +24,7 @@ pub type Ramps {
   pub readonly rows: List<Pixels>,
   reads: Age = 0,  // stops counting at max_age
   mood: Mood = Mood(),
-  bright_slope: i32 = none_is_bright,
+  bright_slope: i32 = max_slope,
   usual_offset: Size = 0,  // in the latest read
 }
   claim @rows.size == @detector.height
@@ -41,13 +43,38 @@ pub fn Ramps.survey(self, raw: [u8]) -> Survey {
   min_slope = min_surveyed_slope(@usual_offset)
   for y in 0..@detector.height by survey_stride {
     pixels = @rows[y]
-    counts = raw[@detector.row_start(y)..]
+    counts = raw[@detector.row_start(y)..@detector.row_start(y + 1)]
     for x in 0..@detector.width {
-      pixels.at(x).report(counts.load_le16(x * count_bytes), min_slope, edit survey)
+      if not pixels.at(x).can_report(min_slope) { continue }
+      if is_hot(pixels, x) or is_at_ceiling(counts, x, pixels.history(x)) { continue }
+      pixels.at(x).report(counts.load_le16(x * count_bytes), edit survey)
     }
   }
 
   survey
+}
+
+// Light spreads over several pixels. One that far outruns a neighbor is hot, and may fill anywhere.
+inline fn is_hot(pixels: Pixels, x: Size) -> Bool {
+  (left, right) = (pixels.at(max(x - 1, 0)), pixels.at(min(x + 1, pixels.size() - 1)))
+  pixels.at(x).slope > 2 * min(left.slope, right.slope)
+}
+
+// How far along a row to look for another pixel at the same ceiling.
+const ceiling_reach = 16
+
+// Whether a pixel has stopped dead, or has been cut short at the very count of one nearby. That's
+// no bend, and other pixels may climb on through that level.
+inline fn is_at_ceiling(counts: [u8], x: Size, past: History) -> Bool {
+  count = counts.load_le16(x * count_bytes)
+  gain = Int(count) - past.last
+  if gain == 0 { return true }
+  if 16 * gain >= 15 * (Int(past.last) - past.before_last) { return false }
+  for other in max(x - ceiling_reach, 0)..min(x + ceiling_reach + 1, counts.size / count_bytes) {
+    if other != x and counts.load_le16(other * count_bytes) == count { return true }
+  }
+
+  false
 }
 
 pub spec fn Ramps.differs_only_in_row(self, other: Ramps, y: Int) -> Bool {
@@ -66,7 +93,17 @@ pub fn Ramps.forecast_row(edit self, y: Size, curve: Curve, edit row: Row) {
 
   if @reads < age_with_slope and y > 0 { @rows[y].seed(@rows[y - 1]) }
   if @mood.memory() < max_age { @rows[y].forget(@mood.memory()) }
-  row.forecast(@rows[y], curve, @mood.outlook(), @bright_slope)
+  row.forecast(@rows[y], curve, @outlook())
+}
+
+fn Ramps.outlook(self) -> Outlook {
+  Outlook {
+    unrest: @mood.unrest,
+    min_bent_slope: if @edition is :first { -max_slope } else { least_surveyed_slope * one_count },
+    bright_slope: @bright_slope,
+    relief: @mood.relief,
+    pins: @mood.pins(),
+  }
 }
 
 // The gains by which a channel's offset corrects its pixels, in the next row.
@@ -95,6 +132,6 @@ pub fn Ramps.end_read(edit self, offsets: Offsets) {
   @usual_offset = offsets.usual_size()
   if @edition is :first or @reads < age_with_slope { return }
   sky = Sky.sample(@detector, @rows)
-  @bright_slope = sky?.bright_slope() else none_is_bright
+  @bright_slope = sky?.bright_slope() else max_slope
   if @reads == age_with_slope and sky is some(first) { @mood.start(first.first_unrest()) }
 }

@@ -7,7 +7,7 @@ import ./curve { Curve, Response, linear }
 import ./detector { Extent, count_bytes }
 import ./gains { Age, Gains }
 import ./history { History }
-import ./mood { Outlook, Surprises, Tally }
+import ./mood { Surprises, Tally }
 import ./pixel { Aim, Count, Forecast, Miss, Pixel, Reading, Stored, Unrest, expected_count }
 import ./scales { Residual, Scale }
 
@@ -64,6 +64,15 @@ pub simd fn Pixels.forget(edit self, memory: Age) {
   for x in 0..@size() { @set(x, @at(x).no_older_than(memory)) }
 }
 
+// What's expected of a whole row.
+pub data Outlook {
+  unrest: Unrest,
+  min_bent_slope: i32,  // the curve leaves slower pixels alone
+  bright_slope: i32,
+  relief: Scale,  // comes off the scale that a bright pixel is coded by
+  pins: Bool,     // whether still pixels are coded as if they'll stay so
+}
+
 // A count is coded by `scales`, and judged by `noise_scales`. A wrong guess that a pixel will be
 // quiet then only costs bits, and doesn't make it seem to jump.
 pub type Row {
@@ -102,13 +111,7 @@ pub fn Row.new(width: Extent) -> Row {
 }
 
 // Works out each pixel's aim and scales.
-pub simd fn Row.forecast(
-  edit self,
-  pixels: Pixels,
-  curve: Curve,
-  outlook: Outlook,
-  bright_slope: i32,
-) {
+pub simd fn Row.forecast(edit self, pixels: Pixels, curve: Curve, outlook: Outlook) {
   require @responses.size == pixels.size(), @trusts.size == pixels.size()
   require @aims.size == pixels.size(), @scales.size == pixels.size()
   require @noise_scales.size == pixels.size()
@@ -119,24 +122,22 @@ pub simd fn Row.forecast(
   // Tables are only read by gather instructions in a loop of a fixed length.
   var x: Size = 0
   while x + 16 <= pixels.size() {
-    for k in 0..16 {
-      @forecast_one(x + k, pixels.at(x + k), curve, outlook.unrest)
-    }
+    for k in 0..16 { @forecast_one(x + k, pixels.at(x + k), curve, outlook) }
 
     x += 16
   }
 
-  for last in x..pixels.size() { @forecast_one(last, pixels.at(last), curve, outlook.unrest) }
-  if outlook.relief > 0 { @relieve(pixels, bright_slope, outlook.relief) }
+  for last in x..pixels.size() { @forecast_one(last, pixels.at(last), curve, outlook) }
+  if outlook.relief > 0 { @relieve(pixels, outlook.bright_slope, outlook.relief) }
   if outlook.pins { @pin(pixels) }
 }
 
-inline fn Row.forecast_one(edit self, x: Size, known: Pixel, curve: Curve, unrest: Unrest) {
+inline fn Row.forecast_one(edit self, x: Size, known: Pixel, curve: Curve, outlook: Outlook) {
   require x < @responses.size, x < @trusts.size, x < @aims.size, x < @scales.size
   require x < @noise_scales.size
 
-  forecast = known.forecast(curve.responses)
-  scale = known.scale(forecast, unrest)
+  forecast = known.forecast(curve.responses, outlook.min_bent_slope)
+  scale = known.scale(forecast, outlook.unrest)
   @responses[x] = forecast.response
   @trusts[x] = forecast.gains
   @aims[x] = known.aim(forecast)
