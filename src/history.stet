@@ -24,13 +24,18 @@ pub inline fn History.from_word(word: i32) -> History {
   History { before_last: u16((word >> 16) + 32_768), last: u16(word & 0xffff) }
 }
 
+// How much more the pixel gained than in the read before. A fall counts as no gain, so that a pixel
+// that stops falling hasn't sped up.
+pub inline fn History.extra_gain(self, count: u16) -> i32 { i32(count) - i32(@last) - @last_gain() }
+
+inline fn History.last_gain(self) -> i32 { max(i32(@last) - i32(@before_last), 0) }
+
 // Photon noise makes a gain differ from the last by about its square root.
 const min_roots = 3
 
-// Whether the pixel gained clearly more than in the read before. A fall counts as no gain, so that
-// a pixel that stops falling hasn't sped up. Rounding alone can add one count to a steady gain.
+// Whether the pixel gained clearly more than in the read before. Rounding alone can add one count
+// to a steady gain.
 pub fn History.speeds_up(self, count: u16) -> Bool {
-  last_gain = max(Int(@last) - @before_last, 0)
-  excess = Int(count) - @last - last_gain - 1
-  excess > 0 and excess * excess > min_roots * min_roots * last_gain
+  excess = Int(@extra_gain(count)) - 1
+  excess > 0 and excess * excess > min_roots * min_roots * Int(@last_gain())
 }

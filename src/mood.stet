@@ -23,10 +23,20 @@ const stir_cost = 7
 const max_faith = 32
 type Faith = Int where -max_faith <= it <= max_faith
 
-// `calm` is the lowest unrest that a recent read ended with. `relief` is how much quieter the
-// bright pixels have been than was expected.
+// How far unrest can stray from the calm within a read, so that a few odd rows can't take it with
+// them. Only pixels that leap can raise it further, to where slopes are forgotten altogether.
+const max_dip = 12
+const max_swell = 3 * spreads_per_octave
+
+// A mean of unrests is kept in this many parts.
+const mean_parts = 65_536
+type Mean = Int where min_unrest * mean_parts <= it <= max_unrest * mean_parts
+
+// `verdict` is the unrest that this read's rows have asked for, and `calm` is the lowest of a
+// recent read. `relief` is how much quieter the bright pixels have been than was expected.
 pub type Mood {
   pub readonly unrest: Unrest = first_unrest,
+  verdict: Mean = 0,
   calm: Unrest = max_unrest,
   faith: Faith = 0,
   pub readonly relief: Scale = 0,
@@ -39,8 +49,15 @@ fn Surprises.plus(self, other: Surprises) -> Surprises {
   Surprises { total: @total + other.total, pixels: @pixels + other.pixels }
 }
 
-// How the forecasts did in a row. `stirred` counts the still pixels whose counts then changed.
-pub data Tally { ordinary: Surprises, bright: Surprises, still: Surprises, stirred: Int }
+// How the forecasts did in a row. `stirred` counts the still pixels whose counts then changed, and
+// `leaps` all that gained more than before, by over a standard deviation.
+pub data Tally {
+  ordinary: Surprises,
+  bright: Surprises,
+  still: Surprises,
+  stirred: Int,
+  leaps: Int,
+}
 
 pub fn Tally.all(self) -> Surprises { @ordinary.plus(@bright).plus(@still) }
 
@@ -68,14 +85,26 @@ fn Surprises.correction(self) -> Int {
   92 * (@total - usual) / (@total + usual + 64 * usual_surprise)
 }
 
-// Learns from all of a row's pixels alike.
-pub fn Mood.follow(edit self, row: Surprises) {
-  @unrest = i32((@unrest + row.correction()).clamp(min_unrest, max_unrest))
+fn Mood.corrected(self, row: Surprises) -> Unrest {
+  i32((@unrest + row.correction()).clamp(min_unrest, max_unrest))
 }
 
-// Learns from a row without letting its defects sway what's expected of healthy pixels.
-pub fn Mood.weigh(edit self, row: Tally) {
-  @follow(row.heard())
+// Learns from all of a row's pixels alike.
+pub fn Mood.follow(edit self, row: Surprises) {
+  @unrest = @corrected(row)
+  @verdict = Int(@unrest) * mean_parts
+}
+
+// Learns from row y, without letting its defects sway what's expected of healthy pixels.
+pub fn Mood.weigh(edit self, y: Size, row: Tally) {
+  wanted = @corrected(row.heard())
+  @verdict += (Int(wanted) * mean_parts - @verdict) / (y + 1)
+
+  // Pixels that fill only ever slow down, but in a garbled read, half of them leap.
+  ceiling = if 8 * row.leaps > row.all().pixels { max_unrest } else { @calm + max_swell }
+  floor = if least_calm < @calm < max_unrest { @calm - max_dip } else { min_unrest }
+  @unrest = min(max(wanted, min(floor, @unrest)), max(ceiling, @unrest))
+
   @relief = i32((-row.bright.correction() / spreads_per_scale).clamp(0, max_scale))
   @faith = (@faith + row.still.pixels - (1 + stir_cost) * row.stirred).clamp(-max_faith, max_faith)
 }
@@ -84,7 +113,8 @@ pub fn Mood.start(edit self, unrest: Unrest) { @unrest = unrest }
 
 // `age` is how many reads came before this one. Until there are slopes, unrest isn't about noise.
 pub fn Mood.end_read(edit self, age: Age) {
-  if age >= age_with_slope { @calm = max(min(@calm + calm_creep, @unrest), least_calm) }
+  if age < age_with_slope { return }
+  @calm = max(min(@calm + calm_creep, i32(@verdict / mean_parts)), least_calm)
 }
 
 // The most reads that a pixel's line should rest on. With one, it's drawn afresh in each read.

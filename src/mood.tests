@@ -33,3 +33,34 @@ test "a camera that stays noisier is accepted in the end" {
   for _ in 0..20 { mood.end_read(max_age) }
   expect mood.memory() == max_age
 }
+
+fn settled() -> Mood {
+  var mood = Mood()
+  mood.meet(200)
+  mood.end_read(age_with_slope)
+  mood
+}
+
+// Gives the mood the rows of a read from `top` on, each with this surprise in every pixel.
+fn Mood.weigh_rows(edit self, top: Size, bottom: Size, surprise: Int, leaps: Int = 0) {
+  ordinary = Surprises { total: 2048 * surprise, pixels: 2048 }
+  for y in top..bottom {
+    @weigh(y, Tally { ordinary, bright: Surprises {}, still: Surprises {}, stirred: 0, leaps })
+  }
+}
+
+test "a few quiet rows at the end of a read hardly lower what's expected" {
+  var mood = settled()
+  before = mood.unrest
+  mood.weigh_rows(0, 60, usual_surprise)
+  mood.weigh_rows(60, 64, 0)
+  mood.end_read(max_age)
+  expect mood.unrest == before - 12 and mood.calm >= before - 7
+}
+
+test "slopes are only forgotten altogether if pixels leap" {
+  var filling = settled(), garbled = settled()
+  filling.weigh_rows(0, 20, 160)
+  garbled.weigh_rows(0, 20, 160, leaps: 1024)
+  expect filling.memory() == 2 and garbled.memory() == 1
+}

@@ -145,7 +145,7 @@ fn Ramp.coding_scale(self, setting: Setting) -> Int {
 }
 
 // What a pixel's read tells its band.
-data Report { surprise: Int, was_still: Bool, was_bright: Bool, repeats: Bool }
+data Report { surprise: Int, was_still: Bool, was_bright: Bool, repeats: Bool, leaps: Bool }
 
 fn Ramp.next(edit self, residual: Int, offset: Int, setting: Setting) -> Report {
   Guess { droop, rise, trust, is_clipped, scale } = @guess(setting)
@@ -194,6 +194,7 @@ fn Ramp.next(edit self, residual: Int, offset: Int, setting: Setting) -> Report 
     was_bright,
     was_still: @last == @before_last,
     repeats: count == @last,
+    leaps: (count - @last - max(@last - @before_last, 0)) * 128 > deviation(scale),
   }
 
   (@before_last, @last) = (@last, count)
@@ -214,12 +215,13 @@ type Unpacker {
   reads: Int = 0,
   unrest: Int = 192,
   calm: Int = 767,
+  verdict: Int = 0,
   faith: Int = 0,
   bright: Int = 1 << 24,
   relief: Int = 0,
 }
 
-fn Unpacker.end_row(edit self, reports: [Report]) {
+fn Unpacker.end_row(edit self, y: Int, reports: [Report]) {
   if @edition is :first or @reads < 2 {
     @unrest = (@unrest + correction(reports)).clamp(-256, 767)
     return
@@ -232,7 +234,14 @@ fn Unpacker.end_row(edit self, reports: [Report]) {
     report => (not report.was_still or stirred > stayed) and (not report.was_bright or glare > 0)
   )
   @relief = max(-glare / 8, 0)
-  @unrest = (@unrest + correction(heard)).clamp(-256, 767)
+  var wanted = (@unrest + correction(heard)).clamp(-256, 767)
+  @verdict += (wanted * 65_536 - @verdict) / (y + 1)
+  if 96 < @calm < 767 { wanted = max(wanted, min(@unrest, @calm - 12)) }
+  if 8 * reports.count(report => report.leaps) <= reports.size {
+    wanted = min(wanted, max(@unrest, @calm + 96))
+  }
+
+  @unrest = wanted
   @faith = (@faith + stayed - 7 * stirred).clamp(-32, 32)
 }
 
@@ -294,10 +303,11 @@ fn Unpacker.unpack(edit self, packed: [u8]) -> List<u8> {
       raw.put_le16(u16(@ramps[y * width + x].last))
     }
 
-    @end_row(reports)
+    @end_row(y, reports)
   }
 
-  if @reads >= 2 { @calm = max(min(@calm + 2, @unrest), 96) }
+  verdict = if @edition is :first { @unrest } else { @verdict / 65_536 }
+  if @reads >= 2 { @calm = max(min(@calm + 2, verdict), 96) }
   if @edition is :second and @reads >= 1 { @look_at_sky() }
   @reads += 1
   raw

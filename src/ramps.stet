@@ -120,7 +120,7 @@ pub fn Ramps.learn_row(edit self, y: Size, row: Row) {
   if @edition is :first or @reads < age_with_slope {
     @mood.follow(tally.all())
   } else {
-    @mood.weigh(tally)
+    @mood.weigh(y, tally)
   }
 }
 

@@ -262,7 +262,7 @@ pub simd fn Row.teach(self, edit pixels: Pixels, shared: Gains, bright_slope: i3
 
   simd512.enable()
   var total: i32 = 0, bright_total: i32 = 0, still_total: i32 = 0
-  var bright: i32 = 0, still: i32 = 0, stirred: i32 = 0
+  var bright: i32 = 0, still: i32 = 0, stirred: i32 = 0, leaps: i32 = 0
   for x in 0..pixels.size() {
     invariant every i in 0..x {
       pixels.at(i) == (old pixels).at(i).after(@reading(i, shared))
@@ -283,6 +283,7 @@ pub simd fn Row.teach(self, edit pixels: Pixels, shared: Gains, bright_slope: i3
     bright += i32(is_bright)
     still += i32(past.is_still())
     stirred += i32(past.is_still() & (reading.count != i32(past.last)))
+    leaps += i32(past.extra_gain(u16(reading.count)) * 128 > scales.deviation(reading.scale))
     pixels.set(x, known.after(reading))
     pixels.history_words[x] = past.after(u16(reading.count)).word()
   }
@@ -295,5 +296,6 @@ pub simd fn Row.teach(self, edit pixels: Pixels, shared: Gains, bright_slope: i3
     bright: Surprises { total: bright_total, pixels: bright },
     still: Surprises { total: still_total, pixels: still },
     stirred,
+    leaps,
   }
 }
