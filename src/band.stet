@@ -82,11 +82,11 @@ pub fn Band.unpack(edit self, packed: [u8], curve: Curve) -> List<u8>? {
 // What encoding carries from one row to the next. `row` and `misses` are scratch space.
 type Encoding { row: Row, misses: List<Miss>, offsets: Offsets, writer: Writer }
 
-fn Encoding.new(detector: Detector) -> Encoding {
+fn Encoding.new(detector: Detector, edition: Edition) -> Encoding {
   Encoding {
     row: Row(detector.width),
     misses: List.filled(detector.width, Miss(0)),
-    offsets: Offsets(detector.channels),
+    offsets: Offsets(detector.channels, edition),
     writer: Writer(detector.width),
   }
 }
@@ -99,7 +99,7 @@ fn Band.encode(edit self, raw: [u8], curve: Curve) -> List<u8> {
   claim never panics
 
   detector = @ramps.detector
-  var encoding = Encoding(detector)
+  var encoding = Encoding(detector, @ramps.edition)
   for y in 0..detector.height {
     invariant read.stage(y) == Stage { ramps: @ramps, encoding }
     invariant (old self).has_watched_rows(raw, y, self)
@@ -125,7 +125,7 @@ fn Encoding.put_row(edit self, raw: [u8]) {
   claim @row.has_counts(raw) and @offsets.has_one_more_row(old @offsets)
 
   @row.load(raw, edit @misses)
-  @offsets.put(@misses, @row.scales, edit @writer)
+  @offsets.put(@misses, @row.scales, @row.suspects, edit @writer)
   spec between = @writer.tape()
   @offsets.spread(edit @row.offsets)
   @row.subtract()
@@ -146,7 +146,8 @@ fn Band.decode(edit self, packed: [u8], curve: Curve) -> List<u8>? {
 
   detector = @ramps.detector
   reader = try Reader.open(packed, detector.width)
-  var decoding = Decoding { row: Row(detector.width), offsets: Offsets(detector.channels), reader }
+  offsets = Offsets(detector.channels, @ramps.edition)
+  var decoding = Decoding { row: Row(detector.width), offsets, reader }
   var restored = List.filled(detector.read_bytes(), u8(0))
   spec source = decoding.reader.source()
   prove every raw: List<u8> {

@@ -2,9 +2,11 @@
 // read goes on, so there's one for each channel in each row.
 //
 // The packer measures the offsets, and writes how they differ from those of the row above. A poor
-// measure only costs bits, since the unpacker takes what it's told.
+// measure only costs bits, since the unpacker takes what it's told. But it measures a band that was
+// kept raw for itself, so the way of measuring is part of the format.
 
 import ./detector { Extent }
+import ./edition { Edition }
 import ./pixel { Miss }
 import ./residuals { Reader, Tape, Writer }
 import ./scales { Residual, Scale }
@@ -14,17 +16,27 @@ import ./series { Series }
 const min_channel_width = 9
 
 // Returns the offset of one channel in one row, given how far each count is from its forecast.
-simd fn measure(misses: [Miss], row_scales: [Scale], previous: Residual) -> Residual {
-  require misses.size == row_scales.size, misses.size <= 65_535
-
-  if misses.size < min_channel_width { return 0 }
+simd fn measure(
+  misses: [Miss],
+  row_scales: [Scale],
+  previous: Residual,
+  edition: Edition,
+) -> Residual {
+  require misses.size == row_scales.size, 0 < misses.size <= 65_535
 
   // The mean leaves out bright pixels, whose noise would swamp it, and any that are far from the
   // rest.
-  center = Residual.of(rough_median(misses.size, x => misses[x])) else previous
+  var center = Residual.of(rough_median(misses.size, x => misses[x])) else previous
   typical: Scale = rough_median(misses.size, x => row_scales[x])
   deviation = scales.deviation(typical)
   reach = min(deviation / 32 + 1, 32_767)
+
+  // If most of the pixels have just filled, the offset is still that of those that climb on.
+  if edition is :second and center < previous - reach {
+    steady = misses.count(miss => (miss - previous).abs() <= reach / 2)
+    if steady >= max(min_channel_width, misses.size / 8) { center = previous }
+  }
+
   var sum: i32 = 0, count: i32 = 0
   for x in 0..misses.size {
     distance = misses[x] - center
@@ -41,26 +53,37 @@ simd fn measure(misses: [Miss], row_scales: [Scale], previous: Residual) -> Resi
   if change * change * count > 7 * Int(deviation) * deviation { mean } else { previous }
 }
 
-// A pinned pixel has no offset, so if there are many, this measures the others by themselves.
-fn measure_unpinned(misses: [Miss], row_scales: [Scale], previous: Residual) -> Residual {
-  require misses.size == row_scales.size, misses.size <= 65_535
+// One of these may be hit by a ray, and the others still tell the offset.
+const min_trusted = 3
 
-  pinned = count_pinned(misses)
-  if 8 * pinned < misses.size or misses.size - pinned < min_channel_width {
-    return measure(misses, row_scales, previous)
+// A dead pixel has no offset, and one that fills seems to have a large one. So if there are many
+// suspects, this measures the other pixels by themselves.
+fn measure_trusted(
+  misses: [Miss],
+  row_scales: [Scale],
+  suspects: [Bool],
+  previous: Residual,
+  edition: Edition,
+) -> Residual {
+  require misses.size == row_scales.size, misses.size == suspects.size, misses.size <= 65_535
+
+  if misses.size < min_channel_width { return 0 }
+  trusted_count = count_trusted(suspects)
+  if trusted_count < min_trusted or 8 * trusted_count > 7 * misses.size {
+    return measure(misses, row_scales, previous, edition)
   }
 
-  var other_misses = List<Miss>(), other_scales = List<Scale>()
-  for x, miss in misses {
-    if pixel.was_pinned(miss) { continue }
-    other_misses.push(miss)
-    other_scales.push(row_scales[x])
+  var trusted = List<Miss>(), their_scales = List<Scale>()
+  for x, is_suspect in suspects {
+    if is_suspect { continue }
+    trusted.push(misses[x])
+    their_scales.push(row_scales[x])
   }
 
-  measure(other_misses, other_scales, previous)
+  measure(trusted, their_scales, previous, edition)
 }
 
-simd fn count_pinned(misses: [Miss]) -> Int { misses.count(miss => pixel.was_pinned(miss)) }
+simd fn count_trusted(suspects: [Bool]) -> Int { suspects.count(is_suspect => not is_suspect) }
 
 // The median of three medians, of nine items that are spread evenly.
 inline fn rough_median(size: Size, item: fn(Int) -> i32) -> i32 {
@@ -75,7 +98,7 @@ inline fn rough_median(size: Size, item: fn(Int) -> i32) -> i32 {
 inline fn median(a: i32, b: i32, c: i32) -> i32 { max(min(a, b), min(max(a, b), c)) }
 
 // The latest row's offsets, in counts.
-pub type Offsets { series: Series, total_size: Size = 0, count: Size = 0 }
+pub type Offsets { series: Series, edition: Edition, total_size: Size = 0, count: Size = 0 }
   claim 0 < @series.values.size <= 65_535 and @total_size <= 32_768 * @count
 
 pub spec fn Offsets.channels(self) -> Int { @series.values.size }
@@ -83,7 +106,9 @@ pub spec fn Offsets.channels(self) -> Int { @series.values.size }
 // How many offsets have been tallied.
 pub spec fn Offsets.tallied(self) -> Int { @count }
 
-pub fn Offsets.new(channels: Extent) -> Offsets { Offsets { series: Series(channels) } }
+pub fn Offsets.new(channels: Extent, edition: Edition) -> Offsets {
+  Offsets { series: Series(channels), edition }
+}
 
 // Whether writing a row's offsets turns these into `after`, and the tape into `end`.
 pub spec fn Offsets.is_written(self, start: Tape, after: Offsets, end: Tape) -> Bool {
@@ -93,6 +118,7 @@ pub spec fn Offsets.is_written(self, start: Tape, after: Offsets, end: Tape) -> 
 spec fn Offsets.is_tallied_from(self, before: Offsets) -> Bool {
   @total_size == before.total_size + @series.values.sum(offset => Int(offset.abs()))
     and @count == before.count + @series.values.size
+    and @edition == before.edition
 }
 
 pub spec fn Offsets.has_one_more_row(self, before: Offsets) -> Bool {
@@ -100,8 +126,17 @@ pub spec fn Offsets.has_one_more_row(self, before: Offsets) -> Bool {
 }
 
 // Measures a row's offsets, and writes them.
-pub fn Offsets.put(edit self, misses: [Miss], row_scales: [Scale], edit writer: Writer) {
-  require misses.size == row_scales.size, misses.size <= 65_535, @count < 1 << 32
+pub fn Offsets.put(
+  edit self,
+  misses: [Miss],
+  row_scales: [Scale],
+  suspects: [Bool],
+  edit writer: Writer,
+) {
+  require misses.size == row_scales.size,
+    misses.size == suspects.size,
+    misses.size <= 65_535,
+    @count < 1 << 32
   claim never panics
   claim @has_one_more_row(old self)
   claim (old self).is_written((old writer).tape(), self, writer.tape())
@@ -110,7 +145,13 @@ pub fn Offsets.put(edit self, misses: [Miss], row_scales: [Scale], edit writer: 
   measured = List.filled_by(@series.values.size, channel => {
     start = channel * width
     end = start + width
-    measure_unpinned(misses[start..end], row_scales[start..end], @series.values[channel])
+    measure_trusted(
+      misses[start..end],
+      row_scales[start..end],
+      suspects[start..end],
+      @series.values[channel],
+      @edition,
+    )
   })
 
   @series.put(measured, edit writer)

@@ -116,7 +116,10 @@ pub inline fn Pixel.aim(self, forecast: Forecast) -> Aim {
 const first_pin = 1 << 19
 
 pub inline fn pinned_to(count: u16) -> Aim { first_pin + i32(count) }
-pub inline fn was_pinned(miss: Miss) -> Bool { miss < -first_pin / 2 }
+
+pub inline fn miss_of(count: Count, aim: Aim) -> Miss {
+  count - if aim >= first_pin { aim - first_pin } else { aim }
+}
 
 pub inline fn expected_count(aim: Aim, offset: Residual) -> Count {
   (if aim >= first_pin { aim - first_pin } else { aim + offset }).clamp(0, max_count)

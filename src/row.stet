@@ -82,6 +82,7 @@ pub type Row {
   noise_scales: List<Scale>,
   pub readonly counts: List<Count>,
   pub readonly scales: List<Scale>,
+  pub readonly suspects: List<Bool>,  // those that may be dead, or about to fill
   pub offsets: List<Residual>,
   pub residuals: List<Residual>,
 }
@@ -93,6 +94,7 @@ pub fn Row.has_width(self, width: Int) -> Bool {
     and @noise_scales.size == width
     and @counts.size == width
     and @scales.size == width
+    and @suspects.size == width
     and @offsets.size == width
     and @residuals.size == width
 }
@@ -105,6 +107,7 @@ pub fn Row.new(width: Extent) -> Row {
     noise_scales: List.filled(width, Scale(0)),
     counts: List.filled(width, Count(0)),
     scales: List.filled(width, Scale(0)),
+    suspects: List.filled(width, false),
     offsets: List.filled(width, Residual(0)),
     residuals: List.filled(width, Residual(0)),
   }
@@ -114,7 +117,7 @@ pub fn Row.new(width: Extent) -> Row {
 pub simd fn Row.forecast(edit self, pixels: Pixels, curve: Curve, outlook: Outlook) {
   require @responses.size == pixels.size(), @trusts.size == pixels.size()
   require @aims.size == pixels.size(), @scales.size == pixels.size()
-  require @noise_scales.size == pixels.size()
+  require @noise_scales.size == pixels.size(), @suspects.size == pixels.size()
 
   simd512.enable()
   simd.enable_gathers()
@@ -128,40 +131,33 @@ pub simd fn Row.forecast(edit self, pixels: Pixels, curve: Curve, outlook: Outlo
   }
 
   for last in x..pixels.size() { @forecast_one(last, pixels.at(last), curve, outlook) }
-  if outlook.relief > 0 { @relieve(pixels, outlook.bright_slope, outlook.relief) }
-  if outlook.pins { @pin(pixels) }
+  @single_out(pixels, outlook)
 }
 
 inline fn Row.forecast_one(edit self, x: Size, known: Pixel, curve: Curve, outlook: Outlook) {
-  require x < @responses.size, x < @trusts.size, x < @aims.size, x < @scales.size
-  require x < @noise_scales.size
+  require x < @responses.size, x < @trusts.size, x < @aims.size, x < @noise_scales.size
 
   forecast = known.forecast(curve.responses, outlook.min_bent_slope)
-  scale = known.scale(forecast, outlook.unrest)
   @responses[x] = forecast.response
   @trusts[x] = forecast.gains
   @aims[x] = known.aim(forecast)
-  @scales[x] = scale
-  @noise_scales[x] = scale
+  @noise_scales[x] = known.scale(forecast, outlook.unrest)
 }
 
-simd fn Row.relieve(edit self, pixels: Pixels, bright_slope: i32, relief: Scale) {
-  require @scales.size == pixels.size()
-
-  simd512.enable()
-  for x in 0..pixels.size() {
-    @scales[x] = max(@scales[x] - (if pixels.at(x).slope > bright_slope { relief } else { 0 }), 0)
-  }
-}
-
-simd fn Row.pin(edit self, pixels: Pixels) {
-  require @aims.size == pixels.size(), @scales.size == pixels.size()
+// Treats the bright and the pinned pixels apart. In the loop above, this would cost it AVX-512.
+simd fn Row.single_out(edit self, pixels: Pixels, outlook: Outlook) {
+  require @aims.size == pixels.size(), @noise_scales.size == pixels.size()
+  require @scales.size == pixels.size(), @suspects.size == pixels.size()
 
   simd512.enable()
   for x in 0..pixels.size() {
     past = pixels.history(x)
-    @aims[x] = if past.is_still() { pixel.pinned_to(past.last) } else { @aims[x] }
-    @scales[x] = if past.is_still() { 0 } else { @scales[x] }
+    is_bright = pixels.at(x).slope > outlook.bright_slope
+    is_pinned = outlook.pins & past.is_still()
+    relieved = max(@noise_scales[x] - (if is_bright { outlook.relief } else { 0 }), 0)
+    @aims[x] = if is_pinned { pixel.pinned_to(past.last) } else { @aims[x] }
+    @scales[x] = if is_pinned { 0 } else { relieved }
+    @suspects[x] = is_bright | is_pinned
   }
 }
 
@@ -171,6 +167,7 @@ pub spec fn Row.has_forecast_of(self, other: Row) -> Bool {
     and @aims == other.aims
     and @scales == other.scales
     and @noise_scales == other.noise_scales
+    and @suspects == other.suspects
     and @counts.size == other.counts.size
     and @residuals.size == other.residuals.size
 }
@@ -198,7 +195,7 @@ pub simd fn Row.load(edit self, raw: [u8], edit misses: [Miss]) {
   simd512.enable()
   for x in 0..@counts.size {
     @counts[x] = i32(raw.load_le16(x * count_bytes))
-    misses[x] = @counts[x] - @aims[x]
+    misses[x] = pixel.miss_of(@counts[x], @aims[x])
   }
 }
 

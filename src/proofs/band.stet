@@ -15,7 +15,9 @@ data Stage { ramps: Ramps, encoding: Encoding }
 // These run the real code on copies, so that claims can name its outcome. Nothing else calls them.
 // To a proof, each is none if the code doesn't return.
 
-fn first_stage(ramps: Ramps) -> Stage? { Stage { ramps, encoding: Encoding(ramps.detector) } }
+fn first_stage(ramps: Ramps) -> Stage? {
+  Stage { ramps, encoding: Encoding(ramps.detector, ramps.edition) }
+}
 
 fn forecasted(ramps: Ramps, y: Size, curve: Curve, row: Row) -> (Ramps, Row)? {
   var next = copy ramps, forecast = copy row
