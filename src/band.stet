@@ -227,7 +227,7 @@ fn Band.learn_row(edit self, y: Size, row: Row) {
   claim (old self).learns_row(y, row, self)
 
   if edit @finder is some(finder) {
-    finder.scan_row(y, @ramps.rows[y], row, @ramps.shared_gains())
+    finder.scan_row(y, @ramps.rows[y], row, @ramps.shared_gains(), @ramps.edition)
   }
 
   @ramps.learn_row(y, row)

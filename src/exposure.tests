@@ -193,6 +193,22 @@ test "a ray in a steady ramp is listed, in faint and in bright pixels" (
   }
 }
 
+test "a small jump doesn't hide a ray in the next read" {
+  var ramp = List.filled_by(16, read => 5000 + 50 * read)
+  for edit count in ramp[10..] { count -= 300 }
+  for edit count in ramp[11..] { count += 5000 }
+  expect rays_in(Detector { width: 1, height: 1, channels: 1 }, [ramp])
+    == [(11, Ray { x: 0, y: 0, step: 5000 })]
+}
+
+test "a pixel that comes back after one wild read lists nothing more" {
+  wild = each(0, 20_000)
+  var ramp = List.filled_by(16, read => 5000 + 50 * read)
+  ramp[10] = wild
+  expect rays_in(Detector { width: 1, height: 1, channels: 1 }, [ramp])
+    .all(((read, _)) => read == 10)
+}
+
 test "a garbled read is soon forgotten" {
   var reads = reads_of(small, calm, 20), rng = random.new(1)
   reads[6] = rng.bytes(small.read_bytes())

@@ -4,6 +4,7 @@
 // inlined, works in 32 bits, and chooses between values where other code would branch.
 
 import ./curve { Response, Survey, Zone, zone_bits, zone_count }
+import ./edition { Edition }
 import ./gains { Age, Gains, age_with_slope, level_gain_bits, max_age, slope_gain_bits }
 import ./history { History }
 import ./scales { Residual, Scale, max_scale }
@@ -184,6 +185,18 @@ pub inline fn Pixel.step(self, reading: Reading) -> i32 {
 // Whether the count is too far from the pixel's line to be noise.
 inline fn Pixel.jumps(self, reading: Reading) -> Bool {
   (@age >= age_with_slope) & scales.is_event(@step(reading), reading.scale)
+}
+
+// Noise or a wrong forecast can make any pixel jump a little, which mustn't hide a ray in its next
+// read. So its last jump is forgotten if, by its own counts, this one is far larger.
+pub inline fn Pixel.facing(self, reading: Reading, past: History, edition: Edition) -> Pixel {
+  claim result == Pixel { ..self, has_jumped: result.has_jumped }
+  claim @has_jumped or not result.has_jumped
+
+  step = @step(reading)
+  last_step = i32(past.last) - i32(past.before_last) - (reading.forecast.response.rise(@slope) >> 8)
+  dwarfs_last = (step > 4 * last_step.abs()) & (2 * past.extra_gain(u16(reading.count)) > step)
+  Pixel { ..self, has_jumped: @has_jumped & (not (dwarfs_last & (edition is :second))) }
 }
 
 // A second jump in a row means that the slope is wrong, as it is when a pixel has filled.

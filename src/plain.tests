@@ -167,7 +167,11 @@ fn Ramp.next(edit self, residual: Int, offset: Int, setting: Setting) -> Report 
 
   jumps = @age >= 2 and (count - expected).abs() > 5 * deviation(scale) / 128 + 1
   shared_slope = nearest(offset * setting.shared.slope(), 16)
-  if @age < 2 or (jumps and @jumped) {
+  (step, last_gain) = (count - expected, @last - @before_last)
+  dwarfs_last = setting.edition is :second
+    and step > 4 * (last_gain - rise.floor_div(256)).abs()
+    and 2 * (count - @last - max(last_gain, 0)) > step
+  if @age < 2 or (jumps and @jumped and not dwarfs_last) {
     boost = 256 * 1024 / max(1024 - droop, 128)
     @slope = if @age == 0 { 0 } else { nearest(seen - @level + shared_slope, 256) * boost }
     @level = seen

@@ -113,10 +113,10 @@ pub fn Ramps.learn_row(edit self, y: Size, row: Row) {
   require y < @rows.size, row.has_width(@detector.width)
   claim never panics
   claim @differs_only_in_row(old self, y)
-  claim row.has_taught((old @rows)[y], (old self).shared_gains(), @rows[y])
+  claim row.has_taught((old @rows)[y], (old self).shared_gains(), @edition, @rows[y])
 
   shared = @shared_gains()
-  tally = row.teach(edit @rows[y], shared, @bright_slope)
+  tally = row.teach(edit @rows[y], shared, @bright_slope, @edition)
   if @edition is :first or @reads < age_with_slope {
     @mood.follow(tally.all())
   } else {

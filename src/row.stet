@@ -5,6 +5,7 @@ import cpu/simd
 import cpu/simd512
 import ./curve { Curve, Response, linear }
 import ./detector { Extent, count_bytes }
+import ./edition { Edition }
 import ./gains { Age, Gains }
 import ./history { History }
 import ./mood { Surprises, Tally }
@@ -36,6 +37,13 @@ pub inline fn Pixels.history(self, x: Size) -> History {
   require x < @size()
 
   History.from_word(@history_words[x])
+}
+
+// Pixel x, as it's judged by this reading.
+pub inline fn Pixels.facing(self, x: Size, reading: Reading, edition: Edition) -> Pixel {
+  require x < @size()
+
+  @at(x).facing(reading, @history(x), edition)
 }
 
 pub spec fn Pixels.has_histories_of(self, other: Pixels) -> Bool {
@@ -242,10 +250,18 @@ pub inline fn Row.reading(self, x: Size, shared: Gains) -> Reading {
 }
 
 // Whether each pixel has learned from its own reading.
-pub spec fn Row.has_taught(self, before: Pixels, shared: Gains, after: Pixels) -> Bool {
+pub spec fn Row.has_taught(
+  self,
+  before: Pixels,
+  shared: Gains,
+  edition: Edition,
+  after: Pixels,
+) -> Bool {
   @has_width(before.size())
     and after.size() == before.size()
-    and every x in 0..before.size() { after.at(x) == before.at(x).after(@reading(x, shared)) }
+    and every x in 0..before.size() {
+      after.at(x) == before.facing(x, @reading(x, shared), edition).after(@reading(x, shared))
+    }
     and every x in 0..before.size() { after.history(x) == before.history(x).after(u16(@counts[x])) }
 }
 
@@ -253,16 +269,23 @@ pub spec fn Row.has_taught(self, before: Pixels, shared: Gains, after: Pixels) -
 const max_counted_surprise = 160
 
 // Brings the pixels up to date with the counts, and returns how well they were forecast.
-pub simd fn Row.teach(self, edit pixels: Pixels, shared: Gains, bright_slope: i32) -> Tally {
+pub simd fn Row.teach(
+  self,
+  edit pixels: Pixels,
+  shared: Gains,
+  bright_slope: i32,
+  edition: Edition,
+) -> Tally {
   require pixels.size() <= 65_535, @has_width(pixels.size())
-  claim @has_taught(old pixels, shared, pixels)
+  claim @has_taught(old pixels, shared, edition, pixels)
 
   simd512.enable()
   var total: i32 = 0, bright_total: i32 = 0, still_total: i32 = 0
   var bright: i32 = 0, still: i32 = 0, stirred: i32 = 0, leaps: i32 = 0
   for x in 0..pixels.size() {
     invariant every i in 0..x {
-      pixels.at(i) == (old pixels).at(i).after(@reading(i, shared))
+      pixels.at(i)
+        == (old pixels).facing(i, @reading(i, shared), edition).after(@reading(i, shared))
     }
 
     invariant every i in x..pixels.size() { pixels.at(i) == (old pixels).at(i) }
@@ -281,7 +304,7 @@ pub simd fn Row.teach(self, edit pixels: Pixels, shared: Gains, bright_slope: i3
     still += i32(past.is_still())
     stirred += i32(past.is_still() & (reading.count != i32(past.last)))
     leaps += i32(past.extra_gain(u16(reading.count)) * 128 > scales.deviation(reading.scale))
-    pixels.set(x, known.after(reading))
+    pixels.set(x, known.facing(reading, past, edition).after(reading))
     pixels.history_words[x] = past.after(u16(reading.count)).word()
   }
 
