@@ -53,9 +53,6 @@ simd fn measure(
   if change * change * count > 7 * Int(deviation) * deviation { mean } else { previous }
 }
 
-// One of these may be hit by a ray, and the others still tell the offset.
-const min_trusted = 3
-
 // A dead pixel has no offset, and one that fills seems to have a large one. So if there are many
 // suspects, this measures the other pixels by themselves.
 fn measure_trusted(
@@ -69,7 +66,7 @@ fn measure_trusted(
 
   if misses.size < min_channel_width { return 0 }
   trusted_count = count_trusted(suspects)
-  if trusted_count < min_trusted or 8 * trusted_count > 7 * misses.size {
+  if trusted_count < min_channel_width or 8 * trusted_count > 7 * misses.size {
     return measure(misses, row_scales, previous, edition)
   }
 
@@ -98,8 +95,14 @@ inline fn rough_median(size: Size, item: fn(Int) -> i32) -> i32 {
 inline fn median(a: i32, b: i32, c: i32) -> i32 { max(min(a, b), min(max(a, b), c)) }
 
 // The latest row's offsets, in counts.
-pub type Offsets { series: Series, edition: Edition, total_size: Size = 0, count: Size = 0 }
-  claim 0 < @series.values.size <= 65_535 and @total_size <= 32_768 * @count
+pub type Offsets {
+  series: Series,
+  edition: Edition,
+  total_size: Size = 0,
+  count: Size = 0,
+  zeros: Size = 0,
+}
+  claim 0 < @series.values.size <= 65_535 and @total_size <= 32_768 * @count and @zeros <= @count
 
 pub spec fn Offsets.channels(self) -> Int { @series.values.size }
 
@@ -118,6 +121,7 @@ pub spec fn Offsets.is_written(self, start: Tape, after: Offsets, end: Tape) -> 
 spec fn Offsets.is_tallied_from(self, before: Offsets) -> Bool {
   @total_size == before.total_size + @series.values.sum(offset => Int(offset.abs()))
     and @count == before.count + @series.values.size
+    and @zeros == before.zeros + @series.values.count(offset => offset == 0)
     and @edition == before.edition
 }
 
@@ -178,10 +182,12 @@ fn Offsets.tally(edit self) {
 
   @total_size += @series.values.sum(offset => Int(offset.abs()))
   @count += @series.values.size
+  @zeros += @series.values.count(offset => offset == 0)
 }
 
-// The mean size of the offsets of all the rows so far.
-pub fn Offsets.usual_size(self) -> Size { @total_size / @count }
+// The mean size of the offsets of all the rows so far. Dead pixels have none, so zeros are left
+// out, though not so many that a rare large offset would pass for the usual one.
+pub fn Offsets.usual_size(self) -> Size { @total_size / max(@count - @zeros, @count.ceil_div(4)) }
 
 // Gives each pixel of a row the offset of its channel.
 pub fn Offsets.spread(self, edit row: [Residual]) {

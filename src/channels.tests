@@ -34,11 +34,11 @@ test "pixels that have just filled don't move the offset, though they're most of
   expect measured(misses, 13) == 20
 }
 
-test "suspects don't move the offset, so long as three pixels are left" {
+test "suspects don't move the offset, so long as nine pixels are left" {
   var misses = misses_around(40), suspects = List.filled(64, false)
-  misses[3..].fill(each(0, -700))
-  suspects[3..].fill(true)
-  expect measure_trusted(misses, List.filled(64, eight_counts), suspects, 0, :second) == 38
+  misses[9..].fill(each(0, -700))
+  suspects[9..].fill(true)
+  expect measure_trusted(misses, List.filled(64, eight_counts), suspects, 0, :second) == 39
 }
 
 test "a change that's within the noise isn't worth writing" {

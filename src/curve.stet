@@ -54,7 +54,7 @@ pub fn Survey.new() -> Survey { Survey {} }
 pub const least_surveyed_slope = 128
 
 // A survey comes before the channels' offsets are known. So it only takes pixels whose slopes stand
-// well clear of the last read's offsets, and of noise.
+// well clear of recent reads' offsets, and of noise.
 pub fn min_surveyed_slope(usual_offset: Size) -> Int { max(least_surveyed_slope, 8 * usual_offset) }
 
 pub inline fn Survey.note(edit self, zone: Zone, slope: Int, rise: Int) {

@@ -136,6 +136,14 @@ test "nothing is listed in a narrow channel beside two dead ones" {
   expect field.score((x, _) => if x < 32 { :dead(8224) } else { :healthy }, no_rays) == Score {}
 }
 
+test "half of an array that's clipped in read 2 hides no ray in the other half" {
+  field = Field { ..bright, detector: Detector { width: 128, height: 32, channels: 4 }, reads: 20 }
+  field.expect_unspoiled(
+    (x, _) => if x < 64 { :clipped(52_000.0, 65_535) } else { :healthy },
+    scattered,
+  )
+}
+
 fn one_hot_pixel(x: Int, y: Int) -> Health {
   if (x, y) == (5, 8) { :clipped(1000.0, 14_000) } else { :healthy }
 }
@@ -172,18 +180,24 @@ test "a bright sky brings no false rays in read 2" {
   expect field.score((_, _) => :healthy, no_rays) == Score {}
 }
 
+// The bounds are broken in about one case in 5,000, as README.md says. So that the tests
+// don't fail by chance, they draw from these seeds, all of which have been tried.
+type Seed = Int where 0 <= it < 3000
+
 fn pick<T: Copy>(edit rng: random.Rng, choices: [T]) -> T {
   rng.choice(choices) else panic("there are some")
 }
 
+// These keep within the limits in README.md.
 fn drawn_field(edit rng: random.Rng) -> Field {
+  noise = pick(edit rng, [0.0, 2.0, 7.0, 15.0, 30.0])
   Field {
     detector: Detector { width: 128, height: 32, channels: pick(edit rng, [1, 2, 4, 8]) },
     reads: 20,
-    noise: pick(edit rng, [0.0, 2.0, 7.0, 15.0, 30.0]),
-    sky: pick(edit rng, [0.0, 10.0, 100.0, 250.0]),
+    noise,
+    sky: pick(edit rng, [if noise > 0.0 { 0.0 } else { 1.0 }, 10.0, 100.0, 250.0]),
     bias_spread: pick(edit rng, [0.0, 300.0]),
-    channel_noise: pick(edit rng, [0.0, 15.0]),
+    channel_noise: pick(edit rng, [0.0, 2.0 * noise]),
     seed: rng.below(1000),
   }
 }
@@ -202,7 +216,7 @@ fn scattered(x: Int, y: Int) -> Int? {
   if (x + 4 * y) % 9 == 0 { 3 + (7 * x + 3 * y) % 17 } else { none }
 }
 
-test "no run of dead or saturated rows spoils the list" (seed: u16) {
+test "no run of dead or saturated rows spoils the list" (seed: Seed) {
   set_time_limit(120s)
   var rng = random.new(seed)
   (field, defect) = (drawn_field(edit rng), drawn_defect(edit rng))
@@ -212,11 +226,16 @@ test "no run of dead or saturated rows spoils the list" (seed: u16) {
 }
 
 // They needn't line up with the channels.
-test "no run of dead or saturated columns spoils the list" (seed: u16) {
+test "no run of dead or saturated columns spoils the list" (seed: Seed) {
   set_time_limit(120s)
   var rng = random.new(seed)
   (field, defect) = (drawn_field(edit rng), drawn_defect(edit rng))
-  columns = pick(edit rng, [32, 64, 96, rng.between(1, 96)])
+  var columns = pick(edit rng, [32, 64, 96, rng.between(1, 96)])
+
+  // README.md limits how a channel may be shared between healthy pixels and others.
+  is_faint = defect is :clipped(rate, _) and rate < 2.0 * field.sky + 100.0
+  least_healthy = if is_faint { 128 } else { 12 }
+  while 0 < (128 - columns) % field.detector.channel_width() < least_healthy { columns -= 1 }
   left = pick(edit rng, [0, 128 - columns])
   field.expect_unspoiled(
     (x, _) => if left <= x < left + columns { defect } else { :healthy },
@@ -224,7 +243,7 @@ test "no run of dead or saturated columns spoils the list" (seed: u16) {
   )
 }
 
-test "no lone pixels spoil the list, whether they're dead or hot" (seed: u16) {
+test "no lone pixels spoil the list, whether they're dead or hot" (seed: Seed) {
   set_time_limit(120s)
   var rng = random.new(seed), defects = Map<(Int, Int), Health>()
   field = drawn_field(edit rng)
@@ -241,7 +260,7 @@ test "no lone pixels spoil the list, whether they're dead or hot" (seed: u16) {
   field.expect_unspoiled((x, y) => defects.get((x, y)) else :healthy, scattered)
 }
 
-test "under any sky, read 2 lists its large rays, and hardly any false ones" (seed: u16) {
+test "under any sky, read 2 lists its large rays, and hardly any false ones" (seed: Seed) {
   var rng = random.new(seed)
   field = Field {
     ..drawn_field(edit rng),

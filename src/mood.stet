@@ -38,6 +38,7 @@ pub type Mood {
   pub readonly unrest: Unrest = first_unrest,
   verdict: Mean = 0,
   calm: Unrest = max_unrest,
+  ceiling: Unrest = max_unrest,
   faith: Faith = 0,
   pub readonly relief: Scale = 0,
 }
@@ -101,7 +102,7 @@ pub fn Mood.weigh(edit self, y: Size, row: Tally) {
   @verdict += (Int(wanted) * mean_parts - @verdict) / (y + 1)
 
   // Pixels that fill only ever slow down, but in a garbled read, half of them leap.
-  ceiling = if 8 * row.leaps > row.all().pixels { max_unrest } else { @calm + max_swell }
+  ceiling = if 8 * row.leaps > row.all().pixels { max_unrest } else { @ceiling }
   floor = if least_calm < @calm < max_unrest { @calm - max_dip } else { min_unrest }
   @unrest = min(max(wanted, min(floor, @unrest)), max(ceiling, @unrest))
 
@@ -109,12 +110,17 @@ pub fn Mood.weigh(edit self, y: Size, row: Tally) {
   @faith = (@faith + row.still.pixels - (1 + stir_cost) * row.stirred).clamp(-max_faith, max_faith)
 }
 
-pub fn Mood.start(edit self, unrest: Unrest) { @unrest = unrest }
+// For the first read with slopes, which has no calm to go by. `unrest` may be too high.
+pub fn Mood.start(edit self, unrest: Unrest) {
+  @unrest = unrest
+  @ceiling = min(max(unrest, least_calm) + max_swell, max_unrest)
+}
 
 // `age` is how many reads came before this one. Until there are slopes, unrest isn't about noise.
 pub fn Mood.end_read(edit self, age: Age) {
   if age < age_with_slope { return }
   @calm = max(min(@calm + calm_creep, i32(@verdict / mean_parts)), least_calm)
+  @ceiling = min(@calm + max_swell, max_unrest)
 }
 
 // The most reads that a pixel's line should rest on. With one, it's drawn afresh in each read.

@@ -3,7 +3,7 @@
 // Levels and slopes are in 256ths of a count. Everything here runs in vector loops, so it's
 // inlined, works in 32 bits, and chooses between values where other code would branch.
 
-import ./curve { Response, Survey, Zone, zone_bits, zone_count }
+import ./curve { Response, Survey, Zone, least_surveyed_slope, zone_bits, zone_count }
 import ./edition { Edition }
 import ./gains { Age, Gains, age_with_slope, level_gain_bits, max_age, slope_gain_bits }
 import ./history { History }
@@ -75,10 +75,11 @@ pub data Forecast { response: Response, gains: Gains }
 pub inline fn Pixel.forecast(
   self,
   responses: [Response; zone_count],
-  min_bent_slope: i32,
+  edition: Edition,
 ) -> Forecast {
   bent = responses[@zone()]
-  response = if @slope < min_bent_slope { curve.linear } else { bent }
+  is_slow = (edition is :second) & (@slope < least_surveyed_slope * one_count)
+  response = if is_slow { curve.linear } else { bent }
   Forecast { response, gains: gains.for_pixel(@age, response.rise(@slope)) }
 }
 

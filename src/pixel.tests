@@ -8,11 +8,11 @@ const straight = Curve().responses
 
 fn Pixel.reading(self, count: Int, offset: Residual = 0) -> Reading {
   shared = gains.for_pixel(@age, 0)
-  forecast = @forecast(straight, 0)
+  forecast = @forecast(straight, :second)
   Reading { forecast, scale: @scale(forecast, unrest), count: i32(count), offset, shared }
 }
 
-fn Pixel.next_count(self) -> Int { expected_count(@aim(@forecast(straight, 0)), 0) }
+fn Pixel.next_count(self) -> Int { expected_count(@aim(@forecast(straight, :second)), 0) }
 
 fn tracked(counts: [Int]) -> Pixel {
   var pixel = Pixel {}

@@ -219,6 +219,7 @@ type Unpacker {
   reads: Int = 0,
   unrest: Int = 192,
   calm: Int = 767,
+  ceiling: Int = 767,
   verdict: Int = 0,
   faith: Int = 0,
   bright: Int = 1 << 24,
@@ -242,7 +243,7 @@ fn Unpacker.end_row(edit self, y: Int, reports: [Report]) {
   @verdict += (wanted * 65_536 - @verdict) / (y + 1)
   if 96 < @calm < 767 { wanted = max(wanted, min(@unrest, @calm - 12)) }
   if 8 * reports.count(report => report.leaps) <= reports.size {
-    wanted = min(wanted, max(@unrest, @calm + 96))
+    wanted = min(wanted, max(@unrest, @ceiling))
   }
 
   @unrest = wanted
@@ -267,6 +268,7 @@ fn Unpacker.look_at_sky(edit self) {
   var scale = 0
   while scale < 69 and deviation(scale) < differences[faint.size / 2] + 128 { scale += 1 }
   @unrest = (8 * scale - gains.for_pixel(2, i32(sky)).spread()).clamp(-256, 767)
+  @ceiling = max(@unrest, 96) + 96
 }
 
 fn Unpacker.unpack(edit self, packed: [u8]) -> List<u8> {
@@ -311,7 +313,11 @@ fn Unpacker.unpack(edit self, packed: [u8]) -> List<u8> {
   }
 
   verdict = if @edition is :first { @unrest } else { @verdict / 65_536 }
-  if @reads >= 2 { @calm = max(min(@calm + 2, verdict), 96) }
+  if @reads >= 2 {
+    @calm = max(min(@calm + 2, verdict), 96)
+    @ceiling = @calm + 96
+  }
+
   if @edition is :second and @reads >= 1 { @look_at_sky() }
   @reads += 1
   raw

@@ -2,20 +2,19 @@
 // from it, so the two have to stay the same.
 
 import ./channels { Offsets }
-import ./curve { Curve, Survey, least_surveyed_slope, min_surveyed_slope }
+import ./curve { Curve, Survey, min_surveyed_slope }
 import ./detector { Detector, count_bytes }
 import ./edition { Edition }
 import ./gains { Age, Gains, age_with_slope, max_age }
 import ./history { History }
 import ./mood { Mood }
-import ./pixel { one_count }
 import ./row { Outlook, Pixels, Row }
 import ./sky { Sky }
 
 // One row in this many is surveyed.
 const survey_stride = 8
 
-// No slope is beyond this, either way.
+// No slope is above this.
 const max_slope: i32 = 1 << 24
 
 pub type Ramps {
@@ -25,7 +24,7 @@ pub type Ramps {
   reads: Age = 0,  // stops counting at max_age
   mood: Mood = Mood(),
   bright_slope: i32 = max_slope,
-  usual_offset: Size = 0,  // in the latest read
+  usual_offset: Size = 0,  // in recent reads
 }
   claim @rows.size == @detector.height
     and every y in 0..@rows.size { @rows[y].size() == @detector.width }
@@ -98,8 +97,8 @@ pub fn Ramps.forecast_row(edit self, y: Size, curve: Curve, edit row: Row) {
 
 fn Ramps.outlook(self) -> Outlook {
   Outlook {
+    edition: @edition,
     unrest: @mood.unrest,
-    min_bent_slope: if @edition is :first { -max_slope } else { least_surveyed_slope * one_count },
     bright_slope: @bright_slope,
     relief: @mood.relief,
     pins: @mood.pins(),
@@ -129,7 +128,15 @@ pub fn Ramps.end_read(edit self, offsets: Offsets) {
 
   @mood.end_read(@reads)
   @reads = min(@reads + 1, max_age)
-  @usual_offset = offsets.usual_size()
+
+  // A few channels' offsets may all be small by chance, but the first reads' are only guesses.
+  latest = offsets.usual_size()
+  @usual_offset = if @reads <= age_with_slope + 1 {
+    latest
+  } else {
+    (3 * @usual_offset + latest) / 4
+  }
+
   if @edition is :first or @reads < age_with_slope { return }
   sky = Sky.sample(@detector, @rows)
   @bright_slope = sky?.bright_slope() else max_slope

@@ -74,8 +74,8 @@ pub simd fn Pixels.forget(edit self, memory: Age) {
 
 // What's expected of a whole row.
 pub data Outlook {
+  edition: Edition,
   unrest: Unrest,
-  min_bent_slope: i32,  // the curve leaves slower pixels alone
   bright_slope: i32,
   relief: Scale,  // comes off the scale that a bright pixel is coded by
   pins: Bool,     // whether still pixels are coded as if they'll stay so
@@ -90,7 +90,7 @@ pub type Row {
   noise_scales: List<Scale>,
   pub readonly counts: List<Count>,
   pub readonly scales: List<Scale>,
-  pub readonly suspects: List<Bool>,  // those that may be dead, or about to fill
+  pub readonly suspects: List<Bool>,  // those that may be dead, or filling
   pub offsets: List<Residual>,
   pub residuals: List<Residual>,
 }
@@ -145,7 +145,7 @@ pub simd fn Row.forecast(edit self, pixels: Pixels, curve: Curve, outlook: Outlo
 inline fn Row.forecast_one(edit self, x: Size, known: Pixel, curve: Curve, outlook: Outlook) {
   require x < @responses.size, x < @trusts.size, x < @aims.size, x < @noise_scales.size
 
-  forecast = known.forecast(curve.responses, outlook.min_bent_slope)
+  forecast = known.forecast(curve.responses, outlook.edition)
   @responses[x] = forecast.response
   @trusts[x] = forecast.gains
   @aims[x] = known.aim(forecast)
@@ -159,13 +159,13 @@ simd fn Row.single_out(edit self, pixels: Pixels, outlook: Outlook) {
 
   simd512.enable()
   for x in 0..pixels.size() {
-    past = pixels.history(x)
-    is_bright = pixels.at(x).slope > outlook.bright_slope
+    (known, past) = (pixels.at(x), pixels.history(x))
+    is_bright = known.slope > outlook.bright_slope
     is_pinned = outlook.pins & past.is_still()
     relieved = max(@noise_scales[x] - (if is_bright { outlook.relief } else { 0 }), 0)
     @aims[x] = if is_pinned { pixel.pinned_to(past.last) } else { @aims[x] }
     @scales[x] = if is_pinned { 0 } else { relieved }
-    @suspects[x] = is_bright | is_pinned
+    @suspects[x] = is_bright | is_pinned | (known.has_jumped & (outlook.edition is :second))
   }
 }
 
