@@ -5,6 +5,7 @@
 // measure only costs bits, since the unpacker takes what it's told. But it measures a band that was
 // kept raw for itself, so the way of measuring is part of the format.
 
+import cpu/simd512
 import ./detector { Extent }
 import ./edition { Edition }
 import ./pixel { Miss }
@@ -23,6 +24,8 @@ simd fn measure(
   edition: Edition,
 ) -> Residual {
   require misses.size == row_scales.size, 0 < misses.size <= 65_535
+
+  simd512.enable()
 
   // The mean leaves out bright pixels, whose noise would swamp it, and any that are far from the
   // rest.

@@ -121,7 +121,7 @@ test "a flat field that fills has few false rays" {
     imagined += rays.size - real
   }
 
-  expect (hits, found, imagined) == (1573, 984, 66)
+  expect (hits, found, imagined) == (1573, 984, 70)
 }
 
 // Returns each ray that's listed and its read, given each pixel's counts.

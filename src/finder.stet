@@ -16,7 +16,9 @@ pub fn Finder.new() -> Finder { Finder {} }
 inline fn is_hit(pixels: Pixels, x: Size, reading: Reading, edition: Edition) -> Bool {
   require x < pixels.size()
 
-  pixels.facing(x, reading, edition).is_hit_by_ray(reading, pixels.history(x))
+  // The first test is just for speed, as nearly every pixel fails it.
+  pixels.at(x).jumps(reading)
+    and pixels.facing(x, reading, edition).is_hit_by_ray(reading, pixels.history(x))
 }
 
 // The rays among the first `count` pixels of row y. Each is judged by its own history.

@@ -4,9 +4,11 @@
 // When those fill, it's too low for a pixel that hasn't, and that pixel seems to jump. Nothing here
 // comes from other pixels, so it can tell such a jump from a cosmic ray.
 
-pub data History { before_last: u16 = 0, last: u16 = 0 }
+import ./pixel { Count }
 
-pub inline fn History.after(self, count: u16) -> History {
+pub data History { before_last: Count = 0, last: Count = 0 }
+
+pub inline fn History.after(self, count: Count) -> History {
   History { before_last: @last, last: count }
 }
 
@@ -17,25 +19,25 @@ pub inline fn History.is_still(self) -> Bool { @last == @before_last }
 pub inline fn History.word(self) -> i32 {
   claim History.from_word(result) == self
 
-  (i32(@before_last) - 32_768) * 65_536 + i32(@last)
+  (@before_last - 32_768) * 65_536 + @last
 }
 
 pub inline fn History.from_word(word: i32) -> History {
-  History { before_last: u16((word >> 16) + 32_768), last: u16(word & 0xffff) }
+  History { before_last: (word >> 16) + 32_768, last: word & 0xffff }
 }
 
 // How much more the pixel gained than in the read before. A fall counts as no gain, so that a pixel
 // that stops falling hasn't sped up.
-pub inline fn History.extra_gain(self, count: u16) -> i32 { i32(count) - i32(@last) - @last_gain() }
+pub inline fn History.extra_gain(self, count: Count) -> i32 { count - @last - @last_gain() }
 
-inline fn History.last_gain(self) -> i32 { max(i32(@last) - i32(@before_last), 0) }
+inline fn History.last_gain(self) -> i32 { max(@last - @before_last, 0) }
 
 // Photon noise makes a gain differ from the last by about its square root.
 const min_roots = 3
 
 // Whether the pixel gained clearly more than in the read before. Rounding alone can add one count
 // to a steady gain.
-pub fn History.speeds_up(self, count: u16) -> Bool {
+pub fn History.speeds_up(self, count: Count) -> Bool {
   excess = Int(@extra_gain(count)) - 1
   excess > 0 and excess * excess > min_roots * min_roots * Int(@last_gain())
 }

@@ -1,4 +1,4 @@
-fn speeds_up(a: u16, b: u16, c: u16) -> Bool { History {}.after(a).after(b).speeds_up(c) }
+fn speeds_up(a: Count, b: Count, c: Count) -> Bool { History {}.after(a).after(b).speeds_up(c) }
 
 test "a gain has to beat the last by three times its square root, and a count" {
   expect not speeds_up(1000, 1900, 2800 + 91) and speeds_up(1000, 1900, 2800 + 92)

@@ -117,7 +117,7 @@ pub inline fn Pixel.aim(self, forecast: Forecast) -> Aim {
 // An aim from here up is pinned to one count, whatever the offset is.
 const first_pin = 1 << 19
 
-pub inline fn pinned_to(count: u16) -> Aim { first_pin + i32(count) }
+pub inline fn pinned_to(count: Count) -> Aim { first_pin + count }
 
 pub inline fn miss_of(count: Count, aim: Aim) -> Miss {
   count - if aim >= first_pin { aim - first_pin } else { aim }
@@ -184,7 +184,7 @@ pub inline fn Pixel.step(self, reading: Reading) -> i32 {
 }
 
 // Whether the count is too far from the pixel's line to be noise.
-inline fn Pixel.jumps(self, reading: Reading) -> Bool {
+pub inline fn Pixel.jumps(self, reading: Reading) -> Bool {
   (@age >= age_with_slope) & scales.is_event(@step(reading), reading.scale)
 }
 
@@ -195,8 +195,8 @@ pub inline fn Pixel.facing(self, reading: Reading, past: History, edition: Editi
   claim @has_jumped or not result.has_jumped
 
   step = @step(reading)
-  last_step = i32(past.last) - i32(past.before_last) - (reading.forecast.response.rise(@slope) >> 8)
-  dwarfs_last = (step > 4 * last_step.abs()) & (2 * past.extra_gain(u16(reading.count)) > step)
+  last_step = past.last - past.before_last - (reading.forecast.response.rise(@slope) >> 8)
+  dwarfs_last = (step > 4 * last_step.abs()) & (2 * past.extra_gain(reading.count) > step)
   Pixel { ..self, has_jumped: @has_jumped & (not (dwarfs_last & (edition is :second))) }
 }
 
@@ -226,11 +226,11 @@ pub fn Pixel.is_hit_by_ray(self, reading: Reading, past: History) -> Bool {
     result == (@jumps_up(reading) and excess > 0 and excess * excess > 9 * last_gain)
   }
 
-  @jumps_up(reading) and past.speeds_up(u16(reading.count))
+  @jumps_up(reading) and past.speeds_up(reading.count)
 }
 
 // A pixel that goes on at its old rate, slows down or stops hasn't been hit, whatever was forecast.
-pub proof fn filling_is_no_ray(pixel: Pixel, reading: Reading, past: History, a: u16, b: u16) {
+pub proof fn filling_is_no_ray(pixel: Pixel, reading: Reading, past: History, a: Count, b: Count) {
   require reading.count - b <= b - a + 1 or reading.count <= b
   claim not pixel.is_hit_by_ray(reading, past.after(a).after(b))
 }

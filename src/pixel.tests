@@ -23,7 +23,7 @@ fn tracked(counts: [Int]) -> Pixel {
 // Whether the read that follows these counts is a cosmic ray.
 fn is_ray(counts: [Int], count: Int, offset: Residual = 0) -> Bool {
   var past = History {}
-  for earlier in counts { past = past.after(u16(earlier)) }
+  for earlier in counts { past = past.after(i32(earlier)) }
   pixel = tracked(counts)
   pixel.is_hit_by_ray(pixel.reading(count, offset), past)
 }

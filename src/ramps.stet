@@ -2,7 +2,7 @@
 // from it, so the two have to stay the same.
 
 import ./channels { Offsets }
-import ./curve { Curve, Survey, min_surveyed_slope }
+import ./curve { Curve, Survey, least_surveyed_slope, min_surveyed_slope }
 import ./detector { Detector, count_bytes }
 import ./edition { Edition }
 import ./gains { Age, Gains, age_with_slope, max_age }
@@ -66,14 +66,14 @@ const ceiling_reach = 16
 // no bend, and other pixels may climb on through that level.
 inline fn is_at_ceiling(counts: [u8], x: Size, past: History) -> Bool {
   count = counts.load_le16(x * count_bytes)
-  gain = Int(count) - past.last
+  (gain, last_gain) = (i32(count) - past.last, past.last - past.before_last)
   if gain == 0 { return true }
-  if 16 * gain >= 15 * (Int(past.last) - past.before_last) { return false }
-  for other in max(x - ceiling_reach, 0)..min(x + ceiling_reach + 1, counts.size / count_bytes) {
-    if other != x and counts.load_le16(other * count_bytes) == count { return true }
-  }
+  if 16 * gain >= 15 * last_gain or last_gain < least_surveyed_slope / 2 { return false }
 
-  false
+  (first, end) = (max(x - ceiling_reach, 0), min(x + ceiling_reach + 1, counts.size / count_bytes))
+  var alike: i32 = 0
+  for other in first..end { alike += i32(counts.load_le16(other * count_bytes) == count) }
+  alike > 1
 }
 
 pub spec fn Ramps.differs_only_in_row(self, other: Ramps, y: Int) -> Bool {

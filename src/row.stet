@@ -262,7 +262,7 @@ pub spec fn Row.has_taught(
     and every x in 0..before.size() {
       after.at(x) == before.facing(x, @reading(x, shared), edition).after(@reading(x, shared))
     }
-    and every x in 0..before.size() { after.history(x) == before.history(x).after(u16(@counts[x])) }
+    and every x in 0..before.size() { after.history(x) == before.history(x).after(@counts[x]) }
 }
 
 // A few wild pixels shouldn't make a whole row seem noisy. This is 2.5 standard deviations.
@@ -291,7 +291,7 @@ pub simd fn Row.teach(
     invariant every i in x..pixels.size() { pixels.at(i) == (old pixels).at(i) }
     invariant every i in 0..pixels.size() {
       past = (old pixels).history(i)
-      pixels.history(i) == if i < x { past.after(u16(@counts[i])) } else { past }
+      pixels.history(i) == if i < x { past.after(@counts[i]) } else { past }
     }
 
     (known, past, reading) = (pixels.at(x), pixels.history(x), @reading(x, shared))
@@ -302,10 +302,10 @@ pub simd fn Row.teach(
     still_total += if past.is_still() { surprise } else { 0 }
     bright += i32(is_bright)
     still += i32(past.is_still())
-    stirred += i32(past.is_still() & (reading.count != i32(past.last)))
-    leaps += i32(past.extra_gain(u16(reading.count)) * 128 > scales.deviation(reading.scale))
+    stirred += i32(past.is_still() & (reading.count != past.last))
+    leaps += i32(past.extra_gain(reading.count) * 128 > scales.deviation(reading.scale))
     pixels.set(x, known.facing(reading, past, edition).after(reading))
-    pixels.history_words[x] = past.after(u16(reading.count)).word()
+    pixels.history_words[x] = past.after(reading.count).word()
   }
 
   Tally {

@@ -67,7 +67,7 @@ spec fn Band.learns_row(self, y: Size, row: Row, after: Band) -> Bool {
     and (every i in 0..detector.height {
       every x in 0..detector.width {
         @history_at(x, i) is some(past)
-          and after.history_at(x, i) == if i == y { past.after(u16(row.counts[x])) } else { past }
+          and after.history_at(x, i) == if i == y { past.after(row.counts[x]) } else { past }
       }
     })
     and every ray in after.listed() {
