@@ -29,7 +29,7 @@ simd fn measure(
 
   // The mean leaves out bright pixels, whose noise would swamp it, and any that are far from the
   // rest.
-  var center = Residual.of(rough_median(misses.size, x => misses[x])) else previous
+  var center: Residual = Residual.of(rough_median(misses.size, x => misses[x])) else previous
   typical: Scale = rough_median(misses.size, x => row_scales[x])
   deviation = scales.deviation(typical)
   reach = min(deviation / 32 + 1, 32_767)
@@ -75,6 +75,8 @@ fn measure_trusted(
 
   var trusted = List<Miss>(), their_scales = List<Scale>()
   for x, is_suspect in suspects {
+    invariant trusted.size == count_trusted(suspects[..x]) and their_scales.size == trusted.size
+
     if is_suspect { continue }
     trusted.push(misses[x])
     their_scales.push(row_scales[x])
@@ -83,7 +85,7 @@ fn measure_trusted(
   measure(trusted, their_scales, previous, edition)
 }
 
-simd fn count_trusted(suspects: [Bool]) -> Int { suspects.count(is_suspect => not is_suspect) }
+simd fn count_trusted(suspects: [Bool]) -> Size { suspects.count(is_suspect => not is_suspect) }
 
 // The median of three medians, of nine items that are spread evenly.
 inline fn rough_median(size: Size, item: fn(Int) -> i32) -> i32 {

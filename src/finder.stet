@@ -15,6 +15,10 @@ pub fn Finder.new() -> Finder { Finder {} }
 
 inline fn is_hit(pixels: Pixels, x: Size, reading: Reading, edition: Edition) -> Bool {
   require x < pixels.size()
+  claim result == pixels.facing(x, reading, edition).is_hit_by_ray(reading, pixels.history(x))
+
+  // Whatever is a ray by the pixel's state as it's kept is found.
+  claim result or not pixels.at(x).is_hit_by_ray(reading, pixels.history(x))
 
   // The first test is just for speed, as nearly every pixel fails it.
   pixels.at(x).jumps(reading)

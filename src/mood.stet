@@ -44,7 +44,11 @@ pub type Mood {
 }
 
 // The total surprise of some pixels.
-pub data Surprises { total: Int = 0, pixels: Int = 0 }
+pub data Surprises { total: Amount = 0, pixels: Amount = 0 }
+
+type Amount = Int where 0 <= it < 1 << 40
+
+fn Surprises.fits_a_row(self) -> Bool { @total < 1 << 31 and @pixels <= 65_535 }
 
 fn Surprises.plus(self, other: Surprises) -> Surprises {
   Surprises { total: @total + other.total, pixels: @pixels + other.pixels }
@@ -56,9 +60,9 @@ pub data Tally {
   ordinary: Surprises,
   bright: Surprises,
   still: Surprises,
-  stirred: Int,
-  leaps: Int,
-}
+  stirred: Amount,
+  leaps: Amount,
+} where ordinary.fits_a_row(), bright.fits_a_row(), still.fits_a_row()
 
 pub fn Tally.all(self) -> Surprises { @ordinary.plus(@bright).plus(@still) }
 

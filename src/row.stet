@@ -294,6 +294,8 @@ pub simd fn Row.teach(
       pixels.history(i) == if i < x { past.after(@counts[i]) } else { past }
     }
 
+    invariant 0 <= bright_total + still_total <= total and 0 <= bright + still <= x
+
     (known, past, reading) = (pixels.at(x), pixels.history(x), @reading(x, shared))
     surprise = min(known.surprise(reading), max_counted_surprise)
     is_bright = (known.slope > bright_slope) & (not past.is_still())
