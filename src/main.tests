@@ -11,6 +11,8 @@ import ./framing
 const version1: [u8] = embed "samples/version1.ramp"
 const version1_defects: [u8] = embed "samples/version1_defects.ramp"
 const version2: [u8] = embed "samples/version2.ramp"
+const version3: [u8] = embed "samples/version3.ramp"
+const version4: [u8] = embed "samples/version4.ramp"
 
 const shape = "--width 16 --height 4 --channels 2"
 const read_bytes = 16 * 4 * 2
@@ -753,17 +755,19 @@ test "a file in version 1 of the format is restored" with scenarios {
 }
 
 // This has dead, saturated and hot pixels, and a garbled read that's kept raw.
-test "a file with defects in version 1 of the format is restored" with scenarios {
+test "a file with defects in version 1 or 3 of the format is restored" with scenarios {
+  packed = each(version1_defects, version3)
   scenarios.run(main, autostart: false, () => {
-    expect run_command("unpack - restored", input: version1_defects) == CommandResult {}
+    expect run_command("unpack - restored", input: packed) == CommandResult {}
     expect contents("restored").size == 18432 and crc.crc32(0, contents("restored")) == 0x79538361
   })
 }
 
 // This has two ramps, and some bytes after them.
-test "a file in version 2 of the format is restored" with scenarios {
+test "a file in version 2 or 4 of the format is restored" with scenarios {
+  packed = each(version2, version4)
   scenarios.run(main, autostart: false, () => {
-    expect run_command("unpack - restored", input: version2) == CommandResult {}
+    expect run_command("unpack - restored", input: packed) == CommandResult {}
     expect contents("restored").size == 4423 and crc.crc32(0, contents("restored")) == 0x1f077204
   })
 }
