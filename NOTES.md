@@ -20,6 +20,7 @@
 14. When `pack --reads N` succeeds, the packed file is byte for byte the one that the input's first N reads, or all of a shorter input, would give without the option.
 15. Once N reads have arrived, `pack --reads N` never waits for more input.
 16. After one request to stop, every whole read that `pack` has taken can be unpacked, provided that the output can be written.
+17. Within the limits that README.md gives, dead, saturated or lone hot pixels don't hide a large ray in a healthy pixel, or fill the list with false ones.
 
 ## Other rules
 - Without `--fits`, the input is a raw file and has no header, even if it looks like FITS.
@@ -35,9 +36,10 @@
 - An output that already exists is refused, even a named pipe or a device, without waiting for the camera's header or first read. For those, use `-` and redirect.
 - Each read is forecast from those before it, so none after a damaged one can be restored.
 - Bytes after the end of a packed exposure are damage.
-- Every lone jump, up or down, moves the level and keeps the slope, even one that isn't listed as a ray. A jump right after another is taken for a new slope, as when a pixel fills.
+- Every lone jump, up or down, moves the level and keeps the slope, even one that isn't listed as a ray. A jump right after another is taken for a new slope, as when a pixel fills, unless it's upward and over four times as large.
 - `unpack` and `rays` have no limit on memory, so a valid file is always restored.
 - `rays` counts reads, columns and rows from 0.
+- The curve of how ramps flatten only applies to pixels that gain 128 counts a read or more.
 - A channel of fewer than nine columns has no offset removed.
 - A band of rows that coding wouldn't shrink is kept raw.
 - `unpack` and `simulate` don't sync what they write.

@@ -1,5 +1,7 @@
 # Reviews
 
+Bugs 1 to 5 have since been fixed, and so has the first review's fifth gap. The other gaps stay, as the owner decided.
+
 ## 2027-01-09, of 8fce43d
 
 Two bugs were found, both in what `rays` lists. Neither affects restoring.

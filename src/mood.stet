@@ -4,6 +4,9 @@
 // it's just the camera's read noise. If it climbs well above that, they've stopped fitting, as
 // after a garbled read or when a whole field fills at once, and the pixels should forget their
 // early reads.
+//
+// It stands for the healthy pixels, so from the second edition on, the others have little say in
+// it.
 
 import ./gains { Age, age_with_slope, max_age, spreads_per_octave, spreads_per_scale }
 import ./pixel { Unrest, max_unrest, min_unrest, usual_surprise }
