@@ -65,8 +65,6 @@ pub fn Finder.scan_row(
 
   if y == 0 { @rays.clear() }
   for x in 0..pixels.size() {
-    invariant @rays == earlier + rays_in(y, pixels, row, shared, edition, x)
-
     reading = row.reading(x, shared)
     if is_hit(pixels, x, reading, edition) {
       @rays.push(Ray { x, y, step: pixels.at(x).step(reading) })

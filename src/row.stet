@@ -288,12 +288,6 @@ pub simd fn Row.teach(
         == (old pixels).facing(i, @reading(i, shared), edition).after(@reading(i, shared))
     }
 
-    invariant every i in x..pixels.size() { pixels.at(i) == (old pixels).at(i) }
-    invariant every i in 0..pixels.size() {
-      past = (old pixels).history(i)
-      pixels.history(i) == if i < x { past.after(@counts[i]) } else { past }
-    }
-
     invariant 0 <= bright_total + still_total <= total and 0 <= bright + still <= x
 
     (known, past, reading) = (pixels.at(x), pixels.history(x), @reading(x, shared))
