@@ -91,7 +91,7 @@ fn Encoding.new(detector: Detector, edition: Edition) -> Encoding {
   }
 }
 
-fn Band.encode(edit self, raw: [u8], curve: Curve) -> List<u8> {
+internal fn Band.encode(edit self, raw: [u8], curve: Curve) -> List<u8> {
   require raw.size == @ramps.detector.read_bytes()
   spec read = Read { ramps: old @ramps, raw, curve }
   claim read.leaves(@ramps) and if result.size <= residuals.max_bytes { read.is_coded_as(result) }

@@ -3,6 +3,7 @@
 // write. All that it takes from them is two constant tables: the odds, and the gains.
 
 import random
+import ./band { Band }
 import ./camera { Camera, Scene }
 import ./detector { Detector }
 import ./edition { Edition }
@@ -323,11 +324,22 @@ fn Unpacker.unpack(edit self, packed: [u8]) -> List<u8> {
   raw
 }
 
-// The plain unpacker can't learn from a band that was kept raw, so these all have to shrink.
+// The plain unpacker can't measure offsets, so where a band was kept raw, it learns from the coding
+// that was too long.
 fn expect_restored(detector: Detector, edition: Edition, reads: [List<u8>]) {
   var packer = Exposure(detector, edition: edition)
   var plain = Unpacker { detector, edition, ramps: List.filled(detector.pixels(), Ramp {}) }
-  for raw in reads { expect plain.unpack(packer.pack(raw)) == raw }
+  for raw in reads {
+    var band = copy packer.bands.get(0) else Band(detector, false, edition)
+    var packed = packer.pack(raw)
+    if packed.ends_with(raw) {
+      coded = band.encode(raw, packer.curve)
+      expect coded.size >= raw.size
+      packed = packed[..packed.size - raw.size] + coded
+    }
+
+    expect plain.unpack(packed) == raw
+  }
 }
 
 table Sky | rate: F64 | full_well: F64 {
@@ -339,15 +351,13 @@ table Sky | rate: F64 | full_well: F64 {
 
 type DeadColumns = Int where 0 <= it <= 30
 
-test "a plain unpacker restores what the real packer writes" (
+fn expect_field_restored(
   sky: Sky,
   is_wide: Bool,
   edition: Edition,
   dead_columns: DeadColumns,
   seed: u8,
 ) {
-  set_time_limit(120s)
-
   // These have one lane and 16, and neither width is a multiple of a vector's.
   (width, height) = if is_wide { (135, 6) } else { (39, 12) }
   detector = Detector { width, height, channels: 3 }
@@ -362,4 +372,21 @@ test "a plain unpacker restores what the real packer writes" (
   // Garble the end of one read.
   reads[rng.between(3, 69)][detector.read_bytes() - 86..].copy_from(rng.bytes(86))
   expect_restored(detector, edition, reads)
+}
+
+test "a plain unpacker restores what the real packer writes" (
+  sky: Sky,
+  is_wide: Bool,
+  edition: Edition,
+  dead_columns: DeadColumns,
+  seed: u8,
+) {
+  set_time_limit(120s)
+
+  expect_field_restored(sky, is_wide, edition, dead_columns, seed)
+}
+
+test "a plain unpacker keeps in step after a band that was kept raw" {
+  expect_field_restored(:clipped, is_wide: true, :first, dead_columns: 2, seed: 5)
+  expect_field_restored(:clipped, is_wide: false, :second, dead_columns: 4, seed: 0)
 }
