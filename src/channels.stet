@@ -35,7 +35,7 @@ simd fn measure(
   reach = min(deviation / 32 + 1, 32_767)
 
   // If most of the pixels have just filled, the offset is still that of those that climb on.
-  if edition is :second and center < previous - reach {
+  if edition.has(:steady_offsets) and center < previous - reach {
     steady = misses.count(miss => (miss - previous).abs() <= reach / 2)
     if steady >= max(min_channel_width, misses.size / 8) { center = previous }
   }

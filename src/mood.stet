@@ -5,8 +5,7 @@
 // after a garbled read or when a whole field fills at once, and the pixels should forget their
 // early reads.
 //
-// It stands for the healthy pixels, so from the second edition on, the others have little say in
-// it.
+// It stands for the healthy pixels, so where the edition allows, the others have little say in it.
 
 import ./gains { Age, age_with_slope, max_age, spreads_per_octave, spreads_per_scale }
 import ./pixel { Unrest, max_unrest, min_unrest, usual_surprise }
@@ -97,14 +96,16 @@ fn Mood.corrected(self, row: Surprises) -> Unrest {
   i32((@unrest + row.correction()).clamp(min_unrest, max_unrest))
 }
 
-// Learns from all of a row's pixels alike.
-pub fn Mood.follow(edit self, row: Surprises) {
+// Learns from all of a row's pixels alike. That's for the first two reads, when there's no telling
+// which are healthy, and for every read of an edition without `healthy_mood`.
+pub fn Mood.learn_from_all(edit self, row: Surprises) {
   @unrest = @corrected(row)
   @verdict = Int(@unrest) * mean_parts
 }
 
-// Learns from row y, without letting its defects sway what's expected of healthy pixels.
-pub fn Mood.weigh(edit self, y: Size, row: Tally) {
+// Learns from row y, without letting its defects sway what's expected of healthy pixels. This is
+// also where relief and the faith in pinning come from.
+pub fn Mood.learn_from_healthy(edit self, y: Size, row: Tally) {
   wanted = @corrected(row.heard())
   @verdict += (Int(wanted) * mean_parts - @verdict) / (y + 1)
 

@@ -3,7 +3,7 @@ fn Mood.meet(edit self, actual: Int) {
   for _ in 0..20 {
     ratio = F64(2).pow(F64(actual - @unrest) / F64(spreads_per_octave))
     total = (F64(2048 * usual_surprise) * min(ratio, 3.0)).to_int_clamped(0, 1 << 30)
-    @follow(Surprises { total, pixels: 2048 })
+    @learn_from_all(Surprises { total, pixels: 2048 })
   }
 }
 
@@ -42,25 +42,31 @@ fn settled() -> Mood {
 }
 
 // Gives the mood the rows of a read from `top` on, each with this surprise in every pixel.
-fn Mood.weigh_rows(edit self, top: Size, bottom: Size, surprise: Int, leaps: Int = 0) {
+fn Mood.meet_rows(edit self, top: Size, bottom: Size, surprise: Int, leaps: Int = 0) {
   ordinary = Surprises { total: 2048 * surprise, pixels: 2048 }
   for y in top..bottom {
-    @weigh(y, Tally { ordinary, bright: Surprises {}, still: Surprises {}, stirred: 0, leaps })
+    @learn_from_healthy(y, Tally {
+      ordinary,
+      bright: Surprises {},
+      still: Surprises {},
+      stirred: 0,
+      leaps,
+    })
   }
 }
 
 test "a few quiet rows at the end of a read hardly lower what's expected" {
   var mood = settled()
   before = mood.unrest
-  mood.weigh_rows(0, 60, usual_surprise)
-  mood.weigh_rows(60, 64, 0)
+  mood.meet_rows(0, 60, usual_surprise)
+  mood.meet_rows(60, 64, 0)
   mood.end_read(max_age)
   expect mood.unrest == before - 12 and mood.calm >= before - 7
 }
 
 test "slopes are only forgotten altogether if pixels leap" {
   var filling = settled(), garbled = settled()
-  filling.weigh_rows(0, 20, 160)
-  garbled.weigh_rows(0, 20, 160, leaps: 1024)
+  filling.meet_rows(0, 20, 160)
+  garbled.meet_rows(0, 20, 160, leaps: 1024)
   expect filling.memory() == 2 and garbled.memory() == 1
 }

@@ -78,8 +78,8 @@ pub inline fn Pixel.forecast(
   edition: Edition,
 ) -> Forecast {
   bent = responses[@zone()]
-  is_slow = (edition is :second) & (@slope < least_surveyed_slope * one_count)
-  response = if is_slow { curve.linear } else { bent }
+  is_slow = @slope < least_surveyed_slope * one_count
+  response = if edition.has(:straight_when_slow) & is_slow { curve.linear } else { bent }
   Forecast { response, gains: gains.for_pixel(@age, response.rise(@slope)) }
 }
 
@@ -197,7 +197,7 @@ pub inline fn Pixel.facing(self, reading: Reading, past: History, edition: Editi
   step = @step(reading)
   last_step = past.last - past.before_last - (reading.forecast.response.rise(@slope) >> 8)
   dwarfs_last = (step > 4 * last_step.abs()) & (2 * past.extra_gain(reading.count) > step)
-  Pixel { ..self, has_jumped: @has_jumped & (not (dwarfs_last & (edition is :second))) }
+  Pixel { ..self, has_jumped: @has_jumped & (not (dwarfs_last & edition.has(:dwarfed_jumps))) }
 }
 
 // A second jump in a row means that the slope is wrong, as it is when a pixel has filled.

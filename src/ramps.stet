@@ -14,8 +14,8 @@ import ./sky { Sky }
 // One row in this many is surveyed.
 const survey_stride = 8
 
-// No slope is above this.
-const max_slope: i32 = 1 << 24
+// The bright slope of a band in which no pixel counts as bright, since no slope is above it.
+const nothing_is_bright: i32 = 1 << 24
 
 pub type Ramps {
   pub readonly detector: Detector,
@@ -23,7 +23,7 @@ pub type Ramps {
   pub readonly rows: List<Pixels>,
   reads: Age = 0,  // stops counting at max_age
   mood: Mood = Mood(),
-  bright_slope: i32 = max_slope,
+  bright_slope: i32 = nothing_is_bright,
   usual_offset: Size = 0,  // in recent reads
 }
   claim @rows.size == @detector.height
@@ -99,9 +99,9 @@ fn Ramps.outlook(self) -> Outlook {
   Outlook {
     edition: @edition,
     unrest: @mood.unrest,
-    bright_slope: @bright_slope,
-    relief: @mood.relief,
-    pins: @mood.pins(),
+    bright_slope: if @edition.has(:brightness) { @bright_slope } else { nothing_is_bright },
+    relief: if @edition.has(:relief) { @mood.relief } else { 0 },
+    pins: @edition.has(:pinning) and @mood.pins(),
   }
 }
 
@@ -115,11 +115,11 @@ pub fn Ramps.learn_row(edit self, y: Size, row: Row) {
   claim row.has_taught((old @rows)[y], (old self).shared_gains(), @edition, @rows[y])
 
   shared = @shared_gains()
-  tally = row.teach(edit @rows[y], shared, @bright_slope, @edition)
-  if @edition is :first or @reads < age_with_slope {
-    @mood.follow(tally.all())
+  tally = row.teach(edit @rows[y], shared, @outlook())
+  if @edition.has(:healthy_mood) and @reads >= age_with_slope {
+    @mood.learn_from_healthy(y, tally)
   } else {
-    @mood.weigh(y, tally)
+    @mood.learn_from_all(tally.all())
   }
 }
 
@@ -137,8 +137,14 @@ pub fn Ramps.end_read(edit self, offsets: Offsets) {
     (3 * @usual_offset + latest) / 4
   }
 
-  if @edition is :first or @reads < age_with_slope { return }
+  if @reads >= age_with_slope { @look_at_sky() }
+}
+
+// One sample of the pixels' slopes serves two rules.
+fn Ramps.look_at_sky(edit self) {
+  wants_noise = @edition.has(:first_noise) and @reads == age_with_slope
+  if not wants_noise and not @edition.has(:brightness) { return }
   sky = Sky.sample(@detector, @rows)
-  @bright_slope = sky?.bright_slope() else max_slope
-  if @reads == age_with_slope and sky is some(first) { @mood.start(first.first_unrest()) }
+  @bright_slope = sky?.bright_slope() else nothing_is_bright
+  if wants_noise and sky is some(first) { @mood.start(first.first_unrest()) }
 }

@@ -165,7 +165,7 @@ simd fn Row.single_out(edit self, pixels: Pixels, outlook: Outlook) {
     relieved = max(@noise_scales[x] - (if is_bright { outlook.relief } else { 0 }), 0)
     @aims[x] = if is_pinned { pixel.pinned_to(past.last) } else { @aims[x] }
     @scales[x] = if is_pinned { 0 } else { relieved }
-    @suspects[x] = is_bright | is_pinned | (known.has_jumped & (outlook.edition is :second))
+    @suspects[x] = outlook.edition.has(:suspects) & (is_bright | is_pinned | known.has_jumped)
   }
 }
 
@@ -269,15 +269,9 @@ pub spec fn Row.has_taught(
 const max_counted_surprise = 160
 
 // Brings the pixels up to date with the counts, and returns how well they were forecast.
-pub simd fn Row.teach(
-  self,
-  edit pixels: Pixels,
-  shared: Gains,
-  bright_slope: i32,
-  edition: Edition,
-) -> Tally {
+pub simd fn Row.teach(self, edit pixels: Pixels, shared: Gains, outlook: Outlook) -> Tally {
   require pixels.size() <= 65_535, @has_width(pixels.size())
-  claim @has_taught(old pixels, shared, edition, pixels)
+  claim @has_taught(old pixels, shared, outlook.edition, pixels)
 
   simd512.enable()
   var total: i32 = 0, bright_total: i32 = 0, still_total: i32 = 0
@@ -285,14 +279,14 @@ pub simd fn Row.teach(
   for x in 0..pixels.size() {
     invariant every i in 0..x {
       pixels.at(i)
-        == (old pixels).facing(i, @reading(i, shared), edition).after(@reading(i, shared))
+        == (old pixels).facing(i, @reading(i, shared), outlook.edition).after(@reading(i, shared))
     }
 
     invariant 0 <= bright_total + still_total <= total and 0 <= bright + still <= x
 
     (known, past, reading) = (pixels.at(x), pixels.history(x), @reading(x, shared))
     surprise = min(known.surprise(reading), max_counted_surprise)
-    is_bright = (known.slope > bright_slope) & (not past.is_still())
+    is_bright = (known.slope > outlook.bright_slope) & (not past.is_still())
     total += surprise
     bright_total += if is_bright { surprise } else { 0 }
     still_total += if past.is_still() { surprise } else { 0 }
@@ -300,7 +294,7 @@ pub simd fn Row.teach(
     still += i32(past.is_still())
     stirred += i32(past.is_still() & (reading.count != past.last))
     leaps += i32(past.extra_gain(reading.count) * 128 > scales.deviation(reading.scale))
-    pixels.set(x, known.facing(reading, past, edition).after(reading))
+    pixels.set(x, known.facing(reading, past, outlook.edition).after(reading))
     pixels.history_words[x] = past.after(reading.count).word()
   }
 
