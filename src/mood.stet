@@ -10,6 +10,7 @@
 import ./gains { Age, age_with_slope, max_age, spreads_per_octave, spreads_per_scale }
 import ./pixel { Unrest, max_unrest, min_unrest, usual_surprise }
 import ./scales { Scale, max_scale }
+import ./tally { Surprises, Tally }
 
 // Those of a read noise of one count, and of eight.
 const least_calm = 3 * spreads_per_octave
@@ -45,52 +46,10 @@ pub type Mood {
   pub readonly relief: Scale = 0,
 }
 
-// The total surprise of some pixels.
-pub data Surprises { total: Amount = 0, pixels: Amount = 0 }
-
-type Amount = Int where 0 <= it < 1 << 40
-
-fn Surprises.fits_a_row(self) -> Bool { @total < 1 << 31 and @pixels <= 65_535 }
-
-fn Surprises.plus(self, other: Surprises) -> Surprises {
-  Surprises { total: @total + other.total, pixels: @pixels + other.pixels }
-}
-
-// How the forecasts did in a row. `stirred` counts the still pixels whose counts then changed, and
-// `leaps` all that gained more than before, by over a standard deviation.
-pub data Tally {
-  ordinary: Surprises,
-  bright: Surprises,
-  still: Surprises,
-  stirred: Amount,
-  leaps: Amount,
-} where ordinary.fits_a_row(), bright.fits_a_row(), still.fits_a_row()
-
-pub fn Tally.all(self) -> Surprises { @ordinary.plus(@bright).plus(@still) }
-
-// The pixels that can speak for the healthy ones.
-fn Tally.heard(self) -> Surprises {
-  var heard = @ordinary
-
-  // Still pixels that mostly stay so are dead or clipped, and have no noise to tell of.
-  if 2 * @stirred > @still.pixels { heard = heard.plus(@still) }
-
-  // Bright pixels may just have less photon noise than was allowed, so they can only raise unrest.
-  if @bright.correction() > 0 { heard = heard.plus(@bright) }
-  heard
-}
-
 pub fn Mood.new() -> Mood { Mood {} }
 
 // Whether still pixels should be coded as if they'll stay so.
 pub fn Mood.pins(self) -> Bool { @faith > 0 }
-
-// The change of unrest that would have made the total the usual one. The fraction is close to half
-// the logarithm of their ratio, but is less for a few pixels, which say little.
-fn Surprises.correction(self) -> Int {
-  usual = usual_surprise * @pixels
-  92 * (@total - usual) / (@total + usual + 64 * usual_surprise)
-}
 
 fn Mood.corrected(self, row: Surprises) -> Unrest {
   i32((@unrest + row.correction()).clamp(min_unrest, max_unrest))

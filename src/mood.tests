@@ -1,3 +1,5 @@
+import ./tally { Surprises, Tally }
+
 // Gives the mood rows of 2,048 pixels, whose noise is that of this unrest.
 fn Mood.meet(edit self, actual: Int) {
   for _ in 0..20 {

@@ -8,9 +8,9 @@ import ./detector { Extent, count_bytes }
 import ./edition { Edition }
 import ./gains { Age, Gains }
 import ./history { History }
-import ./mood { Surprises, Tally }
 import ./pixel { Aim, Count, Forecast, Miss, Pixel, Reading, Stored, Unrest, expected_count }
 import ./scales { Residual, Scale }
+import ./tally { Counter, Tally }
 
 // What's kept of a row between reads. The three words of each pixel are in separate lists.
 pub type Pixels { level_words: List<i32>, slope_words: List<i32>, history_words: List<i32> }
@@ -80,6 +80,9 @@ pub data Outlook {
   relief: Scale,  // comes off the scale that a bright pixel is coded by
   pins: Bool,     // whether still pixels are coded as if they'll stay so
 }
+
+// A bright pixel climbs so much faster than the sky that it has photon noise of its own.
+inline fn Outlook.is_bright(self, known: Pixel) -> Bool { known.slope > @bright_slope }
 
 // A count is coded by `scales`, and judged by `noise_scales`. A wrong guess that a pixel will be
 // quiet then only costs bits, and doesn't make it seem to jump.
@@ -160,7 +163,7 @@ simd fn Row.single_out(edit self, pixels: Pixels, outlook: Outlook) {
   simd512.enable()
   for x in 0..pixels.size() {
     (known, past) = (pixels.at(x), pixels.history(x))
-    is_bright = known.slope > outlook.bright_slope
+    is_bright = outlook.is_bright(known)
     is_pinned = outlook.pins & past.is_still()
     relieved = max(@noise_scales[x] - (if is_bright { outlook.relief } else { 0 }), 0)
     @aims[x] = if is_pinned { pixel.pinned_to(past.last) } else { @aims[x] }
@@ -265,47 +268,27 @@ pub spec fn Row.has_taught(
     and every x in 0..before.size() { after.history(x) == before.history(x).after(@counts[x]) }
 }
 
-// A few wild pixels shouldn't make a whole row seem noisy. This is 2.5 standard deviations.
-const max_counted_surprise = 160
-
-// Brings the pixels up to date with the counts, and returns how well they were forecast.
+// Brings the pixels up to date with the counts, and returns how well they were forecast. One loop
+// does both, since both need each pixel's surprise.
 pub simd fn Row.teach(self, edit pixels: Pixels, shared: Gains, outlook: Outlook) -> Tally {
   require pixels.size() <= 65_535, @has_width(pixels.size())
   claim @has_taught(old pixels, shared, outlook.edition, pixels)
 
   simd512.enable()
-  var total: i32 = 0, bright_total: i32 = 0, still_total: i32 = 0
-  var bright: i32 = 0, still: i32 = 0, stirred: i32 = 0, leaps: i32 = 0
+  var counter = Counter()
   for x in 0..pixels.size() {
     invariant every i in 0..x {
       pixels.at(i)
         == (old pixels).facing(i, @reading(i, shared), outlook.edition).after(@reading(i, shared))
     }
 
-    invariant 0 <= bright_total + still_total <= total and 0 <= bright + still <= x
+    invariant counter.is_within(x)
 
     (known, past, reading) = (pixels.at(x), pixels.history(x), @reading(x, shared))
-    surprise = min(known.surprise(reading), max_counted_surprise)
-    is_bright = (known.slope > outlook.bright_slope) & (not past.is_still())
-    total += surprise
-    bright_total += if is_bright { surprise } else { 0 }
-    still_total += if past.is_still() { surprise } else { 0 }
-    bright += i32(is_bright)
-    still += i32(past.is_still())
-    stirred += i32(past.is_still() & (reading.count != past.last))
-    leaps += i32(past.extra_gain(reading.count) * 128 > scales.deviation(reading.scale))
+    counter.note(known, past, reading, outlook.is_bright(known))
     pixels.set(x, known.facing(reading, past, outlook.edition).after(reading))
     pixels.history_words[x] = past.after(reading.count).word()
   }
 
-  Tally {
-    ordinary: Surprises {
-      total: total - bright_total - still_total,
-      pixels: pixels.size() - bright - still,
-    },
-    bright: Surprises { total: bright_total, pixels: bright },
-    still: Surprises { total: still_total, pixels: still },
-    stirred,
-    leaps,
-  }
+  counter.tally(pixels.size())
 }
