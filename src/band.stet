@@ -125,11 +125,11 @@ fn Encoding.put_row(edit self, raw: [u8]) {
   claim @row.has_counts(raw) and @offsets.has_one_more_row(old @offsets)
 
   @row.load(raw, edit @misses)
-  @offsets.put(@misses, @row.scales, @row.suspects, edit @writer)
+  @offsets.put(@misses, @row.coding_scales, @row.suspects, edit @writer)
   spec between = @writer.tape()
   @offsets.spread(edit @row.offsets)
   @row.subtract()
-  @writer.put_row(@row.residuals, @row.scales)
+  @writer.put_row(@row.residuals, @row.coding_scales)
   prove (old self).is_row_written_by(raw, between, self)
 }
 
@@ -207,7 +207,7 @@ fn Decoding.get_row(edit self, edit raw: [u8]) {
 
   @offsets.get(edit @reader)
   @offsets.spread(edit @row.offsets)
-  @reader.get_row(@row.scales, edit @row.residuals)
+  @reader.get_row(@row.coding_scales, edit @row.residuals)
   @row.restore(edit raw)
   prove every before: Encoding, written: List<u8>, between: Tape, after: Encoding {
     if before.is_row_written_by(written, between, after)

@@ -56,6 +56,9 @@ simd fn measure(
   if change * change * count > 7 * Int(deviation) * deviation { mean } else { previous }
 }
 
+// If over this many eighths of a channel are trusted, `measure` copes with the rest by itself.
+const ample_trusted_eighths = 7
+
 // A dead pixel has no offset, and one that fills seems to have a large one. So if there are many
 // suspects, this measures the other pixels by themselves.
 fn measure_trusted(
@@ -69,7 +72,7 @@ fn measure_trusted(
 
   if misses.size < min_channel_width { return 0 }
   trusted_count = count_trusted(suspects)
-  if trusted_count < min_channel_width or 8 * trusted_count > 7 * misses.size {
+  if trusted_count < min_channel_width or 8 * trusted_count > ample_trusted_eighths * misses.size {
     return measure(misses, row_scales, previous, edition)
   }
 

@@ -1,8 +1,13 @@
 // A pixel's last two counts, as the camera sent them.
 //
 // A forecast rests on the curve and the channel's offset, which are measured from other pixels.
-// When those fill, it's too low for a pixel that hasn't, and that pixel seems to jump. Nothing here
-// comes from other pixels, so it can tell such a jump from a cosmic ray.
+// Nothing here is, so it shows what the pixel itself has done. That has two uses:
+//
+// - The packer and the unpacker both forecast by it. It tells which pixels are still, which have
+//   leapt, and whether a jump dwarfs the last. So it's part of the format, and a change to
+//   `is_still` or `extra_gain` changes the packed bytes.
+// - When other pixels fill, a forecast is too low for one that hasn't, which then seems to jump.
+//   `speeds_up` tells that from a cosmic ray, and only affects which rays are listed.
 
 import ./pixel { Count }
 

@@ -103,28 +103,34 @@ pub inline fn Pixel.report(self, count: u16, edit survey: Survey) {
 // A pixel at the top of the converter's range has no noise, and is expected to stay there.
 inline fn Pixel.is_clipped(self) -> Bool { (@level == max_level) & (@age > 0) }
 
-// The count that's expected before the channel's offset is added. It may be out of range, and for a
-// clipped pixel it's so high that no offset brings it back.
+// What a pixel's next count is coded against. It's one of three things, which share one word so
+// that a row's loops need just one list:
+//
+//   a forecast     the count that's expected before the offset is added, which may be out of range
+//   `clipped_aim`  so high that, whatever the offset is, the top count is expected
+//   a pin          `first_pin` plus the very count that's expected, to which no offset is added
 pub type Aim = i32 where -(1 << 20) <= it <= 1 << 20
+
+const clipped_aim = 2 * max_count
+const first_pin = 1 << 19
 
 // A count less its aim.
 pub type Miss = i32 where -(1 << 21) <= it <= 1 << 21
 
 pub inline fn Pixel.aim(self, forecast: Forecast) -> Aim {
-  if @is_clipped() { 2 * max_count } else { (@expected_level(forecast) + one_count / 2) >> 8 }
+  if @is_clipped() { clipped_aim } else { (@expected_level(forecast) + one_count / 2) >> 8 }
 }
-
-// An aim from here up is pinned to one count, whatever the offset is.
-const first_pin = 1 << 19
 
 pub inline fn pinned_to(count: Count) -> Aim { first_pin + count }
 
+inline fn is_pin(aim: Aim) -> Bool { aim >= first_pin }
+
 pub inline fn miss_of(count: Count, aim: Aim) -> Miss {
-  count - if aim >= first_pin { aim - first_pin } else { aim }
+  count - if is_pin(aim) { aim - first_pin } else { aim }
 }
 
 pub inline fn expected_count(aim: Aim, offset: Residual) -> Count {
-  (if aim >= first_pin { aim - first_pin } else { aim + offset }).clamp(0, max_count)
+  (if is_pin(aim) { aim - first_pin } else { aim + offset }).clamp(0, max_count)
 }
 
 pub inline fn residual_of(count: Count, expected: Count) -> Residual {
@@ -137,7 +143,7 @@ pub inline fn count_of(residual: Residual, expected: Count) -> Count {
   (expected + residual) & 0xffff
 }
 
-pub inline fn Pixel.scale(self, forecast: Forecast, unrest: Unrest) -> Scale {
+pub inline fn Pixel.noise_scale(self, forecast: Forecast, unrest: Unrest) -> Scale {
   quarter_octaves = (unrest + @noise + forecast.gains.spread() + 4) >> 3
   if @is_clipped() { 0 } else { quarter_octaves.clamp(0, max_scale) }
 }
@@ -149,12 +155,19 @@ pub type Surprise = i32 where 0 <= it <= max_surprise
 // The mean, when the scale is right.
 pub const usual_surprise = 51
 
-// All that's known of a pixel's read, once its count is.
+// All that's known of a pixel's read, once its count is. `noise_scale` is what it's judged by,
+// which may not be the scale that it was coded by.
 //
 // A channel's offset is measured against its pixels' lines, so it includes any error that those
 // share. `shared` are the gains by which the offset corrects that. Without it, the offsets of the
 // first two reads would stay in every slope for good.
-pub data Reading { forecast: Forecast, scale: Scale, count: Count, offset: Residual, shared: Gains }
+pub data Reading {
+  forecast: Forecast,
+  noise_scale: Scale,
+  count: Count,
+  offset: Residual,
+  shared: Gains,
+}
 
 inline fn Reading.without_offset(self) -> i32 { (@count - @offset) * one_count }
 inline fn Reading.shared_level(self) -> i32 { @offset * @shared.level() }
@@ -171,7 +184,7 @@ inline fn Pixel.miss(self, reading: Reading) -> i32 {
 
 pub inline fn Pixel.surprise(self, reading: Reading) -> Surprise {
   // To divide by some quarters of an octave, multiply by the rest of the octave.
-  scale = reading.scale
+  scale = reading.noise_scale
   miss = @miss(reading)
   in_octave = min(max(miss, -miss) >> (scale >> 2), max_surprise)
   surprise = (in_octave * scales.quarter_octaves(4 - (scale & 3))) >> 4
@@ -185,7 +198,7 @@ pub inline fn Pixel.step(self, reading: Reading) -> i32 {
 
 // Whether the count is too far from the pixel's line to be noise.
 pub inline fn Pixel.jumps(self, reading: Reading) -> Bool {
-  (@age >= age_with_slope) & scales.is_event(@step(reading), reading.scale)
+  (@age >= age_with_slope) & scales.is_event(@step(reading), reading.noise_scale)
 }
 
 // Noise or a wrong forecast can make any pixel jump a little, which mustn't hide a ray in its next
@@ -211,7 +224,7 @@ inline fn Pixel.jumps_up(self, reading: Reading) -> Bool {
   claim result
     == (@age >= 2
       and not @has_jumped
-      and (@step(reading) - 1) * 128 > 5 * scales.deviation(reading.scale))
+      and (@step(reading) - 1) * 128 > 5 * scales.deviation(reading.noise_scale))
 
   @jumps(reading) & (not @has_jumped) & (@step(reading) > 0)
 }

@@ -9,7 +9,13 @@ const straight = Curve().responses
 fn Pixel.reading(self, count: Int, offset: Residual = 0) -> Reading {
   shared = gains.for_pixel(@age, 0)
   forecast = @forecast(straight, :second)
-  Reading { forecast, scale: @scale(forecast, unrest), count: i32(count), offset, shared }
+  Reading {
+    forecast,
+    noise_scale: @noise_scale(forecast, unrest),
+    count: i32(count),
+    offset,
+    shared,
+  }
 }
 
 fn Pixel.next_count(self) -> Int { expected_count(@aim(@forecast(straight, :second)), 0) }
@@ -109,7 +115,7 @@ test "a ramp that stops is soon expected to stay there" {
 
 test "a clipped pixel is expected to stay clipped, with no noise" {
   pixel = tracked(ramp(60_000, 1000, 6) + [65_535])
-  expect pixel.next_count() == 65_535 and pixel.reading(65_535).scale == 0
+  expect pixel.next_count() == 65_535 and pixel.reading(65_535).noise_scale == 0
 }
 
 test "a new pixel borrows its neighbor's level, and then its slope" {
@@ -124,5 +130,5 @@ test "no pixel and count can overflow" (
   offset: Residual,
   scale: Scale,
 ) {
-  _ = pixel.after(Reading { ..pixel.reading(count, offset), scale })
+  _ = pixel.after(Reading { ..pixel.reading(count, offset), noise_scale: scale })
 }

@@ -59,6 +59,9 @@ inline fn is_hot(pixels: Pixels, x: Size) -> Bool {
   pixels.at(x).slope > 2 * min(left.slope, right.slope)
 }
 
+// A pixel that keeps this many sixteenths of its last gain hasn't been cut short.
+const steady_sixteenths = 15
+
 // How far along a row to look for another pixel at the same ceiling.
 const ceiling_reach = 16
 
@@ -68,7 +71,9 @@ inline fn is_at_ceiling(counts: [u8], x: Size, past: History) -> Bool {
   count = counts.load_le16(x * count_bytes)
   (gain, last_gain) = (i32(count) - past.last, past.last - past.before_last)
   if gain == 0 { return true }
-  if 16 * gain >= 15 * last_gain or last_gain < least_surveyed_slope / 2 { return false }
+  if 16 * gain >= steady_sixteenths * last_gain or last_gain < least_surveyed_slope / 2 {
+    return false
+  }
 
   (first, end) = (max(x - ceiling_reach, 0), min(x + ceiling_reach + 1, counts.size / count_bytes))
   var alike: i32 = 0

@@ -84,15 +84,15 @@ pub data Outlook {
 // A bright pixel climbs so much faster than the sky that it has photon noise of its own.
 inline fn Outlook.is_bright(self, known: Pixel) -> Bool { known.slope > @bright_slope }
 
-// A count is coded by `scales`, and judged by `noise_scales`. A wrong guess that a pixel will be
-// quiet then only costs bits, and doesn't make it seem to jump.
+// A count is coded by `coding_scales`, and judged by `noise_scales`. A wrong guess that a pixel
+// will be quiet then only costs bits, and doesn't make it seem to jump.
 pub type Row {
   responses: List<Response>,
   trusts: List<Gains>,
   aims: List<Aim>,
   noise_scales: List<Scale>,
   pub readonly counts: List<Count>,
-  pub readonly scales: List<Scale>,
+  pub readonly coding_scales: List<Scale>,
   pub readonly suspects: List<Bool>,  // those that may be dead, or filling
   pub offsets: List<Residual>,
   pub residuals: List<Residual>,
@@ -104,7 +104,7 @@ pub fn Row.has_width(self, width: Int) -> Bool {
     and @aims.size == width
     and @noise_scales.size == width
     and @counts.size == width
-    and @scales.size == width
+    and @coding_scales.size == width
     and @suspects.size == width
     and @offsets.size == width
     and @residuals.size == width
@@ -117,7 +117,7 @@ pub fn Row.new(width: Extent) -> Row {
     aims: List.filled(width, Aim(0)),
     noise_scales: List.filled(width, Scale(0)),
     counts: List.filled(width, Count(0)),
-    scales: List.filled(width, Scale(0)),
+    coding_scales: List.filled(width, Scale(0)),
     suspects: List.filled(width, false),
     offsets: List.filled(width, Residual(0)),
     residuals: List.filled(width, Residual(0)),
@@ -127,7 +127,7 @@ pub fn Row.new(width: Extent) -> Row {
 // Works out each pixel's aim and scales.
 pub simd fn Row.forecast(edit self, pixels: Pixels, curve: Curve, outlook: Outlook) {
   require @responses.size == pixels.size(), @trusts.size == pixels.size()
-  require @aims.size == pixels.size(), @scales.size == pixels.size()
+  require @aims.size == pixels.size(), @coding_scales.size == pixels.size()
   require @noise_scales.size == pixels.size(), @suspects.size == pixels.size()
 
   simd512.enable()
@@ -152,13 +152,13 @@ inline fn Row.forecast_one(edit self, x: Size, known: Pixel, curve: Curve, outlo
   @responses[x] = forecast.response
   @trusts[x] = forecast.gains
   @aims[x] = known.aim(forecast)
-  @noise_scales[x] = known.scale(forecast, outlook.unrest)
+  @noise_scales[x] = known.noise_scale(forecast, outlook.unrest)
 }
 
 // Treats the bright and the pinned pixels apart. In the loop above, this would cost it AVX-512.
 simd fn Row.single_out(edit self, pixels: Pixels, outlook: Outlook) {
   require @aims.size == pixels.size(), @noise_scales.size == pixels.size()
-  require @scales.size == pixels.size(), @suspects.size == pixels.size()
+  require @coding_scales.size == pixels.size(), @suspects.size == pixels.size()
 
   simd512.enable()
   for x in 0..pixels.size() {
@@ -167,7 +167,7 @@ simd fn Row.single_out(edit self, pixels: Pixels, outlook: Outlook) {
     is_pinned = outlook.pins & past.is_still()
     relieved = max(@noise_scales[x] - (if is_bright { outlook.relief } else { 0 }), 0)
     @aims[x] = if is_pinned { pixel.pinned_to(past.last) } else { @aims[x] }
-    @scales[x] = if is_pinned { 0 } else { relieved }
+    @coding_scales[x] = if is_pinned { 0 } else { relieved }
     @suspects[x] = outlook.edition.has(:suspects) & (is_bright | is_pinned | known.has_jumped)
   }
 }
@@ -176,7 +176,7 @@ pub spec fn Row.has_forecast_of(self, other: Row) -> Bool {
   @responses == other.responses
     and @trusts == other.trusts
     and @aims == other.aims
-    and @scales == other.scales
+    and @coding_scales == other.coding_scales
     and @noise_scales == other.noise_scales
     and @suspects == other.suspects
     and @counts.size == other.counts.size
@@ -249,7 +249,13 @@ pub inline fn Row.reading(self, x: Size, shared: Gains) -> Reading {
     x < @offsets.size
 
   forecast = Forecast { response: @responses[x], gains: @trusts[x] }
-  Reading { forecast, scale: @noise_scales[x], count: @counts[x], offset: @offsets[x], shared }
+  Reading {
+    forecast,
+    noise_scale: @noise_scales[x],
+    count: @counts[x],
+    offset: @offsets[x],
+    shared,
+  }
 }
 
 // Whether each pixel has learned from its own reading.

@@ -97,7 +97,7 @@ pub inline fn Counter.note(
   @bright += i32(counts_as_bright)
   @still += i32(is_still)
   @stirred += i32(is_still & (reading.count != past.last))
-  @leaps += i32(past.extra_gain(reading.count) * 128 > scales.deviation(reading.scale))
+  @leaps += i32(past.extra_gain(reading.count) * 128 > scales.deviation(reading.noise_scale))
 }
 
 // `pixels` is how many have been counted.

@@ -94,10 +94,10 @@ spec fn Read.is_in(self, source: Source) -> Bool {
 spec fn Encoding.is_row_written_by(self, raw: [u8], between: Tape, after: Encoding) -> Bool {
   row = after.row
   @offsets.is_written(@writer.tape(), after.offsets, between)
-    and after.writer.tape() == between.with_row(row.residuals, row.scales)
+    and after.writer.tape() == between.with_row(row.residuals, row.coding_scales)
     and spread(after.offsets, @row.offsets) == row.offsets
     and row.has_forecast_of(@row)
-    and row.residuals.size == row.scales.size
+    and row.residuals.size == row.coding_scales.size
     and row.has_counts(raw)
     and row.adds_up()
 }
