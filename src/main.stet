@@ -6,10 +6,12 @@ import sockets
 import tasks
 import ./camera { Camera, Scene }
 import ./detector { Detector, Extent }
-import ./files { Output, Packing, Problem, Unpacking }
 import ./fits { Cube }
+import ./input { Input }
+import ./output { Output }
+import ./packing { Packing }
 import ./plan { Plan }
-import ./raw_input { RawInput }
+import ./unpacking { Problem, Unpacking }
 
 // Packs infrared exposures that are read many times as they fill, and restores them exactly. A raw
 // file is one read after another, as rows of 16-bit little-endian counts. Any file can be -.
@@ -83,7 +85,7 @@ fn pack_until_stopped(raw: Path?, packed: Path?, shape: Shape) {
 fn pack(raw: Path?, packed: Path?, shape: Shape) -> Bool {
   // It only writes the end, or succeeds, once the input has ended, which a changed file never does.
   claim before Packing.finish(_, _) {
-    last RawInput.fill(_, wanted, _) returned buffered and buffered < wanted
+    last Input.fill(_, wanted, _) returned buffered and buffered < wanted
   }
 
   claim if succeeds { Packing.finish returned _ }
@@ -108,7 +110,7 @@ fn pack(raw: Path?, packed: Path?, shape: Shape) -> Bool {
   // A FITS file that's refused leaves no output.
   claim before Packing.create(_, _, _) { not shape.fits or find_cube returned _ }
 
-  var input = RawInput.open(raw, shape.limit())
+  var input = Input.open(raw, shape.limit())
   plan: Plan = if shape.detector() is some(detector) {
     :raw(detector)
   } else {
@@ -154,7 +156,7 @@ fn pack(raw: Path?, packed: Path?, shape: Shape) -> Bool {
 }
 
 // Leaves all that it has looked at in the input's buffer.
-fn find_cube(edit input: RawInput, channels: Extent) -> Cube {
+fn find_cube(edit input: Input, channels: Extent) -> Cube {
   var search = fits.Search(channels)
   loop {
     _ = input.fill(search.wanted(), saved: 0)
@@ -172,7 +174,7 @@ proof fn a_whole_read_is_left(at: Int, reads: Int, size: Int) {
   claim if at % size == 0 and at < reads * size { at + size <= reads * size }
 }
 
-fn save_buffered_pieces(edit input: RawInput, edit packing: Packing, plan: Plan) {
+fn save_buffered_pieces(edit input: Input, edit packing: Packing, plan: Plan) {
   proved require packing.taken == input.reader.position() and is_between_reads(plan, packing.taken)
 
   // The pieces are the input's bytes in order, cut as the plan says, and none is skipped unsaved.
@@ -218,7 +220,7 @@ fn save_buffered_pieces(edit input: RawInput, edit packing: Packing, plan: Plan)
 
 fn is_asked_to_stop() -> Bool { tasks.is_canceled() }
 
-fn warn_if_left_out(input: RawInput) {
+fn warn_if_left_out(input: Input) {
   opened = input.opened else return
   taken = input.reader.position()
   if opened.size > taken {

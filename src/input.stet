@@ -1,4 +1,4 @@
-// The input of `pack`, and whether it has been changed or told to stop meanwhile.
+// The input of `pack`, raw or FITS, and whether it has been changed or told to stop meanwhile.
 
 import io
 import tasks
@@ -10,7 +10,7 @@ const max_backlog_bytes = 16 << 20
 
 // `opened` is how a regular file was at the start, and is none for a pipe or a device. The
 // input ends after `limit` bytes, whatever follows them.
-pub type RawInput {
+pub type Input {
   pub reader: io.Reader,
   file: io.File?,
   pub readonly opened: io.Stat?,
@@ -21,7 +21,7 @@ pub type RawInput {
 // This leads to the very file that standard input reads, even once it's renamed or deleted.
 const stdin_path: Path = "/dev/stdin"
 
-pub fn RawInput.open(path: Path?, limit: i128? = none) -> RawInput {
+pub fn Input.open(path: Path?, limit: i128? = none) -> Input {
   // `open_stdin` is the last resort. It misses a file that's partly read or writable, and it uses
   // up the input, which would leave nothing for the next try if the output is refused.
   file: io.File? = if path is some(named) {
@@ -37,31 +37,29 @@ pub fn RawInput.open(path: Path?, limit: i128? = none) -> RawInput {
 
   // A folder opens, and would only fail at its first read, after the output has been created.
   if stat?.kind == :folder { fail io.Error { path: reader.name, reason: :is_folder } }
-  RawInput { reader, file, opened: if stat?.kind == :file { stat } else { none }, limit }
+  Input { reader, file, opened: if stat?.kind == :file { stat } else { none }, limit }
 }
 
 fn stat_input(file: io.File?) -> io.Stat? {
   if file is some(open) { open.stat() } else { io.stat(stdin_path) }
 }
 
-pub fn RawInput.is_at_limit(self) -> Bool { @limit is some(limit) and @reader.position() == limit }
+pub fn Input.is_at_limit(self) -> Bool { @limit is some(limit) and @reader.position() == limit }
 
 // How many of the next `count` bytes come before the limit.
-fn RawInput.within_limit(self, count: Size) -> Size {
+fn Input.within_limit(self, count: Size) -> Size {
   limit = @limit else return count
   Int(min(i128(count), limit - @reader.position()))
 }
 
 // The reader may have read past the limit, and this leaves that out.
-pub fn RawInput.buffered(self) -> [u8] {
-  @reader.buffered()[..@within_limit(@reader.buffered().size)]
-}
+pub fn Input.buffered(self) -> [u8] { @reader.buffered()[..@within_limit(@reader.buffered().size)] }
 
 // Buffers the bytes that are wanted, and returns how many are buffered. Fewer is the end of the
 // input. A file that has changed fails in place of ending, and its message counts the `saved`
 // reads. Once the task is canceled, this gives what had already arrived, and then fails with
 // `canceled`, unless it has reached the limit.
-pub fn RawInput.fill(edit self, wanted: Size, saved: Int) -> Int {
+pub fn Input.fill(edit self, wanted: Size, saved: Int) -> Int {
   // A regular file only ends if, after its last bytes were read, it was seen to be as it was.
   claim @opened == old @opened and @limit == old @limit
   claim if succeeds and result < wanted and @opened is some(opened) {
@@ -91,7 +89,7 @@ pub fn RawInput.fill(edit self, wanted: Size, saved: Int) -> Int {
 }
 
 // What's waiting in a pipe would be lost when the packer stops. The rest of a file wouldn't.
-fn RawInput.stop(edit self) {
+fn Input.stop(edit self) {
   @is_stopped = true
   if @opened is not none { return }
   wanted = @within_limit(@reader.buffered().size + max_backlog_bytes)
@@ -101,7 +99,7 @@ fn RawInput.stop(edit self) {
 }
 
 // Running out isn't the end of the input, since the camera may have had more.
-fn RawInput.fill_from_backlog(self, wanted: Size) -> Int {
+fn Input.fill_from_backlog(self, wanted: Size) -> Int {
   buffered = @buffered().size
   if buffered < wanted { fail io.Error { path: @reader.name, reason: :canceled } }
   buffered
@@ -114,15 +112,15 @@ spec fn was_seen_as(opened: io.Stat) -> Bool {
     }
 }
 
-fn RawInput.fail_if_changed(self, saved: Int) {
+fn Input.fail_if_changed(self, saved: Int) {
   opened = @opened else return
   now = stat_input(@file)
-  if now?.size != opened.size or now?.modified != opened.modified { fail RawChanged { saved } }
+  if now?.size != opened.size or now?.modified != opened.modified { fail InputChanged { saved } }
 }
 
-pub type RawChanged { saved: Int }
+pub type InputChanged { saved: Int }
 
-RawChanged is Shown {
+InputChanged is Shown {
   fn text(self) -> LogLine {
     reads_were: Literal = if @saved == 1 { "read was" } else { "reads were" }
     "the raw file changed while it was being packed, and {@saved} {reads_were} saved"

@@ -1,4 +1,7 @@
 import system { FakeDisk, FakeStdin }
+import ./detector { Detector }
+import ./framing { Kind }
+import ./packing { Packing }
 
 with Fs, Disk, FileInfo, FileControl = FakeDisk.new(), Stdin = FakeStdin.new([])
 
