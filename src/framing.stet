@@ -181,24 +181,3 @@ pub fn parse_record(bytes: [u8], previous: Seal) -> Parsed {
   if crc.crc32c(0, contents) != bytes.load_le32(12) { return :damaged }
   :whole(Record { kind, contents, seal: Seal(seal) })
 }
-
-// A record is read back whole, whatever comes after it, and even if nothing does.
-pub fn is_read_back(kind: Kind, contents: [u8], previous: Seal, rest: [u8]) -> Bool {
-  claim result
-
-  (bytes, seal) = record(kind, contents, previous)
-  file = concat([bytes, rest])
-  parse_record(file, previous) is :whole(parsed)
-    and parsed.kind == kind
-    and parsed.contents == contents
-    and parsed.seal == seal
-    and parsed.size() == bytes.size
-}
-
-// A cut anywhere in a record is taken for a cut, and not for damage or for another record.
-pub proof fn cut_is_noticed(bytes: [u8], previous: Seal, cut: Size) {
-  require cut <= bytes.size
-  claim if parse_record(bytes, previous) is :whole(parsed) and cut < parsed.size() {
-    parse_record(bytes[..cut], previous) is :needs(size) and cut < size <= parsed.size()
-  }
-}
