@@ -2,9 +2,13 @@
 import crc
 import io
 import server/scenarios {
-  CommandResult, HostProcess, read_file, read_file_bytes, run_command, start_command, write_file,
+  CommandResult, read_file, read_file_bytes, run_command, start_command, write_file,
 }
-import unix
+import ./commands/helpers {
+  Ramp, array, as_fits, boundaries, contents, cube_end, cube_file, cube_reads, cut_power,
+  each_stop_signal, front_bytes, on_machine, pack_slowly, pair, patterned, read_bytes, says, shape,
+  unpacked, with_exposure,
+}
 import ./fits_files { card, extension, filler, header_of, padded, primary, size_cards, stored }
 import ./framing
 
@@ -14,33 +18,10 @@ const version2: [u8] = embed "samples/version2.ramp"
 const version3: [u8] = embed "samples/version3.ramp"
 const version4: [u8] = embed "samples/version4.ramp"
 
-const shape = "--width 16 --height 4 --channels 2"
-const read_bytes = 16 * 4 * 2
-
-fn contents(path: Str) -> List<u8> { read_file_bytes(path) else panic("{path} is missing") }
-
-// Starts with five reads in the file raw, and with those packed in the file packed.
-fn with_exposure(scene: fn()) {
-  scenarios.run(main, autostart: false, () => {
-    expect run_command("simulate raw {shape} --reads 5") == CommandResult {}
-    expect run_command("pack raw packed {shape}") == CommandResult {}
-    scene()
-  })
-}
-
-// Where the header and each record end, by the sizes that the file gives.
-fn boundaries(packed: [u8]) -> List<Int> {
-  var ends: List<Int> = [16], at = 16
-  while at < packed.size {
-    at += 20 + packed.load_le32(at + 4)
-    ends.push(at)
-  }
-
-  ends
-}
-
-fn reads_before(offset: Int, packed: [u8]) -> Int {
-  boundaries(packed)[1..6].count(end => end <= offset)
+// The reads of the file raw whose records end by this offset in the file packed.
+fn reads_before(offset: Int) -> List<u8> {
+  reads = boundaries(contents("packed"))[1..6].count(end => end <= offset)
+  copy contents("raw")[..reads * read_bytes]
 }
 
 test "an exposure is restored exactly" with scenarios {
@@ -83,7 +64,7 @@ fn expect_rays(ramps: [List<Int>], lines: Str) {
     for ramp in ramps { raw.put_le16(u16(ramp[read])) }
   }
 
-  scenarios.run(main, autostart: false, () => {
+  on_machine(() => {
     expect run_command("pack - row --width {ramps.size} --height 1", input: raw) == CommandResult {}
     expect run_command("rays row") == CommandResult { stdout: "read,x,y,step\n{lines}" }
   })
@@ -122,9 +103,8 @@ test "an exposure with no reads is restored" with scenarios {
 test "a camera that stops partway through a read loses nothing" with scenarios {
   with_exposure(() => {
     sent = contents("raw")[..3 * read_bytes + 7]
-    expect run_command("pack - short {shape}", input: sent) == CommandResult {
-      stderr: "rampack: the last read has only 7 of 128 bytes, which were kept\n",
-    }
+    expect run_command("pack - short {shape}", input: sent)
+      == says(0, "the last read has only 7 of 128 bytes, which were kept")
 
     expect run_command("unpack short restored") == CommandResult {}
     expect contents("restored") == sent
@@ -144,10 +124,8 @@ test "a packer that's interrupted, killed or loses power leaves every complete r
       else => scenarios.power_loss()
     }
 
-    expect run_command("unpack live restored") == CommandResult {
-      exit_code: 3,
-      stderr: "rampack: the file stops early, after 3 complete reads\n",
-    }
+    expect run_command("unpack live restored")
+      == says(3, "the file stops early, after 3 complete reads")
 
     expect contents("restored") == raw[..3 * read_bytes]
   })
@@ -161,12 +139,10 @@ test "a request to stop waits for the read that's being saved" with scenarios {
     scenarios.set_disk_fault(:slow(2s))
     packer.type_bytes(raw[..read_bytes])
     scenarios.wait(1s)
-    packer.signal(each(:int, :term, :hup))
+    packer.signal(each_stop_signal())
     expect packer.wait_for_exit(1m) is some(code) and code > 128
-    scenarios.power_loss()
-    scenarios.set_disk_fault(:ok)
-    expect run_command("unpack live restored").exit_code == 3
-    expect contents("restored") == raw[..read_bytes]
+    cut_power()
+    expect unpacked("live") == (3, copy raw[..read_bytes])
   })
 }
 
@@ -182,10 +158,8 @@ test "a request to stop doesn't lose the reads that are waiting in the pipe" wit
     packer.signal(:int)
     expect packer.wait_for_exit(1m) == 130
     scenarios.set_disk_fault(:ok)
-    expect run_command("unpack live restored") == CommandResult {
-      exit_code: 3,
-      stderr: "rampack: the file stops early, after 5 complete reads\n",
-    }
+    expect run_command("unpack live restored")
+      == says(3, "the file stops early, after 5 complete reads")
 
     expect contents("restored") == raw
   })
@@ -199,7 +173,7 @@ test "whenever it's asked to stop, the packer keeps every read that was sent who
   bursts: [Burst; 4],
   is_camera_stopped: Bool,
 ) with scenarios {
-  signal: unix.SignalKind = each(:int, :term, :hup)
+  signal = each_stop_signal()
   with_exposure(() => {
     raw = contents("raw")
     scenarios.set_disk_fault(:slow(100ms))
@@ -216,17 +190,14 @@ test "whenever it's asked to stop, the packer keeps every read that was sent who
     packer.signal(signal)
     if is_camera_stopped { packer.close_input() }
     expect packer.wait_for_exit(5s) == Int(signal.exit_code())
-    scenarios.power_loss()
-    scenarios.set_disk_fault(:ok)
-    unpacker = start_command("unpack live -")
-    expect unpacker.wait_for_exit(1m) == 3
-    expect unpacker.stdout_bytes() == raw[..sent / read_bytes * read_bytes]
+    cut_power()
+    expect unpacked("live") == (3, copy raw[..sent / read_bytes * read_bytes])
   })
 }
 
 test "a request to stop doesn't lose a long backlog of small reads" with scenarios {
-  scenarios.run(main, autostart: false, () => {
-    raw = List.filled_by(1000 * 8, i => u8(i % 251))
+  on_machine(() => {
+    raw = patterned(1000 * 8)
     scenarios.set_disk_fault(:slow(100ms))
     packer = start_command("pack - live --width 2 --height 2")
     packer.type_bytes(raw)
@@ -234,8 +205,8 @@ test "a request to stop doesn't lose a long backlog of small reads" with scenari
     packer.signal(:term)
     expect packer.wait_for_exit(1h) == 143
     scenarios.set_disk_fault(:ok)
-    expect run_command("unpack live restored").stderr
-      == "rampack: the file stops early, after 1000 complete reads\n"
+    expect run_command("unpack live restored")
+      == says(3, "the file stops early, after 1000 complete reads")
     expect contents("restored") == raw
   })
 }
@@ -251,10 +222,10 @@ test "after one request to stop, every whole read that was taken is kept, on any
   pause_ms: u16,
   is_fits: Bool,
 ) with scenarios {
-  signal: unix.SignalKind = each(:int, :term, :hup)
-  scenarios.run(main, autostart: false, () => {
+  signal = each_stop_signal()
+  on_machine(() => {
     var sent = if is_fits { primary(16, [side, side, reads + 1]) } else { [] }
-    sent.extend(List.filled_by(reads * side * side * 2, i => u8(i % 251)))
+    sent.extend(patterned(reads * side * side * 2))
     options = if is_fits { "--fits" } else { "--width {side} --height {side}" }
     sync = Duration.from_ms(1 + 2 * Int(sync_ms))
     scenarios.set_disk_fault(:slow(sync))
@@ -263,8 +234,7 @@ test "after one request to stop, every whole read that was taken is kept, on any
     scenarios.wait(Duration.from_ms(20 + Int(pause_ms)))
     packer.signal(signal)
     expect packer.wait_for_exit(sync * 5 + 2s) == Int(signal.exit_code())
-    scenarios.power_loss()
-    scenarios.set_disk_fault(:ok)
+    cut_power()
     expect unpacked("live") == (3, sent)
   })
 }
@@ -297,20 +267,8 @@ test "a disk that fails is reported, and leaves the reads before it" with scenar
     packer.type_bytes(contents("raw")[2 * read_bytes..])
     expect packer.wait_for_exit(1m) == 1
     scenarios.set_disk_fault(:ok)
-    expect run_command("unpack live restored").exit_code == 3
-    expect contents("restored") == contents("raw")[..2 * read_bytes]
+    expect unpacked("live") == (3, copy contents("raw")[..2 * read_bytes])
   })
-}
-
-// Starts packing raw on a slow disk, and returns while that many pieces have just been written.
-fn pack_slowly(pieces: Size, options: Str = shape) -> HostProcess {
-  scenarios.set_disk_fault(:slow(100ms))
-  packer = start_command("pack raw live {options}")
-  while read_file_bytes("live") is not some(live) or boundaries(live).size <= pieces {
-    scenarios.wait(20ms)
-  }
-
-  packer
 }
 
 test "a raw file that grows while it's packed doesn't pass for the whole exposure" with scenarios {
@@ -322,8 +280,7 @@ test "a raw file that grows while it's packed doesn't pass for the whole exposur
     expect packer.stderr()
       == "rampack: the raw file changed while it was being packed, and 5 reads were saved\n"
 
-    expect run_command("unpack live restored").exit_code == 3
-    expect contents("restored") == raw
+    expect unpacked("live") == (3, raw)
   })
 }
 
@@ -356,24 +313,19 @@ test "pack succeeds just if its raw file stayed as it was, and says what it save
   moment: ReadsSaved,
   ends_partway: Bool,
 ) with scenarios {
-  scenarios.run(main, autostart: false, () => {
-    raw = List.filled_by(
-      long_reads * read_bytes + (if ends_partway { 7 } else { 0 }),
-      i => u8(i % 251),
-    )
+  on_machine(() => {
+    raw = patterned(long_reads * read_bytes + (if ends_partway { 7 } else { 0 }))
     write_file("raw", raw)
     packer = pack_slowly(moment)
     is_changed = meddling.apply()
     exit_code = packer.wait_for_exit(1m)
-    unpacker = start_command("unpack live -")
+    (unpack_code, restored) = unpacked("live")
     if not is_changed {
-      expect exit_code == 0 and unpacker.wait_for_exit(1m) == 0
-      expect unpacker.stdout_bytes() == raw
+      expect exit_code == 0 and unpack_code == 0 and restored == raw
       return
     }
 
-    expect exit_code == 1 and unpacker.wait_for_exit(1m) == 3
-    restored = unpacker.stdout_bytes()
+    expect exit_code == 1 and unpack_code == 3
     saved = restored.size / read_bytes
     count = if saved == 1 { "1 read was" } else { "{saved} reads were" }
     expect packer.stderr()
@@ -387,10 +339,8 @@ test "pack succeeds just if its raw file stayed as it was, and says what it save
   })
 }
 
-const pair = "--width 2 --height 1"
-
 test "idle reads that follow the exposure in a pipe aren't packed" with scenarios {
-  scenarios.run(main, autostart: false, () => {
+  on_machine(() => {
     expect run_command("pack - idle.ramp {pair} --reads 2", input: "aAbAcAdAeAfAgAhAi")
       == CommandResult {}
     expect run_command("unpack idle.ramp -") == CommandResult { stdout: "aAbAcAdA" }
@@ -398,11 +348,10 @@ test "idle reads that follow the exposure in a pipe aren't packed" with scenario
 }
 
 test "the rest of a named file is left out with a warning, and so are its rays" with scenarios {
-  scenarios.run(main, autostart: false, () => {
+  on_machine(() => {
     write_file("hits.raw", `@ @ B B D D F F H H J J L L N N P P R R T$T V$V X$X Z$Z$\$\$^$^$`)
-    expect run_command("pack hits.raw hits.ramp {pair} --reads 13") == CommandResult {
-      stderr: "rampack: the reads take 52 of the file's 64 bytes, and the rest was left out\n",
-    }
+    expect run_command("pack hits.raw hits.ramp {pair} --reads 13")
+      == says(0, "the reads take 52 of the file's 64 bytes, and the rest was left out")
 
     expect run_command("rays hits.ramp") == CommandResult { stdout: "read,x,y,step\n10,0,0,1024\n" }
   })
@@ -411,11 +360,10 @@ test "the rest of a named file is left out with a warning, and so are its rays" 
 // 2^62 reads of 4 bytes would wrap around to none at all.
 test "an input with fewer reads than were asked for is kept, with a warning" with scenarios {
   reads = each(4, 1 << 62, Int.max_value())
-  scenarios.run(main, autostart: false, () => {
+  on_machine(() => {
     write_file("short.raw", "aAbAcAdAeAfA")
-    expect run_command("pack short.raw short.ramp {pair} --reads {reads}") == CommandResult {
-      stderr: "rampack: the input ends early, with 3 of {reads} reads complete, and every byte was kept\n",
-    }
+    expect run_command("pack short.raw short.ramp {pair} --reads {reads}")
+      == says(0, "the input ends early, with 3 of {reads} reads complete, and every byte was kept")
 
     expect run_command("unpack short.ramp -") == CommandResult { stdout: "aAbAcAdAeAfA" }
   })
@@ -423,13 +371,11 @@ test "an input with fewer reads than were asked for is kept, with a warning" wit
 
 test "--reads needs a whole number from 1 up, and a raw file" with scenarios {
   wrong = each("0", "-1", "1.5", "1e3", "two", "")
-  scenarios.run(main, autostart: false, () => {
+  on_machine(() => {
     refused = run_command("pack - out {pair} --reads {wrong}", input: "aAbA")
     expect refused.exit_code == 2 and refused.stdout == "" and refused.stderr.contains("--reads")
-    expect run_command("pack - out --fits --reads 2") == CommandResult {
-      exit_code: 2,
-      stderr: "rampack: --reads can't be given with --fits (see --help)\n",
-    }
+    expect run_command("pack - out --fits --reads 2")
+      == says(2, "--reads can't be given with --fits (see --help)")
 
     expect read_file_bytes("out") is none
   })
@@ -438,7 +384,7 @@ test "--reads needs a whole number from 1 up, and a raw file" with scenarios {
 test "--reads gives the file that the first reads would alone, however long the input is"
     with scenarios {
   (reads, size, is_named) = (each(1..=3), each(0..=14), each(true, false))
-  scenarios.run(main, autostart: false, () => {
+  on_machine(() => {
     raw = "aAbAcAdAeAfAgA".bytes[..size]
     write_file("raw", raw)
     alone = run_command("pack - alone {pair}", input: raw.first_items(4 * reads))
@@ -476,7 +422,7 @@ test "the packer finishes with the last read's last byte, though the pipe stays 
 // The packer may be saving its header, a read or the end, and the reads may still be in the pipe.
 test "a request to stop doesn't spoil an exposure whose reads have all been sent" (pause_ms: u8)
     with scenarios {
-  signal: unix.SignalKind = each(:int, :term, :hup)
+  signal = each_stop_signal()
   with_exposure(() => {
     (raw, packed) = (contents("raw"), contents("packed"))
     scenarios.set_disk_fault(:slow(100ms))
@@ -486,8 +432,7 @@ test "a request to stop doesn't spoil an exposure whose reads have all been sent
     scenarios.wait(Duration.from_ms(6 * Int(pause_ms)))
     packer.signal(signal)
     expect packer.wait_for_exit(5s) == 0
-    scenarios.power_loss()
-    scenarios.set_disk_fault(:ok)
+    cut_power()
     expect contents("live") == packed
   })
 }
@@ -552,8 +497,8 @@ test "with --reads too, pack succeeds just if its raw file stayed as it was" (
   reads: ReadsWanted,
   moment: ReadsSaved,
 ) with scenarios {
-  scenarios.run(main, autostart: false, () => {
-    raw = List.filled_by(long_reads * read_bytes, i => u8(i % 251))
+  on_machine(() => {
+    raw = patterned(long_reads * read_bytes)
     write_file("raw", raw)
     packer = pack_slowly(min(moment, reads), "{shape} --reads {reads}")
     is_changed = meddling.apply()
@@ -582,9 +527,7 @@ test "a file that's cut at any byte gives the reads before the cut" with scenari
   with_exposure(() => {
     packed = contents("packed")
     for size in 0..packed.size {
-      process = start_command("unpack - -", piped_input: packed[..size])
-      expect process.wait_for_exit(1m) == 3
-      expect process.stdout_bytes() == contents("raw")[..reads_before(size, packed) * read_bytes]
+      expect unpacked("-", packed[..size]) == (3, reads_before(size))
     }
   })
 }
@@ -597,9 +540,7 @@ test "a file that's changed at any byte is refused, after the reads before the c
     for at in 0..packed.size {
       var changed = copy packed
       changed[at] ^= u8(1) << (at % 8)
-      process = start_command("unpack - -", piped_input: changed)
-      expect process.wait_for_exit(1m) == 1
-      expect process.stdout_bytes() == contents("raw")[..reads_before(at, packed) * read_bytes]
+      expect unpacked("-", changed) == (1, reads_before(at))
     }
   })
 }
@@ -609,42 +550,31 @@ test "a missing read, or bytes after the end, is damage" with scenarios {
     packed = contents("packed")
     ends = boundaries(packed)
     expect run_command("unpack - a", input: concat([packed[..ends[4]], packed[ends[5]..]]))
-      == CommandResult {
-        exit_code: 1,
-        stderr: "rampack: the file is damaged, after 4 good reads\n",
-      }
+      == says(1, "the file is damaged, after 4 good reads")
 
-    expect run_command("unpack - b", input: concat([packed, packed])) == CommandResult {
-      exit_code: 1,
-      stderr: "rampack: the file is damaged, after 5 good reads\n",
-    }
+    expect run_command("unpack - b", input: concat([packed, packed]))
+      == says(1, "the file is damaged, after 5 good reads")
   })
 }
 
 test "a well-sealed record that isn't a packed read is damage" with scenarios {
   with_exposure(() => {
-    (header, seal) = framing.header(:raw, Detector { width: 16, height: 4, channels: 2 })
+    (header, seal) = framing.header(:raw, array)
     expect run_command("unpack - -", input: concat([
       header,
       framing.record(:read, [7; 60], seal).0,
-    ]))
-      == CommandResult {
-        exit_code: 1,
-        stderr: "rampack: the file is damaged, after 0 good reads\n",
-      }
+    ])) == says(1, "the file is damaged, after 0 good reads")
   })
 }
 
 test "a record that only FITS files have is damage in a raw file's" with scenarios {
   with_exposure(() => {
     packed = contents("packed")
-    (header, seal) = framing.header(:raw, Detector { width: 16, height: 4, channels: 2 })
+    (header, seal) = framing.header(:raw, array)
     first_read = packed[36..boundaries(packed)[1]]
     record = framing.record(each(:first_read, :verbatim), first_read, seal).0
-    expect run_command("unpack - -", input: header + record) == CommandResult {
-      exit_code: 1,
-      stderr: "rampack: the file is damaged, after 0 good reads\n",
-    }
+    expect run_command("unpack - -", input: header + record)
+      == says(1, "the file is damaged, after 0 good reads")
   })
 }
 
@@ -653,38 +583,34 @@ test "a later version of the format is named" with scenarios {
     var packed = contents("packed")
     packed[4] = 5
     packed.store_le32(12, crc.crc32c(0, packed[..12]))
-    expect run_command("unpack - -", input: packed) == CommandResult {
-      exit_code: 1,
-      stderr: "rampack: the file is in version 5 of the format, which is unknown\n",
-    }
+    expect run_command("unpack - -", input: packed)
+      == says(1, "the file is in version 5 of the format, which is unknown")
   })
 }
 
 test "an input that can't be used leaves no output" with scenarios {
   with_exposure(() => {
-    expect run_command("unpack raw out")
-      == CommandResult { exit_code: 1, stderr: "rampack: this isn't a packed exposure\n" }
-    expect run_command("pack missing out {shape}")
-      == CommandResult { exit_code: 1, stderr: "rampack: \"missing\": no such file or folder\n" }
+    expect run_command("unpack raw out") == says(1, "this isn't a packed exposure")
+    expect run_command("pack missing out {shape}") == says(1, "\"missing\": no such file or folder")
     expect read_file("out") is none
   })
 }
 
 test "a folder that's given as the raw file doesn't block the retry" with scenarios {
-  scenarios.run(main, autostart: false, () => {
-    is_folder = CommandResult { exit_code: 1, stderr: "rampack: \"night\": it's a folder\n" }
+  on_machine(() => {
+    is_folder = says(1, "\"night\": it's a folder")
     write_file("night/first.raw", "@ A @$A$@(A(")
     write_file("night/second.raw", "B0C0B4C4B8C")
     expect run_command("pack night night.ramp {pair}") == is_folder
     expect run_command("pack night/first.raw night.ramp {pair}") == CommandResult {}
     expect run_command("pack night/second.raw night.ramp {pair}")
-      == CommandResult { exit_code: 1, stderr: "rampack: \"night.ramp\": it already exists\n" }
+      == says(1, "\"night.ramp\": it already exists")
 
     expect run_command("pack night night.ramp {pair}") == is_folder
     expect run_command("unpack night.ramp -") == CommandResult { stdout: "@ A @$A$@(A(" }
     expect run_command("pack night - {pair}") == is_folder
     expect run_command("pack night/second.raw second.ramp {pair}")
-      == CommandResult { stderr: "rampack: the last read has only 3 of 4 bytes, which were kept\n" }
+      == says(0, "the last read has only 3 of 4 bytes, which were kept")
 
     expect run_command("unpack second.ramp -") == CommandResult { stdout: "B0C0B4C4B8C" }
   })
@@ -731,8 +657,7 @@ test "a file that exists is left alone" with scenarios {
     write_file("precious", "last night")
     command =
       each("simulate precious {shape}", "pack raw precious {shape}", "unpack packed precious")
-    expect run_command(command)
-      == CommandResult { exit_code: 1, stderr: "rampack: \"precious\": it already exists\n" }
+    expect run_command(command) == says(1, "\"precious\": it already exists")
     expect read_file("precious") == "last night"
   })
 }
@@ -757,7 +682,7 @@ test "a file in version 1 of the format is restored" with scenarios {
 // This has dead, saturated and hot pixels, and a garbled read that's kept raw.
 test "a file with defects in version 1 or 3 of the format is restored" with scenarios {
   packed = each(version1_defects, version3)
-  scenarios.run(main, autostart: false, () => {
+  on_machine(() => {
     expect run_command("unpack - restored", input: packed) == CommandResult {}
     expect contents("restored").size == 18432 and crc.crc32(0, contents("restored")) == 0x79538361
   })
@@ -766,7 +691,7 @@ test "a file with defects in version 1 or 3 of the format is restored" with scen
 // This has two ramps, and some bytes after them.
 test "a file in version 2 or 4 of the format is restored" with scenarios {
   packed = each(version2, version4)
-  scenarios.run(main, autostart: false, () => {
+  on_machine(() => {
     expect run_command("unpack - restored", input: packed) == CommandResult {}
     expect contents("restored").size == 4423 and crc.crc32(0, contents("restored")) == 0x1f077204
   })
@@ -779,7 +704,7 @@ const hit_ramp = " @ @ @$@$@ B(@(@ D,@,@ F0@0@ H4@4@ J8@8@ L8@<@ N8@@@ P8@D@ R8@
 
 test "a primary cube comes back with its header, padding and stray bytes, and lists its ray"
     with scenarios {
-  scenarios.run(main, autostart: false, () => {
+  on_machine(() => {
     others: List<Text> = [
       "OBJECT  = 'M 42    '           / Orion",
       card("ENDTIME", "120"),
@@ -797,14 +722,8 @@ test "a primary cube comes back with its header, padding and stray bytes, and li
   })
 }
 
-// The exit code of `unpack`, and what it wrote.
-fn unpacked(path: Str) -> (Int?, List<u8>) {
-  unpacker = start_command("unpack {path} -")
-  (unpacker.wait_for_exit(1m), unpacker.stdout_bytes())
-}
-
 test "a piped cube behind a table has its reads numbered on through its ramps" with scenarios {
-  scenarios.run(main, autostart: false, () => {
+  on_machine(() => {
     columns: List<Text> = [
       card("PCOUNT", "0"),
       card("GCOUNT", "1"),
@@ -832,18 +751,15 @@ test "a piped cube behind a table has its reads numbered on through its ramps" w
 }
 
 test "a file with no cube doesn't block the retry, and a short one is kept whole" with scenarios {
-  scenarios.run(main, autostart: false, () => {
+  on_machine(() => {
     short = concat([primary(16, [3, 1, 12], unsigned_cards()), hit_ramp[..33]])
     write_file("flat.fits", primary(16, [3, 1], unsigned_cards()) + padded(hit_ramp[..6], ' '))
     write_file("short.fits", short)
-    expect run_command("pack flat.fits out.ramp --fits") == CommandResult {
-      exit_code: 1,
-      stderr: "rampack: there's no 16-bit cube whose header ends within the first 16 MiB\n",
-    }
+    expect run_command("pack flat.fits out.ramp --fits")
+      == says(1, "there's no 16-bit cube whose header ends within the first 16 MiB")
 
-    expect run_command("pack short.fits out.ramp --fits") == CommandResult {
-      stderr: "rampack: the cube ends early, with 5 of 12 reads complete, and every byte was kept\n",
-    }
+    expect run_command("pack short.fits out.ramp --fits")
+      == says(0, "the cube ends early, with 5 of 12 reads complete, and every byte was kept")
 
     expect unpacked("out.ramp") == (0, short)
   })
@@ -858,9 +774,9 @@ test "a FITS file that's refused says why, and leaves no output" with scenarios 
     (primary(16, [6, 65_536, 2]), "the cube is 6 by 65536, and neither may be over 65535"),
     (primary(16, [7, 1, 2]), "the cube's width, 7, isn't a multiple of --channels"),
   )
-  scenarios.run(main, autostart: false, () => {
+  on_machine(() => {
     expect run_command("pack - {each("out", "-")} --fits --channels 2", input: file)
-      == CommandResult { exit_code: 1, stderr: "rampack: {reason}\n" }
+      == says(1, reason)
     expect read_file_bytes("out") is none
   })
 }
@@ -873,35 +789,20 @@ test "the width and the height are needed for a raw file, and refused for FITS" 
     ("--fits --width 4", "--width can't be given with --fits"),
     ("--fits --height 1", "--height can't be given with --fits"),
   )
-  scenarios.run(main, autostart: false, () => {
+  on_machine(() => {
     expect run_command("pack - out {options}", input: primary(16, [4, 1, 2]))
-      == CommandResult { exit_code: 2, stderr: "rampack: {reason} (see --help)\n" }
+      == says(2, "{reason} (see --help)")
     expect read_file_bytes("out") is none
   })
 }
 
 type RampReads = Int where 1 <= it <= 8
 
-// Bright ramps cross 32,768 and fill, and a dark one may start above where another ended.
-data Ramp { sky: u8, bias: u8, seed: u8 }
-
-fn Ramp.raw(self, reads: RampReads) -> List<u8> {
-  detector = Detector { width: 16, height: 4, channels: 2 }
-  var camera = Camera(detector, Scene { sky: 40.0 * F64(@sky), rays: 0.03 }, @seed)
-  var raw = List<u8>()
-  for _ in 0..reads { raw.extend(camera.read()) }
-  for at in 0..raw.size by 2 {
-    raw.store_le16(at, raw.load_le16(at).saturating_add(u16(@bias) * 100))
-  }
-
-  raw
-}
-
 test "each ramp lists the rays, and takes the room, that it would as a raw file" (
   ramps: [Ramp; 3],
   reads: RampReads,
 ) with scenarios {
-  scenarios.run(main, autostart: false, () => {
+  on_machine(() => {
     var file = primary(16, [16, 4, reads, ramps.size]), rays = "read,x,y,step\n", room = file.size
     for i, ramp in ramps {
       file.extend(stored(ramp.raw(reads)))
@@ -920,25 +821,9 @@ test "each ramp lists the rays, and takes the room, that it would as a raw file"
   })
 }
 
-// The file from `cube_file` has this much before its counts, and then two ramps of three reads.
-const front_bytes = 2 * 2880
-const cube_reads = 6
-const cube_end = front_bytes + cube_reads * read_bytes
-const as_fits = "--fits --channels 2"
-
-fn cube_file(trailer_bytes: Size = 50) -> List<u8> {
-  concat([
-    primary(8, []),
-    extension("IMAGE", 16, [16, 4, 3, 2]),
-    stored(Ramp { sky: 1, bias: 0, seed: 1 }.raw(3)),
-    stored(Ramp { sky: 9, bias: 200, seed: 2 }.raw(3)),
-    List.filled_by(trailer_bytes, i => u8(i % 251)),
-  ])
-}
-
 test "a FITS file that ends anywhere after the cube's header is kept whole" with scenarios {
   set_time_limit(120s)
-  scenarios.run(main, autostart: false, () => {
+  on_machine(() => {
     file = cube_file(3)
     for size in front_bytes..=file.size {
       reads = (size - front_bytes) / read_bytes
@@ -952,7 +837,7 @@ test "a FITS file that ends anywhere after the cube's header is kept whole" with
 
 test "what follows the cube comes back, however it falls into pieces" with scenarios {
   file = cube_file(each((1 << 20) - 1, 1 << 20, (2 << 20) + 1))
-  scenarios.run(main, autostart: false, () => {
+  on_machine(() => {
     expect run_command("pack - cube {as_fits}", input: file) == CommandResult {}
     expect unpacked("cube") == (0, file)
     expect run_command("rays cube").exit_code == 0
@@ -964,7 +849,7 @@ test "a packed cube that's cut or changed gives the original through its last go
   set_time_limit(120s)
   is_cut = each(true, false)
   file = each(cube_file(), copy cube_file()[..cube_end - 7])
-  scenarios.run(main, autostart: false, () => {
+  on_machine(() => {
     expect run_command("pack - cube {as_fits}", input: file).exit_code == 0
     packed = contents("cube")
     ends = boundaries(packed)
@@ -985,7 +870,7 @@ test "a packed cube that's cut or changed gives the original through its last go
 }
 
 test "without --fits, a FITS file is packed as a raw one" with scenarios {
-  scenarios.run(main, autostart: false, () => {
+  on_machine(() => {
     file = cube_file(0)
     expect run_command("pack - packed {shape}", input: file) == CommandResult {}
     expect contents("packed")[4] == 3
@@ -1003,7 +888,7 @@ fn through_last_read(sent: Size) -> Size {
 
 test "each read of a cube is on the disk as soon as it has arrived" (counts: CubeBytes)
     with scenarios {
-  scenarios.run(main, autostart: false, () => {
+  on_machine(() => {
     file = cube_file()
     packer = start_command("pack - live {as_fits}")
     for piece in file[..front_bytes + counts].chunks(1000) {
@@ -1023,8 +908,8 @@ test "whenever it's asked to stop, the packer keeps a cube's headers and every w
   pause_ms: u8,
   is_camera_stopped: Bool,
 ) with scenarios {
-  signal: unix.SignalKind = each(:int, :term, :hup)
-  scenarios.run(main, autostart: false, () => {
+  signal = each_stop_signal()
+  on_machine(() => {
     sent = cube_file()[..front_bytes + counts]
     early = Int(early_bytes) % sent.size
     scenarios.set_disk_fault(:slow(100ms))
@@ -1042,15 +927,14 @@ test "whenever it's asked to stop, the packer keeps a cube's headers and every w
 
     if is_camera_stopped { packer.close_input() }
     expect packer.wait_for_exit(5s) == Int(signal.exit_code())
-    scenarios.power_loss()
-    scenarios.set_disk_fault(:ok)
+    cut_power()
     kept = if sent.size >= cube_end { sent.size } else { through_last_read(sent.size) }
     expect unpacked("live") == (3, copy sent[..kept])
   })
 }
 
 test "a request to stop before the cube's header is whole leaves no output" with scenarios {
-  scenarios.run(main, autostart: false, () => {
+  on_machine(() => {
     packer = start_command("pack - live {as_fits}")
     packer.type_bytes(cube_file()[..each(0, 2880, front_bytes - 1)])
     scenarios.wait(1s)
@@ -1061,7 +945,7 @@ test "a request to stop before the cube's header is whole leaves no output" with
 }
 
 test "a request to stop is noticed in what follows a named file's cube" with scenarios {
-  scenarios.run(main, autostart: false, () => {
+  on_machine(() => {
     file = cube_file(each(50, 3 << 20))
     write_file("raw", file)
     packer = pack_slowly(1 + cube_reads, as_fits)
@@ -1074,7 +958,7 @@ test "a request to stop is noticed in what follows a named file's cube" with sce
 
 test "of two packers that wait for a header with the same output, the later is refused"
     with scenarios {
-  scenarios.run(main, autostart: false, () => {
+  on_machine(() => {
     later = start_command("pack - both {as_fits}")
     scenarios.wait(1s)
     expect run_command("pack - both {as_fits}", input: cube_file()) == CommandResult {}
@@ -1091,7 +975,7 @@ test "pack succeeds just if its FITS file stayed as it was, even after the last 
   meddling: Meddling,
   moment: PiecesSaved,
 ) with scenarios {
-  scenarios.run(main, autostart: false, () => {
+  on_machine(() => {
     file = cube_file(5000)
     write_file("raw", file)
     packer = pack_slowly(moment, as_fits)
