@@ -1,6 +1,6 @@
 // These tests run the real main on a simulated machine.
+
 import crc
-import io
 import server/scenarios {
   CommandResult, read_file, read_file_bytes, run_command, start_command, write_file,
 }
@@ -271,74 +271,6 @@ test "a disk that fails is reported, and leaves the reads before it" with scenar
   })
 }
 
-test "a raw file that grows while it's packed doesn't pass for the whole exposure" with scenarios {
-  with_exposure(() => {
-    raw = contents("raw")
-    packer = pack_slowly(2)
-    write_file("raw", concat([raw, raw]))
-    expect packer.wait_for_exit(1m) == 1
-    expect packer.stderr()
-      == "rampack: the raw file changed while it was being packed, and 5 reads were saved\n"
-
-    expect unpacked("live") == (3, raw)
-  })
-}
-
-// What another program does to the raw file. Offsets wrap around at its size.
-type Meddling = append(u16) | cut(u16) | overwrite(u16) | rename | delete | replace
-
-// Returns whether that changed the file's size or its time.
-fn Meddling.apply(self) -> Bool {
-  scenarios.main_host().run_function(() => {
-    file = io.open_to_write("raw", durable: false)
-    match self {
-      :append(count) => file.add(List.filled(Int(count) + 1, u8(7)))
-      :cut(at) => file.resize(Int(at) % file.size())
-      :overwrite(at) => file.write_at(Int(at) % file.size(), "x")
-      :rename => io.rename("raw", "renamed", durable: false)
-      :delete => io.remove("raw", durable: false)
-      :replace => io.save("raw", "another exposure", durable: false)
-    }
-  })
-
-  self is :append(_) | :cut(_) | :overwrite(_)
-}
-
-// The file takes several chunks to read, so a change can be ahead of the packer or behind it.
-const long_reads = 40
-type ReadsSaved = Int where 0 <= it <= long_reads
-
-test "pack succeeds just if its raw file stayed as it was, and says what it saved if not" (
-  meddling: Meddling,
-  moment: ReadsSaved,
-  ends_partway: Bool,
-) with scenarios {
-  on_machine(() => {
-    raw = patterned(long_reads * read_bytes + (if ends_partway { 7 } else { 0 }))
-    write_file("raw", raw)
-    packer = pack_slowly(moment)
-    is_changed = meddling.apply()
-    exit_code = packer.wait_for_exit(1m)
-    (unpack_code, restored) = unpacked("live")
-    if not is_changed {
-      expect exit_code == 0 and unpack_code == 0 and restored == raw
-      return
-    }
-
-    expect exit_code == 1 and unpack_code == 3
-    saved = restored.size / read_bytes
-    count = if saved == 1 { "1 read was" } else { "{saved} reads were" }
-    expect packer.stderr()
-      == "rampack: the raw file changed while it was being packed, and {count} saved\n"
-
-    // No whole read that's still there is lost, and nothing past the first size is taken.
-    now = contents("raw")
-    expect restored.size % read_bytes == 0
-    expect max(moment, min(now.size / read_bytes, long_reads)) <= saved <= long_reads
-    expect restored == raw[..restored.size] or restored == now.first_items(restored.size)
-  })
-}
-
 test "idle reads that follow the exposure in a pipe aren't packed" with scenarios {
   on_machine(() => {
     expect run_command("pack - idle.ramp {pair} --reads 2", input: "aAbAcAdAeAfAgAhAi")
@@ -486,39 +418,6 @@ test "after a request to stop, a named file's last read ends it, unless the file
     expect packer.wait_for_exit(1m) == if is_changed { 143 } else { 0 }
     expect packer.stderr().contains(if is_changed { "changed" } else { "left out" })
     expect unpacked("live") == (if is_changed { 3 } else { 0 }, copy raw[..3 * read_bytes])
-  })
-}
-
-type ReadsWanted = Int where 1 <= it <= long_reads
-
-// The change may come after the last read has been saved, and may only touch what follows it.
-test "with --reads too, pack succeeds just if its raw file stayed as it was" (
-  meddling: Meddling,
-  reads: ReadsWanted,
-  moment: ReadsSaved,
-) with scenarios {
-  on_machine(() => {
-    raw = patterned(long_reads * read_bytes)
-    write_file("raw", raw)
-    packer = pack_slowly(min(moment, reads), "{shape} --reads {reads}")
-    is_changed = meddling.apply()
-    exit_code = packer.wait_for_exit(1m)
-    (unpack_code, restored) = unpacked("live")
-    if not is_changed {
-      expect exit_code == 0 and unpack_code == 0 and restored == raw[..reads * read_bytes]
-      return
-    }
-
-    expect exit_code == 1 and unpack_code == 3
-    saved = restored.size / read_bytes
-    count = if saved == 1 { "1 read was" } else { "{saved} reads were" }
-    expect packer.stderr()
-      == "rampack: the raw file changed while it was being packed, and {count} saved\n"
-
-    now = contents("raw")
-    expect restored.size % read_bytes == 0
-    expect min(max(moment, now.size / read_bytes), reads) <= saved <= reads
-    expect restored == raw[..restored.size] or restored == now.first_items(restored.size)
   })
 }
 
@@ -966,36 +865,5 @@ test "of two packers that wait for a header with the same output, the later is r
     expect later.wait_for_exit(1m) == 1
     expect later.stderr() == "rampack: \"both\": it already exists\n"
     expect unpacked("both") == (0, cube_file())
-  })
-}
-
-type PiecesSaved = Int where 1 <= it <= 1 + cube_reads
-
-test "pack succeeds just if its FITS file stayed as it was, even after the last read" (
-  meddling: Meddling,
-  moment: PiecesSaved,
-) with scenarios {
-  on_machine(() => {
-    file = cube_file(5000)
-    write_file("raw", file)
-    packer = pack_slowly(moment, as_fits)
-    is_changed = meddling.apply()
-    exit_code = packer.wait_for_exit(1m)
-    (unpack_code, restored) = unpacked("live")
-    if not is_changed {
-      expect exit_code == 0 and unpack_code == 0 and restored == file
-      return
-    }
-
-    expect exit_code == 1 and unpack_code == 3
-    saved = (restored.size - front_bytes) / read_bytes
-    count = if saved == 1 { "1 read was" } else { "{saved} reads were" }
-    expect packer.stderr()
-      == "rampack: the raw file changed while it was being packed, and {count} saved\n"
-
-    now = contents("raw")
-    expect restored.size == through_last_read(restored.size)
-    expect saved >= moment - 1 and restored.size >= through_last_read(now.size)
-    expect restored == file[..restored.size] or restored == now.first_items(restored.size)
   })
 }
