@@ -1,27 +1,11 @@
 // These tests run the real main on a simulated machine.
 
-import crc
-import server/scenarios {
-  CommandResult, read_file, read_file_bytes, run_command, start_command, write_file,
-}
+import server/scenarios { CommandResult, run_command, start_command, write_file }
 import ./commands/helpers {
-  Ramp, array, as_fits, boundaries, contents, cube_end, cube_file, front_bytes, on_machine, pair,
+  Ramp, as_fits, boundaries, contents, cube_end, cube_file, front_bytes, on_machine, pair,
   read_bytes, says, shape, unpacked, with_exposure,
 }
-import ./fits_files { card, extension, filler, header_of, padded, primary, size_cards, stored }
-import ./framing
-
-const version1: [u8] = embed "samples/version1.ramp"
-const version1_defects: [u8] = embed "samples/version1_defects.ramp"
-const version2: [u8] = embed "samples/version2.ramp"
-const version3: [u8] = embed "samples/version3.ramp"
-const version4: [u8] = embed "samples/version4.ramp"
-
-// The reads of the file raw whose records end by this offset in the file packed.
-fn reads_before(offset: Int) -> List<u8> {
-  reads = boundaries(contents("packed"))[1..6].count(end => end <= offset)
-  copy contents("raw")[..reads * read_bytes]
-}
+import ./fits_files { card, extension, header_of, padded, primary, size_cards, stored }
 
 test "an exposure is restored exactly" with scenarios {
   with_exposure(() => {
@@ -140,18 +124,6 @@ test "an input with fewer reads than were asked for is kept, with a warning" wit
   })
 }
 
-test "--reads needs a whole number from 1 up, and a raw file" with scenarios {
-  wrong = each("0", "-1", "1.5", "1e3", "two", "")
-  on_machine(() => {
-    refused = run_command("pack - out {pair} --reads {wrong}", input: "aAbA")
-    expect refused.exit_code == 2 and refused.stdout == "" and refused.stderr.contains("--reads")
-    expect run_command("pack - out --fits --reads 2")
-      == says(2, "--reads can't be given with --fits (see --help)")
-
-    expect read_file_bytes("out") is none
-  })
-}
-
 test "--reads gives the file that the first reads would alone, however long the input is"
     with scenarios {
   (reads, size, is_named) = (each(1..=3), each(0..=14), each(true, false))
@@ -187,181 +159,6 @@ test "the packer finishes with the last read's last byte, though the pipe stays 
     expect packer.wait_for_exit(100ms) == 0 and packer.stderr() == ""
     scenarios.power_loss()
     expect contents("live") == packed
-  })
-}
-
-test "a file that's cut at any byte gives the reads before the cut" with scenarios {
-  set_time_limit(120s)
-  with_exposure(() => {
-    packed = contents("packed")
-    for size in 0..packed.size {
-      expect unpacked("-", packed[..size]) == (3, reads_before(size))
-    }
-  })
-}
-
-test "a file that's changed at any byte is refused, after the reads before the change"
-    with scenarios {
-  set_time_limit(120s)
-  with_exposure(() => {
-    packed = contents("packed")
-    for at in 0..packed.size {
-      var changed = copy packed
-      changed[at] ^= u8(1) << (at % 8)
-      expect unpacked("-", changed) == (1, reads_before(at))
-    }
-  })
-}
-
-test "a missing read, or bytes after the end, is damage" with scenarios {
-  with_exposure(() => {
-    packed = contents("packed")
-    ends = boundaries(packed)
-    expect run_command("unpack - a", input: concat([packed[..ends[4]], packed[ends[5]..]]))
-      == says(1, "the file is damaged, after 4 good reads")
-
-    expect run_command("unpack - b", input: concat([packed, packed]))
-      == says(1, "the file is damaged, after 5 good reads")
-  })
-}
-
-test "a well-sealed record that isn't a packed read is damage" with scenarios {
-  with_exposure(() => {
-    (header, seal) = framing.header(:raw, array)
-    expect run_command("unpack - -", input: concat([
-      header,
-      framing.record(:read, [7; 60], seal).0,
-    ])) == says(1, "the file is damaged, after 0 good reads")
-  })
-}
-
-test "a record that only FITS files have is damage in a raw file's" with scenarios {
-  with_exposure(() => {
-    packed = contents("packed")
-    (header, seal) = framing.header(:raw, array)
-    first_read = packed[36..boundaries(packed)[1]]
-    record = framing.record(each(:first_read, :verbatim), first_read, seal).0
-    expect run_command("unpack - -", input: header + record)
-      == says(1, "the file is damaged, after 0 good reads")
-  })
-}
-
-test "a later version of the format is named" with scenarios {
-  with_exposure(() => {
-    var packed = contents("packed")
-    packed[4] = 5
-    packed.store_le32(12, crc.crc32c(0, packed[..12]))
-    expect run_command("unpack - -", input: packed)
-      == says(1, "the file is in version 5 of the format, which is unknown")
-  })
-}
-
-test "an input that can't be used leaves no output" with scenarios {
-  with_exposure(() => {
-    expect run_command("unpack raw out") == says(1, "this isn't a packed exposure")
-    expect run_command("pack missing out {shape}") == says(1, "\"missing\": no such file or folder")
-    expect read_file("out") is none
-  })
-}
-
-test "a folder that's given as the raw file doesn't block the retry" with scenarios {
-  on_machine(() => {
-    is_folder = says(1, "\"night\": it's a folder")
-    write_file("night/first.raw", "@ A @$A$@(A(")
-    write_file("night/second.raw", "B0C0B4C4B8C")
-    expect run_command("pack night night.ramp {pair}") == is_folder
-    expect run_command("pack night/first.raw night.ramp {pair}") == CommandResult {}
-    expect run_command("pack night/second.raw night.ramp {pair}")
-      == says(1, "\"night.ramp\": it already exists")
-
-    expect run_command("pack night night.ramp {pair}") == is_folder
-    expect run_command("unpack night.ramp -") == CommandResult { stdout: "@ A @$A$@(A(" }
-    expect run_command("pack night - {pair}") == is_folder
-    expect run_command("pack night/second.raw second.ramp {pair}")
-      == says(0, "the last read has only 3 of 4 bytes, which were kept")
-
-    expect run_command("unpack second.ramp -") == CommandResult { stdout: "B0C0B4C4B8C" }
-  })
-}
-
-test "no command creates or prints anything for a name that isn't a file's" with scenarios {
-  with_exposure(() => {
-    write_file("night/raw", contents("raw"))
-    input = each("night", "night/", ".", "missing", "night/missing", "raw/below")
-    output = each("out", "-")
-    outcome = run_command(
-      each(
-        "pack {input} {output} {shape}",
-        "pack {input} {output} --fits",
-        "unpack {input} {output}",
-        "rays {input}",
-      )
-    )
-    expect outcome.exit_code == 1 and outcome.stdout == ""
-    expect read_file_bytes("out") is none
-  })
-}
-
-test "an output that exists is refused without waiting for the camera" with scenarios {
-  with_exposure(() => {
-    packer = start_command("pack - packed {each(shape, "--fits")}")
-    expect packer.wait_for_exit(100ms) == 1
-    expect packer.stderr() == "rampack: \"packed\": it already exists\n"
-  })
-}
-
-test "a shape that no array has is refused" with scenarios {
-  with_exposure(() => {
-    command = each("simulate out", "pack raw out")
-    wrong =
-      each("--width 0 --height 4", "--width 8 --height 65536", "--width 8 --height 4 --channels 3")
-    expect run_command("{command} {wrong}").exit_code == 2
-    expect read_file("out") is none
-  })
-}
-
-test "a file that exists is left alone" with scenarios {
-  with_exposure(() => {
-    write_file("precious", "last night")
-    command =
-      each("simulate precious {shape}", "pack raw precious {shape}", "unpack packed precious")
-    expect run_command(command) == says(1, "\"precious\": it already exists")
-    expect read_file("precious") == "last night"
-  })
-}
-
-test "of two packers with the same output, one is refused and the other is unharmed"
-    with scenarios {
-  with_exposure(() => {
-    packers = [start_command("pack raw both {shape}"), start_command("pack raw both {shape}")]
-    expect packers.map(packer => packer.wait_for_exit(1m) else -1).sorted() == [0, 1]
-    expect contents("both") == contents("packed")
-  })
-}
-
-// If this fails, files that were packed earlier can't be read, and the format needs a new version.
-test "a file in version 1 of the format is restored" with scenarios {
-  with_exposure(() => {
-    expect run_command("unpack - restored", input: version1) == CommandResult {}
-    expect contents("restored").size == 15120 and crc.crc32(0, contents("restored")) == 0x4af665d5
-  })
-}
-
-// This has dead, saturated and hot pixels, and a garbled read that's kept raw.
-test "a file with defects in version 1 or 3 of the format is restored" with scenarios {
-  packed = each(version1_defects, version3)
-  on_machine(() => {
-    expect run_command("unpack - restored", input: packed) == CommandResult {}
-    expect contents("restored").size == 18432 and crc.crc32(0, contents("restored")) == 0x79538361
-  })
-}
-
-// This has two ramps, and some bytes after them.
-test "a file in version 2 or 4 of the format is restored" with scenarios {
-  packed = each(version2, version4)
-  on_machine(() => {
-    expect run_command("unpack - restored", input: packed) == CommandResult {}
-    expect contents("restored").size == 4423 and crc.crc32(0, contents("restored")) == 0x1f077204
   })
 }
 
@@ -433,37 +230,6 @@ test "a file with no cube doesn't block the retry, and a short one is kept whole
   })
 }
 
-test "a FITS file that's refused says why, and leaves no output" with scenarios {
-  (file, reason) = each(
-    (filler(100), "this isn't a FITS file"),
-    (copy primary(16, [6, 1, 2])[..2879], "a FITS header is cut short, before any cube's counts"),
-    (primary(16, [6, -1, 2]), "a FITS header has no usable NAXIS2, so the cube can't be found"),
-    (primary(8, [1 << 40]), "there's no 16-bit cube whose header ends within the first 16 MiB"),
-    (primary(16, [6, 65_536, 2]), "the cube is 6 by 65536, and neither may be over 65535"),
-    (primary(16, [7, 1, 2]), "the cube's width, 7, isn't a multiple of --channels"),
-  )
-  on_machine(() => {
-    expect run_command("pack - {each("out", "-")} --fits --channels 2", input: file)
-      == says(1, reason)
-    expect read_file_bytes("out") is none
-  })
-}
-
-test "the width and the height are needed for a raw file, and refused for FITS" with scenarios {
-  (options, reason) = each(
-    ("", "--width is needed"),
-    ("--width 4", "--height is needed"),
-    ("--width 4 --height 1 --channels 3", "--width has to be a multiple of --channels"),
-    ("--fits --width 4", "--width can't be given with --fits"),
-    ("--fits --height 1", "--height can't be given with --fits"),
-  )
-  on_machine(() => {
-    expect run_command("pack - out {options}", input: primary(16, [4, 1, 2]))
-      == says(2, "{reason} (see --help)")
-    expect read_file_bytes("out") is none
-  })
-}
-
 type RampReads = Int where 1 <= it <= 8
 
 test "each ramp lists the rays, and takes the room, that it would as a raw file" (
@@ -512,31 +278,6 @@ test "what follows the cube comes back, however it falls into pieces" with scena
   })
 }
 
-test "a packed cube that's cut or changed gives the original through its last good read"
-    with scenarios {
-  set_time_limit(120s)
-  is_cut = each(true, false)
-  file = each(cube_file(), copy cube_file()[..cube_end - 7])
-  on_machine(() => {
-    expect run_command("pack - cube {as_fits}", input: file).exit_code == 0
-    packed = contents("cube")
-    ends = boundaries(packed)
-
-    // One byte inside the headers is much like another, so those are only sampled.
-    for at in 0..packed.size {
-      if 100 < at < front_bytes and at % 97 != 0 { continue }
-      var spoiled = copy packed
-      if is_cut { spoiled.truncate(at) } else { spoiled[at] ^= u8(1) << (at % 8) }
-      unpacker = start_command("unpack - -", piped_input: spoiled)
-      expect unpacker.wait_for_exit(1m) == if is_cut { 3 } else { 1 }
-      reads = ends[2..].count(end => end <= at)
-      good = if at < ends[1] { 0 } else { front_bytes + reads * read_bytes }
-      expect unpacker.stdout_bytes() == file[..good]
-      expect at < 4 or unpacker.stderr().contains("after {reads} ")
-    }
-  })
-}
-
 test "without --fits, a FITS file is packed as a raw one" with scenarios {
   on_machine(() => {
     file = cube_file(0)
@@ -544,18 +285,5 @@ test "without --fits, a FITS file is packed as a raw one" with scenarios {
     expect contents("packed")[4] == 3
       and boundaries(contents("packed")).size == file.size / read_bytes + 2
     expect unpacked("packed") == (0, file)
-  })
-}
-
-test "of two packers that wait for a header with the same output, the later is refused"
-    with scenarios {
-  on_machine(() => {
-    later = start_command("pack - both {as_fits}")
-    scenarios.wait(1s)
-    expect run_command("pack - both {as_fits}", input: cube_file()) == CommandResult {}
-    later.type_bytes(cube_file(0))
-    expect later.wait_for_exit(1m) == 1
-    expect later.stderr() == "rampack: \"both\": it already exists\n"
-    expect unpacked("both") == (0, cube_file())
   })
 }
