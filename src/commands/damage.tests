@@ -1,10 +1,10 @@
 // Packed files that are cut short or damaged.
 
-import server/scenarios { run_command, start_command }
+import server/scenarios { CommandResult, run_command, start_command, write_file }
 import ../framing
 import ./helpers {
-  array, as_fits, boundaries, contents, cube_end, cube_file, front_bytes, on_machine, read_bytes,
-  says, unpacked, with_exposure,
+  array, as_fits, boundaries, contents, cube_end, cube_file, from_hex, front_bytes, on_machine,
+  read_bytes, says, unpacked, with_exposure,
 }
 
 // The reads of the file raw whose records end by this offset in the file packed.
@@ -90,6 +90,34 @@ test "a packed cube that's cut or changed gives the original through its last go
       good = if at < ends[1] { 0 } else { front_bytes + reads * read_bytes }
       expect unpacker.stdout_bytes() == file[..good]
       expect at < 4 or unpacker.stderr().contains("after {reads} ")
+    }
+  })
+}
+
+test "a changed count loses its read, and the good one after it" with scenarios {
+  packed = from_hex([
+    "52414d50030004000100020052014474",
+    "000000001000000000000000313f754e2c073f70186b643300000000536b706159534950",
+    "0000000010000000000000004d5a5b58133f177f69390629000000006b6c4d576c517454",
+    "00000000100000000000000068680b2f0609175265677308000000005178685a78414571",
+  ])
+  on_machine(() => {
+    write_file("damaged.ramp", packed)
+    expect run_command("unpack damaged.ramp -")
+      == CommandResult { ..says(1, "the file is damaged, after 1 good read"), stdout: "SkpaYSIP" }
+  })
+}
+
+test "rays reports a file that has no end" with scenarios {
+  packed = from_hex([
+    "52414d50030004000100020052014474",
+    "000000001000000000000000313f754e2c073f70186b643300000000536b706159534950",
+    "0000000010000000000000004d5a5b58133f177f69390629000000006b6c4d576c517474",
+  ])
+  on_machine(() => {
+    expect run_command("rays -", input: packed) == CommandResult {
+      ..says(3, "the file stops early, after 2 complete reads"),
+      stdout: "read,x,y,step\n",
     }
   })
 }

@@ -1,5 +1,6 @@
 // What the tests of the commands share. Those run the real main on a simulated machine.
 
+import codec
 import unix
 import server/scenarios { CommandResult, HostProcess, read_file_bytes, run_command, start_command }
 import ../camera { Camera, Scene }
@@ -100,4 +101,9 @@ pub fn cube_file(trailer_bytes: Size = 50) -> List<u8> {
     stored(Ramp { sky: 9, bias: 200, seed: 2 }.raw(3)),
     patterned(trailer_bytes),
   ])
+}
+
+// A packed file that's written out in hex, as its header and then each record.
+pub fn from_hex(parts: [Str]) -> List<u8> {
+  codec.from_hex(parts.join("")) else panic("that isn't hex")
 }

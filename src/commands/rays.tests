@@ -1,7 +1,7 @@
 // What `rays` prints. defects.tests and exposure.tests try the finding of rays on whole fields.
 
-import server/scenarios { CommandResult, run_command }
-import ./helpers { contents, on_machine, read_bytes, shape, with_exposure }
+import server/scenarios { CommandResult, run_command, write_file }
+import ./helpers { contents, on_machine, read_bytes, says, shape, with_exposure }
 
 test "rays lists a step that was planted, and nothing else" with scenarios {
   with_exposure(() => {
@@ -52,4 +52,14 @@ test "a ray in a faint pixel is listed beside one that fills" with scenarios {
   var faint = climb(12, rate: 2)
   for edit count in faint[10..] { count += 1024 }
   expect_rays([climb(12, full: 16_448), climb(12), faint], "10,2,0,1024\n")
+}
+
+test "a ray right after a dip is listed, and the raw file isn't taken for a packed one"
+    with scenarios {
+  on_machine(() => {
+    write_file("dip.raw", "A0C0E0G0I0K0M0O0Q0S0U/WCYC")
+    expect run_command("pack dip.raw dip.ramp --width 1 --height 1") == CommandResult {}
+    expect run_command("rays dip.ramp") == CommandResult { stdout: "read,x,y,step\n11,0,0,5120\n" }
+    expect run_command("unpack dip.raw -") == says(1, "this isn't a packed exposure")
+  })
 }

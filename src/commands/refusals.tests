@@ -18,6 +18,13 @@ test "a shape that no array has is refused" with scenarios {
   })
 }
 
+test "simulate says why channels can't be of one width" with scenarios {
+  on_machine(() => {
+    expect run_command("simulate - --width 10 --height 4 --channels 4")
+      == says(2, "--width has to be a multiple of --channels (see --help)")
+  })
+}
+
 test "the width and the height are needed for a raw file, and refused for FITS" with scenarios {
   (options, reason) = each(
     ("", "--width is needed"),

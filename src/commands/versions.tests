@@ -2,8 +2,8 @@
 // can't be read, and the format needs a new version.
 
 import crc
-import server/scenarios { CommandResult, run_command }
-import ./helpers { contents, on_machine, says, with_exposure }
+import server/scenarios { CommandResult, run_command, write_file }
+import ./helpers { contents, from_hex, on_machine, says, with_exposure }
 
 const version1: [u8] = embed "../samples/version1.ramp"
 const version1_defects: [u8] = embed "../samples/version1_defects.ramp"
@@ -42,6 +42,29 @@ test "a later version of the format is named" with scenarios {
     packed[4] = 5
     packed.store_le32(12, crc.crc32c(0, packed[..12]))
     expect run_command("unpack - -", input: packed)
+      == says(1, "the file is in version 5 of the format, which is unknown")
+  })
+}
+
+test "a file in version 1 that stops early gives its complete reads" with scenarios {
+  packed = from_hex([
+    "52414d5001000100030001006a2c7930",
+    "000000000e0000000000000073105e083867376f0e71086d00000000545879654f62",
+    "000000000e000000000000007f7a745c702b1c47030f265600000000784a76524e6a",
+    "000000000e0000000000000075501c3a0e395d5b14065c5c000000005a454a6459",
+  ])
+  on_machine(() => {
+    write_file("old.ramp", packed)
+    expect run_command("unpack old.ramp -") == CommandResult {
+      ..says(3, "the file stops early, after 2 complete reads"),
+      stdout: "TXyeObxJvRNj",
+    }
+  })
+}
+
+test "a later version is named from its header alone" with scenarios {
+  on_machine(() => {
+    expect run_command("unpack - -", input: from_hex(["52414d50050005000200050014525e30"]))
       == says(1, "the file is in version 5 of the format, which is unknown")
   })
 }
