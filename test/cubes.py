@@ -1,8 +1,8 @@
 #!/usr/bin/env python3
 # Runs FITS files through the built program, at full size and through real pipes.
-import array, filecmp, os, signal, subprocess, sys
+import array, filecmp, os, signal
+from common import exit_code_of, run, run_within, shape, simulate, start_packer
 
-program = os.environ["PROGRAM"]
 mib = 1 << 20
 
 
@@ -27,31 +27,13 @@ def stored(raw):
     return swapped
 
 
-def run(*args, exit_code=0, **options):
-    done = subprocess.run([program, *args], capture_output=True, **options)
-    assert done.returncode == exit_code, (args, done.returncode, done.stderr)
-    return done
-
-
-# The most memory that the command used, in MiB. A child's count starts at its parent's, so this
-# goes through a small one.
-def peak_memory(*args):
-    script = """
-import resource, subprocess, sys
-subprocess.run(sys.argv[1:], check=True, stdout=subprocess.DEVNULL)
-print(resource.getrusage(resource.RUSAGE_CHILDREN).ru_maxrss)"""
-    peak = subprocess.check_output([sys.executable, "-c", script, program, *args])
-    return int(peak) >> (20 if sys.platform == "darwin" else 10)
-
-
-def round_trip(max_memory, *options):
+def round_trip(max_mib, *options):
     for args in [
         ["pack", "cube.fits", "cube.ramp", "--fits", *options],
         ["unpack", "cube.ramp", "restored"],
         ["rays", "cube.ramp"],
     ]:
-        memory = peak_memory(*args)
-        assert memory < max_memory, f"{args} used {memory} MiB"
+        run_within(max_mib, *args)
     assert filecmp.cmp("cube.fits", "restored", shallow=False)
     result = os.path.getsize("cube.ramp"), run("rays", "cube.ramp").stdout.decode().splitlines()
     for name in ["cube.fits", "cube.ramp", "restored"]:
@@ -59,15 +41,15 @@ def round_trip(max_memory, *options):
     return result
 
 
-# Three ramps of a whole array have the same limit on memory as a raw file in full_size.sh.
-shape, reads = ["--width", "2048", "--height", "2048", "--channels", "32"], 8
+# Three ramps of a whole array have the same limit on memory as a raw file in full_size.py.
+whole_array, reads = shape(2048, channels=32), 8
 raw_size, raw_rays = 0, ["read,x,y,step"]
 with open("cube.fits", "wb") as file:
     file.write(header(16, [2048, 2048, reads, 3]))
     for ramp, sky in enumerate(["12", "5000", "300"]):
-        raw = run("simulate", "-", *shape, "--reads", str(reads), "--sky", sky, "--seed", sky).stdout
+        raw = simulate(whole_array, reads, "--sky", sky, "--seed", sky)
         file.write(stored(raw))
-        packed = run("pack", "-", "-", *shape, input=raw).stdout
+        packed = run("pack", "-", "-", *whole_array, input=raw).stdout
         raw_size += len(packed)
         for ray in run("rays", "-", input=packed).stdout.decode().splitlines()[1:]:
             read, rest = ray.split(",", 1)
@@ -105,10 +87,10 @@ for taken in ["camera", "link"]:
     assert b"already exists" in run("pack", "camera", taken, "--fits", exit_code=1).stderr
 
 # The packer is held until the signal has come, so the header is still in the pipe.
-counts = run("simulate", "-", "--width", "16", "--height", "16", "--reads", "6").stdout
+counts = simulate(shape(16), 6)
 whole = header(16, [16, 16, 3, 2]) + stored(counts) + b"a table"
 for sent, kept in [(len(whole), len(whole)), (2880 + 4 * 512 + 7, 2880 + 4 * 512)]:
-    packer = subprocess.Popen([program, "pack", "camera", f"live{sent}", "--fits"])
+    packer = start_packer("camera", f"live{sent}", "--fits")
 
     # This waits for the packer to open the pipe, by when it's catching signals.
     with open("camera", "wb", buffering=0) as camera:
@@ -116,5 +98,5 @@ for sent, kept in [(len(whole), len(whole)), (2880 + 4 * 512 + 7, 2880 + 4 * 512
         camera.write(whole[:sent])
         packer.terminate()
         packer.send_signal(signal.SIGCONT)
-        assert packer.wait(timeout=30) == -signal.SIGTERM
+        assert exit_code_of(packer) == -signal.SIGTERM
     assert run("unpack", f"live{sent}", "-", exit_code=3).stdout == whole[:kept]

@@ -1,6 +1,7 @@
 #!/usr/bin/env python3
 # Small files that claim the largest array are refused, or seen to be cut, in little memory.
-import os, resource, struct, subprocess, sys
+import struct
+from common import run_within
 
 
 def crc_of_byte(crc):
@@ -37,7 +38,7 @@ sixteen_empty_lanes = struct.pack("<I", 2) * 15 + bytes(6 * 16)
 damaged = (1, b"rampack: the file is damaged, after 0 good reads\n")
 cut = (3, b"rampack: the file stops early, after 0 complete reads\n")
 
-for name, contents, expected in [
+for name, contents, (exit_code, message) in [
     ("empty-bands", forged_read(b""), damaged),
     ("empty-lanes", forged_read(sixteen_empty_lanes), damaged),
     ("huge-record", sealed_file(bytes(100_000), 1 << 33), cut),
@@ -45,8 +46,4 @@ for name, contents, expected in [
     with open(name, "wb") as file:
         file.write(contents)
     for args in [["unpack", name, "-"], ["unpack", "-", "-"], ["rays", name]]:
-        run = subprocess.run([os.environ["PROGRAM"], *args], input=contents, capture_output=True)
-        assert (run.returncode, run.stderr) == expected, (name, args, run.returncode, run.stderr)
-        peak = resource.getrusage(resource.RUSAGE_CHILDREN).ru_maxrss
-        memory = peak >> (20 if sys.platform == "darwin" else 10)
-        assert memory < 128, f"{args} used {memory} MiB for {name}"
+        assert run_within(128, *args, input=contents, exit_code=exit_code) == message, (name, args)
