@@ -1,13 +1,13 @@
 #!/usr/bin/env python3
 # Changes a real raw file while it's being packed, for each way that the file can be given.
-import itertools, os, random, subprocess
+import itertools, os, random
+from subprocess import DEVNULL, PIPE
+from common import run, shape, start_packer
 
-program = os.environ["PROGRAM"]
-shape = ["--width", "128", "--height", "128"]
-read_bytes, reads = 128 * 128 * 2, 40
+array, read_bytes = shape(128), 128 * 128 * 2
 
 # Noise doesn't shrink, so this is far more than a pipe holds.
-exposure = random.Random(1).randbytes(reads * read_bytes)
+noise = random.Random(1).randbytes(40 * read_bytes)
 
 
 def write_at(offset, data):
@@ -16,117 +16,100 @@ def write_at(offset, data):
         file.write(data)
 
 
-def take_its_name():
+def take_its_name(start, end):
     os.rename("raw", "renamed")
     with open("raw", "wb") as file:
         file.write(b"another exposure")
 
 
-def grow_with_time_put_back(end):
+def grow_with_time_put_back(start, end):
     write_at(end, b"x")
     os.utime("raw", (0, 0))
 
 
-# Each is given the file's size. The packer has passed its first read by then.
+# Each is told where the exposure starts and ends in the file. The packer is past its first read.
 changes = {
-    "grow": lambda end: write_at(end, exposure),
+    "grow": lambda start, end: write_at(end, noise),
     "grow, with the time put back": grow_with_time_put_back,
-    "shrink": lambda end: os.truncate("raw", end - 5 * read_bytes - 7),
-    "empty": lambda end: os.truncate("raw", 0),
-    "write over": lambda end: write_at(end - len(exposure), b"other counts"),
-    "touch": lambda end: os.utime("raw", ns=(0, 1000)),
+    "shrink": lambda start, end: os.truncate("raw", end - 5 * read_bytes - 7),
+    "empty": lambda start, end: os.truncate("raw", 0),
+    "write over": lambda start, end: write_at(start, b"other counts"),
+    "touch": lambda start, end: os.utime("raw", ns=(0, 1000)),
 }
 
 harmless = {
-    "nothing": lambda end: None,
-    "rename": lambda end: os.rename("raw", "renamed"),
-    "delete": lambda end: os.remove("raw"),
-    "replace": lambda end: take_its_name(),
+    "nothing": lambda start, end: None,
+    "rename": lambda start, end: os.rename("raw", "renamed"),
+    "delete": lambda start, end: os.remove("raw"),
+    "replace": take_its_name,
 }
 
 # The operand, how standard input is opened, and what a script has already read of it.
 sources = [("raw", "rb", b""), ("-", "rb", b""), ("-", "r+b", b""), ("-", "rb", b"a header")]
 
 
-def unpack(packed):
-    return subprocess.run([program, "unpack", "-", "-"], input=packed, capture_output=True)
-
-
 # The packer is held up by its output, which isn't read any further until the action is done.
-def pack_during(action, source, unfinished, options=shape):
+def pack_during(action, source, exposure, options):
     operand, mode, header = source
-    contents = header + exposure + unfinished
     with open("raw", "wb") as file:
-        file.write(contents)
+        file.write(header + exposure)
     os.utime("raw", (0, 0))
-    with open("raw", mode, buffering=0) as stdin:
-        stdin.read(len(header))
-        packer = subprocess.Popen(
-            [program, "pack", operand, "-", *options],
-            stdin=stdin if operand == "-" else subprocess.DEVNULL,
-            stdout=subprocess.PIPE,
-            stderr=subprocess.PIPE,
-        )
+    with open("raw", mode, buffering=0) as file:
+        file.read(len(header))
+        stdin = file if operand == "-" else DEVNULL
+        packer = start_packer(operand, "-", *options, stdin=stdin, stdout=PIPE, stderr=PIPE)
     with packer:
         packed = packer.stdout.read(2 * read_bytes)
-        action(len(contents))
+        action(len(header), len(header) + len(exposure))
         packed += packer.stdout.read()
-        return packer.wait(), packer.stderr.read().decode(), unpack(packed)
+        return packer.wait(), packer.stderr.read().decode(), packed
 
 
-for source, unfinished in itertools.product(sources, [b"", b"half a read"]):
-    for name, action in changes.items():
-        exit_code, message, restored = pack_during(action, source, unfinished)
-        saved = len(restored.stdout) // read_bytes
-        case = (name, source, unfinished, exit_code, message, restored.returncode, saved)
-        assert (exit_code, restored.returncode) == (1, 3), case
-        expected = f"the raw file changed while it was being packed, and {saved} reads were saved"
+# `kept` is what an unchanged file gives back. `saved_in` checks the size of what a changed one
+# gives, and returns how the message should count its reads.
+def try_every_action(exposure, options, kept, saved_in):
+    for source, (name, action) in itertools.product(sources, changes.items()):
+        exit_code, message, packed = pack_during(action, source, exposure, options)
+        case = (name, source, options, len(exposure), exit_code, message)
+        assert exit_code == 1, case
+        restored = run("unpack", "-", "-", input=packed, exit_code=3).stdout
+        assert kept.startswith(restored), case
+        expected = f"the raw file changed while it was being packed, and {saved_in(restored)} saved"
         assert message == f"rampack: {expected}\n", case
-        assert restored.stdout == exposure[: saved * read_bytes], case
 
-    for name, action in harmless.items():
-        exit_code, message, restored = pack_during(action, source, unfinished)
-        case = (name, source, unfinished, exit_code, message, restored.returncode)
-        assert (exit_code, restored.returncode) == (0, 0), case
-        assert restored.stdout == exposure + unfinished, case
+    for source, (name, action) in itertools.product(sources, harmless.items()):
+        exit_code, message, packed = pack_during(action, source, exposure, options)
+        case = (name, source, options, len(exposure), exit_code, message)
+        assert exit_code == 0, case
+        assert ("left out" in message) == (source[0] == "raw" and kept != exposure), case
+        assert run("unpack", "-", "-", input=packed).stdout == kept, case
+
+
+def whole_reads(restored):
+    assert len(restored) % read_bytes == 0
+    return f"{len(restored) // read_bytes} reads were"
+
+
+for raw in [noise, noise + b"half a read"]:
+    try_every_action(raw, array, raw, whole_reads)
 
 # With --reads, the packer doesn't reach the file's end, and still has to see a change.
-wanted = 30
-for source in sources:
-    options = [*shape, "--reads", str(wanted)]
-    for name, action in changes.items():
-        exit_code, message, restored = pack_during(action, source, b"", options)
-        saved = len(restored.stdout) // read_bytes
-        case = (name, source, exit_code, message, restored.returncode, saved)
-        assert (exit_code, restored.returncode) == (1, 3) and saved <= wanted, case
-        assert message.endswith(f"being packed, and {saved} reads were saved\n"), case
-        assert restored.stdout == exposure[: saved * read_bytes], case
+try_every_action(noise, [*array, "--reads", "30"], noise[: 30 * read_bytes], whole_reads)
 
-    for name, action in harmless.items():
-        exit_code, message, restored = pack_during(action, source, b"", options)
-        case = (name, source, exit_code, message, restored.returncode)
-        assert (exit_code, restored.returncode) == (0, 0), case
-        assert ("left out" in message) == (source[0] == "raw"), case
-        assert restored.stdout == exposure[: wanted * read_bytes], case
 
-# As a FITS file, the exposure has just one small read, so the packer is past its cube.
+def past_the_cube(restored):
+    assert len(restored) > 2880 + 128
+    return "1 read was"
+
+
+# This FITS file has just one small read, so the packer is past its cube.
 cards = ["SIMPLE  = T", "BITPIX  = 16", "NAXIS   = 3", "NAXIS1  = 8", "NAXIS2  = 8", "NAXIS3  = 1", "END"]
-exposure = "".join(card.ljust(80) for card in cards).ljust(2880).encode() + exposure * 3
-for source in sources:
-    for name, action in changes.items():
-        exit_code, message, restored = pack_during(action, source, b"", ["--fits"])
-        case = (name, source, exit_code, message, restored.returncode)
-        assert (exit_code, restored.returncode) == (1, 3), case
-        assert message.endswith("changed while it was being packed, and 1 read was saved\n"), case
-        assert len(restored.stdout) > 2880 + 128 and exposure.startswith(restored.stdout), case
-
-    for name, action in harmless.items():
-        exit_code, message, restored = pack_during(action, source, b"", ["--fits"])
-        assert (exit_code, restored.returncode, restored.stdout) == (0, 0, exposure), (name, source)
+fits = "".join(card.ljust(80) for card in cards).ljust(2880).encode() + noise * 3
+try_every_action(fits, ["--fits"], fits, past_the_cube)
 
 # A packer that's refused leaves standard input for the next try.
-with open("raw", "w+b") as file:
-    file.write(exposure)
+with open("raw", "wb") as file:
+    file.write(fits)
 with open("raw", "rb") as stdin:
-    refused = subprocess.run([program, "pack", "-", "raw", *shape], stdin=stdin, capture_output=True)
-    assert refused.returncode == 1 and stdin.read() == exposure
+    run("pack", "-", "raw", *array, stdin=stdin, exit_code=1)
+    assert stdin.read() == fits
