@@ -20,30 +20,33 @@ def crc32c(crc, data):
     return crc ^ 0xFFFFFFFF
 
 
-def sealed_file(contents, claimed_size):
-    header = b"RAMP" + struct.pack("<4H", 1, 65535, 65535, 1)
+def sealed_file(version, contents, claimed_size):
+    header = b"RAMP" + struct.pack("<4H", version, 65535, 65535, 1)
     seal = crc32c(0, header)
     head = struct.pack("<IQI", 0, claimed_size, crc32c(0, contents))
     return header + struct.pack("<I", seal) + head + struct.pack("<I", crc32c(seal, head)) + contents
 
 
 # A read with the same bytes for each of its bands, which have three rows.
-def forged_read(part):
+def forged_read(version, part):
     bands = 65535 // 3
     contents = bytes(8) + struct.pack("<I", len(part)) * (bands - 1) + part * bands
-    return sealed_file(contents, len(contents))
+    return sealed_file(version, contents, len(contents))
 
 
 sixteen_empty_lanes = struct.pack("<I", 2) * 15 + bytes(6 * 16)
 damaged = (1, b"rampack: the file is damaged, after 0 good reads\n")
 cut = (3, b"rampack: the file stops early, after 0 complete reads\n")
 
-for name, contents, (exit_code, message) in [
-    ("empty-bands", forged_read(b""), damaged),
-    ("empty-lanes", forged_read(sixteen_empty_lanes), damaged),
-    ("huge-record", sealed_file(bytes(100_000), 1 << 33), cut),
-]:
-    with open(name, "wb") as file:
-        file.write(contents)
-    for args in [["unpack", name, "-"], ["unpack", "-", "-"], ["rays", name]]:
-        assert run_within(128, *args, input=contents, exit_code=exit_code) == message, (name, args)
+# `pack` writes raw files in version 3, and version 1 is still read.
+for version in [1, 3]:
+    for name, contents, (exit_code, message) in [
+        ("empty-bands", forged_read(version, b""), damaged),
+        ("empty-lanes", forged_read(version, sixteen_empty_lanes), damaged),
+        ("huge-record", sealed_file(version, bytes(100_000), 1 << 33), cut),
+    ]:
+        with open(name, "wb") as file:
+            file.write(contents)
+        for args in [["unpack", name, "-"], ["unpack", "-", "-"], ["rays", name]]:
+            said = run_within(128, *args, input=contents, exit_code=exit_code)
+            assert said == message, (version, name, args, said)
