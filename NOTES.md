@@ -21,16 +21,14 @@
 - The channels are all of one width. An array with another layout is still restored exactly, but packs less well.
 - A last read that was only partly sent is kept as it is, unless the raw file changed. `pack` warns and exits with 0, and `unpack` writes it after the complete reads. A wrong `--width` or `--height` usually shows up as this warning.
 - `--reads` takes any number up to 2^63 - 1. If the input ends sooner and partway through a read, `pack` gives both warnings.
-- After a request to stop, `pack` reads on from a pipe for up to half a second or 16 MiB. The packed file then counts as one that stops early, unless it has all that `--reads` asked for.
+- After a request to stop, `pack` reads on from a pipe for up to half a second or 16 MiB.
 - `pack` looks for a change once it has read the raw file, or as much as `--reads` asks for, so it still saves every whole read of that, up to the size at the start. But if the file is on standard input, and is partly read or open for writing too, it stops as soon as it sees one. On a system with no /dev/stdin, such a file is taken for a pipe.
 - A folder as the input, named or on standard input, is refused before any output is created or written. On a system with no /dev/stdin, one on standard input is only refused at its first read.
 - An output that already exists is refused, even a named pipe or a device, without waiting for the camera's header or first read. For those, use `-` and redirect.
 - If `pack` fails after creating its output, that file stays.
 - `unpack` and `simulate` don't sync what they write.
-- Each read is forecast from those before it, so none after a damaged one can be restored.
 - Bytes after the end of a packed exposure are damage.
 - `unpack` and `rays` have no limit on memory, so a valid file is always restored.
-- `rays` counts reads, columns and rows from 0.
 
 ### Forecasts
 - Every lone jump, up or down, moves the level and keeps the slope, even one that isn't listed as a ray. A jump right after another is taken for a new slope, as when a pixel fills, unless it's upward and over four times as large.
