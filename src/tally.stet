@@ -67,7 +67,7 @@ pub type Counter {
 
 pub inline fn Counter.new() -> Counter { Counter {} }
 
-// Whether the sums could be those of this many pixels.
+// Whether the sums could be those of this many pixels. As an invariant, it rules out overflow.
 pub inline fn Counter.is_within(self, pixels: Int) -> Bool {
   0 <= @bright_total
     and 0 <= @still_total
